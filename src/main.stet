@@ -1,0 +1,36 @@
+// fileops --listen HOST:PORT --volume NAME=BYTES...
+//
+// Copies, moves and discards files in a simulated tree, for any number of file windows at once.
+import cli
+import net
+import tasks
+import server/listener
+import ./path { Name }
+import ./state { Shared }
+import ./talk
+import ./volume { ByteCount, Volume }
+
+data Options {
+  listen: net.Address,               // where windows connect
+  volumes: List<(Name, ByteCount)>,  // a volume and its capacity
+}
+  where volumes.size > 0, "give at least one --volume",
+    Map.of_pairs(volumes).size == volumes.size, "two volumes have the same name"
+
+Options is cli.Cli { volumes as "--volume NAME=BYTES" }
+
+// The exit code is 2 for a bad option, and 1 for any other failure.
+fn main() {
+  Options { listen: address, volumes } = cli.read<Options>("fileops")
+  with Shared = state.new(volumes.map(((name, capacity)) => (name, Volume { capacity }))) {
+    has_listened = listener.serve(
+      address.host,
+      address.port,
+      talk.options,
+      port => Console.line("listening on {address.line_with_port(port)}"),
+      connection => talk.handle_connection(edit connection),
+      talk.send_goodbye,
+    )
+    if not has_listened { tasks.quit(1) }
+  }
+}
