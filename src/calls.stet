@@ -1,18 +1,48 @@
 // Carries out one call, and returns its reply.
 import shared_state
-import ./protocol { Call, Reply, VolumeInfo, Volumes }
-import ./state { Shared, State }
+import server/config
+import ./path { TreePath }
+import ./protocol { Call, ListedEntry, Listing, Refused, Reply, VolumeInfo, Volumes }
+import ./refusal { Refusal }
+import ./state { Shared }
+import ./tree { Entry, Tree }
 
-pub fn run(call: Call) -> Reply {
+const listing_page_size = 1000
+
+pub fn reply_to(call: Call) -> Reply {
+  run(call) catch reason { :refused(Refused { reason }) }
+}
+
+fn run(call: Call) -> Reply fails Refusal {
   match call {
-    :volumes(_) => :volumes(shared_state.read(Shared, describe_volumes))
+    :volumes => :volumes(shared_state.read(Shared, state => describe_volumes(state.tree)))
+    :list(page) => :listing(shared_state.read(Shared, state => list_folder(state.tree, page)))
+    :make_folder(folder) => create(folder.path, :folder)
+    :make_file(file) => create(file.path, :file(file.size, file.content))
   }
 }
 
-fn describe_volumes(state: State) -> Volumes {
-  volumes = state.volumes.keys().sorted().map(name => {
-    VolumeInfo { name, capacity: state.volumes.at(name).capacity }
+fn describe_volumes(tree: Tree) -> Volumes {
+  volumes = tree.volumes.keys().sorted().map(name => {
+    volume = tree.volumes.at(name)
+    VolumeInfo { name, capacity: volume.capacity, used: volume.used }
   })
 
   Volumes { volumes }
+}
+
+fn list_folder(tree: Tree, page: protocol.ListFolder) -> Listing fails Refusal {
+  tree.check_folder(page.path)
+  names = tree.names_in(page.path).filter(name => name > page.after)
+  entries = names.first_items(listing_page_size).map(name => {
+    ListedEntry { name, entry: protocol.describe(tree.at(page.path.join(name))) }
+  })
+
+  Listing { entries, has_more: names.size > listing_page_size }
+}
+
+fn create(place: TreePath, entry: Entry) -> Reply fails Refusal {
+  if not config.has_memory_for_growth() { fail Refusal.server_full }
+  shared_state.change(Shared, (state, _) => state.create(place, entry))
+  :ok
 }

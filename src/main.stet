@@ -8,7 +8,8 @@ import server/listener
 import ./path { Name }
 import ./state { Shared }
 import ./talk
-import ./volume { ByteCount, Volume }
+import ./tree { Tree }
+import ./volume { ByteCount }
 
 data Options {
   listen: net.Address,               // where windows connect
@@ -22,7 +23,7 @@ Options is cli.Cli { volumes as "--volume NAME=BYTES" }
 // The exit code is 2 for a bad option, and 1 for any other failure.
 fn main() {
   Options { listen: address, volumes } = cli.read<Options>("fileops")
-  with Shared = state.new(volumes.map(((name, capacity)) => (name, Volume { capacity }))) {
+  with Shared = state.new(Tree(volumes)) {
     has_listened = listener.serve(
       address.host,
       address.port,

@@ -14,17 +14,41 @@ fn send(window: Str, line: Str) -> List<Text> {
   write_bytes(window, "{line}\n", 1s).bytes().utf8_lossy().lines().map(each => copy each)
 }
 
-test "the volumes are listed by name" with scenarios {
+const ok = `{"reply":"ok"}`
+
+fn refused(reason: Str) -> Text { "\{\"reply\":\"refused\",\"reason\":\"{reason}\"}" }
+
+test "windows share one tree, which takes room on its volumes" with scenarios {
   with_server(() => {
-    expect send("a", `{"call":"volumes"}`) == [
-      `{"reply":"volumes","volumes":[{"name":"home","capacity":9000},{"name":"usb","capacity":500}]}`,
+    expect send("a", `{"call":"make_folder","path":"/home/my docs"}`) == [ok]
+    expect send("a", `{"call":"make_file","path":"/home/é","size":70,"content":"hi"}`) == [ok]
+    expect send("b", `{"call":"make_folder","path":"/home/é"}`) == [refused("name_taken")]
+    expect send("b", `{"call":"make_file","path":"/usb/a","size":501}`) == [refused("no_space")]
+    expect send("b", `{"call":"list","path":"/home/é"}`) == [refused("not_a_folder")]
+    expect send("b", `{"call":"list","path":"/home"}`) == [
+      `{"reply":"listing","entries":[{"name":"my docs","entry":{"kind":"folder"}},`
+        + `{"name":"é","entry":{"kind":"file","size":70,"content":"hi"}}],"has_more":false}`,
+    ]
+    expect send("b", `{"call":"list","path":"/","after":"home"}`) == [
+      `{"reply":"listing","entries":[{"name":"usb","entry":{"kind":"folder"}}],"has_more":false}`,
+    ]
+    expect send("b", `{"call":"volumes"}`) == [
+      `{"reply":"volumes","volumes":[`
+        + `{"name":"home","capacity":9000,"used":{"files":1,"folders":1,"bytes":70}},`
+        + `{"name":"usb","capacity":500,"used":{"files":0,"folders":0,"bytes":0}}]}`,
     ]
   })
 }
 
 test "a mistaken call keeps the connection, and another protocol loses it" with scenarios {
   with_server(() => {
-    mistake = write_bytes("a", `{"call":"dance"}` + "\n", 1s)
+    line = each(
+      `{"call":"dance"}`,
+      `{"call":"list","path":"/home/../usb"}`,
+      `{"call":"make_file","path":"/home/a","size":-1}`,
+      `{"call":"make_file","path":"/home/a","size":1,"contnet":"x"}`,
+    )
+    mistake = write_bytes("a", "{line}\n", 1s)
     expect mistake.bytes().starts_with(`{"reply":"bad_call",`) and not mistake.is_closed()
 
     stranger = write_bytes("a", "HELO there\n", 1s)

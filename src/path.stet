@@ -11,3 +11,59 @@ pub fn is_name(text: Str) -> Bool {
     and text != ".."
     and text.bytes.all(byte => byte != '/' and byte >= ' ' and byte != 0x7f)
 }
+
+// A path such as /home/docs/plan.txt, whose first name is a volume's. Each place has just one
+// spelling, so two paths are the same place exactly when they're equal.
+pub type TreePath {
+  // This has a slash after every name, so that /a/ is a prefix of /a/b/ but not of /ab/.
+  prefix: Text,
+}
+
+pub TreePath is Equal
+
+pub TreePath is Shown, FromText {
+  misfit = "must be a path such as /home/docs"
+
+  fn text(self) -> Text {
+    if @is_root() { "/" } else { @prefix.trim_suffix("/") }
+  }
+
+  fn read(text: Str) -> TreePath? {
+    if text == "/" { return root() }
+    if not (try text.strip_prefix("/")).split('/').all(is_name) { return none }
+    TreePath { prefix: "{text}/" }
+  }
+}
+
+// The folder that holds the volumes.
+pub fn root() -> TreePath { TreePath { prefix: "/" } }
+
+pub fn TreePath.is_root(self) -> Bool { @prefix == "/" }
+
+// The size of its text, in bytes.
+pub fn TreePath.size(self) -> Int { max(@prefix.size - 1, 1) }
+
+pub fn TreePath.join(self, name: Name) -> TreePath { TreePath { prefix: "{@prefix}{name}/" } }
+
+pub fn TreePath.parent(self) -> TreePath {
+  require not @is_root()
+
+  TreePath { prefix: "{@prefix.trim_suffix("/").cut_last('/').0}/" }
+}
+
+pub fn TreePath.name(self) -> Name {
+  @prefix.trim_suffix("/").cut_last('/').1 else panic("the root has no name")
+}
+
+pub fn TreePath.volume(self) -> Name {
+  root().name_toward(self) else panic("the root isn't on a volume")
+}
+
+// Returns true if `other` is this place, or is anywhere below it.
+pub fn TreePath.contains(self, other: TreePath) -> Bool { other.prefix.starts_with(@prefix) }
+
+// Returns the name in this folder that leads to `other`, if that's below it.
+pub fn TreePath.name_toward(self, other: TreePath) -> Name? {
+  rest = try other.prefix.strip_prefix(@prefix)
+  if rest.is_empty() { none } else { rest.cut('/').0 }
+}

@@ -1,20 +1,45 @@
 // What goes over the wire. Each message is one line of JSON, and README.md describes them.
 import json { Json }
-import ./path { Name }
-import ./volume { ByteCount }
+import ./path { Name, TreePath }
+import ./refusal { Refusal }
+import ./tree { Content, Entry }
+import ./volume { ByteCount, Tally }
 
-pub type Call = volumes(NoArguments)
+// ## Calls
+
+pub type Call = volumes | list(ListFolder) | make_folder(MakeFolder) | make_file(MakeFile)
+
 pub Call is Json { tag = :member("call") }
 
-pub data NoArguments {}
+pub data ListFolder { path: TreePath, after: Text = "" }
+pub data MakeFolder { path: TreePath }
+pub data MakeFile { path: TreePath, size: ByteCount, content: Content = "" }
+
+// ## Replies
 
 // Each call gets one reply, in the order of the calls.
-pub type Reply = volumes(Volumes) | bad_call(BadCall)
+pub type Reply = ok | volumes(Volumes) | listing(Listing) | refused(Refused) | bad_call(BadCall)
+
 pub Reply is Json { tag = :member("reply") }
 
 pub data Volumes { volumes: List<VolumeInfo> }
-pub data VolumeInfo { name: Name, capacity: ByteCount }
+pub data VolumeInfo { name: Name, capacity: ByteCount, used: Tally }
+pub data Listing { entries: List<ListedEntry>, has_more: Bool }
+pub data ListedEntry { name: Name, entry: EntryInfo }
+pub data Refused { reason: Refusal }
 pub data BadCall { problem: Text }
+
+pub type Kind = file | folder
+pub data EntryInfo { kind: Kind, size: ByteCount? = none, content: Content? = none }
+
+pub fn describe(entry: Entry) -> EntryInfo {
+  match entry {
+    :file(size, content) => EntryInfo { kind: :file, size, content }
+    :folder => EntryInfo { kind: :folder }
+  }
+}
+
+// ## Notices
 
 // The server sends these without being asked.
 pub type Notice = goodbye(Goodbye)

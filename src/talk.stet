@@ -27,7 +27,7 @@ pub fn handle_connection(edit connection: listener.Connection) {
       return
     }
 
-    send_reply(edit connection, calls.run(call))
+    send_reply(edit connection, calls.reply_to(call))
   }
 }
 

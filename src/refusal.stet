@@ -1,0 +1,13 @@
+// The reasons that a call is refused, or that an operation can't handle one of its files.
+import json { Json }
+
+pub type Refusal =
+  | missing
+  | not_a_folder
+  | name_taken
+  | outside_volumes  // Only volumes are at the top of the tree, and they can't be changed.
+  | no_space
+  | too_long  // A name or a path would be over its limit.
+  | server_full
+
+pub Refusal is Json

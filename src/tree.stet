@@ -1,0 +1,82 @@
+// The simulated tree of files and folders, and the volumes that hold it.
+import shared_state { KeyQueue, Table, Visitor }
+import ./path { Name, TreePath }
+import ./refusal { Refusal }
+import ./volume { ByteCount, Tally, Volume }
+
+pub const max_path_size = 1024
+
+// A file's bytes aren't stored. A short text stands for them, so that two files can be told apart.
+pub type Content = Text where it.size <= 256
+
+pub type Entry = file(size: ByteCount, content: Content) | folder
+
+pub fn Entry.tally(self) -> Tally {
+  match self {
+    :file(size, _) => Tally { files: 1, bytes: size }
+    :folder => Tally { folders: 1 }
+  }
+}
+
+pub type Tree {
+  pub readonly volumes: Table<Name, Volume> = Table(),
+  entries: Table<TreePath, Entry> = Table(),
+  children: Table<TreePath, KeyQueue<Name>> = Table(),  // This has a row for each folder.
+}
+
+pub fn Tree.new(capacities: [(Name, ByteCount)]) -> Tree {
+  var tree = Tree {}
+  tree.entries.put(path.root(), :folder)
+  tree.children.put(path.root(), KeyQueue())
+  for (name, capacity) in capacities {
+    tree.volumes.put(name, Volume(capacity))
+    tree.link(path.root().join(name), :folder)
+  }
+
+  tree
+}
+
+pub fn Tree.visit_tables(edit self, edit visitor: Visitor) {
+  @volumes.visit(edit visitor)
+  @entries.visit(edit visitor)
+  @children.visit_with_rows(edit visitor, visit_names)
+}
+
+fn visit_names(edit names: KeyQueue<Name>, edit visitor: Visitor) { names.visit(edit visitor) }
+
+// ## Reading
+
+pub fn Tree.get(self, place: TreePath) -> Entry? { @entries.get(place) }
+
+pub fn Tree.has(self, place: TreePath) -> Bool { @entries.has(place) }
+
+// Returns what's at a place that's known to be taken.
+pub fn Tree.at(self, place: TreePath) -> Entry { @entries.at(place) }
+
+pub fn Tree.check_folder(self, place: TreePath) fails Refusal {
+  entry = @get(place) else fail Refusal.missing
+  if entry is not :folder { fail Refusal.not_a_folder }
+}
+
+// Returns the names in a folder, in the order of their bytes.
+pub fn Tree.names_in(self, folder: TreePath) -> List<Name> { @children.at(folder).keys().sorted() }
+
+// ## Changing
+
+pub fn Tree.create(edit self, place: TreePath, entry: Entry) fails Refusal {
+  if @has(place) { fail Refusal.name_taken }
+  if place.parent().is_root() { fail Refusal.outside_volumes }
+  if place.size() > max_path_size { fail Refusal.too_long }
+  @check_folder(place.parent())
+  if not @volumes.at_to_edit(place.volume()).allocate(entry.tally()) { fail Refusal.no_space }
+  @link(place, entry)
+}
+
+// Puts an entry in its folder. The caller accounts for its room on the volume.
+fn Tree.link(edit self, place: TreePath, entry: Entry) {
+  require not @has(place)
+
+  @entries.put(place, entry)
+  @children.at_to_edit(place.parent()).push_back(place.name())
+  if entry is :folder { @children.put(place, KeyQueue()) }
+}
