@@ -62,6 +62,14 @@ pub fn TreePath.volume(self) -> Name {
 // Returns true if `other` is this place, or is anywhere below it.
 pub fn TreePath.contains(self, other: TreePath) -> Bool { other.prefix.starts_with(@prefix) }
 
+pub fn TreePath.overlaps(self, other: TreePath) -> Bool { @contains(other) or other.contains(self) }
+
+// Returns where this place ends up if `from`, which contains it, becomes `to`.
+pub fn TreePath.rebase(self, from: TreePath, to: TreePath) -> TreePath {
+  rest = @prefix.strip_prefix(from.prefix) else panic("`from` doesn't contain this place")
+  TreePath { prefix: "{to.prefix}{rest}" }
+}
+
 // Returns the name in this folder that leads to `other`, if that's below it.
 pub fn TreePath.name_toward(self, other: TreePath) -> Name? {
   rest = try other.prefix.strip_prefix(@prefix)

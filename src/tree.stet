@@ -1,4 +1,6 @@
 // The simulated tree of files and folders, and the volumes that hold it.
+part transfer
+
 import shared_state { KeyQueue, Table, Visitor }
 import ./path { Name, TreePath }
 import ./refusal { Refusal }
@@ -61,6 +63,26 @@ pub fn Tree.check_folder(self, place: TreePath) fails Refusal {
 // Returns the names in a folder, in the order of their bytes.
 pub fn Tree.names_in(self, folder: TreePath) -> List<Name> { @children.at(folder).keys().sorted() }
 
+// Returns a place and everything below it, in order of name, with each folder before its contents.
+pub fn Tree.walk(self, top: TreePath) -> List<TreePath> {
+  var places = List<TreePath>(), unvisited: List<TreePath> = [top]
+  while unvisited.pop() is some(place) {
+    if @at(place) is :folder {
+      for name in reverse @names_in(place) { unvisited.push(place.join(name)) }
+    }
+
+    places.push(place)
+  }
+
+  places
+}
+
+pub fn Tree.measure(self, places: [TreePath]) -> Tally {
+  var total = Tally {}
+  for place in places { total = total.plus(@at(place).tally()) }
+  total
+}
+
 // ## Changing
 
 pub fn Tree.create(edit self, place: TreePath, entry: Entry) fails Refusal {
@@ -68,9 +90,20 @@ pub fn Tree.create(edit self, place: TreePath, entry: Entry) fails Refusal {
   if place.parent().is_root() { fail Refusal.outside_volumes }
   if place.size() > max_path_size { fail Refusal.too_long }
   @check_folder(place.parent())
-  if not @volumes.at_to_edit(place.volume()).allocate(entry.tally()) { fail Refusal.no_space }
+  if not @volume_of(place).reserve(entry.tally()) { fail Refusal.no_space }
+  @volume_of(place).fill(entry.tally())
   @link(place, entry)
 }
+
+// Removes a place and everything below it.
+pub fn Tree.remove(edit self, top: TreePath) {
+  places = @walk(top)
+  size = @measure(places)
+  @volume_of(top).free(size)
+  for place in reverse places { @unlink(place) }
+}
+
+fn Tree.volume_of(edit self, place: TreePath) -> edit Volume { @volumes.at_to_edit(place.volume()) }
 
 // Puts an entry in its folder. The caller accounts for its room on the volume.
 fn Tree.link(edit self, place: TreePath, entry: Entry) {
@@ -79,4 +112,11 @@ fn Tree.link(edit self, place: TreePath, entry: Entry) {
   @entries.put(place, entry)
   @children.at_to_edit(place.parent()).push_back(place.name())
   if entry is :folder { @children.put(place, KeyQueue()) }
+}
+
+// Takes a file or an empty folder out of its folder. The caller accounts for its room.
+fn Tree.unlink(edit self, place: TreePath) {
+  @entries.remove(place)
+  @children.at_to_edit(place.parent()).remove(place.name())
+  @children.remove(place)
 }

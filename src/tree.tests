@@ -1,4 +1,4 @@
-import ./helpers { at }
+import ./helpers { at, layout_of, tree_of }
 
 test "a new entry needs a free name in a folder on a volume" {
   var tree = Tree([("home", 10)])
@@ -31,4 +31,58 @@ test "a path can have 1,024 bytes, and no more" {
 
   tree.create(folder.join("a"), :folder)
   expect tree.create(folder.join("ab"), :folder) fails :too_long
+}
+
+test "a volume holds 100,000 files and folders, and no more" {
+  var volume = Volume(0)
+  expect volume.reserve(Tally { files: 99_999 }) and volume.reserve(Tally { folders: 1 })
+  expect not volume.reserve(Tally { files: 1 })
+}
+
+// ## Transfers
+
+test "a move changes nothing until its last byte has arrived" {
+  before = "/home/a=30:new /usb/a=5:old"
+  var tree = tree_of(before)
+  var transfer = tree.begin(at("/home/a"), at("/usb/a"), true)
+  expect transfer.advance(29) == 29 and not transfer.is_complete()
+  expect layout_of(tree) == before
+
+  expect transfer.advance(29) == 1 and transfer.is_complete()
+  tree.finish(transfer)
+  expect layout_of(tree) == "/usb/a=30:new"
+  expect tree.volumes.at("home").used == Tally {}
+  expect tree.volumes.at("usb").used == Tally { files: 1, bytes: 30 }
+}
+
+test "a transfer keeps its room from others, until it's abandoned" {
+  before = "/home/a=60 /home/b=60"
+  var tree = tree_of(before)
+  transfer = tree.begin(at("/home/a"), at("/usb/a"), false)
+  expect tree.begin(at("/home/b"), at("/usb/b"), false) fails :no_space
+
+  tree.abandon(transfer)
+  expect layout_of(tree) == before and tree.volumes.at("usb").reserved == Tally {}
+  _ = tree.begin(at("/home/b"), at("/usb/b"), false)
+}
+
+test "a move within a full volume is complete at once, and replaces a whole folder" {
+  var tree = tree_of("/usb/new/ /usb/new/a=90 /usb/old/ /usb/old/b=10")
+  transfer = tree.begin(at("/usb/new"), at("/usb/old"), true)
+  expect transfer.is_complete()
+  tree.finish(transfer)
+  expect layout_of(tree) == "/usb/old/ /usb/old/a=90"
+  expect tree.volumes.at("usb").used == Tally { files: 1, folders: 1, bytes: 90 }
+}
+
+test "a transfer doesn't begin if one of its paths would be too long" {
+  name = "x".repeat(254)
+  var tree = tree_of("/usb/a/"), folder = at("/usb/a")
+  for _ in 0..3 {
+    folder = folder.join(name)
+    tree.create(folder, :folder)
+  }
+
+  expect tree.begin(at("/usb/a"), at("/usb/{"y".repeat(255)}"), true) fails :too_long
+  _ = tree.begin(at("/usb/a"), at("/usb/{name}"), true)
 }

@@ -1,0 +1,71 @@
+// Copies or moves one file, or one folder as a whole. Its bytes go into room that's set aside, and
+// the tree doesn't change until they've all arrived. So nobody ever sees half a file.
+part of tree
+
+pub type Transfer {
+  pub readonly source: TreePath,
+  pub readonly target: TreePath,
+  pub readonly is_move: Bool,
+  pub readonly size: Tally,
+  pub readonly bytes_copied: Size = 0,
+}
+  claim not @source.overlaps(@target)
+  claim @bytes_copied <= @size.bytes
+
+pub fn Transfer.is_complete(self) -> Bool { @bytes_copied == @size.bytes }
+
+// Copies up to `limit` more bytes, and returns how many that was.
+pub fn Transfer.advance(edit self, limit: Size) -> Size {
+  claim result <= limit and @bytes_copied == old @bytes_copied + result
+  claim result == limit or @is_complete()
+
+  count = min(limit, @size.bytes - @bytes_copied)
+  @bytes_copied += count
+  count
+}
+
+// A move within a volume only renames, so it takes no room and no time.
+pub fn is_rename(source: TreePath, target: TreePath, is_move: Bool) -> Bool {
+  is_move and source.volume() == target.volume()
+}
+
+fn Transfer.room_needed(self) -> Tally {
+  if is_rename(@source, @target, @is_move) { Tally {} } else { @size }
+}
+
+// The transfer has to be passed to `finish` or `abandon`, and until then the caller has to keep
+// others from changing the source or the target.
+pub fn Tree.begin(edit self, source: TreePath, target: TreePath, is_move: Bool) -> Transfer
+    fails Refusal {
+  require not source.overlaps(target)
+
+  places = @walk(source)
+  if places.any(place => place.rebase(source, target).size() > max_path_size) {
+    fail Refusal.too_long
+  }
+
+  var transfer = Transfer { source, target, is_move, size: @measure(places) }
+  if not @volume_of(target).reserve(transfer.room_needed()) { fail Refusal.no_space }
+  if is_rename(source, target, is_move) { _ = transfer.advance(transfer.size.bytes) }
+  transfer
+}
+
+pub fn Tree.abandon(edit self, transfer: Transfer) {
+  @volume_of(transfer.target).release(transfer.room_needed())
+}
+
+// Puts the copy in place of whatever is at the target. A move then removes its source.
+pub fn Tree.finish(edit self, transfer: Transfer) {
+  proved require transfer.is_complete()
+
+  Transfer { source, target, is_move, size, .. } = transfer
+  if @has(target) { @remove(target) }
+
+  places = @walk(source)
+  for place in places { @link(place.rebase(source, target), @at(place)) }
+  @volume_of(target).fill(transfer.room_needed())
+  if not is_move { return }
+
+  for place in reverse places { @unlink(place) }
+  if not is_rename(source, target, is_move) { @volume_of(source).free(size) }
+}
