@@ -2,7 +2,7 @@
 import json { Json }
 import ./path { Name, TreePath }
 import ./refusal { Refusal }
-import ./tree { Content, Entry }
+import ./tree { Content, Entry, Kind }
 import ./volume { ByteCount, Tally }
 
 // ## Calls
@@ -29,7 +29,6 @@ pub data ListedEntry { name: Name, entry: EntryInfo }
 pub data Refused { reason: Refusal }
 pub data BadCall { problem: Text }
 
-pub type Kind = file | folder
 pub data EntryInfo { kind: Kind, size: ByteCount? = none, content: Content? = none }
 
 pub fn describe(entry: Entry) -> EntryInfo {

@@ -6,6 +6,9 @@ pub type Refusal =
   | not_a_folder
   | name_taken
   | outside_volumes  // Only volumes are at the top of the tree, and they can't be changed.
+  | inside_itself
+  | already_there   // A move names the folder that its sources are in.
+  | no_destination  // The folder to copy or move into isn't there.
   | no_space
   | too_long  // A name or a path would be over its limit.
   | server_full

@@ -13,6 +13,15 @@ pub type Content = Text where it.size <= 256
 
 pub type Entry = file(size: ByteCount, content: Content) | folder
 
+pub type Kind = file | folder
+
+pub fn Entry.kind(self) -> Kind {
+  match self {
+    :file(_, _) => :file
+    :folder => :folder
+  }
+}
+
 pub fn Entry.tally(self) -> Tally {
   match self {
     :file(size, _) => Tally { files: 1, bytes: size }
@@ -59,6 +68,8 @@ pub fn Tree.check_folder(self, place: TreePath) fails Refusal {
   entry = @get(place) else fail Refusal.missing
   if entry is not :folder { fail Refusal.not_a_folder }
 }
+
+pub fn Tree.is_empty_folder(self, folder: TreePath) -> Bool { @children.at(folder).is_empty() }
 
 // Returns the names in a folder, in the order of their bytes.
 pub fn Tree.names_in(self, folder: TreePath) -> List<Name> { @children.at(folder).keys().sorted() }
