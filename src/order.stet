@@ -36,3 +36,26 @@ pub fn Order.new(action: Action, from: TreePath, take names: Set<Name>) -> Order
 }
 
 pub fn Order.is_move(self) -> Bool { @action is :move_into(_) }
+
+// ## Overlaps
+// An order holds its sources, its destination, and everything below them. There can be thousands of
+// sources, so these look names up and don't compare each pair of paths.
+
+// Returns true if the place is one of the sources, or is below one.
+pub fn Order.selects(self, place: TreePath) -> Bool {
+  @from.name_toward(place) is some(name) and @names.has(name)
+}
+
+pub fn Order.holds(self, place: TreePath) -> Bool {
+  @selects(place) or (@action.destination() is some(into) and into.contains(place))
+}
+
+// Returns true if both orders hold some place.
+pub fn Order.overlaps(self, other: Order) -> Bool {
+  (@from == other.from and @names.has_any(other.names)) or @reaches(other) or other.reaches(self)
+}
+
+// Returns true if this holds the other's destination, or the folder that its sources are in.
+fn Order.reaches(self, other: Order) -> Bool {
+  @holds(other.from) or (other.action.destination() is some(into) and @holds(into))
+}

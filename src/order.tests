@@ -19,3 +19,35 @@ test "volumes can't be added or taken away" {
   expect Order(:discard, at("/"), Set.of(["home"])) fails :outside_volumes
   expect Order(:copy_into(at("/")), at("/home"), Set.of(["a"])) fails :outside_volumes
 }
+
+// Returns every order in a small tree, beside the tops of what it holds.
+fn small_orders() -> List<(Order, List<Text>)> {
+  folders = ["/v", "/v/a", "/v/ab", "/v/a/a", "/v/a/ab", "/v/a/a/a", "/w"]
+  selections: List<List<Name>> = [["a"], ["ab"], ["a", "ab"]]
+  var orders = List<(Order, List<Text>)>()
+  for from in folders {
+    for names in selections {
+      sources = names.map(name => "{from}/{name}/")
+      orders.push((Order(:discard, at(from), Set.of(names)), sources))
+      for into in folders {
+        order = Order(:copy_into(at(into)), at(from), Set.of(names)) catch :inside_itself {
+          continue
+        }
+
+        orders.push((order, sources + ["{into}/"]))
+      }
+    }
+  }
+
+  orders
+}
+
+test "two orders overlap exactly when a folder of one is in a folder of the other" {
+  orders = small_orders()
+  for (first, mine) in orders {
+    for (second, theirs) in orders {
+      expect first.overlaps(second)
+        == mine.any(a => theirs.any(b => a.starts_with(b) or b.starts_with(a)))
+    }
+  }
+}

@@ -1,0 +1,51 @@
+// Decides which operations may run. Each waits for the earlier ones that overlap it, so those that
+// overlap run in the order that they came, and none can be overtaken forever.
+import ./order { Order }
+
+pub type OperationId = Int
+
+data Ticket { order: Frozen<Order>, waits_for: Set<OperationId> }
+
+pub type Turns { tickets: Map<OperationId, Ticket> = Map(), last_id: OperationId = 0 }
+  claim every id, _ in @tickets { id <= @last_id }
+  // An operation waits for exactly the earlier ones that overlap it and haven't left.
+  claim every id, ticket in @tickets {
+    every other: OperationId {
+      ticket.waits_for.has(other)
+        == (other < id
+          and @tickets.get(other) is some(earlier)
+          and earlier.order.overlaps(ticket.order))
+    }
+  }
+
+pub fn Turns.new() -> Turns { Turns {} }
+
+// Puts an order at the end of the line, and returns a new id for it.
+pub fn Turns.join(edit self, order: Frozen<Order>) -> OperationId {
+  var waits_for = Set<OperationId>()
+  for id, earlier in @tickets {
+    invariant every other: OperationId {
+      waits_for.has(other)
+        == (not _rest.has(other)
+          and @tickets.get(other) is some(seen)
+          and seen.order.overlaps(order))
+    }
+
+    if earlier.order.overlaps(order) { waits_for.add(id) }
+  }
+
+  @last_id += 1
+  @tickets[@last_id] = Ticket { order, waits_for }
+  @last_id
+}
+
+pub fn Turns.leave(edit self, id: OperationId) {
+  @tickets.swap_remove(id)
+  for _, edit ticket in @tickets { ticket.waits_for.swap_remove(id) }
+}
+
+pub fn Turns.is_due(self, id: OperationId) -> Bool { @tickets[id].waits_for.is_empty() }
+
+pub fn Turns.waits_for(self, id: OperationId) -> List<OperationId> {
+  @tickets[id].waits_for.keys().sorted()
+}
