@@ -1,24 +1,28 @@
 // Carries out one call, and returns its reply.
 import shared_state
 import server/config
+import ./order { Action, Order }
 import ./path { TreePath }
-import ./protocol { Call, ListedEntry, Listing, Refused, Reply, VolumeInfo, Volumes }
+import ./protocol { Call, ListedEntry, Listing, Names, Refused, Reply, VolumeInfo, Volumes }
 import ./refusal { Refusal }
-import ./state { Shared }
+import ./state { Shared, WindowId }
 import ./tree { Entry, Tree }
 
 const listing_page_size = 1000
 
-pub fn reply_to(call: Call) -> Reply {
-  run(call) catch reason { :refused(Refused { reason }) }
+pub fn reply_to(window: WindowId, call: Call) -> Reply {
+  run(window, call) catch reason { :refused(Refused { reason }) }
 }
 
-fn run(call: Call) -> Reply fails Refusal {
+fn run(window: WindowId, call: Call) -> Reply fails Refusal {
   match call {
     :volumes => :volumes(shared_state.read(Shared, state => describe_volumes(state.tree)))
     :list(page) => :listing(shared_state.read(Shared, state => list_folder(state.tree, page)))
     :make_folder(folder) => create(folder.path, :folder)
     :make_file(file) => create(file.path, :file(file.size, file.content))
+    :copy_files(files) => submit(window, :copy_into(files.into), files.from, files.names)
+    :move_files(files) => submit(window, :move_into(files.into), files.from, files.names)
+    :discard(files) => submit(window, :discard, files.from, files.names)
   }
 }
 
@@ -45,4 +49,10 @@ fn create(place: TreePath, entry: Entry) -> Reply fails Refusal {
   if not config.has_memory_for_growth() { fail Refusal.server_full }
   shared_state.change(Shared, (state, _) => state.create(place, entry))
   :ok
+}
+
+fn submit(window: WindowId, action: Action, from: TreePath, names: Names) -> Reply fails Refusal {
+  if not config.has_memory_for_growth() { fail Refusal.server_full }
+  order = Frozen.of(Order(action, from, names))
+  :accepted(shared_state.change(Shared, (state, tx) => state.submit(edit tx, window, order)))
 }

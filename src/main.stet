@@ -1,4 +1,4 @@
-// fileops --listen HOST:PORT --volume NAME=BYTES...
+// fileops --listen HOST:PORT --volume NAME=BYTES... [--speed BYTES]
 //
 // Copies, moves and discards files in a simulated tree, for any number of file windows at once.
 import cli
@@ -6,24 +6,26 @@ import net
 import tasks
 import server/listener
 import ./path { Name }
-import ./state { Shared }
+import ./state { Shared, State }
 import ./talk
 import ./tree { Tree }
 import ./volume { ByteCount }
+import ./worker { Speed }
 
 data Options {
   listen: net.Address,               // where windows connect
   volumes: List<(Name, ByteCount)>,  // a volume and its capacity
+  speed: Speed = 100_000_000,        // how many bytes each operation copies in a second
 }
   where volumes.size > 0, "give at least one --volume",
     Map.of_pairs(volumes).size == volumes.size, "two volumes have the same name"
 
-Options is cli.Cli { volumes as "--volume NAME=BYTES" }
+Options is cli.Cli { volumes as "--volume NAME=BYTES", speed as "--speed BYTES" }
 
 // The exit code is 2 for a bad option, and 1 for any other failure.
 fn main() {
-  Options { listen: address, volumes } = cli.read<Options>("fileops")
-  with Shared = state.new(Tree(volumes)) {
+  Options { listen: address, volumes, speed } = cli.read<Options>("fileops")
+  with Shared = state.share(State(Tree(volumes))) {
     has_listened = listener.serve(
       address.host,
       address.port,
@@ -31,6 +33,7 @@ fn main() {
       port => Console.line("listening on {address.line_with_port(port)}"),
       connection => talk.handle_connection(edit connection),
       talk.send_goodbye,
+      background: () => worker.run(speed),
     )
     if not has_listened { tasks.quit(1) }
   }

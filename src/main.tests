@@ -1,10 +1,16 @@
 // These tests run the real main on a simulated network and clock.
-import server/scenarios { checkpoint, send_sigterm, write_bytes }
+import json
+import tasks
+import server/scenarios { checkpoint, send_sigterm, write_bytes, write_bytes_until }
 
+// An operation copies 10 bytes in each tenth of a second.
 fn with_server(scenario: fn()) {
   scenarios.run(
     main,
-    settings: ["--listen", "127.0.0.1:8090", "--volume", "usb=500", "--volume", "home=9000"],
+    settings: [
+      "--listen", "127.0.0.1:8090", "--volume", "usb=500", "--volume", "home=9000", "--speed",
+      "100",
+    ],
     scenario,
   )
 }
@@ -14,6 +20,33 @@ fn send(window: Str, line: Str) -> List<Text> {
   write_bytes(window, "{line}\n", 1s).bytes().utf8_lossy().lines().map(each => copy each)
 }
 
+// Like `send`, but reads on until a line has arrived that contains `last`.
+fn send_until(window: Str, line: Str, last: Str) -> List<Text> {
+  reply = write_bytes_until(
+    window,
+    if line.is_empty() { "" } else { "{line}\n" },
+    60s,
+    so_far => so_far.bytes().contains(last) and so_far.bytes().ends_with("\n"),
+  )
+  expect reply.bytes().contains(last)
+  reply.bytes().utf8_lossy().lines().map(each => copy each)
+}
+
+fn make_folder(path: Str) {
+  expect send("setup", `{"call":"make_folder","path":` + json.quote(path) + "}") == [ok]
+}
+
+fn make_file(path: Str, size: Int) {
+  expect send("setup", `{"call":"make_file","path":` + json.quote(path) + `,"size":` + "{size}}")
+    == [ok]
+}
+
+fn names_in(path: Str) -> List<Text> {
+  listing = json.parse(send("setup", `{"call":"list","path":` + json.quote(path) + "}")[0])
+  listing.at("entries").items().map(entry => copy entry.at("name").text())
+}
+
+const ended = `"notice":"ended"`
 const ok = `{"reply":"ok"}`
 
 fn refused(reason: Str) -> Text { "\{\"reply\":\"refused\",\"reason\":\"{reason}\"}" }
@@ -65,5 +98,67 @@ test "a shutdown says goodbye, and doesn't wait for an idle window" with scenari
     expect checkpoint().at - since.at < 1000
     expect write_bytes("a", "", 1s).bytes()
       == `{"notice":"goodbye","reason":"shutting_down"}` + "\n"
+  })
+}
+
+// ## Operations
+
+test "a move is counted, reports its progress and ends with an account" with scenarios {
+  with_server(() => {
+    make_file("/home/a", 15)
+    total = `"total":{"files":1,"folders":0,"bytes":15}}`
+    expect send_until("a", `{"call":"move","from":"/home","names":["a","b"],"into":"/usb"}`, ended)
+      == [
+        `{"reply":"accepted","operation":1,"waits_for":[]}`,
+        `{"notice":"started","operation":1,` + total,
+        `{"notice":"progress","operation":1,"handled":{"files":0,"folders":0,"bytes":10},` + total,
+        `{"notice":"progress","operation":1,"handled":{"files":1,"folders":0,"bytes":15},` + total,
+        `{"notice":"account","operation":1,"items":[`
+          + `{"path":"/home/b","outcome":"failed","reason":"missing"},`
+          + `{"path":"/home/a","kind":"file","outcome":"moved","target":"/usb/a"}]}`,
+        `{"notice":"ended","operation":1,"ending":"finished","outcomes":{"failed":1,"moved":1}}`,
+      ]
+    expect names_in("/home") == [] and names_in("/usb") == ["a"]
+  })
+}
+
+test "a folder can't be moved inside itself" with scenarios {
+  with_server(() => {
+    expect send("a", `{"call":"move","from":"/home","names":["a"],"into":"/home/a/b"}`)
+      == [refused("inside_itself")]
+  })
+}
+
+test "an overlapping operation waits, and a separate one doesn't" with scenarios {
+  with_server(() => {
+    make_folder("/home/docs")
+    make_file("/home/docs/big", 400)
+    make_file("/home/note", 1)
+    _ = send_until("a", `{"call":"copy","from":"/home","names":["docs"],"into":"/usb"}`, "started")
+    expect send("b", `{"call":"discard","from":"/home/docs","names":["big"]}`)
+      == [`{"reply":"accepted","operation":2,"waits_for":[1]}`]
+    expect send("c", `{"call":"make_folder","path":"/home/docs/new"}`) == [refused("busy")]
+
+    _ = send_until("c", `{"call":"discard","from":"/home","names":["note"]}`, ended)
+    expect names_in("/home/docs") == ["big"] and names_in("/usb/docs") == []
+
+    _ = send_until("b", "", ended)
+    expect names_in("/home/docs") == [] and names_in("/usb/docs") == ["big"]
+  })
+}
+
+test "when three windows move one file at once, just one of them gets it" with scenarios {
+  with_server(() => {
+    make_file("/home/a", 30)
+    for i in 0..3 { make_folder("/usb/{i}") }
+    summaries = simulate(only: [], () => tasks.map_index(3, i => {
+      call = `{"call":"move","from":"/home","names":["a"],"into":` + "\"/usb/{i}\"}"
+      copy send_until("window-{i}", call, ended).last() else panic("no summary")
+    }))
+
+    expect summaries.count(summary => summary.contains(`{"failed":1}`)) == 2
+    for i, summary in summaries {
+      expect (names_in("/usb/{i}") == ["a"]) == summary.contains(`{"moved":1}`)
+    }
   })
 }

@@ -1,24 +1,47 @@
 // What goes over the wire. Each message is one line of JSON, and README.md describes them.
 import json { Json }
+import ./account { Account, Line }
 import ./path { Name, TreePath }
 import ./refusal { Refusal }
 import ./tree { Content, Entry, Kind }
+import ./turns { OperationId }
 import ./volume { ByteCount, Tally }
 
 // ## Calls
 
-pub type Call = volumes | list(ListFolder) | make_folder(MakeFolder) | make_file(MakeFile)
+pub type Call =
+  | volumes
+  | list(ListFolder)
+  | make_folder(MakeFolder)
+  | make_file(MakeFile)
+  | copy_files(Carry)
+  | move_files(Carry)
+  | discard(Discard)
 
-pub Call is Json { tag = :member("call") }
+pub Call is Json {
+  tag = :member("call")
+  copy_files as "copy"
+  move_files as "move"
+}
 
 pub data ListFolder { path: TreePath, after: Text = "" }
 pub data MakeFolder { path: TreePath }
 pub data MakeFile { path: TreePath, size: ByteCount, content: Content = "" }
+pub data Carry { from: TreePath, names: Names, into: TreePath }
+pub data Discard { from: TreePath, names: Names }
+
+pub type Names = Set<Name> where 1 <= it.size <= 10_000, "must have 1 to 10000 names"
 
 // ## Replies
 
 // Each call gets one reply, in the order of the calls.
-pub type Reply = ok | volumes(Volumes) | listing(Listing) | refused(Refused) | bad_call(BadCall)
+pub type Reply =
+  | ok
+  | volumes(Volumes)
+  | listing(Listing)
+  | accepted(Accepted)
+  | refused(Refused)
+  | bad_call(BadCall)
 
 pub Reply is Json { tag = :member("reply") }
 
@@ -26,6 +49,7 @@ pub data Volumes { volumes: List<VolumeInfo> }
 pub data VolumeInfo { name: Name, capacity: ByteCount, used: Tally }
 pub data Listing { entries: List<ListedEntry>, has_more: Bool }
 pub data ListedEntry { name: Name, entry: EntryInfo }
+pub data Accepted { operation: OperationId, waits_for: List<OperationId> }
 pub data Refused { reason: Refusal }
 pub data BadCall { problem: Text }
 
@@ -41,8 +65,34 @@ pub fn describe(entry: Entry) -> EntryInfo {
 // ## Notices
 
 // The server sends these without being asked.
-pub type Notice = goodbye(Goodbye)
+pub type Notice =
+  | started(Started)
+  | progress(Progress)
+  | account(AccountPage)
+  | ended(Ended)
+  | goodbye(Goodbye)
+
 pub Notice is Json { tag = :member("notice") }
 
+pub data Started { operation: OperationId, total: Tally }
+pub data Progress { operation: OperationId, handled: Tally, total: Tally }
+pub data AccountPage { operation: OperationId, items: List<Line> }
+pub data Ended { operation: OperationId, ending: Ending, outcomes: Map<Text, Int> }
+pub type Ending = finished
 pub data Goodbye { reason: GoodbyeReason }
 pub type GoodbyeReason = server_full | shutting_down | too_slow | line_too_long
+
+const account_page_size = 100
+
+// Returns an operation's last notices, which are the pages of its account and then a summary.
+pub fn closing_notices(operation: OperationId, ending: Ending, account: Account) -> List<Notice> {
+  var lines = List<Line>(), outcomes = Map<Text, Int>(), notices = List<Notice>()
+  account.lines.each(line => lines.push(line))
+  for line in lines { outcomes.increment(line.outcome.name) }
+  for page in lines.chunks(account_page_size) {
+    notices.push(:account(AccountPage { operation, items: copy page }))
+  }
+
+  notices.push(:ended(Ended { operation, ending, outcomes }))
+  notices
+}

@@ -11,6 +11,8 @@ pub type Refusal =
   | no_destination  // The folder to copy or move into isn't there.
   | no_space
   | too_long  // A name or a path would be over its limit.
+  | busy      // A running operation holds the place.
+  | too_many_operations
   | server_full
 
 pub Refusal is Json

@@ -1,9 +1,11 @@
-// Handles one connection: it reads each call and sends the reply.
+// Handles one connection: it reads each call, and sends the replies and the window's notices.
 import json
 import net
+import shared_state
 import server/listener
 import ./calls
 import ./protocol { BadCall, Call, Goodbye, GoodbyeReason, Notice, Reply }
+import ./state { Shared, WindowId, notice_added_for }
 
 const max_line_size = 1 << 20
 
@@ -15,10 +17,28 @@ pub const options: listener.Options = listener.Options {
   memory_per_connection: 2 * max_line_size,
 }
 
+// However the connection ends, even in a panic, its Window is dropped, and that runs the cleanup.
+unique type Window { id: WindowId } cleanup close_window(id)
+
+fn close_window(id: WindowId) {
+  shared_state.change(Shared, (state, _) => state.close_window(id))
+}
+
 pub fn handle_connection(edit connection: listener.Connection) {
+  window = Window { id: shared_state.change(Shared, (state, _) => state.open_window()) }
   loop {
+    // No call is read until these are sent, so a window that doesn't read can't pile up more work.
+    for notice in shared_state.change(Shared, (state, _) => state.take_notices(window.id)) {
+      connection.send("{json.encode(notice)}\n")
+    }
+
     connection.mark_idle()
-    line = connection.read_line(max_line_size)
+    line = connection.read_line_or(
+      max_line_size,
+      notice_added_for(window.id),
+      () => shared_state.read(Shared, state => state.has_notices(window.id)),
+    ) else continue
+
     call = json.decode_strict<Call>(line) catch e {
       send_reply(edit connection, :bad_call(BadCall { problem: "{e}" }))
 
@@ -27,7 +47,7 @@ pub fn handle_connection(edit connection: listener.Connection) {
       return
     }
 
-    send_reply(edit connection, calls.reply_to(call))
+    send_reply(edit connection, calls.reply_to(window.id, call))
   }
 }
 

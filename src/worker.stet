@@ -1,0 +1,27 @@
+// Drives the operations. In each tick, every one takes a step, so they all run at once.
+import shared_state
+import tasks
+import ./state { Shared, State }
+import ./volume { ByteCount }
+
+const ticks_per_second = 10
+
+// The bytes that one operation copies in a second.
+pub type Speed = ByteCount where it >= ticks_per_second
+
+pub fn run(speed: Speed) {
+  while state.operation_added.wait_until(
+    forever,
+    () => shared_state.read(Shared, State.has_operations),
+  ) {
+    for id in shared_state.read(Shared, State.operations) {
+      shared_state.change(
+        Shared,
+        (state, tx) => state.advance(edit tx, id, speed / ticks_per_second),
+      )
+      if not tasks.yield_now() { return }
+    }
+
+    if tasks.sleep(1s / ticks_per_second) is not :woke { return }
+  }
+}
