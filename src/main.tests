@@ -1,7 +1,7 @@
 // These tests run the real main on a simulated network and clock.
 import json
 import tasks
-import server/scenarios { checkpoint, send_sigterm, write_bytes, write_bytes_until }
+import server/scenarios { checkpoint, close, send_sigterm, write_bytes, write_bytes_until }
 
 // An operation copies 10 bytes in each tenth of a second.
 fn with_server(scenario: fn()) {
@@ -160,5 +160,48 @@ test "when three windows move one file at once, just one of them gets it" with s
     for i, summary in summaries {
       expect (names_in("/usb/{i}") == ["a"]) == summary.contains(`{"moved":1}`)
     }
+  })
+}
+
+// ## Canceling
+
+const move_big = `{"call":"move","from":"/home","names":["big"],"into":"/usb"}`
+
+test "only its own window can cancel an operation, and no half file is left" with scenarios {
+  with_server(() => {
+    make_file("/home/big", 400)
+    _ = send_until("a", move_big, "progress")
+    expect send("b", `{"call":"cancel","operation":1}`) == [refused("no_such_operation")]
+    expect send_until("a", `{"call":"cancel","operation":1}`, ended).last_items(3) == [
+      ok,
+      `{"notice":"account","operation":1,"items":[{"path":"/home/big","kind":"file","outcome":"canceled"}]}`,
+      `{"notice":"ended","operation":1,"ending":"canceled","outcomes":{"canceled":1}}`,
+    ]
+    expect send("a", `{"call":"cancel","operation":1}`) == [refused("no_such_operation")]
+    expect names_in("/home") == ["big"] and names_in("/usb") == []
+    make_file("/usb/all the room", 500)
+  })
+}
+
+test "an operation that's canceled while it waits still accounts for its files" with scenarios {
+  with_server(() => {
+    make_file("/home/big", 400)
+    _ = send_until("a", move_big, "progress")
+    _ = send("b", `{"call":"discard","from":"/home","names":["big"]}`)
+    expect send("b", `{"call":"cancel","operation":2}`)[1]
+      == `{"notice":"account","operation":2,"items":[{"path":"/home/big","kind":"file","outcome":"canceled"}]}`
+    _ = send_until("a", "", `{"moved":1}`)
+  })
+}
+
+test "a window that disconnects gives up its turns and its room" with scenarios {
+  with_server(() => {
+    make_file("/home/big", 400)
+    _ = send_until("a", move_big, "progress")
+    _ = send_until("a", `{"call":"discard","from":"/home","names":["big"]}`, "accepted")
+    expect send("b", move_big) == [`{"reply":"accepted","operation":3,"waits_for":[1,2]}`]
+    close("a")
+    _ = send_until("b", "", `{"moved":1}`)
+    expect names_in("/home") == [] and names_in("/usb") == ["big"]
   })
 }

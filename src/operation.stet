@@ -85,6 +85,20 @@ pub fn Operation.step(edit self, edit tree: Tree, byte_limit: Size) {
   if @is_finished() { @remove_emptied_folders(edit tree) }
 }
 
+// Stops for good. What's done stays done, and the rest stays as it was.
+pub fn Operation.cancel(edit self, edit tree: Tree) {
+  if @transfer.take() is some(transfer) {
+    tree.abandon(transfer)
+    @record_all(tree, Line { path: transfer.source, outcome: :canceled })
+  }
+
+  while @jobs.pop_front() is some(job) {
+    @record_all(tree, Line { path: job.source(), outcome: :canceled })
+  }
+
+  @remove_emptied_folders(edit tree)
+}
+
 // ## Jobs
 
 fn Operation.discard(edit self, edit tree: Tree, source: TreePath) {
@@ -140,7 +154,10 @@ fn Operation.remove_emptied_folders(edit self, edit tree: Tree) {
         outcome: if is_empty { :moved } else { :partly_moved },
         target: folder.target,
       }
-      :discard(source) => Line { path: source, outcome: :discarded }
+      :discard(source) => Line {
+        path: source,
+        outcome: if is_empty { :discarded } else { :canceled },
+      }
     })
 
     if is_empty { tree.remove(job.source()) }

@@ -88,3 +88,33 @@ test "nothing moves if the destination isn't a folder" {
   expect operation.report()
     == ["/home/docs/old failed no_destination", "/home/docs/old/b failed no_destination"]
 }
+
+// ## Canceling
+
+test "canceling a move keeps each file whole, on one side or the other" {
+  var tree = tree_of("{docs} /home/docs/z=1")
+  var operation = start(tree, :move_into(at("/usb")), "/home", "docs")
+  operation.step(edit tree, 79)
+  operation.cancel(edit tree)
+  expect layout_of(tree)
+    == "/home/docs/ /home/docs/old/ /home/docs/old/b=50 /home/docs/z=1 /usb/docs/ /usb/docs/a=30 /usb/docs/old/"
+  expect tree.volumes.at("usb").reserved == Tally {}
+  expect operation.report() == [
+    "/home/docs/a moved /usb/docs/a",
+    "/home/docs/old/b canceled",
+    "/home/docs/z canceled",
+    "/home/docs/old partly_moved /usb/docs/old",
+    "/home/docs partly_moved /usb/docs",
+  ]
+}
+
+test "canceling a long discard keeps the files that it hasn't reached" {
+  var tree = tree_of("/home/docs/")
+  for i in 0..max_jobs_per_step { tree.create(at("/home/docs/{i.zero_pad(4)}"), :file(0, "")) }
+  var operation = start(tree, :discard, "/home", "docs")
+  operation.step(edit tree, 0)
+  operation.cancel(edit tree)
+  expect layout_of(tree) == "/home/docs/ /home/docs/1999=0"
+  expect operation.report().last_items(3)
+    == ["/home/docs/1998 discarded", "/home/docs/1999 canceled", "/home/docs canceled"]
+}

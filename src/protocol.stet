@@ -17,6 +17,7 @@ pub type Call =
   | copy_files(Carry)
   | move_files(Carry)
   | discard(Discard)
+  | cancel(Cancel)
 
 pub Call is Json {
   tag = :member("call")
@@ -29,6 +30,7 @@ pub data MakeFolder { path: TreePath }
 pub data MakeFile { path: TreePath, size: ByteCount, content: Content = "" }
 pub data Carry { from: TreePath, names: Names, into: TreePath }
 pub data Discard { from: TreePath, names: Names }
+pub data Cancel { operation: OperationId }
 
 pub type Names = Set<Name> where 1 <= it.size <= 10_000, "must have 1 to 10000 names"
 
@@ -78,7 +80,7 @@ pub data Started { operation: OperationId, total: Tally }
 pub data Progress { operation: OperationId, handled: Tally, total: Tally }
 pub data AccountPage { operation: OperationId, items: List<Line> }
 pub data Ended { operation: OperationId, ending: Ending, outcomes: Map<Text, Int> }
-pub type Ending = finished
+pub type Ending = finished | canceled
 pub data Goodbye { reason: GoodbyeReason }
 pub type GoodbyeReason = server_full | shutting_down | too_slow | line_too_long
 

@@ -10,8 +10,9 @@ pub type Refusal =
   | already_there   // A move names the folder that its sources are in.
   | no_destination  // The folder to copy or move into isn't there.
   | no_space
-  | too_long  // A name or a path would be over its limit.
-  | busy      // A running operation holds the place.
+  | too_long           // A name or a path would be over its limit.
+  | busy               // A running operation holds the place.
+  | no_such_operation  // It has ended, or it isn't this window's.
   | too_many_operations
   | server_full
 

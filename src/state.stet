@@ -71,7 +71,18 @@ pub fn State.open_window(edit self) -> WindowId {
   window
 }
 
-pub fn State.close_window(edit self, window: WindowId) { @outboxes.remove(window) }
+// Cancels the window's operations too, since nobody is left to answer for them.
+pub fn State.close_window(edit self, window: WindowId) {
+  for id in @submissions.keys_where((_, each) => each.window == window) {
+    if edit @submissions.at_to_edit(id).operation is some(operation) {
+      operation.cancel(edit @tree)
+    }
+
+    @forget(id)
+  }
+
+  @outboxes.remove(window)
+}
 
 pub fn State.has_notices(self, window: WindowId) -> Bool { not @outboxes.at(window).is_empty() }
 
@@ -83,14 +94,11 @@ pub fn State.take_notices(edit self, window: WindowId) -> List<Frozen<Notice>> {
 }
 
 fn State.tell(edit self, edit tx: Tx, window: WindowId, take notice: Notice) {
-  edit outbox = @outboxes.get_to_edit(window) else return
-  outbox.push_back(Frozen.of(notice))
+  @outboxes.at_to_edit(window).push_back(Frozen.of(notice))
   tx.wake_all(notice_added_for(window))
 }
 
-fn State.is_behind(self, window: WindowId) -> Bool {
-  @outboxes.get(window) is some(outbox) and outbox.size() >= max_backlog
-}
+fn State.is_behind(self, window: WindowId) -> Bool { @outboxes.at(window).size() >= max_backlog }
 
 // ## Calls
 
@@ -113,6 +121,19 @@ pub fn State.submit(edit self, edit tx: Tx, window: WindowId, order: Frozen<Orde
   @submissions.put(id, Submission { window, order })
   tx.wake_all(operation_added)
   Accepted { operation: id, waits_for: @turns.waits_for(id) }
+}
+
+pub fn State.cancel(edit self, edit tx: Tx, window: WindowId, id: OperationId) fails Refusal {
+  @check_owner(window, id)
+
+  // One that's still waiting is counted now, so that it too has an account of every file.
+  if @submissions.at(id).operation is none { _ = @count_work(id) }
+  @submissions.at_to_edit(id).running().cancel(edit @tree)
+  @end(edit tx, id, :canceled)
+}
+
+fn State.check_owner(self, window: WindowId, id: OperationId) fails Refusal {
+  if @submissions.get(id)?.window != window { fail Refusal.no_such_operation }
 }
 
 // ## Running operations
@@ -164,6 +185,10 @@ fn State.end(edit self, edit tx: Tx, id: OperationId, ending: Ending) {
   window = @submissions.at(id).window
   notices = protocol.closing_notices(id, ending, @submissions.at(id).running().account)
   for notice in take notices { @tell(edit tx, window, notice) }
+  @forget(id)
+}
+
+fn State.forget(edit self, id: OperationId) {
   @submissions.remove(id)
   @turns.edit_value(turns => turns.leave(id))
 }
