@@ -1,6 +1,7 @@
 // The record of what an operation did with each file and folder.
 import json { Json }
 import shared_state { Queue, Visitor }
+import ./clash { Choice }
 import ./path { TreePath }
 import ./refusal { Refusal }
 import ./tree { Entry, Kind }
@@ -11,6 +12,7 @@ pub type Outcome =
   | moved
   | partly_moved  // The folder is at the target, but the source stays, as something is still in it.
   | discarded
+  | skipped
   | canceled
   | failed
 
@@ -19,6 +21,7 @@ pub data Line is Json {
   kind: Kind? = none,  // This is none if nothing was there.
   outcome: Outcome,
   target: TreePath? = none,
+  choice: Choice? = none,  // How its clash was settled, if it had one.
   reason: Refusal? = none,
 }
 

@@ -23,6 +23,10 @@ fn run(window: WindowId, call: Call) -> Reply fails Refusal {
     :copy_files(files) => submit(window, :copy_into(files.into), files.from, files.names)
     :move_files(files) => submit(window, :move_into(files.into), files.from, files.names)
     :discard(files) => submit(window, :discard, files.from, files.names)
+    :answer(answer) => {
+      shared_state.change(Shared, (state, tx) => state.answer(edit tx, window, answer))
+      :ok
+    }
     :cancel(cancel) => {
       shared_state.change(Shared, (state, tx) => state.cancel(edit tx, window, cancel.operation))
       :ok

@@ -205,3 +205,22 @@ test "a window that disconnects gives up its turns and its room" with scenarios 
     expect names_in("/home") == [] and names_in("/usb") == ["big"]
   })
 }
+
+// ## Clashes
+
+test "a clash calls back, and only the window that was asked can answer" with scenarios {
+  with_server(() => {
+    make_file("/home/big", 30)
+    make_folder("/usb/big")
+    expect send_until("a", move_big, "question").last()
+      == `{"notice":"question","operation":1,"question":1,"source":"/home/big","target":"/usb/big",`
+        + `"incoming":{"kind":"file","size":30,"content":""},"existing":{"kind":"folder"},`
+        + `"choices":["skip","replace","keep_both"]}`
+
+    answer = `{"call":"answer","operation":1,"question":1,"choice":"keep_both"}`
+    expect send("b", answer) == [refused("no_such_operation")]
+    expect send("a", answer.replace("keep_both", "merge")) == [refused("not_offered")]
+    _ = send_until("a", answer, `"target":"/usb/big (2)","choice":"keep_both"`)
+    expect names_in("/usb") == ["big", "big (2)"]
+  })
+}

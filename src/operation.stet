@@ -2,6 +2,7 @@
 // its sources or its destination.
 import shared_state { Queue, Visitor }
 import ./account { Account, Line, Outcome }
+import ./clash { Choice, Clash, numbered_name }
 import ./order { Order }
 import ./path { TreePath }
 import ./refusal { Refusal }
@@ -14,15 +15,21 @@ const max_jobs_per_step = 2000
 // A source, with everything below it, that's yet to be dealt with.
 type Job = place(Placement) | discard(TreePath)
 
-data Placement { source: TreePath, target: TreePath }
+data Placement { source: TreePath, target: TreePath, choice: Choice? = none }
 
-// Each source is in the account, in `opened`, or under one job or the transfer, and only there.
+data Underway { transfer: Transfer, choice: Choice? }
+
+// Each source is in exactly one place: the account, `opened`, or under a job, a clash or
+// `underway`.
 pub type Operation {
   order: Frozen<Order>,
   pub readonly total: Tally = Tally {},
   pub readonly account: Account = Account(),
   jobs: Queue<Job> = Queue(),
-  transfer: Transfer? = none,
+  underway: Underway? = none,
+  // These wait for an answer while the jobs go on. The window is asked about one at a time.
+  clashes: Queue<Clash> = Queue(),
+  questions_answered: Int = 0,
   // The source folders to remove at the end if they're empty, each before the one that holds it.
   opened: Queue<Job> = Queue(),
 }
@@ -30,6 +37,7 @@ pub type Operation {
 pub fn Operation.visit_tables(edit self, edit visitor: Visitor) {
   @account.visit_tables(edit visitor)
   @jobs.visit(edit visitor)
+  @clashes.visit(edit visitor)
   @opened.visit(edit visitor)
 }
 
@@ -56,18 +64,20 @@ pub fn Operation.new(order: Frozen<Order>, tree: Tree) -> Operation {
   operation
 }
 
-pub fn Operation.is_finished(self) -> Bool { @jobs.is_empty() and @transfer is none }
+pub fn Operation.is_finished(self) -> Bool {
+  @jobs.is_empty() and @underway is none and @clashes.is_empty()
+}
 
 // The part of the total that's been dealt with, whatever the outcome.
 pub fn Operation.handled(self) -> Tally {
-  @account.covered.plus(Tally { bytes: @transfer?.bytes_copied else 0 })
+  @account.covered.plus(Tally { bytes: @underway?.transfer.bytes_copied else 0 })
 }
 
 // Does the next part of the work, copying at most `byte_limit` bytes.
 pub fn Operation.step(edit self, edit tree: Tree, byte_limit: Size) {
   var bytes_left = byte_limit
   for _ in 0..max_jobs_per_step {
-    if @transfer is none {
+    if @underway is none {
       match @jobs.pop_front() else break {
         :place(placement) => @place(edit tree, placement) catch reason {
           @record_failure(tree, placement.source, reason)
@@ -76,9 +86,9 @@ pub fn Operation.step(edit self, edit tree: Tree, byte_limit: Size) {
       }
     }
 
-    edit transfer = @transfer else continue
-    bytes_left -= transfer.advance(bytes_left)
-    if not transfer.is_complete() { break }
+    edit underway = @underway else continue
+    bytes_left -= underway.transfer.advance(bytes_left)
+    if not underway.transfer.is_complete() { break }
     @finish_transfer(edit tree)
   }
 
@@ -87,7 +97,7 @@ pub fn Operation.step(edit self, edit tree: Tree, byte_limit: Size) {
 
 // Stops for good. What's done stays done, and the rest stays as it was.
 pub fn Operation.cancel(edit self, edit tree: Tree) {
-  if @transfer.take() is some(transfer) {
+  if @underway.take() is some(Underway { transfer, .. }) {
     tree.abandon(transfer)
     @record_all(tree, Line { path: transfer.source, outcome: :canceled })
   }
@@ -96,7 +106,36 @@ pub fn Operation.cancel(edit self, edit tree: Tree) {
     @record_all(tree, Line { path: job.source(), outcome: :canceled })
   }
 
+  while @clashes.pop_front() is some(clash) {
+    @record_all(tree, Line { path: clash.source, outcome: :canceled })
+  }
+
   @remove_emptied_folders(edit tree)
+}
+
+// ## Questions
+
+// Questions are numbered from 1, so that a repeated answer can't be taken for the next one's.
+pub data Question { number: Int, clash: Clash, choices: List<Choice> }
+
+pub fn Operation.question(self) -> Question? {
+  clash = try @clashes.first()
+  choices = Choice.all.filter(choice => clash.offers(@order, choice))
+  Question { number: @questions_answered + 1, clash, choices }
+}
+
+pub fn Operation.answer(edit self, number: Int, choice: Choice) fails Refusal {
+  question = @question() else fail Refusal.no_such_question
+  if number != question.number { fail Refusal.no_such_question }
+  if not question.choices.has(choice) { fail Refusal.not_offered }
+
+  @questions_answered += 1
+  @clashes.pop_front()
+  @jobs.push_front(settled(question.clash, choice))
+}
+
+fn settled(clash: Clash, choice: Choice) -> Job {
+  :place(Placement { source: clash.source, target: clash.target, choice })
 }
 
 // ## Jobs
@@ -112,23 +151,57 @@ fn Operation.discard(edit self, edit tree: Tree, source: TreePath) {
 }
 
 fn Operation.place(edit self, edit tree: Tree, placement: Placement) fails Refusal {
-  Placement { source, target } = placement
-  if tree.has(target) { fail Refusal.name_taken }
+  Placement { source, target, choice } = placement
+  match choice {
+    none => match tree.get(target) {
+      none => @place_at_free_name(edit tree, placement)
+      some(existing) =>
+        @clashes.push_back(Clash { source, target, incoming: tree.at(source), existing })
+    }
+    some(:skip) => @record_all(tree, Line { path: source, outcome: :skipped, choice })
+    // A folder goes as a whole here, so that the old one stays until all of the new one has
+    // arrived.
+    some(:replace) => @begin_transfer(edit tree, placement)
+    some(:merge) => @open_folder(tree, placement)
+    some(:keep_both) => {
+      @place_at_free_name(edit tree, Placement { ..placement, target: @free_name(tree, placement) })
+    }
+  }
+}
+
+fn Operation.place_at_free_name(edit self, edit tree: Tree, placement: Placement) fails Refusal {
+  Placement { source, target, .. } = placement
   if tree.at(source) is :folder and not is_rename(source, target, @order.is_move()) {
     tree.create(target, :folder)
     @open_folder(tree, placement)
   } else {
-    @transfer = tree.begin(source, target, @order.is_move())
+    @begin_transfer(edit tree, placement)
+  }
+}
+
+// Finds the first numbered name that isn't taken, and that another source won't need.
+fn Operation.free_name(self, tree: Tree, placement: Placement) -> TreePath fails Refusal {
+  Placement { source, target, .. } = placement
+  var number = 2
+  loop {
+    name = numbered_name(source.name(), tree.at(source).kind(), number) else fail Refusal.too_long
+    candidate = target.parent().join(name)
+    rival = source.parent().join(name)
+    if not tree.has(candidate) and not (tree.has(rival) and @order.selects(rival)) {
+      return candidate
+    }
+
+    number += 1
   }
 }
 
 // Turns a folder's contents into jobs, now that there's a folder at its target.
 fn Operation.open_folder(edit self, tree: Tree, folder: Placement) {
-  Placement { source, target } = folder
+  Placement { source, target, choice } = folder
   if @order.is_move() {
     @opened.push_front(:place(folder))
   } else {
-    @account.add(:folder, Line { path: source, outcome: :copied, target })
+    @account.add(:folder, Line { path: source, outcome: :copied, target, choice })
   }
 
   for name in reverse tree.names_in(source) {
@@ -136,12 +209,17 @@ fn Operation.open_folder(edit self, tree: Tree, folder: Placement) {
   }
 }
 
-fn Operation.finish_transfer(edit self, edit tree: Tree) {
-  proved require @transfer is some(transfer) and transfer.is_complete()
+fn Operation.begin_transfer(edit self, edit tree: Tree, placement: Placement) fails Refusal {
+  transfer = tree.begin(placement.source, placement.target, @order.is_move())
+  @underway = Underway { transfer, choice: placement.choice }
+}
 
-  transfer = @transfer.take() else panic("there's no transfer")
+fn Operation.finish_transfer(edit self, edit tree: Tree) {
+  proved require @underway is some(underway) and underway.transfer.is_complete()
+
+  Underway { transfer, choice } = @underway.take() else panic("there's no transfer")
   outcome: Outcome = if transfer.is_move { :moved } else { :copied }
-  @record_all(tree, Line { path: transfer.source, outcome, target: transfer.target })
+  @record_all(tree, Line { path: transfer.source, outcome, target: transfer.target, choice })
   tree.finish(transfer)
 }
 
@@ -153,6 +231,7 @@ fn Operation.remove_emptied_folders(edit self, edit tree: Tree) {
         path: folder.source,
         outcome: if is_empty { :moved } else { :partly_moved },
         target: folder.target,
+        choice: folder.choice,
       }
       :discard(source) => Line {
         path: source,
@@ -177,7 +256,8 @@ fn Job.source(self) -> TreePath {
 fn Operation.record_all(edit self, tree: Tree, top: Line) {
   for place in tree.walk(top.path) {
     target = top.target.map(target => place.rebase(top.path, target))
-    @account.add(tree.at(place), Line { ..top, path: place, target })
+    choice = if place == top.path { top.choice } else { none }
+    @account.add(tree.at(place), Line { ..top, path: place, target, choice })
   }
 }
 

@@ -16,6 +16,7 @@ fn Operation.report(self) -> List<Text> {
     line = @account.lines.get(i) else panic("no line")
     var text = "{line.path} {line.outcome.name}"
     if line.target is some(target) { text.add(" {target}") }
+    if line.choice is some(choice) { text.add(" {choice.name}") }
     if line.reason is some(reason) { text.add(" {reason.name}") }
     text
   })
@@ -117,4 +118,106 @@ test "canceling a long discard keeps the files that it hasn't reached" {
   expect layout_of(tree) == "/home/docs/ /home/docs/1999=0"
   expect operation.report().last_items(3)
     == ["/home/docs/1998 discarded", "/home/docs/1999 canceled", "/home/docs canceled"]
+}
+
+// ## Clashes
+
+fn Operation.open_question(self) -> Question { @question() else panic("nothing was asked") }
+
+// Runs until there's a question about `source`, answers it, and runs on.
+fn Operation.settle(edit self, edit tree: Tree, source: Str, choice: Choice) {
+  @run(edit tree)
+  question = @open_question()
+  expect question.clash.source == at(source)
+  @answer(question.number, choice)
+  @run(edit tree)
+}
+
+test "other files carry on while a question waits" {
+  var tree = tree_of("/home/a=1:new /home/b=1:new /home/c=1 /usb/a=1:old /usb/b=1:old")
+  var operation = start(tree, :move_into(at("/usb")), "/home", "a b c")
+  operation.run(edit tree)
+  expect layout_of(tree) == "/home/a=1:new /home/b=1:new /usb/a=1:old /usb/b=1:old /usb/c=1"
+  expect not operation.is_finished()
+  expect operation.open_question().choices == [:skip, :replace, :keep_both]
+  expect operation.answer(1, :merge) fails :not_offered
+
+  operation.settle(edit tree, "/home/a", :replace)
+  expect operation.answer(1, :replace) fails :no_such_question
+  operation.settle(edit tree, "/home/b", :skip)
+  expect operation.is_finished()
+  expect layout_of(tree) == "/home/b=1:new /usb/a=1:new /usb/b=1:old /usb/c=1"
+  expect operation.report()
+    == ["/home/c moved /usb/c", "/home/a moved /usb/a replace", "/home/b skipped skip"]
+}
+
+const two_folders = "/home/d/ /home/d/a=9:new /home/d/b=9 /usb/d/ /usb/d/a=1:old /usb/d/c=1"
+
+test "a merge asks again about the clashes inside" {
+  var tree = tree_of(two_folders)
+  var operation = start(tree, :move_into(at("/usb")), "/home", "d")
+  operation.settle(edit tree, "/home/d", :merge)
+  operation.settle(edit tree, "/home/d/a", :keep_both)
+  expect layout_of(tree) == "/usb/d/ /usb/d/a=1:old /usb/d/a (2)=9:new /usb/d/b=9 /usb/d/c=1"
+  expect operation.report().last() == "/home/d moved /usb/d merge"
+}
+
+test "a folder is replaced all at once, or not at all" {
+  var tree = tree_of(two_folders)
+  var operation = start(tree, :move_into(at("/usb")), "/home", "d")
+  operation.run(edit tree)
+  operation.answer(1, :replace)
+  operation.step(edit tree, 17)
+  if each(true, false) {
+    operation.cancel(edit tree)
+    expect layout_of(tree) == two_folders
+  } else {
+    operation.step(edit tree, 1)
+    expect layout_of(tree) == "/usb/d/ /usb/d/a=9:new /usb/d/b=9"
+  }
+
+  expect operation.report().size == 3
+}
+
+test "a replacement that doesn't fit beside the old file leaves both alone" {
+  before = "/home/a=60:new /usb/a=60:old"
+  var tree = tree_of(before)
+  var operation = start(tree, :move_into(at("/usb")), "/home", "a")
+  operation.settle(edit tree, "/home/a", :replace)
+  expect layout_of(tree) == before and operation.report() == ["/home/a failed no_space"]
+}
+
+test "keeping both doesn't take a name that another source needs" {
+  var tree = tree_of("/home/a.txt=1 /usb/a.txt=2")
+  tree.create(at("/home/a (2).txt"), :file(3, ""))
+  tree.create(at("/usb/a (3).txt"), :file(4, ""))
+  order = Order(:copy_into(at("/usb")), at("/home"), Set.of(["a.txt", "a (2).txt"]))
+  var operation = Operation(Frozen.of(order), tree)
+  operation.step(edit tree, 0)
+  operation.answer(1, :keep_both)
+  operation.run(edit tree)
+  expect layout_of(tree)
+    .ends_with("/usb/a (2).txt=3 /usb/a (3).txt=4 /usb/a (4).txt=1 /usb/a.txt=2")
+}
+
+test "a copy into its own folder can only be skipped or kept beside itself" {
+  var tree = tree_of("/home/d/ /home/d/a=1")
+  var operation = start(tree, :copy_into(at("/home")), "/home", "d")
+  operation.run(edit tree)
+  expect operation.open_question().choices == [:skip, :keep_both]
+  operation.settle(edit tree, "/home/d", :keep_both)
+  expect layout_of(tree) == "/home/d/ /home/d/a=1 /home/d (2)/ /home/d (2)/a=1"
+}
+
+test "a folder can be merged into its parent, but can't replace it" {
+  var tree = tree_of("/home/a/ /home/a/a/ /home/a/a/a/ /home/a/a/x=1")
+  var operation = start(tree, :move_into(at("/home")), "/home/a", "a")
+  operation.run(edit tree)
+  expect operation.open_question().choices == [:skip, :merge, :keep_both]
+  operation.settle(edit tree, "/home/a/a", :merge)
+
+  // The innermost folder's name is taken by the one that's being moved.
+  expect operation.open_question().choices == [:skip, :keep_both]
+  operation.settle(edit tree, "/home/a/a/a", :keep_both)
+  expect layout_of(tree) == "/home/a/ /home/a/a (2)/ /home/a/x=1"
 }

@@ -1,6 +1,8 @@
 // What goes over the wire. Each message is one line of JSON, and README.md describes them.
 import json { Json }
 import ./account { Account, Line }
+import ./clash { Choice }
+import ./operation { Question }
 import ./path { Name, TreePath }
 import ./refusal { Refusal }
 import ./tree { Content, Entry, Kind }
@@ -17,6 +19,7 @@ pub type Call =
   | copy_files(Carry)
   | move_files(Carry)
   | discard(Discard)
+  | answer(Answer)
   | cancel(Cancel)
 
 pub Call is Json {
@@ -30,6 +33,7 @@ pub data MakeFolder { path: TreePath }
 pub data MakeFile { path: TreePath, size: ByteCount, content: Content = "" }
 pub data Carry { from: TreePath, names: Names, into: TreePath }
 pub data Discard { from: TreePath, names: Names }
+pub data Answer { operation: OperationId, question: Int, choice: Choice }
 pub data Cancel { operation: OperationId }
 
 pub type Names = Set<Name> where 1 <= it.size <= 10_000, "must have 1 to 10000 names"
@@ -70,6 +74,7 @@ pub fn describe(entry: Entry) -> EntryInfo {
 pub type Notice =
   | started(Started)
   | progress(Progress)
+  | question(Asked)
   | account(AccountPage)
   | ended(Ended)
   | goodbye(Goodbye)
@@ -78,11 +83,35 @@ pub Notice is Json { tag = :member("notice") }
 
 pub data Started { operation: OperationId, total: Tally }
 pub data Progress { operation: OperationId, handled: Tally, total: Tally }
+
+pub data Asked {
+  operation: OperationId,
+  question: Int,
+  source: TreePath,
+  target: TreePath,
+  incoming: EntryInfo,
+  existing: EntryInfo,
+  choices: List<Choice>,
+}
+
 pub data AccountPage { operation: OperationId, items: List<Line> }
 pub data Ended { operation: OperationId, ending: Ending, outcomes: Map<Text, Int> }
 pub type Ending = finished | canceled
 pub data Goodbye { reason: GoodbyeReason }
 pub type GoodbyeReason = server_full | shutting_down | too_slow | line_too_long
+
+pub fn question_notice(operation: OperationId, question: Question) -> Notice {
+  Question { number, clash, choices } = question
+  :question(Asked {
+    operation,
+    question: number,
+    source: clash.source,
+    target: clash.target,
+    incoming: describe(clash.incoming),
+    existing: describe(clash.existing),
+    choices,
+  })
+}
 
 const account_page_size = 100
 

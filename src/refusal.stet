@@ -13,6 +13,8 @@ pub type Refusal =
   | too_long           // A name or a path would be over its limit.
   | busy               // A running operation holds the place.
   | no_such_operation  // It has ended, or it isn't this window's.
+  | no_such_question
+  | not_offered
   | too_many_operations
   | server_full
 

@@ -5,7 +5,7 @@ import tasks
 import ./operation { Operation }
 import ./order { Order }
 import ./path { TreePath }
-import ./protocol { Accepted, Ending, Notice, Progress, Started }
+import ./protocol { Accepted, Answer, Ending, Notice, Progress, Started }
 import ./refusal { Refusal }
 import ./tree { Entry, Tree }
 import ./turns { OperationId, Turns }
@@ -34,6 +34,7 @@ type Submission {
   order: Frozen<Order>,
   operation: Operation? = none,  // This is none until its turn comes.
   reported: Tally = Tally {},    // The last progress that the window was told of.
+  questions_asked: Int = 0,
 }
 
 pub type State {
@@ -123,6 +124,14 @@ pub fn State.submit(edit self, edit tx: Tx, window: WindowId, order: Frozen<Orde
   Accepted { operation: id, waits_for: @turns.waits_for(id) }
 }
 
+pub fn State.answer(edit self, edit tx: Tx, window: WindowId, answer: Answer) fails Refusal {
+  @check_owner(window, answer.operation)
+  edit operation =
+    @submissions.at_to_edit(answer.operation).operation else fail Refusal.no_such_question
+  operation.answer(answer.question, answer.choice)
+  @ask_new_question(edit tx, answer.operation)
+}
+
 pub fn State.cancel(edit self, edit tx: Tx, window: WindowId, id: OperationId) fails Refusal {
   @check_owner(window, id)
 
@@ -155,6 +164,7 @@ pub fn State.advance(edit self, edit tx: Tx, id: OperationId, byte_limit: Size) 
   operation.step(edit @tree, byte_limit)
   is_finished = operation.is_finished()
   @report_progress(edit tx, id)
+  @ask_new_question(edit tx, id)
   if is_finished { @end(edit tx, id, :finished) }
 }
 
@@ -179,6 +189,16 @@ fn State.report_progress(edit self, edit tx: Tx, id: OperationId) {
 
   @submissions.at_to_edit(id).reported = progress.handled
   @tell(edit tx, window, :progress(progress))
+}
+
+fn State.ask_new_question(edit self, edit tx: Tx, id: OperationId) {
+  edit submission = @submissions.at_to_edit(id)
+  question = submission.running().question() else return
+  if question.number == submission.questions_asked { return }
+
+  submission.questions_asked = question.number
+  window = submission.window
+  @tell(edit tx, window, protocol.question_notice(id, question))
 }
 
 fn State.end(edit self, edit tx: Tx, id: OperationId, ending: Ending) {

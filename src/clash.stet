@@ -1,0 +1,36 @@
+// What can be done when a name is taken.
+import json { Json }
+import ./order { Order }
+import ./path { Name, TreePath }
+import ./tree { Entry, Kind }
+
+pub type Choice = skip | replace | merge | keep_both
+pub Choice is Json
+
+pub data Clash { source: TreePath, target: TreePath, incoming: Entry, existing: Entry }
+
+// What's in the way may be one of the order's own sources, as when a file is copied into its own
+// folder, or may hold them, as when /v/a/a is moved into /v.
+pub fn Clash.offers(self, order: Order, choice: Choice) -> Bool {
+  match choice {
+    :skip | :keep_both => true
+    :replace => not order.selects(@target) and not @target.contains(order.from)
+    :merge => @incoming is :folder and @existing is :folder and not order.selects(@target)
+  }
+}
+
+// Returns a name such as "plan (2).txt", or none if it would be too long.
+pub fn numbered_name(name: Name, kind: Kind, number: Int) -> Name? {
+  (stem, extension) = name.cut_last('.')
+  if kind is :file and not stem.is_empty() and extension is some(ending) {
+    Name.of("{stem} ({number}).{ending}")
+  } else {
+    Name.of("{name} ({number})")
+  }
+}
+
+expect numbered_name("plan.v1.txt", :file, 2) == "plan.v1 (2).txt"
+expect numbered_name("plan", :file, 3) == "plan (3)"
+expect numbered_name(".profile", :file, 2) == ".profile (2)"
+expect numbered_name("v1.0", :folder, 2) == "v1.0 (2)"
+expect numbered_name("x".repeat(252), :file, 2) is none
