@@ -19,6 +19,23 @@ pub fn Clash.offers(self, order: Order, choice: Choice) -> Bool {
   }
 }
 
+// The answers that were given with "apply to all". Each covers clashes between the same kinds of
+// thing, so that replacing all files never wipes out a folder.
+pub type StandingAnswers { by_kinds: Map<(Kind, Kind), Choice> = Map() }
+
+pub fn StandingAnswers.new() -> StandingAnswers { StandingAnswers {} }
+
+pub fn StandingAnswers.add(edit self, clash: Clash, choice: Choice) {
+  @by_kinds[clash.kinds()] = choice
+}
+
+pub fn StandingAnswers.choice_for(self, order: Order, clash: Clash) -> Choice? {
+  choice = try @by_kinds.get(clash.kinds())
+  if clash.offers(order, choice) { choice } else { none }
+}
+
+fn Clash.kinds(self) -> (Kind, Kind) { (@incoming.kind(), @existing.kind()) }
+
 // Returns a name such as "plan (2).txt", or none if it would be too long.
 pub fn numbered_name(name: Name, kind: Kind, number: Int) -> Name? {
   (stem, extension) = name.cut_last('.')

@@ -224,3 +224,30 @@ test "a clash calls back, and only the window that was asked can answer" with sc
     expect names_in("/usb") == ["big", "big (2)"]
   })
 }
+
+test "apply to all reaches no other operation, even one of the same window" with scenarios {
+  with_server(() => {
+    for folder in ["/home/x", "/home/y", "/usb/x", "/usb/y"] {
+      make_folder(folder)
+      for name in ["a", "b"] { make_file("{folder}/{name}", 1) }
+    }
+
+    copy_x = `{"call":"copy","from":"/home/x","names":["a","b"],"into":"/usb/x"}`
+    _ = send_until("a", copy_x, `"operation":1,"question":1`)
+    _ = send_until("a", copy_x.replace("/x", "/y"), `"operation":2,"question":1`)
+    _ = send_until(
+      "a",
+      `{"call":"answer","operation":1,"question":1,"choice":"keep_both","apply_to_all":true}`,
+      `"operation":1,"ending":"finished","outcomes":{"copied":2}`,
+    )
+    expect names_in("/usb/x") == ["a", "a (2)", "b", "b (2)"] and names_in("/usb/y") == ["a", "b"]
+
+    // The one that ran beside it still asks about each clash, and so does a later one.
+    _ = send_until(
+      "a",
+      `{"call":"answer","operation":2,"question":1,"choice":"skip"}`,
+      `"operation":2,"question":2`,
+    )
+    _ = send_until("a", copy_x, `"operation":3,"question":1`)
+  })
+}

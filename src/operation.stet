@@ -2,7 +2,7 @@
 // its sources or its destination.
 import shared_state { Queue, Visitor }
 import ./account { Account, Line, Outcome }
-import ./clash { Choice, Clash, numbered_name }
+import ./clash { Choice, Clash, StandingAnswers, numbered_name }
 import ./order { Order }
 import ./path { TreePath }
 import ./refusal { Refusal }
@@ -30,6 +30,7 @@ pub type Operation {
   // These wait for an answer while the jobs go on. The window is asked about one at a time.
   clashes: Queue<Clash> = Queue(),
   questions_answered: Int = 0,
+  standing: StandingAnswers = StandingAnswers(),
   // The source folders to remove at the end if they're empty, each before the one that holds it.
   opened: Queue<Job> = Queue(),
 }
@@ -124,14 +125,28 @@ pub fn Operation.question(self) -> Question? {
   Question { number: @questions_answered + 1, clash, choices }
 }
 
-pub fn Operation.answer(edit self, number: Int, choice: Choice) fails Refusal {
+pub fn Operation.answer(edit self, number: Int, choice: Choice, apply_to_all: Bool = false)
+    fails Refusal {
   question = @question() else fail Refusal.no_such_question
   if number != question.number { fail Refusal.no_such_question }
   if not question.choices.has(choice) { fail Refusal.not_offered }
 
   @questions_answered += 1
   @clashes.pop_front()
+  if apply_to_all {
+    @standing.add(question.clash, choice)
+    var waiting = replace(edit @clashes, Queue())
+    while waiting.pop_front() is some(clash) { @settle_or_ask(clash) }
+  }
+
   @jobs.push_front(settled(question.clash, choice))
+}
+
+fn Operation.settle_or_ask(edit self, take clash: Clash) {
+  match @standing.choice_for(@order, clash) {
+    some(choice) => @jobs.push_front(settled(clash, choice))
+    none => @clashes.push_back(clash)
+  }
 }
 
 fn settled(clash: Clash, choice: Choice) -> Job {
@@ -156,7 +171,7 @@ fn Operation.place(edit self, edit tree: Tree, placement: Placement) fails Refus
     none => match tree.get(target) {
       none => @place_at_free_name(edit tree, placement)
       some(existing) =>
-        @clashes.push_back(Clash { source, target, incoming: tree.at(source), existing })
+        @settle_or_ask(Clash { source, target, incoming: tree.at(source), existing })
     }
     some(:skip) => @record_all(tree, Line { path: source, outcome: :skipped, choice })
     // A folder goes as a whole here, so that the old one stays until all of the new one has

@@ -221,3 +221,28 @@ test "a folder can be merged into its parent, but can't replace it" {
   operation.settle(edit tree, "/home/a/a/a", :keep_both)
   expect layout_of(tree) == "/home/a/ /home/a/a (2)/ /home/a/x=1"
 }
+
+// ## Apply to all
+
+test "apply to all settles the waiting clashes and the later ones, of the same kind only" {
+  var tree = tree_of(
+    "/home/a=1:new /home/b=1:new /home/c=1:new /home/d/ /home/d/e=1:new "
+      + "/usb/a=1:old /usb/b=1:old /usb/c/ /usb/d/ /usb/d/e=1:old"
+  )
+  var operation = start(tree, :move_into(at("/usb")), "/home", "a b c d")
+  operation.run(edit tree)
+  operation.answer(1, :replace, apply_to_all: true)
+  operation.settle(edit tree, "/home/c", :skip)
+  operation.settle(edit tree, "/home/d", :merge)
+  expect operation.is_finished()
+  expect layout_of(tree) == "/home/c=1:new /usb/a=1:new /usb/b=1:new /usb/c/ /usb/d/ /usb/d/e=1:new"
+}
+
+test "apply to all doesn't make a choice where it wouldn't be offered" {
+  var tree = tree_of("/home/a/ /home/a/a/ /home/a/b/ /home/a/kept=1 /home/b/")
+  var operation = start(tree, :move_into(at("/home")), "/home/a", "b a")
+  operation.run(edit tree)
+  operation.answer(1, :replace, apply_to_all: true)
+  operation.settle(edit tree, "/home/a/a", :skip)
+  expect layout_of(tree) == "/home/a/ /home/a/a/ /home/a/kept=1 /home/b/"
+}

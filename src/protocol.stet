@@ -33,7 +33,14 @@ pub data MakeFolder { path: TreePath }
 pub data MakeFile { path: TreePath, size: ByteCount, content: Content = "" }
 pub data Carry { from: TreePath, names: Names, into: TreePath }
 pub data Discard { from: TreePath, names: Names }
-pub data Answer { operation: OperationId, question: Int, choice: Choice }
+
+pub data Answer {
+  operation: OperationId,
+  question: Int,
+  choice: Choice,
+  apply_to_all: Bool = false,
+}
+
 pub data Cancel { operation: OperationId }
 
 pub type Names = Set<Name> where 1 <= it.size <= 10_000, "must have 1 to 10000 names"

@@ -128,7 +128,7 @@ pub fn State.answer(edit self, edit tx: Tx, window: WindowId, answer: Answer) fa
   @check_owner(window, answer.operation)
   edit operation =
     @submissions.at_to_edit(answer.operation).operation else fail Refusal.no_such_question
-  operation.answer(answer.question, answer.choice)
+  operation.answer(answer.question, answer.choice, answer.apply_to_all)
   @ask_new_question(edit tx, answer.operation)
 }
 
