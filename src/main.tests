@@ -89,6 +89,14 @@ test "a mistaken call keeps the connection, and another protocol loses it" with 
   })
 }
 
+test "a line that's too long is refused, and the next call is served" with scenarios {
+  with_server(() => {
+    lines = "\{{" ".repeat(1 << 20)}}\n" + `{"call":"make_folder","path":"/home/a"}`
+    expect send_until("a", lines, ok)
+      == [`{"reply":"bad_call","problem":"the line is over 1 MiB"}`, ok]
+  })
+}
+
 test "a shutdown says goodbye, and doesn't wait for an idle window" with scenarios {
   with_server(() => {
     _ = send("a", `{"call":"volumes"}`)

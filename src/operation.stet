@@ -98,9 +98,8 @@ pub fn Operation.step(edit self, edit tree: Tree, byte_limit: Size) {
 
 // Stops for good. What's done stays done, and the rest stays as it was.
 pub fn Operation.cancel(edit self, edit tree: Tree) {
-  if @underway.take() is some(Underway { transfer, .. }) {
-    tree.abandon(transfer)
-    @record_all(tree, Line { path: transfer.source, outcome: :canceled })
+  if @abandon_transfer(edit tree) is some(source) {
+    @record_all(tree, Line { path: source, outcome: :canceled })
   }
 
   while @jobs.pop_front() is some(job) {
@@ -112,6 +111,13 @@ pub fn Operation.cancel(edit self, edit tree: Tree) {
   }
 
   @remove_emptied_folders(edit tree)
+}
+
+// Drops the transfer that's under way, if there is one, and returns its source.
+pub fn Operation.abandon_transfer(edit self, edit tree: Tree) -> TreePath? {
+  transfer = (try @underway.take()).transfer
+  tree.abandon(transfer)
+  transfer.source
 }
 
 // ## Questions

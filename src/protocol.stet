@@ -103,9 +103,9 @@ pub data Asked {
 
 pub data AccountPage { operation: OperationId, items: List<Line> }
 pub data Ended { operation: OperationId, ending: Ending, outcomes: Map<Text, Int> }
-pub type Ending = finished | canceled
+pub type Ending = finished | canceled | aborted
 pub data Goodbye { reason: GoodbyeReason }
-pub type GoodbyeReason = server_full | shutting_down | too_slow | line_too_long
+pub type GoodbyeReason = server_full | shutting_down | too_slow
 
 pub fn question_notice(operation: OperationId, question: Question) -> Notice {
   Question { number, clash, choices } = question

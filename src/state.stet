@@ -2,6 +2,7 @@
 // be told. A change runs on a draft, so if it fails or panics, the state stays as it was.
 import shared_state { Queue, SharedState, Table, Tx, Visitor }
 import tasks
+import ./account { Account }
 import ./operation { Operation }
 import ./order { Order }
 import ./path { TreePath }
@@ -168,6 +169,14 @@ pub fn State.advance(edit self, edit tx: Tx, id: OperationId, byte_limit: Size) 
   if is_finished { @end(edit tx, id, :finished) }
 }
 
+// Ends an operation whose step couldn't be taken. Walking its sources might fail in the same way,
+// so its account has only what it had already dealt with.
+pub fn State.abort(edit self, edit tx: Tx, id: OperationId) {
+  edit submission = @submissions.get_to_edit(id) else return
+  if edit submission.operation is some(operation) { _ = operation.abandon_transfer(edit @tree) }
+  @end(edit tx, id, :aborted)
+}
+
 fn Submission.running(self) -> edit Operation { @operation else panic("it hasn't started") }
 
 fn State.count_work(edit self, id: OperationId) -> Tally {
@@ -203,7 +212,8 @@ fn State.ask_new_question(edit self, edit tx: Tx, id: OperationId) {
 
 fn State.end(edit self, edit tx: Tx, id: OperationId, ending: Ending) {
   window = @submissions.at(id).window
-  notices = protocol.closing_notices(id, ending, @submissions.at(id).running().account)
+  account = @submissions.at(id).operation?.account else Account()
+  notices = protocol.closing_notices(id, ending, account)
   for notice in take notices { @tell(edit tx, window, notice) }
   @forget(id)
 }

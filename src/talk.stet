@@ -33,11 +33,11 @@ pub fn handle_connection(edit connection: listener.Connection) {
     }
 
     connection.mark_idle()
-    line = connection.read_line_or(
-      max_line_size,
-      notice_added_for(window.id),
-      () => shared_state.read(Shared, state => state.has_notices(window.id)),
-    ) else continue
+    line = wait_for_line(edit connection, window.id) catch :too_long {
+      connection.skip_line()
+      send_reply(edit connection, :bad_call(BadCall { problem: "the line is over 1 MiB" }))
+      continue
+    } else continue
 
     call = json.decode_strict<Call>(line) catch e {
       send_reply(edit connection, :bad_call(BadCall { problem: "{e}" }))
@@ -51,6 +51,15 @@ pub fn handle_connection(edit connection: listener.Connection) {
   }
 }
 
+// Returns none if there's a notice to send first.
+fn wait_for_line(edit connection: listener.Connection, window: WindowId) -> List<u8>? {
+  connection.read_line_or(
+    max_line_size,
+    notice_added_for(window),
+    () => shared_state.read(Shared, state => state.has_notices(window)),
+  )
+}
+
 fn send_reply(edit connection: listener.Connection, reply: Reply) {
   connection.send("{json.encode(reply)}\n")
 }
@@ -61,8 +70,7 @@ pub fn send_goodbye(socket: net.Conn, end: listener.EndReason) {
     :full => :server_full
     :draining => :shutting_down
     :idle => :too_slow
-    :too_long => :line_too_long
-    :stopped(_) | :closed | :aborted => return
+    :too_long | :stopped(_) | :closed | :aborted => return
   }
 
   _ = Net.write(socket, "{json.encode(Notice.goodbye(Goodbye { reason }))}\n")

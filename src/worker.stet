@@ -2,6 +2,7 @@
 import shared_state
 import tasks
 import ./state { Shared, State }
+import ./turns { OperationId }
 import ./volume { ByteCount }
 
 const ticks_per_second = 10
@@ -15,13 +16,28 @@ pub fn run(speed: Speed) {
     () => shared_state.read(Shared, State.has_operations),
   ) {
     for id in shared_state.read(Shared, State.operations) {
-      shared_state.change(
-        Shared,
-        (state, tx) => state.advance(edit tx, id, speed / ticks_per_second),
-      )
+      advance(id, speed / ticks_per_second)
       if not tasks.yield_now() { return }
     }
 
     if tasks.sleep(1s / ticks_per_second) is not :woke { return }
+  }
+}
+
+// A step that panics or runs out of memory changes nothing, and ends only its own operation.
+fn advance(id: OperationId, byte_limit: Size) {
+  tasks.isolated(() => {
+    shared_state.change(Shared, (state, tx) => state.advance(edit tx, id, byte_limit))
+  }) catch stop {
+    Log.line("operation {id} was stopped: {stop}")
+    abort(id)
+  }
+}
+
+fn abort(id: OperationId) {
+  tasks.isolated(() => {
+    shared_state.change(Shared, (state, tx) => state.abort(edit tx, id))
+  }) catch stop {
+    Log.line("operation {id} couldn't be ended, so its step will be tried again: {stop}")
   }
 }

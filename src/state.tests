@@ -1,0 +1,73 @@
+import sim
+import ./helpers { at, layout_of, tree_of }
+import ./order { Action }
+import ./path { Name }
+import ./worker
+
+fn State.order(edit self, window: WindowId, action: Action, name: Name) -> OperationId {
+  var tx = Tx.for_test()
+  @submit(edit tx, window, Frozen.of(Order(action, at("/home"), Set.of([name])))).operation
+}
+
+fn State.tick(edit self, byte_limit: Size) {
+  var tx = Tx.for_test()
+  for id in @operations() { @advance(edit tx, id, byte_limit) }
+}
+
+test "a window can have 100 operations, and the server 1,000" {
+  var state = State(tree_of(""))
+  for i in 0..10 {
+    window = state.open_window()
+    for j in 0..100 { _ = state.order(window, :discard, "{i}-{j}") }
+    if i < 9 {
+      expect state.order(window, :discard, "a") fails :too_many_operations
+    }
+  }
+
+  late = state.open_window()
+  expect state.order(late, :discard, "a") fails :server_full
+}
+
+test "a window that doesn't read holds up its own new operations, and nobody else's" {
+  var state = State(tree_of("/home/a=1 /home/b=1"))
+  slow = state.open_window()
+  _ = state.order(slow, :copy_into(at("/usb")), "a")
+  state.tick(1)
+  while not state.is_behind(slow) {
+    _ = state.order(slow, :discard, "nothing")
+    state.tick(1)
+  }
+
+  _ = state.order(slow, :discard, "a")
+  _ = state.order(state.open_window(), :discard, "b")
+  state.tick(1)
+  expect layout_of(state.tree) == "/home/a=1 /usb/a=1"
+
+  _ = state.take_notices(slow)
+  state.tick(1)
+  expect layout_of(state.tree) == "/usb/a=1"
+}
+
+test "a step that panics ends only its own operation, which frees its room" {
+  var state = State(tree_of("/home/a=50 /home/b=1"))
+  window = state.open_window()
+  broken = state.order(window, :move_into(at("/usb")), "a")
+  state.tick(1)
+  _ = state.order(window, :copy_into(at("/usb")), "b")
+  state.tree.remove(at("/home/a"))  // Only a bug could do this.
+
+  with Shared = share(state) {
+    simulate(only: [], () => {
+      sim.allow_panics(1)
+      _ = tasks.within(1s, () => worker.run(1000))
+    })
+
+    notices = shared_state.change(Shared, (now, _) => now.take_notices(window))
+    expect notices.any(notice => {
+      notice.value is :ended(ended) and ended.operation == broken and ended.ending == :aborted
+    })
+
+    expect shared_state.read(Shared, now => layout_of(now.tree)) == "/home/b=1 /usb/b=1"
+    expect shared_state.read(Shared, now => now.tree.volumes.at("usb").reserved) == Tally {}
+  }
+}
