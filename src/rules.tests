@@ -1,0 +1,272 @@
+// Three windows make random calls on a small, crowded tree, while a watcher checks the rules in
+// NOTES.md. It knows only the calls, the notices and listings of the tree, and it compares paths as
+// plain text.
+import random
+import shared_state { Tx }
+import ./account { Line }
+import ./clash { Choice }
+import ./helpers { at }
+import ./order { Action, Order }
+import ./path { Name }
+import ./protocol { Answer, Asked, Notice }
+import ./state { State, WindowId }
+import ./tree { Entry, Tree }
+import ./volume { Tally }
+
+const names: List<Name> = ["a", "b", "a (2)"]
+
+type Listing = Map<Text, Entry>
+
+fn listing_of(tree: Tree) -> Listing {
+  Map.of(tree.walk(path.root()), place => ("{place}", tree.at(place)))
+}
+
+fn is_in(place: Str, tops: [Text]) -> Bool { tops.any(top => "{place}/".starts_with("{top}/")) }
+
+// What the watcher knows of one operation.
+data Watched {
+  window: WindowId,
+  action: Action,
+  sources: List<Text>,
+  held: List<Text>,
+  at_start: Listing? = none,
+  question: Asked? = none,
+  answers: List<(Text, Choice)> = [],
+  standing: List<Choice> = [],
+  lines: List<Line> = [],
+}
+
+fn Watched.overlaps(self, other: Watched) -> Bool {
+  @held.any(top => is_in(top, other.held)) or other.held.any(top => is_in(top, @held))
+}
+
+fn Watched.may_destroy(self) -> Bool {
+  @action is :discard or @answers.any(((_, choice)) => choice is :replace)
+}
+
+// The account names each source once, and tells the whole truth: doing what it says to the tree as
+// it was gives the tree as it is.
+fn Watched.check_account(self, before: Listing, after: Listing) {
+  present = before.keys().filter(place => is_in(place, @sources))
+  absent = @sources.filter(source => not before.has(source))
+  expect @lines.map(line => "{line.path}").sorted() == (present + absent).sorted()
+
+  var expected = copy before
+  for line in @lines {
+    source = "{line.path}"
+    if line.choice is some(choice) {
+      expect @answers.has((source, choice)) or @standing.has(choice)
+    }
+
+    if line.outcome is :copied | :moved | :partly_moved {
+      target = "{line.target else panic("no target")}"
+      expect not is_in(target, [source])
+      if line.choice is some(:replace) { expected.retain((place, _) => not is_in(place, [target])) }
+      expect expected.has(target) == (line.choice is some(:merge))
+      expected[target] = before[source]
+    }
+
+    if line.outcome is :moved | :discarded { expected.swap_remove(source) }
+  }
+
+  expect expected.filter((place, _) => is_in(place, @held))
+    == after.filter((place, _) => is_in(place, @held))
+}
+
+type Desktop {
+  state: State,
+  rng: random.Rng,
+  windows: List<WindowId> = [],
+  watched: Map<Int, Watched> = Map(),
+  files_made: Int = 0,
+}
+
+fn Desktop.pick<T: Copy>(edit self, items: [T]) -> T { items[@rng.below(items.size)] }
+
+fn Desktop.pick_folder(edit self) -> Text {
+  folders = listing_of(@state.tree).filter((place, entry) => place != "/" and entry is :folder)
+  @pick(folders.keys())
+}
+
+fn Desktop.create(edit self) {
+  place = "{@pick_folder()}/{@pick(names)}"
+  @files_made += 1
+  entry: Entry = if @rng.below(2) == 0 { :folder } else { :file(@rng.below(12), "{@files_made}") }
+  is_held = @watched.any((_, each) => each.at_start is not none and is_in(place, each.held))
+  @state.create(at(place), entry) catch reason {
+    expect (reason is :busy) == is_held
+    return
+  }
+
+  expect not is_held
+}
+
+fn Desktop.submit(edit self) {
+  window = @pick(@windows)
+  from = @pick_folder()
+  into = @pick_folder()
+  chosen = Set.of([@pick(names), @pick(names), @pick(names)])
+  sources = chosen.keys().map(name => "{from}/{name}")
+  action: Action = match @rng.below(9) {
+    0 => :discard
+    1..=4 => :copy_into(at(into))
+    else => :move_into(at(into))
+  }
+
+  order = Order(action, at(from), chosen) catch _ {
+    expect is_in(into, sources) or (into == from and action is :move_into(_))
+    return
+  }
+
+  var tx = Tx.for_test()
+  id = @state.submit(edit tx, window, Frozen.of(order)).operation
+  held = if action is :discard { sources } else { sources + [into] }
+  @watched[id] = Watched { window, action, sources, held }
+}
+
+fn Desktop.advance(edit self, id: Int) {
+  operation = copy @watched[id]
+  is_blocked = @watched.any((other, each) => other < id and each.overlaps(operation))
+  before = listing_of(@state.tree)
+  var tx = Tx.for_test()
+  @state.advance(edit tx, id, @rng.below(8))
+  @observe(operation, before)
+
+  has_started = not @watched.has(id) or @watched[id].at_start is not none
+  expect has_started == not is_blocked
+}
+
+fn Desktop.answer(edit self, id: Int) {
+  question = @watched[id].question.take() else return
+  choice = if question.choices.has(:merge) and @rng.below(2) == 0 {
+    Choice.merge
+  } else {
+    @pick(question.choices)
+  }
+
+  answer = Answer {
+    operation: id,
+    question: question.question,
+    choice,
+    apply_to_all: @rng.below(3) == 0,
+  }
+
+  @watched[id].answers.push(("{question.source}", choice))
+  if answer.apply_to_all { @watched[id].standing.push(choice) }
+
+  operation = copy @watched[id]
+  before = listing_of(@state.tree)
+  var tx = Tx.for_test()
+  @state.answer(edit tx, operation.window, answer)
+  @observe(operation, before)
+}
+
+fn Desktop.cancel(edit self, id: Int) {
+  operation = copy @watched[id]
+  before = listing_of(@state.tree)
+  var tx = Tx.for_test()
+  @state.cancel(edit tx, operation.window, id)
+  @observe(operation, before)
+  expect not @watched.has(id) and files_in(listing_of(@state.tree)) == files_in(before)
+}
+
+fn Desktop.reconnect(edit self) {
+  index = @rng.below(@windows.size)
+  window = @windows[index]
+  before = listing_of(@state.tree)
+  @state.close_window(window)
+  expect files_in(listing_of(@state.tree)) == files_in(before)
+  @watched.retain((_, each) => each.window != window)
+  @windows[index] = @state.open_window()
+}
+
+fn files_in(listing: Listing) -> Listing { listing.filter((_, entry) => entry is not :folder) }
+
+fn has_every_file(listing: Listing, other: Listing) -> Bool {
+  entries = listing.values()
+  files_in(other).all((_, file) => entries.has(file))
+}
+
+// Checks what one operation just did, and reads the notices that it caused.
+fn Desktop.observe(edit self, operation: Watched, before: Listing) {
+  after = listing_of(@state.tree)
+  expect before.filter((place, _) => not is_in(place, operation.held))
+    == after.filter((place, _) => not is_in(place, operation.held))
+
+  // No file is lost, even for a moment, and none appears that isn't a whole copy of another.
+  if not operation.may_destroy() { expect has_every_file(after, before) }
+  expect has_every_file(before, after)
+
+  for name in ["home", "usb"] {
+    volume = @state.tree.volumes.at(name)
+    entries = after.filter((place, _) => place.starts_with("/{name}/")).values()
+    expect volume.used.entries() == entries.size
+    expect volume.used.bytes == entries.sum(entry => entry.tally().bytes)
+    expect volume.used.bytes <= volume.capacity
+  }
+
+  for notice in @state.take_notices(operation.window) { @read(notice, before, after) }
+}
+
+fn Desktop.read(edit self, notice: Notice, before: Listing, after: Listing) {
+  match notice {
+    :started(started) => {
+      edit operation = @watched[started.operation]
+      operation.at_start = before
+      entries = before.filter((place, _) => is_in(place, operation.sources)).values()
+      expect started.total.entries() == entries.size
+      expect started.total.bytes == entries.sum(entry => entry.tally().bytes)
+    }
+    :progress(progress) => {
+      expect progress.handled.bytes <= progress.total.bytes
+      expect progress.handled.entries() <= progress.total.entries()
+    }
+    :question(question) => {
+      expect @watched[question.operation].question is none
+      @watched[question.operation].question = question
+    }
+    :account(page) => @watched[page.operation].lines.extend(page.items)
+    :ended(ended) => {
+      operation = @watched.swap_remove(ended.operation) else panic("it ended twice")
+      operation.check_account(operation.at_start else before, after)
+      if ended.ending is :finished {
+        expect operation.lines.all(line => line.outcome is not :canceled)
+      }
+    }
+    :goodbye(_) => panic("only the listener says goodbye")
+  }
+}
+
+fn Desktop.act(edit self) {
+  ids = @state.operations()
+  roll = @rng.below(40)
+  if ids.is_empty() or roll < 6 { return @submit() }
+
+  id = @pick(ids)
+  match roll {
+    6 => @reconnect()
+    7 | 8 => @cancel(id)
+    9..=13 => @create()
+    14..=23 => @answer(id)
+    else => @advance(id)
+  }
+}
+
+test "the rules hold whatever the windows do" (seed: u64) {
+  set_time_limit(120s)
+  var desktop = Desktop { state: State(Tree([("home", 90), ("usb", 40)])), rng: random.new(seed) }
+  for _ in 0..3 { desktop.windows.push(desktop.state.open_window()) }
+  for _ in 0..30 { desktop.create() }
+  for _ in 0..100 { desktop.act() }
+
+  // Once its questions are answered, every operation ends, and no room is left reserved.
+  while desktop.state.operations().first() is some(oldest) {
+    desktop.answer(oldest)
+    desktop.advance(oldest)
+  }
+
+  expect desktop.watched.is_empty()
+  for name in ["home", "usb"] {
+    expect desktop.state.tree.volumes.at(name).reserved == Tally {}
+  }
+}
