@@ -1,0 +1,154 @@
+// Runs the built server over real sockets, at the largest sizes that it allows. Tests of behavior
+// and races are in src/.
+import exec
+import json
+import net
+import settings
+import server/listener
+
+const file_count = 99_999  // With their folder, these fill a volume.
+
+type Window { socket: net.Conn, connection: listener.Connection }
+
+fn Window.new(port: net.Port) -> Window {
+  socket = net.connect("127.0.0.1", port)
+  connection = listener.wrap_outgoing(socket.id(), 120s)
+  Window { socket, connection }
+}
+
+fn Window.send(edit self, call: Str) { @connection.send("{call}\n") }
+
+fn Window.receive(edit self) -> Text { @connection.read_line(1 << 20).utf8_lossy() }
+
+fn Window.expect_line(edit self, part: Str) {
+  line = @receive()
+  if not line.contains(part) { panic("expected {part}, but got {line}") }
+}
+
+fn Window.skip_to(edit self, part: Str) {
+  while not @receive().contains(part) {}
+}
+
+// Reads to the end of an operation, and checks that its account gives every item this outcome.
+fn Window.expect_account(edit self, outcome: Str, count: Int) {
+  var paths = Set<Text>()
+  loop {
+    line = @receive()
+    if line.contains(`"notice":"ended"`) {
+      if paths.size == count and line.contains("\{\"{outcome}\":{count}}") { return }
+      panic("expected {count} {outcome}, but got {paths.size} paths and {line}")
+    }
+
+    if not line.contains(`"notice":"account"`) { continue }
+    page = json.parse(line)
+    for item in page.at("items").items() { paths.add(item.at("path").text()) }
+  }
+}
+
+fn carry(call: Str, from: Str, names: [Text], into: Str) -> Text {
+  json.object().put("call", call).put("from", from).put("names", names).put("into", into).finish()
+}
+
+fn discard(from: Str, names: [Text]) -> Text {
+  json.object().put("call", "discard").put("from", from).put("names", names).finish()
+}
+
+fn make_folder(path: Str) -> Text {
+  json.object().put("call", "make_folder").put("path", path).finish()
+}
+
+fn file_name(number: Int) -> Text { "file {number.zero_pad(5)}.txt" }
+
+fn fill_volume(edit window: Window) {
+  window.send(make_folder("/a/big"))
+  window.expect_line(`"ok"`)
+  for batch in List.filled_by(file_count, file_name).chunks(1000) {
+    for name in batch {
+      window.send(
+        json.object().put("call", "make_file").put("path", "/a/big/{name}").put("size", 10).finish()
+      )
+    }
+
+    for _ in batch { window.expect_line(`"ok"`) }
+  }
+
+  window.send(make_folder("/a/one more"))
+  window.expect_line("no_space")
+}
+
+fn list_pages(edit window: Window) {
+  window.send(`{"call":"list","path":"/a/big"}`)
+  window.expect_line(
+    `"file 00999.txt","entry":{"kind":"file","size":10,"content":""}}],"has_more":true`
+  )
+  window.send(`{"call":"list","path":"/a/big","after":"file 98998.txt"}`)
+  window.expect_line(
+    `"file 99998.txt","entry":{"kind":"file","size":10,"content":""}}],"has_more":false`
+  )
+}
+
+fn work_on_a_whole_volume(edit window: Window) {
+  window.send(carry("copy", "/a", ["big"], "/b"))
+  window.expect_account("copied", file_count + 1)
+
+  // Every file clashes, and then the operation is canceled.
+  window.send(carry("copy", "/a", ["big"], "/b"))
+  window.skip_to(`"question":1`)
+  window.send(`{"call":"answer","operation":2,"question":1,"choice":"merge"}`)
+  window.skip_to(`"question":2`)
+  window.send(`{"call":"cancel","operation":2}`)
+  window.skip_to(`"outcomes":{"copied":1,"canceled":99999}`)
+
+  window.send(carry("move", "/b", ["big"], "/c"))
+  window.expect_account("moved", file_count + 1)
+  window.send(discard("/c", ["big"]))
+  window.expect_account("discarded", file_count + 1)
+}
+
+fn replace_the_most_names(edit window: Window) {
+  names = List.filled_by(10_000, file_name)
+  window.send(carry("copy", "/a/big", names, "/b"))
+  window.expect_account("copied", names.size)
+  window.send(carry("move", "/a/big", names, "/b"))
+  window.skip_to(`"question":1`)
+  window.send(`{"call":"answer","operation":6,"question":1,"choice":"replace","apply_to_all":true}`)
+  window.expect_account("moved", names.size)
+}
+
+// They all have one destination, so each waits for all that came before it.
+fn queue_the_most_operations(port: net.Port) {
+  var windows = List<Window>()
+  for _ in 0..10 { windows.push(Window(port)) }
+  for index, edit window in windows {
+    for i in 0..100 {
+      window.send(carry("move", "/b", [file_name(100 * index + i)], "/c"))
+    }
+  }
+
+  for edit window in windows {
+    for _ in 0..100 { window.expect_account("moved", 1) }
+  }
+}
+
+fn main() {
+  program = Env.get("PROGRAM") else panic("PROGRAM isn't set")
+  port = settings.port("PORT") else panic("PORT isn't set")
+  command = exec.any_program(program, [
+    "--listen=127.0.0.1:{port}",
+    "--volume=a=1000000",
+    "--volume=b=1000000",
+    "--volume=c=1000000",
+  ])
+  :started(server) = exec.start(command, exec.Start { output: :pipe, error: :inherit })
+    else panic("the server didn't start")
+  if Exec.stream(server, :output)?.next() is none { panic("the server didn't start") }
+
+  var window = Window(port)
+  fill_volume(edit window)
+  list_pages(edit window)
+  work_on_a_whole_volume(edit window)
+  replace_the_most_names(edit window)
+  queue_the_most_operations(port)
+
+  if exec.stop(server, :term, 10s) is not :exited(0) { panic("the server didn't stop cleanly") }
+}
