@@ -21,7 +21,7 @@ pub data Line is Json {
   kind: Kind? = none,  // This is none if nothing was there.
   outcome: Outcome,
   target: TreePath? = none,
-  choice: Choice? = none,  // How its clash was settled, if it had one.
+  choice: Choice? = none,  // The answer that was carried out, if it had a clash.
   reason: Refusal? = none,
 }
 

@@ -25,6 +25,8 @@ pub type StandingAnswers { by_kinds: Map<(Kind, Kind), Choice> = Map() }
 
 pub fn StandingAnswers.new() -> StandingAnswers { StandingAnswers {} }
 
+pub spec fn StandingAnswers.is_empty(self) -> Bool { @by_kinds.is_empty() }
+
 pub fn StandingAnswers.add(edit self, clash: Clash, choice: Choice) {
   @by_kinds[clash.kinds()] = choice
 }

@@ -44,6 +44,9 @@ pub fn Operation.visit_tables(edit self, edit visitor: Visitor) {
 
 // Counts the work, and changes nothing yet.
 pub fn Operation.new(order: Frozen<Order>, tree: Tree) -> Operation {
+  // It inherits nobody's "apply to all".
+  claim result.standing.is_empty()
+
   var operation = Operation { order }
   for name in order.names {
     source = order.from.join(name)
@@ -98,6 +101,9 @@ pub fn Operation.step(edit self, edit tree: Tree, byte_limit: Size) {
 
 // Stops for good. What's done stays done, and the rest stays as it was.
 pub fn Operation.cancel(edit self, edit tree: Tree) {
+  // **Canceling** adds, changes and removes no file.
+  claim has_same_files(tree, old tree)
+
   if @abandon_transfer(edit tree) is some(source) {
     @record_all(tree, Line { path: source, outcome: :canceled })
   }
@@ -111,6 +117,10 @@ pub fn Operation.cancel(edit self, edit tree: Tree) {
   }
 
   @remove_emptied_folders(edit tree)
+}
+
+spec fn has_same_files(now: Tree, before: Tree) -> Bool {
+  every place: TreePath { now.file_at(place) == before.file_at(place) }
 }
 
 // Drops the transfer that's under way, if there is one, and returns its source.
@@ -245,8 +255,12 @@ fn Operation.finish_transfer(edit self, edit tree: Tree) {
 }
 
 fn Operation.remove_emptied_folders(edit self, edit tree: Tree) {
+  claim has_same_files(tree, old tree)
+
   while @opened.pop_front() is some(job) {
-    is_empty = tree.is_empty_folder(job.source())
+    invariant has_same_files(tree, old tree)
+
+    is_empty = tree.remove_if_empty(job.source())
     @account.add(:folder, match job {
       :place(folder) => Line {
         path: folder.source,
@@ -259,8 +273,6 @@ fn Operation.remove_emptied_folders(edit self, edit tree: Tree) {
         outcome: if is_empty { :discarded } else { :canceled },
       }
     })
-
-    if is_empty { tree.remove(job.source()) }
   }
 }
 

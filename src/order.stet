@@ -25,6 +25,8 @@ spec fn goes_inside_itself(action: Action, from: TreePath, names: Set<Name>) -> 
 
 // This looks only at the paths. What's in the tree may change before the order's turn comes.
 pub fn Order.new(action: Action, from: TreePath, take names: Set<Name>) -> Order fails Refusal {
+  claim if fails :inside_itself { goes_inside_itself(action, from, old names) }
+
   if from.is_root() { fail Refusal.outside_volumes }
   if action.destination() is some(into) {
     if into.is_root() { fail Refusal.outside_volumes }

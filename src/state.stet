@@ -126,6 +126,15 @@ pub fn State.submit(edit self, edit tx: Tx, window: WindowId, order: Frozen<Orde
 }
 
 pub fn State.answer(edit self, edit tx: Tx, window: WindowId, answer: Answer) fails Refusal {
+  // **An answer,** with or without "apply to all", reaches only the operation that asked, and only
+  // from that operation's own window.
+  claim every other: OperationId {
+    other == answer.operation or identical(@submissions.get(other), (old @submissions).get(other))
+  }
+
+  claim identical(@tree, old @tree)
+  claim if succeeds { (old @submissions).get(answer.operation)?.window == window }
+
   @check_owner(window, answer.operation)
   edit operation =
     @submissions.at_to_edit(answer.operation).operation else fail Refusal.no_such_question
@@ -155,6 +164,13 @@ pub fn State.operations(self) -> List<OperationId> { @submissions.keys().sorted(
 
 // Takes an operation's next step, if it's still there and its turn has come.
 pub fn State.advance(edit self, edit tx: Tx, id: OperationId, byte_limit: Size) {
+  // An operation does nothing before its turn.
+  claim if (old @submissions).get(id) is some(submission)
+      and submission.operation is none
+      and not (old @turns).is_due(id) {
+    identical(self, old self)
+  }
+
   window = @submissions.get(id)?.window else return
   if @submissions.at(id).operation is none {
     if not @turns.is_due(id) or @is_behind(window) { return }

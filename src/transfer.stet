@@ -39,6 +39,10 @@ pub fn Tree.begin(edit self, source: TreePath, target: TreePath, is_move: Bool) 
     fails Refusal {
   require not source.overlaps(target)
 
+  // Nothing of the new file can be seen yet, and a real copy begins at its first byte.
+  claim identical(@entries, old @entries)
+  claim if succeeds and not is_rename(source, target, is_move) { result.bytes_copied == 0 }
+
   places = @walk(source)
   if places.any(place => place.rebase(source, target).size() > max_path_size) {
     fail Refusal.too_long
@@ -51,6 +55,8 @@ pub fn Tree.begin(edit self, source: TreePath, target: TreePath, is_move: Bool) 
 }
 
 pub fn Tree.abandon(edit self, transfer: Transfer) {
+  claim identical(@entries, old @entries)
+
   @volume_of(transfer.target).release(transfer.room_needed())
 }
 
@@ -58,14 +64,48 @@ pub fn Tree.abandon(edit self, transfer: Transfer) {
 pub fn Tree.finish(edit self, transfer: Transfer) {
   proved require transfer.is_complete()
 
+  // **No file is lost.** Whatever has left the source is at the target, exactly as it was.
+  claim every place: TreePath {
+    if place.rebase(transfer.source, transfer.target) returns arrival {
+      @get(place) == (old self).get(place)
+        or (transfer.is_move and @get(arrival) == (old self).get(place))
+    }
+  }
+
+  claim every place: TreePath {
+    transfer.source.contains(place)
+      or transfer.target.contains(place)
+      or @get(place) == (old self).get(place)
+  }
+
   Transfer { source, target, is_move, size, .. } = transfer
   if @has(target) { @remove(target) }
 
   places = @walk(source)
-  for place in places { @link(place.rebase(source, target), @at(place)) }
+  @link_copies(places, source, target)
   @volume_of(target).fill(transfer.room_needed())
   if not is_move { return }
 
-  for place in reverse places { @unlink(place) }
+  @unlink_all(places)
   if not is_rename(source, target, is_move) { @volume_of(source).free(size) }
+}
+
+fn Tree.link_copies(edit self, places: [TreePath], source: TreePath, target: TreePath) {
+  proved require not source.overlaps(target) and every place in places { source.contains(place) }
+  claim every place in places { @get(place.rebase(source, target)) == (old self).get(place) }
+  claim every other: TreePath {
+    target.contains(other) or @get(other) == (old self).get(other)
+  }
+
+  for done, place in places {
+    invariant every copied in places[..done] {
+      (old self).has(copied) and @get(copied.rebase(source, target)) == (old self).get(copied)
+    }
+
+    invariant every other: TreePath {
+      target.contains(other) or @get(other) == (old self).get(other)
+    }
+
+    @link(place.rebase(source, target), @at(place))
+  }
 }

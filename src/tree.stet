@@ -64,20 +64,27 @@ pub fn Tree.has(self, place: TreePath) -> Bool { @entries.has(place) }
 // Returns what's at a place that's known to be taken.
 pub fn Tree.at(self, place: TreePath) -> Entry { @entries.at(place) }
 
+pub spec fn Tree.file_at(self, place: TreePath) -> Entry? {
+  if @get(place) is some(:folder) { none } else { @get(place) }
+}
+
 pub fn Tree.check_folder(self, place: TreePath) fails Refusal {
   entry = @get(place) else fail Refusal.missing
   if entry is not :folder { fail Refusal.not_a_folder }
 }
-
-pub fn Tree.is_empty_folder(self, folder: TreePath) -> Bool { @children.at(folder).is_empty() }
 
 // Returns the names in a folder, in the order of their bytes.
 pub fn Tree.names_in(self, folder: TreePath) -> List<Name> { @children.at(folder).keys().sorted() }
 
 // Returns a place and everything below it, in order of name, with each folder before its contents.
 pub fn Tree.walk(self, top: TreePath) -> List<TreePath> {
+  claim every place in result { top.contains(place) }
+
   var places = List<TreePath>(), unvisited: List<TreePath> = [top]
   while unvisited.pop() is some(place) {
+    invariant every each in places { top.contains(each) }
+    invariant every each in unvisited { top.contains(each) }
+
     if @at(place) is :folder {
       for name in reverse @names_in(place) { unvisited.push(place.join(name)) }
     }
@@ -108,10 +115,24 @@ pub fn Tree.create(edit self, place: TreePath, entry: Entry) fails Refusal {
 
 // Removes a place and everything below it.
 pub fn Tree.remove(edit self, top: TreePath) {
+  claim every other: TreePath { top.contains(other) or @get(other) == (old self).get(other) }
+
   places = @walk(top)
   size = @measure(places)
   @volume_of(top).free(size)
-  for place in reverse places { @unlink(place) }
+  @unlink_all(places)
+}
+
+// Removes a folder if it's empty, and returns false if it isn't.
+pub fn Tree.remove_if_empty(edit self, folder: TreePath) -> Bool {
+  require @get(folder) is some(:folder)
+  claim every other: TreePath { other == folder or @get(other) == (old self).get(other) }
+  claim @get(folder) is not some(:file(_, _))
+
+  if not @children.at(folder).is_empty() { return false }
+  @volume_of(folder).free(Entry.folder.tally())
+  @unlink(folder)
+  true
 }
 
 fn Tree.volume_of(edit self, place: TreePath) -> edit Volume { @volumes.at_to_edit(place.volume()) }
@@ -119,6 +140,8 @@ fn Tree.volume_of(edit self, place: TreePath) -> edit Volume { @volumes.at_to_ed
 // Puts an entry in its folder. The caller accounts for its room on the volume.
 fn Tree.link(edit self, place: TreePath, entry: Entry) {
   require not @has(place)
+  claim @get(place) == entry and not (old self).has(place)
+  claim every other: TreePath { other == place or @get(other) == (old self).get(other) }
 
   @entries.put(place, entry)
   @children.at_to_edit(place.parent()).push_back(place.name())
@@ -127,7 +150,21 @@ fn Tree.link(edit self, place: TreePath, entry: Entry) {
 
 // Takes a file or an empty folder out of its folder. The caller accounts for its room.
 fn Tree.unlink(edit self, place: TreePath) {
+  claim not @has(place)
+  claim every other: TreePath { other == place or @get(other) == (old self).get(other) }
+
   @entries.remove(place)
   @children.at_to_edit(place.parent()).remove(place.name())
   @children.remove(place)
+}
+
+// `places` has each folder before its contents.
+fn Tree.unlink_all(edit self, places: [TreePath]) {
+  claim every other: TreePath { places.has(other) or @get(other) == (old self).get(other) }
+
+  for place in reverse places {
+    invariant every other: TreePath { places.has(other) or @get(other) == (old self).get(other) }
+
+    @unlink(place)
+  }
 }

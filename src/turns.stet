@@ -49,3 +49,13 @@ pub fn Turns.is_due(self, id: OperationId) -> Bool { @tickets[id].waits_for.is_e
 pub fn Turns.waits_for(self, id: OperationId) -> List<OperationId> {
   @tickets[id].waits_for.keys().sorted()
 }
+
+// Two operations that overlap are never both due, and the oldest always is, so the line can't jam.
+pub proof fn turns_are_safe_and_fair(turns: Turns, first: OperationId, second: OperationId) {
+  require turns.tickets.has(first) and turns.tickets.has(second) and first < second
+  claim if turns.tickets[first].order.overlaps(turns.tickets[second].order) {
+    not turns.is_due(second)
+  }
+
+  claim if every id, _ in turns.tickets { first <= id } { turns.is_due(first) }
+}
