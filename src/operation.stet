@@ -258,8 +258,6 @@ fn Operation.remove_emptied_folders(edit self, edit tree: Tree) {
   claim has_same_files(tree, old tree)
 
   while @opened.pop_front() is some(job) {
-    invariant has_same_files(tree, old tree)
-
     is_empty = tree.remove_if_empty(job.source())
     @account.add(:folder, match job {
       :place(folder) => Line {

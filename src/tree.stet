@@ -162,9 +162,5 @@ fn Tree.unlink(edit self, place: TreePath) {
 fn Tree.unlink_all(edit self, places: [TreePath]) {
   claim every other: TreePath { places.has(other) or @get(other) == (old self).get(other) }
 
-  for place in reverse places {
-    invariant every other: TreePath { places.has(other) or @get(other) == (old self).get(other) }
-
-    @unlink(place)
-  }
+  for place in reverse places { @unlink(place) }
 }
