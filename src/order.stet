@@ -1,5 +1,5 @@
 // What a window has asked for: some names in one folder, and what to do with them.
-import ./path { Name, TreePath }
+import ./path { Name, TreePath, max_path_size }
 import ./refusal { Refusal }
 
 pub type Action = copy_into(TreePath) | move_into(TreePath) | discard
@@ -27,14 +27,21 @@ spec fn goes_inside_itself(action: Action, from: TreePath, names: Set<Name>) -> 
 pub fn Order.new(action: Action, from: TreePath, take names: Set<Name>) -> Order fails Refusal {
   claim if fails :inside_itself { goes_inside_itself(action, from, old names) }
 
-  if from.is_root() { fail Refusal.outside_volumes }
+  check_folder_path(from)
   if action.destination() is some(into) {
-    if into.is_root() { fail Refusal.outside_volumes }
+    check_folder_path(into)
     if names.any(name => from.join(name).contains(into)) { fail Refusal.inside_itself }
     if action is :move_into(_) and into == from { fail Refusal.already_there }
   }
 
   Order { action, from, names }
+}
+
+fn check_folder_path(folder: TreePath) fails Refusal {
+  if folder.is_root() { fail Refusal.outside_volumes }
+
+  // No such folder can exist, and the account would repeat its path for every name.
+  if folder.size() > max_path_size { fail Refusal.too_long }
 }
 
 pub fn Order.is_move(self) -> Bool { @action is :move_into(_) }

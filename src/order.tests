@@ -20,6 +20,13 @@ test "volumes can't be added or taken away" {
   expect Order(:copy_into(at("/")), at("/home"), Set.of(["a"])) fails :outside_volumes
 }
 
+test "a folder's path can't be over the limit" {
+  longest = "/a".repeat(512)
+  _ = Order(:copy_into(at(longest)), at(longest), Set.of(["b"]))
+  expect Order(:discard, at("{longest}a"), Set.of(["b"])) fails :too_long
+  expect Order(:copy_into(at("{longest}a")), at("/home"), Set.of(["b"])) fails :too_long
+}
+
 // Returns every order in a small tree, beside the tops of what it holds.
 fn small_orders() -> List<(Order, List<Text>)> {
   folders = ["/v", "/v/a", "/v/ab", "/v/a/a", "/v/a/ab", "/v/a/a/a", "/w"]

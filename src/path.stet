@@ -1,6 +1,7 @@
 // Names and paths in the simulated tree.
 
 pub const max_name_size = 255
+pub const max_path_size = 1024
 
 pub type Name = Text
   where is_name(it), "must be 1 to 255 bytes, with no slash or control character, and not . or .."

@@ -2,11 +2,9 @@
 part transfer
 
 import shared_state { KeyQueue, Table, Visitor }
-import ./path { Name, TreePath }
+import ./path { Name, TreePath, max_path_size }
 import ./refusal { Refusal }
 import ./volume { ByteCount, Tally, Volume }
-
-pub const max_path_size = 1024
 
 // A file's bytes aren't stored. A short text stands for them, so that two files can be told apart.
 pub type Content = Text where it.size <= 256
