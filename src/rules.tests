@@ -10,7 +10,7 @@ import ./order { Action, Order }
 import ./path { Name }
 import ./protocol { Answer, Asked, Notice }
 import ./state { State, WindowId }
-import ./tree { Entry, Tree }
+import ./tree { Entry, Kind, Tree }
 import ./volume { Tally }
 
 const names: List<Name> = ["a", "b", "a (2)"]
@@ -23,16 +23,21 @@ fn listing_of(tree: Tree) -> Listing {
 
 fn is_in(place: Str, tops: [Text]) -> Bool { tops.any(top => "{place}/".starts_with("{top}/")) }
 
+fn folder_of(place: Str) -> Text { place.cut_last('/').0 }
+
+fn name_of(place: Str) -> Text { place.cut_last('/').1 else panic("the root has no name") }
+
 // What the watcher knows of one operation.
 data Watched {
   window: WindowId,
   action: Action,
+  from: Text,
   sources: List<Text>,
   held: List<Text>,
   at_start: Listing? = none,
   question: Asked? = none,
-  answers: List<(Text, Choice)> = [],
-  standing: List<Choice> = [],
+  answers: Map<Text, Choice> = Map(),  // by the source that was asked about
+  standing: List<(Kind, Kind, Choice)> = [],
   lines: List<Line> = [],
 }
 
@@ -40,8 +45,63 @@ fn Watched.overlaps(self, other: Watched) -> Bool {
   @held.any(top => is_in(top, other.held)) or other.held.any(top => is_in(top, @held))
 }
 
-fn Watched.may_destroy(self) -> Bool {
-  @action is :discard or @answers.any(((_, choice)) => choice is :replace)
+fn Watched.may_destroy(self) -> Bool { @action is :discard or @answers.values().has(:replace) }
+
+fn Watched.line_above(self, source: Str) -> Line? {
+  @lines.first_where(line => "{line.path}" == folder_of(source))
+}
+
+// Where a source goes, unless it's kept beside what's there.
+fn Watched.usual_target(self, source: Str) -> Text {
+  folder = if @sources.has(source) { @action.destination() } else { @line_above(source)?.target }
+  "{folder else panic("its folder went nowhere")}/{name_of(source)}"
+}
+
+fn Watched.choices(self, target: Str, incoming: Kind, existing: Kind) -> List<Choice> {
+  Choice.all.filter(choice => match choice {
+    :skip | :keep_both => true
+    :replace => not is_in(target, @sources) and not is_in(@from, [copy target])
+    :merge => incoming is :folder and existing is :folder and not is_in(target, @sources)
+  })
+}
+
+// A question describes a real clash, which no answer has covered.
+fn Watched.check_question(self, question: Asked) {
+  at_start = @at_start else panic("it hasn't started")
+  (source, target) = ("{question.source}", "{question.target}")
+  expect is_in(source, @sources) and not @answers.has(source)
+  expect question.incoming == protocol.describe(at_start[source])
+  expect question.existing == protocol.describe(at_start[target])
+
+  (incoming, existing) = (question.incoming.kind, question.existing.kind)
+  expect question.choices == @choices(target, incoming, existing)
+  if @standing.last_where(each => each.0 == incoming and each.1 == existing) is some(latest) {
+    expect not question.choices.has(latest.2)
+  }
+}
+
+// An answer is carried out as it was given. Any other choice needs an "apply to all" from a clash
+// between the same kinds, and has to be one that would have been offered.
+fn Watched.check_choice(self, line: Line, before: Listing) {
+  source = "{line.path}"
+  if @answers.get(source) is some(answer) {
+    expect line.choice == answer or line.outcome is :failed | :canceled
+  }
+
+  if line.outcome is :skipped and line.choice is none {
+    expect @line_above(source)?.outcome == :skipped
+  }
+
+  choice = line.choice else return
+  target = @usual_target(source)
+  (incoming, existing) = (before[source].kind(), before[target].kind())
+  expect @answers.get(source) == choice or @standing.has((incoming, existing, choice))
+  expect @choices(target, incoming, existing).has(choice)
+  expect (line.outcome is :skipped) == (choice is :skip)
+  if line.target is some(actual) {
+    expect folder_of("{actual}") == folder_of(target)
+    expect ("{actual}" == target) == (choice is not :keep_both)
+  }
 }
 
 // The account names each source once, and tells the whole truth: doing what it says to the tree as
@@ -54,10 +114,8 @@ fn Watched.check_account(self, before: Listing, after: Listing) {
   var expected = copy before
   for line in @lines {
     source = "{line.path}"
-    if line.choice is some(choice) {
-      expect @answers.has((source, choice)) or @standing.has(choice)
-    }
-
+    expect line.kind == before.get(source)?.kind()
+    @check_choice(line, before)
     if line.outcome is :copied | :moved | :partly_moved {
       target = "{line.target else panic("no target")}"
       expect not is_in(target, [source])
@@ -121,7 +179,7 @@ fn Desktop.submit(edit self) {
   var tx = Tx.for_test()
   id = @state.submit(edit tx, window, Frozen.of(order)).operation
   held = if action is :discard { sources } else { sources + [into] }
-  @watched[id] = Watched { window, action, sources, held }
+  @watched[id] = Watched { window, action, from, sources, held }
 }
 
 fn Desktop.advance(edit self, id: Int) {
@@ -151,8 +209,10 @@ fn Desktop.answer(edit self, id: Int) {
     apply_to_all: @rng.below(3) == 0,
   }
 
-  @watched[id].answers.push(("{question.source}", choice))
-  if answer.apply_to_all { @watched[id].standing.push(choice) }
+  @watched[id].answers["{question.source}"] = choice
+  if answer.apply_to_all {
+    @watched[id].standing.push((question.incoming.kind, question.existing.kind, choice))
+  }
 
   operation = copy @watched[id]
   before = listing_of(@state.tree)
@@ -223,6 +283,7 @@ fn Desktop.read(edit self, notice: Notice, before: Listing, after: Listing) {
     }
     :question(question) => {
       expect @watched[question.operation].question is none
+      @watched[question.operation].check_question(question)
       @watched[question.operation].question = question
     }
     :account(page) => @watched[page.operation].lines.extend(page.items)
