@@ -13,7 +13,9 @@ import ./state { State, WindowId }
 import ./tree { Entry, Kind, Tree }
 import ./volume { Tally }
 
-const names: List<Name> = ["a", "b", "a (2)"]
+// The last is too long to number, and three of it in a path leave room for just one more.
+const long_name: Name = "x".repeat(254)
+const names: List<Name> = ["a", "b", "a (2)", long_name]
 
 type Listing = Map<Text, Entry>
 
@@ -35,6 +37,9 @@ data Watched {
   sources: List<Text>,
   held: List<Text>,
   at_start: Listing? = none,
+  total: Tally = Tally {},
+  handled: Tally = Tally {},
+  least_room: Int? = none,  // Its destination never had less room than this during its steps.
   question: Asked? = none,
   answers: Map<Text, Choice> = Map(),  // by the source that was asked about
   standing: List<(Kind, Kind, Choice)> = [],
@@ -94,15 +99,66 @@ fn Watched.check_choice(self, line: Line, before: Listing) {
 
   choice = line.choice else return
   target = @usual_target(source)
-  (incoming, existing) = (before[source].kind(), before[target].kind())
-  expect @answers.get(source) == choice or @standing.has((incoming, existing, choice))
-  expect @choices(target, incoming, existing).has(choice)
+  expect @choices_given(source, target, before).has(choice)
+  expect @choices(target, before[source].kind(), before[target].kind()).has(choice)
   expect (line.outcome is :skipped) == (choice is :skip)
   if line.target is some(actual) {
     expect folder_of("{actual}") == folder_of(target)
     expect ("{actual}" == target) == (choice is not :keep_both)
   }
 }
+
+// A failure has a reason, which is true of it, or of the folder that it failed along with.
+fn Watched.check_reason(self, line: Line, before: Listing) {
+  source = "{line.path}"
+  expect (line.reason is not none) == (line.outcome is :failed)
+  expect (line.reason is some(:missing)) == not before.has(source)
+  if not before.has(source) { return }
+
+  into = @action.destination()
+  expect (line.reason is some(:no_destination))
+    == (into is some(folder) and before.get("{folder}") != :folder)
+  if @line_above(source) is some(above) and above.outcome is :failed {
+    expect line.reason == above.reason
+    return
+  }
+
+  reason = line.reason else return
+  if reason is :no_destination { return }
+
+  // Only a rename or a replacement takes a folder as a whole.
+  target = @usual_target(source)
+  is_rename = @action is :move_into(_) and source.split('/').get(1) == target.split('/').get(1)
+  choice = if before.has(target) { @choices_given(source, target, before) } else { [] }
+  whole = before.filter((place, _) => is_in(place, [copy source]))
+  part = if is_rename or choice.has(:replace) {
+    whole
+  } else {
+    whole.filter((place, _) => place == source)
+  }
+
+  number_size = if choice.has(:keep_both) { " (2)".size } else { 0 }
+  match reason {
+    :no_space => {
+      expect not is_rename
+      expect bytes_in(part) > (@least_room else panic("it took no step"))
+    }
+    :too_long => {
+      expect name_of(target).size + number_size > 255
+        or part.any((place, _) => target.size + number_size + place.size - source.size > 1024)
+    }
+    else => panic("an operation has no cause to fail as {reason.name}")
+  }
+}
+
+// The choices that may have settled a clash. The line of a failure doesn't say which did.
+fn Watched.choices_given(self, source: Str, target: Str, before: Listing) -> List<Choice> {
+  if @answers.get(source) is some(answer) { return [answer] }
+  kinds = (before[source].kind(), before[target].kind())
+  @standing.filter(each => (each.0, each.1) == kinds).map(each => each.2)
+}
+
+fn bytes_in(listing: Listing) -> Int { listing.values().sum(entry => entry.tally().bytes) }
 
 // The account names each source once, and tells the whole truth: doing what it says to the tree as
 // it was gives the tree as it is.
@@ -116,6 +172,7 @@ fn Watched.check_account(self, before: Listing, after: Listing) {
     source = "{line.path}"
     expect line.kind == before.get(source)?.kind()
     @check_choice(line, before)
+    @check_reason(line, before)
     if line.outcome is :copied | :moved | :partly_moved {
       target = "{line.target else panic("no target")}"
       expect not is_in(target, [source])
@@ -163,7 +220,7 @@ fn Desktop.submit(edit self) {
   window = @pick(@windows)
   from = @pick_folder()
   into = @pick_folder()
-  chosen = Set.of([@pick(names), @pick(names), @pick(names)])
+  chosen = Set.of([@pick(names), @pick(names), @pick(names), @pick(names)])
   sources = chosen.keys().map(name => "{from}/{name}")
   action: Action = match @rng.below(9) {
     0 => :discard
@@ -171,11 +228,14 @@ fn Desktop.submit(edit self) {
     else => :move_into(at(into))
   }
 
+  is_impossible =
+    action is not :discard and (is_in(into, sources) or (into == from and action is :move_into(_)))
   order = Order(action, at(from), chosen) catch _ {
-    expect is_in(into, sources) or (into == from and action is :move_into(_))
+    expect is_impossible
     return
   }
 
+  expect not is_impossible
   var tx = Tx.for_test()
   id = @state.submit(edit tx, window, Frozen.of(order)).operation
   held = if action is :discard { sources } else { sources + [into] }
@@ -186,8 +246,18 @@ fn Desktop.advance(edit self, id: Int) {
   operation = copy @watched[id]
   is_blocked = @watched.any((other, each) => other < id and each.overlaps(operation))
   before = listing_of(@state.tree)
+  volumes = copy @state.tree.volumes
   var tx = Tx.for_test()
   @state.advance(edit tx, id, @rng.below(8))
+  if operation.action.destination() is some(into) {
+    // What others had reserved was there both before the step and after it.
+    was = volumes.at(into.volume())
+    reserved = min(was.reserved.bytes, @state.tree.volumes.at(into.volume()).reserved.bytes)
+    arrived = listing_of(@state.tree).filter((place, entry) => before.get(place) != entry)
+    room = was.capacity - was.used.bytes - reserved - bytes_in(arrived)
+    @watched[id].least_room = min(room, operation.least_room else room)
+  }
+
   @observe(operation, before)
 
   has_started = not @watched.has(id) or @watched[id].at_start is not none
@@ -242,6 +312,10 @@ fn Desktop.reconnect(edit self) {
 
 fn files_in(listing: Listing) -> Listing { listing.filter((_, entry) => entry is not :folder) }
 
+fn is_within(part: Tally, whole: Tally) -> Bool {
+  part.files <= whole.files and part.folders <= whole.folders and part.bytes <= whole.bytes
+}
+
 fn has_every_file(listing: Listing, other: Listing) -> Bool {
   entries = listing.values()
   files_in(other).all((_, file) => entries.has(file))
@@ -272,14 +346,20 @@ fn Desktop.read(edit self, notice: Notice, before: Listing, after: Listing) {
   match notice {
     :started(started) => {
       edit operation = @watched[started.operation]
+      expect operation.at_start is none
       operation.at_start = before
+      operation.total = started.total
       entries = before.filter((place, _) => is_in(place, operation.sources)).values()
       expect started.total.entries() == entries.size
+      expect started.total.folders == entries.count(entry => entry is :folder)
       expect started.total.bytes == entries.sum(entry => entry.tally().bytes)
     }
     :progress(progress) => {
-      expect progress.handled.bytes <= progress.total.bytes
-      expect progress.handled.entries() <= progress.total.entries()
+      edit operation = @watched[progress.operation]
+      expect progress.total == operation.total and progress.handled != operation.handled
+      expect is_within(operation.handled, progress.handled)
+      expect is_within(progress.handled, operation.total)
+      operation.handled = progress.handled
     }
     :question(question) => {
       expect @watched[question.operation].question is none
@@ -290,8 +370,12 @@ fn Desktop.read(edit self, notice: Notice, before: Listing, after: Listing) {
     :ended(ended) => {
       operation = @watched.swap_remove(ended.operation) else panic("it ended twice")
       operation.check_account(operation.at_start else before, after)
+      outcomes = operation.lines.group_by(line => copy line.outcome.name)
+      expect ended.outcomes
+        == Map.of_pairs(outcomes.map((name, lines) => (copy name, Int(lines.size))))
       if ended.ending is :finished {
         expect operation.lines.all(line => line.outcome is not :canceled)
+        expect operation.handled == operation.total
       }
     }
     :goodbye(_) => panic("only the listener says goodbye")
@@ -317,6 +401,12 @@ test "the rules hold whatever the windows do" (seed: u64) {
   set_time_limit(120s)
   var desktop = Desktop { state: State(Tree([("home", 90), ("usb", 40)])), rng: random.new(seed) }
   for _ in 0..3 { desktop.windows.push(desktop.state.open_window()) }
+  if desktop.rng.below(4) == 0 {
+    for depth in 1..=3 {
+      desktop.state.create(at("/usb" + "/{long_name}".repeat(depth)), :folder)
+    }
+  }
+
   for _ in 0..30 { desktop.create() }
   for _ in 0..100 { desktop.act() }
 
