@@ -6,6 +6,7 @@
 - **Should an operation outlive its window?** Nobody would be left to answer its questions or read its account, so it's canceled when its connection ends.
 - **Should the tree survive a restart?** It's simulated, so it lives in memory and starts empty.
 - **Should a question time out?** It doesn't, so an unanswered one holds up overlapping operations until its window answers, cancels or disconnects.
+- **What if there isn't the memory even to write an aborted operation's account?** Rule 6 comes first, so the operation keeps its turn, and is tried again at each tick until it can end with a whole account.
 
 ## Rules that must always hold
 1. A move never removes my source before its copy is complete.
@@ -30,4 +31,5 @@
 - Names are compared byte by byte, so `a` and `A` don't clash.
 - A window with 500 unsent notices gets no progress reports, and its waiting operations don't start, until it reads. One that reads nothing for a minute while it's being sent something is disconnected.
 - A line that doesn't begin with `{` and isn't a call closes the connection. Other mistakes don't.
+- An operation whose step panics or runs out of memory ends as `aborted`, and its account lists what it hadn't reached as `canceled`.
 - A shutdown sends no accounts, since the tree goes with it.

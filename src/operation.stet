@@ -104,30 +104,18 @@ pub fn Operation.cancel(edit self, edit tree: Tree) {
   // **Canceling** adds, changes and removes no file.
   claim has_same_files(tree, old tree)
 
-  if @abandon_transfer(edit tree) is some(source) {
-    @record_all(tree, Line { path: source, outcome: :canceled })
+  if @underway.take() is some(underway) {
+    tree.abandon(underway.transfer)
+    @record_canceled(tree, underway.transfer.source)
   }
 
-  while @jobs.pop_front() is some(job) {
-    @record_all(tree, Line { path: job.source(), outcome: :canceled })
-  }
-
-  while @clashes.pop_front() is some(clash) {
-    @record_all(tree, Line { path: clash.source, outcome: :canceled })
-  }
-
+  while @jobs.pop_front() is some(job) { @record_canceled(tree, job.source()) }
+  while @clashes.pop_front() is some(clash) { @record_canceled(tree, clash.source) }
   @remove_emptied_folders(edit tree)
 }
 
 spec fn has_same_files(now: Tree, before: Tree) -> Bool {
   every place: TreePath { now.file_at(place) == before.file_at(place) }
-}
-
-// Drops the transfer that's under way, if there is one, and returns its source.
-pub fn Operation.abandon_transfer(edit self, edit tree: Tree) -> TreePath? {
-  transfer = (try @underway.take()).transfer
-  tree.abandon(transfer)
-  transfer.source
 }
 
 // ## Questions
@@ -294,4 +282,13 @@ fn Operation.record_all(edit self, tree: Tree, top: Line) {
 
 fn Operation.record_failure(edit self, tree: Tree, source: TreePath, reason: Refusal) {
   @record_all(tree, Line { path: source, outcome: :failed, reason })
+}
+
+// An operation is also canceled after a step has panicked, perhaps because a bug took its source.
+fn Operation.record_canceled(edit self, tree: Tree, source: TreePath) {
+  if tree.has(source) {
+    @record_all(tree, Line { path: source, outcome: :canceled })
+  } else {
+    @account.add_missing(source)
+  }
 }

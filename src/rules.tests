@@ -291,11 +291,16 @@ fn Desktop.answer(edit self, id: Int) {
   @observe(operation, before)
 }
 
-fn Desktop.cancel(edit self, id: Int) {
+fn Desktop.cancel_or_abort(edit self, id: Int) {
   operation = copy @watched[id]
   before = listing_of(@state.tree)
   var tx = Tx.for_test()
-  @state.cancel(edit tx, operation.window, id)
+  if @rng.below(2) == 0 {
+    @state.cancel(edit tx, operation.window, id)
+  } else {
+    @state.abort(edit tx, id)
+  }
+
   @observe(operation, before)
   expect not @watched.has(id) and files_in(listing_of(@state.tree)) == files_in(before)
 }
@@ -390,8 +395,8 @@ fn Desktop.act(edit self) {
   id = @pick(ids)
   match roll {
     6 => @reconnect()
-    7 | 8 => @cancel(id)
-    9..=13 => @create()
+    7..=9 => @cancel_or_abort(id)
+    10..=13 => @create()
     14..=23 => @answer(id)
     else => @advance(id)
   }

@@ -2,7 +2,6 @@
 // be told. A change runs on a draft, so if it fails or panics, the state stays as it was.
 import shared_state { Queue, SharedState, Table, Tx, Visitor }
 import tasks
-import ./account { Account }
 import ./operation { Operation }
 import ./order { Order }
 import ./path { TreePath }
@@ -144,11 +143,7 @@ pub fn State.answer(edit self, edit tx: Tx, window: WindowId, answer: Answer) fa
 
 pub fn State.cancel(edit self, edit tx: Tx, window: WindowId, id: OperationId) fails Refusal {
   @check_owner(window, id)
-
-  // One that's still waiting is counted now, so that it too has an account of every file.
-  if @submissions.at(id).operation is none { _ = @count_work(id) }
-  @submissions.at_to_edit(id).running().cancel(edit @tree)
-  @end(edit tx, id, :canceled)
+  @stop(edit tx, id, :canceled)
 }
 
 fn State.check_owner(self, window: WindowId, id: OperationId) fails Refusal {
@@ -185,12 +180,17 @@ pub fn State.advance(edit self, edit tx: Tx, id: OperationId, byte_limit: Size) 
   if is_finished { @end(edit tx, id, :finished) }
 }
 
-// Ends an operation whose step couldn't be taken. Walking its sources might fail in the same way,
-// so its account has only what it had already dealt with.
+// Ends an operation whose step couldn't be taken, if it's still there.
 pub fn State.abort(edit self, edit tx: Tx, id: OperationId) {
-  edit submission = @submissions.get_to_edit(id) else return
-  if edit submission.operation is some(operation) { _ = operation.abandon_transfer(edit @tree) }
-  @end(edit tx, id, :aborted)
+  if @submissions.has(id) { @stop(edit tx, id, :aborted) }
+}
+
+// Ends an operation early.
+fn State.stop(edit self, edit tx: Tx, id: OperationId, ending: Ending) {
+  // One that's still waiting is counted now, so that it too has an account of every file.
+  if @submissions.at(id).operation is none { _ = @count_work(id) }
+  @submissions.at_to_edit(id).running().cancel(edit @tree)
+  @end(edit tx, id, ending)
 }
 
 fn Submission.running(self) -> edit Operation { @operation else panic("it hasn't started") }
@@ -228,8 +228,7 @@ fn State.ask_new_question(edit self, edit tx: Tx, id: OperationId) {
 
 fn State.end(edit self, edit tx: Tx, id: OperationId, ending: Ending) {
   window = @submissions.at(id).window
-  account = @submissions.at(id).operation?.account else Account()
-  notices = protocol.closing_notices(id, ending, account)
+  notices = protocol.closing_notices(id, ending, @submissions.at(id).running().account)
   for notice in take notices { @tell(edit tx, window, notice) }
   @forget(id)
 }

@@ -48,6 +48,36 @@ test "a window that doesn't read holds up its own new operations, and nobody els
   expect layout_of(state.tree) == "/usb/a=1"
 }
 
+// The lines of one operation's account, as in "/home/a moved".
+fn account_in(notices: [Frozen<Notice>], id: OperationId) -> List<Text> {
+  var lines = List<Text>()
+  for notice in notices {
+    if notice.value is :account(page) and page.operation == id {
+      for line in page.items { lines.push("{line.path} {line.outcome.name}") }
+    }
+  }
+
+  lines
+}
+
+test "an aborted operation accounts for the files that it hadn't reached" {
+  var state = State(tree_of("/home/d/ /home/d/a=1 /home/d/b=50 /home/d/e/ /home/d/e/c=1"))
+  window = state.open_window()
+  id = state.order(window, :move_into(at("/usb")), "d")
+  has_started = each(true, false)
+  if has_started { state.tick(10) }
+
+  var tx = Tx.for_test()
+  state.abort(edit tx, id)
+  expect account_in(state.take_notices(window), id).sorted() == [
+    if has_started { "/home/d partly_moved" } else { "/home/d canceled" },
+    if has_started { "/home/d/a moved" } else { "/home/d/a canceled" },
+    "/home/d/b canceled",
+    "/home/d/e canceled",
+    "/home/d/e/c canceled",
+  ]
+}
+
 test "a step that panics ends only its own operation, which frees its room" {
   var state = State(tree_of("/home/a=50 /home/b=1"))
   window = state.open_window()
@@ -67,6 +97,7 @@ test "a step that panics ends only its own operation, which frees its room" {
       notice.value is :ended(ended) and ended.operation == broken and ended.ending == :aborted
     })
 
+    expect account_in(notices, broken) == ["/home/a failed"]
     expect shared_state.read(Shared, now => layout_of(now.tree)) == "/home/b=1 /usb/b=1"
     expect shared_state.read(Shared, now => now.tree.volumes.at("usb").reserved) == Tally {}
   }
