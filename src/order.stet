@@ -18,13 +18,20 @@ pub type Order {
 }
   // A folder can't be moved or copied inside itself.
   claim not goes_inside_itself(@action, @from, @names)
+  claim not @names.is_empty()
 
 spec fn goes_inside_itself(action: Action, from: TreePath, names: Set<Name>) -> Bool {
-  action.destination() is some(into) and any name in names { from.join(name).contains(into) }
+  action.destination() is some(into) and is_in_sources(into.names(), from, names)
+}
+
+// The claims here take a place as its list of names, and share no comparison with the code.
+pub spec fn is_in_sources(place: [[u8]], from: TreePath, names: Set<Name>) -> Bool {
+  any name in names { (from.names() + [name]).is_prefix_of(place) }
 }
 
 // This looks only at the paths. What's in the tree may change before the order's turn comes.
 pub fn Order.new(action: Action, from: TreePath, take names: Set<Name>) -> Order fails Refusal {
+  require not names.is_empty()
   claim if fails :inside_itself { goes_inside_itself(action, from, old names) }
 
   check_folder_path(from)
@@ -52,15 +59,36 @@ pub fn Order.is_move(self) -> Bool { @action is :move_into(_) }
 
 // Returns true if the place is one of the sources, or is below one.
 pub fn Order.selects(self, place: TreePath) -> Bool {
+  claim result == is_in_sources(place.names(), @from, @names)
+
   @from.name_toward(place) is some(name) and @names.has(name)
 }
 
+pub spec fn Order.has_hold_on(self, place: [[u8]]) -> Bool {
+  is_in_sources(place, @from, @names)
+    or (@action.destination() is some(into) and into.names().is_prefix_of(place))
+}
+
 pub fn Order.holds(self, place: TreePath) -> Bool {
+  claim result == @has_hold_on(place.names())
+
   @selects(place) or (@action.destination() is some(into) and into.contains(place))
+}
+
+pub spec fn Order.shares_a_place_with(self, other: Order) -> Bool {
+  @holds_a_top_of(other) or other.holds_a_top_of(self)
+}
+
+// True if this holds one of the other's sources, or its destination.
+spec fn Order.holds_a_top_of(self, other: Order) -> Bool {
+  (any name in other.names { @has_hold_on(other.from.names() + [name]) })
+    or (other.action.destination() is some(into) and @has_hold_on(into.names()))
 }
 
 // Returns true if both orders hold some place.
 pub fn Order.overlaps(self, other: Order) -> Bool {
+  claim result == @shares_a_place_with(other)
+
   (@from == other.from and @names.has_any(other.names)) or @reaches(other) or other.reaches(self)
 }
 

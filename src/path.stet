@@ -1,4 +1,5 @@
 // Names and paths in the simulated tree.
+part proofs/path
 
 pub const max_name_size = 255
 pub const max_path_size = 1024
@@ -19,6 +20,21 @@ pub type TreePath {
   // This has a slash after every name, so that /a/ is a prefix of /a/b/ but not of /ab/.
   prefix: Text,
 }
+  claim @prefix.starts_with("/") and @prefix.ends_with("/")
+
+// The names between its slashes, such as ["home", "docs"].
+pub spec fn TreePath.names(self) -> [[u8]] {
+  opaque
+  @prefix[..@prefix.size - 1].parts('/')[1..]
+}
+
+// True if this is `top`, or is anywhere below it.
+pub spec fn TreePath.is_in(self, top: TreePath) -> Bool { top.names().is_prefix_of(@names()) }
+
+// True if this is where `place` ends up when `from`, which contains it, becomes `to`.
+pub spec fn TreePath.is_image(self, place: TreePath, from: TreePath, to: TreePath) -> Bool {
+  place.is_in(from) and @names() == to.names() + place.names()[from.names().size..]
+}
 
 pub TreePath is Equal
 
@@ -37,14 +53,23 @@ pub TreePath is Shown, FromText {
 }
 
 // The folder that holds the volumes.
-pub fn root() -> TreePath { TreePath { prefix: "/" } }
+pub fn root() -> TreePath {
+  claim result.names().size == 0
+
+  TreePath { prefix: "/" }
+}
 
 pub fn TreePath.is_root(self) -> Bool { @prefix == "/" }
 
 // The size of its text, in bytes.
 pub fn TreePath.size(self) -> Int { max(@prefix.size - 1, 1) }
 
-pub fn TreePath.join(self, name: Name) -> TreePath { TreePath { prefix: "{@prefix}{name}/" } }
+pub fn TreePath.join(self, name: Name) -> TreePath {
+  claim result.names() == @names() + [name]
+
+  proof parts_join(@prefix[..@prefix.size - 1], '/', name)
+  TreePath { prefix: "{@prefix}{name}/" }
+}
 
 pub fn TreePath.parent(self) -> TreePath {
   require not @is_root()
@@ -61,18 +86,37 @@ pub fn TreePath.volume(self) -> Name {
 }
 
 // Returns true if `other` is this place, or is anywhere below it.
-pub fn TreePath.contains(self, other: TreePath) -> Bool { other.prefix.starts_with(@prefix) }
+pub fn TreePath.contains(self, other: TreePath) -> Bool {
+  // Paths are compared by whole names, so /a doesn't contain /ab.
+  claim result == other.is_in(self)
+
+  proof prefixes_agree(self, other)
+  other.prefix.starts_with(@prefix)
+}
 
 pub fn TreePath.overlaps(self, other: TreePath) -> Bool { @contains(other) or other.contains(self) }
 
 // Returns where this place ends up if `from`, which contains it, becomes `to`.
 pub fn TreePath.rebase(self, from: TreePath, to: TreePath) -> TreePath {
+  claim result.is_image(self, from, to)
+
   rest = @prefix.strip_prefix(from.prefix) else panic("`from` doesn't contain this place")
-  TreePath { prefix: "{to.prefix}{rest}" }
+  image = TreePath { prefix: "{to.prefix}{rest}" }
+  proof {
+    prefixes_agree(from, self)
+    names_below(from, self)
+    names_below(to, image)
+  }
+
+  image
 }
 
 // Returns the name in this folder that leads to `other`, if that's below it.
 pub fn TreePath.name_toward(self, other: TreePath) -> Name? {
+  claim (result is not none) == (other.is_in(self) and @names().size < other.names().size)
+  claim if result is some(name) { other.names()[@names().size] == name }
+
+  proof names_below(self, other)
   rest = try other.prefix.strip_prefix(@prefix)
   if rest.is_empty() { none } else { rest.cut('/').0 }
 }

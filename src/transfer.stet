@@ -66,15 +66,17 @@ pub fn Tree.finish(edit self, transfer: Transfer) {
 
   // **No file is lost.** Whatever has left the source is at the target, exactly as it was.
   claim every place: TreePath {
-    if place.rebase(transfer.source, transfer.target) returns arrival {
-      @get(place) == (old self).get(place)
-        or (transfer.is_move and @get(arrival) == (old self).get(place))
+    every arrival: TreePath {
+      if arrival.is_image(place, transfer.source, transfer.target) {
+        @get(place) == (old self).get(place)
+          or (transfer.is_move and @get(arrival) == (old self).get(place))
+      }
     }
   }
 
   claim every place: TreePath {
-    transfer.source.contains(place)
-      or transfer.target.contains(place)
+    place.is_in(transfer.source)
+      or place.is_in(transfer.target)
       or @get(place) == (old self).get(place)
   }
 
@@ -91,21 +93,30 @@ pub fn Tree.finish(edit self, transfer: Transfer) {
 }
 
 fn Tree.link_copies(edit self, places: [TreePath], source: TreePath, target: TreePath) {
-  proved require not source.overlaps(target) and every place in places { source.contains(place) }
-  claim every place in places { @get(place.rebase(source, target)) == (old self).get(place) }
-  claim every other: TreePath {
-    target.contains(other) or @get(other) == (old self).get(other)
-  }
+  proved require not source.overlaps(target) and every place in places { place.is_in(source) }
+  claim @has_copies(old self, places, source, target)
+  claim every other: TreePath { other.is_in(target) or @get(other) == (old self).get(other) }
 
   for done, place in places {
-    invariant every copied in places[..done] {
-      (old self).has(copied) and @get(copied.rebase(source, target)) == (old self).get(copied)
-    }
-
-    invariant every other: TreePath {
-      target.contains(other) or @get(other) == (old self).get(other)
-    }
+    invariant @has_copies(old self, places[..done], source, target)
+    invariant every other: TreePath { other.is_in(target) or @get(other) == (old self).get(other) }
 
     @link(place.rebase(source, target), @at(place))
+  }
+}
+
+spec fn Tree.has_copies(
+  self,
+  before: Tree,
+  places: [TreePath],
+  source: TreePath,
+  target: TreePath,
+) -> Bool {
+  every place in places {
+    every arrival: TreePath {
+      if arrival.is_image(place, source, target) {
+        @has(arrival) and @get(arrival) == before.get(place)
+      }
+    }
   }
 }

@@ -76,12 +76,12 @@ pub fn Tree.names_in(self, folder: TreePath) -> List<Name> { @children.at(folder
 
 // Returns a place and everything below it, in order of name, with each folder before its contents.
 pub fn Tree.walk(self, top: TreePath) -> List<TreePath> {
-  claim every place in result { top.contains(place) }
+  claim every place in result { place.is_in(top) }
 
   var places = List<TreePath>(), unvisited: List<TreePath> = [top]
   while unvisited.pop() is some(place) {
-    invariant every each in places { top.contains(each) }
-    invariant every each in unvisited { top.contains(each) }
+    invariant every each in places { each.is_in(top) }
+    invariant every each in unvisited { each.is_in(top) }
 
     if @at(place) is :folder {
       for name in reverse @names_in(place) { unvisited.push(place.join(name)) }
@@ -113,7 +113,7 @@ pub fn Tree.create(edit self, place: TreePath, entry: Entry) fails Refusal {
 
 // Removes a place and everything below it.
 pub fn Tree.remove(edit self, top: TreePath) {
-  claim every other: TreePath { top.contains(other) or @get(other) == (old self).get(other) }
+  claim every other: TreePath { other.is_in(top) or @get(other) == (old self).get(other) }
 
   places = @walk(top)
   size = @measure(places)

@@ -1,6 +1,7 @@
 // Decides which operations may run. Each waits for the earlier ones that overlap it, so those that
 // overlap run in the order that they came, and none can be overtaken forever.
 import ./order { Order }
+import ./path { TreePath }
 
 pub type OperationId = Int
 
@@ -14,7 +15,7 @@ pub type Turns { tickets: Map<OperationId, Ticket> = Map(), last_id: OperationId
       ticket.waits_for.has(other)
         == (other < id
           and @tickets.get(other) is some(earlier)
-          and earlier.order.overlaps(ticket.order))
+          and earlier.order.shares_a_place_with(ticket.order))
     }
   }
 
@@ -28,7 +29,7 @@ pub fn Turns.join(edit self, order: Frozen<Order>) -> OperationId {
       waits_for.has(other)
         == (not _rest.has(other)
           and @tickets.get(other) is some(seen)
-          and seen.order.overlaps(order))
+          and seen.order.shares_a_place_with(order))
     }
 
     if earlier.order.overlaps(order) { waits_for.add(id) }
@@ -53,8 +54,16 @@ pub fn Turns.waits_for(self, id: OperationId) -> List<OperationId> {
 // Two operations that overlap are never both due, and the oldest always is, so the line can't jam.
 pub proof fn turns_are_safe_and_fair(turns: Turns, first: OperationId, second: OperationId) {
   require turns.tickets.has(first) and turns.tickets.has(second) and first < second
-  claim if turns.tickets[first].order.overlaps(turns.tickets[second].order) {
+  claim if turns.tickets[first].order.shares_a_place_with(turns.tickets[second].order) {
     not turns.is_due(second)
+  }
+
+  // No place is ever held by two that may both run.
+  claim every place: TreePath {
+    if turns.tickets[first].order.has_hold_on(place.names())
+        and turns.tickets[second].order.has_hold_on(place.names()) {
+      not turns.is_due(second)
+    }
   }
 
   claim if every id, _ in turns.tickets { first <= id } { turns.is_due(first) }

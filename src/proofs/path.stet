@@ -1,0 +1,64 @@
+// Lemmas on paths.
+part of path
+
+// One text starts with another exactly when its names start with the other's.
+proof fn prefixes_agree(outer: TreePath, inner: TreePath) {
+  claim inner.prefix.starts_with(outer.prefix) == outer.names().is_prefix_of(inner.names())
+
+  spec a = outer.prefix[..outer.prefix.size - 1]
+  spec b = inner.prefix[..inner.prefix.size - 1]
+  prove outer.prefix == a + ['/'] and inner.prefix == b + ['/']
+  parts_prefix(a, b)
+  prove a.parts('/')[0].size == 0 and b.parts('/')[0].size == 0
+  unfold outer.names()
+  unfold inner.names()
+}
+
+proof fn parts_prefix(a: [u8], b: [u8]) {
+  claim (b + ['/']).starts_with(a + ['/']) == a.parts('/').is_prefix_of(b.parts('/'))
+
+  if (b + ['/']).starts_with(a + ['/']) {
+    if b.size > a.size {
+      prove b == a + ['/'] + b[a.size + 1..]
+      parts_join(a, '/', b[a.size + 1..])
+    } else {
+      prove a == b
+    }
+  } else if a.parts('/').is_prefix_of(b.parts('/')) {
+    parts_rejoin(a, a.parts('/'), ['/'])
+    parts_rejoin(b, b.parts('/'), ['/'])
+    joins_prefix(a.parts('/'), b.parts('/'))
+  }
+}
+
+proof fn joins_prefix(a: [[u8]], b: [[u8]]) {
+  require a.size > 0, a.is_prefix_of(b)
+  claim (b.join("/") + ['/']).starts_with(a.join("/") + ['/'])
+}
+
+// What's left of a path's text, after that of a place that contains it, has the rest of its names.
+proof fn names_below(outer: TreePath, inner: TreePath) {
+  claim if inner.prefix.starts_with(outer.prefix) {
+    inner.names() + [[]] == outer.names() + inner.prefix[outer.prefix.size..].parts('/')
+  }
+
+  if inner.prefix.starts_with(outer.prefix) {
+    spec a = outer.prefix[..outer.prefix.size - 1]
+    spec b = inner.prefix[..inner.prefix.size - 1]
+    prove inner.prefix == a + ['/'] + inner.prefix[outer.prefix.size..]
+    parts_join(a, '/', inner.prefix[outer.prefix.size..])
+    prove inner.prefix == b + ['/'] + []
+    parts_join(b, '/', [])
+    unfold outer.names()
+    unfold inner.names()
+  }
+}
+
+// A place has just one spelling.
+pub proof fn same_names(a: TreePath, b: TreePath) {
+  about a.names(), b.names()
+  claim (a == b) == (a.names() == b.names())
+
+  prefixes_agree(a, b)
+  prefixes_agree(b, a)
+}
