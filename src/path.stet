@@ -31,6 +31,16 @@ pub spec fn TreePath.names(self) -> [[u8]] {
 // True if this is `top`, or is anywhere below it.
 pub spec fn TreePath.is_in(self, top: TreePath) -> Bool { top.names().is_prefix_of(@names()) }
 
+// True if this is the entry of that name in `folder`.
+pub spec fn TreePath.is_named(self, folder: TreePath, name: Name) -> Bool {
+  @names() == folder.names() + [name]
+}
+
+// True if this is directly in `folder`.
+pub spec fn TreePath.is_child_of(self, folder: TreePath) -> Bool {
+  @is_in(folder) and @names().size == folder.names().size + 1
+}
+
 // True if this is where `place` ends up when `from`, which contains it, becomes `to`.
 pub spec fn TreePath.is_image(self, place: TreePath, from: TreePath, to: TreePath) -> Bool {
   place.is_in(from) and @names() == to.names() + place.names()[from.names().size..]
@@ -65,7 +75,7 @@ pub fn TreePath.is_root(self) -> Bool { @prefix == "/" }
 pub fn TreePath.size(self) -> Int { max(@prefix.size - 1, 1) }
 
 pub fn TreePath.join(self, name: Name) -> TreePath {
-  claim result.names() == @names() + [name]
+  claim result.is_named(self, name)
 
   proof parts_join(@prefix[..@prefix.size - 1], '/', name)
   TreePath { prefix: "{@prefix}{name}/" }
@@ -73,11 +83,17 @@ pub fn TreePath.join(self, name: Name) -> TreePath {
 
 pub fn TreePath.parent(self) -> TreePath {
   require not @is_root()
+  claim @is_child_of(result)
 
+  spec body = @prefix[..@prefix.size - 1]
+  proof last_part(body)
   TreePath { prefix: "{@prefix.trim_suffix("/").cut_last('/').0}/" }
 }
 
 pub fn TreePath.name(self) -> Name {
+  claim @names().size > 0 and result == @names()[@names().size - 1]
+
+  proof last_part(@prefix[..@prefix.size - 1])
   @prefix.trim_suffix("/").cut_last('/').1 else panic("the root has no name")
 }
 

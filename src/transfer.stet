@@ -64,20 +64,25 @@ pub fn Tree.abandon(edit self, transfer: Transfer) {
 pub fn Tree.finish(edit self, transfer: Transfer) {
   proved require transfer.is_complete()
 
-  // **No file is lost.** Whatever has left the source is at the target, exactly as it was.
+  // **The copy arrives.** The target is then exactly as the source was, with nothing left out.
+  claim (old self).has(transfer.source) and @get(transfer.target) == (old self).get(transfer.source)
   claim every place: TreePath {
     every arrival: TreePath {
       if arrival.is_image(place, transfer.source, transfer.target) {
-        @get(place) == (old self).get(place)
-          or (transfer.is_move and @get(arrival) == (old self).get(place))
+        @get(arrival) == (old self).get(place)
       }
     }
   }
 
+  // A move leaves nothing at its source, and nothing else outside the target changes.
   claim every place: TreePath {
-    place.is_in(transfer.source)
-      or place.is_in(transfer.target)
-      or @get(place) == (old self).get(place)
+    place.is_in(transfer.target)
+      or @get(place)
+        == if transfer.is_move and place.is_in(transfer.source) {
+          none
+        } else {
+          (old self).get(place)
+        }
   }
 
   Transfer { source, target, is_move, size, .. } = transfer
@@ -95,11 +100,11 @@ pub fn Tree.finish(edit self, transfer: Transfer) {
 fn Tree.link_copies(edit self, places: [TreePath], source: TreePath, target: TreePath) {
   proved require not source.overlaps(target) and every place in places { place.is_in(source) }
   claim @has_copies(old self, places, source, target)
-  claim every other: TreePath { other.is_in(target) or @get(other) == (old self).get(other) }
+  claim @has_only_copies(old self, places, source, target)
 
   for done, place in places {
     invariant @has_copies(old self, places[..done], source, target)
-    invariant every other: TreePath { other.is_in(target) or @get(other) == (old self).get(other) }
+    invariant @has_only_copies(old self, places[..done], source, target)
 
     @link(place.rebase(source, target), @at(place))
   }
@@ -118,5 +123,18 @@ spec fn Tree.has_copies(
         @has(arrival) and @get(arrival) == before.get(place)
       }
     }
+  }
+}
+
+spec fn Tree.has_only_copies(
+  self,
+  before: Tree,
+  places: [TreePath],
+  source: TreePath,
+  target: TreePath,
+) -> Bool {
+  every other: TreePath {
+    @get(other) == before.get(other)
+      or any place in places { other.is_image(place, source, target) }
   }
 }

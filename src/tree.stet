@@ -1,7 +1,7 @@
 // The simulated tree of files and folders, and the volumes that hold it.
 part transfer
 
-import shared_state { KeyQueue, Table, Visitor }
+import shared_state { Table, Visitor }
 import ./path { Name, TreePath, max_path_size }
 import ./refusal { Refusal }
 import ./volume { ByteCount, Tally, Volume }
@@ -30,13 +30,40 @@ pub fn Entry.tally(self) -> Tally {
 pub type Tree {
   pub readonly volumes: Table<Name, Volume> = Table(),
   entries: Table<TreePath, Entry> = Table(),
-  children: Table<TreePath, KeyQueue<Name>> = Table(),  // This has a row for each folder.
+  children: Table<TreePath, NameSet> = Table(),
+}
+  // `children` has a row for each folder, which lists what's there and nothing else.
+  claim every place: TreePath {
+    @children.has(place) == (@entries.get(place) is some(:folder))
+  }
+  claim every folder: TreePath {
+    every name: Name {
+      every child: TreePath {
+        if child.is_named(folder, name) and lists(@children, folder, name) { @entries.has(child) }
+      }
+    }
+  }
+  // Whatever is in the tree can be reached from each folder above it.
+  claim every place: TreePath {
+    every folder: TreePath {
+      if @entries.has(place) and place.is_in(folder) and place != folder {
+        any name: Name {
+          lists(@children, folder, name) and place.names()[folder.names().size] == name
+        }
+      }
+    }
+  }
+
+type NameSet = Table<Name, ()>
+
+spec fn lists(children: Table<TreePath, NameSet>, folder: TreePath, name: Name) -> Bool {
+  children.get(folder) is some(names) and names.has(name)
 }
 
 pub fn Tree.new(capacities: [(Name, ByteCount)]) -> Tree {
   var tree = Tree {}
   tree.entries.put(path.root(), :folder)
-  tree.children.put(path.root(), KeyQueue())
+  tree.children.put(path.root(), Table())
   for (name, capacity) in capacities {
     tree.volumes.put(name, Volume(capacity))
     tree.link(path.root().join(name), :folder)
@@ -46,12 +73,29 @@ pub fn Tree.new(capacities: [(Name, ByteCount)]) -> Tree {
 }
 
 pub fn Tree.visit_tables(edit self, edit visitor: Visitor) {
+  claim every place: TreePath { @get(place) == (old self).get(place) }
+
   @volumes.visit(edit visitor)
   @entries.visit(edit visitor)
-  @children.visit_with_rows(edit visitor, visit_names)
+  visit_children(edit @children, edit visitor)
 }
 
-fn visit_names(edit names: KeyQueue<Name>, edit visitor: Visitor) { names.visit(edit visitor) }
+fn visit_children(edit children: Table<TreePath, NameSet>, edit visitor: Visitor) {
+  claim every folder: TreePath { children.has(folder) == (old children).has(folder) }
+  claim every folder: TreePath {
+    every name: Name {
+      lists(children, folder, name) == lists(old children, folder, name)
+    }
+  }
+
+  children.visit_with_rows(edit visitor, visit_names)
+}
+
+fn visit_names(edit names: NameSet, edit visitor: Visitor) {
+  claim every name: Name { names.has(name) == (old names).has(name) }
+
+  names.visit(edit visitor)
+}
 
 // ## Reading
 
@@ -72,25 +116,82 @@ pub fn Tree.check_folder(self, place: TreePath) fails Refusal {
 }
 
 // Returns the names in a folder, in the order of their bytes.
-pub fn Tree.names_in(self, folder: TreePath) -> List<Name> { @children.at(folder).keys().sorted() }
+pub fn Tree.names_in(self, folder: TreePath) -> List<Name> {
+  claim every name: Name { result.has(name) == lists(@children, folder, name) }
+  claim every j in 0..result.size {
+    every i in 0..j { result[i] != result[j] }
+  }
+
+  list_names(@children.at(folder)).sorted()
+}
+
+fn list_names(names: NameSet) -> List<Name> {
+  claim every name in result { names.has(name) }
+  claim every name: Name {
+    if names.has(name) { result.has(name) }
+  }
+
+  claim every j in 0..result.size {
+    every i in 0..j { result[i] != result[j] }
+  }
+
+  names.keys()
+}
+
+// Returns the places that are directly in a folder, in order of name.
+pub fn Tree.contents(self, folder: TreePath) -> List<TreePath> {
+  claim every child in result { @has(child) and child.is_child_of(folder) }
+  claim every j in 0..result.size {
+    every i in 0..j { result[i] != result[j] }
+  }
+
+  claim every place: TreePath {
+    if @has(place) and place.is_in(folder) and place != folder {
+      any child in result { place.is_in(child) }
+    }
+  }
+
+  @names_in(folder).map(name => folder.join(name))
+}
 
 // Returns a place and everything below it, in order of name, with each folder before its contents.
 pub fn Tree.walk(self, top: TreePath) -> List<TreePath> {
-  claim every place in result { place.is_in(top) }
+  claim @has(top)
+    and every place: TreePath { result.has(place) == (@has(place) and place.is_in(top)) }
+  claim is_top_down(result)
 
   var places = List<TreePath>(), unvisited: List<TreePath> = [top]
   while unvisited.pop() is some(place) {
-    invariant every each in places { each.is_in(top) }
+    invariant every each in places { each.is_in(top) and @has(each) }
     invariant every each in unvisited { each.is_in(top) }
-
-    if @at(place) is :folder {
-      for name in reverse @names_in(place) { unvisited.push(place.join(name)) }
+    invariant @has(top) or unvisited == [top]
+    invariant every each: TreePath {
+      if @has(each) and each.is_in(top) {
+        places.has(each) or any next in unvisited { each.is_in(next) }
+      }
     }
 
+    invariant is_top_down(places)
+    invariant every each in places {
+      every next in unvisited { not each.is_in(next) }
+    }
+
+    invariant every i in 0..unvisited.size {
+      every j in 0..unvisited.size { i == j or not unvisited[i].is_in(unvisited[j]) }
+    }
+
+    if @at(place) is :folder { unvisited.append(@contents(place).reversed()) }
     places.push(place)
   }
 
   places
+}
+
+// True if no place is there twice, or comes before a folder that it's in.
+pub spec fn is_top_down(places: [TreePath]) -> Bool {
+  every j in 0..places.size {
+    every i in 0..j { not places[i].is_in(places[j]) }
+  }
 }
 
 pub fn Tree.measure(self, places: [TreePath]) -> Tally {
@@ -113,7 +214,9 @@ pub fn Tree.create(edit self, place: TreePath, entry: Entry) fails Refusal {
 
 // Removes a place and everything below it.
 pub fn Tree.remove(edit self, top: TreePath) {
-  claim every other: TreePath { other.is_in(top) or @get(other) == (old self).get(other) }
+  claim every place: TreePath {
+    @get(place) == if place.is_in(top) { none } else { (old self).get(place) }
+  }
 
   places = @walk(top)
   size = @measure(places)
@@ -125,9 +228,9 @@ pub fn Tree.remove(edit self, top: TreePath) {
 pub fn Tree.remove_if_empty(edit self, folder: TreePath) -> Bool {
   require @get(folder) is some(:folder)
   claim every other: TreePath { other == folder or @get(other) == (old self).get(other) }
-  claim @get(folder) is not some(:file(_, _))
+  claim @get(folder) == if result { none } else { (old self).get(folder) }
 
-  if not @children.at(folder).is_empty() { return false }
+  if not list_names(@children.at(folder)).is_empty() { return false }
   @volume_of(folder).free(Entry.folder.tally())
   @unlink(folder)
   true
@@ -142,12 +245,16 @@ fn Tree.link(edit self, place: TreePath, entry: Entry) {
   claim every other: TreePath { other == place or @get(other) == (old self).get(other) }
 
   @entries.put(place, entry)
-  @children.at_to_edit(place.parent()).push_back(place.name())
-  if entry is :folder { @children.put(place, KeyQueue()) }
+  @children.at_to_edit(place.parent()).put(place.name(), ())
+  if entry is :folder { @children.put(place, Table()) }
 }
 
 // Takes a file or an empty folder out of its folder. The caller accounts for its room.
 fn Tree.unlink(edit self, place: TreePath) {
+  proved require every other: TreePath {
+    if @has(other) and other.is_in(place) { other == place }
+  }
+
   claim not @has(place)
   claim every other: TreePath { other == place or @get(other) == (old self).get(other) }
 
@@ -156,9 +263,23 @@ fn Tree.unlink(edit self, place: TreePath) {
   @children.remove(place)
 }
 
-// `places` has each folder before its contents.
 fn Tree.unlink_all(edit self, places: [TreePath]) {
-  claim every other: TreePath { places.has(other) or @get(other) == (old self).get(other) }
+  proved require is_top_down(places)
+  proved require every place in places {
+    every other: TreePath {
+      if @has(other) and other.is_in(place) { places.has(other) }
+    }
+  }
 
-  for place in reverse places { @unlink(place) }
+  claim every place: TreePath {
+    @get(place) == if places.has(place) { none } else { (old self).get(place) }
+  }
+
+  for done, place in reverse places {
+    invariant every each: TreePath {
+      @get(each) == if places[done..].has(each) { none } else { (old self).get(each) }
+    }
+
+    @unlink(place)
+  }
 }

@@ -62,3 +62,15 @@ pub proof fn same_names(a: TreePath, b: TreePath) {
   prefixes_agree(a, b)
   prefixes_agree(b, a)
 }
+
+// Cutting at the last slash takes off the last part.
+proof fn last_part(text: [u8]) {
+  claim if text.find_last('/') is some(at) {
+    text.parts('/') == text[..at].parts('/') + [text[at + 1..]]
+  }
+
+  if text.find_last('/') is some(at) {
+    prove text == text[..at] + ['/'] + text[at + 1..]
+    parts_join(text[..at], '/', text[at + 1..])
+  }
+}
