@@ -229,7 +229,12 @@ fn Operation.open_folder(edit self, tree: Tree, folder: Placement) {
 }
 
 fn Operation.begin_transfer(edit self, edit tree: Tree, placement: Placement) fails Refusal {
-  transfer = tree.begin(placement.source, placement.target, @order.is_move())
+  transfer = tree.begin(
+    placement.source,
+    placement.target,
+    @order.is_move(),
+    may_replace: placement.choice is some(:replace),
+  )
   @underway = Underway { transfer, choice: placement.choice }
 }
 

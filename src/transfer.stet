@@ -6,6 +6,7 @@ pub type Transfer {
   pub readonly source: TreePath,
   pub readonly target: TreePath,
   pub readonly is_move: Bool,
+  pub readonly may_replace: Bool,  // Without this, the target has to be free.
   pub readonly size: Tally,
   pub readonly bytes_copied: Size = 0,
 }
@@ -35,20 +36,28 @@ fn Transfer.room_needed(self) -> Tally {
 
 // The transfer has to be passed to `finish` or `abandon`, and until then the caller has to keep
 // others from changing the source or the target.
-pub fn Tree.begin(edit self, source: TreePath, target: TreePath, is_move: Bool) -> Transfer
-    fails Refusal {
+pub fn Tree.begin(
+  edit self,
+  source: TreePath,
+  target: TreePath,
+  is_move: Bool,
+  may_replace: Bool = false,
+) -> Transfer fails Refusal {
   require not source.overlaps(target)
 
   // Nothing of the new file can be seen yet, and a real copy begins at its first byte.
   claim identical(@entries, old @entries)
   claim if succeeds and not is_rename(source, target, is_move) { result.bytes_copied == 0 }
 
+  // It has every byte of its source to copy.
+  claim if succeeds { result.size.bytes == @bytes_at(@walk(source)) }
+
   places = @walk(source)
   if places.any(place => place.rebase(source, target).size() > max_path_size) {
     fail Refusal.too_long
   }
 
-  var transfer = Transfer { source, target, is_move, size: @measure(places) }
+  var transfer = Transfer { source, target, is_move, may_replace, size: @measure(places) }
   if not @volume_of(target).reserve(transfer.room_needed()) { fail Refusal.no_space }
   if is_rename(source, target, is_move) { _ = transfer.advance(transfer.size.bytes) }
   transfer
@@ -60,9 +69,13 @@ pub fn Tree.abandon(edit self, transfer: Transfer) {
   @volume_of(transfer.target).release(transfer.room_needed())
 }
 
-// Puts the copy in place of whatever is at the target. A move then removes its source.
+// Puts the copy at the target. A move then removes its source.
 pub fn Tree.finish(edit self, transfer: Transfer) {
   proved require transfer.is_complete()
+
+  // **Nothing is overwritten** by a transfer that wasn't begun as a replacement.
+  claim transfer.may_replace
+    or every place: TreePath { not (place.is_in(transfer.target) and (old self).has(place)) }
 
   // **The copy arrives.** The target is then exactly as the source was, with nothing left out.
   claim (old self).has(transfer.source) and @get(transfer.target) == (old self).get(transfer.source)
@@ -86,10 +99,17 @@ pub fn Tree.finish(edit self, transfer: Transfer) {
   }
 
   Transfer { source, target, is_move, size, .. } = transfer
-  if @has(target) { @remove(target) }
+  if transfer.may_replace and @has(target) { @remove(target) }
 
   places = @walk(source)
+  spec cleared = self
   @link_copies(places, source, target)
+  prove every place: TreePath {
+    every arrival: TreePath {
+      if arrival.is_image(place, source, target) { @get(arrival) == cleared.get(place) }
+    }
+  }
+
   @volume_of(target).fill(transfer.room_needed())
   if not is_move { return }
 
@@ -99,10 +119,12 @@ pub fn Tree.finish(edit self, transfer: Transfer) {
 
 fn Tree.link_copies(edit self, places: [TreePath], source: TreePath, target: TreePath) {
   proved require not source.overlaps(target) and every place in places { place.is_in(source) }
+  claim every place in places { place != source or not (old self).has(target) }
   claim @has_copies(old self, places, source, target)
   claim @has_only_copies(old self, places, source, target)
 
   for done, place in places {
+    invariant every each in places[..done] { each != source or not (old self).has(target) }
     invariant @has_copies(old self, places[..done], source, target)
     invariant @has_only_copies(old self, places[..done], source, target)
 

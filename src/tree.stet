@@ -195,9 +195,20 @@ pub spec fn is_top_down(places: [TreePath]) -> Bool {
 }
 
 pub fn Tree.measure(self, places: [TreePath]) -> Tally {
+  claim result.bytes == @bytes_at(places)
+
   var total = Tally {}
-  for place in places { total = total.plus(@at(place).tally()) }
+  for done, place in places {
+    invariant total.bytes == @bytes_at(places[..done])
+
+    total = total.plus(@at(place).tally())
+  }
+
   total
+}
+
+pub spec fn Tree.bytes_at(self, places: [TreePath]) -> Int {
+  places.sum(place => if @get(place) is some(:file(size, _)) { size } else { 0 })
 }
 
 // ## Changing

@@ -44,7 +44,7 @@ test "a volume holds 100,000 files and folders, and no more" {
 test "a move changes nothing until its last byte has arrived" {
   before = "/home/a=30:new /usb/a=5:old"
   var tree = tree_of(before)
-  var transfer = tree.begin(at("/home/a"), at("/usb/a"), true)
+  var transfer = tree.begin(at("/home/a"), at("/usb/a"), true, may_replace: true)
   expect transfer.advance(29) == 29 and not transfer.is_complete()
   expect layout_of(tree) == before
 
@@ -68,7 +68,7 @@ test "a transfer keeps its room from others, until it's abandoned" {
 
 test "a move within a full volume is complete at once, and replaces a whole folder" {
   var tree = tree_of("/usb/new/ /usb/new/a=90 /usb/old/ /usb/old/b=10")
-  transfer = tree.begin(at("/usb/new"), at("/usb/old"), true)
+  transfer = tree.begin(at("/usb/new"), at("/usb/old"), true, may_replace: true)
   expect transfer.is_complete()
   tree.finish(transfer)
   expect layout_of(tree) == "/usb/old/ /usb/old/a=90"
