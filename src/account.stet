@@ -1,9 +1,10 @@
 // The record of what an operation did with each file and folder.
 import json { Json }
-import shared_state { Queue, Visitor }
+import shared_state { Visitor }
 import ./clash { Choice }
 import ./path { TreePath }
 import ./refusal { Refusal }
+import ./sequence { Sequence }
 import ./tree { Entry, Kind }
 import ./volume { Tally }
 
@@ -26,7 +27,7 @@ pub data Line is Json {
 }
 
 pub type Account {
-  pub readonly lines: Queue<Line> = Queue(),
+  pub readonly lines: Sequence<Line> = Sequence(),
   pub readonly covered: Tally = Tally {},
 }
 

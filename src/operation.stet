@@ -1,11 +1,12 @@
 // One copy, move or discard, carried out a step at a time. While it runs, nothing else may change
 // its sources or its destination.
-import shared_state { Queue, Visitor }
+import shared_state { Visitor }
 import ./account { Account, Line, Outcome }
 import ./clash { Choice, Clash, StandingAnswers, numbered_name }
 import ./order { Order }
 import ./path { TreePath }
 import ./refusal { Refusal }
+import ./sequence { Sequence }
 import ./tree { Transfer, Tree, is_rename }
 import ./volume { Tally }
 
@@ -25,14 +26,14 @@ pub type Operation {
   order: Frozen<Order>,
   pub readonly total: Tally = Tally {},
   pub readonly account: Account = Account(),
-  jobs: Queue<Job> = Queue(),
+  jobs: Sequence<Job> = Sequence(),
   underway: Underway? = none,
   // These wait for an answer while the jobs go on. The window is asked about one at a time.
-  clashes: Queue<Clash> = Queue(),
+  clashes: Sequence<Clash> = Sequence(),
   questions_answered: Int = 0,
   standing: StandingAnswers = StandingAnswers(),
   // The source folders to remove at the end if they're empty, each before the one that holds it.
-  opened: Queue<Job> = Queue(),
+  opened: Sequence<Job> = Sequence(),
 }
 
 pub fn Operation.visit_tables(edit self, edit visitor: Visitor) {
@@ -139,7 +140,7 @@ pub fn Operation.answer(edit self, number: Int, choice: Choice, apply_to_all: Bo
   @clashes.pop_front()
   if apply_to_all {
     @standing.add(question.clash, choice)
-    var waiting = replace(edit @clashes, Queue())
+    var waiting = replace(edit @clashes, Sequence())
     while waiting.pop_front() is some(clash) { @settle_or_ask(clash) }
   }
 

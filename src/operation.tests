@@ -12,8 +12,7 @@ fn Operation.run(edit self, edit tree: Tree) { @step(edit tree, 1000) }
 
 // The account's lines, as in "/home/a copied /usb/a".
 fn Operation.report(self) -> List<Text> {
-  List.filled_by(@account.lines.size(), i => {
-    line = @account.lines.get(i) else panic("no line")
+  @account.lines.list().map(line => {
     var text = "{line.path} {line.outcome.name}"
     if line.target is some(target) { text.add(" {target}") }
     if line.choice is some(choice) { text.add(" {choice.name}") }

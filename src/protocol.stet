@@ -124,13 +124,24 @@ const account_page_size = 100
 
 // Returns an operation's last notices, which are the pages of its account and then a summary.
 pub fn closing_notices(operation: OperationId, ending: Ending, account: Account) -> List<Notice> {
-  var lines = List<Line>(), outcomes = Map<Text, Int>(), notices = List<Notice>()
-  account.lines.each(line => lines.push(line))
+  // The pages have every line, in order.
+  claim result.flat_map(notice => notice.account_lines()) == account.lines.items
+
+  lines = account.lines.list()
+  var outcomes = Map<Text, Int>(), notices = List<Notice>()
   for line in lines { outcomes.increment(line.outcome.name) }
   for page in lines.chunks(account_page_size) {
+    invariant notices.flat_map(notice => notice.account_lines())
+        + _rest.remaining().flat_map(rest => rest)
+      == lines
+
     notices.push(:account(AccountPage { operation, items: copy page }))
   }
 
   notices.push(:ended(Ended { operation, ending, outcomes }))
   notices
+}
+
+spec fn Notice.account_lines(self) -> [Line] {
+  if self is :account(page) { page.items } else { [] }
 }
