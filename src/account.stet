@@ -5,7 +5,7 @@ import ./clash { Choice }
 import ./path { TreePath }
 import ./refusal { Refusal }
 import ./sequence { Sequence }
-import ./tree { Entry, Kind }
+import ./tree { Entry, Kind, Tree }
 import ./volume { Tally }
 
 pub type Outcome =
@@ -26,20 +26,105 @@ pub data Line is Json {
   reason: Refusal? = none,
 }
 
+pub type Lines = SpecMap<TreePath, Line>
+
 pub type Account {
   pub readonly lines: Sequence<Line> = Sequence(),
   pub readonly covered: Tally = Tally {},
+  pub readonly by_path: ProofOnly<Lines> = proof_only(SpecMap<TreePath, Line>()),
+}
+  // No place is named twice.
+  claim every place: TreePath { @times_named(place) == Int(@by_path.has(place)) }
+  claim every line in @lines.items { @by_path.get(line.path) == line }
+
+pub spec fn Account.times_named(self, place: TreePath) -> Int {
+  @lines.items.count(line => line.path == place)
 }
 
-pub fn Account.new() -> Account { Account {} }
+pub fn Account.new() -> Account {
+  claim every place: TreePath { not result.by_path.has(place) }
 
-pub fn Account.visit_tables(edit self, edit visitor: Visitor) { @lines.visit(edit visitor) }
+  Account {}
+}
+
+pub fn Account.visit_tables(edit self, edit visitor: Visitor) {
+  claim identical(@by_path, old @by_path)
+
+  @lines.visit(edit visitor)
+}
 
 pub fn Account.add(edit self, entry: Entry, line: Line) {
-  @lines.push_back(Line { ..line, kind: entry.kind() })
+  proved require not @by_path.has(line.path)
+  claim identical(@by_path, (old @by_path).with_entry(line.path, Line {
+    ..line,
+    kind: entry.kind(),
+  }))
+
+  @push(Line { ..line, kind: entry.kind() })
   @covered = @covered.plus(entry.tally())
 }
 
 pub fn Account.add_missing(edit self, path: TreePath) {
-  @lines.push_back(Line { path, outcome: :failed, reason: :missing })
+  proved require not @by_path.has(path)
+  claim identical(@by_path, (old @by_path).with_entry(path, Line {
+    path,
+    outcome: :failed,
+    reason: :missing,
+  }))
+
+  @push(Line { path, outcome: :failed, reason: :missing })
+}
+
+// Adds a line, and one like it for everything below its path.
+pub fn Account.add_all(edit self, tree: Tree, top: Line) {
+  proved require every place: TreePath {
+    if place.is_in(top.path) { not @by_path.has(place) }
+  }
+
+  claim tree.has(top.path) and has_added(@by_path, old @by_path, tree, top)
+
+  places = tree.walk(top.path)
+  for done, place in places {
+    invariant every each: TreePath {
+      if places[..done].has(each) {
+        @by_path.get(each) is some(line) and line.follows(top, each, tree)
+      } else {
+        @by_path.get(each) == (old @by_path).get(each)
+      }
+    }
+
+    target = top.target.map(target => place.rebase(top.path, target))
+    choice = if place == top.path { top.choice } else { none }
+    @add(tree.at(place), Line { ..top, path: place, target, choice })
+  }
+}
+
+// True if `lines` is `before` with a line for each place in the tree from `top` down.
+pub spec fn has_added(lines: Lines, before: Lines, tree: Tree, top: Line) -> Bool {
+  every place: TreePath {
+    if tree.has(place) and place.is_in(top.path) {
+      lines.get(place) is some(line) and line.follows(top, place, tree)
+    } else {
+      lines.get(place) == before.get(place)
+    }
+  }
+}
+
+pub spec fn Line.follows(self, top: Line, place: TreePath, tree: Tree) -> Bool {
+  @path == place
+    and @kind == tree.kind_at(place)
+    and @outcome == top.outcome
+    and @choice == (if place == top.path { top.choice } else { none })
+    and match top.target {
+      some(to) => @target is some(arrival) and arrival.is_image(place, top.path, to)
+      none => @target is none
+    }
+}
+
+fn Account.push(edit self, take line: Line) {
+  proved require not @by_path.has(line.path)
+  claim identical(@by_path, (old @by_path).with_entry(old line.path, old line))
+
+  @by_path = proof_only(@by_path.with_entry(line.path, line))
+  @lines.push_back(line)
 }

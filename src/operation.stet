@@ -165,7 +165,7 @@ fn Operation.discard(edit self, edit tree: Tree, source: TreePath) {
     @opened.push_front(:discard(source))
     for name in reverse tree.names_in(source) { @jobs.push_front(:discard(source.join(name))) }
   } else {
-    @record_all(tree, Line { path: source, outcome: :discarded })
+    @account.add_all(tree, Line { path: source, outcome: :discarded })
     tree.remove(source)
   }
 }
@@ -178,7 +178,7 @@ fn Operation.place(edit self, edit tree: Tree, placement: Placement) fails Refus
       some(existing) =>
         @settle_or_ask(Clash { source, target, incoming: tree.at(source), existing })
     }
-    some(:skip) => @record_all(tree, Line { path: source, outcome: :skipped, choice })
+    some(:skip) => @account.add_all(tree, Line { path: source, outcome: :skipped, choice })
     // A folder goes as a whole here, so that the old one stays until all of the new one has
     // arrived.
     some(:replace) => @begin_transfer(edit tree, placement)
@@ -244,7 +244,7 @@ fn Operation.finish_transfer(edit self, edit tree: Tree) {
 
   Underway { transfer, choice } = @underway.take() else panic("there's no transfer")
   outcome: Outcome = if transfer.is_move { :moved } else { :copied }
-  @record_all(tree, Line { path: transfer.source, outcome, target: transfer.target, choice })
+  @account.add_all(tree, Line { path: transfer.source, outcome, target: transfer.target, choice })
   tree.finish(transfer)
 }
 
@@ -277,23 +277,14 @@ fn Job.source(self) -> TreePath {
 
 // ## The account
 
-// Adds a line, and one like it for everything below its path.
-fn Operation.record_all(edit self, tree: Tree, top: Line) {
-  for place in tree.walk(top.path) {
-    target = top.target.map(target => place.rebase(top.path, target))
-    choice = if place == top.path { top.choice } else { none }
-    @account.add(tree.at(place), Line { ..top, path: place, target, choice })
-  }
-}
-
 fn Operation.record_failure(edit self, tree: Tree, source: TreePath, reason: Refusal) {
-  @record_all(tree, Line { path: source, outcome: :failed, reason })
+  @account.add_all(tree, Line { path: source, outcome: :failed, reason })
 }
 
 // An operation is also canceled after a step has panicked, perhaps because a bug took its source.
 fn Operation.record_canceled(edit self, tree: Tree, source: TreePath) {
   if tree.has(source) {
-    @record_all(tree, Line { path: source, outcome: :canceled })
+    @account.add_all(tree, Line { path: source, outcome: :canceled })
   } else {
     @account.add_missing(source)
   }

@@ -69,6 +69,19 @@ pub spec fn Order.has_hold_on(self, place: [[u8]]) -> Bool {
     or (@action.destination() is some(into) and into.names().is_prefix_of(place))
 }
 
+pub spec fn Order.has_in_sources(self, place: TreePath) -> Bool {
+  is_in_sources(place.names(), @from, @names)
+}
+
+// True if the order names this very place.
+pub spec fn Order.has_source(self, place: TreePath) -> Bool {
+  any name in @names { place.is_named(@from, name) }
+}
+
+pub spec fn Order.has_in_destination(self, place: TreePath) -> Bool {
+  @action.destination() is some(into) and place.is_in(into)
+}
+
 pub fn Order.holds(self, place: TreePath) -> Bool {
   claim result == @has_hold_on(place.names())
 

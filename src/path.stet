@@ -41,6 +41,16 @@ pub spec fn TreePath.is_child_of(self, folder: TreePath) -> Bool {
   @is_in(folder) and @names().size == folder.names().size + 1
 }
 
+// True if both are directly in the same folder.
+pub spec fn TreePath.is_beside(self, other: TreePath) -> Bool {
+  spec size = @names().size
+  size > 0 and size == other.names().size and @names()[..size - 1] == other.names()[..size - 1]
+}
+
+pub spec fn TreePath.has_name_of(self, other: TreePath) -> Bool {
+  @names().last() == other.names().last()
+}
+
 // True if this is where `place` ends up when `from`, which contains it, becomes `to`.
 pub spec fn TreePath.is_image(self, place: TreePath, from: TreePath, to: TreePath) -> Bool {
   place.is_in(from) and @names() == to.names() + place.names()[from.names().size..]

@@ -110,6 +110,14 @@ pub spec fn Tree.file_at(self, place: TreePath) -> Entry? {
   if @get(place) is some(:folder) { none } else { @get(place) }
 }
 
+pub spec fn Tree.kind_at(self, place: TreePath) -> Kind? {
+  match @get(place) {
+    some(:file(_, _)) => :file
+    some(:folder) => :folder
+    none => none
+  }
+}
+
 pub fn Tree.check_folder(self, place: TreePath) fails Refusal {
   entry = @get(place) else fail Refusal.missing
   if entry is not :folder { fail Refusal.not_a_folder }
@@ -140,18 +148,21 @@ fn list_names(names: NameSet) -> List<Name> {
 
 // Returns the places that are directly in a folder, in order of name.
 pub fn Tree.contents(self, folder: TreePath) -> List<TreePath> {
-  claim every child in result { @has(child) and child.is_child_of(folder) }
-  claim every j in 0..result.size {
-    every i in 0..j { result[i] != result[j] }
-  }
-
-  claim every place: TreePath {
-    if @has(place) and place.is_in(folder) and place != folder {
-      any child in result { place.is_in(child) }
-    }
-  }
+  claim @has_contents(folder, result)
 
   @names_in(folder).map(name => folder.join(name))
+}
+
+pub spec fn Tree.has_contents(self, folder: TreePath, children: [TreePath]) -> Bool {
+  (every child in children { @has(child) and child.is_child_of(folder) })
+    and (every j in 0..children.size {
+      every i in 0..j { children[i] != children[j] }
+    })
+    and every place: TreePath {
+      if @has(place) and place.is_in(folder) and place != folder {
+        any child in children { place.is_in(child) }
+      }
+    }
 }
 
 // Returns a place and everything below it, in order of name, with each folder before its contents.

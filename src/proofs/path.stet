@@ -74,3 +74,36 @@ proof fn last_part(text: [u8]) {
     parts_join(text[..at], '/', text[at + 1..])
   }
 }
+
+// Two places in one folder are below the same places, and beside the same ones.
+pub proof fn siblings(a: TreePath, b: TreePath) {
+  require a.is_beside(b)
+  claim every above: TreePath {
+    (a.is_in(above) and a != above) == (b.is_in(above) and b != above)
+  }
+
+  claim every other: TreePath {
+    a.is_beside(other) == b.is_beside(other) and other.is_beside(a) == other.is_beside(b)
+  }
+
+  claim if a.has_name_of(b) { a == b }
+}
+
+// A folder's child ends up as a child of the folder's target, under the same name.
+pub proof fn child_image(child: TreePath, image: TreePath, folder: TreePath, target: TreePath) {
+  require child.is_child_of(folder), image.is_image(child, folder, target)
+  claim image.is_child_of(target) and image.has_name_of(child)
+}
+
+// What's above a child is its folder or above that, and what's beside it is in that folder.
+pub proof fn around_child(child: TreePath, folder: TreePath) {
+  require child.is_child_of(folder)
+  claim every above: TreePath {
+    child.is_in(above) == (above == child or folder.is_in(above))
+  }
+
+  claim every other: TreePath {
+    child.is_beside(other) == other.is_child_of(folder)
+      and other.is_beside(child) == other.is_child_of(folder)
+  }
+}

@@ -1,0 +1,195 @@
+// What the proofs know of an operation: the tree as it found it, and where each source has got to.
+// None of this is compiled. Each thing that an operation can do has a lemma in proofs/ledger.stet.
+part proofs/ledger
+
+import ./account { Line, Lines, has_added }
+import ./order { Order }
+import ./path { TreePath }
+import ./tree { Tree }
+
+pub spec data Ledger {
+  order: Order,
+  found: Tree,  // the tree when the operation was counted
+  // The sources that are yet to be dealt with, each with its target. A discard's is itself.
+  pending: SpecMap<TreePath, TreePath> = SpecMap<TreePath, TreePath>(),
+  opened: SpecSet<TreePath> = SpecSet<TreePath>(),  // the folders that get their lines at the end
+}
+
+// ## The rules
+
+// True if the account owes this place a line: it was in the sources, or was asked for by name.
+pub spec fn Ledger.is_owed(self, place: TreePath) -> Bool {
+  @order.has_in_sources(place) and (@found.has(place) or @order.has_source(place))
+}
+
+// True if a line says what was at its path, and for a file, where that file is now.
+pub spec fn Ledger.is_true(self, line: Line, tree: Tree) -> Bool {
+  line.kind == @found.kind_at(line.path)
+    and if @found.file_at(line.path) is some(file) {
+      is_at_source = tree.get(line.path) == file
+      is_at_target = line.target is some(target) and tree.get(target) == file
+
+      // When a folder is merged into its parent, another file may arrive where one has left.
+      has_left = not tree.has(line.path) or @order.has_in_destination(line.path)
+      match line.outcome {
+        :copied => @order.action is :copy_into(_) and is_at_source and is_at_target
+        :moved => @order.action is :move_into(_) and has_left and is_at_target
+        :discarded => @order.action is :discard and has_left
+        :skipped | :canceled | :failed => is_at_source
+        :partly_moved => false
+      }
+    }
+}
+
+// True if the only files that have gone or changed are those that the lines tell of.
+pub spec fn Ledger.explains_losses(self, lines: Lines, before: Tree, tree: Tree) -> Bool {
+  every place: TreePath {
+    if before.file_at(place) is some(file) and tree.get(place) != file {
+      (@found.get(place) == file
+          and lines.get(place) is some(line)
+          and line.outcome is :moved | :discarded)
+        or any source: TreePath { has_replaced(lines, source, place) }
+    }
+  }
+}
+
+pub spec fn has_replaced(lines: Lines, source: TreePath, place: TreePath) -> Bool {
+  lines.get(source) is some(line)
+    and line.choice is some(:replace)
+    and line.target is some(target)
+    and place.is_in(target)
+}
+
+// True if nothing has changed outside what the order holds.
+pub spec fn Ledger.confines(self, before: Tree, tree: Tree) -> Bool {
+  every place: TreePath {
+    @order.has_hold_on(place.names()) or tree.get(place) == before.get(place)
+  }
+}
+
+// True if an operation may go from the first lines and tree to the second.
+pub spec fn Ledger.allows(self, earlier: Lines, before: Tree, lines: Lines, tree: Tree) -> Bool {
+  @confines(before, tree) and @explains_losses(lines, before, tree) and every place: TreePath {
+    not earlier.has(place) or lines.get(place) == earlier.get(place)
+  }
+}
+
+// ## What holds between jobs
+
+pub spec fn Ledger.balances(self, lines: Lines, tree: Tree) -> Bool {
+  opaque
+  @has_each_once(lines)
+    and @has_sources_intact(tree)
+    and @has_targets_apart()
+    and @has_targets_clear(tree)
+    and @has_true_lines(lines, tree)
+}
+
+// Whatever is owed a line has one, or is opened, or is under a pending source, and only one of
+// those.
+spec fn Ledger.has_each_once(self, lines: Lines) -> Bool {
+  opaque
+  (every place: TreePath {
+    if @is_owed(place) {
+      lines.has(place)
+        or @opened.has(place)
+        or any source: TreePath { @pending.has(source) and place.is_in(source) }
+    } else {
+      not lines.has(place) and not @opened.has(place)
+    }
+  })
+    and (every place: TreePath {
+      if @opened.has(place) { not lines.has(place) and @found.get(place) is some(:folder) }
+    })
+    and every source: TreePath {
+      every place: TreePath {
+        if @pending.has(source) and place.is_in(source) {
+          not lines.has(place)
+            and not @opened.has(place)
+            and (place == source or not @pending.has(place))
+        }
+      }
+    }
+}
+
+spec fn Ledger.has_sources_intact(self, tree: Tree) -> Bool {
+  opaque
+  every source: TreePath {
+    if @pending.has(source) {
+      @order.has_in_sources(source) and tree.has(source) and every place: TreePath {
+        if place.is_in(source) { tree.get(place) == @found.get(place) }
+      }
+    }
+  }
+}
+
+// No target is in another or below a pending source, and each folder is filled from just one.
+spec fn Ledger.has_targets_apart(self) -> Bool {
+  opaque
+  if @order.action.destination() is some(into) {
+    every source: TreePath {
+      if @pending.get(source) is some(target) {
+        target.is_in(into) and target != into and every other: TreePath {
+          if @pending.get(other) is some(other_target) {
+            (source == other or not target.is_in(other_target))
+              and (target == other or not target.is_in(other))
+              and (source.is_beside(other) or not target.is_beside(other_target))
+          }
+        }
+      }
+    }
+  }
+}
+
+// A target's folders are there, and whatever is in its way was there from the start.
+spec fn Ledger.has_targets_clear(self, tree: Tree) -> Bool {
+  opaque
+  every source: TreePath {
+    every place: TreePath {
+      if @order.action is not :discard and @pending.get(source) is some(target) {
+        (if target.is_in(place) and target != place and @order.has_in_destination(place) {
+          tree.has(place)
+        }) and if place.is_in(target) and tree.has(place) { tree.get(place) == @found.get(place) }
+      }
+    }
+  }
+}
+
+// Each line is true, and a file that has arrived is out of the way of the jobs to come.
+spec fn Ledger.has_true_lines(self, lines: Lines, tree: Tree) -> Bool {
+  opaque
+  every place: TreePath {
+    if lines.get(place) is some(line) {
+      line.path == place
+        and @is_true(line, tree)
+        and if line.outcome is :copied | :moved
+            and line.kind is some(:file)
+            and line.target is some(arrival) {
+              @order.has_in_destination(arrival) and every source: TreePath {
+                if @pending.get(source) is some(target) {
+                  not arrival.is_in(source) and not arrival.is_in(target)
+                }
+              }
+            }
+    }
+  }
+}
+
+// ## Its changes
+
+pub spec fn Ledger.with_job(self, source: TreePath, target: TreePath) -> Ledger {
+  Ledger { ..self, pending: @pending.with_entry(source, target) }
+}
+
+pub spec fn Ledger.without_job(self, source: TreePath) -> Ledger {
+  Ledger { ..self, pending: @pending.without(source) }
+}
+
+pub spec fn Ledger.is_idle(self) -> Bool {
+  every source: TreePath { not @pending.has(source) }
+}
+
+// True if replacing this place can't touch a source.
+pub spec fn Ledger.may_clear(self, target: TreePath) -> Bool {
+  not @order.has_in_sources(target) and not @order.from.is_in(target)
+}

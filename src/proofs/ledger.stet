@@ -1,0 +1,307 @@
+// Each thing that an operation does keeps its ledger in balance.
+part of ledger
+
+// A pending source is as it was found, and has no lines yet.
+pub proof fn pending_is_untouched(ledger: Ledger, lines: Lines, tree: Tree, source: TreePath) {
+  require ledger.balances(lines, tree), ledger.pending.has(source)
+  claim tree.has(source)
+    and tree.get(source) == ledger.found.get(source)
+    and not ledger.opened.has(source)
+  claim every place: TreePath {
+    if place.is_in(source) {
+      not lines.has(place) and (place == source or not ledger.pending.has(place))
+    }
+  }
+
+  claim if ledger.order.action is not :discard
+      and ledger.pending.get(source) is some(target)
+      and tree.has(target) {
+    tree.get(target) == ledger.found.get(target)
+  }
+}
+
+pub proof fn lines_are_true(ledger: Ledger, lines: Lines, tree: Tree) {
+  require ledger.balances(lines, tree)
+  claim every place: TreePath {
+    if lines.get(place) is some(line) { line.path == place and ledger.is_true(line, tree) }
+  }
+
+  claim every place: TreePath {
+    if ledger.opened.has(place) { not lines.has(place) }
+  }
+
+  claim if ledger.is_idle() {
+    every place: TreePath {
+      ledger.is_owed(place) == (lines.has(place) or ledger.opened.has(place))
+    }
+  }
+}
+
+// Others may change whatever the order doesn't hold.
+pub proof fn changing_elsewhere(ledger: Ledger, lines: Lines, before: Tree, tree: Tree) {
+  require ledger.balances(lines, before)
+  require every place: TreePath {
+    if ledger.order.has_hold_on(place.names()) { tree.get(place) == before.get(place) }
+  }
+
+  claim ledger.balances(lines, tree)
+
+  prove ledger.has_each_once(lines)
+  prove ledger.has_sources_intact(tree)
+  prove ledger.has_targets_apart()
+  prove ledger.has_targets_clear(tree)
+  prove ledger.has_true_lines(lines, tree)
+}
+
+// A source is skipped, canceled or fails.
+pub proof fn leaving(ledger: Ledger, earlier: Lines, lines: Lines, tree: Tree, top: Line) {
+  require ledger.balances(earlier, tree), ledger.pending.has(top.path)
+  require top.outcome is :skipped | :canceled | :failed, has_added(lines, earlier, tree, top)
+
+  spec next = ledger.without_job(top.path)
+  claim next.balances(lines, tree) and ledger.allows(earlier, tree, lines, tree)
+
+  prove next.has_each_once(lines)
+  prove next.has_sources_intact(tree)
+  prove next.has_targets_apart()
+  prove next.has_targets_clear(tree)
+  prove next.has_true_lines(lines, tree)
+}
+
+pub proof fn discarding(
+  ledger: Ledger,
+  earlier: Lines,
+  before: Tree,
+  lines: Lines,
+  tree: Tree,
+  top: Line,
+) {
+  require ledger.balances(earlier, before),
+    ledger.pending.has(top.path),
+    ledger.order.action is :discard
+  require top.outcome is :discarded, has_added(lines, earlier, before, top)
+  require every place: TreePath {
+    tree.get(place) == if place.is_in(top.path) { none } else { before.get(place) }
+  }
+
+  spec next = ledger.without_job(top.path)
+  claim next.balances(lines, tree) and ledger.allows(earlier, before, lines, tree)
+
+  prove next.has_each_once(lines)
+  prove next.has_sources_intact(tree)
+  prove next.has_targets_apart()
+  prove next.has_targets_clear(tree)
+  prove next.has_true_lines(lines, tree)
+}
+
+pub proof fn transferring(
+  ledger: Ledger,
+  earlier: Lines,
+  before: Tree,
+  lines: Lines,
+  tree: Tree,
+  top: Line,
+  target: TreePath,
+) {
+  spec source = top.path
+  spec is_move = ledger.order.action is :move_into(_)
+
+  require ledger.balances(earlier, before),
+    ledger.pending.get(source) == target,
+    ledger.order.action is not :discard
+  require top.target == target,
+    top.outcome == if is_move { :moved } else { :copied },
+    has_added(lines, earlier, before, top)
+  require not before.has(target) or (top.choice is some(:replace) and ledger.may_clear(target))
+  require every place: TreePath {
+    every arrival: TreePath {
+      if arrival.is_image(place, source, target) { tree.get(arrival) == before.get(place) }
+    }
+  }
+
+  require every place: TreePath {
+    place.is_in(target)
+      or tree.get(place) == if is_move and place.is_in(source) { none } else { before.get(place) }
+  }
+
+  spec next = ledger.without_job(source)
+  claim next.balances(lines, tree) and ledger.allows(earlier, before, lines, tree)
+
+  // No source is harmed by what happens at the target.
+  prove every place: TreePath {
+    if place.is_in(target) and before.has(place) { not ledger.order.has_in_sources(place) }
+  }
+
+  prove every other: TreePath {
+    if ledger.pending.has(other) { not other.is_in(target) and not target.is_in(other) }
+  }
+
+  prove has_replaced(lines, source, target) or not before.has(target)
+  prove next.has_each_once(lines)
+  prove next.has_sources_intact(tree)
+  prove next.has_targets_apart()
+  prove next.has_targets_clear(tree)
+  prove next.has_true_lines(lines, tree)
+}
+
+// "Keep both" picks a free name, which the source of that name (the rival) doesn't need.
+pub proof fn renaming(
+  ledger: Ledger,
+  lines: Lines,
+  tree: Tree,
+  source: TreePath,
+  target: TreePath,
+  rival: TreePath,
+) {
+  require ledger.balances(lines, tree), ledger.order.action is not :discard
+  require ledger.pending.get(source) is some(taken) and target.is_beside(taken),
+    not tree.has(target)
+  require rival.is_beside(source),
+    rival.has_name_of(target),
+    not (tree.has(rival) and ledger.order.has_in_sources(rival))
+  require every other: TreePath {
+    if other != source and ledger.pending.get(other) is some(its) { its.has_name_of(other) }
+  }
+
+  spec next = ledger.with_job(source, target)
+  claim next.balances(lines, tree)
+
+  spec usual = ledger.pending[source]
+  path.siblings(target, usual)
+  prove every other: TreePath { other == source or ledger.pending.get(other) != target }
+  prove ledger.order.has_in_destination(target)
+  prove every place: TreePath {
+    if place.is_in(target) { not tree.has(place) }
+  }
+
+  prove every other: TreePath {
+    if other != source and ledger.pending.get(other) is some(its) {
+      not its.is_in(target) and not target.is_in(its)
+    }
+  }
+
+  prove every other: TreePath {
+    if ledger.pending.has(other) { not target.is_in(other) }
+  }
+
+  prove next.has_each_once(lines)
+  prove next.has_sources_intact(tree)
+  prove next.has_targets_apart()
+  prove next.has_targets_clear(tree)
+  prove next.has_true_lines(lines, tree)
+}
+
+// True if `next` has a job for each thing in a folder, in place of the folder's own.
+pub spec fn Ledger.has_split(
+  self,
+  earlier: Ledger,
+  folder: TreePath,
+  target: TreePath,
+  children: [TreePath],
+) -> Bool {
+  identical(@order, earlier.order) and identical(@found, earlier.found) and every place: TreePath {
+    if children.has(place) {
+      @pending.get(place) is some(image) and image.is_image(place, folder, target)
+    } else {
+      @pending.get(place) == if place == folder { none } else { earlier.pending.get(place) }
+    }
+  }
+}
+
+// A folder's contents become jobs. A copy gives the folder its line now, and the others at the end.
+pub proof fn opening(
+  ledger: Ledger,
+  earlier: Lines,
+  before: Tree,
+  next: Ledger,
+  lines: Lines,
+  tree: Tree,
+  folder: TreePath,
+  target: TreePath,
+  children: [TreePath],
+) {
+  require ledger.balances(earlier, before),
+    ledger.pending.get(folder) == target,
+    before.get(folder) is some(:folder)
+  require next.has_split(ledger, folder, target, children), tree.has_contents(folder, children)
+  require every place: TreePath {
+    place == folder
+      or (lines.get(place) == earlier.get(place)
+        and next.opened.has(place) == ledger.opened.has(place))
+  }
+
+  require match lines.get(folder) {
+    some(line) => line.path == folder and line.kind is some(:folder) and not next.opened.has(folder)
+    none => next.opened.has(folder)
+  }
+
+  require every place: TreePath { place == target or tree.get(place) == before.get(place) }
+  require tree.get(target) is some(:folder)
+  require if ledger.order.action is :discard {
+    target == folder
+  } else {
+    not before.has(target)
+      or (before.get(target) is some(:folder) and not ledger.order.has_in_sources(target))
+  }
+
+  claim next.balances(lines, tree) and ledger.allows(earlier, before, lines, tree)
+
+  prove every other: TreePath {
+    if ledger.order.action is not :discard and ledger.pending.has(other) { not target.is_in(other) }
+  }
+
+  prove every child in children {
+    next.pending.get(child) is some(image)
+      and image.is_child_of(target)
+      and image.has_name_of(child)
+  } by {
+    path.child_image(child, next.pending[child], folder, target)
+  }
+
+  prove every source: TreePath {
+    if next.pending.get(source) is some(its) {
+      (source.is_child_of(folder) and its.is_child_of(target) and its.has_name_of(source))
+        or (source != folder and ledger.pending.get(source) == its)
+    }
+  }
+
+  prove every child: TreePath {
+    if child.is_child_of(target) {
+      (every above: TreePath {
+        child.is_in(above) == (above == child or target.is_in(above))
+      })
+        and every other: TreePath {
+          child.is_beside(other) == other.is_child_of(target)
+            and other.is_beside(child) == other.is_child_of(target)
+        }
+    }
+  } by {
+    path.around_child(child, target)
+  }
+
+  prove next.has_each_once(lines)
+  prove next.has_sources_intact(tree)
+  prove next.has_targets_apart()
+  prove next.has_targets_clear(tree)
+  prove next.has_true_lines(lines, tree)
+}
+
+// An opened folder gets its line, and is removed if it's empty.
+pub proof fn closing(ledger: Ledger, earlier: Lines, before: Tree, tree: Tree, line: Line) {
+  require ledger.balances(earlier, before),
+    ledger.is_idle(),
+    ledger.opened.has(line.path),
+    line.kind is some(:folder)
+  require every place: TreePath { place == line.path or tree.get(place) == before.get(place) }
+  require before.get(line.path) is some(:folder), tree.file_at(line.path) is none
+
+  spec next = Ledger { ..ledger, opened: ledger.opened.without(line.path) }
+  spec lines = earlier.with_entry(line.path, line)
+  claim next.balances(lines, tree) and ledger.allows(earlier, before, lines, tree)
+
+  prove next.has_each_once(lines)
+  prove next.has_sources_intact(tree)
+  prove next.has_targets_apart()
+  prove next.has_targets_clear(tree)
+  prove next.has_true_lines(lines, tree)
+}
