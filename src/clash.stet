@@ -12,10 +12,20 @@ pub data Clash { source: TreePath, target: TreePath, incoming: Entry, existing: 
 // What's in the way may be one of the order's own sources, as when a file is copied into its own
 // folder, or may hold them, as when /v/a/a is moved into /v.
 pub fn Clash.offers(self, order: Order, choice: Choice) -> Bool {
+  claim result == @allows(order, choice)
+
   match choice {
     :skip | :keep_both => true
     :replace => not order.selects(@target) and not @target.contains(order.from)
     :merge => @incoming is :folder and @existing is :folder and not order.selects(@target)
+  }
+}
+
+pub spec fn Clash.allows(self, order: Order, choice: Choice) -> Bool {
+  match choice {
+    :skip | :keep_both => true
+    :replace => not order.has_in_sources(@target) and not order.from.is_in(@target)
+    :merge => @incoming is :folder and @existing is :folder and not order.has_in_sources(@target)
   }
 }
 
@@ -27,11 +37,19 @@ pub fn StandingAnswers.new() -> StandingAnswers { StandingAnswers {} }
 
 pub spec fn StandingAnswers.is_empty(self) -> Bool { @by_kinds.is_empty() }
 
+pub spec fn StandingAnswers.covers(self, clash: Clash, choice: Choice) -> Bool {
+  @by_kinds.get(clash.kinds()) == choice
+}
+
 pub fn StandingAnswers.add(edit self, clash: Clash, choice: Choice) {
   @by_kinds[clash.kinds()] = choice
 }
 
 pub fn StandingAnswers.choice_for(self, order: Order, clash: Clash) -> Choice? {
+  claim every choice: Choice {
+    (result == choice) == (@covers(clash, choice) and clash.allows(order, choice))
+  }
+
   choice = try @by_kinds.get(clash.kinds())
   if clash.offers(order, choice) { choice } else { none }
 }

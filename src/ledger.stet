@@ -4,7 +4,7 @@ part proofs/ledger
 
 import ./account { Line, Lines, has_added }
 import ./order { Order }
-import ./path { TreePath }
+import ./path { Name, TreePath }
 import ./tree { Tree }
 
 pub spec data Ledger {
@@ -192,4 +192,77 @@ pub spec fn Ledger.is_idle(self) -> Bool {
 // True if replacing this place can't touch a source.
 pub spec fn Ledger.may_clear(self, target: TreePath) -> Bool {
   not @order.has_in_sources(target) and not @order.from.is_in(target)
+}
+
+// True if it has a job for each of a folder's children, as well as the earlier jobs.
+pub spec fn Ledger.has_jobs_for(
+  self,
+  children: [TreePath],
+  earlier: Ledger,
+  folder: TreePath,
+  target: TreePath,
+) -> Bool {
+  every place: TreePath {
+    if children.has(place) {
+      @pending.get(place) is some(image) and image.is_image(place, folder, target)
+    } else {
+      @pending.get(place) == earlier.pending.get(place)
+    }
+  }
+}
+
+// True if there's a folder at the target, which has just been made or else isn't a source.
+pub spec fn Ledger.is_ready_to_open(
+  self,
+  before: Tree,
+  tree: Tree,
+  folder: TreePath,
+  target: TreePath,
+) -> Bool {
+  (every place: TreePath { place == target or tree.get(place) == before.get(place) })
+    and tree.get(target) is some(:folder)
+    and if @order.action is :discard {
+      target == folder and before.get(folder) is some(:folder)
+    } else {
+      not before.has(target)
+        or (before.get(target) is some(:folder) and not @order.has_in_sources(target))
+    }
+}
+
+// True if each name that has been counted is pending, or else has failed with all that's below it.
+pub spec fn Ledger.has_counted(self, lines: Lines, uncounted: SpecSet<Name>) -> Bool {
+  (every place: TreePath { not @opened.has(place) })
+    and (every place: TreePath {
+      if @pending.get(place) is some(target) {
+        @found.has(place) and any name in @order.names {
+          not uncounted.has(name)
+            and place.is_named(@order.from, name)
+            and match @order.action.destination() {
+              some(into) => target.is_named(into, name) and @found.has(into)
+              none => target == place
+            }
+        }
+      }
+    })
+    and (every place: TreePath {
+      if lines.get(place) is some(line) {
+        line.path == place
+          and line.outcome is :failed
+          and line.kind == @found.kind_at(place)
+          and @is_owed(place)
+          and (every source: TreePath { not (@pending.has(source) and place.is_in(source)) })
+          and any name in @order.names {
+            not uncounted.has(name) and (@order.from.names() + [name]).is_prefix_of(place.names())
+          }
+      }
+    })
+    and every name in @order.names {
+      every place: TreePath {
+        if not uncounted.has(name)
+            and @is_owed(place)
+            and (@order.from.names() + [name]).is_prefix_of(place.names()) {
+          lines.has(place) or any source: TreePath { @pending.has(source) and place.is_in(source) }
+        }
+      }
+    }
 }

@@ -1,13 +1,16 @@
 // One copy, move or discard, carried out a step at a time. While it runs, nothing else may change
 // its sources or its destination.
+part proofs/operation
+
 import shared_state { Visitor }
 import ./account { Account, Line, Outcome }
 import ./clash { Choice, Clash, StandingAnswers, numbered_name }
+import ./ledger { Ledger }
 import ./order { Order }
 import ./path { TreePath }
 import ./refusal { Refusal }
 import ./sequence { Sequence }
-import ./tree { Transfer, Tree, is_rename }
+import ./tree { Kind, Transfer, Tree, is_rename }
 import ./volume { Tally }
 
 // This keeps a step short when its files take no time, so that other work gets a turn.
@@ -20,8 +23,6 @@ data Placement { source: TreePath, target: TreePath, choice: Choice? = none }
 
 data Underway { transfer: Transfer, choice: Choice? }
 
-// Each source is in exactly one place: the account, `opened`, or under a job, a clash or
-// `underway`.
 pub type Operation {
   order: Frozen<Order>,
   pub readonly total: Tally = Tally {},
@@ -34,9 +35,66 @@ pub type Operation {
   standing: StandingAnswers = StandingAnswers(),
   // The source folders to remove at the end if they're empty, each before the one that holds it.
   opened: Sequence<Job> = Sequence(),
+  pub readonly ledger: ProofOnly<Ledger>,
+  in_hand: ProofOnly<TreePath?> = proof_only(none),  // the source that's being worked on
+}
+  claim identical(@ledger.order, @order.value)
+  // Each pending source is in exactly one place: a job, a clash, or in hand.
+  claim every source: TreePath {
+    times_queued(@jobs.items, @clashes.items, source) + Int(@in_hand == source)
+      == Int(@ledger.pending.has(source))
+  }
+  claim every source: TreePath {
+    @opened.items.count(job => job.source() == source) == Int(@ledger.opened.has(source))
+  }
+  claim every job in @jobs.items { job.is_in(@ledger) }
+  claim every clash in @clashes.items { clash_is_in(@ledger, clash) }
+  claim if @underway is some(underway) {
+    @in_hand == underway.transfer.source and underway.is_in(@ledger)
+  }
+  // Only the source in hand can have been given a new name.
+  claim every source: TreePath {
+    if @ledger.pending.get(source) is some(target) {
+      @in_hand == source or target.has_name_of(source)
+    }
+  }
+  claim every method {
+    identical(@ledger.found, (old @ledger).found) and identical(@ledger.order, (old @ledger).order)
+  }
+
+// True if its ledger describes the tree. That stays so while others leave its places alone.
+pub spec fn Operation.fits(self, tree: Tree) -> Bool {
+  @ledger.balances(@account.by_path, tree) and (@in_hand is none) == (@underway is none)
 }
 
+// True if the account names each of the sources exactly once, and nothing else, and every line of
+// it is true.
+pub spec fn Operation.has_full_account(self, tree: Tree) -> Bool {
+  (every place: TreePath { @account.times_named(place) == Int(@ledger.is_owed(place)) })
+    and every line in @account.lines.items { @ledger.is_true(line, tree) }
+}
+
+// True if it has changed only what its order holds, and has taken away no file but those that its
+// account tells of.
+pub spec fn Operation.follows(self, earlier: Operation, before: Tree, tree: Tree) -> Bool {
+  identical(@ledger.found, earlier.ledger.found)
+    and identical(@ledger.order, earlier.ledger.order)
+    and earlier.ledger.allows(earlier.account.by_path, before, @account.by_path, tree)
+}
+
+// True if it fits the same trees as the earlier one did.
+pub spec fn Operation.has_books_of(self, earlier: Operation) -> Bool {
+  identical(@ledger, earlier.ledger)
+    and identical(@account.by_path, earlier.account.by_path)
+    and @in_hand == earlier.in_hand
+    and @underway == earlier.underway
+}
+
+pub spec fn Operation.has_opened_folders(self) -> Bool { @opened.items.size > 0 }
+
 pub fn Operation.visit_tables(edit self, edit visitor: Visitor) {
+  claim @has_books_of(old self)
+
   @account.visit_tables(edit visitor)
   @jobs.visit(edit visitor)
   @clashes.visit(edit visitor)
@@ -47,9 +105,21 @@ pub fn Operation.visit_tables(edit self, edit visitor: Visitor) {
 pub fn Operation.new(order: Frozen<Order>, tree: Tree) -> Operation {
   // It inherits nobody's "apply to all".
   claim result.standing.is_empty()
+  claim identical(result.ledger.order, order.value) and identical(result.ledger.found, tree)
+  claim result.fits(tree) and not result.has_opened_folders()
 
-  var operation = Operation { order }
+  var operation = Operation {
+    order,
+    ledger: proof_only(Ledger { order: order.value, found: tree }),
+  }
+
   for name in order.names {
+    invariant operation.standing.is_empty() and not operation.has_opened_folders()
+    invariant operation.in_hand is none and operation.underway is none
+    invariant identical(operation.ledger.order, order.value)
+      and identical(operation.ledger.found, tree)
+    invariant operation.ledger.has_counted(operation.account.by_path, _rest)
+
     source = order.from.join(name)
     if not tree.has(source) {
       operation.account.add_missing(source)
@@ -58,14 +128,15 @@ pub fn Operation.new(order: Frozen<Order>, tree: Tree) -> Operation {
 
     operation.total = operation.total.plus(tree.measure(tree.walk(source)))
     match order.action.destination() {
-      none => operation.jobs.push_back(:discard(source))
+      none => operation.add_last(:discard(source))
       some(into) if tree.get(into) is some(:folder) => {
-        operation.jobs.push_back(:place(Placement { source, target: into.join(name) }))
+        operation.add_last(:place(Placement { source, target: into.join(name) }))
       }
-      some(_) => operation.record_failure(tree, source, :no_destination)
+      some(_) => operation.account.add_all(tree, failure(source, :no_destination))
     }
   }
 
+  proof ledger.starting(operation.ledger, operation.account.by_path)
   operation
 }
 
@@ -80,15 +151,20 @@ pub fn Operation.handled(self) -> Tally {
 
 // Does the next part of the work, copying at most `byte_limit` bytes.
 pub fn Operation.step(edit self, edit tree: Tree, byte_limit: Size) {
+  proved require @fits(tree)
+  claim @fits(tree) and @follows(old self, old tree, tree)
+
+  // **The account** is true at every step, so a moved file has arrived. At the end it's whole.
+  claim every line in @account.lines.items { @ledger.is_true(line, tree) }
+  claim if @is_finished() { @has_full_account(tree) }
+
   var bytes_left = byte_limit
   for _ in 0..max_jobs_per_step {
+    invariant @fits(tree) and @follows(old self, old tree, tree)
+
     if @underway is none {
-      match @jobs.pop_front() else break {
-        :place(placement) => @place(edit tree, placement) catch reason {
-          @record_failure(tree, placement.source, reason)
-        }
-        :discard(source) => @discard(edit tree, source)
-      }
+      job = @take_job() else break
+      @do_job(edit tree, job)
     }
 
     edit underway = @underway else continue
@@ -98,24 +174,38 @@ pub fn Operation.step(edit self, edit tree: Tree, byte_limit: Size) {
   }
 
   if @is_finished() { @remove_emptied_folders(edit tree) }
+  proof ledger.lines_are_true(@ledger, @account.by_path, tree)
 }
 
 // Stops for good. What's done stays done, and the rest stays as it was.
 pub fn Operation.cancel(edit self, edit tree: Tree) {
-  // **Canceling** adds, changes and removes no file.
+  proved require @fits(tree)
+
+  // **Canceling** adds, changes and removes no file, and leaves a whole account.
   claim has_same_files(tree, old tree)
+  claim @has_full_account(tree)
+  claim @ledger.confines(old tree, tree)
+  claim (old self).has_opened_folders()
+    or every place: TreePath { tree.get(place) == (old tree).get(place) }
 
   if @underway.take() is some(underway) {
     tree.abandon(underway.transfer)
+    proof ledger.changing_elsewhere(@ledger, @account.by_path, old tree, tree)
     @record_canceled(tree, underway.transfer.source)
   }
 
-  while @jobs.pop_front() is some(job) { @record_canceled(tree, job.source()) }
-  while @clashes.pop_front() is some(clash) { @record_canceled(tree, clash.source) }
+  while @take_any_source() is some(source) {
+    invariant @fits(tree) and @underway is none and identical(@opened.items, old @opened.items)
+    invariant identical(@ledger.found, (old @ledger).found)
+      and identical(@ledger.order, (old @ledger).order)
+
+    @record_canceled(tree, source)
+  }
+
   @remove_emptied_folders(edit tree)
 }
 
-spec fn has_same_files(now: Tree, before: Tree) -> Bool {
+pub spec fn has_same_files(now: Tree, before: Tree) -> Bool {
   every place: TreePath { now.file_at(place) == before.file_at(place) }
 }
 
@@ -132,6 +222,8 @@ pub fn Operation.question(self) -> Question? {
 
 pub fn Operation.answer(edit self, number: Int, choice: Choice, apply_to_all: Bool = false)
     fails Refusal {
+  claim @has_books_of(old self)
+
   question = @question() else fail Refusal.no_such_question
   if number != question.number { fail Refusal.no_such_question }
   if not question.choices.has(choice) { fail Refusal.not_offered }
@@ -140,17 +232,45 @@ pub fn Operation.answer(edit self, number: Int, choice: Choice, apply_to_all: Bo
   @clashes.pop_front()
   if apply_to_all {
     @standing.add(question.clash, choice)
-    var waiting = replace(edit @clashes, Sequence())
-    while waiting.pop_front() is some(clash) { @settle_or_ask(clash) }
+    settle_waiting(edit @clashes, edit @jobs, @standing, @order)
   }
 
   @jobs.push_front(settled(question.clash, choice))
 }
 
-fn Operation.settle_or_ask(edit self, take clash: Clash) {
-  match @standing.choice_for(@order, clash) {
-    some(choice) => @jobs.push_front(settled(clash, choice))
-    none => @clashes.push_back(clash)
+// Turns the clashes that a standing answer covers into jobs.
+fn settle_waiting(
+  edit clashes: Sequence<Clash>,
+  edit jobs: Sequence<Job>,
+  standing: StandingAnswers,
+  order: Order,
+) {
+  claim every source: TreePath {
+    times_queued(jobs.items, clashes.items, source)
+      == times_queued(old jobs.items, old clashes.items, source)
+  }
+
+  claim every clash in clashes.items { (old clashes.items).has(clash) }
+  claim every job in jobs.items {
+    (old jobs.items).has(job) or job.settles_one_of(old clashes.items, standing, order)
+  }
+
+  var waiting = replace(edit clashes, Sequence())
+  while waiting.pop_front() is some(clash) {
+    invariant every source: TreePath {
+      times_queued(jobs.items, clashes.items + waiting.items, source)
+        == times_queued(old jobs.items, old clashes.items, source)
+    }
+
+    invariant every each in clashes.items + waiting.items { (old clashes.items).has(each) }
+    invariant every job in jobs.items {
+      (old jobs.items).has(job) or job.settles_one_of(old clashes.items, standing, order)
+    }
+
+    match standing.choice_for(order, clash) {
+      some(choice) => jobs.push_front(settled(clash, choice))
+      none => clashes.push_back(clash)
+    }
   }
 }
 
@@ -160,17 +280,80 @@ fn settled(clash: Clash, choice: Choice) -> Job {
 
 // ## Jobs
 
-fn Operation.discard(edit self, edit tree: Tree, source: TreePath) {
-  if tree.at(source) is :folder {
-    @opened.push_front(:discard(source))
-    for name in reverse tree.names_in(source) { @jobs.push_front(:discard(source.join(name))) }
-  } else {
-    @account.add_all(tree, Line { path: source, outcome: :discarded })
-    tree.remove(source)
+fn Operation.add_last(edit self, take job: Job) {
+  proved require not @ledger.pending.has(job.source()) and job.is_fresh(@order)
+  claim @has_queued(old self, old job)
+
+  @ledger = proof_only(@ledger.with_job(job.source(), job.target()))
+  @jobs.push_back(job)
+}
+
+fn Operation.add_first(edit self, take job: Job) {
+  proved require not @ledger.pending.has(job.source()) and job.is_fresh(@order)
+  claim @has_queued(old self, old job)
+
+  @ledger = proof_only(@ledger.with_job(job.source(), job.target()))
+  @jobs.push_front(job)
+}
+
+fn Operation.take_job(edit self) -> Job? {
+  proved require @in_hand is none
+  claim identical(self, Operation { ..old self, jobs: @jobs, in_hand: @in_hand })
+  claim match result {
+    some(job) => @in_hand == job.source() and job.is_in(@ledger)
+    none => @in_hand is none and @jobs.items.size == 0
+  }
+
+  job = try @jobs.pop_front()
+  @in_hand = proof_only(job.source())
+  job
+}
+
+// Takes a job, or else a clash.
+fn Operation.take_any_source(edit self) -> TreePath? {
+  proved require @in_hand is none
+  claim identical(self, Operation { ..old self, jobs: @jobs, clashes: @clashes, in_hand: @in_hand })
+  claim @in_hand == result and (result is not none or @ledger.is_idle())
+
+  if @take_job() is some(job) { return job.source() }
+  clash = try @clashes.pop_front()
+  @in_hand = proof_only(clash.source)
+  clash.source
+}
+
+fn Operation.do_job(edit self, edit tree: Tree, job: Job) {
+  proved require @is_at(job.source(), tree) and job.is_in(@ledger)
+  claim @fits(tree) and @follows(old self, old tree, tree)
+
+  match job {
+    :place(placement) => @place(edit tree, placement) catch reason {
+      @leave(tree, failure(placement.source, reason))
+    }
+    :discard(source) => @discard(edit tree, source)
   }
 }
 
+fn Operation.discard(edit self, edit tree: Tree, source: TreePath) {
+  proved require @is_at(source, tree) and Job.discard(source).is_in(@ledger)
+  claim @fits(tree) and @follows(old self, old tree, tree)
+
+  if tree.at(source) is :folder {
+    return @open_folder(tree, :discard(source), proof_only(tree))
+  }
+
+  proof ledger.pending_is_untouched(@ledger, @account.by_path, tree, source)
+  line = Line { path: source, outcome: :discarded }
+  @account.add_all(tree, line)
+  tree.remove(source)
+  proof ledger.discarding(@ledger, (old @account).by_path, old tree, @account.by_path, tree, line)
+  @cross_off(source)
+}
+
 fn Operation.place(edit self, edit tree: Tree, placement: Placement) fails Refusal {
+  proved require @is_at(placement.source, tree) and Job.place(placement).is_in(@ledger)
+  claim @follows(old self, old tree, tree)
+  claim if succeeds { @fits(tree) } else { @is_at(placement.source, tree) }
+
   Placement { source, target, choice } = placement
   match choice {
     none => match tree.get(target) {
@@ -178,93 +361,212 @@ fn Operation.place(edit self, edit tree: Tree, placement: Placement) fails Refus
       some(existing) =>
         @settle_or_ask(Clash { source, target, incoming: tree.at(source), existing })
     }
-    some(:skip) => @account.add_all(tree, Line { path: source, outcome: :skipped, choice })
+    some(:skip) => @leave(tree, Line { path: source, outcome: :skipped, choice })
     // A folder goes as a whole here, so that the old one stays until all of the new one has
     // arrived.
     some(:replace) => @begin_transfer(edit tree, placement)
-    some(:merge) => @open_folder(tree, placement)
-    some(:keep_both) => {
-      @place_at_free_name(edit tree, Placement { ..placement, target: @free_name(tree, placement) })
+    some(:merge) => {
+      if tree.at(target) is not :folder { panic("the folder to merge into has gone") }
+      @open_folder(tree, :place(placement), proof_only(tree))
     }
+    some(:keep_both) => @place_at_free_name(edit tree, @rename(tree, placement))
+  }
+}
+
+fn Operation.settle_or_ask(edit self, take clash: Clash) {
+  proved require @in_hand == clash.source and @underway is none and clash_is_in(@ledger, clash)
+  claim @in_hand is none and @underway is none
+  claim identical(@ledger, old @ledger) and identical(@account, old @account)
+
+  @in_hand = proof_only(none)
+  match @standing.choice_for(@order, clash) {
+    some(choice) => @jobs.push_front(settled(clash, choice))
+    none => @clashes.push_back(clash)
   }
 }
 
 fn Operation.place_at_free_name(edit self, edit tree: Tree, placement: Placement) fails Refusal {
+  proved require @is_at(placement.source, tree) and placement.is_in(@ledger)
+  claim @follows(old self, old tree, tree)
+  claim if succeeds { @fits(tree) } else { @is_at(placement.source, tree) }
+
   Placement { source, target, .. } = placement
   if tree.at(source) is :folder and not is_rename(source, target, @order.is_move()) {
     tree.create(target, :folder)
-    @open_folder(tree, placement)
+    @open_folder(tree, :place(placement), proof_only(old tree))
   } else {
     @begin_transfer(edit tree, placement)
   }
 }
 
 // Finds the first numbered name that isn't taken, and that another source won't need.
-fn Operation.free_name(self, tree: Tree, placement: Placement) -> TreePath fails Refusal {
+fn Operation.rename(edit self, tree: Tree, placement: Placement) -> Placement fails Refusal {
+  proved require @is_at(placement.source, tree)
+    and placement.is_in(@ledger)
+    and placement.choice is some(:keep_both)
+  claim @is_at(placement.source, tree) and identical(@account, old @account)
+  claim if succeeds { result.source == placement.source and result.is_in(@ledger) }
+
   Placement { source, target, .. } = placement
   var number = 2
   loop {
+    invariant identical(self, old self)
+
     name = numbered_name(source.name(), tree.at(source).kind(), number) else fail Refusal.too_long
     candidate = target.parent().join(name)
     rival = source.parent().join(name)
     if not tree.has(candidate) and not (tree.has(rival) and @order.selects(rival)) {
-      return candidate
+      proof ledger.renaming(@ledger, @account.by_path, tree, source, candidate, rival)
+      @ledger = proof_only(@ledger.with_job(source, candidate))
+      return Placement { ..placement, target: candidate }
     }
 
     number += 1
   }
 }
 
-// Turns a folder's contents into jobs, now that there's a folder at its target.
-fn Operation.open_folder(edit self, tree: Tree, folder: Placement) {
-  Placement { source, target, choice } = folder
-  if @order.is_move() {
-    @opened.push_front(:place(folder))
+// Turns a folder's contents into jobs, now that there's a folder at its target. `before` is the
+// tree without that folder, if it has just been made.
+fn Operation.open_folder(edit self, tree: Tree, folder: Job, before: ProofOnly<Tree>) {
+  proved require @is_at(folder.source(), before) and folder.is_on(@ledger)
+  proved require @ledger.is_ready_to_open(before, tree, folder.source(), folder.target())
+  claim @fits(tree) and @follows(old self, before, tree)
+
+  source = folder.source()
+  proof ledger.pending_is_untouched(@ledger, @account.by_path, before, source)
+  children = tree.contents(source)
+  @cross_off(source)
+  if folder is :place(placement) and not @order.is_move() {
+    Placement { target, choice, .. } = placement
+    @account.add(:folder, Line { path: placement.source, outcome: :copied, target, choice })
   } else {
-    @account.add(:folder, Line { path: source, outcome: :copied, target, choice })
+    @ledger = proof_only(Ledger { ..@ledger, opened: @ledger.opened.with_key(source) })
+    @opened.push_front(folder)
   }
 
-  for name in reverse tree.names_in(source) {
-    @jobs.push_front(:place(Placement { source: source.join(name), target: target.join(name) }))
+  @add_children(folder, children)
+  proof ledger.opening(
+    (old self).ledger,
+    (old @account).by_path,
+    before,
+    @ledger,
+    @account.by_path,
+    tree,
+    source,
+    folder.target(),
+    children,
+  )
+}
+
+fn Operation.add_children(edit self, folder: Job, children: [TreePath]) {
+  proved require (folder is :discard(_)) == (@order.action is :discard)
+  proved require every child in children {
+    child.is_child_of(folder.source()) and not @ledger.pending.has(child)
+  }
+
+  proved require every j in 0..children.size {
+    every i in 0..j { children[i] != children[j] }
+  }
+
+  claim @has_only_queued(old self)
+  claim @ledger.has_jobs_for(children, (old self).ledger, folder.source(), folder.target())
+
+  for done, child in reverse children {
+    invariant @has_only_queued(old self)
+    invariant @ledger.has_jobs_for(
+      children[done..],
+      (old self).ledger,
+      folder.source(),
+      folder.target(),
+    )
+
+    @add_first(folder.for_child(child))
+  }
+}
+
+fn Job.for_child(self, child: TreePath) -> Job {
+  proved require child.is_child_of(@source())
+  claim result.source() == child and result.target().is_image(child, @source(), @target())
+  claim result.target().has_name_of(child)
+
+  match self {
+    :place(folder) =>
+      :place(Placement { source: child, target: child.rebase(folder.source, folder.target) })
+    :discard(_) => :discard(child)
   }
 }
 
 fn Operation.begin_transfer(edit self, edit tree: Tree, placement: Placement) fails Refusal {
-  transfer = tree.begin(
-    placement.source,
-    placement.target,
-    @order.is_move(),
-    may_replace: placement.choice is some(:replace),
-  )
-  @underway = Underway { transfer, choice: placement.choice }
+  proved require @is_at(placement.source, tree) and placement.is_in(@ledger)
+  claim @follows(old self, old tree, tree)
+  claim if succeeds { @fits(tree) } else { @is_at(placement.source, tree) }
+
+  Placement { source, target, choice } = placement
+  transfer = tree.begin(source, target, @order.is_move(), may_replace: choice is some(:replace))
+  @underway = Underway { transfer, choice }
 }
 
 fn Operation.finish_transfer(edit self, edit tree: Tree) {
-  proved require @underway is some(underway) and underway.transfer.is_complete()
+  proved require @fits(tree) and @underway is some(underway) and underway.transfer.is_complete()
+  claim @fits(tree) and @follows(old self, old tree, tree)
 
   Underway { transfer, choice } = @underway.take() else panic("there's no transfer")
   outcome: Outcome = if transfer.is_move { :moved } else { :copied }
-  @account.add_all(tree, Line { path: transfer.source, outcome, target: transfer.target, choice })
+  line = Line { path: transfer.source, outcome, target: transfer.target, choice }
+  proof ledger.pending_is_untouched(@ledger, @account.by_path, tree, line.path)
+  @account.add_all(tree, line)
   tree.finish(transfer)
+  proof ledger.transferring(
+    @ledger,
+    (old @account).by_path,
+    old tree,
+    @account.by_path,
+    tree,
+    line,
+    transfer.target,
+  )
+  @cross_off(line.path)
 }
 
 fn Operation.remove_emptied_folders(edit self, edit tree: Tree) {
+  proved require @fits(tree) and @ledger.is_idle()
   claim has_same_files(tree, old tree)
+  claim @fits(tree) and @follows(old self, old tree, tree) and @has_full_account(tree)
+  claim (old self).has_opened_folders() or identical(tree, old tree)
 
   while @opened.pop_front() is some(job) {
+    invariant has_same_files(tree, old tree) and @ledger.is_idle()
+    invariant @fits(tree) and @follows(old self, old tree, tree)
+    invariant (old self).has_opened_folders()
+      or (identical(tree, old tree) and not @has_opened_folders())
+
+    spec before = tree
     is_empty = tree.remove_if_empty(job.source())
-    @account.add(:folder, match job {
-      :place(folder) => Line {
-        path: folder.source,
-        outcome: if is_empty { :moved } else { :partly_moved },
-        target: folder.target,
-        choice: folder.choice,
-      }
-      :discard(source) => Line {
-        path: source,
-        outcome: if is_empty { :discarded } else { :canceled },
-      }
-    })
+    line = job.closing_line(is_empty)
+    proof {
+      ledger.lines_are_true(@ledger, @account.by_path, before)
+      ledger.closing(@ledger, @account.by_path, before, tree, Line { ..line, kind: Kind.folder })
+    }
+
+    @account.add(:folder, line)
+    @ledger = proof_only(Ledger { ..@ledger, opened: @ledger.opened.without(line.path) })
+  }
+
+  proof ledger.lines_are_true(@ledger, @account.by_path, tree)
+}
+
+fn Job.closing_line(self, is_empty: Bool) -> Line {
+  match self {
+    :place(folder) => Line {
+      path: folder.source,
+      outcome: if is_empty { :moved } else { :partly_moved },
+      target: folder.target,
+      choice: folder.choice,
+    }
+    :discard(source) => Line {
+      path: source,
+      outcome: if is_empty { :discarded } else { :canceled },
+    }
   }
 }
 
@@ -277,15 +579,41 @@ fn Job.source(self) -> TreePath {
 
 // ## The account
 
-fn Operation.record_failure(edit self, tree: Tree, source: TreePath, reason: Refusal) {
-  @account.add_all(tree, Line { path: source, outcome: :failed, reason })
+// Accounts for the source in hand, and all below it, which stay where they are.
+fn Operation.leave(edit self, tree: Tree, line: Line) {
+  proved require @is_at(line.path, tree) and line.outcome is :skipped | :canceled | :failed
+  claim @fits(tree) and @follows(old self, tree, tree)
+  claim @underway is none and identical(@opened.items, old @opened.items)
+
+  proof ledger.pending_is_untouched(@ledger, @account.by_path, tree, line.path)
+  @account.add_all(tree, line)
+  proof ledger.leaving(@ledger, (old @account).by_path, @account.by_path, tree, line)
+  @cross_off(line.path)
+}
+
+fn failure(source: TreePath, reason: Refusal) -> Line {
+  Line { path: source, outcome: :failed, reason }
 }
 
 // An operation is also canceled after a step has panicked, perhaps because a bug took its source.
 fn Operation.record_canceled(edit self, tree: Tree, source: TreePath) {
+  proved require @is_at(source, tree)
+  claim @fits(tree) and @underway is none and identical(@opened.items, old @opened.items)
+
+  proof ledger.pending_is_untouched(@ledger, @account.by_path, tree, source)
   if tree.has(source) {
-    @account.add_all(tree, Line { path: source, outcome: :canceled })
+    @leave(tree, Line { path: source, outcome: :canceled })
   } else {
     @account.add_missing(source)
   }
+}
+
+// Takes the source in hand off the ledger. This compiles to nothing.
+fn Operation.cross_off(edit self, source: TreePath) {
+  proved require @in_hand == source and @underway is none
+  claim @in_hand is none and identical(@ledger, (old @ledger).without_job(source))
+  claim identical(self, Operation { ..old self, ledger: @ledger, in_hand: @in_hand })
+
+  @ledger = proof_only(@ledger.without_job(source))
+  @in_hand = proof_only(none)
 }

@@ -49,6 +49,13 @@ pub fn Tree.begin(
   claim identical(@entries, old @entries)
   claim if succeeds and not is_rename(source, target, is_move) { result.bytes_copied == 0 }
 
+  claim if succeeds {
+    result.source == source
+      and result.target == target
+      and result.is_move == is_move
+      and result.may_replace == may_replace
+  }
+
   // It has every byte of its source to copy.
   claim if succeeds { result.size.bytes == @bytes_at(@walk(source)) }
 

@@ -225,6 +225,14 @@ pub spec fn Tree.bytes_at(self, places: [TreePath]) -> Int {
 // ## Changing
 
 pub fn Tree.create(edit self, place: TreePath, entry: Entry) fails Refusal {
+  claim if succeeds {
+    not (old self).has(place) and @get(place) == entry
+  } else {
+    @get(place) == (old self).get(place)
+  }
+
+  claim every other: TreePath { other == place or @get(other) == (old self).get(other) }
+
   if @has(place) { fail Refusal.name_taken }
   if place.parent().is_root() { fail Refusal.outside_volumes }
   if place.size() > max_path_size { fail Refusal.too_long }

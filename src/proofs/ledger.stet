@@ -1,6 +1,17 @@
 // Each thing that an operation does keeps its ledger in balance.
 part of ledger
 
+pub proof fn starting(ledger: Ledger, lines: Lines) {
+  require ledger.has_counted(lines, SpecSet<Name>())
+  claim ledger.balances(lines, ledger.found)
+
+  prove ledger.has_each_once(lines)
+  prove ledger.has_sources_intact(ledger.found)
+  prove ledger.has_targets_apart()
+  prove ledger.has_targets_clear(ledger.found)
+  prove ledger.has_true_lines(lines, ledger.found)
+}
+
 // A pending source is as it was found, and has no lines yet.
 pub proof fn pending_is_untouched(ledger: Ledger, lines: Lines, tree: Tree, source: TreePath) {
   require ledger.balances(lines, tree), ledger.pending.has(source)
@@ -191,23 +202,6 @@ pub proof fn renaming(
   prove next.has_true_lines(lines, tree)
 }
 
-// True if `next` has a job for each thing in a folder, in place of the folder's own.
-pub spec fn Ledger.has_split(
-  self,
-  earlier: Ledger,
-  folder: TreePath,
-  target: TreePath,
-  children: [TreePath],
-) -> Bool {
-  identical(@order, earlier.order) and identical(@found, earlier.found) and every place: TreePath {
-    if children.has(place) {
-      @pending.get(place) is some(image) and image.is_image(place, folder, target)
-    } else {
-      @pending.get(place) == if place == folder { none } else { earlier.pending.get(place) }
-    }
-  }
-}
-
 // A folder's contents become jobs. A copy gives the folder its line now, and the others at the end.
 pub proof fn opening(
   ledger: Ledger,
@@ -223,7 +217,9 @@ pub proof fn opening(
   require ledger.balances(earlier, before),
     ledger.pending.get(folder) == target,
     before.get(folder) is some(:folder)
-  require next.has_split(ledger, folder, target, children), tree.has_contents(folder, children)
+  require tree.has_contents(folder, children)
+  require identical(next.order, ledger.order), identical(next.found, ledger.found)
+  require next.has_jobs_for(children, ledger.without_job(folder), folder, target)
   require every place: TreePath {
     place == folder
       or (lines.get(place) == earlier.get(place)
@@ -235,15 +231,7 @@ pub proof fn opening(
     none => next.opened.has(folder)
   }
 
-  require every place: TreePath { place == target or tree.get(place) == before.get(place) }
-  require tree.get(target) is some(:folder)
-  require if ledger.order.action is :discard {
-    target == folder
-  } else {
-    not before.has(target)
-      or (before.get(target) is some(:folder) and not ledger.order.has_in_sources(target))
-  }
-
+  require ledger.is_ready_to_open(before, tree, folder, target)
   claim next.balances(lines, tree) and ledger.allows(earlier, before, lines, tree)
 
   prove every other: TreePath {

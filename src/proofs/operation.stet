@@ -1,0 +1,82 @@
+// How an operation's queues are tied to its ledger.
+part of operation
+
+spec fn times_queued(jobs: [Job], clashes: [Clash], source: TreePath) -> Int {
+  jobs.count(job => job.source() == source) + clashes.count(clash => clash.source == source)
+}
+
+spec fn Job.target(self) -> TreePath {
+  match self {
+    :place(placement) => placement.target
+    :discard(source) => source
+  }
+}
+
+// True if the ledger has the same job.
+spec fn Job.is_on(self, books: Ledger) -> Bool {
+  books.pending.get(@source()) == @target()
+    and (self is :discard(_)) == (books.order.action is :discard)
+}
+
+// True if the job is on the ledger, and its choice is one that could have been offered.
+spec fn Job.is_in(self, books: Ledger) -> Bool {
+  @is_on(books)
+    and @target().has_name_of(@source())
+    and if self is :place(placement) { placement.is_in(books) }
+}
+
+spec fn Placement.is_in(self, books: Ledger) -> Bool {
+  books.pending.get(@source) == @target
+    and books.order.action is not :discard
+    and (if @choice is some(:replace) { books.may_clear(@target) })
+    and if @choice is some(:merge) { not books.order.has_in_sources(@target) }
+}
+
+spec fn clash_is_in(books: Ledger, clash: Clash) -> Bool {
+  books.pending.get(clash.source) == clash.target
+    and books.order.action is not :discard
+    and clash.target.has_name_of(clash.source)
+}
+
+spec fn Underway.is_in(self, books: Ledger) -> Bool {
+  Placement { source: @transfer.source, target: @transfer.target, choice: @choice }.is_in(books)
+    and @transfer.is_move == (books.order.action is :move_into(_))
+    and @transfer.may_replace == (@choice is some(:replace))
+}
+
+// True if the job suits the order, and has had no clash yet.
+spec fn Job.is_fresh(self, order: Order) -> Bool {
+  @target().has_name_of(@source()) and match self {
+    :place(placement) => placement.choice is none and order.action is not :discard
+    :discard(_) => order.action is :discard
+  }
+}
+
+spec fn Job.settles_one_of(
+  self,
+  clashes: [Clash],
+  standing: StandingAnswers,
+  order: Order,
+) -> Bool {
+  self is :place(placement) and placement.choice is some(choice) and any clash in clashes {
+    placement.source == clash.source
+      and placement.target == clash.target
+      and standing.covers(clash, choice)
+      and clash.allows(order, choice)
+  }
+}
+
+// True if it has taken up this source, and has done nothing about it yet.
+spec fn Operation.is_at(self, source: TreePath, tree: Tree) -> Bool {
+  @ledger.balances(@account.by_path, tree) and @in_hand == source and @underway is none
+}
+
+spec fn Operation.has_only_queued(self, earlier: Operation) -> Bool {
+  identical(self, Operation { ..earlier, jobs: @jobs, ledger: @ledger })
+    and identical(@ledger, Ledger { ..earlier.ledger, pending: @ledger.pending })
+}
+
+spec fn Operation.has_queued(self, earlier: Operation, job: Job) -> Bool {
+  @has_only_queued(earlier)
+    and identical(@ledger, earlier.ledger.with_job(job.source(), job.target()))
+}
