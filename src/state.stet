@@ -1,8 +1,11 @@
 // The state that all connections share: the tree, the operations, and what each window has yet to
 // be told. A change runs on a draft, so if it fails or panics, the state stays as it was.
+part proofs/state
+
 import shared_state { Queue, SharedState, Table, Tx, Visitor }
 import tasks
-import ./operation { Operation }
+import ./ledger
+import ./operation { Operation, has_same_files }
 import ./order { Order }
 import ./path { TreePath }
 import ./protocol { Accepted, Answer, Ending, Notice, Progress, Started }
@@ -44,6 +47,30 @@ pub type State {
   outboxes: Table<WindowId, Outbox> = Table(),
   windows_opened: Int = 0,
 }
+  // An operation runs only in its turn, and finds its places as it left them.
+  claim every id: OperationId {
+    if @submissions.get(id) is some(submission) {
+      @turns.has(id, submission.order.value)
+        and if submission.operation is some(operation) {
+          @turns.has_turn(id)
+            and identical(operation.ledger.order, submission.order.value)
+            and operation.fits(@tree)
+        }
+    }
+  }
+  // **Only making a file and taking a step** can add, change or remove one. So a cancel, a window
+  // that disconnects and an abort can't.
+  claim every pub method except [create, advance] { has_same_files(@tree, old @tree) }
+
+spec fn State.has_same_others(self, earlier: State, id: OperationId) -> Bool {
+  every other: OperationId {
+    other == id or identical(@submissions.get(other), earlier.submissions.get(other))
+  }
+}
+
+spec fn State.has_ended_only(self, earlier: State, id: OperationId) -> Bool {
+  not @submissions.has(id) and @has_same_others(earlier, id)
+}
 
 pub fn State.new(take tree: Tree) -> State { State { tree, turns: Frozen.of(Turns()) } }
 
@@ -52,12 +79,26 @@ pub fn share(take state: State) -> SharedState<State> {
 }
 
 fn State.visit_tables(edit self, edit visitor: Visitor) {
-  @tree.visit_tables(edit visitor)
-  @submissions.visit_with_rows(edit visitor, Submission.visit_tables)
+  visit_submissions(edit @submissions, edit visitor)
   @outboxes.visit_with_rows(edit visitor, visit_outbox)
+  spec visited = self
+  @tree.visit_tables(edit visitor)
+  proof others_still_fit(visited, @tree, none)
+}
+
+fn visit_submissions(edit submissions: Table<OperationId, Submission>, edit visitor: Visitor) {
+  claim every id: OperationId {
+    if submissions.get(id) is some(now) {
+      (old submissions).get(id) is some(was) and now.is_like(was)
+    }
+  }
+
+  submissions.visit_with_rows(edit visitor, Submission.visit_tables)
 }
 
 fn Submission.visit_tables(edit self, edit visitor: Visitor) {
+  claim @is_like(old self)
+
   if edit @operation is some(operation) { operation.visit_tables(edit visitor) }
 }
 
@@ -74,15 +115,37 @@ pub fn State.open_window(edit self) -> WindowId {
 
 // Cancels the window's operations too, since nobody is left to answer for them.
 pub fn State.close_window(edit self, window: WindowId) {
-  for id in @submissions.keys_where((_, each) => each.window == window) {
-    if edit @submissions.at_to_edit(id).operation is some(operation) {
-      operation.cancel(edit @tree)
+  claim every id: OperationId {
+    identical(
+      @submissions.get(id),
+      if (old @submissions).get(id)?.window == window { none } else { (old @submissions).get(id) },
+    )
+  }
+
+  ids = @operations_of(window)
+  for done, id in ids {
+    invariant has_same_files(@tree, old @tree)
+    invariant every each: OperationId {
+      identical(
+        @submissions.get(each),
+        if ids[..done].has(each) { none } else { (old @submissions).get(each) },
+      )
     }
 
+    if @submissions.at(id).operation is not none { _ = @take_canceled(id) }
     @forget(id)
   }
 
   @outboxes.remove(window)
+}
+
+fn State.operations_of(self, window: WindowId) -> List<OperationId> {
+  claim every id in result { @submissions.get(id)?.window == window }
+  claim every id: OperationId {
+    if @submissions.get(id)?.window == window { result.has(id) }
+  }
+
+  @submissions.keys_where((_, each) => each.window == window)
 }
 
 pub fn State.has_notices(self, window: WindowId) -> Bool { not @outboxes.at(window).is_empty() }
@@ -95,6 +158,8 @@ pub fn State.take_notices(edit self, window: WindowId) -> List<Frozen<Notice>> {
 }
 
 fn State.tell(edit self, edit tx: Tx, window: WindowId, take notice: Notice) {
+  claim identical(self, State { ..old self, outboxes: @outboxes })
+
   @outboxes.at_to_edit(window).push_back(Frozen.of(notice))
   tx.wake_all(notice_added_for(window))
 }
@@ -104,11 +169,32 @@ fn State.is_behind(self, window: WindowId) -> Bool { @outboxes.at(window).size()
 // ## Calls
 
 pub fn State.create(edit self, place: TreePath, entry: Entry) fails Refusal {
-  if @submissions.any((_, each) => each.operation is not none and each.order.holds(place)) {
-    fail Refusal.busy
+  // It overwrites nothing.
+  claim every other: TreePath {
+    @tree.get(other) == (old @tree).get(other) or (other == place and not (old @tree).has(place))
   }
 
-  @tree.create(place, entry)
+  if @is_busy(place) { fail Refusal.busy }
+  @tree.create(place, entry) catch reason {
+    proof others_still_fit(old self, @tree, none)
+    fail reason
+  }
+
+  proof others_still_fit(old self, @tree, none)
+}
+
+fn State.is_busy(self, place: TreePath) -> Bool {
+  claim result or every id: OperationId { not @is_running_on(id, place) }
+
+  @running_operations().any(id => @submissions.at(id).order.holds(place))
+}
+
+fn State.running_operations(self) -> List<OperationId> {
+  claim every id: OperationId {
+    if @submissions.get(id)?.operation is not none { result.has(id) }
+  }
+
+  @submissions.keys_where((_, each) => each.operation is not none)
 }
 
 pub fn State.submit(edit self, edit tx: Tx, window: WindowId, order: Frozen<Order>) -> Accepted
@@ -142,6 +228,10 @@ pub fn State.answer(edit self, edit tx: Tx, window: WindowId, answer: Answer) fa
 }
 
 pub fn State.cancel(edit self, edit tx: Tx, window: WindowId, id: OperationId) fails Refusal {
+  // Its own window can always cancel an operation, and no other can.
+  claim succeeds == ((old @submissions).get(id)?.window == window)
+  claim if succeeds { @has_ended_only(old self, id) } else { identical(self, old self) }
+
   @check_owner(window, id)
   @stop(edit tx, id, :canceled)
 }
@@ -162,9 +252,18 @@ pub fn State.advance(edit self, edit tx: Tx, id: OperationId, byte_limit: Size) 
   // An operation does nothing before its turn.
   claim if (old @submissions).get(id) is some(submission)
       and submission.operation is none
-      and not (old @turns).is_due(id) {
+      and not (old @turns).has_turn(id) {
     identical(self, old self)
   }
+
+  // It changes only what it holds, and no other operation.
+  claim every place: TreePath {
+    @tree.get(place) == (old @tree).get(place)
+      or ((old @submissions).get(id) is some(submission)
+        and submission.order.has_hold_on(place.names()))
+  }
+
+  claim @has_same_others(old self, id)
 
   window = @submissions.get(id)?.window else return
   if @submissions.at(id).operation is none {
@@ -172,36 +271,75 @@ pub fn State.advance(edit self, edit tx: Tx, id: OperationId, byte_limit: Size) 
     @tell(edit tx, window, :started(Started { operation: id, total: @count_work(id) }))
   }
 
-  edit operation = @submissions.at_to_edit(id).running()
-  operation.step(edit @tree, byte_limit)
-  is_finished = operation.is_finished()
+  is_finished = @take_step(id, byte_limit)
   @report_progress(edit tx, id)
   @ask_new_question(edit tx, id)
-  if is_finished { @end(edit tx, id, :finished) }
+  if is_finished { @end(edit tx, id, :finished, @take_operation(id)) }
+}
+
+// Returns true if that was the last.
+fn State.take_step(edit self, id: OperationId, byte_limit: Size) -> Bool {
+  claim @has_same_others(old self, id)
+  claim (old @submissions).get(id)?.operation is some(earlier)
+    and @submissions.get(id)?.operation is some(operation)
+    and operation.follows(earlier, old @tree, @tree)
+    and if result { operation.has_full_account(@tree) }
+
+  edit operation = @submissions.at_to_edit(id).running()
+  operation.step(edit @tree, byte_limit)
+  proof others_still_fit(old self, @tree, id)
+  operation.is_finished()
 }
 
 // Ends an operation whose step couldn't be taken, if it's still there.
 pub fn State.abort(edit self, edit tx: Tx, id: OperationId) {
+  claim @has_ended_only(old self, id)
+
   if @submissions.has(id) { @stop(edit tx, id, :aborted) }
 }
 
 // Ends an operation early.
 fn State.stop(edit self, edit tx: Tx, id: OperationId, ending: Ending) {
-  // One that's still waiting is counted now, so that it too has an account of every file.
-  if @submissions.at(id).operation is none { _ = @count_work(id) }
-  @submissions.at_to_edit(id).running().cancel(edit @tree)
-  @end(edit tx, id, ending)
+  claim has_same_files(@tree, old @tree) and @has_ended_only(old self, id)
+
+  operation = @take_canceled(id)
+  @end(edit tx, id, ending, operation)
+}
+
+fn State.take_canceled(edit self, id: OperationId) -> Operation {
+  claim has_same_files(@tree, old @tree) and @has_same_others(old self, id)
+  claim result.has_full_account(@tree)
+
+  var operation = @take_operation(id)
+  spec taken = self
+  operation.cancel(edit @tree)
+  proof others_still_fit(taken, @tree, id)
+  operation
+}
+
+// Takes an operation out of its submission, to end it. One that's still waiting is counted now, so
+// that it too has an account of every file.
+fn State.take_operation(edit self, id: OperationId) -> Operation {
+  edit submission = @submissions.at_to_edit(id)
+  submission.operation.take() else Operation(submission.order, @tree)
 }
 
 fn Submission.running(self) -> edit Operation { @operation else panic("it hasn't started") }
 
 fn State.count_work(edit self, id: OperationId) -> Tally {
+  proved require @turns.has_turn(id)
+  claim identical(@tree, old @tree) and @has_same_others(old self, id)
+  claim @submissions.get(id)?.operation is some(operation)
+    and identical(operation.ledger.found, @tree)
+
   edit submission = @submissions.at_to_edit(id)
   submission.operation = Operation(submission.order, @tree)
   submission.running().total
 }
 
 fn State.report_progress(edit self, edit tx: Tx, id: OperationId) {
+  claim @has_only_told(old self, id)
+
   submission = @submissions.at(id)
   window = submission.window
   progress = Progress {
@@ -217,6 +355,8 @@ fn State.report_progress(edit self, edit tx: Tx, id: OperationId) {
 }
 
 fn State.ask_new_question(edit self, edit tx: Tx, id: OperationId) {
+  claim @has_only_told(old self, id)
+
   edit submission = @submissions.at_to_edit(id)
   question = submission.running().question() else return
   if question.number == submission.questions_asked { return }
@@ -226,14 +366,25 @@ fn State.ask_new_question(edit self, edit tx: Tx, id: OperationId) {
   @tell(edit tx, window, protocol.question_notice(id, question))
 }
 
-fn State.end(edit self, edit tx: Tx, id: OperationId, ending: Ending) {
+fn State.end(edit self, edit tx: Tx, id: OperationId, ending: Ending, operation: Operation) {
+  // **The account** that's sent names each of the operation's files exactly once, and truly.
+  proved require operation.has_full_account(@tree)
+  claim identical(@tree, old @tree) and @has_ended_only(old self, id)
+
   window = @submissions.at(id).window
-  notices = protocol.closing_notices(id, ending, @submissions.at(id).running().account)
-  for notice in take notices { @tell(edit tx, window, notice) }
+  notices = protocol.closing_notices(id, ending, operation.account)
+  for notice in take notices {
+    invariant identical(self, State { ..old self, outboxes: @outboxes })
+
+    @tell(edit tx, window, notice)
+  }
+
   @forget(id)
 }
 
 fn State.forget(edit self, id: OperationId) {
+  claim identical(@tree, old @tree) and @has_ended_only(old self, id)
+
   @submissions.remove(id)
   @turns.edit_value(turns => turns.leave(id))
 }

@@ -19,10 +19,28 @@ pub type Turns { tickets: Map<OperationId, Ticket> = Map(), last_id: OperationId
     }
   }
 
+pub spec fn Turns.has(self, id: OperationId, order: Order) -> Bool {
+  @tickets.get(id) is some(ticket) and identical(ticket.order.value, order)
+}
+
+pub spec fn Turns.has_turn(self, id: OperationId) -> Bool {
+  @tickets.get(id) is some(ticket) and ticket.waits_for.is_empty()
+}
+
+// True if an operation has kept its place in the line, and its turn if it had that.
+pub spec fn Turns.keeps(self, earlier: Turns, id: OperationId) -> Bool {
+  if earlier.tickets.get(id) is some(ticket) {
+    @has(id, ticket.order.value) and if earlier.has_turn(id) { @has_turn(id) }
+  }
+}
+
 pub fn Turns.new() -> Turns { Turns {} }
 
 // Puts an order at the end of the line, and returns a new id for it.
 pub fn Turns.join(edit self, order: Frozen<Order>) -> OperationId {
+  claim @has(result, order.value) and not (old @tickets).has(result)
+  claim every id: OperationId { @keeps(old self, id) }
+
   var waits_for = Set<OperationId>()
   for id, earlier in @tickets {
     invariant every other: OperationId {
@@ -41,11 +59,18 @@ pub fn Turns.join(edit self, order: Frozen<Order>) -> OperationId {
 }
 
 pub fn Turns.leave(edit self, id: OperationId) {
+  claim not @tickets.has(id)
+  claim every other: OperationId { other == id or @keeps(old self, other) }
+
   @tickets.swap_remove(id)
   for _, edit ticket in @tickets { ticket.waits_for.swap_remove(id) }
 }
 
-pub fn Turns.is_due(self, id: OperationId) -> Bool { @tickets[id].waits_for.is_empty() }
+pub fn Turns.is_due(self, id: OperationId) -> Bool {
+  claim result == @has_turn(id)
+
+  @tickets[id].waits_for.is_empty()
+}
 
 pub fn Turns.waits_for(self, id: OperationId) -> List<OperationId> {
   @tickets[id].waits_for.keys().sorted()
@@ -67,4 +92,20 @@ pub proof fn turns_are_safe_and_fair(turns: Turns, first: OperationId, second: O
   }
 
   claim if every id, _ in turns.tickets { first <= id } { turns.is_due(first) }
+}
+
+pub proof fn turns_are_apart(
+  turns: Turns,
+  id: OperationId,
+  order: Order,
+  other: OperationId,
+  other_order: Order,
+) {
+  require turns.has(id, order), turns.has(other, other_order), id != other
+  require turns.has_turn(id), turns.has_turn(other)
+  claim every place: TreePath {
+    not (order.has_hold_on(place.names()) and other_order.has_hold_on(place.names()))
+  }
+
+  turns_are_safe_and_fair(turns, min(id, other), max(id, other))
 }
