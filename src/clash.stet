@@ -2,7 +2,7 @@
 import json { Json }
 import ./order { Order }
 import ./path { Name, TreePath }
-import ./tree { Entry, Kind }
+import ./tree { Entry, Kind, Tree }
 
 pub type Choice = skip | replace | merge | keep_both
 pub Choice is Json
@@ -52,6 +52,40 @@ pub fn StandingAnswers.choice_for(self, order: Order, clash: Clash) -> Choice? {
 
   choice = try @by_kinds.get(clash.kinds())
   if clash.offers(order, choice) { choice } else { none }
+}
+
+// What a window has said may be replaced. It's only for proofs.
+pub spec data Consent {
+  targets: SpecSet<TreePath> = SpecSet<TreePath>(),
+  kinds: SpecSet<(Kind, Kind)> = SpecSet<(Kind, Kind)>(),  // from "apply to all"
+}
+
+pub spec fn Consent.is_empty(self) -> Bool { @targets.is_empty() and @kinds.is_empty() }
+
+pub spec fn Consent.after(self, clash: Clash, choice: Choice, apply_to_all: Bool) -> Consent {
+  if choice is not :replace { return self }
+  Consent {
+    targets: @targets.with_key(clash.target),
+    kinds: if apply_to_all {
+      @kinds.with_key((clash.incoming.kind(), clash.existing.kind()))
+    } else {
+      @kinds
+    },
+  }
+}
+
+// True if the window has said that `source` may replace `target`, as they are in `tree`.
+pub spec fn Consent.covers(self, tree: Tree, source: TreePath, target: TreePath) -> Bool {
+  @targets.has(target)
+    or (tree.kind_at(source) is some(incoming)
+      and tree.kind_at(target) is some(existing)
+      and @kinds.has((incoming, existing)))
+}
+
+pub spec fn StandingAnswers.is_within(self, consent: Consent) -> Bool {
+  every kinds: (Kind, Kind) {
+    if @by_kinds.get(kinds) is some(:replace) { consent.kinds.has(kinds) }
+  }
 }
 
 fn Clash.kinds(self) -> (Kind, Kind) { (@incoming.kind(), @existing.kind()) }

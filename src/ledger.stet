@@ -27,7 +27,9 @@ pub spec fn Ledger.is_true(self, line: Line, tree: Tree) -> Bool {
   line.kind == @found.kind_at(line.path)
     and if @found.file_at(line.path) is some(file) {
       is_at_source = tree.get(line.path) == file
-      is_at_target = line.target is some(target) and tree.get(target) == file
+      is_at_target = line.target is some(target)
+        and @order.has_in_destination(target)
+        and tree.get(target) == file
 
       // When a folder is merged into its parent, another file may arrive where one has left.
       has_left = not tree.has(line.path) or @order.has_in_destination(line.path)

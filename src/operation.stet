@@ -4,13 +4,13 @@ part proofs/operation
 
 import shared_state { Visitor }
 import ./account { Account, Line, Outcome }
-import ./clash { Choice, Clash, StandingAnswers, numbered_name }
+import ./clash { Choice, Clash, Consent, StandingAnswers, numbered_name }
 import ./ledger { Ledger }
 import ./order { Order }
 import ./path { TreePath }
 import ./refusal { Refusal }
 import ./sequence { Sequence }
-import ./tree { Kind, Transfer, Tree, is_rename }
+import ./tree { Entry, Kind, Transfer, Tree, is_rename }
 import ./volume { Tally }
 
 // This keeps a step short when its files take no time, so that other work gets a turn.
@@ -36,6 +36,7 @@ pub type Operation {
   // The source folders to remove at the end if they're empty, each before the one that holds it.
   opened: Sequence<Job> = Sequence(),
   pub readonly ledger: ProofOnly<Ledger>,
+  pub readonly consent: ProofOnly<Consent> = proof_only(Consent {}),
   in_hand: ProofOnly<TreePath?> = proof_only(none),  // the source that's being worked on
 }
   claim identical(@ledger.order, @order.value)
@@ -58,9 +59,37 @@ pub type Operation {
       @in_hand == source or target.has_name_of(source)
     }
   }
+  // **Nothing is overwritten unless I said so.** Each replacement that's done, under way or queued
+  // has the window's consent, which only an answer can give.
+  claim every source: TreePath {
+    if @account.by_path.get(source) is some(line) and line.target is some(target) {
+      is_allowed(@consent, @ledger, source, target, line.choice)
+    }
+  }
+  claim if @underway is some(underway) {
+    is_allowed(
+      @consent, @ledger, underway.transfer.source, underway.transfer.target, underway.choice,
+    )
+  }
+  claim every job in @jobs.items {
+    is_allowed(@consent, @ledger, job.source(), job.target(), job.choice())
+  }
+  claim every job in @opened.items { job.choice() is not some(:replace) }
+  claim @standing.is_within(@consent)
+  claim every method except [answer] { identical(@consent, old @consent) }
   claim every method {
     identical(@ledger.found, (old @ledger).found) and identical(@ledger.order, (old @ledger).order)
   }
+
+spec fn is_allowed(
+  consent: Consent,
+  books: Ledger,
+  source: TreePath,
+  target: TreePath,
+  choice: Choice?,
+) -> Bool {
+  choice is not some(:replace) or consent.covers(books.found, source, target)
+}
 
 // True if its ledger describes the tree. That stays so while others leave its places alone.
 pub spec fn Operation.fits(self, tree: Tree) -> Bool {
@@ -77,7 +106,8 @@ pub spec fn Operation.has_full_account(self, tree: Tree) -> Bool {
 // True if it has changed only what its order holds, and has taken away no file but those that its
 // account tells of.
 pub spec fn Operation.follows(self, earlier: Operation, before: Tree, tree: Tree) -> Bool {
-  identical(@ledger.found, earlier.ledger.found)
+  identical(@consent, earlier.consent)
+    and identical(@ledger.found, earlier.ledger.found)
     and identical(@ledger.order, earlier.ledger.order)
     and earlier.ledger.allows(earlier.account.by_path, before, @account.by_path, tree)
 }
@@ -104,7 +134,7 @@ pub fn Operation.visit_tables(edit self, edit visitor: Visitor) {
 // Counts the work, and changes nothing yet.
 pub fn Operation.new(order: Frozen<Order>, tree: Tree) -> Operation {
   // It inherits nobody's "apply to all".
-  claim result.standing.is_empty()
+  claim result.standing.is_empty() and result.consent.is_empty()
   claim identical(result.ledger.order, order.value) and identical(result.ledger.found, tree)
   claim result.fits(tree) and not result.has_opened_folders()
 
@@ -115,7 +145,9 @@ pub fn Operation.new(order: Frozen<Order>, tree: Tree) -> Operation {
 
   for name in order.names {
     invariant operation.standing.is_empty() and not operation.has_opened_folders()
-    invariant operation.in_hand is none and operation.underway is none
+    invariant operation.consent.is_empty()
+      and operation.in_hand is none
+      and operation.underway is none
     invariant identical(operation.ledger.order, order.value)
       and identical(operation.ledger.found, tree)
     invariant operation.ledger.has_counted(operation.account.by_path, _rest)
@@ -154,6 +186,14 @@ pub fn Operation.step(edit self, edit tree: Tree, byte_limit: Size) {
   proved require @fits(tree)
   claim @fits(tree) and @follows(old self, old tree, tree)
 
+  // **No file is taken away** but by a move or a discard that the account tells of, or from under a
+  // target that the window said to replace.
+  claim every place: TreePath {
+    if (old tree).file_at(place) is some(file) and tree.get(place) != file {
+      @has_taken(place, file, tree) or (@has_overwritten(place) and (old self).may_overwrite(place))
+    }
+  }
+
   // **The account** is true at every step, so a moved file has arrived. At the end it's whole.
   claim every line in @account.lines.items { @ledger.is_true(line, tree) }
   claim if @is_finished() { @has_full_account(tree) }
@@ -174,7 +214,37 @@ pub fn Operation.step(edit self, edit tree: Tree, byte_limit: Size) {
   }
 
   if @is_finished() { @remove_emptied_folders(edit tree) }
-  proof ledger.lines_are_true(@ledger, @account.by_path, tree)
+  proof {
+    ledger.lines_are_true(@ledger, @account.by_path, tree)
+    losses_are_explained(self, old self, old tree, tree)
+  }
+}
+
+// True if the file was one of its sources, and has been discarded, or is whole at its target.
+pub spec fn Operation.has_taken(self, place: TreePath, file: Entry, tree: Tree) -> Bool {
+  @ledger.order.has_in_sources(place) and match @ledger.order.action {
+    :copy_into(_) => false
+    :move_into(into) => @account.by_path.get(place)?.target is some(arrival)
+      and arrival.is_in(into)
+      and tree.get(arrival) == file
+    :discard => true
+  }
+}
+
+pub spec fn Operation.has_overwritten(self, place: TreePath) -> Bool {
+  any source: TreePath {
+    @account.by_path.get(source) is some(line)
+      and line.choice is some(:replace)
+      and line.target is some(target)
+      and place.is_in(target)
+      and @consent.covers(@ledger.found, source, target)
+  }
+}
+
+pub spec fn Operation.may_overwrite(self, place: TreePath) -> Bool {
+  any target: TreePath {
+    place.is_in(target) and any source: TreePath { @consent.covers(@ledger.found, source, target) }
+  }
 }
 
 // Stops for good. What's done stays done, and the rest stays as it was.
@@ -196,6 +266,7 @@ pub fn Operation.cancel(edit self, edit tree: Tree) {
 
   while @take_any_source() is some(source) {
     invariant @fits(tree) and @underway is none and identical(@opened.items, old @opened.items)
+    invariant identical(@consent, old @consent)
     invariant identical(@ledger.found, (old @ledger).found)
       and identical(@ledger.order, (old @ledger).order)
 
@@ -215,6 +286,9 @@ pub spec fn has_same_files(now: Tree, before: Tree) -> Bool {
 pub data Question { number: Int, clash: Clash, choices: List<Choice> }
 
 pub fn Operation.question(self) -> Question? {
+  // It describes both sides as they were found.
+  claim if result is some(question) { describes(@ledger.found, question.clash) }
+
   clash = try @clashes.first()
   choices = Choice.all.filter(choice => clash.offers(@order, choice))
   Question { number: @questions_answered + 1, clash, choices }
@@ -224,11 +298,21 @@ pub fn Operation.answer(edit self, number: Int, choice: Choice, apply_to_all: Bo
     fails Refusal {
   claim @has_books_of(old self)
 
+  // The only consent that it gives is this answer's, to the question that's open.
+  claim if succeeds {
+    (old @clashes.items).first() is some(clash)
+      and number == old @questions_answered + 1
+      and identical(@consent, (old @consent).after(clash, choice, apply_to_all))
+  } else {
+    identical(self, old self)
+  }
+
   question = @question() else fail Refusal.no_such_question
   if number != question.number { fail Refusal.no_such_question }
   if not question.choices.has(choice) { fail Refusal.not_offered }
 
   @questions_answered += 1
+  @consent = proof_only(@consent.after(question.clash, choice, apply_to_all))
   @clashes.pop_front()
   if apply_to_all {
     @standing.add(question.clash, choice)
@@ -300,7 +384,7 @@ fn Operation.take_job(edit self) -> Job? {
   proved require @in_hand is none
   claim identical(self, Operation { ..old self, jobs: @jobs, in_hand: @in_hand })
   claim match result {
-    some(job) => @in_hand == job.source() and job.is_in(@ledger)
+    some(job) => @in_hand == job.source() and job.is_in(@ledger) and @may_do(job)
     none => @in_hand is none and @jobs.items.size == 0
   }
 
@@ -322,7 +406,7 @@ fn Operation.take_any_source(edit self) -> TreePath? {
 }
 
 fn Operation.do_job(edit self, edit tree: Tree, job: Job) {
-  proved require @is_at(job.source(), tree) and job.is_in(@ledger)
+  proved require @is_at(job.source(), tree) and job.is_in(@ledger) and @may_do(job)
   claim @fits(tree) and @follows(old self, old tree, tree)
 
   match job {
@@ -350,11 +434,14 @@ fn Operation.discard(edit self, edit tree: Tree, source: TreePath) {
 }
 
 fn Operation.place(edit self, edit tree: Tree, placement: Placement) fails Refusal {
-  proved require @is_at(placement.source, tree) and Job.place(placement).is_in(@ledger)
+  proved require @is_at(placement.source, tree)
+    and Job.place(placement).is_in(@ledger)
+    and @may_do(:place(placement))
   claim @follows(old self, old tree, tree)
   claim if succeeds { @fits(tree) } else { @is_at(placement.source, tree) }
 
   Placement { source, target, choice } = placement
+  proof ledger.pending_is_untouched(@ledger, @account.by_path, tree, source)
   match choice {
     none => match tree.get(target) {
       none => @place_at_free_name(edit tree, placement)
@@ -386,6 +473,7 @@ fn Operation.settle_or_ask(edit self, take clash: Clash) {
 }
 
 fn Operation.place_at_free_name(edit self, edit tree: Tree, placement: Placement) fails Refusal {
+  proved require placement.choice is not some(:replace)
   proved require @is_at(placement.source, tree) and placement.is_in(@ledger)
   claim @follows(old self, old tree, tree)
   claim if succeeds { @fits(tree) } else { @is_at(placement.source, tree) }
@@ -405,7 +493,11 @@ fn Operation.rename(edit self, tree: Tree, placement: Placement) -> Placement fa
     and placement.is_in(@ledger)
     and placement.choice is some(:keep_both)
   claim @is_at(placement.source, tree) and identical(@account, old @account)
-  claim if succeeds { result.source == placement.source and result.is_in(@ledger) }
+  claim if succeeds {
+    result.source == placement.source
+      and result.choice == placement.choice
+      and result.is_in(@ledger)
+  }
 
   Placement { source, target, .. } = placement
   var number = 2
@@ -428,7 +520,9 @@ fn Operation.rename(edit self, tree: Tree, placement: Placement) -> Placement fa
 // Turns a folder's contents into jobs, now that there's a folder at its target. `before` is the
 // tree without that folder, if it has just been made.
 fn Operation.open_folder(edit self, tree: Tree, folder: Job, before: ProofOnly<Tree>) {
-  proved require @is_at(folder.source(), before) and folder.is_on(@ledger)
+  proved require @is_at(folder.source(), before)
+    and folder.is_on(@ledger)
+    and folder.choice() is not some(:replace)
   proved require @ledger.is_ready_to_open(before, tree, folder.source(), folder.target())
   claim @fits(tree) and @follows(old self, before, tree)
 
@@ -497,6 +591,7 @@ fn Job.for_child(self, child: TreePath) -> Job {
 }
 
 fn Operation.begin_transfer(edit self, edit tree: Tree, placement: Placement) fails Refusal {
+  proved require @may_do(:place(placement))
   proved require @is_at(placement.source, tree) and placement.is_in(@ledger)
   claim @follows(old self, old tree, tree)
   claim if succeeds { @fits(tree) } else { @is_at(placement.source, tree) }
@@ -581,7 +676,9 @@ fn Job.source(self) -> TreePath {
 
 // Accounts for the source in hand, and all below it, which stay where they are.
 fn Operation.leave(edit self, tree: Tree, line: Line) {
-  proved require @is_at(line.path, tree) and line.outcome is :skipped | :canceled | :failed
+  proved require @is_at(line.path, tree)
+    and line.outcome is :skipped | :canceled | :failed
+    and line.target is none
   claim @fits(tree) and @follows(old self, tree, tree)
   claim @underway is none and identical(@opened.items, old @opened.items)
 

@@ -256,6 +256,14 @@ pub fn State.advance(edit self, edit tx: Tx, id: OperationId, byte_limit: Size) 
     identical(self, old self)
   }
 
+  // **A file goes missing** only if it's a source of a discard, or of a move that has put it in the
+  // destination, or if it's in something that the window has said to replace.
+  claim every place: TreePath {
+    if (old @tree).file_at(place) is some(file) and @tree.get(place) != file {
+      (old @submissions).get(id) is some(submission) and submission.may_take(place, file, @tree)
+    }
+  }
+
   // It changes only what it holds, and no other operation.
   claim every place: TreePath {
     @tree.get(place) == (old @tree).get(place)
@@ -277,6 +285,17 @@ pub fn State.advance(edit self, edit tx: Tx, id: OperationId, byte_limit: Size) 
   if is_finished { @end(edit tx, id, :finished, @take_operation(id)) }
 }
 
+spec fn Submission.may_take(self, place: TreePath, file: Entry, tree: Tree) -> Bool {
+  (@operation is some(operation) and operation.may_overwrite(place))
+    or (@order.has_in_sources(place) and match @order.action {
+      :copy_into(_) => false
+      :move_into(into) => any arrival: TreePath {
+        arrival.is_in(into) and tree.get(arrival) == file
+      }
+      :discard => true
+    })
+}
+
 // Returns true if that was the last.
 fn State.take_step(edit self, id: OperationId, byte_limit: Size) -> Bool {
   claim @has_same_others(old self, id)
@@ -284,10 +303,19 @@ fn State.take_step(edit self, id: OperationId, byte_limit: Size) -> Bool {
     and @submissions.get(id)?.operation is some(operation)
     and operation.follows(earlier, old @tree, @tree)
     and if result { operation.has_full_account(@tree) }
+  claim every place: TreePath {
+    if (old @tree).file_at(place) is some(file) and @tree.get(place) != file {
+      (old @submissions).get(id) is some(submission) and submission.may_take(place, file, @tree)
+    }
+  }
 
   edit operation = @submissions.at_to_edit(id).running()
   operation.step(edit @tree, byte_limit)
-  proof others_still_fit(old self, @tree, id)
+  proof {
+    others_still_fit(old self, @tree, id)
+    takes_only_what_it_may((old @submissions).at(id), operation, old @tree, @tree)
+  }
+
   operation.is_finished()
 }
 
@@ -328,6 +356,8 @@ fn Submission.running(self) -> edit Operation { @operation else panic("it hasn't
 
 fn State.count_work(edit self, id: OperationId) -> Tally {
   proved require @turns.has_turn(id)
+  claim @submissions.get(id)?.operation is some(operation) and operation.consent.is_empty()
+  claim identical(@submissions.get(id)?.order, (old @submissions).get(id)?.order)
   claim identical(@tree, old @tree) and @has_same_others(old self, id)
   claim @submissions.get(id)?.operation is some(operation)
     and identical(operation.ledger.found, @tree)

@@ -34,7 +34,9 @@ pub proof fn pending_is_untouched(ledger: Ledger, lines: Lines, tree: Tree, sour
 pub proof fn lines_are_true(ledger: Ledger, lines: Lines, tree: Tree) {
   require ledger.balances(lines, tree)
   claim every place: TreePath {
-    if lines.get(place) is some(line) { line.path == place and ledger.is_true(line, tree) }
+    if lines.get(place) is some(line) {
+      line.path == place and ledger.is_owed(place) and ledger.is_true(line, tree)
+    }
   }
 
   claim every place: TreePath {

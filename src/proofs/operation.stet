@@ -36,6 +36,19 @@ spec fn clash_is_in(books: Ledger, clash: Clash) -> Bool {
   books.pending.get(clash.source) == clash.target
     and books.order.action is not :discard
     and clash.target.has_name_of(clash.source)
+    and describes(books.found, clash)
+}
+
+spec fn describes(tree: Tree, clash: Clash) -> Bool {
+  tree.get(clash.source) == clash.incoming and tree.get(clash.target) == clash.existing
+}
+
+spec fn Job.choice(self) -> Choice? {
+  if self is :place(placement) { placement.choice } else { none }
+}
+
+spec fn Operation.may_do(self, job: Job) -> Bool {
+  is_allowed(@consent, @ledger, job.source(), job.target(), job.choice())
 }
 
 spec fn Underway.is_in(self, books: Ledger) -> Bool {
@@ -79,4 +92,40 @@ spec fn Operation.has_only_queued(self, earlier: Operation) -> Bool {
 spec fn Operation.has_queued(self, earlier: Operation, job: Job) -> Bool {
   @has_only_queued(earlier)
     and identical(@ledger, earlier.ledger.with_job(job.source(), job.target()))
+}
+
+proof fn losses_are_explained(operation: Operation, earlier: Operation, before: Tree, tree: Tree) {
+  require operation.fits(tree), operation.follows(earlier, before, tree)
+  claim every place: TreePath {
+    if before.file_at(place) is some(file) and tree.get(place) != file {
+      operation.has_taken(place, file, tree)
+        or (operation.has_overwritten(place) and earlier.may_overwrite(place))
+    }
+  } by {
+    ledger.lines_are_true(operation.ledger, operation.account.by_path, tree)
+    prove every source: TreePath {
+      if ledger.has_replaced(operation.account.by_path, source, place) {
+        operation.has_overwritten(place) and earlier.may_overwrite(place)
+      }
+    } by {
+      replacement_had_consent(operation, earlier, source, place)
+    }
+  }
+}
+
+proof fn replacement_had_consent(
+  operation: Operation,
+  earlier: Operation,
+  source: TreePath,
+  place: TreePath,
+) {
+  require identical(operation.consent, earlier.consent),
+    identical(operation.ledger.found, earlier.ledger.found)
+  require ledger.has_replaced(operation.account.by_path, source, place)
+  claim operation.has_overwritten(place) and earlier.may_overwrite(place)
+
+  if operation.account.by_path.get(source)?.target is some(target) {
+    prove operation.consent.covers(operation.ledger.found, source, target)
+    prove earlier.consent.covers(earlier.ledger.found, source, target)
+  }
 }
