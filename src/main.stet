@@ -5,12 +5,16 @@ import cli
 import net
 import tasks
 import server/listener
+import ./operation
 import ./path { Name }
 import ./state { Shared, State }
 import ./talk
 import ./tree { Tree }
 import ./volume { ByteCount }
 import ./worker { Speed }
+
+// Only a window's own answer reaches an operation.
+claim never uses operation.Operation.answer except [State.answer]
 
 data Options {
   listen: net.Address,               // where windows connect

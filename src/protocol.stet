@@ -142,6 +142,6 @@ pub fn closing_notices(operation: OperationId, ending: Ending, account: Account)
   notices
 }
 
-spec fn Notice.account_lines(self) -> [Line] {
+pub spec fn Notice.account_lines(self) -> [Line] {
   if self is :account(page) { page.items } else { [] }
 }

@@ -28,6 +28,12 @@ pub fn Sequence.is_empty(self) -> Bool {
   @start == @end
 }
 
+pub fn Sequence.size(self) -> Int {
+  claim result == @items.size
+
+  @end - @start
+}
+
 pub fn Sequence.first(self) -> read T? {
   claim identical(result, @items.first())
 

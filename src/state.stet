@@ -2,14 +2,16 @@
 // be told. A change runs on a draft, so if it fails or panics, the state stays as it was.
 part proofs/state
 
-import shared_state { Queue, SharedState, Table, Tx, Visitor }
+import shared_state { SharedState, Table, Tx, Visitor }
 import tasks
+import ./account { Line }
 import ./ledger
 import ./operation { Operation, has_same_files }
 import ./order { Order }
 import ./path { TreePath }
 import ./protocol { Accepted, Answer, Ending, Notice, Progress, Started }
 import ./refusal { Refusal }
+import ./sequence { Sequence }
 import ./tree { Entry, Tree }
 import ./turns { OperationId, Turns }
 import ./volume { Tally }
@@ -30,7 +32,7 @@ pub shared port Shared = SharedState<State>
 
 // A window is one connection.
 pub type WindowId = distinct Int
-type Outbox = Queue<Frozen<Notice>>
+type Outbox = Sequence<Frozen<Notice>>
 
 type Submission {
   window: WindowId,
@@ -56,6 +58,14 @@ pub type State {
             and identical(operation.ledger.order, submission.order.value)
             and operation.fits(@tree)
         }
+    }
+  }
+  // Nobody waits for an operation that has ended.
+  claim every id: OperationId { @turns.has_ticket(id) == @submissions.has(id) }
+  // An operation ends only with an account, unless its window has gone.
+  claim every pub method except [close_window] {
+    every id: OperationId {
+      @submissions.has(id) or not (old @submissions).has(id) or State.end(id: id) called
     }
   }
   // **Only making a file and taking a step** can add, change or remove one. So a cancel, a window
@@ -88,9 +98,10 @@ fn State.visit_tables(edit self, edit visitor: Visitor) {
 
 fn visit_submissions(edit submissions: Table<OperationId, Submission>, edit visitor: Visitor) {
   claim every id: OperationId {
-    if submissions.get(id) is some(now) {
-      (old submissions).get(id) is some(was) and now.is_like(was)
-    }
+    submissions.has(id) == (old submissions).has(id)
+      and if submissions.get(id) is some(now) {
+        (old submissions).get(id) is some(was) and now.is_like(was)
+      }
   }
 
   submissions.visit_with_rows(edit visitor, Submission.visit_tables)
@@ -109,7 +120,7 @@ fn visit_outbox(edit outbox: Outbox, edit visitor: Visitor) { outbox.visit(edit 
 pub fn State.open_window(edit self) -> WindowId {
   @windows_opened += 1
   window = WindowId(@windows_opened)
-  @outboxes.put(window, Queue())
+  @outboxes.put(window, Sequence())
   window
 }
 
@@ -151,13 +162,22 @@ fn State.operations_of(self, window: WindowId) -> List<OperationId> {
 pub fn State.has_notices(self, window: WindowId) -> Bool { not @outboxes.at(window).is_empty() }
 
 pub fn State.take_notices(edit self, window: WindowId) -> List<Frozen<Notice>> {
-  var notices = List<Frozen<Notice>>()
-  edit outbox = @outboxes.at_to_edit(window)
-  while outbox.pop_front() is some(notice) { notices.push(notice) }
-  notices
+  claim identical(result, (old @outboxes).at(window).items)
+
+  replace(edit @outboxes.at_to_edit(window), Sequence()).list()
+}
+
+// The lines of accounts that a window has yet to be sent.
+spec fn State.unsent_lines(self, window: WindowId) -> [Line] {
+  if @outboxes.get(window) is some(outbox) {
+    outbox.items.flat_map(notice => notice.account_lines())
+  } else {
+    []
+  }
 }
 
 fn State.tell(edit self, edit tx: Tx, window: WindowId, take notice: Notice) {
+  claim @unsent_lines(window) == (old self).unsent_lines(window) + (old notice).account_lines()
   claim identical(self, State { ..old self, outboxes: @outboxes })
 
   @outboxes.at_to_edit(window).push_back(Frozen.of(notice))
@@ -217,6 +237,10 @@ pub fn State.answer(edit self, edit tx: Tx, window: WindowId, answer: Answer) fa
     other == answer.operation or identical(@submissions.get(other), (old @submissions).get(other))
   }
 
+  claim before Operation.answer(_, number, choice, apply_to_all) {
+    number == answer.question and choice == answer.choice and apply_to_all == answer.apply_to_all
+  }
+
   claim identical(@tree, old @tree)
   claim if succeeds { (old @submissions).get(answer.operation)?.window == window }
 
@@ -254,6 +278,14 @@ pub fn State.advance(edit self, edit tx: Tx, id: OperationId, byte_limit: Size) 
       and submission.operation is none
       and not (old @turns).has_turn(id) {
     identical(self, old self)
+  }
+
+  // One whose turn has come takes a step, unless its window has stopped reading.
+  claim if (old @submissions).get(id) is some(submission)
+      and (old @turns).has_turn(id)
+      and (old @outboxes).get(submission.window) is some(outbox)
+      and outbox.items.size < max_backlog {
+    Operation.step called
   }
 
   // **A file goes missing** only if it's a source of a discard, or of a move that has put it in the
@@ -399,11 +431,17 @@ fn State.ask_new_question(edit self, edit tx: Tx, id: OperationId) {
 fn State.end(edit self, edit tx: Tx, id: OperationId, ending: Ending, operation: Operation) {
   // **The account** that's sent names each of the operation's files exactly once, and truly.
   proved require operation.has_full_account(@tree)
+  claim (old @submissions).get(id) is some(submission)
+    and @unsent_lines(submission.window)
+      == (old self).unsent_lines(submission.window) + operation.account.lines.items
   claim identical(@tree, old @tree) and @has_ended_only(old self, id)
 
   window = @submissions.at(id).window
   notices = protocol.closing_notices(id, ending, operation.account)
-  for notice in take notices {
+  spec closing = notices
+  for done, notice in take notices {
+    invariant @unsent_lines(window)
+      == (old self).unsent_lines(window) + closing[..done].flat_map(each => each.account_lines())
     invariant identical(self, State { ..old self, outboxes: @outboxes })
 
     @tell(edit tx, window, notice)
@@ -414,6 +452,7 @@ fn State.end(edit self, edit tx: Tx, id: OperationId, ending: Ending, operation:
 
 fn State.forget(edit self, id: OperationId) {
   claim identical(@tree, old @tree) and @has_ended_only(old self, id)
+  claim identical(@outboxes, old @outboxes)
 
   @submissions.remove(id)
   @turns.edit_value(turns => turns.leave(id))

@@ -23,6 +23,8 @@ pub spec fn Turns.has(self, id: OperationId, order: Order) -> Bool {
   @tickets.get(id) is some(ticket) and identical(ticket.order.value, order)
 }
 
+pub spec fn Turns.has_ticket(self, id: OperationId) -> Bool { @tickets.has(id) }
+
 pub spec fn Turns.has_turn(self, id: OperationId) -> Bool {
   @tickets.get(id) is some(ticket) and ticket.waits_for.is_empty()
 }
@@ -31,6 +33,8 @@ pub spec fn Turns.has_turn(self, id: OperationId) -> Bool {
 pub spec fn Turns.keeps(self, earlier: Turns, id: OperationId) -> Bool {
   if earlier.tickets.get(id) is some(ticket) {
     @has(id, ticket.order.value) and if earlier.has_turn(id) { @has_turn(id) }
+  } else {
+    not @has_ticket(id)
   }
 }
 
@@ -39,7 +43,7 @@ pub fn Turns.new() -> Turns { Turns {} }
 // Puts an order at the end of the line, and returns a new id for it.
 pub fn Turns.join(edit self, order: Frozen<Order>) -> OperationId {
   claim @has(result, order.value) and not (old @tickets).has(result)
-  claim every id: OperationId { @keeps(old self, id) }
+  claim every id: OperationId { id == result or @keeps(old self, id) }
 
   var waits_for = Set<OperationId>()
   for id, earlier in @tickets {
