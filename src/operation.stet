@@ -266,9 +266,6 @@ pub fn Operation.cancel(edit self, edit tree: Tree) {
 
   while @take_any_source() is some(source) {
     invariant @fits(tree) and @underway is none and identical(@opened.items, old @opened.items)
-    invariant identical(@consent, old @consent)
-    invariant identical(@ledger.found, (old @ledger).found)
-      and identical(@ledger.order, (old @ledger).order)
 
     @record_canceled(tree, source)
   }
@@ -425,7 +422,6 @@ fn Operation.discard(edit self, edit tree: Tree, source: TreePath) {
     return @open_folder(tree, :discard(source), proof_only(tree))
   }
 
-  proof ledger.pending_is_untouched(@ledger, @account.by_path, tree, source)
   line = Line { path: source, outcome: :discarded }
   @account.add_all(tree, line)
   tree.remove(source)
@@ -502,8 +498,6 @@ fn Operation.rename(edit self, tree: Tree, placement: Placement) -> Placement fa
   Placement { source, target, .. } = placement
   var number = 2
   loop {
-    invariant identical(self, old self)
-
     name = numbered_name(source.name(), tree.at(source).kind(), number) else fail Refusal.too_long
     candidate = target.parent().join(name)
     rival = source.parent().join(name)
@@ -566,7 +560,6 @@ fn Operation.add_children(edit self, folder: Job, children: [TreePath]) {
   claim @ledger.has_jobs_for(children, (old self).ledger, folder.source(), folder.target())
 
   for done, child in reverse children {
-    invariant @has_only_queued(old self)
     invariant @ledger.has_jobs_for(
       children[done..],
       (old self).ledger,
@@ -608,7 +601,6 @@ fn Operation.finish_transfer(edit self, edit tree: Tree) {
   Underway { transfer, choice } = @underway.take() else panic("there's no transfer")
   outcome: Outcome = if transfer.is_move { :moved } else { :copied }
   line = Line { path: transfer.source, outcome, target: transfer.target, choice }
-  proof ledger.pending_is_untouched(@ledger, @account.by_path, tree, line.path)
   @account.add_all(tree, line)
   tree.finish(transfer)
   proof ledger.transferring(

@@ -103,7 +103,6 @@ pub fn TreePath.parent(self) -> TreePath {
 pub fn TreePath.name(self) -> Name {
   claim @names().size > 0 and result == @names()[@names().size - 1]
 
-  proof last_part(@prefix[..@prefix.size - 1])
   @prefix.trim_suffix("/").cut_last('/').1 else panic("the root has no name")
 }
 
@@ -129,7 +128,6 @@ pub fn TreePath.rebase(self, from: TreePath, to: TreePath) -> TreePath {
   rest = @prefix.strip_prefix(from.prefix) else panic("`from` doesn't contain this place")
   image = TreePath { prefix: "{to.prefix}{rest}" }
   proof {
-    prefixes_agree(from, self)
     names_below(from, self)
     names_below(to, image)
   }

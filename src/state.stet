@@ -135,7 +135,6 @@ pub fn State.close_window(edit self, window: WindowId) {
 
   ids = @operations_of(window)
   for done, id in ids {
-    invariant has_same_files(@tree, old @tree)
     invariant every each: OperationId {
       identical(
         @submissions.get(each),
@@ -199,8 +198,6 @@ pub fn State.create(edit self, place: TreePath, entry: Entry) fails Refusal {
     proof others_still_fit(old self, @tree, none)
     fail reason
   }
-
-  proof others_still_fit(old self, @tree, none)
 }
 
 fn State.is_busy(self, place: TreePath) -> Bool {
@@ -442,7 +439,6 @@ fn State.end(edit self, edit tx: Tx, id: OperationId, ending: Ending, operation:
   for done, notice in take notices {
     invariant @unsent_lines(window)
       == (old self).unsent_lines(window) + closing[..done].flat_map(each => each.account_lines())
-    invariant identical(self, State { ..old self, outboxes: @outboxes })
 
     @tell(edit tx, window, notice)
   }

@@ -6,10 +6,8 @@ pub proof fn starting(ledger: Ledger, lines: Lines) {
   claim ledger.balances(lines, ledger.found)
 
   prove ledger.has_each_once(lines)
-  prove ledger.has_sources_intact(ledger.found)
   prove ledger.has_targets_apart()
   prove ledger.has_targets_clear(ledger.found)
-  prove ledger.has_true_lines(lines, ledger.found)
 }
 
 // A pending source is as it was found, and has no lines yet.
@@ -59,9 +57,7 @@ pub proof fn changing_elsewhere(ledger: Ledger, lines: Lines, before: Tree, tree
 
   claim ledger.balances(lines, tree)
 
-  prove ledger.has_each_once(lines)
   prove ledger.has_sources_intact(tree)
-  prove ledger.has_targets_apart()
   prove ledger.has_targets_clear(tree)
   prove ledger.has_true_lines(lines, tree)
 }
@@ -75,9 +71,7 @@ pub proof fn leaving(ledger: Ledger, earlier: Lines, lines: Lines, tree: Tree, t
   claim next.balances(lines, tree) and ledger.allows(earlier, tree, lines, tree)
 
   prove next.has_each_once(lines)
-  prove next.has_sources_intact(tree)
   prove next.has_targets_apart()
-  prove next.has_targets_clear(tree)
   prove next.has_true_lines(lines, tree)
 }
 
@@ -198,7 +192,6 @@ pub proof fn renaming(
   }
 
   prove next.has_each_once(lines)
-  prove next.has_sources_intact(tree)
   prove next.has_targets_apart()
   prove next.has_targets_clear(tree)
   prove next.has_true_lines(lines, tree)

@@ -107,25 +107,6 @@ proof fn losses_are_explained(operation: Operation, earlier: Operation, before: 
       if ledger.has_replaced(operation.account.by_path, source, place) {
         operation.has_overwritten(place) and earlier.may_overwrite(place)
       }
-    } by {
-      replacement_had_consent(operation, earlier, source, place)
     }
-  }
-}
-
-proof fn replacement_had_consent(
-  operation: Operation,
-  earlier: Operation,
-  source: TreePath,
-  place: TreePath,
-) {
-  require identical(operation.consent, earlier.consent),
-    identical(operation.ledger.found, earlier.ledger.found)
-  require ledger.has_replaced(operation.account.by_path, source, place)
-  claim operation.has_overwritten(place) and earlier.may_overwrite(place)
-
-  if operation.account.by_path.get(source)?.target is some(target) {
-    prove operation.consent.covers(operation.ledger.found, source, target)
-    prove earlier.consent.covers(earlier.ledger.found, source, target)
   }
 }

@@ -7,26 +7,15 @@ proof fn prefixes_agree(outer: TreePath, inner: TreePath) {
 
   spec a = outer.prefix[..outer.prefix.size - 1]
   spec b = inner.prefix[..inner.prefix.size - 1]
-  prove outer.prefix == a + ['/'] and inner.prefix == b + ['/']
   parts_prefix(a, b)
-  prove a.parts('/')[0].size == 0 and b.parts('/')[0].size == 0
-  unfold outer.names()
-  unfold inner.names()
 }
 
 proof fn parts_prefix(a: [u8], b: [u8]) {
   claim (b + ['/']).starts_with(a + ['/']) == a.parts('/').is_prefix_of(b.parts('/'))
 
   if (b + ['/']).starts_with(a + ['/']) {
-    if b.size > a.size {
-      prove b == a + ['/'] + b[a.size + 1..]
-      parts_join(a, '/', b[a.size + 1..])
-    } else {
-      prove a == b
-    }
+    if b.size > a.size { prove b == a + ['/'] + b[a.size + 1..] }
   } else if a.parts('/').is_prefix_of(b.parts('/')) {
-    parts_rejoin(a, a.parts('/'), ['/'])
-    parts_rejoin(b, b.parts('/'), ['/'])
     joins_prefix(a.parts('/'), b.parts('/'))
   }
 }
@@ -45,12 +34,8 @@ proof fn names_below(outer: TreePath, inner: TreePath) {
   if inner.prefix.starts_with(outer.prefix) {
     spec a = outer.prefix[..outer.prefix.size - 1]
     spec b = inner.prefix[..inner.prefix.size - 1]
-    prove inner.prefix == a + ['/'] + inner.prefix[outer.prefix.size..]
     parts_join(a, '/', inner.prefix[outer.prefix.size..])
-    prove inner.prefix == b + ['/'] + []
     parts_join(b, '/', [])
-    unfold outer.names()
-    unfold inner.names()
   }
 }
 
@@ -67,11 +52,6 @@ pub proof fn same_names(a: TreePath, b: TreePath) {
 proof fn last_part(text: [u8]) {
   claim if text.find_last('/') is some(at) {
     text.parts('/') == text[..at].parts('/') + [text[at + 1..]]
-  }
-
-  if text.find_last('/') is some(at) {
-    prove text == text[..at] + ['/'] + text[at + 1..]
-    parts_join(text[..at], '/', text[at + 1..])
   }
 }
 

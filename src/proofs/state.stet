@@ -68,10 +68,6 @@ proof fn others_still_fit(state: State, tree: Tree, actor: OperationId?) {
         )
       }
 
-      prove every place: TreePath {
-        if submission.order.has_hold_on(place.names()) { state.is_running_on(id, place) }
-      }
-
       ledger.changing_elsewhere(operation.ledger, operation.account.by_path, state.tree, tree)
     }
   }
