@@ -39,6 +39,7 @@ pub type Operation {
   pub readonly consent: ProofOnly<Consent> = proof_only(Consent {}),
   in_hand: ProofOnly<TreePath?> = proof_only(none),  // the source that's being worked on
 }
+  // The ledger is for this order, and agrees with the queues (see proofs/operation.stet).
   claim identical(@ledger.order, @order.value)
   // Each pending source is in exactly one place: a job, a clash, or in hand.
   claim every source: TreePath {
@@ -231,6 +232,7 @@ pub spec fn Operation.has_taken(self, place: TreePath, file: Entry, tree: Tree) 
   }
 }
 
+// True if the account has a replacement of this place or a folder above it, which had consent.
 pub spec fn Operation.has_overwritten(self, place: TreePath) -> Bool {
   any source: TreePath {
     @account.by_path.get(source) is some(line)
@@ -241,6 +243,7 @@ pub spec fn Operation.has_overwritten(self, place: TreePath) -> Bool {
   }
 }
 
+// True if the window has already said that this place, or a folder above it, may be replaced.
 pub spec fn Operation.may_overwrite(self, place: TreePath) -> Bool {
   any target: TreePath {
     place.is_in(target) and any source: TreePath { @consent.covers(@ledger.found, source, target) }

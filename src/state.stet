@@ -194,10 +194,8 @@ pub fn State.create(edit self, place: TreePath, entry: Entry) fails Refusal {
   }
 
   if @is_busy(place) { fail Refusal.busy }
-  @tree.create(place, entry) catch reason {
-    proof others_still_fit(old self, @tree, none)
-    fail reason
-  }
+  proof free_places_may_change(self, place)
+  @tree.create(place, entry)
 }
 
 fn State.is_busy(self, place: TreePath) -> Bool {
@@ -365,7 +363,7 @@ fn State.stop(edit self, edit tx: Tx, id: OperationId, ending: Ending) {
 
 fn State.take_canceled(edit self, id: OperationId) -> Operation {
   claim has_same_files(@tree, old @tree) and @has_same_others(old self, id)
-  claim result.has_full_account(@tree)
+  claim result.has_full_account(@tree) and @is_work_of(id, result)
 
   var operation = @take_operation(id)
   spec taken = self
@@ -425,9 +423,14 @@ fn State.ask_new_question(edit self, edit tx: Tx, id: OperationId) {
   @tell(edit tx, window, protocol.question_notice(id, question))
 }
 
+spec fn State.is_work_of(self, id: OperationId, operation: Operation) -> Bool {
+  @submissions.get(id) is some(submission)
+    and identical(operation.ledger.order, submission.order.value)
+}
+
 fn State.end(edit self, edit tx: Tx, id: OperationId, ending: Ending, operation: Operation) {
   // **The account** that's sent names each of the operation's files exactly once, and truly.
-  proved require operation.has_full_account(@tree)
+  proved require operation.has_full_account(@tree) and @is_work_of(id, operation)
   claim (old @submissions).get(id) is some(submission)
     and @unsent_lines(submission.window)
       == (old self).unsent_lines(submission.window) + operation.account.lines.items

@@ -73,6 +73,20 @@ proof fn others_still_fit(state: State, tree: Tree, actor: OperationId?) {
   }
 }
 
+// Whatever happens at a place that no running operation holds, they all still fit the tree.
+proof fn free_places_may_change(state: State, place: TreePath) {
+  require every id: OperationId { not state.is_running_on(id, place) }
+  claim every tree: Tree {
+    if every other: TreePath { other == place or tree.get(other) == state.tree.get(other) } {
+      every id: OperationId {
+        if state.submissions.get(id)?.operation is some(operation) { operation.fits(tree) }
+      }
+    }
+  } by {
+    others_still_fit(state, tree, none)
+  }
+}
+
 proof fn takes_only_what_it_may(
   submission: Submission,
   operation: Operation,
