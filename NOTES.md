@@ -6,7 +6,7 @@
 - **Should an operation outlive its window?** Nobody would be left to answer its questions or read its account, so it's canceled when its connection ends.
 - **Should the tree survive a restart?** It's simulated, so it lives in memory and starts empty.
 - **Should a question time out?** It doesn't, so an unanswered one holds up overlapping operations until its window answers, cancels or disconnects.
-- **What if there isn't the memory even to write an aborted operation's account?** Rule 6 comes first, so the operation keeps its turn, and is tried again at each tick until it can end with a whole account.
+- **What if even an aborted operation's account can't be written, as when memory is short?** Rule 6 comes first, so the operation keeps its turn, and is tried again at each tick until it can end with a whole account.
 
 ## Rules that must always hold
 1. A move never removes my source before its copy is complete.
