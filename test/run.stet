@@ -1,61 +1,11 @@
 // Runs the built server over real sockets, at the largest sizes that it allows. Tests of behavior
 // and races are in src/.
 import exec
-import json
 import net
 import settings
-import server/listener
+import ./client { Window, carry, discard, make_file, make_folder }
 
 const file_count = 99_999  // With their folder, these fill a volume.
-
-type Window { socket: net.Conn, connection: listener.Connection }
-
-fn Window.new(port: net.Port) -> Window {
-  socket = net.connect("127.0.0.1", port)
-  connection = listener.wrap_outgoing(socket.id(), 120s)
-  Window { socket, connection }
-}
-
-fn Window.send(edit self, call: Str) { @connection.send("{call}\n") }
-
-fn Window.receive(edit self) -> Text { @connection.read_line(1 << 20).utf8_lossy() }
-
-fn Window.expect_line(edit self, part: Str) {
-  line = @receive()
-  if not line.contains(part) { panic("expected {part}, but got {line}") }
-}
-
-fn Window.skip_to(edit self, part: Str) {
-  while not @receive().contains(part) {}
-}
-
-// Reads to the end of an operation, and checks that its account gives every item this outcome.
-fn Window.expect_account(edit self, outcome: Str, count: Int) {
-  var paths = Set<Text>()
-  loop {
-    line = @receive()
-    if line.contains(`"notice":"ended"`) {
-      if paths.size == count and line.contains("\{\"{outcome}\":{count}}") { return }
-      panic("expected {count} {outcome}, but got {paths.size} paths and {line}")
-    }
-
-    if not line.contains(`"notice":"account"`) { continue }
-    page = json.parse(line)
-    for item in page.at("items").items() { paths.add(item.at("path").text()) }
-  }
-}
-
-fn carry(call: Str, from: Str, names: [Text], into: Str) -> Text {
-  json.object().put("call", call).put("from", from).put("names", names).put("into", into).finish()
-}
-
-fn discard(from: Str, names: [Text]) -> Text {
-  json.object().put("call", "discard").put("from", from).put("names", names).finish()
-}
-
-fn make_folder(path: Str) -> Text {
-  json.object().put("call", "make_folder").put("path", path).finish()
-}
 
 fn file_name(number: Int) -> Text { "file {number.zero_pad(5)}.txt" }
 
@@ -63,12 +13,7 @@ fn fill_volume(edit window: Window) {
   window.send(make_folder("/a/big"))
   window.expect_line(`"ok"`)
   for batch in List.filled_by(file_count, file_name).chunks(1000) {
-    for name in batch {
-      window.send(
-        json.object().put("call", "make_file").put("path", "/a/big/{name}").put("size", 10).finish()
-      )
-    }
-
+    for name in batch { window.send(make_file("/a/big/{name}", 10)) }
     for _ in batch { window.expect_line(`"ok"`) }
   }
 

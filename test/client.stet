@@ -1,0 +1,57 @@
+// What the scripts share: a window on a real socket, and the calls that it makes.
+import json
+import net
+import server/listener
+
+pub type Window { socket: net.Conn, connection: listener.Connection }
+
+pub fn Window.new(port: net.Port) -> Window {
+  socket = net.connect("127.0.0.1", port)
+  connection = listener.wrap_outgoing(socket.id(), 120s)
+  Window { socket, connection }
+}
+
+pub fn Window.send(edit self, call: Str) { @connection.send("{call}\n") }
+
+pub fn Window.receive(edit self) -> Text { @connection.read_line(1 << 20).utf8_lossy() }
+
+pub fn Window.expect_line(edit self, part: Str) {
+  line = @receive()
+  if not line.contains(part) { panic("expected {part}, but got {line}") }
+}
+
+pub fn Window.skip_to(edit self, part: Str) {
+  while not @receive().contains(part) {}
+}
+
+// Reads to the end of an operation, and checks that its account gives every item this outcome.
+pub fn Window.expect_account(edit self, outcome: Str, count: Int) {
+  var paths = Set<Text>()
+  loop {
+    line = @receive()
+    if line.contains(`"notice":"ended"`) {
+      if paths.size == count and line.contains("\{\"{outcome}\":{count}}") { return }
+      panic("expected {count} {outcome}, but got {paths.size} paths and {line}")
+    }
+
+    if not line.contains(`"notice":"account"`) { continue }
+    page = json.parse(line)
+    for item in page.at("items").items() { paths.add(item.at("path").text()) }
+  }
+}
+
+pub fn carry(call: Str, from: Str, names: [Text], into: Str) -> Text {
+  json.object().put("call", call).put("from", from).put("names", names).put("into", into).finish()
+}
+
+pub fn discard(from: Str, names: [Text]) -> Text {
+  json.object().put("call", "discard").put("from", from).put("names", names).finish()
+}
+
+pub fn make_file(path: Str, size: Int) -> Text {
+  json.object().put("call", "make_file").put("path", path).put("size", size).finish()
+}
+
+pub fn make_folder(path: Str) -> Text {
+  json.object().put("call", "make_folder").put("path", path).finish()
+}
