@@ -20,6 +20,11 @@ pub fn Window.expect_line(edit self, part: Str) {
   if not line.contains(part) { panic("expected {part}, but got {line}") }
 }
 
+pub fn Window.expect_ok(edit self, call: Str) {
+  @send(call)
+  @expect_line(`"ok"`)
+}
+
 pub fn Window.skip_to(edit self, part: Str) {
   while not @receive().contains(part) {}
 }
