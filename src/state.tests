@@ -102,3 +102,35 @@ test "a step that panics ends only its own operation, which frees its room" {
     expect shared_state.read(Shared, now => now.tree.volumes.at("usb").reserved) == Tally {}
   }
 }
+
+type Stage = waiting | asking | copying
+
+// Returns the memory that it takes to close a window whose operation has this many files to go.
+fn memory_to_close(action: Action, stage: Stage, file_count: Int) -> Int {
+  var state = State(tree_of("/home/d/ /home/d/a=50 /home/d/e/"))
+  for i in 0..file_count {
+    for folder in ["/home/d", "/home/d/e"] { state.create(at("{folder}/x{i}"), :file(0, "")) }
+  }
+
+  if stage is :asking { state.create(at("/usb/d"), :folder) }
+  window = state.open_window()
+  _ = state.order(window, action, "d")
+  if stage is not :waiting { state.tick(1) }
+  expect state.has_operations()
+
+  before = Sim.bytes_allocated()
+  state.close_window(window)
+  expect not state.has_operations()
+  Sim.bytes_allocated() - before
+}
+
+// A cleanup that runs out of memory would leave its operations holding their places.
+test "closing a window takes no memory for the files that its operations hadn't reached" {
+  action = each(Action.copy_into(at("/usb")), Action.move_into(at("/usb")), Action.discard)
+  stage = each(Stage.all)
+
+  // A discard asks nothing and copies nothing, so only its size can keep it going.
+  few = 2000
+  growth = memory_to_close(action, stage, 2 * few) - memory_to_close(action, stage, few)
+  expect growth < few
+}
