@@ -276,6 +276,20 @@ pub fn Operation.cancel(edit self, edit tree: Tree) {
   @remove_emptied_folders(edit tree)
 }
 
+// Leaves the tree as `cancel` would, but writes no account, which could take a lot of memory.
+pub fn Operation.abandon(self, edit tree: Tree) {
+  proved require @fits(tree)
+  claim has_same_files(tree, old tree) and @ledger.confines(old tree, tree)
+
+  proof ledger.lines_are_true(@ledger, @account.by_path, tree)
+  if @underway is some(underway) { tree.abandon(underway.transfer) }
+  for folder in @opened.list() {
+    invariant has_same_files(tree, old tree) and @ledger.confines(old tree, tree)
+
+    _ = tree.remove_if_empty(folder.source())
+  }
+}
+
 pub spec fn has_same_files(now: Tree, before: Tree) -> Bool {
   every place: TreePath { now.file_at(place) == before.file_at(place) }
 }

@@ -142,11 +142,22 @@ pub fn State.close_window(edit self, window: WindowId) {
       )
     }
 
-    if @submissions.at(id).operation is not none { _ = @take_canceled(id) }
-    @forget(id)
+    @abandon(id)
   }
 
   @outboxes.remove(window)
+}
+
+fn State.abandon(edit self, id: OperationId) {
+  claim has_same_files(@tree, old @tree) and @has_ended_only(old self, id)
+
+  if @submissions.at_to_edit(id).operation.take() is some(operation) {
+    spec taken = self
+    operation.abandon(edit @tree)
+    proof others_still_fit(taken, @tree, id)
+  }
+
+  @forget(id)
 }
 
 fn State.operations_of(self, window: WindowId) -> List<OperationId> {

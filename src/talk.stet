@@ -2,6 +2,7 @@
 import json
 import net
 import shared_state
+import tasks
 import server/listener
 import ./calls
 import ./protocol { BadCall, Call, Goodbye, GoodbyeReason, Notice, Reply }
@@ -20,8 +21,20 @@ pub const options: listener.Options = listener.Options {
 // However the connection ends, even in a panic, its Window is dropped, and that runs the cleanup.
 unique type Window { id: WindowId } cleanup close_window(id)
 
+// Nothing else would end the window's operations, so this waits out a shortage of memory.
 fn close_window(id: WindowId) {
-  shared_state.change(Shared, (state, _) => state.close_window(id))
+  while not try_to_close(id) and tasks.sleep(1s) is :woke {}
+}
+
+fn try_to_close(id: WindowId) -> Bool {
+  tasks.isolated(() => {
+    shared_state.change(Shared, (state, _) => state.close_window(id))
+  }) catch stop {
+    Log.line("a window couldn't be closed, so that will be tried again: {stop}")
+    return false
+  }
+
+  true
 }
 
 pub fn handle_connection(edit connection: listener.Connection) {

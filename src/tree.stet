@@ -146,6 +146,13 @@ fn list_names(names: NameSet) -> List<Name> {
   names.keys()
 }
 
+// Unlike `list_names`, this copies nothing.
+fn has_names(names: NameSet) -> Bool {
+  claim result or every name: Name { not names.has(name) }
+
+  names.any((_, _) => true)
+}
+
 // Returns the places that are directly in a folder, in order of name.
 pub fn Tree.contents(self, folder: TreePath) -> List<TreePath> {
   claim @has_contents(folder, result)
@@ -260,7 +267,7 @@ pub fn Tree.remove_if_empty(edit self, folder: TreePath) -> Bool {
   claim every other: TreePath { other == folder or @get(other) == (old self).get(other) }
   claim @get(folder) == if result { none } else { (old self).get(folder) }
 
-  if not list_names(@children.at(folder)).is_empty() { return false }
+  if has_names(@children.at(folder)) { return false }
   @volume_of(folder).free(Entry.folder.tally())
   @unlink(folder)
   true

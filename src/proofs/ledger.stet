@@ -38,7 +38,7 @@ pub proof fn lines_are_true(ledger: Ledger, lines: Lines, tree: Tree) {
   }
 
   claim every place: TreePath {
-    if ledger.opened.has(place) { not lines.has(place) }
+    if ledger.opened.has(place) { ledger.is_owed(place) and not lines.has(place) }
   }
 
   claim if ledger.is_idle() {
