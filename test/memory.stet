@@ -78,4 +78,18 @@ fn a_window_that_leaves_gives_up_its_turn(port: net.Port) {
   next.expect_account("discarded", 1)
 }
 
-fn main() { with_server(a_window_that_leaves_gives_up_its_turn) }
+fn a_cancel_that_does_not_fit_keeps_the_window(port: net.Port) {
+  var window = Window(port)
+  start_a_move_that_asks(edit window, 8000)
+  _ = fill_memory(edit window)
+
+  window.send(`{"call":"cancel","operation":1}`)
+  window.expect_line("server_full")
+  window.send(`{"call":"list","path":"/b"}`)
+  window.expect_line(`"name":"big"`)
+}
+
+fn main() {
+  with_server(a_window_that_leaves_gives_up_its_turn)
+  with_server(a_cancel_that_does_not_fit_keeps_the_window)
+}
