@@ -1,5 +1,7 @@
 // These tests run the real main on a simulated network and clock.
 import json
+import runtime
+import sim
 import tasks
 import server/scenarios { checkpoint, close, send_sigterm, write_bytes, write_bytes_until }
 
@@ -257,5 +259,40 @@ test "apply to all reaches no other operation, even one of the same window" with
       `"operation":2,"question":2`,
     )
     _ = send_until("a", copy_x, `"operation":3,"question":1`)
+  })
+}
+
+// ## Memory
+
+test "every call gets its reply when memory is short, and the window carries on" with scenarios {
+  with_server(() => {
+    for file in ["/home/a", "/home/b", "/usb/a", "/usb/b"] { make_file(file, 1) }
+    move_both = `{"call":"move","from":"/home","names":["a","b"],"into":"/usb"}`
+    _ = send_until("a", move_both, "question")
+
+    full = `{"reply":"refused","reason":"server_full"}`
+    cancel = `{"call":"cancel","operation":1}`
+    (call, reply) = each(
+      (`{"call":"volumes"}`, `{"reply":"volumes",`),
+      (`{"call":"list","path":"/"}`, `{"reply":"listing",`),
+      (`{"call":"make_folder","path":"/home/c"}`, full),
+      (`{"call":"make_file","path":"/home/c","size":1}`, full),
+      (`{"call":"copy","from":"/home","names":["a"],"into":"/usb"}`, full),
+      (move_both, full),
+      (`{"call":"discard","from":"/home","names":["a"]}`, full),
+      (`{"call":"answer","operation":1,"question":1,"choice":"skip"}`, full),
+      (cancel, ok),
+    )
+
+    lines = simulate(only: [], () => {
+      sim.allow_panics(1)
+      runtime.simulate_memory_shortage(true)
+      when_short = send("a", call)
+      runtime.simulate_memory_shortage(false)
+      when_short + send("a", cancel)
+    })
+
+    expect lines.first()?.starts_with(reply) == true
+    expect lines.any(line => line.contains(`"outcomes":{"canceled":2}`))
   })
 }
