@@ -1,5 +1,6 @@
 // Carries out one call, and returns its reply.
 import shared_state
+import tasks
 import server/config
 import ./order { Action, Order }
 import ./path { TreePath }
@@ -11,7 +12,18 @@ import ./tree { Entry, Tree }
 const listing_page_size = 1000
 
 pub fn reply_to(window: WindowId, call: Call) -> Reply {
-  run(window, call) catch reason { :refused(Refused { reason }) }
+  run_if_it_fits(window, call) catch reason { :refused(Refused { reason }) }
+}
+
+// A call that runs short of memory is refused. Losing its connection would end all of the window's
+// operations, with no accounts.
+fn run_if_it_fits(window: WindowId, call: Call) -> Reply fails Refusal {
+  tasks.isolated(() => run(window, call)) catch tasks.StopReport(stop) {
+    // The shared state panics, if it can't grow.
+    is_short = stop.reason is :memory or not config.has_memory_for_growth()
+    if stop.had_side_effect or not is_short { panic("a call was stopped") }
+    fail Refusal.server_full
+  }
 }
 
 fn run(window: WindowId, call: Call) -> Reply fails Refusal {
