@@ -21,9 +21,12 @@ pub const options: listener.Options = listener.Options {
 // However the connection ends, even in a panic, its Window is dropped, and that runs the cleanup.
 unique type Window { id: WindowId } cleanup close_window(id)
 
-// Nothing else would end the window's operations, so this waits out a shortage of memory.
+// Nothing else would end the window's operations, so this waits out a shortage of memory, for
+// longer than the 5 s that a cleanup gets after its task is stopped.
 fn close_window(id: WindowId) {
-  while not try_to_close(id) and tasks.sleep(1s) is :woke {}
+  tasks.uncanceled(forever, () => {
+    while not try_to_close(id) and not listener.is_draining() { _ = tasks.sleep(1s) }
+  })
 }
 
 fn try_to_close(id: WindowId) -> Bool {
