@@ -89,7 +89,16 @@ fn a_cancel_that_does_not_fit_keeps_the_window(port: net.Port) {
   window.expect_line(`"name":"big"`)
 }
 
+fn a_full_server_takes_a_discard(port: net.Port) {
+  var window = Window(port)
+  folder = fill_memory(edit window)
+  window.send(discard(folder, [long_name(0)]))
+  window.expect_line(`"accepted"`)
+  window.expect_account("discarded", 1)
+}
+
 fn main() {
   with_server(a_window_that_leaves_gives_up_its_turn)
   with_server(a_cancel_that_does_not_fit_keeps_the_window)
+  with_server(a_full_server_takes_a_discard)
 }
