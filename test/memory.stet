@@ -1,5 +1,6 @@
 // Runs the built server with little memory, and fills that up. A scene can't, as it has no limit.
 import exec
+import json { Json }
 import net
 import settings
 import ./client { Window, carry, discard, make_file, make_folder }
@@ -97,8 +98,75 @@ fn a_full_server_takes_a_discard(port: net.Port) {
   window.expect_account("discarded", 1)
 }
 
+// The operations that are still waiting when the memory fills up. Each will need more of it, and a
+// move does because its paths get longer.
+type Backlog = nothing | copies | replacements | moves
+
+const backlog_size = 99
+const lines_per_account = 44
+
+// Queues a backlog behind operation 1.
+fn queue(edit window: Window, backlog: Backlog, deep_folder: Str) {
+  for number in 0..backlog_size {
+    window.expect_ok(make_folder("/c/{number}"))
+    if backlog is :moves {
+      name = long_name(number)
+      window.expect_ok(make_folder("/c/{number}/{name}"))
+      for file in 1..lines_per_account {
+        window.expect_ok(make_file("/c/{number}/{name}/{file}", 1))
+      }
+
+      window.send(carry("move", "/c/{number}", [name], deep_folder))
+    } else {
+      if backlog is :replacements { window.expect_ok(make_folder("/c/{number}/big")) }
+      window.send(carry("copy", "/a", ["big"], "/c/{number}"))
+    }
+
+    window.expect_line(`"waits_for":[1`)
+  }
+}
+
+data Heard is Json { notice: Text = "", operation: Int = 0, outcomes: Map<Text, Int> = Map() }
+
+// Replaces whatever clashes, until this many operations have ended, each with a whole account.
+fn see_through(edit window: Window, count: Int) {
+  var ended = 0
+  while ended < count {
+    Heard { notice, operation, outcomes } = json.decode<Heard>(window.receive())
+    if notice == "question" {
+      answer = json.object().put("call", "answer").put("operation", operation).put("question", 1)
+      window.send(answer.put("choice", "replace").finish())
+    } else if notice == "ended" {
+      if outcomes.values().sum() != lines_per_account { panic("an account has {outcomes}") }
+      ended += 1
+    }
+  }
+}
+
+// However the memory was filled, every operation ends, and a new window can make room.
+fn a_full_server_recovers(port: net.Port, backlog: Backlog) {
+  var window = Window(port)
+  deep_folder = make_deep_folder(edit window, "/b/deep")
+  start_a_move_that_asks(edit window, lines_per_account - 4)
+  if backlog is not :nothing { queue(edit window, backlog, deep_folder) }
+  folder = fill_memory(edit window)
+
+  window.send(`{"call":"cancel","operation":1}`)
+  see_through(edit window, if backlog is :nothing { 1 } else { 1 + backlog_size })
+
+  var newcomer = Window(port)
+  for batch in 0..20 {
+    newcomer.send(discard(folder, List.filled_by(100, index => long_name(100 * batch + index))))
+    newcomer.expect_line(`"accepted"`)
+    newcomer.expect_account("discarded", 100)
+  }
+
+  newcomer.expect_ok(make_file("/a/room again", 1))
+}
+
 fn main() {
   with_server(a_window_that_leaves_gives_up_its_turn)
   with_server(a_cancel_that_does_not_fit_keeps_the_window)
   with_server(a_full_server_takes_a_discard)
+  for backlog in Backlog.all { with_server(port => a_full_server_recovers(port, backlog)) }
 }
