@@ -72,7 +72,8 @@ fn create(place: TreePath, entry: Entry) -> Reply fails Refusal {
 }
 
 fn submit(window: WindowId, action: Action, from: TreePath, names: Names) -> Reply fails Refusal {
-  if not config.has_memory_for_growth() { fail Refusal.server_full }
+  // A discard is the only way to get memory back.
+  if action is not :discard and not config.has_memory_for_growth() { fail Refusal.server_full }
   order = Frozen.of(Order(action, from, names))
   :accepted(shared_state.change(Shared, (state, tx) => state.submit(edit tx, window, order)))
 }

@@ -31,6 +31,7 @@ pub type Tree {
   pub readonly volumes: Table<Name, Volume> = Table(),
   entries: Table<TreePath, Entry> = Table(),
   children: Table<TreePath, NameSet> = Table(),
+  pub readonly entries_added: Int = 0,  // This counts every one that was ever put in a folder.
 }
   // `children` has a row for each folder, which lists what's there and nothing else.
   claim every place: TreePath {
@@ -281,6 +282,7 @@ fn Tree.link(edit self, place: TreePath, entry: Entry) {
   claim @get(place) == entry and not (old self).has(place)
   claim every other: TreePath { other == place or @get(other) == (old self).get(other) }
 
+  @entries_added += 1
   @entries.put(place, entry)
   @children.at_to_edit(place.parent()).put(place.name(), ())
   if entry is :folder { @children.put(place, Table()) }

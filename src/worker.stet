@@ -1,6 +1,8 @@
 // Drives the operations. In each tick, every one takes a step, so they all run at once.
 import shared_state
 import tasks
+import server/config
+import ./refusal { Refusal }
 import ./state { Shared, State }
 import ./turns { OperationId }
 import ./volume { ByteCount }
@@ -26,12 +28,20 @@ pub fn run(speed: Speed) {
 
 // A step that panics or runs out of memory changes nothing, and ends only its own operation.
 fn advance(id: OperationId, byte_limit: Size) {
-  tasks.isolated(() => {
-    shared_state.change(Shared, (state, tx) => state.advance(edit tx, id, byte_limit))
-  }) catch stop {
+  tasks.isolated(() => take_step(id, byte_limit)) catch stop {
     Log.line("operation {id} was stopped: {stop}")
     abort(id)
   }
+}
+
+// The tree stops growing where it does for a call, which leaves memory for accounts and discards.
+fn take_step(id: OperationId, byte_limit: Size) fails Refusal {
+  may_grow = config.has_memory_for_growth()
+  shared_state.change(Shared, (state, tx) => {
+    entries_before = state.tree.entries_added
+    state.advance(edit tx, id, byte_limit)
+    if state.tree.entries_added > entries_before and not may_grow { fail Refusal.server_full }
+  })
 }
 
 fn abort(id: OperationId) {
