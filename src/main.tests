@@ -99,6 +99,13 @@ test "a line that's too long is refused, and the next call is served" with scena
   })
 }
 
+test "a line that's too long loses the connection if it's of another protocol" with scenarios {
+  with_server(() => {
+    stranger = write_bytes("a", "{"x".repeat(1 << 20)}x\n", 1s)
+    expect stranger.bytes().starts_with(`{"reply":"bad_call",`) and stranger.is_closed()
+  })
+}
+
 test "a shutdown says goodbye, and doesn't wait for an idle window" with scenarios {
   with_server(() => {
     _ = send("a", `{"call":"volumes"}`)
