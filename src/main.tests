@@ -99,10 +99,15 @@ test "a line that's too long is refused, and the next call is served" with scena
   })
 }
 
-test "a line that's too long loses the connection if it's of another protocol" with scenarios {
+test "only its first byte decides whether a bad line loses the connection" with scenarios {
   with_server(() => {
-    stranger = write_bytes("a", "{"x".repeat(1 << 20)}x\n", 1s)
-    expect stranger.bytes().starts_with(`{"reply":"bad_call",`) and stranger.is_closed()
+    first = each("x", " ", "[", "\{")
+    size = each(1, 1 << 20, (1 << 20) + 1, 3 << 20)
+    line = "{first}{"x".repeat(size - 1)}\n"
+    reply = write_bytes("a", line + `{"call":"make_folder","path":"/home/a"}` + "\n", 1s)
+    expect reply.bytes().starts_with(`{"reply":"bad_call",`)
+    expect reply.is_closed() == (first != "\{")
+    expect names_in("/home").has("a") == (first == "\{")
   })
 }
 
