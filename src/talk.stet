@@ -50,22 +50,25 @@ pub fn handle_connection(edit connection: listener.Connection) {
 
     connection.mark_idle()
     line = wait_for_line(edit connection, window.id) catch :too_long {
+      is_call = looks_like_call(connection.buffered())
       connection.skip_line()
       send_reply(edit connection, :bad_call(BadCall { problem: "the line is over 1 MiB" }))
-      continue
+      if is_call { continue }
+      return
     } else continue
 
     call = json.decode_strict<Call>(line) catch e {
       send_reply(edit connection, :bad_call(BadCall { problem: "{e}" }))
-
-      // A mistake in a call keeps the connection, but a client of some other protocol loses it.
-      if line.starts_with("\{") { continue }
+      if looks_like_call(line) { continue }
       return
     }
 
     send_reply(edit connection, calls.reply_to(window.id, call))
   }
 }
+
+// A mistake in a call keeps the connection, but a client of some other protocol loses it.
+fn looks_like_call(line: [u8]) -> Bool { line.starts_with("\{") }
 
 // Returns none if there's a notice to send first.
 fn wait_for_line(edit connection: listener.Connection, window: WindowId) -> List<u8>? {
