@@ -17,4 +17,7 @@ fn bytes_in_a_second(speed: Speed) -> Int {
   }
 }
 
-test "an operation copies at its speed" { expect bytes_in_a_second(19) == 19 }
+test "an operation copies at its speed" {
+  speed = each(10..=40)
+  expect bytes_in_a_second(speed) == speed
+}
