@@ -13,12 +13,16 @@ const ticks_per_second = 10
 pub type Speed = ByteCount where it >= ticks_per_second
 
 pub fn run(speed: Speed) {
+  var tick = 0  // within the second
   while state.operation_added.wait_until(
     forever,
     () => shared_state.read(Shared, State.has_operations),
   ) {
+    // A second's limits add up to the speed, even if that doesn't divide evenly.
+    byte_limit = (speed + tick) / ticks_per_second
+    tick = (tick + 1) % ticks_per_second
     for id in shared_state.read(Shared, State.operations) {
-      advance(id, speed / ticks_per_second)
+      advance(id, byte_limit)
       if not tasks.yield_now() { return }
     }
 
