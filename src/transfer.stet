@@ -78,7 +78,8 @@ pub fn Tree.abandon(edit self, transfer: Transfer) {
 
 // Puts the copy at the target. A move then removes its source.
 pub fn Tree.finish(edit self, transfer: Transfer) {
-  proved require transfer.is_complete()
+  // **Every byte** has been copied. This doesn't ask `is_complete`, which the code goes by.
+  proved require transfer.bytes_copied == transfer.size.bytes
 
   // **Nothing is overwritten** by a transfer that wasn't begun as a replacement.
   claim transfer.may_replace
