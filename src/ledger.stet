@@ -62,11 +62,15 @@ pub spec fn has_replaced(lines: Lines, source: TreePath, place: TreePath) -> Boo
     and place.is_in(target)
 }
 
-// True if nothing has changed outside what the order holds.
+// True if nothing has changed but what the order may change.
 pub spec fn Ledger.confines(self, before: Tree, tree: Tree) -> Bool {
   every place: TreePath {
-    @order.has_hold_on(place.names()) or tree.get(place) == before.get(place)
+    @may_change(place, before) or tree.get(place) == before.get(place)
   }
+}
+
+spec fn Ledger.may_change(self, place: TreePath, before: Tree) -> Bool {
+  @order.has_hold_on(place.names()) and not (@order.copies(place) and before.has(place))
 }
 
 // True if an operation may go from the first lines and tree to the second.

@@ -76,6 +76,8 @@ pub type Operation {
     is_allowed(@consent, @ledger, job.source(), job.target(), job.choice())
   }
   claim every job in @opened.items { job.choice() is not some(:replace) }
+  // A copy has no folders to remove.
+  claim @order.action is not :copy_into(_) or @opened.items.size == 0
   claim @standing.is_within(@consent)
   claim every method except [answer] { identical(@consent, old @consent) }
   claim every method {

@@ -73,6 +73,10 @@ pub spec fn Order.has_in_sources(self, place: TreePath) -> Bool {
   is_in_sources(place.names(), @from, @names)
 }
 
+pub spec fn Order.copies(self, place: TreePath) -> Bool {
+  @action is :copy_into(_) and @has_in_sources(place)
+}
+
 // True if the order names this very place.
 pub spec fn Order.has_source(self, place: TreePath) -> Bool {
   any name in @names { place.is_named(@from, name) }

@@ -302,6 +302,15 @@ pub fn State.advance(edit self, edit tx: Tx, id: OperationId, byte_limit: Size) 
     }
   }
 
+  // **A copy leaves its sources alone,** folders too.
+  claim every place: TreePath {
+    if (old @submissions).get(id) is some(submission)
+        and submission.order.copies(place)
+        and (old @tree).has(place) {
+      @tree.get(place) == (old @tree).get(place)
+    }
+  }
+
   // It changes only what it holds, and no other operation.
   claim every place: TreePath {
     @tree.get(place) == (old @tree).get(place)

@@ -274,6 +274,7 @@ pub proof fn closing(ledger: Ledger, earlier: Lines, before: Tree, tree: Tree, l
   require ledger.balances(earlier, before),
     ledger.is_idle(),
     ledger.opened.has(line.path),
+    ledger.order.action is not :copy_into(_),
     line.kind is some(:folder)
   require every place: TreePath { place == line.path or tree.get(place) == before.get(place) }
   require before.get(line.path) is some(:folder), tree.file_at(line.path) is none
