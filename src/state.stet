@@ -71,6 +71,10 @@ pub type State {
   // **Only making a file and taking a step** can add, change or remove one. So a cancel, a window
   // that disconnects and an abort can't.
   claim every pub method except [create, advance] { has_same_files(@tree, old @tree) }
+  // **A queued account** stays queued, however far behind its window is.
+  claim every pub method except [open_window, close_window, take_notices] {
+    @keeps_unsent_lines(old self)
+  }
 
 spec fn State.has_same_others(self, earlier: State, id: OperationId) -> Bool {
   every other: OperationId {
@@ -186,7 +190,14 @@ spec fn State.unsent_lines(self, window: WindowId) -> [Line] {
   }
 }
 
+spec fn State.keeps_unsent_lines(self, earlier: State) -> Bool {
+  every window: WindowId {
+    earlier.unsent_lines(window).is_prefix_of(@unsent_lines(window))
+  }
+}
+
 fn State.tell(edit self, edit tx: Tx, window: WindowId, take notice: Notice) {
+  claim @keeps_unsent_lines(old self)
   claim @unsent_lines(window) == (old self).unsent_lines(window) + (old notice).account_lines()
   claim identical(self, State { ..old self, outboxes: @outboxes })
 
@@ -376,6 +387,7 @@ pub fn State.abort(edit self, edit tx: Tx, id: OperationId) {
 // Ends an operation early.
 fn State.stop(edit self, edit tx: Tx, id: OperationId, ending: Ending) {
   claim has_same_files(@tree, old @tree) and @has_ended_only(old self, id)
+  claim @keeps_unsent_lines(old self)
 
   operation = @take_canceled(id)
   @end(edit tx, id, ending, operation)
@@ -454,6 +466,7 @@ fn State.end(edit self, edit tx: Tx, id: OperationId, ending: Ending, operation:
   claim (old @submissions).get(id) is some(submission)
     and @unsent_lines(submission.window)
       == (old self).unsent_lines(submission.window) + operation.account.lines.items
+  claim @keeps_unsent_lines(old self)
   claim identical(@tree, old @tree) and @has_ended_only(old self, id)
 
   window = @submissions.at(id).window
@@ -462,6 +475,7 @@ fn State.end(edit self, edit tx: Tx, id: OperationId, ending: Ending, operation:
   for done, notice in take notices {
     invariant @unsent_lines(window)
       == (old self).unsent_lines(window) + closing[..done].flat_map(each => each.account_lines())
+    invariant @keeps_unsent_lines(old self)
 
     @tell(edit tx, window, notice)
   }

@@ -60,6 +60,22 @@ fn account_in(notices: [Frozen<Notice>], id: OperationId) -> List<Text> {
   lines
 }
 
+test "a window that's far behind still gets every account" {
+  var state = State(tree_of("/home/long=100"))
+  window = state.open_window()
+  _ = state.order(window, :copy_into(at("/usb")), "long")
+  var ids = List<OperationId>()
+  while not state.is_behind(window) {
+    ids.push(state.order(window, :discard, "nothing"))
+    state.tick(0)
+  }
+
+  for _ in 0..100 { state.tick(1) }
+  notices = state.take_notices(window)
+  expect account_in(notices, 1) == ["/home/long copied"]
+  for id in ids { expect account_in(notices, id) == ["/home/nothing failed"] }
+}
+
 test "an aborted operation accounts for the files that it hadn't reached" {
   var state = State(tree_of("/home/d/ /home/d/a=1 /home/d/b=50 /home/d/e/ /home/d/e/c=1"))
   window = state.open_window()

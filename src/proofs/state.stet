@@ -11,6 +11,7 @@ spec fn State.is_running_on(self, id: OperationId, place: TreePath) -> Bool {
 spec fn State.has_only_told(self, earlier: State, id: OperationId) -> Bool {
   identical(@tree, earlier.tree)
     and @has_same_others(earlier, id)
+    and @keeps_unsent_lines(earlier)
     and identical(@submissions.get(id)?.operation, earlier.submissions.get(id)?.operation)
 }
 
