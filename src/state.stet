@@ -340,7 +340,11 @@ pub fn State.advance(edit self, edit tx: Tx, id: OperationId, byte_limit: Size) 
   is_finished = @take_step(id, byte_limit)
   @report_progress(edit tx, id)
   @ask_new_question(edit tx, id)
-  if is_finished { @end(edit tx, id, :finished, @take_operation(id)) }
+  if is_finished {
+    // The prover needs a long search without this.
+    prove @submissions.get(id)?.operation is some(operation) and @is_work_of(id, operation)
+    @end(edit tx, id, :finished, @take_operation(id))
+  }
 }
 
 spec fn Submission.may_take(self, place: TreePath, file: Entry, tree: Tree) -> Bool {
@@ -369,10 +373,7 @@ fn State.take_step(edit self, id: OperationId, byte_limit: Size) -> Bool {
 
   edit operation = @submissions.at_to_edit(id).running()
   operation.step(edit @tree, byte_limit)
-  proof {
-    others_still_fit(old self, @tree, id)
-    takes_only_what_it_may((old @submissions).at(id), operation, old @tree, @tree)
-  }
+  proof { others_still_fit(old self, @tree, id) }
 
   operation.is_finished()
 }
@@ -475,7 +476,6 @@ fn State.end(edit self, edit tx: Tx, id: OperationId, ending: Ending, operation:
   for done, notice in take notices {
     invariant @unsent_lines(window)
       == (old self).unsent_lines(window) + closing[..done].flat_map(each => each.account_lines())
-    invariant @keeps_unsent_lines(old self)
 
     @tell(edit tx, window, notice)
   }

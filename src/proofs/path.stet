@@ -13,6 +13,7 @@ proof fn prefixes_agree(outer: TreePath, inner: TreePath) {
 proof fn parts_prefix(a: [u8], b: [u8]) {
   claim (b + ['/']).starts_with(a + ['/']) == a.parts('/').is_prefix_of(b.parts('/'))
 
+  // One way, the longer text splits at that slash. The other way, the parts are joined again.
   if (b + ['/']).starts_with(a + ['/']) {
     if b.size > a.size { prove b == a + ['/'] + b[a.size + 1..] }
   } else if a.parts('/').is_prefix_of(b.parts('/')) {

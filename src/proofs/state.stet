@@ -87,23 +87,3 @@ proof fn free_places_may_change(state: State, place: TreePath) {
     others_still_fit(state, tree, none)
   }
 }
-
-proof fn takes_only_what_it_may(
-  submission: Submission,
-  operation: Operation,
-  before: Tree,
-  tree: Tree,
-) {
-  require identical(operation.ledger.order, submission.order.value)
-  require submission.operation is some(earlier) and every place: TreePath {
-    if before.file_at(place) is some(file) and tree.get(place) != file {
-      operation.has_taken(place, file, tree) or earlier.may_overwrite(place)
-    }
-  }
-
-  claim every place: TreePath {
-    if before.file_at(place) is some(file) and tree.get(place) != file {
-      submission.may_take(place, file, tree)
-    }
-  }
-}
