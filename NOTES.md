@@ -6,7 +6,8 @@
 - **Should an operation outlive its window?** Nobody would be left to answer its questions or read its account, so it's canceled when its connection ends.
 - **Should the tree survive a restart?** It's simulated, so it lives in memory and starts empty.
 - **Should a question time out?** It doesn't, so an unanswered one holds up overlapping operations until its window answers, cancels or disconnects.
-- **What if even an aborted operation's account can't be written, as when memory is short?** Rule 6 comes first, so the operation keeps its turn, and is tried again at each tick until it can end with a whole account.
+- **What if even an aborted operation's account can't be written, as when memory is short?** Rule 6 comes first, so the operation keeps its turn, and is tried again at each tick until it can end with a whole account. That may be never: with a limit of 256 MB, a copy of 40,000 files with the longest paths stays stuck, tells its window nothing, and keeps pausing the server for half a second, until it's canceled or its window leaves. The alternatives are to end it with no account, or to send accounts in pieces as the work goes, which changes the protocol.
+- **May one window slow the others?** Callers are trusted, so there are no quotas beyond README.md's limits. A rename of a huge folder pauses everyone, a call with 10,000 names takes 0.4 s behind 1,000 others like it, and one window's waiting orders or unread accounts can fill the memory. The alternative is a quota for each window, which would refuse some large but honest orders.
 
 ## Rules that must always hold
 1. A move never removes my source before its copy is complete.
