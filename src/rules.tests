@@ -309,8 +309,15 @@ fn Desktop.reconnect(edit self) {
   index = @rng.below(@windows.size)
   window = @windows[index]
   before = listing_of(@state.tree)
+  var canceled = copy @state, tx = Tx.for_test()
+  for id, each in @watched {
+    if each.window == window { canceled.cancel(edit tx, window, id) }
+  }
+
+  // It leaves the tree just as canceling its operations would.
   @state.close_window(window)
   expect files_in(listing_of(@state.tree)) == files_in(before)
+  expect listing_of(@state.tree) == listing_of(canceled.tree)
   @watched.retain((_, each) => each.window != window)
   @windows[index] = @state.open_window()
 }

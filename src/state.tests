@@ -119,6 +119,17 @@ test "a step that panics ends only its own operation, which frees its room" {
   }
 }
 
+test "a window that leaves during a move leaves no emptied folders behind" {
+  var state = State(tree_of("/home/d/ /home/d/e/ /home/d/e/f/ /home/d/e/f/a=1 /home/d/z=50"))
+  window = state.open_window()
+  _ = state.order(window, :move_into(at("/usb")), "d")
+  state.tick(10)
+  state.close_window(window)
+  expect layout_of(state.tree)
+    == "/home/d/ /home/d/z=50 /usb/d/ /usb/d/e/ /usb/d/e/f/ /usb/d/e/f/a=1"
+  expect state.tree.volumes.at("usb").reserved == Tally {}
+}
+
 type Stage = waiting | asking | copying
 
 // Returns the memory that it takes to close a window whose operation has this many files to go.
