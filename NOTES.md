@@ -33,6 +33,6 @@
 - A window with 500 unsent notices gets no progress reports, and its waiting operations don't start, until it reads. One that reads nothing for a minute while it's being sent something is disconnected.
 - A line that doesn't begin with `{` and isn't a call closes the connection. Other mistakes don't.
 - An operation whose step panics or runs out of memory ends as `aborted`, and its account lists what it hadn't reached as `canceled`.
-- Once 70% of the memory limit is in use, the tree stops growing: making, copying and moving are refused as `server_full`, and a copy or move that was already accepted is aborted when it next adds anything. Discards still work.
+- Once 70% of the memory limit is in use, the tree stops growing: making, copying and moving are refused as `server_full`, and a copy or move that was already accepted is aborted when it next adds anything. Discards are still taken, but a large one may not fit (see the open question), so make room in small batches.
 - Any call that runs out of memory, even a cancel, is refused as `server_full` and changes nothing. A disconnect writes no accounts, and is tried again each second if it too runs out.
 - A shutdown sends no accounts, since the tree goes with it.
