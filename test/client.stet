@@ -25,6 +25,14 @@ pub fn Window.expect_ok(edit self, call: Str) {
   @expect_line(`"ok"`)
 }
 
+// Makes many calls, without waiting for each reply.
+pub fn Window.expect_all_ok(edit self, count: Int, call: fn(Int) -> Text) {
+  for first in 0..count by 500 {
+    for index in first..min(first + 500, count) { @send(call(index)) }
+    for _ in first..min(first + 500, count) { @expect_line(`"ok"`) }
+  }
+}
+
 pub fn Window.skip_to(edit self, part: Str) {
   while not @receive().contains(part) {}
 }

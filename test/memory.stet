@@ -1,68 +1,12 @@
 // Runs the built server with little memory, and fills that up. A scene can't, as it has no limit.
-import exec
 import json { Json }
 import net
-import settings
 import ./client { Window, carry, discard, make_file, make_folder }
-
-// Runs a scenario against a server of its own.
-fn with_server<E>(scenario: fn(net.Port) fails E) {
-  program = Env.get("PROGRAM") else panic("PROGRAM isn't set")
-  port = settings.port("PORT") else panic("PORT isn't set")
-  command = exec.any_program(program, [
-    "--listen=127.0.0.1:{port}",
-    "--volume=a=1000000",
-    "--volume=b=1000000",
-    "--volume=c=1000000",
-  ])
-  start = exec.Start {
-    output: :pipe,
-    error: :inherit,
-    settings: [exec.EnvVar { name: "STET_MEMORY", value: "64M" }],
-  }
-
-  :started(server) = exec.start(command, start) else panic("the server didn't start")
-  if Exec.stream(server, :output)?.next() is none { panic("the server didn't start") }
-  scenario(port)
-  if exec.stop(server, :term, 10s) is not :exited(0) { panic("the server didn't stop cleanly") }
-}
-
-// Paths are nearly the longest, so that few files take a lot of memory.
-fn long_name(number: Int) -> Text { "{number}".pad_end(250, 'x') }
-
-// Makes four folders, each in the last, and returns the deepest.
-fn make_deep_folder(edit window: Window, top: Str) -> Text {
-  var folder = copy top
-  window.expect_ok(make_folder(folder))
-  for depth in 0..3 {
-    folder.add("/{long_name(depth)}")
-    window.expect_ok(make_folder(folder))
-  }
-
-  folder
-}
-
-fn make_files(edit window: Window, top: Str, count: Int) {
-  folder = make_deep_folder(edit window, top)
-  for number in 0..count {
-    window.expect_ok(make_file("{folder}/{long_name(number)}", 1))
-  }
-}
-
-// Makes files until the server has no memory for more, and returns their folder.
-fn fill_memory(edit window: Window) -> Text {
-  folder = make_deep_folder(edit window, "/c/filler")
-  for number in 0..99_000 {
-    window.send(make_file("{folder}/{long_name(number)}", 1))
-    if window.receive().contains("server_full") { return folder }
-  }
-
-  panic("the memory never filled")
-}
+import ./scarce { fill_memory, long_name, make_deep_folder, make_long_files, with_server }
 
 // Begins operation 1, which holds /a/big and /b until its question is answered.
 fn start_a_move_that_asks(edit window: Window, file_count: Int) {
-  make_files(edit window, "/a/big", file_count)
+  make_long_files(edit window, "/a/big", file_count)
   window.expect_ok(make_folder("/b/big"))
   window.send(carry("move", "/a", ["big"], "/b"))
   window.skip_to(`"question":1`)
@@ -73,7 +17,7 @@ fn a_window_that_leaves_gives_up_its_turn(port: net.Port) {
   start_a_move_that_asks(edit leaver, 8000)
   next.send(discard("/b", ["big"]))
   next.expect_line(`"waits_for":[1]`)
-  _ = fill_memory(edit next)
+  _ = fill_memory(edit next, "/c/filler")
 
   _ = take leaver
   next.expect_account("discarded", 1)
@@ -82,7 +26,7 @@ fn a_window_that_leaves_gives_up_its_turn(port: net.Port) {
 fn a_cancel_that_does_not_fit_keeps_the_window(port: net.Port) {
   var window = Window(port)
   start_a_move_that_asks(edit window, 8000)
-  _ = fill_memory(edit window)
+  _ = fill_memory(edit window, "/c/filler")
 
   window.send(`{"call":"cancel","operation":1}`)
   window.expect_line("server_full")
@@ -92,7 +36,7 @@ fn a_cancel_that_does_not_fit_keeps_the_window(port: net.Port) {
 
 fn a_full_server_takes_a_discard(port: net.Port) {
   var window = Window(port)
-  folder = fill_memory(edit window)
+  folder = fill_memory(edit window, "/c/filler").folder
   window.send(discard(folder, [long_name(0)]))
   window.expect_line(`"accepted"`)
   window.expect_account("discarded", 1)
@@ -149,7 +93,7 @@ fn a_full_server_recovers(port: net.Port, backlog: Backlog) {
   deep_folder = make_deep_folder(edit window, "/b/deep")
   start_a_move_that_asks(edit window, lines_per_account - 4)
   if backlog is not :nothing { queue(edit window, backlog, deep_folder) }
-  folder = fill_memory(edit window)
+  folder = fill_memory(edit window, "/c/filler").folder
 
   window.send(`{"call":"cancel","operation":1}`)
   see_through(edit window, if backlog is :nothing { 1 } else { 1 + backlog_size })
@@ -164,9 +108,11 @@ fn a_full_server_recovers(port: net.Port, backlog: Backlog) {
   newcomer.expect_ok(make_file("/a/room again", 1))
 }
 
+fn with_64_mb<E>(scenario: fn(net.Port) fails E) { with_server("64M", ["a", "b", "c"], scenario) }
+
 fn main() {
-  with_server(a_window_that_leaves_gives_up_its_turn)
-  with_server(a_cancel_that_does_not_fit_keeps_the_window)
-  with_server(a_full_server_takes_a_discard)
-  for backlog in Backlog.all { with_server(port => a_full_server_recovers(port, backlog)) }
+  with_64_mb(a_window_that_leaves_gives_up_its_turn)
+  with_64_mb(a_cancel_that_does_not_fit_keeps_the_window)
+  with_64_mb(a_full_server_takes_a_discard)
+  for backlog in Backlog.all { with_64_mb(port => a_full_server_recovers(port, backlog)) }
 }
