@@ -1,0 +1,99 @@
+// Reads an operation's account from a real socket, and checks it against listings of the tree.
+import json { Json }
+import ./client { Window }
+
+data Item is Json { path: Text, outcome: Text, target: Text? = none, reason: Text? = none }
+
+data Heard is Json {
+  reply: Text = "",
+  notice: Text = "",
+  items: List<Item> = [],
+  ending: Text = "",
+  outcomes: Map<Text, Int> = Map(),
+}
+
+pub type Report {
+  pub readonly has_started: Bool = false,
+  pub readonly replies: List<Text> = [],  // to the calls that were made meanwhile
+  pub readonly ending: Text = "",
+  pub readonly outcomes: Map<Text, Int> = Map(),
+  items: Map<Text, Item> = Map(),
+}
+
+// Reads to the end of the window's only operation, which has a minute. No path may be named twice,
+// and `ended` has to count the items of every page.
+pub fn read_report(edit window: Window) -> Report {
+  began = Clock.monotonic()
+  var report = Report {}
+  while report.ending.is_empty() {
+    heard = json.decode<Heard>(window.receive())
+    if Clock.monotonic() - began > 1m { panic("the operation took over a minute") }
+    if heard.notice == "started" { report.has_started = true }
+    if not heard.reply.is_empty() { report.replies.push(heard.reply) }
+    for item in heard.items {
+      if report.items.has(item.path) { panic("{item.path} is named twice") }
+      report.items[item.path] = item
+      report.outcomes.increment(item.outcome)
+    }
+
+    if heard.notice == "ended" and heard.outcomes != report.outcomes {
+      panic("the pages have {report.outcomes}, but the summary has {heard.outcomes}")
+    }
+
+    report.ending = heard.ending
+  }
+
+  report
+}
+
+pub fn Report.size(self) -> Int { @items.size }
+
+pub fn Report.reason_for(self, path: Str) -> Text? { @items[path].reason }
+
+pub fn Report.expect_all(self, ending: Str, outcome: Str, count: Int) {
+  if @ending != ending or @outcomes != Map.of_pairs([(copy outcome, count)]) {
+    panic("expected {ending} with {count} {outcome}, but got {@ending} with {@outcomes}")
+  }
+}
+
+// The account names everything that was in the sources, and doing what it says to the places as
+// they were gives the places as they are.
+pub fn Report.expect_true(self, sources: Set<Text>, before: Set<Text>, after: Set<Text>) {
+  if @size() != sources.size or not sources.all(place => @items.has(place)) {
+    panic("the account names {@size()} places, and not the {sources.size} in its sources")
+  }
+
+  var expected = copy before
+  for _, item in @items {
+    if item.outcome is "moved" | "discarded" { expected.swap_remove(item.path) }
+    if item.target is some(target) { expected.add(target) }
+  }
+
+  if expected != after { panic("the tree isn't as an account of {@outcomes} says") }
+}
+
+data Kind is Json { kind: Text }
+data Listed is Json { name: Text, entry: Kind }
+data Listing is Json { entries: List<Listed>, has_more: Bool }
+
+// Returns the path of everything below these folders.
+pub fn places_below(edit window: Window, tops: [Text]) -> Set<Text> {
+  var places = Set<Text>(), unlisted = copy tops
+  while unlisted.pop() is some(folder) {
+    var after = ""
+    loop {
+      call = json.object().put("call", "list").put("path", folder).put("after", after)
+      window.send(call.finish())
+      listing = json.decode<Listing>(window.receive())
+      for listed in listing.entries {
+        places.add("{folder}/{listed.name}")
+        if listed.entry.kind == "folder" { unlisted.push("{folder}/{listed.name}") }
+        after = listed.name
+      }
+
+      if not listing.has_more { break }
+    }
+  }
+
+  places
+}

@@ -1,0 +1,89 @@
+// Runs operations whose accounts are too large for the built server's memory.
+import net
+import ./client { Window, carry, discard, make_file, make_folder }
+import ./report { places_below, read_report }
+import ./scarce { fill_memory, make_long_files, with_server }
+
+const volumes: List<Text> = ["home", "usb"]
+const photo_entries = 99_100
+
+fn make_photos(edit window: Window) {
+  window.expect_ok(make_folder("/home/big"))
+  for album in 0..99 {
+    folder = "/home/big/Holiday album {album.zero_pad(3)}"
+    window.expect_ok(make_folder(folder))
+    window.expect_all_ok(
+      1000,
+      number => make_file("{folder}/IMG_20260101_{number.zero_pad(6)}.jpg", 1),
+    )
+  }
+}
+
+fn a_copy_ends_and_gives_up_its_turn(port: net.Port) {
+  var window = Window(port), next = Window(port)
+  make_photos(edit window)
+  before = places_below(edit window, ["/home"])
+  window.send(carry("copy", "/home", ["big"], "/usb"))
+  window.expect_line(`"accepted"`)
+  next.send(discard("/usb", ["other"]))
+  next.expect_line(`"waits_for":[1]`)
+
+  copied = read_report(edit window)
+  if copied.size() != photo_entries or copied.ending is not "finished" | "aborted" {
+    panic("it was {copied.ending}, with {copied.outcomes}")
+  }
+
+  copied.expect_true(before, before, places_below(edit window, ["/home", "/usb"]))
+  if places_below(edit window, ["/home"]) != before { panic("the copy changed its sources") }
+  discarded = read_report(edit next)
+  discarded.expect_all("finished", "failed", 1)
+  if discarded.reason_for("/usb/other") != "missing" { panic("it wasn't missing") }
+}
+
+fn a_discard_finishes(port: net.Port) {
+  var window = Window(port)
+  make_photos(edit window)
+  window.send(discard("/home", ["big"]))
+  read_report(edit window).expect_all("finished", "discarded", photo_entries)
+  if not places_below(edit window, ["/home"]).is_empty() { panic("something is left") }
+}
+
+fn a_move_starts_and_ends(port: net.Port) {
+  var window = Window(port)
+  make_long_files(edit window, "/home/big", 40_000)
+  before = places_below(edit window, ["/home"])
+  window.send(carry("move", "/home", ["big"], "/usb"))
+  moved = read_report(edit window)
+  if not moved.has_started or moved.size() != 40_004 { panic("it had {moved.outcomes}") }
+  moved.expect_true(before, before, places_below(edit window, ["/home", "/usb"]))
+}
+
+fn a_full_server_takes_a_cancel(port: net.Port) {
+  var window = Window(port)
+  make_long_files(edit window, "/home/big", 8000)
+  window.expect_ok(make_folder("/usb/big"))
+  before = places_below(edit window, ["/home/big", "/usb"])
+  window.send(carry("move", "/home", ["big"], "/usb"))
+  window.skip_to(`"question":1`)
+  _ = fill_memory(edit window, "/home/filler")
+
+  window.expect_ok(`{"call":"cancel","operation":1}`)
+  read_report(edit window).expect_all("canceled", "canceled", 8004)
+  if places_below(edit window, ["/home/big", "/usb"]) != before { panic("something changed") }
+}
+
+fn one_discard_empties_a_full_server(port: net.Port) {
+  var window = Window(port)
+  filler = fill_memory(edit window, "/home/big")
+  window.send(discard("/home", ["big"]))
+  read_report(edit window).expect_all("finished", "discarded", filler.file_count + 4)
+  window.expect_ok(make_file("/home/room again", 1))
+}
+
+fn main() {
+  with_server("64M", volumes, a_full_server_takes_a_cancel)
+  with_server("128M", volumes, a_copy_ends_and_gives_up_its_turn)
+  with_server("64M", volumes, a_discard_finishes)
+  with_server("256M", volumes, a_move_starts_and_ends)
+  with_server("64M", volumes, one_discard_empties_a_full_server)
+}
