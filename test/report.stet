@@ -7,6 +7,7 @@ data Item is Json { path: Text, outcome: Text, target: Text? = none, reason: Tex
 data Heard is Json {
   reply: Text = "",
   notice: Text = "",
+  question: Int = 0,
   items: List<Item> = [],
   ending: Text = "",
   outcomes: Map<Text, Int> = Map(),
@@ -20,30 +21,39 @@ pub type Report {
   items: Map<Text, Item> = Map(),
 }
 
-// Reads to the end of the window's only operation, which has a minute. No path may be named twice,
-// and `ended` has to count the items of every page.
+pub fn Report.new() -> Report { Report {} }
+
+// Reads to the end of the window's only operation.
 pub fn read_report(edit window: Window) -> Report {
+  var report = Report()
+  if report.read_to_question(edit window) is not none { panic("it asked a question") }
+  report
+}
+
+// Returns the next question's number, or none once the operation has ended. That may take a minute.
+// No path may be named twice, and `ended` has to count the items of every page.
+pub fn Report.read_to_question(edit self, edit window: Window) -> Int? {
   began = Clock.monotonic()
-  var report = Report {}
-  while report.ending.is_empty() {
+  while @ending.is_empty() {
     heard = json.decode<Heard>(window.receive())
     if Clock.monotonic() - began > 1m { panic("the operation took over a minute") }
-    if heard.notice == "started" { report.has_started = true }
-    if not heard.reply.is_empty() { report.replies.push(heard.reply) }
+    if heard.notice == "question" { return heard.question }
+    if heard.notice == "started" { @has_started = true }
+    if not heard.reply.is_empty() { @replies.push(heard.reply) }
     for item in heard.items {
-      if report.items.has(item.path) { panic("{item.path} is named twice") }
-      report.items[item.path] = item
-      report.outcomes.increment(item.outcome)
+      if @items.has(item.path) { panic("{item.path} is named twice") }
+      @items[item.path] = item
+      @outcomes.increment(item.outcome)
     }
 
-    if heard.notice == "ended" and heard.outcomes != report.outcomes {
-      panic("the pages have {report.outcomes}, but the summary has {heard.outcomes}")
+    if heard.notice == "ended" and heard.outcomes != @outcomes {
+      panic("the pages have {@outcomes}, but the summary has {heard.outcomes}")
     }
 
-    report.ending = heard.ending
+    @ending = heard.ending
   }
 
-  report
+  none
 }
 
 pub fn Report.size(self) -> Int { @items.size }

@@ -4,10 +4,16 @@ import net
 import settings
 import ./client { Window, make_file, make_folder }
 
-// Runs a scenario against a server of its own.
-pub fn with_server<E>(memory: Setting, volumes: [Text], scenario: fn(net.Port) fails E) {
+// Runs a scenario against a server of its own. Those that run at once need different lanes.
+pub fn with_server<E>(
+  memory: Setting,
+  volumes: [Text],
+  lane: Int = 0,
+  scenario: fn(net.Port) fails E,
+) {
   program = Env.get("PROGRAM") else panic("PROGRAM isn't set")
-  port = settings.port("PORT") else panic("PORT isn't set")
+  first_port = settings.port("PORT") else panic("PORT isn't set")
+  port = net.Port(Int(first_port) + lane)
   var options = volumes.map(name => "--volume={name}=1000000000")
   options.push("--listen=127.0.0.1:{port}")
   start = exec.Start {

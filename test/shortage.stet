@@ -1,0 +1,199 @@
+// However little memory is left, an operation ends with a whole, true account, and gives up its
+// turn. This tries each kind of operation and each way to end it, on each shape of tree.
+import json
+import net
+import tasks
+import ./client { Window, carry, discard, make_file, make_folder }
+import ./report { Report, places_below, read_report }
+import ./scarce { fill_memory, long_name, make_deep_folder, make_long_files, with_server }
+
+type Shape = many_files | many_folders | deep | many_names
+
+// Files fill memory until the tree stops growing, and waiting discards until nothing can be added.
+type Filling = files | discards
+
+// How far an operation has got when the memory fills up. The last three are moves.
+type Stage =
+  | waiting   // for its turn
+  | asking    // about its top folder
+  | clashing  // on every file
+  | midway    // with only one file left
+
+type Step =
+  | discard
+  | copy_files
+  | move_files
+  | rename
+  | lose_the_way
+  | skip
+  | replace
+  | cancel
+  | leave
+
+const plans: List<(Stage, Step)> = [
+  (:waiting, :discard),
+  (:waiting, :copy_files),
+  (:waiting, :move_files),
+  (:waiting, :rename),
+  (:waiting, :lose_the_way),
+  (:asking, :skip),
+  (:asking, :replace),
+  (:asking, :cancel),
+  (:clashing, :skip),
+  (:clashing, :cancel),
+  (:midway, :skip),
+  (:midway, :cancel),
+  (:midway, :leave),
+]
+
+data Sources { from: Text, names: List<Text> }
+
+// The sources always begin with a folder, `big`, and a file, `x`. Some of the others are missing.
+fn make_sources(edit window: Window, volume: Str, shape: Shape, is_empty: Bool = false) -> Sources {
+  from = if shape is :many_names {
+    make_deep_folder(edit window, "{volume}/in")
+  } else {
+    copy volume
+  }
+
+  var names: List<Text> = ["big", "x"]
+  window.expect_ok(make_file("{from}/x", 1))
+  if is_empty { return Sources { from, names } }
+
+  match shape {
+    :many_files => make_long_files(edit window, "{from}/big", 1500)
+    :many_folders => {
+      folder = make_deep_folder(edit window, "{from}/big")
+      window.expect_all_ok(1200, number => make_folder("{folder}/{long_name(number)}"))
+    }
+    :deep => {
+      window.expect_all_ok(500, depth => make_folder("{from}/big{"/d".repeat(depth)}"))
+      window.expect_all_ok(500, depth => make_file("{from}/big{"/d".repeat(depth)}/f", 1))
+    }
+    :many_names => {
+      window.expect_ok(make_folder("{from}/big"))
+      window.expect_all_ok(1000, number => make_file("{from}/{long_name(number)}", 1))
+      names.append(List.filled_by(1500, long_name))
+    }
+  }
+
+  Sources { from, names }
+}
+
+// Begins an operation that holds a volume until it's canceled.
+fn hold(edit window: Window, volume: Str) {
+  window.expect_ok(make_file("{volume}/gate", 1))
+  window.send(carry("copy", volume, ["gate"], volume))
+  window.skip_to(`"question":1`)
+}
+
+// Queues ever smaller discards behind a held volume, until not even the smallest is taken.
+fn fill_with_discards(edit window: Window) {
+  hold(edit window, "/held")
+  var count = 1024
+  while count > 0 {
+    window.send(discard("/held", List.filled_by(count, long_name)))
+    reply = window.receive()
+    if reply.contains("server_full") {
+      count /= 2
+    } else if not reply.contains("accepted") {
+      panic("the memory never filled")
+    }
+  }
+}
+
+fn answer(edit window: Window, id: Int, question: Int, choice: Str) {
+  call = json.object().put("call", "answer").put("operation", id).put("question", question)
+  window.send(call.put("choice", choice).put("apply_to_all", true).finish())
+}
+
+fn cancel(edit window: Window, id: Int) {
+  window.send(json.object().put("call", "cancel").put("operation", id).finish())
+}
+
+fn run(port: net.Port, shape: Shape, filling: Filling, stage: Stage, step: Step) {
+  var window = Window(port), other = Window(port), filler = Window(port)
+  Sources { from, names } = make_sources(edit window, "/home", shape)
+  into = make_sources(edit window, "/usb", shape, is_empty: stage is :waiting | :midway).from
+  window.expect_ok(make_folder("/home/to"))
+  if stage is :waiting { hold(edit other, "/home") }
+  before = places_below(edit window, ["/home", "/usb"])
+  var sources = places_below(edit window, ["{from}/big"])
+  sources.extend(names.map(name => "{from}/{name}"))
+
+  id = if stage is :waiting { 2 } else { 1 }
+  window.send(match step {
+    :discard => discard(from, names)
+    :copy_files => carry("copy", from, names, into)
+    :rename => carry("move", from, names, "/home/to")
+    :lose_the_way => carry("move", from, names, "/usb/nowhere")
+    else => carry("move", from, names, into)
+  })
+
+  window.expect_line(`"accepted"`)
+  var report = Report(), question: Int? = none
+  if stage is not :waiting { question = report.read_to_question(edit window) }
+  if stage is :clashing {
+    answer(edit window, id, 1, "merge")
+    question = report.read_to_question(edit window)
+  }
+
+  if stage is :clashing | :midway { _ = tasks.sleep(200ms) }
+  other.send(discard(from, ["nothing", "x"]))
+  other.expect_line(`"accepted"`)
+  filled = fill_memory(edit filler, "/spare/filler")
+  if filling is :discards { fill_with_discards(edit filler) }
+
+  if step is :leave {
+    _ = take window
+    _ = read_report(edit other)
+    return
+  }
+
+  if stage is :waiting { cancel(edit other, 1) }
+  if step is :cancel { cancel(edit window, id) }
+  loop {
+    if step is not :cancel and question is some(number) {
+      answer(edit window, id, number, if step is :replace { "replace" } else { "skip" })
+    }
+
+    question = report.read_to_question(edit window) else break
+  }
+
+  endings: List<Text> = match step {
+    :discard | :lose_the_way => ["finished"]
+    :cancel => ["canceled"]
+    else => ["finished", "aborted"]
+  }
+
+  if not endings.has(report.ending)
+      or not report.has_started
+      or report.replies.any(each => each != "ok") {
+    panic("it was {report.ending} with {report.outcomes}, and the replies were {report.replies}")
+  }
+
+  // The next in line gets its turn, and one discard makes room to list the tree.
+  if stage is :waiting { _ = read_report(edit other) }
+  last = read_report(edit other)
+  _ = take filler
+  _ = tasks.sleep(50ms)
+  window.send(discard("/spare", ["filler"]))
+  read_report(edit window).expect_all("finished", "discarded", filled.file_count + 4)
+  var after = places_below(edit window, ["/home", "/usb"])
+  if last.outcomes.has("discarded") { after.add("{from}/x") }
+  report.expect_true(sources, before, after)
+}
+
+fn main() {
+  _ = tasks.map_index(Shape.all.size, lane => {
+    shape = Shape.all[lane]
+    for (stage, step) in plans {
+      for filling in Filling.all {
+        Log.line("{shape.name}, {stage.name}, {step.name}, full of {filling.name}")
+        with_server("32M", ["home", "usb", "spare", "held"], lane, port => {
+          run(port, shape, filling, stage, step)
+        })
+      }
+    }
+  })
+}
