@@ -12,6 +12,7 @@ import ./refusal { Refusal }
 import ./sequence { Sequence }
 import ./tree { Entry, Kind, Transfer, Tree, is_rename }
 import ./volume { Tally }
+import ./walk { Walk }
 
 // This keeps a step short when its files take no time, so that other work gets a turn.
 const max_jobs_per_step = 2000
@@ -143,6 +144,7 @@ pub fn Operation.new(order: Frozen<Order>, tree: Tree) -> Operation {
 
   var operation = Operation {
     order,
+    total: count(order, tree),
     ledger: proof_only(Ledger { order: order.value, found: tree }),
   }
 
@@ -161,7 +163,6 @@ pub fn Operation.new(order: Frozen<Order>, tree: Tree) -> Operation {
       continue
     }
 
-    operation.total = operation.total.plus(tree.measure(tree.walk(source)))
     match order.action.destination() {
       none => operation.add_last(:discard(source))
       some(into) if tree.get(into) is some(:folder) => {
@@ -173,6 +174,23 @@ pub fn Operation.new(order: Frozen<Order>, tree: Tree) -> Operation {
 
   proof ledger.starting(operation.ledger, operation.account.by_path)
   operation
+}
+
+fn count(order: Order, tree: Tree) -> Tally {
+  var total = Tally {}
+  for name in order.names {
+    source = order.from.join(name)
+    entry = tree.get(source) else continue
+    if entry is not :folder {
+      total = total.plus(entry.tally())
+      continue
+    }
+
+    var walk = Walk.through(source)
+    while not walk.is_over() { total = total.plus(tree.at(walk.next(tree)).tally()) }
+  }
+
+  total
 }
 
 pub fn Operation.is_finished(self) -> Bool {

@@ -147,6 +147,34 @@ fn list_names(names: NameSet) -> List<Name> {
   names.keys()
 }
 
+// Returns a folder's next few names from `first` on, in order, and where the rest of them begin.
+pub fn Tree.names_from(self, folder: TreePath, first: Str) -> (List<Name>, Text?) {
+  names = @children.at(folder)
+  rest = name_after(names, first, names.size() / batches_per_folder + 1)
+  batch = names.keys_where((name, _) => name >= first and (rest is not some(end) or name < end))
+  (batch.sorted(), rest)
+}
+
+// Each batch costs a pass over the folder, so this trades time for memory.
+const batches_per_folder = 64
+
+// Returns the name that follows the lowest `count` from `first` on. It holds twice that many at
+// most.
+fn name_after(names: NameSet, first: Str, count: Size) -> Text? {
+  var lowest = List<Name>(), limit: Text? = none
+  names.each((name, _) => {
+    if name >= first and (limit is not some(end) or name < end) { lowest.push(name) }
+    if lowest.size > 2 * count {
+      lowest.sort()
+      limit = lowest[count]
+      lowest.truncate(count)
+    }
+  })
+
+  lowest.sort()
+  if lowest.size > count { lowest[count] } else { limit }
+}
+
 // Unlike `list_names`, this copies nothing.
 fn has_names(names: NameSet) -> Bool {
   claim result or every name: Name { not names.has(name) }

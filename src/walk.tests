@@ -1,0 +1,27 @@
+import ./helpers { at, layout_of, tree_of }
+
+test "a walk gives each folder after its contents, and they may be removed as it goes" {
+  var tree = tree_of("/home/d/ /home/d/z=1 /home/d/e/ /home/d/e/b=1 /home/d/e/a/ /home/d/a=1")
+  var walk = Walk.through(at("/home/d")), places = List<Text>()
+  removes = each(true, false)
+  while not walk.is_over() {
+    place = walk.next(tree)
+    places.push("{place}")
+    if removes { tree.remove(place) }
+  }
+
+  expect places.join(" ") == "/home/d/a /home/d/e/a /home/d/e/b /home/d/e /home/d/z /home/d"
+  expect layout_of(tree).is_empty() == removes
+}
+
+test "a walk takes a large folder in order, and holds little of it" {
+  size = each(0, 1, 63, 64, 65, 640)
+  var tree = tree_of("/home/d/"), walk = Walk.through(at("/home/d"))
+  for i in 0..size { tree.create(at("/home/d/{i * 7919 % 1000}"), :file(0, "")) }
+  for expected in tree.contents(at("/home/d")) {
+    expect walk.next(tree) == expected
+    expect walk.levels[0].batch.size <= size / 64
+  }
+
+  expect walk.next(tree) == at("/home/d") and walk.is_over()
+}
