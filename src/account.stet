@@ -1,10 +1,8 @@
-// The record of what an operation did with each file and folder.
+// The record of what an operation did with each file and folder. It keeps only the unsent lines.
 import json { Json }
-import shared_state { Visitor }
 import ./clash { Choice }
 import ./path { TreePath }
 import ./refusal { Refusal }
-import ./sequence { Sequence }
 import ./tree { Entry, Kind, Tree }
 import ./volume { Tally }
 
@@ -26,19 +24,27 @@ pub data Line is Json {
   reason: Refusal? = none,
 }
 
+// Roughly the memory that it takes.
+fn Line.bytes(self) -> Int { 128 + @path.size() + (@target?.size() else 0) }
+
 pub type Lines = SpecMap<TreePath, Line>
 
 pub type Account {
-  pub readonly lines: Sequence<Line> = Sequence(),
+  pub readonly unsent: List<Line> = [],
+  pub readonly unsent_bytes: Int = 0,
+  pub readonly outcomes: Map<Text, Int> = Map(),
   pub readonly covered: Tally = Tally {},
+  pub readonly sent: ProofOnly<List<Line>> = proof_only([]),
   pub readonly by_path: ProofOnly<Lines> = proof_only(SpecMap<TreePath, Line>()),
 }
   // No place is named twice.
   claim every place: TreePath { @times_named(place) == Int(@by_path.has(place)) }
-  claim every line in @lines.items { @by_path.get(line.path) == line }
+  claim every line in @lines() { @by_path.get(line.path) == line }
+
+pub spec fn Account.lines(self) -> [Line] { @sent + @unsent }
 
 pub spec fn Account.times_named(self, place: TreePath) -> Int {
-  @lines.items.count(line => line.path == place)
+  @lines().count(line => line.path == place)
 }
 
 pub fn Account.new() -> Account {
@@ -47,10 +53,14 @@ pub fn Account.new() -> Account {
   Account {}
 }
 
-pub fn Account.visit_tables(edit self, edit visitor: Visitor) {
-  claim identical(@by_path, old @by_path)
+// The caller has to send these.
+pub fn Account.take_unsent(edit self) -> List<Line> {
+  claim identical(result, old @unsent) and @unsent.is_empty()
+  claim identical(@by_path, old @by_path) and identical(@lines(), (old self).lines())
 
-  @lines.visit(edit visitor)
+  @sent = proof_only(@sent + @unsent)
+  @unsent_bytes = 0
+  replace(edit @unsent, [])
 }
 
 pub fn Account.add(edit self, entry: Entry, line: Line) {
@@ -126,5 +136,7 @@ fn Account.push(edit self, take line: Line) {
   claim identical(@by_path, (old @by_path).with_entry(old line.path, old line))
 
   @by_path = proof_only(@by_path.with_entry(line.path, line))
-  @lines.push_back(line)
+  @outcomes.increment(line.outcome.name)
+  @unsent_bytes += line.bytes()
+  @unsent.push(line)
 }

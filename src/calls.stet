@@ -2,6 +2,7 @@
 import shared_state
 import tasks
 import server/config
+import ./memory
 import ./order { Action, Order }
 import ./path { TreePath }
 import ./protocol { Call, ListedEntry, Listing, Names, Refused, Reply, VolumeInfo, Volumes }
@@ -40,7 +41,7 @@ fn run(window: WindowId, call: Call) -> Reply fails Refusal {
       :ok
     }
     :cancel(cancel) => {
-      shared_state.change(Shared, (state, tx) => state.cancel(edit tx, window, cancel.operation))
+      memory.change_if_it_fits((state, tx) => state.cancel(edit tx, window, cancel.operation))
       :ok
     }
   }

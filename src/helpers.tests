@@ -2,6 +2,9 @@
 import ./path { TreePath }
 import ./tree { Tree }
 
+// Room for the lines of any account.
+pub const plenty = 1 << 40
+
 pub fn at(text: Str) -> TreePath { TreePath.read(text) else panic("{text} isn't a path") }
 
 // Builds a tree from a text such as "/home/docs/ /home/docs/a=30:draft", where a folder ends with a

@@ -134,9 +134,10 @@ test "a move is counted, reports its progress and ends with an account" with sce
         `{"reply":"accepted","operation":1,"waits_for":[]}`,
         `{"notice":"started","operation":1,` + total,
         `{"notice":"progress","operation":1,"handled":{"files":0,"folders":0,"bytes":10},` + total,
+        `{"notice":"account","operation":1,"items":[`
+          + `{"path":"/home/b","outcome":"failed","reason":"missing"}]}`,
         `{"notice":"progress","operation":1,"handled":{"files":1,"folders":0,"bytes":15},` + total,
         `{"notice":"account","operation":1,"items":[`
-          + `{"path":"/home/b","outcome":"failed","reason":"missing"},`
           + `{"path":"/home/a","kind":"file","outcome":"moved","target":"/usb/a"}]}`,
         `{"notice":"ended","operation":1,"ending":"finished","outcomes":{"failed":1,"moved":1}}`,
       ]
@@ -274,6 +275,31 @@ test "apply to all reaches no other operation, even one of the same window" with
   })
 }
 
+test "a file has no line while its question is open, and the pages add up" with scenarios {
+  with_server(() => {
+    for folder in ["/home/d", "/usb/d"] { make_folder(folder) }
+    for i in 0..250 { make_file("/home/d/{i.zero_pad(3)}", 0) }
+    make_file("/usb/d/000", 0)
+    _ = send_until("a", `{"call":"copy","from":"/home","names":["d"],"into":"/usb"}`, "question")
+    merge = `{"call":"answer","operation":1,"question":1,"choice":"merge"}`
+    so_far = send_until("a", merge, `"question":2`)
+    expect names_in("/usb/d").size == 250
+    expect paths_in(so_far).size == 250 and not paths_in(so_far).has("/home/d/000")
+
+    rest = send_until("a", `{"call":"answer","operation":1,"question":2,"choice":"skip"}`, ended)
+    expect paths_in(rest) == ["/home/d/000"] and Set.of(paths_in(so_far + rest)).size == 251
+    expect rest.last()
+      == `{"notice":"ended","operation":1,"ending":"finished","outcomes":{"copied":250,"skipped":1}}`
+  })
+}
+
+// The paths in the account pages among these lines.
+fn paths_in(lines: [Text]) -> List<Text> {
+  lines.filter(line => line.starts_with(`{"notice":"account"`)).flat_map(line => {
+    json.parse(line).at("items").items().map(item => copy item.at("path").text())
+  })
+}
+
 // ## Memory
 
 test "every call gets its reply when memory is short, and the window carries on" with scenarios {
@@ -292,7 +318,7 @@ test "every call gets its reply when memory is short, and the window carries on"
       (`{"call":"copy","from":"/home","names":["a"],"into":"/usb"}`, full),
       (move_both, full),
       (`{"call":"discard","from":"/home","names":["a"]}`, full),
-      (`{"call":"answer","operation":1,"question":1,"choice":"skip"}`, full),
+      (`{"call":"answer","operation":1,"question":1,"choice":"skip"}`, ok),
       (cancel, ok),
     )
 
@@ -305,6 +331,7 @@ test "every call gets its reply when memory is short, and the window carries on"
     })
 
     expect lines.first()?.starts_with(reply) == true
-    expect lines.any(line => line.contains(`"outcomes":{"canceled":2}`))
+    outcomes = if call.contains("skip") { `{"skipped":1,"canceled":1}` } else { `{"canceled":2}` }
+    expect lines.any(line => line.contains(`"outcomes":` + outcomes))
   })
 }

@@ -104,7 +104,7 @@ pub spec fn Operation.fits(self, tree: Tree) -> Bool {
 // it is true.
 pub spec fn Operation.has_full_account(self, tree: Tree) -> Bool {
   (every place: TreePath { @account.times_named(place) == Int(@ledger.is_owed(place)) })
-    and every line in @account.lines.items { @ledger.is_true(line, tree) }
+    and every line in @account.lines() { @ledger.is_true(line, tree) }
 }
 
 // True if it has changed only what its order holds, and has taken away no file but those that its
@@ -129,7 +129,6 @@ pub spec fn Operation.has_opened_folders(self) -> Bool { @opened.items.size > 0 
 pub fn Operation.visit_tables(edit self, edit visitor: Visitor) {
   claim @has_books_of(old self)
 
-  @account.visit_tables(edit visitor)
   @jobs.visit(edit visitor)
   @clashes.visit(edit visitor)
   @opened.visit(edit visitor)
@@ -202,8 +201,17 @@ pub fn Operation.handled(self) -> Tally {
   @account.covered.plus(Tally { bytes: @underway?.transfer.bytes_copied else 0 })
 }
 
-// Does the next part of the work, copying at most `byte_limit` bytes.
-pub fn Operation.step(edit self, edit tree: Tree, byte_limit: Size) {
+// Returns the account's new lines, which the caller has to send.
+pub fn Operation.take_lines(edit self) -> List<Line> {
+  claim identical(result, old @account.unsent) and @account.unsent.is_empty()
+  claim @has_books_of(old self)
+
+  @account.take_unsent()
+}
+
+// Does the next part of the work, copying at most `byte_limit` bytes. It takes up nothing new once
+// its unsent lines fill `room` bytes.
+pub fn Operation.step(edit self, edit tree: Tree, byte_limit: Size, room: Int) {
   proved require @fits(tree)
   claim @fits(tree) and @follows(old self, old tree, tree)
 
@@ -216,7 +224,7 @@ pub fn Operation.step(edit self, edit tree: Tree, byte_limit: Size) {
   }
 
   // **The account** is true at every step, so a moved file has arrived. At the end it's whole.
-  claim every line in @account.lines.items { @ledger.is_true(line, tree) }
+  claim every line in @account.lines() { @ledger.is_true(line, tree) }
   claim if @is_finished() { @has_full_account(tree) }
 
   var bytes_left = byte_limit
@@ -224,6 +232,7 @@ pub fn Operation.step(edit self, edit tree: Tree, byte_limit: Size) {
     invariant @fits(tree) and @follows(old self, old tree, tree)
 
     if @underway is none {
+      if @account.unsent_bytes >= room { break }
       job = @take_job() else break
       @do_job(edit tree, job)
     }

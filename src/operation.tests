@@ -1,4 +1,4 @@
-import ./helpers { at, layout_of, tree_of }
+import ./helpers { at, layout_of, plenty, tree_of }
 import ./order { Action }
 
 const docs = "/home/docs/ /home/docs/a=30 /home/docs/old/ /home/docs/old/b=50"
@@ -8,11 +8,11 @@ fn start(tree: Tree, action: Action, from: Str, names: Str) -> Operation {
   Operation(Frozen.of(order), tree)
 }
 
-fn Operation.run(edit self, edit tree: Tree) { @step(edit tree, 1000) }
+fn Operation.run(edit self, edit tree: Tree) { @step(edit tree, 1000, plenty) }
 
 // The account's lines, as in "/home/a copied /usb/a".
 fn Operation.report(self) -> List<Text> {
-  @account.lines.list().map(line => {
+  @account.unsent.map(line => {
     var text = "{line.path} {line.outcome.name}"
     if line.target is some(target) { text.add(" {target}") }
     if line.choice is some(choice) { text.add(" {choice.name}") }
@@ -26,11 +26,11 @@ test "a copy counts its work, and each file appears only once it's whole" {
   var operation = start(tree, :copy_into(at("/usb")), "/home", "docs")
   expect operation.total == Tally { files: 2, folders: 2, bytes: 80 }
 
-  operation.step(edit tree, 79)
+  operation.step(edit tree, 79, plenty)
   expect operation.handled() == Tally { files: 1, folders: 2, bytes: 79 }
   expect layout_of(tree) == "{docs} /usb/docs/ /usb/docs/a=30 /usb/docs/old/"
 
-  operation.step(edit tree, 1)
+  operation.step(edit tree, 1, plenty)
   expect operation.is_finished() and operation.handled() == operation.total
   expect layout_of(tree) == "{docs} {docs.replace("home", "usb")}"
   expect operation.report() == [
@@ -58,7 +58,7 @@ test "a move leaves behind what doesn't fit, and carries on with the rest" {
 test "a move within a volume copies no bytes, and still accounts for each file" {
   var tree = tree_of("{docs} /home/x/")
   var operation = start(tree, :move_into(at("/home/x")), "/home", "docs")
-  operation.step(edit tree, 0)
+  operation.step(edit tree, 0, plenty)
   expect operation.is_finished() and operation.handled() == operation.total
   expect layout_of(tree) == "/home/x/ {docs.replace("home", "home/x")}"
   expect operation.report().has("/home/docs/old/b moved /home/x/docs/old/b")
@@ -94,7 +94,7 @@ test "nothing moves if the destination isn't a folder" {
 test "canceling a move keeps each file whole, on one side or the other" {
   var tree = tree_of("{docs} /home/docs/z=1")
   var operation = start(tree, :move_into(at("/usb")), "/home", "docs")
-  operation.step(edit tree, 79)
+  operation.step(edit tree, 79, plenty)
   operation.cancel(edit tree)
   expect layout_of(tree)
     == "/home/docs/ /home/docs/old/ /home/docs/old/b=50 /home/docs/z=1 /usb/docs/ /usb/docs/a=30 /usb/docs/old/"
@@ -112,7 +112,7 @@ test "canceling a long discard keeps the files that it hasn't reached" {
   var tree = tree_of("/home/docs/")
   for i in 0..max_jobs_per_step { tree.create(at("/home/docs/{i.zero_pad(4)}"), :file(0, "")) }
   var operation = start(tree, :discard, "/home", "docs")
-  operation.step(edit tree, 0)
+  operation.step(edit tree, 0, plenty)
   operation.cancel(edit tree)
   expect layout_of(tree) == "/home/docs/ /home/docs/1999=0"
   expect operation.report().last_items(3)
@@ -166,12 +166,12 @@ test "a folder is replaced all at once, or not at all" {
   var operation = start(tree, :move_into(at("/usb")), "/home", "d")
   operation.run(edit tree)
   operation.answer(1, :replace)
-  operation.step(edit tree, 17)
+  operation.step(edit tree, 17, plenty)
   if each(true, false) {
     operation.cancel(edit tree)
     expect layout_of(tree) == two_folders
   } else {
-    operation.step(edit tree, 1)
+    operation.step(edit tree, 1, plenty)
     expect layout_of(tree) == "/usb/d/ /usb/d/a=9:new /usb/d/b=9"
   }
 
@@ -192,7 +192,7 @@ test "keeping both doesn't take a name that another source needs" {
   tree.create(at("/usb/a (3).txt"), :file(4, ""))
   order = Order(:copy_into(at("/usb")), at("/home"), Set.of(["a.txt", "a (2).txt"]))
   var operation = Operation(Frozen.of(order), tree)
-  operation.step(edit tree, 0)
+  operation.step(edit tree, 0, plenty)
   operation.answer(1, :keep_both)
   operation.run(edit tree)
   expect layout_of(tree)

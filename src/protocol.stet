@@ -1,6 +1,6 @@
 // What goes over the wire. Each message is one line of JSON, and README.md describes them.
 import json { Json }
-import ./account { Account, Line }
+import ./account { Line }
 import ./clash { Choice }
 import ./operation { Question }
 import ./path { Name, TreePath }
@@ -122,14 +122,11 @@ pub fn question_notice(operation: OperationId, question: Question) -> Notice {
 
 const account_page_size = 100
 
-// Returns an operation's last notices, which are the pages of its account and then a summary.
-pub fn closing_notices(operation: OperationId, ending: Ending, account: Account) -> List<Notice> {
+pub fn account_pages(operation: OperationId, lines: [Line]) -> List<Notice> {
   // The pages have every line, in order.
-  claim result.flat_map(notice => notice.account_lines()) == account.lines.items
+  claim result.flat_map(notice => notice.account_lines()) == lines
 
-  lines = account.lines.list()
-  var outcomes = Map<Text, Int>(), notices = List<Notice>()
-  for line in lines { outcomes.increment(line.outcome.name) }
+  var notices = List<Notice>()
   for page in lines.chunks(account_page_size) {
     invariant notices.flat_map(notice => notice.account_lines())
         + _rest.remaining().flat_map(rest => rest)
@@ -138,7 +135,6 @@ pub fn closing_notices(operation: OperationId, ending: Ending, account: Account)
     notices.push(:account(AccountPage { operation, items: copy page }))
   }
 
-  notices.push(:ended(Ended { operation, ending, outcomes }))
   notices
 }
 

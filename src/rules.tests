@@ -5,7 +5,7 @@ import random
 import shared_state { Tx }
 import ./account { Line }
 import ./clash { Choice }
-import ./helpers { at }
+import ./helpers { at, plenty }
 import ./order { Action, Order }
 import ./path { Name }
 import ./protocol { Answer, Asked, Notice }
@@ -248,7 +248,7 @@ fn Desktop.advance(edit self, id: Int) {
   before = listing_of(@state.tree)
   volumes = copy @state.tree.volumes
   var tx = Tx.for_test()
-  @state.advance(edit tx, id, @rng.below(8))
+  @state.advance(edit tx, id, @rng.below(8), @pick([1, 500, plenty]))
   if operation.action.destination() is some(into) {
     // What others had reserved was there both before the step and after it.
     was = volumes.at(into.volume())

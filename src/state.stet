@@ -9,9 +9,8 @@ import ./ledger
 import ./operation { Operation, has_same_files }
 import ./order { Order }
 import ./path { TreePath }
-import ./protocol { Accepted, Answer, Ending, Notice, Progress, Started }
+import ./protocol { Accepted, Answer, Ended, Ending, Notice, Progress, Started }
 import ./refusal { Refusal }
-import ./sequence { Sequence }
 import ./tree { Entry, Tree }
 import ./turns { OperationId, Turns }
 import ./volume { Tally }
@@ -32,7 +31,9 @@ pub shared port Shared = SharedState<State>
 
 // A window is one connection.
 pub type WindowId = distinct Int
-type Outbox = Sequence<Frozen<Notice>>
+
+// This is a plain list, since a full server can't add rows to a table (see memory.stet).
+data Outbox { notices: List<Frozen<Notice>> = [], account_bytes: Int = 0 }
 
 type Submission {
   window: WindowId,
@@ -48,6 +49,7 @@ pub type State {
   submissions: Table<OperationId, Submission> = Table(),
   outboxes: Table<WindowId, Outbox> = Table(),
   windows_opened: Int = 0,
+  pub readonly account_bytes_queued: Int = 0,  // This counts all that ever were, for any window.
 }
   // An operation runs only in its turn, and finds its places as it left them.
   claim every id: OperationId {
@@ -94,7 +96,7 @@ pub fn share(take state: State) -> SharedState<State> {
 
 fn State.visit_tables(edit self, edit visitor: Visitor) {
   visit_submissions(edit @submissions, edit visitor)
-  @outboxes.visit_with_rows(edit visitor, visit_outbox)
+  @outboxes.visit(edit visitor)
   spec visited = self
   @tree.visit_tables(edit visitor)
   proof others_still_fit(visited, @tree, none)
@@ -117,14 +119,12 @@ fn Submission.visit_tables(edit self, edit visitor: Visitor) {
   if edit @operation is some(operation) { operation.visit_tables(edit visitor) }
 }
 
-fn visit_outbox(edit outbox: Outbox, edit visitor: Visitor) { outbox.visit(edit visitor) }
-
 // ## Windows
 
 pub fn State.open_window(edit self) -> WindowId {
   @windows_opened += 1
   window = WindowId(@windows_opened)
-  @outboxes.put(window, Sequence())
+  @outboxes.put(window, Outbox {})
   window
 }
 
@@ -173,18 +173,20 @@ fn State.operations_of(self, window: WindowId) -> List<OperationId> {
   @submissions.keys_where((_, each) => each.window == window)
 }
 
-pub fn State.has_notices(self, window: WindowId) -> Bool { not @outboxes.at(window).is_empty() }
+pub fn State.has_notices(self, window: WindowId) -> Bool {
+  not @outboxes.at(window).notices.is_empty()
+}
 
 pub fn State.take_notices(edit self, window: WindowId) -> List<Frozen<Notice>> {
-  claim identical(result, (old @outboxes).at(window).items)
+  claim identical(result, (old @outboxes).at(window).notices)
 
-  replace(edit @outboxes.at_to_edit(window), Sequence()).list()
+  replace(edit @outboxes.at_to_edit(window), Outbox {}).notices
 }
 
 // The lines of accounts that a window has yet to be sent.
 spec fn State.unsent_lines(self, window: WindowId) -> [Line] {
   if @outboxes.get(window) is some(outbox) {
-    outbox.items.flat_map(notice => notice.account_lines())
+    outbox.notices.flat_map(notice => notice.account_lines())
   } else {
     []
   }
@@ -201,11 +203,13 @@ fn State.tell(edit self, edit tx: Tx, window: WindowId, take notice: Notice) {
   claim @unsent_lines(window) == (old self).unsent_lines(window) + (old notice).account_lines()
   claim identical(self, State { ..old self, outboxes: @outboxes })
 
-  @outboxes.at_to_edit(window).push_back(Frozen.of(notice))
+  @outboxes.at_to_edit(window).notices.push(Frozen.of(notice))
   tx.wake_all(notice_added_for(window))
 }
 
-fn State.is_behind(self, window: WindowId) -> Bool { @outboxes.at(window).size() >= max_backlog }
+fn State.is_behind(self, window: WindowId) -> Bool {
+  @outboxes.at(window).notices.size >= max_backlog
+}
 
 // ## Calls
 
@@ -288,8 +292,9 @@ pub fn State.has_operations(self) -> Bool { not @submissions.is_empty() }
 // Returns the operations that haven't ended, oldest first.
 pub fn State.operations(self) -> List<OperationId> { @submissions.keys().sorted() }
 
-// Takes an operation's next step, if it's still there and its turn has come.
-pub fn State.advance(edit self, edit tx: Tx, id: OperationId, byte_limit: Size) {
+// Takes an operation's next step, if it's still there and its turn has come. It waits for its
+// window to read, if that has `room` bytes of accounts queued.
+pub fn State.advance(edit self, edit tx: Tx, id: OperationId, byte_limit: Size, room: Int) {
   // An operation does nothing before its turn.
   claim if (old @submissions).get(id) is some(submission)
       and submission.operation is none
@@ -301,7 +306,7 @@ pub fn State.advance(edit self, edit tx: Tx, id: OperationId, byte_limit: Size) 
   claim if (old @submissions).get(id) is some(submission)
       and (old @turns).has_turn(id)
       and (old @outboxes).get(submission.window) is some(outbox)
-      and outbox.items.size < max_backlog {
+      and outbox.notices.size < max_backlog {
     Operation.step called
   }
 
@@ -337,14 +342,11 @@ pub fn State.advance(edit self, edit tx: Tx, id: OperationId, byte_limit: Size) 
     @tell(edit tx, window, :started(Started { operation: id, total: @count_work(id) }))
   }
 
-  is_finished = @take_step(id, byte_limit)
+  is_finished = @take_step(id, byte_limit, room - @outboxes.at(window).account_bytes)
   @report_progress(edit tx, id)
+  @send_lines(edit tx, id)
   @ask_new_question(edit tx, id)
-  if is_finished {
-    // The prover needs a long search without this.
-    prove @submissions.get(id)?.operation is some(operation) and @is_work_of(id, operation)
-    @end(edit tx, id, :finished, @take_operation(id))
-  }
+  if is_finished { @end(edit tx, id, :finished) }
 }
 
 spec fn Submission.may_take(self, place: TreePath, file: Entry, tree: Tree) -> Bool {
@@ -359,7 +361,7 @@ spec fn Submission.may_take(self, place: TreePath, file: Entry, tree: Tree) -> B
 }
 
 // Returns true if that was the last.
-fn State.take_step(edit self, id: OperationId, byte_limit: Size) -> Bool {
+fn State.take_step(edit self, id: OperationId, byte_limit: Size, room: Int) -> Bool {
   claim @has_same_others(old self, id)
   claim (old @submissions).get(id)?.operation is some(earlier)
     and @submissions.get(id)?.operation is some(operation)
@@ -372,7 +374,7 @@ fn State.take_step(edit self, id: OperationId, byte_limit: Size) -> Bool {
   }
 
   edit operation = @submissions.at_to_edit(id).running()
-  operation.step(edit @tree, byte_limit)
+  operation.step(edit @tree, byte_limit, room)
   proof { others_still_fit(old self, @tree, id) }
 
   operation.is_finished()
@@ -391,7 +393,9 @@ fn State.stop(edit self, edit tx: Tx, id: OperationId, ending: Ending) {
   claim @keeps_unsent_lines(old self)
 
   operation = @take_canceled(id)
-  @end(edit tx, id, ending, operation)
+  @submissions.at_to_edit(id).operation = operation
+  @send_lines(edit tx, id)
+  @end(edit tx, id, ending)
 }
 
 fn State.take_canceled(edit self, id: OperationId) -> Operation {
@@ -461,25 +465,39 @@ spec fn State.is_work_of(self, id: OperationId, operation: Operation) -> Bool {
     and identical(operation.ledger.order, submission.order.value)
 }
 
-fn State.end(edit self, edit tx: Tx, id: OperationId, ending: Ending, operation: Operation) {
-  // **The account** that's sent names each of the operation's files exactly once, and truly.
-  proved require operation.has_full_account(@tree) and @is_work_of(id, operation)
+fn State.send_lines(edit self, edit tx: Tx, id: OperationId) {
+  // Each new line of the account is queued for the operation's own window.
   claim (old @submissions).get(id) is some(submission)
+    and submission.operation is some(operation)
     and @unsent_lines(submission.window)
-      == (old self).unsent_lines(submission.window) + operation.account.lines.items
+      == (old self).unsent_lines(submission.window) + operation.account.unsent
+
+  edit submission = @submissions.at_to_edit(id)
+  window = submission.window
+  bytes = submission.running().account.unsent_bytes
+  pages = protocol.account_pages(id, submission.running().take_lines())
+  @account_bytes_queued += bytes
+  @outboxes.at_to_edit(window).account_bytes += bytes
+  spec all_pages = pages
+  for done, page in take pages {
+    invariant @unsent_lines(window)
+      == (old self).unsent_lines(window) + all_pages[..done].flat_map(each => each.account_lines())
+
+    @tell(edit tx, window, page)
+  }
+}
+
+fn State.end(edit self, edit tx: Tx, id: OperationId, ending: Ending) {
+  // **The account** that has been sent names each of its files exactly once, and truly.
+  proved require @submissions.get(id)?.operation is some(operation)
+    and operation.has_full_account(@tree)
+    and operation.account.unsent.is_empty()
   claim @keeps_unsent_lines(old self)
   claim identical(@tree, old @tree) and @has_ended_only(old self, id)
 
-  window = @submissions.at(id).window
-  notices = protocol.closing_notices(id, ending, operation.account)
-  spec closing = notices
-  for done, notice in take notices {
-    invariant @unsent_lines(window)
-      == (old self).unsent_lines(window) + closing[..done].flat_map(each => each.account_lines())
-
-    @tell(edit tx, window, notice)
-  }
-
+  submission = @submissions.at(id)
+  outcomes = submission.running().account.outcomes
+  @tell(edit tx, submission.window, :ended(Ended { operation: id, ending, outcomes }))
   @forget(id)
 }
 

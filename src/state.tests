@@ -1,5 +1,5 @@
 import sim
-import ./helpers { at, layout_of, tree_of }
+import ./helpers { at, layout_of, plenty, tree_of }
 import ./order { Action }
 import ./path { Name }
 import ./worker
@@ -9,9 +9,9 @@ fn State.order(edit self, window: WindowId, action: Action, name: Name) -> Opera
   @submit(edit tx, window, Frozen.of(Order(action, at("/home"), Set.of([name])))).operation
 }
 
-fn State.tick(edit self, byte_limit: Size) {
+fn State.tick(edit self, byte_limit: Size, room: Int = plenty) {
   var tx = Tx.for_test()
-  for id in @operations() { @advance(edit tx, id, byte_limit) }
+  for id in @operations() { @advance(edit tx, id, byte_limit, room) }
 }
 
 test "a window can have 100 operations, and the server 1,000" {
@@ -74,6 +74,18 @@ test "a window that's far behind still gets every account" {
   notices = state.take_notices(window)
   expect account_in(notices, 1) == ["/home/long copied"]
   for id in ids { expect account_in(notices, id) == ["/home/nothing failed"] }
+}
+
+test "an operation waits for its window to read, once its lines fill their room" {
+  var state = State(tree_of("/home/d/ /home/d/a=1 /home/d/b=1"))
+  window = state.open_window()
+  id = state.order(window, :copy_into(at("/usb")), "d")
+  for place in ["/home/d", "/home/d/a", "/home/d/b"] {
+    for _ in 0..3 { state.tick(10, room: 1) }
+    expect account_in(state.take_notices(window), id) == ["{place} copied"]
+  }
+
+  expect not state.has_operations()
 }
 
 test "an aborted operation accounts for the files that it hadn't reached" {

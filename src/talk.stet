@@ -44,7 +44,7 @@ pub fn handle_connection(edit connection: listener.Connection) {
   window = Window { id: shared_state.change(Shared, (state, _) => state.open_window()) }
   loop {
     // No call is read until these are sent, so a window that doesn't read can't pile up more work.
-    for notice in shared_state.change(Shared, (state, _) => state.take_notices(window.id)) {
+    for notice in take shared_state.change(Shared, (state, _) => state.take_notices(window.id)) {
       connection.send("{json.encode(notice)}\n")
     }
 

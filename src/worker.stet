@@ -2,6 +2,7 @@
 import shared_state
 import tasks
 import server/config
+import ./memory
 import ./refusal { Refusal }
 import ./state { Shared, State }
 import ./turns { OperationId }
@@ -41,9 +42,10 @@ fn advance(id: OperationId, byte_limit: Size) {
 // The tree stops growing where it does for a call, which leaves memory for accounts and discards.
 fn take_step(id: OperationId, byte_limit: Size) fails Refusal {
   may_grow = config.has_memory_for_growth()
-  shared_state.change(Shared, (state, tx) => {
+  room = memory.account_room()
+  memory.change_if_it_fits((state, tx) => {
     entries_before = state.tree.entries_added
-    state.advance(edit tx, id, byte_limit)
+    state.advance(edit tx, id, byte_limit, room)
     if state.tree.entries_added > entries_before and not may_grow { fail Refusal.server_full }
   })
 }
