@@ -1,6 +1,6 @@
 // One copy, move or discard, carried out a step at a time. While it runs, nothing else may change
 // its sources or its destination.
-part proofs/operation
+part sweep, proofs/operation
 
 import shared_state { Visitor }
 import ./account { Account, Line, Outcome }
@@ -17,25 +17,30 @@ import ./walk { Walk }
 // This keeps a step short when its files take no time, so that other work gets a turn.
 const max_jobs_per_step = 2000
 
-// A source, with everything below it, that's yet to be dealt with.
-type Job = place(Placement) | discard(TreePath)
-
+// A source, with everything below it, that's yet to be copied or moved.
 data Placement { source: TreePath, target: TreePath, choice: Choice? = none }
 
 data Underway { transfer: Transfer, choice: Choice? }
+
+pub type Ending = finished | canceled | aborted
 
 pub type Operation {
   order: Frozen<Order>,
   pub readonly total: Tally = Tally {},
   pub readonly account: Account = Account(),
-  jobs: Sequence<Job> = Sequence(),
+  pub readonly ending: Ending = :finished,  // how it will end, unless it's stopped first
+  // A copy or a move first does its jobs. Whatever else is left to do is a sweep (see sweep.stet).
+  pub readonly is_sweeping: Bool = true,
+  names_reached: Size = 0,  // The order's names before this one have been taken up.
+  walk: Walk = Walk(),      // the source folder that's being swept
+  jobs: Sequence<Placement> = Sequence(),
   underway: Underway? = none,
   // These wait for an answer while the jobs go on. The window is asked about one at a time.
   clashes: Sequence<Clash> = Sequence(),
   questions_answered: Int = 0,
   standing: StandingAnswers = StandingAnswers(),
   // The source folders to remove at the end if they're empty, each before the one that holds it.
-  opened: Sequence<Job> = Sequence(),
+  opened: Sequence<Placement> = Sequence(),
   pub readonly ledger: ProofOnly<Ledger>,
   pub readonly consent: ProofOnly<Consent> = proof_only(Consent {}),
   in_hand: ProofOnly<TreePath?> = proof_only(none),  // the source that's being worked on
@@ -48,9 +53,9 @@ pub type Operation {
       == Int(@ledger.pending.has(source))
   }
   claim every source: TreePath {
-    @opened.items.count(job => job.source() == source) == Int(@ledger.opened.has(source))
+    @opened.items.count(job => job.source == source) == Int(@ledger.opened.has(source))
   }
-  claim every job in @jobs.items { job.is_in(@ledger) }
+  claim every job in @jobs.items { job.is_queued_in(@ledger) }
   claim every clash in @clashes.items { clash_is_in(@ledger, clash) }
   claim if @underway is some(underway) {
     @in_hand == underway.transfer.source and underway.is_in(@ledger)
@@ -74,11 +79,11 @@ pub type Operation {
     )
   }
   claim every job in @jobs.items {
-    is_allowed(@consent, @ledger, job.source(), job.target(), job.choice())
+    is_allowed(@consent, @ledger, job.source, job.target, job.choice)
   }
-  claim every job in @opened.items { job.choice() is not some(:replace) }
-  // A copy has no folders to remove.
-  claim @order.action is not :copy_into(_) or @opened.items.size == 0
+  claim every job in @opened.items { job.choice is not some(:replace) }
+  // Only a move has folders to remove.
+  claim @order.is_move() or @opened.items.size == 0
   claim @standing.is_within(@consent)
   claim every method except [answer] { identical(@consent, old @consent) }
   claim every method {
@@ -141,38 +146,36 @@ pub fn Operation.new(order: Frozen<Order>, tree: Tree) -> Operation {
   claim identical(result.ledger.order, order.value) and identical(result.ledger.found, tree)
   claim result.fits(tree) and not result.has_opened_folders()
 
-  var operation = Operation {
+  var operation = Operation.without_jobs(order, tree)
+  if has_destination(order, tree) { operation.add_jobs(tree) }
+  operation
+}
+
+// Like `new`, for one that's about to be stopped. It takes no memory for each of the order's names.
+pub fn Operation.without_jobs(order: Frozen<Order>, tree: Tree) -> Operation {
+  Operation {
     order,
     total: count(order, tree),
     ledger: proof_only(Ledger { order: order.value, found: tree }),
   }
+}
 
-  for name in order.names {
-    invariant operation.standing.is_empty() and not operation.has_opened_folders()
-    invariant operation.consent.is_empty()
-      and operation.in_hand is none
-      and operation.underway is none
-    invariant identical(operation.ledger.order, order.value)
-      and identical(operation.ledger.found, tree)
-    invariant operation.ledger.has_counted(operation.account.by_path, _rest)
-
-    source = order.from.join(name)
-    if not tree.has(source) {
-      operation.account.add_missing(source)
-      continue
-    }
-
-    match order.action.destination() {
-      none => operation.add_last(:discard(source))
-      some(into) if tree.get(into) is some(:folder) => {
-        operation.add_last(:place(Placement { source, target: into.join(name) }))
-      }
-      some(_) => operation.account.add_all(tree, failure(source, :no_destination))
+fn Operation.add_jobs(edit self, tree: Tree) {
+  into = @order.action.destination() else panic("a discard has no jobs")
+  @is_sweeping = false
+  @names_reached = @order.names.size
+  for name in copy @order.names {
+    source = @order.from.join(name)
+    if tree.has(source) {
+      @add_last(Placement { source, target: into.join(name) })
+    } else {
+      @account.add_missing(source)
     }
   }
+}
 
-  proof ledger.starting(operation.ledger, operation.account.by_path)
-  operation
+fn has_destination(order: Order, tree: Tree) -> Bool {
+  order.action.destination() is some(into) and tree.get(into) is some(:folder)
 }
 
 fn count(order: Order, tree: Tree) -> Tally {
@@ -193,8 +196,10 @@ fn count(order: Order, tree: Tree) -> Tally {
 }
 
 pub fn Operation.is_finished(self) -> Bool {
-  @jobs.is_empty() and @underway is none and @clashes.is_empty()
+  @is_sweeping and not @has_places_left() and @opened.is_empty()
 }
+
+fn Operation.has_queued_sources(self) -> Bool { not (@jobs.is_empty() and @clashes.is_empty()) }
 
 // The part of the total that's been dealt with, whatever the outcome.
 pub fn Operation.handled(self) -> Tally {
@@ -227,23 +232,9 @@ pub fn Operation.step(edit self, edit tree: Tree, byte_limit: Size, room: Int) {
   claim every line in @account.lines() { @ledger.is_true(line, tree) }
   claim if @is_finished() { @has_full_account(tree) }
 
-  var bytes_left = byte_limit
-  for _ in 0..max_jobs_per_step {
-    invariant @fits(tree) and @follows(old self, old tree, tree)
-
-    if @underway is none {
-      if @account.unsent_bytes >= room { break }
-      job = @take_job() else break
-      @do_job(edit tree, job)
-    }
-
-    edit underway = @underway else continue
-    bytes_left -= underway.transfer.advance(bytes_left)
-    if not underway.transfer.is_complete() { break }
-    @finish_transfer(edit tree)
-  }
-
-  if @is_finished() { @remove_emptied_folders(edit tree) }
+  if not @is_sweeping { @do_jobs(edit tree, byte_limit, room) }
+  if @underway is none and not @has_queued_sources() { @is_sweeping = true }
+  if @is_sweeping { @sweep(edit tree, room) }
   proof {
     ledger.lines_are_true(@ledger, @account.by_path, tree)
     losses_are_explained(self, old self, old tree, tree)
@@ -279,33 +270,22 @@ pub spec fn Operation.may_overwrite(self, place: TreePath) -> Bool {
   }
 }
 
-// Stops for good. What's done stays done, and the rest stays as it was.
-pub fn Operation.cancel(edit self, edit tree: Tree) {
-  proved require @fits(tree)
+// Stops for good. What's done stays done, and the rest stays as it was. Its later steps only finish
+// the account, and remove the folders that it has emptied.
+pub fn Operation.stop(edit self, edit tree: Tree, ending: Ending) {
+  proved require @fits(tree) and ending is not :finished
 
-  // **Canceling** adds, changes and removes no file, and leaves a whole account.
-  claim has_same_files(tree, old tree)
-  claim @has_full_account(tree)
-  claim @ledger.confines(old tree, tree)
-  claim (old self).has_opened_folders()
-    or every place: TreePath { tree.get(place) == (old tree).get(place) }
-
-  if @underway.take() is some(underway) {
-    tree.abandon(underway.transfer)
-    proof ledger.changing_elsewhere(@ledger, @account.by_path, old tree, tree)
-    @record_canceled(tree, underway.transfer.source)
+  if @underway.take() is some(Underway { transfer, .. }) {
+    tree.abandon(transfer)
+    @jobs.push_front(Placement { source: transfer.source, target: transfer.target })
+    @in_hand = proof_only(none)
   }
 
-  while @take_any_source() is some(source) {
-    invariant @fits(tree) and @underway is none and identical(@opened.items, old @opened.items)
-
-    @record_canceled(tree, source)
-  }
-
-  @remove_emptied_folders(edit tree)
+  @is_sweeping = true
+  if @ending is :finished { @ending = ending }
 }
 
-// Leaves the tree as `cancel` would, but writes no account, which could take a lot of memory.
+// Leaves the tree as stopping it would, but writes no account, which could take a lot of memory.
 pub fn Operation.abandon(self, edit tree: Tree) {
   proved require @fits(tree)
   claim has_same_files(tree, old tree) and @ledger.confines(old tree, tree)
@@ -315,7 +295,7 @@ pub fn Operation.abandon(self, edit tree: Tree) {
   for folder in @opened.list() {
     invariant has_same_files(tree, old tree) and @ledger.confines(old tree, tree)
 
-    _ = tree.remove_if_empty(folder.source())
+    _ = tree.remove_if_empty(folder.source)
   }
 }
 
@@ -332,6 +312,7 @@ pub fn Operation.question(self) -> Question? {
   // It describes both sides as they were found.
   claim if result is some(question) { describes(@ledger.found, question.clash) }
 
+  if @is_sweeping { return none }
   clash = try @clashes.first()
   choices = Choice.all.filter(choice => clash.offers(@order, choice))
   Question { number: @questions_answered + 1, clash, choices }
@@ -368,7 +349,7 @@ pub fn Operation.answer(edit self, number: Int, choice: Choice, apply_to_all: Bo
 // Turns the clashes that a standing answer covers into jobs.
 fn settle_waiting(
   edit clashes: Sequence<Clash>,
-  edit jobs: Sequence<Job>,
+  edit jobs: Sequence<Placement>,
   standing: StandingAnswers,
   order: Order,
 ) {
@@ -401,38 +382,56 @@ fn settle_waiting(
   }
 }
 
-fn settled(clash: Clash, choice: Choice) -> Job {
-  :place(Placement { source: clash.source, target: clash.target, choice })
+fn settled(clash: Clash, choice: Choice) -> Placement {
+  Placement { source: clash.source, target: clash.target, choice }
 }
 
 // ## Jobs
 
-fn Operation.add_last(edit self, take job: Job) {
-  proved require not @ledger.pending.has(job.source()) and job.is_fresh(@order)
+fn Operation.do_jobs(edit self, edit tree: Tree, byte_limit: Size, room: Int) {
+  var bytes_left = byte_limit
+  for _ in 0..max_jobs_per_step {
+    invariant @fits(tree) and @follows(old self, old tree, tree)
+
+    if @underway is none {
+      if @account.unsent_bytes >= room { break }
+      job = @take_job() else break
+      @do_job(edit tree, job)
+    }
+
+    edit underway = @underway else continue
+    bytes_left -= underway.transfer.advance(bytes_left)
+    if not underway.transfer.is_complete() { break }
+    @finish_transfer(edit tree)
+  }
+}
+
+fn Operation.add_last(edit self, take job: Placement) {
+  proved require not @ledger.pending.has(job.source) and job.is_fresh(@order)
   claim @has_queued(old self, old job)
 
-  @ledger = proof_only(@ledger.with_job(job.source(), job.target()))
+  @ledger = proof_only(@ledger.with_job(job.source, job.target))
   @jobs.push_back(job)
 }
 
-fn Operation.add_first(edit self, take job: Job) {
-  proved require not @ledger.pending.has(job.source()) and job.is_fresh(@order)
+fn Operation.add_first(edit self, take job: Placement) {
+  proved require not @ledger.pending.has(job.source) and job.is_fresh(@order)
   claim @has_queued(old self, old job)
 
-  @ledger = proof_only(@ledger.with_job(job.source(), job.target()))
+  @ledger = proof_only(@ledger.with_job(job.source, job.target))
   @jobs.push_front(job)
 }
 
-fn Operation.take_job(edit self) -> Job? {
+fn Operation.take_job(edit self) -> Placement? {
   proved require @in_hand is none
   claim identical(self, Operation { ..old self, jobs: @jobs, in_hand: @in_hand })
   claim match result {
-    some(job) => @in_hand == job.source() and job.is_in(@ledger) and @may_do(job)
+    some(job) => @in_hand == job.source and job.is_queued_in(@ledger) and @may_do(job)
     none => @in_hand is none and @jobs.items.size == 0
   }
 
   job = try @jobs.pop_front()
-  @in_hand = proof_only(job.source())
+  @in_hand = proof_only(job.source)
   job
 }
 
@@ -442,43 +441,23 @@ fn Operation.take_any_source(edit self) -> TreePath? {
   claim identical(self, Operation { ..old self, jobs: @jobs, clashes: @clashes, in_hand: @in_hand })
   claim @in_hand == result and (result is not none or @ledger.is_idle())
 
-  if @take_job() is some(job) { return job.source() }
+  if @take_job() is some(job) { return job.source }
   clash = try @clashes.pop_front()
   @in_hand = proof_only(clash.source)
   clash.source
 }
 
-fn Operation.do_job(edit self, edit tree: Tree, job: Job) {
-  proved require @is_at(job.source(), tree) and job.is_in(@ledger) and @may_do(job)
+fn Operation.do_job(edit self, edit tree: Tree, job: Placement) {
+  proved require @is_at(job.source, tree) and job.is_queued_in(@ledger) and @may_do(job)
   claim @fits(tree) and @follows(old self, old tree, tree)
 
-  match job {
-    :place(placement) => @place(edit tree, placement) catch reason {
-      @leave(tree, failure(placement.source, reason))
-    }
-    :discard(source) => @discard(edit tree, source)
-  }
-}
-
-fn Operation.discard(edit self, edit tree: Tree, source: TreePath) {
-  proved require @is_at(source, tree) and Job.discard(source).is_in(@ledger)
-  claim @fits(tree) and @follows(old self, old tree, tree)
-
-  if tree.at(source) is :folder {
-    return @open_folder(tree, :discard(source), proof_only(tree))
-  }
-
-  line = Line { path: source, outcome: :discarded }
-  @account.add_all(tree, line)
-  tree.remove(source)
-  proof ledger.discarding(@ledger, (old @account).by_path, old tree, @account.by_path, tree, line)
-  @cross_off(source)
+  @place(edit tree, job) catch reason { @leave(tree, failure(job.source, reason)) }
 }
 
 fn Operation.place(edit self, edit tree: Tree, placement: Placement) fails Refusal {
   proved require @is_at(placement.source, tree)
-    and Job.place(placement).is_in(@ledger)
-    and @may_do(:place(placement))
+    and placement.is_queued_in(@ledger)
+    and @may_do(placement)
   claim @follows(old self, old tree, tree)
   claim if succeeds { @fits(tree) } else { @is_at(placement.source, tree) }
 
@@ -496,7 +475,7 @@ fn Operation.place(edit self, edit tree: Tree, placement: Placement) fails Refus
     some(:replace) => @begin_transfer(edit tree, placement)
     some(:merge) => {
       if tree.at(target) is not :folder { panic("the folder to merge into has gone") }
-      @open_folder(tree, :place(placement), proof_only(tree))
+      @open_folder(tree, placement, proof_only(tree))
     }
     some(:keep_both) => @place_at_free_name(edit tree, @rename(tree, placement))
   }
@@ -523,7 +502,7 @@ fn Operation.place_at_free_name(edit self, edit tree: Tree, placement: Placement
   Placement { source, target, .. } = placement
   if tree.at(source) is :folder and not is_rename(source, target, @order.is_move()) {
     tree.create(target, :folder)
-    @open_folder(tree, :place(placement), proof_only(old tree))
+    @open_folder(tree, placement, proof_only(old tree))
   } else {
     @begin_transfer(edit tree, placement)
   }
@@ -559,23 +538,22 @@ fn Operation.rename(edit self, tree: Tree, placement: Placement) -> Placement fa
 
 // Turns a folder's contents into jobs, now that there's a folder at its target. `before` is the
 // tree without that folder, if it has just been made.
-fn Operation.open_folder(edit self, tree: Tree, folder: Job, before: ProofOnly<Tree>) {
-  proved require @is_at(folder.source(), before)
-    and folder.is_on(@ledger)
-    and folder.choice() is not some(:replace)
-  proved require @ledger.is_ready_to_open(before, tree, folder.source(), folder.target())
+fn Operation.open_folder(edit self, tree: Tree, folder: Placement, before: ProofOnly<Tree>) {
+  proved require @is_at(folder.source, before)
+    and folder.is_in(@ledger)
+    and folder.choice is not some(:replace)
+  proved require @ledger.is_ready_to_open(before, tree, folder.source, folder.target)
   claim @fits(tree) and @follows(old self, before, tree)
 
-  source = folder.source()
+  Placement { source, target, choice } = folder
   proof ledger.pending_is_untouched(@ledger, @account.by_path, before, source)
   children = tree.contents(source)
   @cross_off(source)
-  if folder is :place(placement) and not @order.is_move() {
-    Placement { target, choice, .. } = placement
-    @account.add(:folder, Line { path: placement.source, outcome: :copied, target, choice })
-  } else {
+  if @order.is_move() {
     @ledger = proof_only(Ledger { ..@ledger, opened: @ledger.opened.with_key(source) })
     @opened.push_front(folder)
+  } else {
+    @account.add(:folder, Line { path: source, outcome: :copied, target, choice })
   }
 
   @add_children(folder, children)
@@ -587,15 +565,15 @@ fn Operation.open_folder(edit self, tree: Tree, folder: Job, before: ProofOnly<T
     @account.by_path,
     tree,
     source,
-    folder.target(),
+    target,
     children,
   )
 }
 
-fn Operation.add_children(edit self, folder: Job, children: [TreePath]) {
-  proved require (folder is :discard(_)) == (@order.action is :discard)
+fn Operation.add_children(edit self, folder: Placement, children: [TreePath]) {
+  proved require @order.action is not :discard
   proved require every child in children {
-    child.is_child_of(folder.source()) and not @ledger.pending.has(child)
+    child.is_child_of(folder.source) and not @ledger.pending.has(child)
   }
 
   proved require every j in 0..children.size {
@@ -603,34 +581,30 @@ fn Operation.add_children(edit self, folder: Job, children: [TreePath]) {
   }
 
   claim @has_only_queued(old self)
-  claim @ledger.has_jobs_for(children, (old self).ledger, folder.source(), folder.target())
+  claim @ledger.has_jobs_for(children, (old self).ledger, folder.source, folder.target)
 
   for done, child in reverse children {
     invariant @ledger.has_jobs_for(
       children[done..],
       (old self).ledger,
-      folder.source(),
-      folder.target(),
+      folder.source,
+      folder.target,
     )
 
     @add_first(folder.for_child(child))
   }
 }
 
-fn Job.for_child(self, child: TreePath) -> Job {
-  proved require child.is_child_of(@source())
-  claim result.source() == child and result.target().is_image(child, @source(), @target())
-  claim result.target().has_name_of(child)
+fn Placement.for_child(self, child: TreePath) -> Placement {
+  proved require child.is_child_of(@source)
+  claim result.source == child and result.target.is_image(child, @source, @target)
+  claim result.target.has_name_of(child) and result.choice is none
 
-  match self {
-    :place(folder) =>
-      :place(Placement { source: child, target: child.rebase(folder.source, folder.target) })
-    :discard(_) => :discard(child)
-  }
+  Placement { source: child, target: child.rebase(@source, @target) }
 }
 
 fn Operation.begin_transfer(edit self, edit tree: Tree, placement: Placement) fails Refusal {
-  proved require @may_do(:place(placement))
+  proved require @may_do(placement)
   proved require @is_at(placement.source, tree) and placement.is_in(@ledger)
   claim @follows(old self, old tree, tree)
   claim if succeeds { @fits(tree) } else { @is_at(placement.source, tree) }
@@ -661,64 +635,14 @@ fn Operation.finish_transfer(edit self, edit tree: Tree) {
   @cross_off(line.path)
 }
 
-fn Operation.remove_emptied_folders(edit self, edit tree: Tree) {
-  proved require @fits(tree) and @ledger.is_idle()
-  claim has_same_files(tree, old tree)
-  claim @fits(tree) and @follows(old self, old tree, tree) and @has_full_account(tree)
-  claim (old self).has_opened_folders() or identical(tree, old tree)
-
-  while @opened.pop_front() is some(job) {
-    invariant has_same_files(tree, old tree) and @ledger.is_idle()
-    invariant @fits(tree) and @follows(old self, old tree, tree)
-    invariant (old self).has_opened_folders()
-      or (identical(tree, old tree) and not @has_opened_folders())
-
-    spec before = tree
-    is_empty = tree.remove_if_empty(job.source())
-    line = job.closing_line(is_empty)
-    proof {
-      ledger.lines_are_true(@ledger, @account.by_path, before)
-      ledger.closing(@ledger, @account.by_path, before, tree, Line { ..line, kind: Kind.folder })
-    }
-
-    @account.add(:folder, line)
-    @ledger = proof_only(Ledger { ..@ledger, opened: @ledger.opened.without(line.path) })
-  }
-
-  proof ledger.lines_are_true(@ledger, @account.by_path, tree)
-}
-
-fn Job.closing_line(self, is_empty: Bool) -> Line {
-  match self {
-    :place(folder) => Line {
-      path: folder.source,
-      outcome: if is_empty { :moved } else { :partly_moved },
-      target: folder.target,
-      choice: folder.choice,
-    }
-    :discard(source) => Line {
-      path: source,
-      outcome: if is_empty { :discarded } else { :canceled },
-    }
-  }
-}
-
-fn Job.source(self) -> TreePath {
-  match self {
-    :place(placement) => placement.source
-    :discard(source) => source
-  }
-}
-
 // ## The account
 
 // Accounts for the source in hand, and all below it, which stay where they are.
 fn Operation.leave(edit self, tree: Tree, line: Line) {
   proved require @is_at(line.path, tree)
-    and line.outcome is :skipped | :canceled | :failed
+    and line.outcome is :skipped | :failed
     and line.target is none
   claim @fits(tree) and @follows(old self, tree, tree)
-  claim @underway is none and identical(@opened.items, old @opened.items)
 
   proof ledger.pending_is_untouched(@ledger, @account.by_path, tree, line.path)
   @account.add_all(tree, line)
@@ -728,19 +652,6 @@ fn Operation.leave(edit self, tree: Tree, line: Line) {
 
 fn failure(source: TreePath, reason: Refusal) -> Line {
   Line { path: source, outcome: :failed, reason }
-}
-
-// An operation is also canceled after a step has panicked, perhaps because a bug took its source.
-fn Operation.record_canceled(edit self, tree: Tree, source: TreePath) {
-  proved require @is_at(source, tree)
-  claim @fits(tree) and @underway is none and identical(@opened.items, old @opened.items)
-
-  proof ledger.pending_is_untouched(@ledger, @account.by_path, tree, source)
-  if tree.has(source) {
-    @leave(tree, Line { path: source, outcome: :canceled })
-  } else {
-    @account.add_missing(source)
-  }
 }
 
 // Takes the source in hand off the ledger. This compiles to nothing.

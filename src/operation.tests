@@ -10,6 +10,11 @@ fn start(tree: Tree, action: Action, from: Str, names: Str) -> Operation {
 
 fn Operation.run(edit self, edit tree: Tree) { @step(edit tree, 1000, plenty) }
 
+fn Operation.cancel(edit self, edit tree: Tree) {
+  @stop(edit tree, :canceled)
+  @run(edit tree)
+}
+
 // The account's lines, as in "/home/a copied /usb/a".
 fn Operation.report(self) -> List<Text> {
   @account.unsent.map(line => {
@@ -86,7 +91,7 @@ test "nothing moves if the destination isn't a folder" {
   operation.run(edit tree)
   expect layout_of(tree) == before
   expect operation.report()
-    == ["/home/docs/old failed no_destination", "/home/docs/old/b failed no_destination"]
+    == ["/home/docs/old/b failed no_destination", "/home/docs/old failed no_destination"]
 }
 
 // ## Canceling
@@ -110,13 +115,35 @@ test "canceling a move keeps each file whole, on one side or the other" {
 
 test "canceling a long discard keeps the files that it hasn't reached" {
   var tree = tree_of("/home/docs/")
-  for i in 0..max_jobs_per_step { tree.create(at("/home/docs/{i.zero_pad(4)}"), :file(0, "")) }
+  for i in 0..=max_jobs_per_step { tree.create(at("/home/docs/{i.zero_pad(4)}"), :file(0, "")) }
   var operation = start(tree, :discard, "/home", "docs")
   operation.step(edit tree, 0, plenty)
   operation.cancel(edit tree)
-  expect layout_of(tree) == "/home/docs/ /home/docs/1999=0"
+  expect layout_of(tree) == "/home/docs/ /home/docs/2000=0"
   expect operation.report().last_items(3)
-    == ["/home/docs/1998 discarded", "/home/docs/1999 canceled", "/home/docs canceled"]
+    == ["/home/docs/1999 discarded", "/home/docs/2000 canceled", "/home/docs canceled"]
+}
+
+test "a sweep goes a place at a time when there's no room, and can be canceled anywhere" {
+  var tree = tree_of(docs)
+  var operation = start(tree, :discard, "/home", "docs gone")
+  places = ["/home/docs/a", "/home/docs/old/b", "/home/docs/old", "/home/docs"]
+  steps = each(0..=4)
+  for index in 0..=4 {
+    if index == steps { operation.stop(edit tree, :canceled) }
+    expect not operation.is_finished()
+    operation.step(edit tree, 0, 1)
+    expect operation.report() == [
+      match places.get(index) {
+        some(place) => "{place} {if index < steps { "discarded" } else { "canceled" }}"
+        none => "/home/gone failed missing"
+      },
+    ]
+    _ = operation.take_lines()
+  }
+
+  expect operation.is_finished()
+  for index, place in places { expect tree.has(at(place)) == (index >= steps) }
 }
 
 // ## Clashes

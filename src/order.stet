@@ -53,6 +53,9 @@ fn check_folder_path(folder: TreePath) fails Refusal {
 
 pub fn Order.is_move(self) -> Bool { @action is :move_into(_) }
 
+// Returns the place that one of its names stands for, counting from 0.
+pub fn Order.source(self, index: Size) -> TreePath { @from.join(@names.key_at(index)) }
+
 // ## Overlaps
 // An order holds its sources, its destination, and everything below them. There can be thousands of
 // sources, so these look names up and don't compare each pair of paths.

@@ -2,7 +2,7 @@
 import json { Json }
 import ./account { Line }
 import ./clash { Choice }
-import ./operation { Question }
+import ./operation { Ending, Question }
 import ./path { Name, TreePath }
 import ./refusal { Refusal }
 import ./tree { Content, Entry, Kind }
@@ -103,7 +103,6 @@ pub data Asked {
 
 pub data AccountPage { operation: OperationId, items: List<Line> }
 pub data Ended { operation: OperationId, ending: Ending, outcomes: Map<Text, Int> }
-pub type Ending = finished | canceled | aborted
 pub data Goodbye { reason: GoodbyeReason }
 pub type GoodbyeReason = server_full | shutting_down | too_slow
 

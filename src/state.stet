@@ -6,10 +6,10 @@ import shared_state { SharedState, Table, Tx, Visitor }
 import tasks
 import ./account { Line }
 import ./ledger
-import ./operation { Operation, has_same_files }
+import ./operation { Ending, Operation, has_same_files }
 import ./order { Order }
 import ./path { TreePath }
-import ./protocol { Accepted, Answer, Ended, Ending, Notice, Progress, Started }
+import ./protocol { Accepted, Answer, Ended, Notice, Progress, Started }
 import ./refusal { Refusal }
 import ./tree { Entry, Tree }
 import ./turns { OperationId, Turns }
@@ -346,7 +346,7 @@ pub fn State.advance(edit self, edit tx: Tx, id: OperationId, byte_limit: Size, 
   @report_progress(edit tx, id)
   @send_lines(edit tx, id)
   @ask_new_question(edit tx, id)
-  if is_finished { @end(edit tx, id, :finished) }
+  if is_finished { @end(edit tx, id) }
 }
 
 spec fn Submission.may_take(self, place: TreePath, file: Entry, tree: Tree) -> Bool {
@@ -392,28 +392,15 @@ fn State.stop(edit self, edit tx: Tx, id: OperationId, ending: Ending) {
   claim has_same_files(@tree, old @tree) and @has_ended_only(old self, id)
   claim @keeps_unsent_lines(old self)
 
-  operation = @take_canceled(id)
-  @submissions.at_to_edit(id).operation = operation
-  @send_lines(edit tx, id)
-  @end(edit tx, id, ending)
-}
-
-fn State.take_canceled(edit self, id: OperationId) -> Operation {
-  claim has_same_files(@tree, old @tree) and @has_same_others(old self, id)
-  claim result.has_full_account(@tree) and @is_work_of(id, result)
-
-  var operation = @take_operation(id)
-  spec taken = self
-  operation.cancel(edit @tree)
-  proof others_still_fit(taken, @tree, id)
-  operation
-}
-
-// Takes an operation out of its submission, to end it. One that's still waiting is counted now, so
-// that it too has an account of every file.
-fn State.take_operation(edit self, id: OperationId) -> Operation {
   edit submission = @submissions.at_to_edit(id)
-  submission.operation.take() else Operation(submission.order, @tree)
+  if submission.operation is none {
+    submission.operation = Operation.without_jobs(submission.order, @tree)
+  }
+
+  submission.running().stop(edit @tree, ending)
+  submission.running().step(edit @tree, 0, Int.max_value())
+  @send_lines(edit tx, id)
+  @end(edit tx, id)
 }
 
 fn Submission.running(self) -> edit Operation { @operation else panic("it hasn't started") }
@@ -460,11 +447,6 @@ fn State.ask_new_question(edit self, edit tx: Tx, id: OperationId) {
   @tell(edit tx, window, protocol.question_notice(id, question))
 }
 
-spec fn State.is_work_of(self, id: OperationId, operation: Operation) -> Bool {
-  @submissions.get(id) is some(submission)
-    and identical(operation.ledger.order, submission.order.value)
-}
-
 fn State.send_lines(edit self, edit tx: Tx, id: OperationId) {
   // Each new line of the account is queued for the operation's own window.
   claim (old @submissions).get(id) is some(submission)
@@ -487,7 +469,7 @@ fn State.send_lines(edit self, edit tx: Tx, id: OperationId) {
   }
 }
 
-fn State.end(edit self, edit tx: Tx, id: OperationId, ending: Ending) {
+fn State.end(edit self, edit tx: Tx, id: OperationId) {
   // **The account** that has been sent names each of its files exactly once, and truly.
   proved require @submissions.get(id)?.operation is some(operation)
     and operation.has_full_account(@tree)
@@ -496,8 +478,13 @@ fn State.end(edit self, edit tx: Tx, id: OperationId, ending: Ending) {
   claim identical(@tree, old @tree) and @has_ended_only(old self, id)
 
   submission = @submissions.at(id)
-  outcomes = submission.running().account.outcomes
-  @tell(edit tx, submission.window, :ended(Ended { operation: id, ending, outcomes }))
+  Operation { ending, account, .. } = submission.running()
+  @tell(edit tx, submission.window, :ended(Ended {
+    operation: id,
+    ending,
+    outcomes: account.outcomes,
+  }))
+
   @forget(id)
 }
 

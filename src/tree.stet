@@ -297,9 +297,19 @@ pub fn Tree.remove_if_empty(edit self, folder: TreePath) -> Bool {
   claim @get(folder) == if result { none } else { (old self).get(folder) }
 
   if has_names(@children.at(folder)) { return false }
-  @volume_of(folder).free(Entry.folder.tally())
-  @unlink(folder)
+  @remove_leaf(folder)
   true
+}
+
+// Removes a file or an empty folder.
+pub fn Tree.remove_leaf(edit self, place: TreePath) {
+  claim not @has(place)
+  claim every other: TreePath { other == place or @get(other) == (old self).get(other) }
+
+  if @children.get(place) is some(names) and has_names(names) { panic("the folder isn't empty") }
+  size = @at(place).tally()
+  @volume_of(place).free(size)
+  @unlink(place)
 }
 
 fn Tree.volume_of(edit self, place: TreePath) -> edit Volume { @volumes.at_to_edit(place.volume()) }

@@ -75,32 +75,6 @@ pub proof fn leaving(ledger: Ledger, earlier: Lines, lines: Lines, tree: Tree, t
   prove next.has_true_lines(lines, tree)
 }
 
-pub proof fn discarding(
-  ledger: Ledger,
-  earlier: Lines,
-  before: Tree,
-  lines: Lines,
-  tree: Tree,
-  top: Line,
-) {
-  require ledger.balances(earlier, before),
-    ledger.pending.has(top.path),
-    ledger.order.action is :discard
-  require top.outcome is :discarded, has_added(lines, earlier, before, top)
-  require every place: TreePath {
-    tree.get(place) == if place.is_in(top.path) { none } else { before.get(place) }
-  }
-
-  spec next = ledger.without_job(top.path)
-  claim next.balances(lines, tree) and ledger.allows(earlier, before, lines, tree)
-
-  prove next.has_each_once(lines)
-  prove next.has_sources_intact(tree)
-  prove next.has_targets_apart()
-  prove next.has_targets_clear(tree)
-  prove next.has_true_lines(lines, tree)
-}
-
 pub proof fn transferring(
   ledger: Ledger,
   earlier: Lines,

@@ -1,30 +1,16 @@
 // How an operation's queues are tied to its ledger.
 part of operation
 
-spec fn times_queued(jobs: [Job], clashes: [Clash], source: TreePath) -> Int {
-  jobs.count(job => job.source() == source) + clashes.count(clash => clash.source == source)
+spec fn times_queued(jobs: [Placement], clashes: [Clash], source: TreePath) -> Int {
+  jobs.count(job => job.source == source) + clashes.count(clash => clash.source == source)
 }
 
-spec fn Job.target(self) -> TreePath {
-  match self {
-    :place(placement) => placement.target
-    :discard(source) => source
-  }
-}
-
-// True if the ledger has the same job.
-spec fn Job.is_on(self, books: Ledger) -> Bool {
-  books.pending.get(@source()) == @target()
-    and (self is :discard(_)) == (books.order.action is :discard)
+// A job's target has its source's name, until the job is taken up.
+spec fn Placement.is_queued_in(self, books: Ledger) -> Bool {
+  @is_in(books) and @target.has_name_of(@source)
 }
 
 // True if the job is on the ledger, and its choice is one that could have been offered.
-spec fn Job.is_in(self, books: Ledger) -> Bool {
-  @is_on(books)
-    and @target().has_name_of(@source())
-    and if self is :place(placement) { placement.is_in(books) }
-}
-
 spec fn Placement.is_in(self, books: Ledger) -> Bool {
   books.pending.get(@source) == @target
     and books.order.action is not :discard
@@ -43,12 +29,8 @@ spec fn describes(tree: Tree, clash: Clash) -> Bool {
   tree.get(clash.source) == clash.incoming and tree.get(clash.target) == clash.existing
 }
 
-spec fn Job.choice(self) -> Choice? {
-  if self is :place(placement) { placement.choice } else { none }
-}
-
-spec fn Operation.may_do(self, job: Job) -> Bool {
-  is_allowed(@consent, @ledger, job.source(), job.target(), job.choice())
+spec fn Operation.may_do(self, job: Placement) -> Bool {
+  is_allowed(@consent, @ledger, job.source, job.target, job.choice)
 }
 
 spec fn Underway.is_in(self, books: Ledger) -> Bool {
@@ -58,22 +40,19 @@ spec fn Underway.is_in(self, books: Ledger) -> Bool {
 }
 
 // True if the job suits the order, and has had no clash yet.
-spec fn Job.is_fresh(self, order: Order) -> Bool {
-  @target().has_name_of(@source()) and match self {
-    :place(placement) => placement.choice is none and order.action is not :discard
-    :discard(_) => order.action is :discard
-  }
+spec fn Placement.is_fresh(self, order: Order) -> Bool {
+  @target.has_name_of(@source) and @choice is none and order.action is not :discard
 }
 
-spec fn Job.settles_one_of(
+spec fn Placement.settles_one_of(
   self,
   clashes: [Clash],
   standing: StandingAnswers,
   order: Order,
 ) -> Bool {
-  self is :place(placement) and placement.choice is some(choice) and any clash in clashes {
-    placement.source == clash.source
-      and placement.target == clash.target
+  @choice is some(choice) and any clash in clashes {
+    @source == clash.source
+      and @target == clash.target
       and standing.covers(clash, choice)
       and clash.allows(order, choice)
   }
@@ -89,9 +68,8 @@ spec fn Operation.has_only_queued(self, earlier: Operation) -> Bool {
     and identical(@ledger, Ledger { ..earlier.ledger, pending: @ledger.pending })
 }
 
-spec fn Operation.has_queued(self, earlier: Operation, job: Job) -> Bool {
-  @has_only_queued(earlier)
-    and identical(@ledger, earlier.ledger.with_job(job.source(), job.target()))
+spec fn Operation.has_queued(self, earlier: Operation, job: Placement) -> Bool {
+  @has_only_queued(earlier) and identical(@ledger, earlier.ledger.with_job(job.source, job.target))
 }
 
 proof fn losses_are_explained(operation: Operation, earlier: Operation, before: Tree, tree: Tree) {
