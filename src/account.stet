@@ -25,7 +25,7 @@ pub data Line is Json {
 }
 
 // Roughly the memory that it takes.
-fn Line.bytes(self) -> Int { 128 + @path.size() + (@target?.size() else 0) }
+pub fn Line.bytes(self) -> Int { 128 + @path.size() + (@target?.size() else 0) }
 
 pub type Lines = SpecMap<TreePath, Line>
 

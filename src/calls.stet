@@ -20,9 +20,7 @@ pub fn reply_to(window: WindowId, call: Call) -> Reply {
 // operations, with no accounts.
 fn run_if_it_fits(window: WindowId, call: Call) -> Reply fails Refusal {
   tasks.isolated(() => run(window, call)) catch tasks.StopReport(stop) {
-    // The shared state panics, if it can't grow.
-    is_short = stop.reason is :memory or not config.has_memory_for_growth()
-    if stop.had_side_effect or not is_short { panic("a call was stopped") }
+    if stop.had_side_effect or not memory.caused(stop) { panic("a call was stopped") }
     fail Refusal.server_full
   }
 }

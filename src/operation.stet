@@ -160,6 +160,16 @@ pub fn Operation.without_jobs(order: Frozen<Order>, tree: Tree) -> Operation {
   }
 }
 
+// Returns one that was canceled before its turn, with its whole account.
+pub fn Operation.withdrawn(order: Frozen<Order>, tree: Tree) -> Operation {
+  claim result.has_full_account(tree) and identical(result.ledger.order, order.value)
+
+  var operation = Operation.without_jobs(order, tree)
+  operation.ending = :canceled
+  while operation.has_places_left() { operation.leave_place(tree) }
+  operation
+}
+
 fn Operation.add_jobs(edit self, tree: Tree) {
   into = @order.action.destination() else panic("a discard has no jobs")
   @is_sweeping = false
@@ -198,6 +208,11 @@ fn count(order: Order, tree: Tree) -> Tally {
 pub fn Operation.is_finished(self) -> Bool {
   @is_sweeping and not @has_places_left() and @opened.is_empty()
 }
+
+pub fn Operation.is_stopped(self) -> Bool { @ending is not :finished }
+
+// True if it will touch no more files, and only has its account to finish.
+pub fn Operation.is_winding_down(self) -> Bool { @is_sweeping and not @is_discarding() }
 
 fn Operation.has_queued_sources(self) -> Bool { not (@jobs.is_empty() and @clashes.is_empty()) }
 
@@ -282,7 +297,7 @@ pub fn Operation.stop(edit self, edit tree: Tree, ending: Ending) {
   }
 
   @is_sweeping = true
-  if @ending is :finished { @ending = ending }
+  if not @is_stopped() { @ending = ending }
 }
 
 // Leaves the tree as stopping it would, but writes no account, which could take a lot of memory.

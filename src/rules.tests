@@ -6,6 +6,7 @@ import shared_state { Tx }
 import ./account { Line }
 import ./clash { Choice }
 import ./helpers { at, plenty }
+import ./operation { Ending }
 import ./order { Action, Order }
 import ./path { Name }
 import ./protocol { Answer, Asked, Notice }
@@ -44,6 +45,7 @@ data Watched {
   answers: Map<Text, Choice> = Map(),  // by the source that was asked about
   standing: List<(Kind, Kind, Choice)> = [],
   lines: List<Line> = [],
+  stopped_as: Ending? = none,
 }
 
 fn Watched.overlaps(self, other: Watched) -> Bool {
@@ -242,9 +244,13 @@ fn Desktop.submit(edit self) {
   @watched[id] = Watched { window, action, from, sources, held }
 }
 
+fn Desktop.is_blocked(self, id: Int) -> Bool {
+  @watched.any((other, each) => other < id and each.overlaps(@watched[id]))
+}
+
 fn Desktop.advance(edit self, id: Int) {
   operation = copy @watched[id]
-  is_blocked = @watched.any((other, each) => other < id and each.overlaps(operation))
+  is_blocked = @is_blocked(id)
   before = listing_of(@state.tree)
   volumes = copy @state.tree.volumes
   var tx = Tx.for_test()
@@ -259,6 +265,9 @@ fn Desktop.advance(edit self, id: Int) {
   }
 
   @observe(operation, before)
+  if operation.stopped_as is not none {
+    expect files_in(listing_of(@state.tree)) == files_in(before)
+  }
 
   has_started = not @watched.has(id) or @watched[id].at_start is not none
   expect has_started == not is_blocked
@@ -295,14 +304,19 @@ fn Desktop.cancel_or_abort(edit self, id: Int) {
   operation = copy @watched[id]
   before = listing_of(@state.tree)
   var tx = Tx.for_test()
-  if @rng.below(2) == 0 {
+  is_blocked = @is_blocked(id)
+  ending: Ending = if is_blocked or @rng.below(2) == 0 { :canceled } else { :aborted }
+  if ending is :canceled {
     @state.cancel(edit tx, operation.window, id)
   } else {
     @state.abort(edit tx, id)
   }
 
+  // One that was waiting ends at once. Any other keeps its turn, and goes on with its account.
+  @watched[id].stopped_as = operation.stopped_as else ending
+  @watched[id].question = none
   @observe(operation, before)
-  expect not @watched.has(id) and files_in(listing_of(@state.tree)) == files_in(before)
+  expect @watched.has(id) != is_blocked and files_in(listing_of(@state.tree)) == files_in(before)
 }
 
 fn Desktop.reconnect(edit self) {
@@ -311,7 +325,9 @@ fn Desktop.reconnect(edit self) {
   before = listing_of(@state.tree)
   var canceled = copy @state, tx = Tx.for_test()
   for id, each in @watched {
-    if each.window == window { canceled.cancel(edit tx, window, id) }
+    if each.window != window { continue }
+    canceled.cancel(edit tx, window, id)
+    canceled.advance(edit tx, id, 0, plenty)
   }
 
   // It leaves the tree just as canceling its operations would.
@@ -375,6 +391,7 @@ fn Desktop.read(edit self, notice: Notice, before: Listing, after: Listing) {
     }
     :question(question) => {
       expect @watched[question.operation].question is none
+      expect @watched[question.operation].stopped_as is none
       @watched[question.operation].check_question(question)
       @watched[question.operation].question = question
     }
@@ -385,6 +402,7 @@ fn Desktop.read(edit self, notice: Notice, before: Listing, after: Listing) {
       outcomes = operation.lines.group_by(line => copy line.outcome.name)
       expect ended.outcomes
         == Map.of_pairs(outcomes.map((name, lines) => (copy name, Int(lines.size))))
+      expect ended.ending == (operation.stopped_as else :finished)
       if ended.ending is :finished {
         expect operation.lines.all(line => line.outcome is not :canceled)
         expect operation.handled == operation.total

@@ -275,10 +275,10 @@ pub fn State.answer(edit self, edit tx: Tx, window: WindowId, answer: Answer) fa
 pub fn State.cancel(edit self, edit tx: Tx, window: WindowId, id: OperationId) fails Refusal {
   // Its own window can always cancel an operation, and no other can.
   claim succeeds == ((old @submissions).get(id)?.window == window)
-  claim if succeeds { @has_ended_only(old self, id) } else { identical(self, old self) }
+  claim if succeeds { @has_same_others(old self, id) } else { identical(self, old self) }
 
   @check_owner(window, id)
-  @stop(edit tx, id, :canceled)
+  if @turns.is_due(id) { @stop(edit tx, id, :canceled) } else { @withdraw(edit tx, id) }
 }
 
 fn State.check_owner(self, window: WindowId, id: OperationId) fails Refusal {
@@ -291,6 +291,21 @@ pub fn State.has_operations(self) -> Bool { not @submissions.is_empty() }
 
 // Returns the operations that haven't ended, oldest first.
 pub fn State.operations(self) -> List<OperationId> { @submissions.keys().sorted() }
+
+// Returns one of a window's operations that has nothing left to do but to finish its account.
+pub fn State.next_to_wind_down(self, window: WindowId) -> OperationId? {
+  ids = @submissions.keys_where((_, each) => {
+    each.window == window and each.operation?.is_winding_down() == true
+  })
+
+  ids.min()
+}
+
+// True if an operation adds nothing to the tree, so that aborting it would save no memory.
+pub fn State.only_sweeps(self, id: OperationId) -> Bool {
+  submission = @submissions.get(id) else return false
+  submission.order.action is :discard or submission.operation?.is_sweeping == true
+}
 
 // Takes an operation's next step, if it's still there and its turn has come. It waits for its
 // window to read, if that has `room` bytes of accounts queued.
@@ -339,14 +354,17 @@ pub fn State.advance(edit self, edit tx: Tx, id: OperationId, byte_limit: Size, 
   window = @submissions.get(id)?.window else return
   if @submissions.at(id).operation is none {
     if not @turns.is_due(id) or @is_behind(window) { return }
-    @tell(edit tx, window, :started(Started { operation: id, total: @count_work(id) }))
+    @start(edit tx, id, Operation(@submissions.at(id).order, @tree))
   }
 
   is_finished = @take_step(id, byte_limit, room - @outboxes.at(window).account_bytes)
   @report_progress(edit tx, id)
-  @send_lines(edit tx, id)
-  @ask_new_question(edit tx, id)
-  if is_finished { @end(edit tx, id) }
+  if is_finished {
+    @end(edit tx, id, @take_operation(id))
+  } else {
+    @send_new_lines(edit tx, id)
+    @ask_new_question(edit tx, id)
+  }
 }
 
 spec fn Submission.may_take(self, place: TreePath, file: Entry, tree: Tree) -> Bool {
@@ -380,42 +398,48 @@ fn State.take_step(edit self, id: OperationId, byte_limit: Size, room: Int) -> B
   operation.is_finished()
 }
 
-// Ends an operation whose step couldn't be taken, if it's still there.
+// Stops an operation whose step couldn't be taken, if it's still there and its turn has come.
 pub fn State.abort(edit self, edit tx: Tx, id: OperationId) {
-  claim @has_ended_only(old self, id)
+  claim @has_same_others(old self, id)
 
-  if @submissions.has(id) { @stop(edit tx, id, :aborted) }
+  if @submissions.has(id) and @turns.is_due(id) { @stop(edit tx, id, :aborted) }
 }
 
-// Ends an operation early.
+// Stops an operation early. It keeps its turn while its later steps send the rest of its account.
 fn State.stop(edit self, edit tx: Tx, id: OperationId, ending: Ending) {
-  claim has_same_files(@tree, old @tree) and @has_ended_only(old self, id)
+  claim has_same_files(@tree, old @tree) and @has_same_others(old self, id)
   claim @keeps_unsent_lines(old self)
 
-  edit submission = @submissions.at_to_edit(id)
-  if submission.operation is none {
-    submission.operation = Operation.without_jobs(submission.order, @tree)
+  if @submissions.at(id).operation is none {
+    @start(edit tx, id, Operation.without_jobs(@submissions.at(id).order, @tree))
   }
 
-  submission.running().stop(edit @tree, ending)
-  submission.running().step(edit @tree, 0, Int.max_value())
-  @send_lines(edit tx, id)
-  @end(edit tx, id)
+  @submissions.at_to_edit(id).running().stop(edit @tree, ending)
+}
+
+// Ends an operation that's waiting for its turn. Others may be changing its sources, so its whole
+// account is written at once.
+fn State.withdraw(edit self, edit tx: Tx, id: OperationId) {
+  claim identical(@tree, old @tree) and @has_ended_only(old self, id)
+  claim @keeps_unsent_lines(old self)
+
+  @end(edit tx, id, Operation.withdrawn(@submissions.at(id).order, @tree))
 }
 
 fn Submission.running(self) -> edit Operation { @operation else panic("it hasn't started") }
 
-fn State.count_work(edit self, id: OperationId) -> Tally {
+fn State.start(edit self, edit tx: Tx, id: OperationId, take operation: Operation) {
   proved require @turns.has_turn(id)
-  claim @submissions.get(id)?.operation is some(operation) and operation.consent.is_empty()
+  claim identical(@submissions.get(id)?.operation, some(old operation))
   claim identical(@submissions.get(id)?.order, (old @submissions).get(id)?.order)
   claim identical(@tree, old @tree) and @has_same_others(old self, id)
-  claim @submissions.get(id)?.operation is some(operation)
-    and identical(operation.ledger.found, @tree)
 
-  edit submission = @submissions.at_to_edit(id)
-  submission.operation = Operation(submission.order, @tree)
-  submission.running().total
+  @tell(edit tx, @submissions.at(id).window, :started(Started {
+    operation: id,
+    total: operation.total,
+  }))
+
+  @submissions.at_to_edit(id).operation = operation
 }
 
 fn State.report_progress(edit self, edit tx: Tx, id: OperationId) {
@@ -430,6 +454,7 @@ fn State.report_progress(edit self, edit tx: Tx, id: OperationId) {
   }
 
   if progress.handled == submission.reported or @is_behind(window) { return }
+  if submission.running().is_stopped() { return }
 
   @submissions.at_to_edit(id).reported = progress.handled
   @tell(edit tx, window, :progress(progress))
@@ -447,19 +472,24 @@ fn State.ask_new_question(edit self, edit tx: Tx, id: OperationId) {
   @tell(edit tx, window, protocol.question_notice(id, question))
 }
 
-fn State.send_lines(edit self, edit tx: Tx, id: OperationId) {
+fn State.send_new_lines(edit self, edit tx: Tx, id: OperationId) {
   // Each new line of the account is queued for the operation's own window.
   claim (old @submissions).get(id) is some(submission)
     and submission.operation is some(operation)
     and @unsent_lines(submission.window)
       == (old self).unsent_lines(submission.window) + operation.account.unsent
 
-  edit submission = @submissions.at_to_edit(id)
-  window = submission.window
-  bytes = submission.running().account.unsent_bytes
-  pages = protocol.account_pages(id, submission.running().take_lines())
+  lines = @submissions.at_to_edit(id).running().take_lines()
+  @send_lines(edit tx, id, lines)
+}
+
+fn State.send_lines(edit self, edit tx: Tx, id: OperationId, lines: [Line]) {
+  window = @submissions.at(id).window
+  bytes = lines.sum(line => line.bytes())
   @account_bytes_queued += bytes
   @outboxes.at_to_edit(window).account_bytes += bytes
+
+  pages = protocol.account_pages(id, lines)
   spec all_pages = pages
   for done, page in take pages {
     invariant @unsent_lines(window)
@@ -469,22 +499,28 @@ fn State.send_lines(edit self, edit tx: Tx, id: OperationId) {
   }
 }
 
-fn State.end(edit self, edit tx: Tx, id: OperationId) {
-  // **The account** that has been sent names each of its files exactly once, and truly.
-  proved require @submissions.get(id)?.operation is some(operation)
-    and operation.has_full_account(@tree)
-    and operation.account.unsent.is_empty()
+fn State.take_operation(edit self, id: OperationId) -> Operation {
+  @submissions.at_to_edit(id).operation.take() else panic("it hasn't started")
+}
+
+spec fn State.is_work_of(self, id: OperationId, operation: Operation) -> Bool {
+  @submissions.get(id) is some(submission)
+    and identical(operation.ledger.order, submission.order.value)
+}
+
+fn State.end(edit self, edit tx: Tx, id: OperationId, operation: Operation) {
+  // **The account,** with its last lines, names each of the operation's files exactly once, and
+  // truly.
+  proved require operation.has_full_account(@tree) and @is_work_of(id, operation)
+  claim (old @submissions).get(id) is some(submission)
+    and @unsent_lines(submission.window)
+      == (old self).unsent_lines(submission.window) + operation.account.unsent
   claim @keeps_unsent_lines(old self)
   claim identical(@tree, old @tree) and @has_ended_only(old self, id)
 
-  submission = @submissions.at(id)
-  Operation { ending, account, .. } = submission.running()
-  @tell(edit tx, submission.window, :ended(Ended {
-    operation: id,
-    ending,
-    outcomes: account.outcomes,
-  }))
-
+  @send_lines(edit tx, id, operation.account.unsent)
+  summary = Ended { operation: id, ending: operation.ending, outcomes: operation.account.outcomes }
+  @tell(edit tx, @submissions.at(id).window, :ended(summary))
   @forget(id)
 }
 

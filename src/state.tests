@@ -97,6 +97,7 @@ test "an aborted operation accounts for the files that it hadn't reached" {
 
   var tx = Tx.for_test()
   state.abort(edit tx, id)
+  state.tick(10)
   expect account_in(state.take_notices(window), id).sorted() == [
     if has_started { "/home/d partly_moved" } else { "/home/d canceled" },
     if has_started { "/home/d/a moved" } else { "/home/d/a canceled" },
@@ -104,6 +105,22 @@ test "an aborted operation accounts for the files that it hadn't reached" {
     "/home/d/e canceled",
     "/home/d/e/c canceled",
   ]
+}
+
+test "a canceled operation changes no more files, and keeps its turn until it has ended" {
+  layout = "/home/d/ /home/d/a=1 /home/d/b=1"
+  var state = State(tree_of(layout)), tx = Tx.for_test()
+  window = state.open_window()
+  id = state.order(window, each(Action.move_into(at("/usb")), Action.discard), "d")
+  _ = state.order(state.open_window(), :discard, "d")
+  state.cancel(edit tx, window, id)
+  for place in ["/home/d/a", "/home/d/b", "/home/d"] {
+    expect layout_of(state.tree) == layout
+    state.tick(10, room: 1)
+    expect account_in(state.take_notices(window), id) == ["{place} canceled"]
+  }
+
+  expect layout_of(state.tree) == "/home/d/ /home/d/b=1"
 }
 
 test "a step that panics ends only its own operation, which frees its room" {

@@ -5,11 +5,21 @@ part of operation
 
 // Sweeps until its unsent lines fill `room` bytes.
 fn Operation.sweep(edit self, edit tree: Tree, room: Int) {
-  if @is_discarding() { @discard_places(edit tree, room) } else { @leave_places(tree, room) }
-  if not @has_places_left() { @close_folders(edit tree, room) }
+  limit = @account.covered.entries() + max_jobs_per_step
+  while @account.unsent_bytes < room and not @is_finished() {
+    if not @has_places_left() {
+      @close_folder(edit tree)
+    } else if not @is_discarding() {
+      @leave_place(tree)
+    } else if @account.covered.entries() < limit {
+      @discard_place(edit tree)
+    } else {
+      break
+    }
+  }
 }
 
-fn Operation.is_discarding(self) -> Bool { @order.action is :discard and @ending is :finished }
+fn Operation.is_discarding(self) -> Bool { @order.action is :discard and not @is_stopped() }
 
 fn Operation.has_places_left(self) -> Bool {
   not @walk.is_over() or @names_reached < @order.names.size or @has_queued_sources()
@@ -36,39 +46,28 @@ fn Operation.next_source(edit self) -> TreePath {
   @order.source(@names_reached - 1)
 }
 
-fn Operation.discard_places(edit self, edit tree: Tree, room: Int) {
-  limit = @account.covered.entries() + max_jobs_per_step
-  while @has_places_left() and @account.unsent_bytes < room and @account.covered.entries() < limit {
-    place = @next_place(tree)
-    match tree.get(place) {
-      none => @account.add_missing(place)
-      some(entry) => {
-        tree.remove_leaf(place)
-        @account.add(entry, Line { path: place, outcome: :discarded })
-      }
-    }
+fn Operation.discard_place(edit self, edit tree: Tree) {
+  place = @next_place(tree)
+  entry = copy tree.get(place) else return @account.add_missing(place)
+  tree.remove_leaf(place)
+  @account.add(entry, Line { path: place, outcome: :discarded })
+}
+
+// Accounts for a place that stays as it is.
+fn Operation.leave_place(edit self, tree: Tree) {
+  place = @next_place(tree)
+  entry = tree.get(place) else return @account.add_missing(place)
+  if @order.action is :discard or has_destination(@order, tree) {
+    @account.add(entry, Line { path: place, outcome: :canceled })
+  } else {
+    @account.add(entry, failure(place, :no_destination))
   }
 }
 
-// Accounts for places that stay as they are.
-fn Operation.leave_places(edit self, tree: Tree, room: Int) {
-  is_lost = @order.action is not :discard and not has_destination(@order, tree)
-  while @has_places_left() and @account.unsent_bytes < room {
-    place = @next_place(tree)
-    match tree.get(place) {
-      none => @account.add_missing(place)
-      some(entry) if is_lost => @account.add(entry, failure(place, :no_destination))
-      some(entry) => @account.add(entry, Line { path: place, outcome: :canceled })
-    }
-  }
-}
-
-// Accounts for the folders that a move has opened, and removes those that it has emptied.
-fn Operation.close_folders(edit self, edit tree: Tree, room: Int) {
-  while @account.unsent_bytes < room {
-    Placement { source, target, choice } = @opened.pop_front() else break
-    outcome: Outcome = if tree.remove_if_empty(source) { :moved } else { :partly_moved }
-    @ledger = proof_only(Ledger { ..@ledger, opened: @ledger.opened.without(source) })
-    @account.add(:folder, Line { path: source, outcome, target, choice })
-  }
+// Accounts for a folder that a move has opened, and removes it if it has been emptied.
+fn Operation.close_folder(edit self, edit tree: Tree) {
+  Placement { source, target, choice } = @opened.pop_front() else panic("no folder is open")
+  outcome: Outcome = if tree.remove_if_empty(source) { :moved } else { :partly_moved }
+  @ledger = proof_only(Ledger { ..@ledger, opened: @ledger.opened.without(source) })
+  @account.add(:folder, Line { path: source, outcome, target, choice })
 }

@@ -7,6 +7,7 @@ import server/listener
 import ./calls
 import ./protocol { BadCall, Call, Goodbye, GoodbyeReason, Notice, Reply }
 import ./state { Shared, WindowId, notice_added_for }
+import ./worker
 
 const max_line_size = 1 << 20
 
@@ -44,10 +45,7 @@ pub fn handle_connection(edit connection: listener.Connection) {
   window = Window { id: shared_state.change(Shared, (state, _) => state.open_window()) }
   loop {
     // No call is read until these are sent, so a window that doesn't read can't pile up more work.
-    for notice in take shared_state.change(Shared, (state, _) => state.take_notices(window.id)) {
-      connection.send("{json.encode(notice)}\n")
-    }
-
+    send_notices(edit connection, window.id)
     connection.mark_idle()
     line = wait_for_line(edit connection, window.id) catch :too_long {
       is_call = looks_like_call(connection.buffered())
@@ -64,6 +62,17 @@ pub fn handle_connection(edit connection: listener.Connection) {
     }
 
     send_reply(edit connection, calls.reply_to(window.id, call))
+  }
+}
+
+fn send_notices(edit connection: listener.Connection, window: WindowId) {
+  loop {
+    may_have_more = worker.wind_down(window)
+    for notice in take shared_state.change(Shared, (state, _) => state.take_notices(window)) {
+      connection.send("{json.encode(notice)}\n")
+    }
+
+    if not may_have_more or not tasks.yield_now() { return }
   }
 }
 

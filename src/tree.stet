@@ -151,8 +151,9 @@ fn list_names(names: NameSet) -> List<Name> {
 pub fn Tree.names_from(self, folder: TreePath, first: Str) -> (List<Name>, Text?) {
   names = @children.at(folder)
   rest = name_after(names, first, names.size() / batches_per_folder + 1)
-  batch = names.keys_where((name, _) => name >= first and (rest is not some(end) or name < end))
-  (batch.sorted(), rest)
+  var batch = names.keys_where((name, _) => name >= first and (rest is not some(end) or name < end))
+  batch.sort()
+  (batch, rest)
 }
 
 // Each batch costs a pass over the folder, so this trades time for memory.

@@ -94,7 +94,8 @@ pub fn Walk.next(edit self, tree: Tree) -> TreePath {
 fn Level.take_name(edit self, tree: Tree, folder: TreePath) -> Name? {
   while @batch.is_empty() {
     (names, rest) = tree.names_from(folder, try @rest)
-    @batch = names.reversed()
+    @batch = names
+    @batch.reverse()
     @rest = rest
   }
 

@@ -4,7 +4,7 @@ import tasks
 import server/config
 import ./memory
 import ./refusal { Refusal }
-import ./state { Shared, State }
+import ./state { Shared, State, WindowId }
 import ./turns { OperationId }
 import ./volume { ByteCount }
 
@@ -23,20 +23,34 @@ pub fn run(speed: Speed) {
     byte_limit = (speed + tick) / ticks_per_second
     tick = (tick + 1) % ticks_per_second
     for id in shared_state.read(Shared, State.operations) {
-      advance(id, byte_limit)
-      if not tasks.yield_now() { return }
+      _ = advance(id, byte_limit)
+
+      // Its window takes the new lines now, or they'd use up the room of that window's next one.
+      if tasks.sleep(0s) is not :woke { return }
     }
 
     if tasks.sleep(1s / ticks_per_second) is not :woke { return }
   }
 }
 
-// A step that panics or runs out of memory changes nothing, and ends only its own operation.
-fn advance(id: OperationId, byte_limit: Size) {
+// Takes a step of an operation that only has its account to finish, so that this goes as fast as
+// its window reads. Returns false if there's none, or it has to wait for memory.
+pub fn wind_down(window: WindowId) -> Bool {
+  id = shared_state.read(Shared, state => state.next_to_wind_down(window)) else return false
+  advance(id, 0)
+}
+
+// A step that panics or runs out of memory changes nothing, and stops only its own operation. But a
+// sweep waits for memory, since it needs little, and a discard is the only way to get more.
+fn advance(id: OperationId, byte_limit: Size) -> Bool {
   tasks.isolated(() => take_step(id, byte_limit)) catch stop {
-    Log.line("operation {id} was stopped: {stop}")
-    abort(id)
+    Log.line("a step of operation {id} was stopped: {stop}")
+    is_short = stop is not tasks.StopReport(report) or memory.caused(report)
+    if not (is_short and shared_state.read(Shared, state => state.only_sweeps(id))) { abort(id) }
+    return false
   }
+
+  true
 }
 
 // The tree stops growing where it does for a call, which leaves memory for accounts and discards.
@@ -54,6 +68,6 @@ fn abort(id: OperationId) {
   tasks.isolated(() => {
     shared_state.change(Shared, (state, tx) => state.abort(edit tx, id))
   }) catch stop {
-    Log.line("operation {id} couldn't be ended, so its step will be tried again: {stop}")
+    Log.line("operation {id} couldn't be aborted, so its step will be tried again: {stop}")
   }
 }

@@ -89,7 +89,6 @@ fn hold(edit window: Window, volume: Str) {
 
 // Queues ever smaller discards behind a held volume, until not even the smallest is taken.
 fn fill_with_discards(edit window: Window) {
-  hold(edit window, "/held")
   var count = 1024
   while count > 0 {
     window.send(discard("/held", List.filled_by(count, long_name)))
@@ -141,6 +140,7 @@ fn run(port: net.Port, shape: Shape, filling: Filling, stage: Stage, step: Step)
   if stage is :clashing | :midway { _ = tasks.sleep(200ms) }
   other.send(discard(from, ["nothing", "x"]))
   other.expect_line(`"accepted"`)
+  hold(edit filler, "/held")
   filled = fill_memory(edit filler, "/spare/filler")
   if filling is :discards { fill_with_discards(edit filler) }
 
