@@ -129,7 +129,7 @@ pub spec fn Operation.has_books_of(self, earlier: Operation) -> Bool {
     and @underway == earlier.underway
 }
 
-pub spec fn Operation.has_opened_folders(self) -> Bool { @opened.items.size > 0 }
+pub fn Operation.has_opened_folders(self) -> Bool { not @opened.is_empty() }
 
 pub fn Operation.visit_tables(edit self, edit visitor: Visitor) {
   claim @has_books_of(old self)
@@ -206,7 +206,7 @@ fn count(order: Order, tree: Tree) -> Tally {
 }
 
 pub fn Operation.is_finished(self) -> Bool {
-  @is_sweeping and not @has_places_left() and @opened.is_empty()
+  @is_sweeping and not @has_places_left() and not @has_opened_folders()
 }
 
 pub fn Operation.is_stopped(self) -> Bool { @ending is not :finished }
@@ -300,18 +300,15 @@ pub fn Operation.stop(edit self, edit tree: Tree, ending: Ending) {
   if not @is_stopped() { @ending = ending }
 }
 
-// Leaves the tree as stopping it would, but writes no account, which could take a lot of memory.
-pub fn Operation.abandon(self, edit tree: Tree) {
+// Stops, and closes the next `room` bytes' worth of opened folders, with nobody to tell. Once there
+// are none, the tree is as a cancel would leave it.
+pub fn Operation.abandon(edit self, edit tree: Tree, room: Int) {
   proved require @fits(tree)
-  claim has_same_files(tree, old tree) and @ledger.confines(old tree, tree)
+  claim @fits(tree) and has_same_files(tree, old tree) and @follows(old self, old tree, tree)
 
-  proof ledger.lines_are_true(@ledger, @account.by_path, tree)
-  if @underway is some(underway) { tree.abandon(underway.transfer) }
-  for folder in @opened.list() {
-    invariant has_same_files(tree, old tree) and @ledger.confines(old tree, tree)
-
-    _ = tree.remove_if_empty(folder.source)
-  }
+  @stop(edit tree, :canceled)
+  while @has_opened_folders() and @account.unsent_bytes < room { @close_folder(edit tree) }
+  _ = @take_lines()
 }
 
 pub spec fn has_same_files(now: Tree, before: Tree) -> Bool {

@@ -331,7 +331,7 @@ fn Desktop.reconnect(edit self) {
   }
 
   // It leaves the tree just as canceling its operations would.
-  @state.close_window(window)
+  while not @state.close_window(window, @pick([1, plenty])) {}
   expect files_in(listing_of(@state.tree)) == files_in(before)
   expect listing_of(@state.tree) == listing_of(canceled.tree)
   @watched.retain((_, each) => each.window != window)

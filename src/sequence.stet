@@ -28,22 +28,10 @@ pub fn Sequence.is_empty(self) -> Bool {
   @start == @end
 }
 
-pub fn Sequence.size(self) -> Int {
-  claim result == @items.size
-
-  @end - @start
-}
-
 pub fn Sequence.first(self) -> read T? {
   claim identical(result, @items.first())
 
   if @is_empty() { none } else { @rows.at(@start) }
-}
-
-pub fn Sequence.list(self) -> List<T> {
-  claim identical(result, @items)
-
-  List.filled_by(@end - @start, index => @rows.at(@start + index))
 }
 
 pub fn Sequence.push_back(edit self, take item: T) {
@@ -80,6 +68,6 @@ test "items come off the front, whichever end they went on" {
   sequence.push_back(2)
   sequence.push_front(1)
   sequence.push_back(3)
-  expect sequence.pop_front() == 1 and sequence.list() == [2, 3]
+  expect sequence.pop_front() == 1 and sequence.first() == 2
   expect sequence.pop_front() == 2 and sequence.pop_front() == 3 and sequence.pop_front() is none
 }

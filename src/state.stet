@@ -128,13 +128,16 @@ pub fn State.open_window(edit self) -> WindowId {
   window
 }
 
-// Cancels the window's operations too, since nobody is left to answer for them.
-pub fn State.close_window(edit self, window: WindowId) {
+// Cancels the window's operations too, since nobody is left to answer for them. First it removes
+// the folders that they've emptied, about `room` bytes' worth in a call. Returns true once it's
+// closed.
+pub fn State.close_window(edit self, window: WindowId, room: Int) -> Bool {
   claim every id: OperationId {
-    identical(
-      @submissions.get(id),
-      if (old @submissions).get(id)?.window == window { none } else { (old @submissions).get(id) },
-    )
+    if (old @submissions).get(id)?.window == window {
+      not (result and @submissions.has(id))
+    } else {
+      identical(@submissions.get(id), (old @submissions).get(id))
+    }
   }
 
   ids = @operations_of(window)
@@ -146,22 +149,27 @@ pub fn State.close_window(edit self, window: WindowId) {
       )
     }
 
-    @abandon(id)
+    if not @abandon(id, room) { return false }
   }
 
   @outboxes.remove(window)
+  true
 }
 
-fn State.abandon(edit self, id: OperationId) {
-  claim has_same_files(@tree, old @tree) and @has_ended_only(old self, id)
+// Returns true once it's gone.
+fn State.abandon(edit self, id: OperationId, room: Int) -> Bool {
+  claim has_same_files(@tree, old @tree) and @has_same_others(old self, id)
+  claim if result { not @submissions.has(id) }
 
-  if @submissions.at_to_edit(id).operation.take() is some(operation) {
-    spec taken = self
-    operation.abandon(edit @tree)
-    proof others_still_fit(taken, @tree, id)
+  if edit @submissions.at_to_edit(id).operation is some(operation) {
+    has_folders = operation.has_opened_folders()
+    operation.abandon(edit @tree, room)
+    proof others_still_fit(old self, @tree, id)
+    if has_folders { return false }
   }
 
   @forget(id)
+  true
 }
 
 fn State.operations_of(self, window: WindowId) -> List<OperationId> {

@@ -153,7 +153,7 @@ test "a window that leaves during a move leaves no emptied folders behind" {
   window = state.open_window()
   _ = state.order(window, :move_into(at("/usb")), "d")
   state.tick(10)
-  state.close_window(window)
+  while not state.close_window(window, plenty) {}
   expect layout_of(state.tree)
     == "/home/d/ /home/d/z=50 /usb/d/ /usb/d/e/ /usb/d/e/f/ /usb/d/e/f/a=1"
   expect state.tree.volumes.at("usb").reserved == Tally {}
@@ -175,7 +175,7 @@ fn memory_to_close(action: Action, stage: Stage, file_count: Int) -> Int {
   expect state.has_operations()
 
   before = Sim.bytes_allocated()
-  state.close_window(window)
+  while not state.close_window(window, plenty) {}
   expect not state.has_operations()
   Sim.bytes_allocated() - before
 }

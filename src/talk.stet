@@ -5,6 +5,7 @@ import shared_state
 import tasks
 import server/listener
 import ./calls
+import ./memory
 import ./protocol { BadCall, Call, Goodbye, GoodbyeReason, Notice, Reply }
 import ./state { Shared, WindowId, notice_added_for }
 import ./worker
@@ -32,7 +33,10 @@ fn close_window(id: WindowId) {
 
 fn try_to_close(id: WindowId) -> Bool {
   tasks.isolated(() => {
-    shared_state.change(Shared, (state, _) => state.close_window(id))
+    loop {
+      room = memory.account_room()
+      if shared_state.change(Shared, (state, _) => state.close_window(id, room)) { break }
+    }
   }) catch stop {
     Log.line("a window couldn't be closed, so that will be tried again: {stop}")
     return false
