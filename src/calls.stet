@@ -5,7 +5,7 @@ import server/config
 import ./memory
 import ./order { Action, Order }
 import ./path { TreePath }
-import ./protocol { Call, ListedEntry, Listing, Names, Refused, Reply, VolumeInfo, Volumes }
+import ./protocol { Answer, Call, ListedEntry, Listing, Names, Refused, Reply, VolumeInfo, Volumes }
 import ./refusal { Refusal }
 import ./state { Shared, WindowId }
 import ./tree { Entry, Tree }
@@ -13,13 +13,13 @@ import ./tree { Entry, Tree }
 const listing_page_size = 1000
 
 pub fn reply_to(window: WindowId, call: Call) -> Reply {
-  run_if_it_fits(window, call) catch reason { :refused(Refused { reason }) }
+  if_it_fits(() => run(window, call)) catch reason { :refused(Refused { reason }) }
 }
 
 // A call that runs short of memory is refused. Losing its connection would end all of the window's
 // operations, with no accounts.
-fn run_if_it_fits(window: WindowId, call: Call) -> Reply fails Refusal {
-  tasks.isolated(() => run(window, call)) catch tasks.StopReport(stop) {
+fn if_it_fits(work: concurrent fn() -> Reply fails Refusal) -> Reply fails Refusal {
+  tasks.isolated(work) catch tasks.StopReport(stop) {
     if stop.had_side_effect or not memory.caused(stop) { panic("a call was stopped") }
     fail Refusal.server_full
   }
@@ -34,14 +34,26 @@ fn run(window: WindowId, call: Call) -> Reply fails Refusal {
     :copy_files(files) => submit(window, :copy_into(files.into), files.from, files.names)
     :move_files(files) => submit(window, :move_into(files.into), files.from, files.names)
     :discard(files) => submit(window, :discard, files.from, files.names)
-    :answer(answer) => {
-      shared_state.change(Shared, (state, tx) => state.answer(edit tx, window, answer))
-      :ok
-    }
+    :answer(answer) => take_answer(window, answer)
     :cancel(cancel) => {
       memory.change_if_it_fits((state, tx) => state.cancel(edit tx, window, cancel.operation))
       :ok
     }
+  }
+}
+
+// "Apply to all" may have too many clashes to settle. Refusing it would leave the operation stuck.
+fn take_answer(window: WindowId, answer: Answer) -> Reply fails Refusal {
+  if_it_fits(() => {
+    shared_state.change(Shared, (state, tx) => state.answer(edit tx, window, answer))
+    :ok
+  }) catch :server_full {
+    shared_state.change(Shared, (state, tx) => {
+      state.check_owner(window, answer.operation)
+      state.abort(edit tx, answer.operation)
+    })
+
+    :ok
   }
 }
 

@@ -289,7 +289,7 @@ pub fn State.cancel(edit self, edit tx: Tx, window: WindowId, id: OperationId) f
   if @turns.is_due(id) { @stop(edit tx, id, :canceled) } else { @withdraw(edit tx, id) }
 }
 
-fn State.check_owner(self, window: WindowId, id: OperationId) fails Refusal {
+pub fn State.check_owner(self, window: WindowId, id: OperationId) fails Refusal {
   if @submissions.get(id)?.window != window { fail Refusal.no_such_operation }
 }
 

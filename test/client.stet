@@ -7,7 +7,7 @@ pub type Window { socket: net.Conn, connection: listener.Connection }
 
 pub fn Window.new(port: net.Port) -> Window {
   socket = net.connect("127.0.0.1", port)
-  connection = listener.wrap_outgoing(socket.id(), 120s)
+  connection = listener.wrap_outgoing(socket.id(), 60s)
   Window { socket, connection }
 }
 
