@@ -36,7 +36,11 @@ fn run(window: WindowId, call: Call) -> Reply fails Refusal {
     :discard(files) => submit(window, :discard, files.from, files.names)
     :answer(answer) => take_answer(window, answer)
     :cancel(cancel) => {
-      memory.change_if_it_fits((state, tx) => state.cancel(edit tx, window, cancel.operation))
+      room = memory.spare()
+      shared_state.change(
+        Shared,
+        (state, tx) => state.cancel(edit tx, window, cancel.operation, room),
+      )
       :ok
     }
   }

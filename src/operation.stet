@@ -161,12 +161,18 @@ pub fn Operation.without_jobs(order: Frozen<Order>, tree: Tree) -> Operation {
 }
 
 // Returns one that was canceled before its turn, with its whole account.
-pub fn Operation.withdrawn(order: Frozen<Order>, tree: Tree) -> Operation {
-  claim result.has_full_account(tree) and identical(result.ledger.order, order.value)
+pub fn Operation.withdrawn(order: Frozen<Order>, tree: Tree, room: Int) -> Operation fails Refusal {
+  claim if succeeds {
+    result.has_full_account(tree) and identical(result.ledger.order, order.value)
+  }
 
   var operation = Operation.without_jobs(order, tree)
   operation.ending = :canceled
-  while operation.has_places_left() { operation.leave_place(tree) }
+  while operation.has_places_left() {
+    if operation.account.unsent_bytes >= room { fail Refusal.server_full }
+    operation.leave_place(tree)
+  }
+
   operation
 }
 

@@ -307,7 +307,7 @@ fn Desktop.cancel_or_abort(edit self, id: Int) {
   is_blocked = @is_blocked(id)
   ending: Ending = if is_blocked or @rng.below(2) == 0 { :canceled } else { :aborted }
   if ending is :canceled {
-    @state.cancel(edit tx, operation.window, id)
+    @state.cancel(edit tx, operation.window, id, plenty)
   } else {
     @state.abort(edit tx, id)
   }
@@ -326,7 +326,7 @@ fn Desktop.reconnect(edit self) {
   var canceled = copy @state, tx = Tx.for_test()
   for id, each in @watched {
     if each.window != window { continue }
-    canceled.cancel(edit tx, window, id)
+    canceled.cancel(edit tx, window, id, plenty)
     canceled.advance(edit tx, id, 0, plenty)
   }
 

@@ -49,7 +49,6 @@ pub type State {
   submissions: Table<OperationId, Submission> = Table(),
   outboxes: Table<WindowId, Outbox> = Table(),
   windows_opened: Int = 0,
-  pub readonly account_bytes_queued: Int = 0,  // This counts all that ever were, for any window.
 }
   // An operation runs only in its turn, and finds its places as it left them.
   claim every id: OperationId {
@@ -280,13 +279,20 @@ pub fn State.answer(edit self, edit tx: Tx, window: WindowId, answer: Answer) fa
   @ask_new_question(edit tx, answer.operation)
 }
 
-pub fn State.cancel(edit self, edit tx: Tx, window: WindowId, id: OperationId) fails Refusal {
-  // Its own window can always cancel an operation, and no other can.
-  claim succeeds == ((old @submissions).get(id)?.window == window)
+// One that's still waiting is refused if its account would take more than `room` bytes.
+pub fn State.cancel(edit self, edit tx: Tx, window: WindowId, id: OperationId, room: Int)
+    fails Refusal {
+  // Only its own window can cancel an operation, and that always can once its turn has come.
+  spec is_own = (old @submissions).get(id)?.window == window
+  claim if succeeds { is_own } else { not (is_own and (old @turns).has_turn(id)) }
+  claim (fails :no_such_operation) == not is_own
   claim if succeeds { @has_same_others(old self, id) } else { identical(self, old self) }
 
   @check_owner(window, id)
-  if @turns.is_due(id) { @stop(edit tx, id, :canceled) } else { @withdraw(edit tx, id) }
+  if @turns.is_due(id) { return @stop(edit tx, id, :canceled) }
+
+  // Others may be changing its sources, so its whole account is written at once.
+  @end(edit tx, id, Operation.withdrawn(@submissions.at(id).order, @tree, room))
 }
 
 pub fn State.check_owner(self, window: WindowId, id: OperationId) fails Refusal {
@@ -425,15 +431,6 @@ fn State.stop(edit self, edit tx: Tx, id: OperationId, ending: Ending) {
   @submissions.at_to_edit(id).running().stop(edit @tree, ending)
 }
 
-// Ends an operation that's waiting for its turn. Others may be changing its sources, so its whole
-// account is written at once.
-fn State.withdraw(edit self, edit tx: Tx, id: OperationId) {
-  claim identical(@tree, old @tree) and @has_ended_only(old self, id)
-  claim @keeps_unsent_lines(old self)
-
-  @end(edit tx, id, Operation.withdrawn(@submissions.at(id).order, @tree))
-}
-
 fn Submission.running(self) -> edit Operation { @operation else panic("it hasn't started") }
 
 fn State.start(edit self, edit tx: Tx, id: OperationId, take operation: Operation) {
@@ -493,9 +490,7 @@ fn State.send_new_lines(edit self, edit tx: Tx, id: OperationId) {
 
 fn State.send_lines(edit self, edit tx: Tx, id: OperationId, lines: [Line]) {
   window = @submissions.at(id).window
-  bytes = lines.sum(line => line.bytes())
-  @account_bytes_queued += bytes
-  @outboxes.at_to_edit(window).account_bytes += bytes
+  @outboxes.at_to_edit(window).account_bytes += lines.sum(line => line.bytes())
 
   pages = protocol.account_pages(id, lines)
   spec all_pages = pages

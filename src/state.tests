@@ -113,7 +113,7 @@ test "a canceled operation changes no more files, and keeps its turn until it ha
   window = state.open_window()
   id = state.order(window, each(Action.move_into(at("/usb")), Action.discard), "d")
   _ = state.order(state.open_window(), :discard, "d")
-  state.cancel(edit tx, window, id)
+  state.cancel(edit tx, window, id, plenty)
   for place in ["/home/d/a", "/home/d/b", "/home/d"] {
     expect layout_of(state.tree) == layout
     state.tick(10, room: 1)
@@ -121,6 +121,16 @@ test "a canceled operation changes no more files, and keeps its turn until it ha
   }
 
   expect layout_of(state.tree) == "/home/d/ /home/d/b=1"
+}
+
+test "canceling one that's still waiting needs room for its whole account" {
+  var state = State(tree_of("/home/d/ /home/d/a=1")), tx = Tx.for_test()
+  window = state.open_window()
+  _ = state.order(window, :discard, "d")
+  id = state.order(window, :discard, "d")
+  expect state.cancel(edit tx, window, id, 1) fails :server_full
+  state.cancel(edit tx, window, id, 1000)
+  expect account_in(state.take_notices(window), id) == ["/home/d/a canceled", "/home/d canceled"]
 }
 
 test "a step that panics ends only its own operation, which frees its room" {

@@ -57,7 +57,7 @@ fn advance(id: OperationId, byte_limit: Size) -> Bool {
 fn take_step(id: OperationId, byte_limit: Size) fails Refusal {
   may_grow = config.has_memory_for_growth()
   room = memory.account_room()
-  memory.change_if_it_fits((state, tx) => {
+  shared_state.change(Shared, (state, tx) => {
     entries_before = state.tree.entries_added
     state.advance(edit tx, id, byte_limit, room)
     if state.tree.entries_added > entries_before and not may_grow { fail Refusal.server_full }
