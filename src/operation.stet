@@ -33,6 +33,7 @@ pub type Operation {
   pub readonly is_sweeping: Bool = true,
   names_reached: Size = 0,  // The order's names before this one have been taken up.
   walk: Walk = Walk(),      // the source folder that's being swept
+  discards_left: Int = 0,   // in this tick
   jobs: Sequence<Placement> = Sequence(),
   underway: Underway? = none,
   // These wait for an answer while the jobs go on. The window is asked about one at a time.
@@ -217,8 +218,10 @@ pub fn Operation.is_finished(self) -> Bool {
 
 pub fn Operation.is_stopped(self) -> Bool { @ending is not :finished }
 
-// True if it will touch no more files, and only has its account to finish.
-pub fn Operation.is_winding_down(self) -> Bool { @is_sweeping and not @is_discarding() }
+// True if it can go on as soon as its window has read, without waiting for the next tick.
+pub fn Operation.can_sweep(self) -> Bool {
+  @is_sweeping and (@discards_left > 0 or not @is_discarding())
+}
 
 fn Operation.has_queued_sources(self) -> Bool { not (@jobs.is_empty() and @clashes.is_empty()) }
 
@@ -236,8 +239,14 @@ pub fn Operation.take_lines(edit self) -> List<Line> {
 }
 
 // Does the next part of the work, copying at most `byte_limit` bytes. It takes up nothing new once
-// its unsent lines fill `room` bytes.
-pub fn Operation.step(edit self, edit tree: Tree, byte_limit: Size, room: Int) {
+// its unsent lines fill `room` bytes. A sweep may then go on with more steps in the same tick.
+pub fn Operation.step(
+  edit self,
+  edit tree: Tree,
+  byte_limit: Size,
+  room: Int,
+  is_new_tick: Bool = true,
+) {
   proved require @fits(tree)
   claim @fits(tree) and @follows(old self, old tree, tree)
 
@@ -253,6 +262,7 @@ pub fn Operation.step(edit self, edit tree: Tree, byte_limit: Size, room: Int) {
   claim every line in @account.lines() { @ledger.is_true(line, tree) }
   claim if @is_finished() { @has_full_account(tree) }
 
+  if is_new_tick { @discards_left = max_jobs_per_step }
   if not @is_sweeping { @do_jobs(edit tree, byte_limit, room) }
   if @underway is none and not @has_queued_sources() { @is_sweeping = true }
   if @is_sweeping { @sweep(edit tree, room) }

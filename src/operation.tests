@@ -124,6 +124,19 @@ test "canceling a long discard keeps the files that it hasn't reached" {
     == ["/home/docs/1999 discarded", "/home/docs/2000 canceled", "/home/docs canceled"]
 }
 
+test "a discard keeps to its pace, however many steps a tick takes" {
+  var tree = tree_of("/home/docs/")
+  for i in 0..=max_jobs_per_step { tree.create(at("/home/docs/{i}"), :file(0, "")) }
+  var operation = start(tree, :discard, "/home", "docs")
+  operation.step(edit tree, 0, 1)
+  while operation.can_sweep() {
+    _ = operation.take_lines()
+    operation.step(edit tree, 0, 10_000, is_new_tick: false)
+  }
+
+  expect tree.names_in(at("/home/docs")).size == 1
+}
+
 test "a sweep goes a place at a time when there's no room, and can be canceled anywhere" {
   var tree = tree_of(docs)
   var operation = start(tree, :discard, "/home", "docs gone")

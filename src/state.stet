@@ -306,13 +306,11 @@ pub fn State.has_operations(self) -> Bool { not @submissions.is_empty() }
 // Returns the operations that haven't ended, oldest first.
 pub fn State.operations(self) -> List<OperationId> { @submissions.keys().sorted() }
 
-// Returns one of a window's operations that has nothing left to do but to finish its account.
-pub fn State.next_to_wind_down(self, window: WindowId) -> OperationId? {
-  ids = @submissions.keys_where((_, each) => {
-    each.window == window and each.operation?.is_winding_down() == true
-  })
-
-  ids.min()
+// Returns the oldest of a window's operations that can sweep without waiting for a tick.
+pub fn State.next_to_sweep(self, window: WindowId) -> OperationId? {
+  @submissions
+    .keys_where((_, each) => each.window == window and each.operation?.can_sweep() == true)
+    .min()
 }
 
 // True if an operation adds nothing to the tree, so that aborting it would save no memory.
@@ -323,7 +321,14 @@ pub fn State.only_sweeps(self, id: OperationId) -> Bool {
 
 // Takes an operation's next step, if it's still there and its turn has come. It waits for its
 // window to read, if that has `room` bytes of accounts queued.
-pub fn State.advance(edit self, edit tx: Tx, id: OperationId, byte_limit: Size, room: Int) {
+pub fn State.advance(
+  edit self,
+  edit tx: Tx,
+  id: OperationId,
+  byte_limit: Size,
+  room: Int,
+  is_new_tick: Bool = true,
+) {
   // An operation does nothing before its turn.
   claim if (old @submissions).get(id) is some(submission)
       and submission.operation is none
@@ -371,7 +376,7 @@ pub fn State.advance(edit self, edit tx: Tx, id: OperationId, byte_limit: Size, 
     @start(edit tx, id, Operation(@submissions.at(id).order, @tree))
   }
 
-  is_finished = @take_step(id, byte_limit, room - @outboxes.at(window).account_bytes)
+  is_finished = @take_step(id, byte_limit, room - @outboxes.at(window).account_bytes, is_new_tick)
   @report_progress(edit tx, id)
   if is_finished {
     @end(edit tx, id, @take_operation(id))
@@ -393,7 +398,13 @@ spec fn Submission.may_take(self, place: TreePath, file: Entry, tree: Tree) -> B
 }
 
 // Returns true if that was the last.
-fn State.take_step(edit self, id: OperationId, byte_limit: Size, room: Int) -> Bool {
+fn State.take_step(
+  edit self,
+  id: OperationId,
+  byte_limit: Size,
+  room: Int,
+  is_new_tick: Bool,
+) -> Bool {
   claim @has_same_others(old self, id)
   claim (old @submissions).get(id)?.operation is some(earlier)
     and @submissions.get(id)?.operation is some(operation)
@@ -406,7 +417,7 @@ fn State.take_step(edit self, id: OperationId, byte_limit: Size, room: Int) -> B
   }
 
   edit operation = @submissions.at_to_edit(id).running()
-  operation.step(edit @tree, byte_limit, room)
+  operation.step(edit @tree, byte_limit, room, is_new_tick)
   proof { others_still_fit(old self, @tree, id) }
 
   operation.is_finished()

@@ -5,16 +5,13 @@ part of operation
 
 // Sweeps until its unsent lines fill `room` bytes.
 fn Operation.sweep(edit self, edit tree: Tree, room: Int) {
-  limit = @account.covered.entries() + max_jobs_per_step
-  while @account.unsent_bytes < room and not @is_finished() {
+  while @can_sweep() and @account.unsent_bytes < room and not @is_finished() {
     if not @has_places_left() {
       @close_folder(edit tree)
-    } else if not @is_discarding() {
-      @leave_place(tree)
-    } else if @account.covered.entries() < limit {
+    } else if @is_discarding() {
       @discard_place(edit tree)
     } else {
-      break
+      @leave_place(tree)
     }
   }
 }
@@ -49,6 +46,7 @@ fn Operation.next_source(edit self) -> TreePath {
 fn Operation.discard_place(edit self, edit tree: Tree) {
   place = @next_place(tree)
   entry = copy tree.get(place) else return @account.add_missing(place)
+  @discards_left -= 1
   tree.remove_leaf(place)
   @account.add(entry, Line { path: place, outcome: :discarded })
 }

@@ -71,7 +71,7 @@ pub fn handle_connection(edit connection: listener.Connection) {
 
 fn send_notices(edit connection: listener.Connection, window: WindowId) {
   loop {
-    may_have_more = worker.wind_down(window)
+    may_have_more = worker.sweep_for(window)
     for notice in take shared_state.change(Shared, (state, _) => state.take_notices(window)) {
       connection.send("{json.encode(notice)}\n")
     }

@@ -23,7 +23,7 @@ pub fn run(speed: Speed) {
     byte_limit = (speed + tick) / ticks_per_second
     tick = (tick + 1) % ticks_per_second
     for id in shared_state.read(Shared, State.operations) {
-      _ = advance(id, byte_limit)
+      _ = advance(id, byte_limit, is_new_tick: true)
 
       // Its window takes the new lines now, or they'd use up the room of that window's next one.
       if tasks.sleep(0s) is not :woke { return }
@@ -33,17 +33,17 @@ pub fn run(speed: Speed) {
   }
 }
 
-// Takes a step of an operation that only has its account to finish, so that this goes as fast as
-// its window reads. Returns false if there's none, or it has to wait for memory.
-pub fn wind_down(window: WindowId) -> Bool {
-  id = shared_state.read(Shared, state => state.next_to_wind_down(window)) else return false
-  advance(id, 0)
+// Takes a step between ticks, so that a sweep with little memory isn't slower than its window
+// reads. Returns false if the window has none that can go on.
+pub fn sweep_for(window: WindowId) -> Bool {
+  id = shared_state.read(Shared, state => state.next_to_sweep(window)) else return false
+  advance(id, 0, is_new_tick: false)
 }
 
 // A step that panics or runs out of memory changes nothing, and stops only its own operation. But a
 // sweep waits for memory, since it needs little, and a discard is the only way to get more.
-fn advance(id: OperationId, byte_limit: Size) -> Bool {
-  tasks.isolated(() => take_step(id, byte_limit)) catch stop {
+fn advance(id: OperationId, byte_limit: Size, is_new_tick: Bool) -> Bool {
+  tasks.isolated(() => take_step(id, byte_limit, is_new_tick)) catch stop {
     Log.line("a step of operation {id} was stopped: {stop}")
     is_short = stop is not tasks.StopReport(report) or memory.caused(report)
     if not (is_short and shared_state.read(Shared, state => state.only_sweeps(id))) { abort(id) }
@@ -54,12 +54,12 @@ fn advance(id: OperationId, byte_limit: Size) -> Bool {
 }
 
 // The tree stops growing where it does for a call, which leaves memory for accounts and discards.
-fn take_step(id: OperationId, byte_limit: Size) fails Refusal {
+fn take_step(id: OperationId, byte_limit: Size, is_new_tick: Bool) fails Refusal {
   may_grow = config.has_memory_for_growth()
   room = memory.account_room()
   shared_state.change(Shared, (state, tx) => {
     entries_before = state.tree.entries_added
-    state.advance(edit tx, id, byte_limit, room)
+    state.advance(edit tx, id, byte_limit, room, is_new_tick)
     if state.tree.entries_added > entries_before and not may_grow { fail Refusal.server_full }
   })
 }
