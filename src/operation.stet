@@ -141,22 +141,22 @@ pub fn Operation.visit_tables(edit self, edit visitor: Visitor) {
 }
 
 // Counts the work, and changes nothing yet.
-pub fn Operation.new(order: Frozen<Order>, tree: Tree) -> Operation {
+pub fn Operation.new(order: Frozen<Order>, tree: Tree, room: Int) -> Operation {
   // It inherits nobody's "apply to all".
   claim result.standing.is_empty() and result.consent.is_empty()
   claim identical(result.ledger.order, order.value) and identical(result.ledger.found, tree)
   claim result.fits(tree) and not result.has_opened_folders()
 
-  var operation = Operation.without_jobs(order, tree)
+  var operation = Operation.without_jobs(order, tree, room)
   if has_destination(order, tree) { operation.add_jobs(tree) }
   operation
 }
 
 // Like `new`, for one that's about to be stopped. It takes no memory for each of the order's names.
-pub fn Operation.without_jobs(order: Frozen<Order>, tree: Tree) -> Operation {
+pub fn Operation.without_jobs(order: Frozen<Order>, tree: Tree, room: Int = 0) -> Operation {
   Operation {
     order,
-    total: count(order, tree),
+    total: count(order, tree, room),
     ledger: proof_only(Ledger { order: order.value, found: tree }),
   }
 }
@@ -167,11 +167,11 @@ pub fn Operation.withdrawn(order: Frozen<Order>, tree: Tree, room: Int) -> Opera
     result.has_full_account(tree) and identical(result.ledger.order, order.value)
   }
 
-  var operation = Operation.without_jobs(order, tree)
+  var operation = Operation.without_jobs(order, tree, room)
   operation.ending = :canceled
   while operation.has_places_left() {
     if operation.account.unsent_bytes >= room { fail Refusal.server_full }
-    operation.leave_place(tree)
+    operation.leave_place(tree, room)
   }
 
   operation
@@ -195,7 +195,7 @@ fn has_destination(order: Order, tree: Tree) -> Bool {
   order.action.destination() is some(into) and tree.get(into) is some(:folder)
 }
 
-fn count(order: Order, tree: Tree) -> Tally {
+fn count(order: Order, tree: Tree, room: Int) -> Tally {
   var total = Tally {}
   for name in order.names {
     source = order.from.join(name)
@@ -206,7 +206,7 @@ fn count(order: Order, tree: Tree) -> Tally {
     }
 
     var walk = Walk.through(source)
-    while not walk.is_over() { total = total.plus(tree.at(walk.next(tree)).tally()) }
+    while not walk.is_over() { total = total.plus(tree.at(walk.next(tree, room)).tally()) }
   }
 
   total

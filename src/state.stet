@@ -373,7 +373,7 @@ pub fn State.advance(
   window = @submissions.get(id)?.window else return
   if @submissions.at(id).operation is none {
     if not @turns.is_due(id) or @is_behind(window) { return }
-    @start(edit tx, id, Operation(@submissions.at(id).order, @tree))
+    @start(edit tx, id, Operation(@submissions.at(id).order, @tree, room))
   }
 
   is_finished = @take_step(id, byte_limit, room - @outboxes.at(window).account_bytes, is_new_tick)

@@ -9,9 +9,9 @@ fn Operation.sweep(edit self, edit tree: Tree, room: Int) {
     if not @has_places_left() {
       @close_folder(edit tree)
     } else if @is_discarding() {
-      @discard_place(edit tree)
+      @discard_place(edit tree, room)
     } else {
-      @leave_place(tree)
+      @leave_place(tree, room)
     }
   }
 }
@@ -23,14 +23,14 @@ fn Operation.has_places_left(self) -> Bool {
 }
 
 // Returns a place whose contents have all been returned. It may be a source that isn't there.
-fn Operation.next_place(edit self, tree: Tree) -> TreePath {
+fn Operation.next_place(edit self, tree: Tree, room: Int) -> TreePath {
   if @walk.is_over() {
     source = @next_source()
     if tree.get(source) is not some(:folder) { return source }
     @walk = Walk.through(source)
   }
 
-  @walk.next(tree)
+  @walk.next(tree, room)
 }
 
 fn Operation.next_source(edit self) -> TreePath {
@@ -43,8 +43,8 @@ fn Operation.next_source(edit self) -> TreePath {
   @order.source(@names_reached - 1)
 }
 
-fn Operation.discard_place(edit self, edit tree: Tree) {
-  place = @next_place(tree)
+fn Operation.discard_place(edit self, edit tree: Tree, room: Int) {
+  place = @next_place(tree, room)
   entry = copy tree.get(place) else return @account.add_missing(place)
   @discards_left -= 1
   tree.remove_leaf(place)
@@ -52,8 +52,8 @@ fn Operation.discard_place(edit self, edit tree: Tree) {
 }
 
 // Accounts for a place that stays as it is.
-fn Operation.leave_place(edit self, tree: Tree) {
-  place = @next_place(tree)
+fn Operation.leave_place(edit self, tree: Tree, room: Int) {
+  place = @next_place(tree, room)
   entry = tree.get(place) else return @account.add_missing(place)
   if @order.action is :discard or has_destination(@order, tree) {
     @account.add(entry, Line { path: place, outcome: :canceled })

@@ -147,21 +147,24 @@ fn list_names(names: NameSet) -> List<Name> {
   names.keys()
 }
 
-// Returns a folder's next few names from `first` on, in order, and where the rest of them begin.
-pub fn Tree.names_from(self, folder: TreePath, first: Str) -> (List<Name>, Text?) {
+// Returns a folder's next names from `first` on, in order, and where the rest of them begin. Each
+// call reads the whole folder, so it returns at least a 64th of that, and more if there's `room`.
+pub fn Tree.names_from(self, folder: TreePath, first: Str, room: Int) -> (List<Name>, Text?) {
   names = @children.at(folder)
-  rest = name_after(names, first, names.size() / batches_per_folder + 1)
+  rest = name_after(names, first, 1 + names.size() / 64 + (room / 8192).clamp(0, max_extra_names))
   var batch = names.keys_where((name, _) => name >= first and (rest is not some(end) or name < end))
   batch.sort()
   (batch, rest)
 }
 
-// Each batch costs a pass over the folder, so this trades time for memory.
-const batches_per_folder = 64
+// Every step copies the batch that a walk is holding, so a larger one would be no faster.
+const max_extra_names = 8192
 
 // Returns the name that follows the lowest `count` from `first` on. It holds twice that many at
 // most.
 fn name_after(names: NameSet, first: Str, count: Size) -> Text? {
+  if names.size() <= count { return none }
+
   var lowest = List<Name>(), limit: Text? = none
   names.each((name, _) => {
     if name >= first and (limit is not some(end) or name < end) { lowest.push(name) }

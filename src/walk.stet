@@ -65,8 +65,9 @@ pub fn Walk.is_over(self) -> Bool {
   @levels.is_empty()
 }
 
-// Between calls, the tree may change only where the walk has already been.
-pub fn Walk.next(edit self, tree: Tree) -> TreePath {
+// It's faster if it has `room` bytes to spare. Between calls, the tree may change only where the
+// walk has already been.
+pub fn Walk.next(edit self, tree: Tree, room: Int) -> TreePath {
   require not @is_over()
 
   // It reaches each place once, and passes over none.
@@ -80,7 +81,7 @@ pub fn Walk.next(edit self, tree: Tree) -> TreePath {
   }
 
   loop {
-    name = @levels[@levels.size - 1].take_name(tree, @innermost) else break
+    name = @levels[@levels.size - 1].take_name(tree, @innermost, room) else break
     place = @innermost.join(name)
     if tree.at(place) is not :folder { return place }
     @levels.push(Level { folder: proof_only(place) })
@@ -91,9 +92,9 @@ pub fn Walk.next(edit self, tree: Tree) -> TreePath {
   replace(edit @innermost, @innermost.parent())
 }
 
-fn Level.take_name(edit self, tree: Tree, folder: TreePath) -> Name? {
+fn Level.take_name(edit self, tree: Tree, folder: TreePath, room: Int) -> Name? {
   while @batch.is_empty() {
-    (names, rest) = tree.names_from(folder, try @rest)
+    (names, rest) = tree.names_from(folder, try @rest, room)
     @batch = names
     @batch.reverse()
     @rest = rest

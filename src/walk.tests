@@ -5,7 +5,7 @@ test "a walk gives each folder after its contents, and they may be removed as it
   var walk = Walk.through(at("/home/d")), places = List<Text>()
   removes = each(true, false)
   while not walk.is_over() {
-    place = walk.next(tree)
+    place = walk.next(tree, 0)
     places.push("{place}")
     if removes { tree.remove(place) }
   }
@@ -18,10 +18,11 @@ test "a walk takes a large folder in order, and holds little of it" {
   size = each(0, 1, 63, 64, 65, 640)
   var tree = tree_of("/home/d/"), walk = Walk.through(at("/home/d"))
   for i in 0..size { tree.create(at("/home/d/{i * 7919 % 1000}"), :file(0, "")) }
+  room = each(0, 100_000)
   for expected in tree.contents(at("/home/d")) {
-    expect walk.next(tree) == expected
-    expect walk.levels[0].batch.size <= size / 64
+    expect walk.next(tree, room) == expected
+    expect walk.levels[0].batch.size <= size / 64 + room / 8192
   }
 
-  expect walk.next(tree) == at("/home/d") and walk.is_over()
+  expect walk.next(tree, 0) == at("/home/d") and walk.is_over()
 }
