@@ -49,9 +49,14 @@ pub fn handle_connection(edit connection: listener.Connection) {
   window = Window { id: shared_state.change(Shared, (state, _) => state.open_window()) }
   loop {
     // No call is read until these are sent, so a window that doesn't read can't pile up more work.
-    send_notices(edit connection, window.id)
+    is_sweeping = worker.sweep_for(window.id)
+    for notice in take shared_state.change(Shared, (state, _) => state.take_notices(window.id)) {
+      connection.send("{json.encode(notice)}\n")
+    }
+
+    if is_sweeping { _ = tasks.yield_now() }
     connection.mark_idle()
-    line = wait_for_line(edit connection, window.id) catch :too_long {
+    line = wait_for_line(edit connection, window.id, is_sweeping) catch :too_long {
       is_call = looks_like_call(connection.buffered())
       connection.skip_line()
       send_reply(edit connection, :bad_call(BadCall { problem: "the line is over 1 MiB" }))
@@ -69,26 +74,19 @@ pub fn handle_connection(edit connection: listener.Connection) {
   }
 }
 
-fn send_notices(edit connection: listener.Connection, window: WindowId) {
-  loop {
-    may_have_more = worker.sweep_for(window)
-    for notice in take shared_state.change(Shared, (state, _) => state.take_notices(window)) {
-      connection.send("{json.encode(notice)}\n")
-    }
-
-    if not may_have_more or not tasks.yield_now() { return }
-  }
-}
-
 // A mistake in a call keeps the connection, but a client of some other protocol loses it.
 fn looks_like_call(line: [u8]) -> Bool { line.starts_with("\{") }
 
-// Returns none if there's a notice to send first.
-fn wait_for_line(edit connection: listener.Connection, window: WindowId) -> List<u8>? {
+// Returns none if there's a notice to send first, or a sweep to go on with.
+fn wait_for_line(
+  edit connection: listener.Connection,
+  window: WindowId,
+  is_sweeping: Bool,
+) -> List<u8>? {
   connection.read_line_or(
     max_line_size,
     notice_added_for(window),
-    () => shared_state.read(Shared, state => state.has_notices(window)),
+    () => is_sweeping or shared_state.read(Shared, state => state.has_notices(window)),
   )
 }
 

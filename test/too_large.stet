@@ -1,5 +1,6 @@
 // Runs operations whose accounts are too large for the built server's memory.
 import net
+import tasks
 import ./client { Window, carry, discard, make_file, make_folder }
 import ./report { places_below, read_report }
 import ./scarce { fill_memory, make_long_files, with_server }
@@ -80,7 +81,19 @@ fn one_discard_empties_a_full_server(port: net.Port) {
   window.expect_ok(make_file("/home/room again", 1))
 }
 
+// However slowly it reads, a window is heard while its discard's pages keep coming.
+fn a_slow_window_can_cancel_a_discard(port: net.Port) {
+  var window = Window(port)
+  make_long_files(edit window, "/home/big", 20_000)
+  window.send(discard("/home", ["big"]))
+  window.skip_to(`"notice":"account"`)
+  window.send(`{"call":"cancel","operation":1}`)
+  while not window.receive().contains(`"reply"`) { _ = tasks.sleep(20ms) }
+  window.skip_to(`"ending":"canceled"`)
+}
+
 fn main() {
+  with_server("64M", volumes, a_slow_window_can_cancel_a_discard)
   with_server("64M", volumes, a_full_server_takes_a_cancel)
   with_server("128M", volumes, a_copy_ends_and_gives_up_its_turn)
   with_server("64M", volumes, a_discard_finishes)
