@@ -92,7 +92,29 @@ fn a_slow_window_can_cancel_a_discard(port: net.Port) {
   window.skip_to(`"ending":"canceled"`)
 }
 
+// Each waits for all that came before it, so the line itself is large.
+fn a_long_line_gets_through_a_full_server(port: net.Port) {
+  var first = Window(port), windows = List<Window>()
+  first.expect_ok(make_file("/usb/gate", 1))
+  first.send(carry("copy", "/usb", ["gate"], "/usb"))
+  first.skip_to(`"question":1`)
+  for _ in 0..8 { windows.push(Window(port)) }
+  for edit window in windows {
+    for _ in 0..100 {
+      window.send(carry("copy", "/home", ["nothing"], "/usb"))
+      window.expect_line(`"accepted"`)
+    }
+  }
+
+  _ = fill_memory(edit first, "/home/filler")
+  first.expect_ok(`{"call":"cancel","operation":1}`)
+  for edit window in windows {
+    for _ in 0..100 { window.expect_account("failed", 1) }
+  }
+}
+
 fn main() {
+  with_server("64M", volumes, a_long_line_gets_through_a_full_server)
   with_server("64M", volumes, a_slow_window_can_cancel_a_discard)
   with_server("64M", volumes, a_full_server_takes_a_cancel)
   with_server("128M", volumes, a_copy_ends_and_gives_up_its_turn)
