@@ -190,6 +190,26 @@ fn memory_to_close(action: Action, stage: Stage, file_count: Int) -> Int {
   Sim.bytes_allocated() - before
 }
 
+// Returns the memory that it takes to end the first in a line, on a draft of the state.
+fn memory_to_leave(line_size: Int, ending: Ending) -> Int {
+  var state = State(tree_of("")), tx = Tx.for_test()
+  window = state.open_window()
+  id = state.order(window, :discard, "a")
+  for _ in 1..line_size { _ = state.order(state.open_window(), :discard, "a") }
+  var draft = copy state
+  before = Sim.bytes_allocated()
+  if ending is :canceled { draft.cancel(edit tx, window, id, plenty) }
+  if ending is :aborted { draft.abort(edit tx, id) }
+  draft.advance(edit tx, id, 0, plenty)
+  used = Sim.bytes_allocated() - before
+  expect draft.operations() == state.operations()[1..]
+  used
+}
+
+test "ending an operation takes little memory for each one that's waiting" {
+  expect memory_to_leave(200, each(Ending.all)) < 200 * 200
+}
+
 // A cleanup that runs out of memory would leave its operations holding their places.
 test "closing a window takes no memory for the files that its operations hadn't reached" {
   action = each(Action.copy_into(at("/usb")), Action.move_into(at("/usb")), Action.discard)
