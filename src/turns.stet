@@ -5,17 +5,20 @@ import ./path { TreePath }
 
 pub type OperationId = Int
 
-data Ticket { order: Frozen<Order>, waits_for: Set<OperationId> }
+// `behind` has the overlapping operations that were in the line when it joined. It never changes,
+// so that leaving doesn't copy it, which a full server has no room for.
+data Ticket { order: Frozen<Order>, behind: Frozen<Set<OperationId>> }
 
 pub type Turns { tickets: Map<OperationId, Ticket> = Map(), last_id: OperationId = 0 }
   claim every id, _ in @tickets { id <= @last_id }
   // An operation waits for exactly the earlier ones that overlap it and haven't left.
   claim every id, ticket in @tickets {
     every other: OperationId {
-      ticket.waits_for.has(other)
-        == (other < id
-          and @tickets.get(other) is some(earlier)
-          and earlier.order.shares_a_place_with(ticket.order))
+      if @tickets.get(other) is some(earlier) {
+        ticket.behind.has(other) == (other < id and earlier.order.shares_a_place_with(ticket.order))
+      } else {
+        other < id or not ticket.behind.has(other)
+      }
     }
   }
 
@@ -26,7 +29,8 @@ pub spec fn Turns.has(self, id: OperationId, order: Order) -> Bool {
 pub spec fn Turns.has_ticket(self, id: OperationId) -> Bool { @tickets.has(id) }
 
 pub spec fn Turns.has_turn(self, id: OperationId) -> Bool {
-  @tickets.get(id) is some(ticket) and ticket.waits_for.is_empty()
+  @tickets.get(id) is some(ticket)
+    and every other: OperationId { not (ticket.behind.has(other) and @tickets.has(other)) }
 }
 
 // True if an operation has kept its place in the line, and its turn if it had that.
@@ -45,20 +49,20 @@ pub fn Turns.join(edit self, order: Frozen<Order>) -> OperationId {
   claim @has(result, order.value) and not (old @tickets).has(result)
   claim every id: OperationId { id == result or @keeps(old self, id) }
 
-  var waits_for = Set<OperationId>()
+  var behind = Set<OperationId>()
   for id, earlier in @tickets {
     invariant every other: OperationId {
-      waits_for.has(other)
+      behind.has(other)
         == (not _rest.has(other)
           and @tickets.get(other) is some(seen)
           and seen.order.shares_a_place_with(order))
     }
 
-    if earlier.order.overlaps(order) { waits_for.add(id) }
+    if earlier.order.overlaps(order) { behind.add(id) }
   }
 
   @last_id += 1
-  @tickets[@last_id] = Ticket { order, waits_for }
+  @tickets[@last_id] = Ticket { order, behind: Frozen.of(behind) }
   @last_id
 }
 
@@ -67,17 +71,16 @@ pub fn Turns.leave(edit self, id: OperationId) {
   claim every other: OperationId { other == id or @keeps(old self, other) }
 
   @tickets.swap_remove(id)
-  for _, edit ticket in @tickets { ticket.waits_for.swap_remove(id) }
 }
 
 pub fn Turns.is_due(self, id: OperationId) -> Bool {
   claim result == @has_turn(id)
 
-  @tickets[id].waits_for.is_empty()
+  not @tickets[id].behind.any(other => @tickets.has(other))
 }
 
 pub fn Turns.waits_for(self, id: OperationId) -> List<OperationId> {
-  @tickets[id].waits_for.keys().sorted()
+  @tickets[id].behind.keys().filter(other => @tickets.has(other)).sorted()
 }
 
 // Two operations that overlap are never both due, and the oldest always is, so the line can't jam.
