@@ -14,6 +14,9 @@ fn State.tick(edit self, byte_limit: Size, room: Int = plenty) {
   for id in @operations() { @advance(edit tx, id, byte_limit, room) }
 }
 
+// Only a bug could do this.
+pub fn swap_tree(edit state: State, take tree: Tree) -> Tree { replace(edit state.tree, tree) }
+
 test "a window can have 100 operations, and the server 1,000" {
   var state = State(tree_of(""))
   for i in 0..10 {
