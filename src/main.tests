@@ -91,6 +91,15 @@ test "a mistaken call keeps the connection, and another protocol loses it" with 
   })
 }
 
+test "a name may have any control character but ASCII's" with scenarios {
+  with_server(() => {
+    for name in ["\u{80}", "\u{9f}"] { make_file("/home/{name}", 1) }
+    expect names_in("/home") == ["\u{80}", "\u{9f}"]
+    expect send("a", `{"call":"discard","from":"/home","names":["\u007f"]}`)[0]
+      .contains("with no slash or ASCII control character")
+  })
+}
+
 test "a line that's too long is refused, and the next call is served" with scenarios {
   with_server(() => {
     lines = "\{{" ".repeat(1 << 20)}}\n" + `{"call":"make_folder","path":"/home/a"}`

@@ -5,7 +5,8 @@ pub const max_name_size = 255
 pub const max_path_size = 1024
 
 pub type Name = Text
-  where is_name(it), "must be 1 to 255 bytes, with no slash or control character, and not . or .."
+  where is_name(it),
+    "must be 1 to 255 bytes, with no slash or ASCII control character, and not . or .."
 
 pub fn is_name(text: Str) -> Bool {
   1 <= text.size <= max_name_size
