@@ -1,16 +1,17 @@
 // What the proofs know of an operation: the tree as it found it, and where each source has got to.
-// None of this is compiled. Each thing that an operation can do has a lemma in proofs/ledger.stet.
-part proofs/ledger
+// None of this is compiled. Each thing that an operation can do has a lemma in proofs/.
+part proofs/ledger, proofs/sweep
 
 import ./account { Line, Lines, has_added }
 import ./order { Order }
 import ./path { Name, TreePath }
 import ./tree { Tree }
+import ./walk { Walk }
 
 pub spec data Ledger {
   order: Order,
   found: Tree,  // the tree when the operation was counted
-  // The sources that are yet to be dealt with, each with its target. A discard's is itself.
+  // The sources that are yet to be dealt with, each with its target.
   pending: SpecMap<TreePath, TreePath> = SpecMap<TreePath, TreePath>(),
   opened: SpecSet<TreePath> = SpecSet<TreePath>(),  // the folders that get their lines at the end
 }
@@ -41,6 +42,14 @@ pub spec fn Ledger.is_true(self, line: Line, tree: Tree) -> Bool {
         :partly_moved => false
       }
     }
+}
+
+pub spec fn Ledger.has_only_true_lines(self, lines: Lines, tree: Tree) -> Bool {
+  every place: TreePath {
+    if lines.get(place) is some(line) {
+      line.path == place and @is_owed(place) and @is_true(line, tree)
+    }
+  }
 }
 
 // True if the only files that have gone or changed are those that the lines tell of.
@@ -181,6 +190,56 @@ spec fn Ledger.has_true_lines(self, lines: Lines, tree: Tree) -> Bool {
   }
 }
 
+// ## What holds during a sweep
+
+pub spec data Sweep { ledger: Ledger, walk: Walk, names_reached: Int }
+
+pub spec fn Sweep.balances(self, lines: Lines, tree: Tree) -> Bool {
+  opaque
+  @has_each_once(lines) and @has_rest_intact(tree) and @ledger.has_only_true_lines(lines, tree)
+}
+
+// Counts the ways in which it has yet to come to a place.
+spec fn Sweep.times_ahead(self, place: TreePath) -> Int {
+  Int(@walk.has_ahead(place))
+    + Int(@ledger.order.has_in_sources_from(@names_reached, place))
+    + Int(@ledger.has_pending_above(place))
+}
+
+spec fn Ledger.has_pending_above(self, place: TreePath) -> Bool {
+  any source: TreePath { @pending.has(source) and place.is_in(source) }
+}
+
+// Whatever is owed a line has one, or is opened, or is still ahead, and only one of those.
+spec fn Sweep.has_each_once(self, lines: Lines) -> Bool {
+  opaque
+  (every place: TreePath {
+    spec times = Int(lines.has(place)) + Int(@ledger.opened.has(place)) + @times_ahead(place)
+    times <= 1
+      and (times == 1 or not @ledger.is_owed(place))
+      and if @ledger.opened.has(place) {
+        @ledger.is_owed(place) and @ledger.found.get(place) is some(:folder)
+      }
+  })
+    and every source: TreePath {
+      if @ledger.pending.has(source) {
+        @ledger.is_owed(source) and every other: TreePath {
+          other == source or not (@ledger.pending.has(other) and other.is_in(source))
+        }
+      }
+    }
+}
+
+// What's ahead is as it was found, and the walk will reach just what's owed a line.
+spec fn Sweep.has_rest_intact(self, tree: Tree) -> Bool {
+  opaque
+  every place: TreePath {
+    (if @times_ahead(place) > 0 {
+      @ledger.order.has_in_sources(place) and tree.get(place) == @ledger.found.get(place)
+    }) and if @walk.has_ahead(place) { @walk.will_reach(place, tree) == @ledger.is_owed(place) }
+  }
+}
+
 // ## Its changes
 
 pub spec fn Ledger.with_job(self, source: TreePath, target: TreePath) -> Ledger {
@@ -218,24 +277,15 @@ pub spec fn Ledger.has_jobs_for(
 }
 
 // True if there's a folder at the target, which has just been made or else isn't a source.
-pub spec fn Ledger.is_ready_to_open(
-  self,
-  before: Tree,
-  tree: Tree,
-  folder: TreePath,
-  target: TreePath,
-) -> Bool {
+pub spec fn Ledger.is_ready_to_open(self, before: Tree, tree: Tree, target: TreePath) -> Bool {
   (every place: TreePath { place == target or tree.get(place) == before.get(place) })
     and tree.get(target) is some(:folder)
-    and if @order.action is :discard {
-      target == folder and before.get(folder) is some(:folder)
-    } else {
-      not before.has(target)
-        or (before.get(target) is some(:folder) and not @order.has_in_sources(target))
-    }
+    and @order.action is not :discard
+    and (not before.has(target)
+      or (before.get(target) is some(:folder) and not @order.has_in_sources(target)))
 }
 
-// True if each name that has been counted is pending, or else has failed with all that's below it.
+// True if each name that has been counted is pending, or else is missing and has its line.
 pub spec fn Ledger.has_counted(self, lines: Lines, uncounted: SpecSet<Name>) -> Bool {
   (every place: TreePath { not @opened.has(place) })
     and (every place: TreePath {
@@ -243,32 +293,25 @@ pub spec fn Ledger.has_counted(self, lines: Lines, uncounted: SpecSet<Name>) -> 
         @found.has(place) and any name in @order.names {
           not uncounted.has(name)
             and place.is_named(@order.from, name)
-            and match @order.action.destination() {
-              some(into) => target.is_named(into, name) and @found.has(into)
-              none => target == place
-            }
+            and @order.action.destination() is some(into)
+            and target.is_named(into, name)
+            and @found.has(into)
         }
       }
     })
     and (every place: TreePath {
       if lines.get(place) is some(line) {
         line.path == place
-          and line.outcome is :failed
-          and line.kind == @found.kind_at(place)
-          and @is_owed(place)
-          and (every source: TreePath { not (@pending.has(source) and place.is_in(source)) })
+          and line.kind is none
+          and not @found.has(place)
           and any name in @order.names {
-            not uncounted.has(name) and (@order.from.names() + [name]).is_prefix_of(place.names())
+            not uncounted.has(name) and place.is_named(@order.from, name)
           }
       }
     })
     and every name in @order.names {
-      every place: TreePath {
-        if not uncounted.has(name)
-            and @is_owed(place)
-            and (@order.from.names() + [name]).is_prefix_of(place.names()) {
-          lines.has(place) or any source: TreePath { @pending.has(source) and place.is_in(source) }
-        }
+      uncounted.has(name) or any source: TreePath {
+        source.is_named(@order.from, name) and (lines.has(source) or @pending.has(source))
       }
     }
 }

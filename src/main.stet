@@ -5,6 +5,7 @@ import cli
 import net
 import tasks
 import server/listener
+import ./account
 import ./operation
 import ./path { Name }
 import ./state { Shared, State }
@@ -15,6 +16,9 @@ import ./worker { Speed }
 
 // Only a window's own answer reaches an operation.
 claim never uses operation.Operation.answer except [State.answer]
+
+// An account's lines leave it only in a step, which queues them, or when its window has gone.
+claim never uses account.Account.take_unsent except [State.advance, State.close_window]
 
 data Options {
   listen: net.Address,               // where windows connect

@@ -5,7 +5,7 @@ part sweep, proofs/operation
 import shared_state { Visitor }
 import ./account { Account, Line, Outcome }
 import ./clash { Choice, Clash, Consent, StandingAnswers, numbered_name }
-import ./ledger { Ledger }
+import ./ledger { Ledger, Sweep }
 import ./order { Order }
 import ./path { TreePath }
 import ./refusal { Refusal }
@@ -85,7 +85,11 @@ pub type Operation {
   claim every job in @opened.items { job.choice is not some(:replace) }
   // Only a move has folders to remove.
   claim @order.is_move() or @opened.items.size == 0
+  claim @is_sweeping
+    or (@ending is :finished and @walk.is_over() and @names_reached == @order.names.size)
   claim @standing.is_within(@consent)
+  // Once it's stopped, it stays so.
+  claim every method { old @ending is :finished or @ending == old @ending }
   claim every method except [answer] { identical(@consent, old @consent) }
   claim every method {
     identical(@ledger.found, (old @ledger).found) and identical(@ledger.order, (old @ledger).order)
@@ -103,7 +107,12 @@ spec fn is_allowed(
 
 // True if its ledger describes the tree. That stays so while others leave its places alone.
 pub spec fn Operation.fits(self, tree: Tree) -> Bool {
-  @ledger.balances(@account.by_path, tree) and (@in_hand is none) == (@underway is none)
+  (@in_hand is none) == (@underway is none)
+    and if @is_sweeping {
+      @underway is none and @as_sweep().balances(@account.by_path, tree)
+    } else {
+      @ledger.balances(@account.by_path, tree)
+    }
 }
 
 // True if the account names each of the sources exactly once, and nothing else, and every line of
@@ -128,6 +137,10 @@ pub spec fn Operation.has_books_of(self, earlier: Operation) -> Bool {
     and identical(@account.by_path, earlier.account.by_path)
     and @in_hand == earlier.in_hand
     and @underway == earlier.underway
+    and @ending == earlier.ending
+    and @is_sweeping == earlier.is_sweeping
+    and @names_reached == earlier.names_reached
+    and identical(@walk, earlier.walk)
 }
 
 pub fn Operation.has_opened_folders(self) -> Bool { not @opened.is_empty() }
@@ -142,23 +155,56 @@ pub fn Operation.visit_tables(edit self, edit visitor: Visitor) {
 
 // Counts the work, and changes nothing yet.
 pub fn Operation.new(order: Frozen<Order>, tree: Tree, room: Int) -> Operation {
-  // It inherits nobody's "apply to all".
-  claim result.standing.is_empty() and result.consent.is_empty()
-  claim identical(result.ledger.order, order.value) and identical(result.ledger.found, tree)
-  claim result.fits(tree) and not result.has_opened_folders()
+  claim result.is_new(order, tree) and result.fits(tree)
 
   var operation = Operation.without_jobs(order, tree, room)
-  if has_destination(order, tree) { operation.add_jobs(tree) }
+  into = order.action.destination() else return operation
+  if not has_destination(order, tree) { return operation }
+
+  operation.names_reached = order.names.size
+  operation.is_sweeping = false
+  for name in order.names {
+    invariant operation.is_new(order, tree) and not operation.is_sweeping
+    invariant operation.ledger.has_counted(operation.account.by_path, _rest)
+
+    source = order.from.join(name)
+    if tree.has(source) {
+      operation.add_last(Placement { source, target: into.join(name) })
+    } else {
+      operation.account.add_missing(source)
+    }
+  }
+
+  proof ledger.starting(operation.ledger, operation.account.by_path)
   operation
 }
 
 // Like `new`, for one that's about to be stopped. It takes no memory for each of the order's names.
 pub fn Operation.without_jobs(order: Frozen<Order>, tree: Tree, room: Int = 0) -> Operation {
-  Operation {
+  claim result.is_new(order, tree) and result.fits(tree) and result.is_sweeping
+  claim result.walk.is_over() and result.ledger.is_idle()
+  claim every place: TreePath { not result.account.by_path.has(place) }
+
+  operation = Operation {
     order,
     total: count(order, tree, room),
     ledger: proof_only(Ledger { order: order.value, found: tree }),
   }
+
+  proof ledger.sweeping_everything(operation.as_sweep(), operation.account.by_path)
+  operation
+}
+
+// True if it has done nothing yet. It inherits nobody's "apply to all".
+pub spec fn Operation.is_new(self, order: Frozen<Order>, tree: Tree) -> Bool {
+  @standing.is_empty()
+    and @consent.is_empty()
+    and identical(@ledger.order, order.value)
+    and identical(@ledger.found, tree)
+    and @ending is :finished
+    and @in_hand is none
+    and @underway is none
+    and @opened.items.size == 0
 }
 
 // Returns one that was canceled before its turn, with its whole account.
@@ -170,25 +216,15 @@ pub fn Operation.withdrawn(order: Frozen<Order>, tree: Tree, room: Int) -> Opera
   var operation = Operation.without_jobs(order, tree, room)
   operation.ending = :canceled
   while operation.has_places_left() {
+    invariant operation.fits(tree) and operation.is_sweeping and not operation.has_opened_folders()
+    invariant identical(operation.ledger.order, order.value)
+
     if operation.account.unsent_bytes >= room { fail Refusal.server_full }
     operation.leave_place(tree, room)
   }
 
+  proof account_is_true(operation, tree)
   operation
-}
-
-fn Operation.add_jobs(edit self, tree: Tree) {
-  into = @order.action.destination() else panic("a discard has no jobs")
-  @is_sweeping = false
-  @names_reached = @order.names.size
-  for name in copy @order.names {
-    source = @order.from.join(name)
-    if tree.has(source) {
-      @add_last(Placement { source, target: into.join(name) })
-    } else {
-      @account.add_missing(source)
-    }
-  }
 }
 
 fn has_destination(order: Order, tree: Tree) -> Bool {
@@ -198,15 +234,10 @@ fn has_destination(order: Order, tree: Tree) -> Bool {
 fn count(order: Order, tree: Tree, room: Int) -> Tally {
   var total = Tally {}
   for name in order.names {
-    source = order.from.join(name)
-    entry = tree.get(source) else continue
-    if entry is not :folder {
-      total = total.plus(entry.tally())
-      continue
+    var walk = Walk.through(order.from.join(name))
+    while not walk.is_over() {
+      if tree.get(walk.next(tree, room)) is some(entry) { total = total.plus(entry.tally()) }
     }
-
-    var walk = Walk.through(source)
-    while not walk.is_over() { total = total.plus(tree.at(walk.next(tree, room)).tally()) }
   }
 
   total
@@ -233,7 +264,7 @@ pub fn Operation.handled(self) -> Tally {
 // Returns the account's new lines, which the caller has to send.
 pub fn Operation.take_lines(edit self) -> List<Line> {
   claim identical(result, old @account.unsent) and @account.unsent.is_empty()
-  claim @has_books_of(old self)
+  claim @has_books_of(old self) and identical(@account.lines(), (old @account).lines())
 
   @account.take_unsent()
 }
@@ -262,12 +293,15 @@ pub fn Operation.step(
   claim every line in @account.lines() { @ledger.is_true(line, tree) }
   claim if @is_finished() { @has_full_account(tree) }
 
+  // **After a cancel or an abort,** no step adds, changes or removes a file.
+  claim if (old self).is_stopped() { has_same_files(tree, old tree) }
+
   if is_new_tick { @discards_left = max_jobs_per_step }
   if not @is_sweeping { @do_jobs(edit tree, byte_limit, room) }
-  if @underway is none and not @has_queued_sources() { @is_sweeping = true }
+  if @underway is none and not @has_queued_sources() { @begin_sweep(proof_only(tree)) }
   if @is_sweeping { @sweep(edit tree, room) }
   proof {
-    ledger.lines_are_true(@ledger, @account.by_path, tree)
+    account_is_true(self, tree)
     losses_are_explained(self, old self, old tree, tree)
   }
 }
@@ -305,14 +339,17 @@ pub spec fn Operation.may_overwrite(self, place: TreePath) -> Bool {
 // the account, and remove the folders that it has emptied.
 pub fn Operation.stop(edit self, edit tree: Tree, ending: Ending) {
   proved require @fits(tree) and ending is not :finished
+  claim @is_stopped() and @fits(tree) and @follows(old self, old tree, tree)
+  claim every place: TreePath { tree.get(place) == (old tree).get(place) }
 
+  @begin_sweep(proof_only(tree))
   if @underway.take() is some(Underway { transfer, .. }) {
+    @walk_job(proof_only(tree), transfer.source)
+    spec stopped = self
     tree.abandon(transfer)
-    @jobs.push_front(Placement { source: transfer.source, target: transfer.target })
-    @in_hand = proof_only(none)
+    proof still_fits(stopped, old tree, tree)
   }
 
-  @is_sweeping = true
   if not @is_stopped() { @ending = ending }
 }
 
@@ -323,7 +360,13 @@ pub fn Operation.abandon(edit self, edit tree: Tree, room: Int) {
   claim @fits(tree) and has_same_files(tree, old tree) and @follows(old self, old tree, tree)
 
   @stop(edit tree, :canceled)
-  while @has_opened_folders() and @account.unsent_bytes < room { @close_folder(edit tree) }
+  while @has_opened_folders() and @account.unsent_bytes < room {
+    invariant @fits(tree) and @is_sweeping
+    invariant has_same_files(tree, old tree) and @follows(old self, old tree, tree)
+
+    @close_folder(edit tree)
+  }
+
   _ = @take_lines()
 }
 
@@ -417,6 +460,9 @@ fn settled(clash: Clash, choice: Choice) -> Placement {
 // ## Jobs
 
 fn Operation.do_jobs(edit self, edit tree: Tree, byte_limit: Size, room: Int) {
+  proved require @fits(tree) and not @is_sweeping
+  claim @fits(tree) and @follows(old self, old tree, tree)
+
   var bytes_left = byte_limit
   for _ in 0..max_jobs_per_step {
     invariant @fits(tree) and @follows(old self, old tree, tree)
@@ -570,7 +616,7 @@ fn Operation.open_folder(edit self, tree: Tree, folder: Placement, before: Proof
   proved require @is_at(folder.source, before)
     and folder.is_in(@ledger)
     and folder.choice is not some(:replace)
-  proved require @ledger.is_ready_to_open(before, tree, folder.source, folder.target)
+  proved require @ledger.is_ready_to_open(before, tree, folder.target)
   claim @fits(tree) and @follows(old self, before, tree)
 
   Placement { source, target, choice } = folder

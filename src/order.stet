@@ -54,7 +54,21 @@ fn check_folder_path(folder: TreePath) fails Refusal {
 pub fn Order.is_move(self) -> Bool { @action is :move_into(_) }
 
 // Returns the place that one of its names stands for, counting from 0.
-pub fn Order.source(self, index: Size) -> TreePath { @from.join(@names.key_at(index)) }
+pub fn Order.source(self, index: Size) -> TreePath {
+  claim @has_source(result) and every place: TreePath {
+    Int(@has_in_sources_from(index, place))
+      == Int(place.is_in(result)) + Int(@has_in_sources_from(index + 1, place))
+  }
+
+  @from.join(@names.key_at(index))
+}
+
+// True if the place is in one of the sources from that index on.
+pub spec fn Order.has_in_sources_from(self, first: Int, place: TreePath) -> Bool {
+  any index in 0..@names.size {
+    index >= first and (@from.names() + [@names.key_at(index)]).is_prefix_of(place.names())
+  }
+}
 
 // ## Overlaps
 // An order holds its sources, its destination, and everything below them. There can be thousands of

@@ -4,9 +4,8 @@ part proofs/state
 
 import shared_state { SharedState, Table, Tx, Visitor }
 import tasks
-import ./account { Line }
-import ./ledger
-import ./operation { Ending, Operation, has_same_files }
+import ./account { Account, Line }
+import ./operation { Ending, Operation, has_same_files, still_fits }
 import ./order { Order }
 import ./path { TreePath }
 import ./protocol { Accepted, Answer, Ended, Notice, Progress, Started }
@@ -72,6 +71,12 @@ pub type State {
   // **Only making a file and taking a step** can add, change or remove one. So a cancel, a window
   // that disconnects and an abort can't.
   claim every pub method except [create, advance] { has_same_files(@tree, old @tree) }
+  // Once an operation has been stopped, it stays so until it ends.
+  claim every pub method {
+    every id: OperationId {
+      if (old self).is_stopped(id) and @submissions.has(id) { @is_stopped(id) }
+    }
+  }
   // **A queued account** stays queued, however far behind its window is.
   claim every pub method except [open_window, close_window, take_notices] {
     @keeps_unsent_lines(old self)
@@ -81,6 +86,10 @@ spec fn State.has_same_others(self, earlier: State, id: OperationId) -> Bool {
   every other: OperationId {
     other == id or identical(@submissions.get(other), earlier.submissions.get(other))
   }
+}
+
+spec fn State.is_stopped(self, id: OperationId) -> Bool {
+  @submissions.get(id)?.operation is some(operation) and operation.is_stopped()
 }
 
 spec fn State.has_ended_only(self, earlier: State, id: OperationId) -> Bool {
@@ -158,7 +167,7 @@ pub fn State.close_window(edit self, window: WindowId, room: Int) -> Bool {
 // Returns true once it's gone.
 fn State.abandon(edit self, id: OperationId, room: Int) -> Bool {
   claim has_same_files(@tree, old @tree) and @has_same_others(old self, id)
-  claim if result { not @submissions.has(id) }
+  claim if result { not @submissions.has(id) } else { @is_stopped(id) }
 
   if edit @submissions.at_to_edit(id).operation is some(operation) {
     has_folders = operation.has_opened_folders()
@@ -288,6 +297,11 @@ pub fn State.cancel(edit self, edit tx: Tx, window: WindowId, id: OperationId, r
   claim (fails :no_such_operation) == not is_own
   claim if succeeds { @has_same_others(old self, id) } else { identical(self, old self) }
 
+  // One that has its turn is stopped, and keeps that turn. Any other has ended.
+  claim if succeeds {
+    if (old @turns).has_turn(id) { @is_stopped(id) } else { not @submissions.has(id) }
+  }
+
   @check_owner(window, id)
   if @turns.is_due(id) { return @stop(edit tx, id, :canceled) }
 
@@ -370,20 +384,30 @@ pub fn State.advance(
 
   claim @has_same_others(old self, id)
 
+  // **After a cancel or an abort,** it adds, changes and removes no file.
+  claim if (old self).is_stopped(id) { has_same_files(@tree, old @tree) }
+
+  // It takes lines from the account only to queue them.
+  claim never uses Account.take_unsent except [State.send_new_lines]
+
   window = @submissions.get(id)?.window else return
   if @submissions.at(id).operation is none {
     if not @turns.is_due(id) or @is_behind(window) { return }
     @start(edit tx, id, Operation(@submissions.at(id).order, @tree, room))
   }
 
-  is_finished = @take_step(id, byte_limit, room - @outboxes.at(window).account_bytes, is_new_tick)
-  @report_progress(edit tx, id)
-  if is_finished {
-    @end(edit tx, id, @take_operation(id))
-  } else {
-    @send_new_lines(edit tx, id)
-    @ask_new_question(edit tx, id)
+  // The prover needs a long search without this.
+  prove every place: TreePath {
+    if @submissions.get(id)?.operation is some(operation) and operation.may_overwrite(place) {
+      (old @submissions).get(id)?.operation is some(earlier) and earlier.may_overwrite(place)
+    }
   }
+
+  is_finished = @take_step(id, byte_limit, room - @outboxes.at(window).account_bytes, is_new_tick)
+  if is_new_tick or is_finished { @report_progress(edit tx, id) }
+  if is_finished { return @finish(edit tx, id) }
+  @send_new_lines(edit tx, id)
+  @ask_new_question(edit tx, id)
 }
 
 spec fn Submission.may_take(self, place: TreePath, file: Entry, tree: Tree) -> Bool {
@@ -410,6 +434,7 @@ fn State.take_step(
     and @submissions.get(id)?.operation is some(operation)
     and operation.follows(earlier, old @tree, @tree)
     and if result { operation.has_full_account(@tree) }
+  claim if (old self).is_stopped(id) { @is_stopped(id) and has_same_files(@tree, old @tree) }
   claim every place: TreePath {
     if (old @tree).file_at(place) is some(file) and @tree.get(place) != file {
       (old @submissions).get(id) is some(submission) and submission.may_take(place, file, @tree)
@@ -426,26 +451,31 @@ fn State.take_step(
 // Stops an operation whose step couldn't be taken, if it's still there and its turn has come.
 pub fn State.abort(edit self, edit tx: Tx, id: OperationId) {
   claim @has_same_others(old self, id)
+  claim if (old @turns).has_turn(id) { @is_stopped(id) } else { identical(self, old self) }
 
   if @submissions.has(id) and @turns.is_due(id) { @stop(edit tx, id, :aborted) }
 }
 
 // Stops an operation early. It keeps its turn while its later steps send the rest of its account.
 fn State.stop(edit self, edit tx: Tx, id: OperationId, ending: Ending) {
+  proved require @turns.has_turn(id) and ending is not :finished
   claim has_same_files(@tree, old @tree) and @has_same_others(old self, id)
-  claim @keeps_unsent_lines(old self)
+  claim @keeps_unsent_lines(old self) and @is_stopped(id)
 
   if @submissions.at(id).operation is none {
     @start(edit tx, id, Operation.without_jobs(@submissions.at(id).order, @tree))
   }
 
+  spec started = self
   @submissions.at_to_edit(id).running().stop(edit @tree, ending)
+  proof others_still_fit(started, @tree, id)
 }
 
 fn Submission.running(self) -> edit Operation { @operation else panic("it hasn't started") }
 
 fn State.start(edit self, edit tx: Tx, id: OperationId, take operation: Operation) {
-  proved require @turns.has_turn(id)
+  proved require @turns.has_turn(id) and @is_work_of(id, operation) and operation.fits(@tree)
+  claim @keeps_unsent_lines(old self)
   claim identical(@submissions.get(id)?.operation, some(old operation))
   claim identical(@submissions.get(id)?.order, (old @submissions).get(id)?.order)
   claim identical(@tree, old @tree) and @has_same_others(old self, id)
@@ -494,18 +524,25 @@ fn State.send_new_lines(edit self, edit tx: Tx, id: OperationId) {
     and submission.operation is some(operation)
     and @unsent_lines(submission.window)
       == (old self).unsent_lines(submission.window) + operation.account.unsent
+  claim @keeps_unsent_lines(old self) and @has_same_others(old self, id)
+  claim @is_stopped(id) == (old self).is_stopped(id) and @submissions.has(id)
 
   lines = @submissions.at_to_edit(id).running().take_lines()
   @send_lines(edit tx, id, lines)
 }
 
 fn State.send_lines(edit self, edit tx: Tx, id: OperationId, lines: [Line]) {
+  claim (old @submissions).get(id) is some(submission)
+    and @unsent_lines(submission.window) == (old self).unsent_lines(submission.window) + lines
+  claim @keeps_unsent_lines(old self) and identical(self, State { ..old self, outboxes: @outboxes })
+
   window = @submissions.at(id).window
   @outboxes.at_to_edit(window).account_bytes += lines.sum(line => line.bytes())
 
   pages = protocol.account_pages(id, lines)
   spec all_pages = pages
   for done, page in take pages {
+    invariant @keeps_unsent_lines(old self)
     invariant @unsent_lines(window)
       == (old self).unsent_lines(window) + all_pages[..done].flat_map(each => each.account_lines())
 
@@ -513,8 +550,13 @@ fn State.send_lines(edit self, edit tx: Tx, id: OperationId, lines: [Line]) {
   }
 }
 
-fn State.take_operation(edit self, id: OperationId) -> Operation {
-  @submissions.at_to_edit(id).operation.take() else panic("it hasn't started")
+fn State.finish(edit self, edit tx: Tx, id: OperationId) {
+  proved require @submissions.get(id)?.operation is some(work) and work.has_full_account(@tree)
+  claim @keeps_unsent_lines(old self) and State.end(id: id) called
+  claim identical(@tree, old @tree) and @has_ended_only(old self, id)
+
+  operation = @submissions.at_to_edit(id).operation.take() else panic("it hasn't started")
+  @end(edit tx, id, operation)
 }
 
 spec fn State.is_work_of(self, id: OperationId, operation: Operation) -> Bool {
@@ -523,8 +565,7 @@ spec fn State.is_work_of(self, id: OperationId, operation: Operation) -> Bool {
 }
 
 fn State.end(edit self, edit tx: Tx, id: OperationId, operation: Operation) {
-  // **The account,** with its last lines, names each of the operation's files exactly once, and
-  // truly.
+  // **The account** that these lines complete names each of its files exactly once, and truly.
   proved require operation.has_full_account(@tree) and @is_work_of(id, operation)
   claim (old @submissions).get(id) is some(submission)
     and @unsent_lines(submission.window)

@@ -91,6 +91,18 @@ test "an operation waits for its window to read, once its lines fill their room"
   expect not state.has_operations()
 }
 
+test "progress is reported once in a tick, however many steps a sweep takes" {
+  var state = State(tree_of("/home/d/ /home/d/a=1 /home/d/b=1")), tx = Tx.for_test()
+  window = state.open_window()
+  id = state.order(window, :discard, "d")
+  state.tick(0, room: 1)
+  _ = state.take_notices(window)
+  expect state.next_to_sweep(window) == id
+  state.advance(edit tx, id, 0, 1, is_new_tick: false)
+  notices = state.take_notices(window)
+  expect notices.size == 1 and account_in(notices, id) == ["/home/d/b discarded"]
+}
+
 test "an aborted operation accounts for the files that it hadn't reached" {
   var state = State(tree_of("/home/d/ /home/d/a=1 /home/d/b=50 /home/d/e/ /home/d/e/c=1"))
   window = state.open_window()

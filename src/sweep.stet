@@ -3,9 +3,28 @@
 // memory however many there are.
 part of operation
 
+fn Operation.begin_sweep(edit self, tree: ProofOnly<Tree>) {
+  proved require @fits(tree)
+  claim @as_sweep().balances(@account.by_path, tree)
+  claim identical(self, Operation { ..old self, is_sweeping: true })
+
+  proof if not @is_sweeping {
+    ledger.sweeping_the_rest(@as_sweep(), @account.by_path, tree)
+  }
+
+  @is_sweeping = true
+}
+
 // Sweeps until its unsent lines fill `room` bytes.
 fn Operation.sweep(edit self, edit tree: Tree, room: Int) {
+  proved require @fits(tree)
+  claim @fits(tree) and @follows(old self, old tree, tree)
+  claim if @is_stopped() { has_same_files(tree, old tree) }
+
   while @can_sweep() and @account.unsent_bytes < room and not @is_finished() {
+    invariant @fits(tree) and @follows(old self, old tree, tree)
+    invariant if @is_stopped() { has_same_files(tree, old tree) }
+
     if not @has_places_left() {
       @close_folder(edit tree)
     } else if @is_discarding() {
@@ -22,50 +41,90 @@ fn Operation.has_places_left(self) -> Bool {
   not @walk.is_over() or @names_reached < @order.names.size or @has_queued_sources()
 }
 
-// Returns a place whose contents have all been returned. It may be a source that isn't there.
-fn Operation.next_place(edit self, tree: Tree, room: Int) -> TreePath {
-  if @walk.is_over() {
-    source = @next_source()
-    if tree.get(source) is not some(:folder) { return source }
-    @walk = Walk.through(source)
-  }
+// Begins to walk the next source, unless it's still in the last one.
+fn Operation.find_source(edit self, tree: ProofOnly<Tree>) {
+  proved require @fits(tree) and @is_sweeping
+  claim @fits(tree) and not @walk.is_over()
 
-  @walk.next(tree, room)
+  if not @walk.is_over() { return }
+  if @take_any_source() is some(source) {
+    @walk_job(tree, source)
+  } else {
+    source = @order.source(@names_reached)
+    @walk = Walk.through(source)
+    @names_reached += 1
+    proof ledger.entering_name((old self).as_sweep(), @as_sweep(), @account.by_path, tree, source)
+  }
 }
 
-fn Operation.next_source(edit self) -> TreePath {
-  if @take_any_source() is some(source) {
-    @cross_off(source)
-    return source
-  }
+fn Operation.walk_job(edit self, tree: ProofOnly<Tree>, source: TreePath) {
+  proved require @is_sweeping and @as_sweep().balances(@account.by_path, tree)
+  proved require @walk.is_over() and @in_hand == source and @underway is none
+  claim @fits(tree) and not @walk.is_over()
 
-  @names_reached += 1
-  @order.source(@names_reached - 1)
+  @walk = Walk.through(source)
+  @cross_off(source)
+  proof ledger.entering_job((old self).as_sweep(), @as_sweep(), @account.by_path, tree, source)
 }
 
 fn Operation.discard_place(edit self, edit tree: Tree, room: Int) {
-  place = @next_place(tree, room)
-  entry = copy tree.get(place) else return @account.add_missing(place)
-  @discards_left -= 1
-  tree.remove_leaf(place)
-  @account.add(entry, Line { path: place, outcome: :discarded })
+  proved require @fits(tree) and @is_sweeping and @order.action is :discard
+  claim @fits(tree) and @follows(old self, old tree, tree)
+
+  @find_source(proof_only(tree))
+  spec before = @as_sweep()
+  place = @walk.next(tree, room)
+  spec reached = place
+  proof ledger.ahead_is_untouched(before, @account.by_path, tree, place)
+  if tree.has(place) {
+    entry = tree.at(place)
+    tree.remove_leaf(place)
+    @account.add(entry, Line { path: place, outcome: :discarded })
+    @discards_left -= 1
+  } else {
+    @account.add_missing(place)
+  }
+
+  proof ledger.passing(
+    before,
+    @walk,
+    (old @account).by_path,
+    old tree,
+    @account.by_path,
+    tree,
+    reached,
+  )
 }
 
 // Accounts for a place that stays as it is.
 fn Operation.leave_place(edit self, tree: Tree, room: Int) {
-  place = @next_place(tree, room)
-  entry = tree.get(place) else return @account.add_missing(place)
-  if @order.action is :discard or has_destination(@order, tree) {
-    @account.add(entry, Line { path: place, outcome: :canceled })
-  } else {
-    @account.add(entry, failure(place, :no_destination))
+  proved require @fits(tree) and @is_sweeping
+  claim @fits(tree) and @follows(old self, tree, tree)
+
+  @find_source(proof_only(tree))
+  spec before = @as_sweep()
+  place = @walk.next(tree, room)
+  spec reached = place
+  proof ledger.ahead_is_untouched(before, @account.by_path, tree, place)
+  is_lost = @order.action is not :discard and not has_destination(@order, tree)
+  match tree.get(place) {
+    none => @account.add_missing(place)
+    some(entry) if is_lost => @account.add(entry, failure(place, :no_destination))
+    some(entry) => @account.add(entry, Line { path: place, outcome: :canceled })
   }
+
+  proof ledger.passing(before, @walk, (old @account).by_path, tree, @account.by_path, tree, reached)
 }
 
 // Accounts for a folder that a move has opened, and removes it if it has been emptied.
 fn Operation.close_folder(edit self, edit tree: Tree) {
+  proved require @fits(tree) and @is_sweeping
+  claim @fits(tree) and @follows(old self, old tree, tree) and has_same_files(tree, old tree)
+
   Placement { source, target, choice } = @opened.pop_front() else panic("no folder is open")
-  outcome: Outcome = if tree.remove_if_empty(source) { :moved } else { :partly_moved }
   @ledger = proof_only(Ledger { ..@ledger, opened: @ledger.opened.without(source) })
-  @account.add(:folder, Line { path: source, outcome, target, choice })
+  outcome: Outcome = if tree.remove_if_empty(source) { :moved } else { :partly_moved }
+  line = Line { path: source, kind: :folder, outcome, target, choice }
+  proof ledger.closing((old self).as_sweep(), @account.by_path, old tree, tree, line)
+  @account.add(:folder, line)
 }

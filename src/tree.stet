@@ -119,6 +119,10 @@ pub spec fn Tree.kind_at(self, place: TreePath) -> Kind? {
   }
 }
 
+pub spec fn Tree.lists(self, folder: TreePath, name: Name) -> Bool {
+  lists(@children, folder, name)
+}
+
 pub fn Tree.check_folder(self, place: TreePath) fails Refusal {
   entry = @get(place) else fail Refusal.missing
   if entry is not :folder { fail Refusal.not_a_folder }
@@ -150,11 +154,38 @@ fn list_names(names: NameSet) -> List<Name> {
 // Returns a folder's next names from `first` on, in order, and where the rest of them begin. Each
 // call reads the whole folder, so it returns at least a 64th of that, and more if there's `room`.
 pub fn Tree.names_from(self, folder: TreePath, first: Str, room: Int) -> (List<Name>, Text?) {
-  names = @children.at(folder)
+  claim every name: Name {
+    result.0.has(name) == (lists(@children, folder, name) and is_between(name, first, result.1))
+  }
+
+  claim every j in 0..result.0.size {
+    every i in 0..j { result.0[i] != result.0[j] }
+  }
+
+  claim if result.1 is some(end) { end >= first }
+
+  names = @children.get(folder) else return ([], none)
   rest = name_after(names, first, 1 + names.size() / 64 + (room / 8192).clamp(0, max_extra_names))
-  var batch = names.keys_where((name, _) => name >= first and (rest is not some(end) or name < end))
+  var batch = names_between(names, first, rest)
   batch.sort()
   (batch, rest)
+}
+
+fn names_between(names: NameSet, first: Str, end: Text?) -> List<Name> {
+  claim every name in result { names.has(name) and is_between(name, first, end) }
+  claim every name: Name {
+    if names.has(name) and is_between(name, first, end) { result.has(name) }
+  }
+
+  claim every j in 0..result.size {
+    every i in 0..j { result[i] != result[j] }
+  }
+
+  names.keys_where((name, _) => is_between(name, first, end))
+}
+
+fn is_between(name: Str, first: Str, end: Text?) -> Bool {
+  name >= first and (end is not some(limit) or name < limit)
 }
 
 // Every step copies the batch that a walk is holding, so a larger one would be no faster.
@@ -163,11 +194,15 @@ const max_extra_names = 8192
 // Returns the name that follows the lowest `count` from `first` on. It holds twice that many at
 // most.
 fn name_after(names: NameSet, first: Str, count: Size) -> Text? {
+  claim if result is some(name) { name >= first }
+
   if names.size() <= count { return none }
 
   var lowest = List<Name>(), limit: Text? = none
   names.each((name, _) => {
-    if name >= first and (limit is not some(end) or name < end) { lowest.push(name) }
+    invariant (every each in lowest { each >= first }) and if limit is some(end) { end >= first }
+
+    if is_between(name, first, limit) { lowest.push(name) }
     if lowest.size > 2 * count {
       lowest.sort()
       limit = lowest[count]

@@ -4,14 +4,19 @@ import ./path { Name, TreePath }
 import ./tree { Tree }
 
 // A folder that the walk is inside.
-data Level {
+type Level {
   folder: ProofOnly<TreePath>,
   batch: List<Name> = [],  // the next names, last first
   rest: Text? = "",        // The names from this one on are yet to be listed.
 }
+  claim every j in 0..@batch.size {
+    every i in 0..j { @batch[i] != @batch[j] }
+  }
+  claim if @rest is some(first) {
+    every name in @batch { name < first }
+  }
 
 pub type Walk { levels: List<Level> = [], innermost: TreePath = path.root() }
-  claim every level in @levels { level.has_each_name_once() }
   claim if @levels.last() is some(level) { level.folder == @innermost }
   claim every i in 1..@levels.size { @levels[i].folder.is_child_of(@levels[i - 1].folder) }
   claim every j in 0..@levels.size {
@@ -21,6 +26,23 @@ pub type Walk { levels: List<Level> = [], innermost: TreePath = path.root() }
 // True if it has yet to reach the place, supposing that's in the tree.
 pub spec fn Walk.has_ahead(self, place: TreePath) -> Bool {
   any level in @levels { level.has_ahead(place) }
+}
+
+// True if `next` will return the place, as long as the tree stays as it is.
+pub spec fn Walk.will_reach(self, place: TreePath, tree: Tree) -> Bool {
+  @is_inside(place) or (@has_ahead(place) and tree.has(place))
+}
+
+// True if it has gone on by one place, which it won't come to again, and has passed over none.
+pub spec fn Walk.has_reached(self, earlier: Walk, tree: Tree, reached: TreePath) -> Bool {
+  earlier.has_ahead(reached) and earlier.will_reach(reached, tree) and every place: TreePath {
+    @will_reach(place, tree) == (earlier.will_reach(place, tree) and place != reached)
+      and if @has_ahead(place) { earlier.has_ahead(place) and place != reached }
+  }
+}
+
+pub spec fn Walk.is_inside(self, place: TreePath) -> Bool {
+  any level in @levels { level.folder == place }
 }
 
 spec fn Level.has_ahead(self, place: TreePath) -> Bool {
@@ -35,15 +57,6 @@ spec fn Level.awaits(self, name: [u8]) -> Bool {
   (any each in @batch { each == name }) or (@rest is some(first) and not name.less(first))
 }
 
-spec fn Level.has_each_name_once(self) -> Bool {
-  (every j in 0..@batch.size {
-    every i in 0..j { @batch[i] != @batch[j] }
-  })
-    and if @rest is some(first) {
-      every name in @batch { name < first }
-    }
-}
-
 // Returns a walk that has nowhere to go.
 pub fn Walk.new() -> Walk {
   claim result.is_over()
@@ -51,10 +64,13 @@ pub fn Walk.new() -> Walk {
   Walk {}
 }
 
-pub fn Walk.through(folder: TreePath) -> Walk {
-  claim every place: TreePath { result.has_ahead(place) == place.is_in(folder) }
+// The walk ends with `top`, even if that's a file or isn't there.
+pub fn Walk.through(top: TreePath) -> Walk {
+  claim not result.is_over() and every place: TreePath {
+    result.has_ahead(place) == place.is_in(top) and result.is_inside(place) == (place == top)
+  }
 
-  Walk { levels: [Level { folder: proof_only(folder) }], innermost: folder }
+  Walk { levels: [Level { folder: proof_only(top) }], innermost: top }
 }
 
 pub fn Walk.is_over(self) -> Bool {
@@ -70,35 +86,100 @@ pub fn Walk.is_over(self) -> Bool {
 pub fn Walk.next(edit self, tree: Tree, room: Int) -> TreePath {
   require not @is_over()
 
-  // It reaches each place once, and passes over none.
-  claim (old self).has_ahead(result) and not @has_ahead(result)
-  claim every place: TreePath {
-    if @has_ahead(place) {
-      (old self).has_ahead(place)
-    } else {
-      place == result or not ((old self).has_ahead(place) and tree.has(place))
-    }
-  }
+  claim @has_reached(old self, tree, result)
 
   loop {
-    name = @levels[@levels.size - 1].take_name(tree, @innermost, room) else break
-    place = @innermost.join(name)
-    if tree.at(place) is not :folder { return place }
-    @levels.push(Level { folder: proof_only(place) })
-    @innermost = place
+    invariant not @is_over() and @is_level_with(old self, tree)
+
+    child = @take_child(tree, room) else return @leave()
+    if tree.at(child) is not :folder { return child }
+    @enter(child)
+  }
+}
+
+spec fn Walk.is_level_with(self, earlier: Walk, tree: Tree) -> Bool {
+  every place: TreePath {
+    @will_reach(place, tree) == earlier.will_reach(place, tree)
+      and if @has_ahead(place) { earlier.has_ahead(place) }
+  }
+}
+
+// Takes the innermost folder's next entry, with all that's in it, out of what's ahead.
+fn Walk.take_child(edit self, tree: Tree, room: Int) -> TreePath? {
+  proved require not @is_over()
+  claim not @is_over() and every place: TreePath {
+    @is_inside(place) == (old self).is_inside(place)
+      and if result is some(child) and place.is_in(child) {
+        (old self).has_ahead(place) and not @has_ahead(place)
+      } else if tree.has(place) {
+        @has_ahead(place) == (old self).has_ahead(place)
+      } else {
+        (old self).has_ahead(place) or not @has_ahead(place)
+      }
+  }
+
+  claim match result {
+    some(child) => child.is_child_of(@innermost)
+    none => @levels[@levels.size - 1].is_used_up()
+  }
+
+  name = try @levels[@levels.size - 1].take_name(tree, @innermost, room)
+  @innermost.join(name)
+}
+
+fn Walk.enter(edit self, take child: TreePath) {
+  proved require not @is_over() and child.is_child_of(@innermost) and not @has_ahead(child)
+  claim not @is_over() and every place: TreePath {
+    @has_ahead(place) == ((old self).has_ahead(place) or place.is_in(old child))
+      and @is_inside(place) == ((old self).is_inside(place) or place == old child)
+  }
+
+  @levels.push(Level { folder: proof_only(child) })
+  @innermost = child
+}
+
+fn Walk.leave(edit self) -> TreePath {
+  proved require not @is_over() and @levels[@levels.size - 1].is_used_up()
+  claim (old self).is_inside(result) and every place: TreePath {
+    @has_ahead(place) == ((old self).has_ahead(place) and place != result)
+      and @is_inside(place) == ((old self).is_inside(place) and place != result)
   }
 
   _ = @levels.pop()
   replace(edit @innermost, @innermost.parent())
 }
 
+spec fn Level.is_used_up(self) -> Bool { @batch.is_empty() and @rest is none }
+
 fn Level.take_name(edit self, tree: Tree, folder: TreePath, room: Int) -> Name? {
+  claim @folder == old @folder and @has_passed_only(old self, tree, folder, result)
+  claim match result {
+    some(name) => (old self).awaits(name) and not @awaits(name)
+    none => @is_used_up()
+  }
+
   while @batch.is_empty() {
-    (names, rest) = tree.names_from(folder, try @rest, room)
-    @batch = names
+    invariant @folder == old @folder and @has_passed_only(old self, tree, folder, none)
+
+    (batch, rest) = tree.names_from(folder, try @rest, room)
+    self = Level { folder: @folder, batch, rest }
     @batch.reverse()
-    @rest = rest
   }
 
   @batch.pop()
+}
+
+spec fn Level.has_passed_only(
+  self,
+  earlier: Level,
+  tree: Tree,
+  folder: TreePath,
+  taken: Name?,
+) -> Bool {
+  (every name: [u8] {
+    if @awaits(name) { earlier.awaits(name) }
+  })
+    and every name: Name {
+      if tree.lists(folder, name) and earlier.awaits(name) and name != taken { @awaits(name) }
+    }
 }

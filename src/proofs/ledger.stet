@@ -31,21 +31,7 @@ pub proof fn pending_is_untouched(ledger: Ledger, lines: Lines, tree: Tree, sour
 
 pub proof fn lines_are_true(ledger: Ledger, lines: Lines, tree: Tree) {
   require ledger.balances(lines, tree)
-  claim every place: TreePath {
-    if lines.get(place) is some(line) {
-      line.path == place and ledger.is_owed(place) and ledger.is_true(line, tree)
-    }
-  }
-
-  claim every place: TreePath {
-    if ledger.opened.has(place) { ledger.is_owed(place) and not lines.has(place) }
-  }
-
-  claim if ledger.is_idle() {
-    every place: TreePath {
-      ledger.is_owed(place) == (lines.has(place) or ledger.opened.has(place))
-    }
-  }
+  claim ledger.has_only_true_lines(lines, tree)
 }
 
 // Others may change whatever the order doesn't hold.
@@ -62,10 +48,10 @@ pub proof fn changing_elsewhere(ledger: Ledger, lines: Lines, before: Tree, tree
   prove ledger.has_true_lines(lines, tree)
 }
 
-// A source is skipped, canceled or fails.
+// A source is skipped or fails.
 pub proof fn leaving(ledger: Ledger, earlier: Lines, lines: Lines, tree: Tree, top: Line) {
   require ledger.balances(earlier, tree), ledger.pending.has(top.path)
-  require top.outcome is :skipped | :canceled | :failed, has_added(lines, earlier, tree, top)
+  require top.outcome is :skipped | :failed, has_added(lines, earlier, tree, top)
 
   spec next = ledger.without_job(top.path)
   claim next.balances(lines, tree) and ledger.allows(earlier, tree, lines, tree)
@@ -200,11 +186,11 @@ pub proof fn opening(
     none => next.opened.has(folder)
   }
 
-  require ledger.is_ready_to_open(before, tree, folder, target)
+  require ledger.is_ready_to_open(before, tree, target)
   claim next.balances(lines, tree) and ledger.allows(earlier, before, lines, tree)
 
   prove every other: TreePath {
-    if ledger.order.action is not :discard and ledger.pending.has(other) { not target.is_in(other) }
+    if ledger.pending.has(other) { not target.is_in(other) }
   }
 
   prove every child in children {
@@ -235,27 +221,6 @@ pub proof fn opening(
   } by {
     path.around_child(child, target)
   }
-
-  prove next.has_each_once(lines)
-  prove next.has_sources_intact(tree)
-  prove next.has_targets_apart()
-  prove next.has_targets_clear(tree)
-  prove next.has_true_lines(lines, tree)
-}
-
-// An opened folder gets its line, and is removed if it's empty.
-pub proof fn closing(ledger: Ledger, earlier: Lines, before: Tree, tree: Tree, line: Line) {
-  require ledger.balances(earlier, before),
-    ledger.is_idle(),
-    ledger.opened.has(line.path),
-    ledger.order.action is not :copy_into(_),
-    line.kind is some(:folder)
-  require every place: TreePath { place == line.path or tree.get(place) == before.get(place) }
-  require before.get(line.path) is some(:folder), tree.file_at(line.path) is none
-
-  spec next = Ledger { ..ledger, opened: ledger.opened.without(line.path) }
-  spec lines = earlier.with_entry(line.path, line)
-  claim next.balances(lines, tree) and ledger.allows(earlier, before, lines, tree)
 
   prove next.has_each_once(lines)
   prove next.has_sources_intact(tree)

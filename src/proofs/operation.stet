@@ -60,7 +60,10 @@ spec fn Placement.settles_one_of(
 
 // True if it has taken up this source, and has done nothing about it yet.
 spec fn Operation.is_at(self, source: TreePath, tree: Tree) -> Bool {
-  @ledger.balances(@account.by_path, tree) and @in_hand == source and @underway is none
+  @ledger.balances(@account.by_path, tree)
+    and @in_hand == source
+    and @underway is none
+    and not @is_sweeping
 }
 
 spec fn Operation.has_only_queued(self, earlier: Operation) -> Bool {
@@ -72,6 +75,38 @@ spec fn Operation.has_queued(self, earlier: Operation, job: Placement) -> Bool {
   @has_only_queued(earlier) and identical(@ledger, earlier.ledger.with_job(job.source, job.target))
 }
 
+spec fn Operation.as_sweep(self) -> Sweep {
+  Sweep { ledger: @ledger, walk: @walk, names_reached: @names_reached }
+}
+
+proof fn account_is_true(operation: Operation, tree: Tree) {
+  require operation.fits(tree)
+  claim operation.ledger.has_only_true_lines(operation.account.by_path, tree)
+  claim if operation.is_finished() { operation.has_full_account(tree) }
+
+  if operation.is_sweeping {
+    ledger.swept_lines_are_true(operation.as_sweep(), operation.account.by_path, tree)
+  } else {
+    ledger.lines_are_true(operation.ledger, operation.account.by_path, tree)
+  }
+}
+
+// Others may change whatever its order doesn't hold.
+pub proof fn still_fits(operation: Operation, before: Tree, tree: Tree) {
+  require operation.fits(before)
+  require every place: TreePath {
+    if operation.ledger.order.has_hold_on(place.names()) { tree.get(place) == before.get(place) }
+  }
+
+  claim operation.fits(tree)
+
+  if operation.is_sweeping {
+    ledger.changing_beside_sweep(operation.as_sweep(), operation.account.by_path, before, tree)
+  } else {
+    ledger.changing_elsewhere(operation.ledger, operation.account.by_path, before, tree)
+  }
+}
+
 proof fn losses_are_explained(operation: Operation, earlier: Operation, before: Tree, tree: Tree) {
   require operation.fits(tree), operation.follows(earlier, before, tree)
   claim every place: TreePath {
@@ -80,7 +115,7 @@ proof fn losses_are_explained(operation: Operation, earlier: Operation, before: 
         or (operation.has_overwritten(place) and earlier.may_overwrite(place))
     }
   } by {
-    ledger.lines_are_true(operation.ledger, operation.account.by_path, tree)
+    account_is_true(operation, tree)
     prove every source: TreePath {
       if ledger.has_replaced(operation.account.by_path, source, place) {
         operation.has_overwritten(place) and earlier.may_overwrite(place)

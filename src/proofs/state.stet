@@ -69,7 +69,7 @@ proof fn others_still_fit(state: State, tree: Tree, actor: OperationId?) {
         )
       }
 
-      ledger.changing_elsewhere(operation.ledger, operation.account.by_path, state.tree, tree)
+      still_fits(operation, state.tree, tree)
     }
   }
 }
