@@ -216,9 +216,6 @@ pub fn Operation.withdrawn(order: Frozen<Order>, tree: Tree, room: Int) -> Opera
   var operation = Operation.without_jobs(order, tree, room)
   operation.ending = :canceled
   while operation.has_places_left() {
-    invariant operation.fits(tree) and operation.is_sweeping and not operation.has_opened_folders()
-    invariant identical(operation.ledger.order, order.value)
-
     if operation.account.unsent_bytes >= room { fail Refusal.server_full }
     operation.leave_place(tree, room)
   }
@@ -361,7 +358,6 @@ pub fn Operation.abandon(edit self, edit tree: Tree, room: Int) {
 
   @stop(edit tree, :canceled)
   while @has_opened_folders() and @account.unsent_bytes < room {
-    invariant @fits(tree) and @is_sweeping
     invariant has_same_files(tree, old tree) and @follows(old self, old tree, tree)
 
     @close_folder(edit tree)

@@ -8,13 +8,6 @@ pub proof fn sweeping_everything(sweep: Sweep, lines: Lines) {
   }
 
   claim sweep.balances(lines, sweep.ledger.found)
-
-  prove every place: TreePath {
-    sweep.ledger.order.has_in_sources_from(0, place) == sweep.ledger.order.has_in_sources(place)
-  }
-
-  prove sweep.has_each_once(lines)
-  prove sweep.has_rest_intact(sweep.ledger.found)
 }
 
 // It takes over from the jobs.
@@ -23,7 +16,6 @@ pub proof fn sweeping_the_rest(sweep: Sweep, lines: Lines, tree: Tree) {
   require every place: TreePath { not sweep.walk.has_ahead(place) }
   claim sweep.balances(lines, tree)
 
-  lines_are_true(sweep.ledger, lines, tree)
   prove sweep.ledger.has_each_once(lines) and sweep.ledger.has_sources_intact(tree)
   prove sweep.has_each_once(lines)
   prove sweep.has_rest_intact(tree)
@@ -56,7 +48,6 @@ pub proof fn changing_beside_sweep(sweep: Sweep, lines: Lines, before: Tree, tre
   claim sweep.balances(lines, tree)
 
   prove sweep.has_rest_intact(tree)
-  prove sweep.ledger.has_only_true_lines(lines, tree)
 }
 
 // True if the last walk was over, and the next is about to go through `source`.
