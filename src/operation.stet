@@ -14,7 +14,8 @@ import ./tree { Entry, Kind, Transfer, Tree, is_rename }
 import ./volume { Tally }
 import ./walk { Walk }
 
-// This keeps a step short when its files take no time, so that other work gets a turn.
+// This keeps a step short when its files take no time, so that other work gets a turn. It's also
+// the most that a discard removes in a tick.
 const max_jobs_per_step = 2000
 
 // A source, with everything below it, that's yet to be copied or moved.
