@@ -474,7 +474,8 @@ fn State.stop(edit self, edit tx: Tx, id: OperationId, ending: Ending) {
 fn Submission.running(self) -> edit Operation { @operation else panic("it hasn't started") }
 
 fn State.start(edit self, edit tx: Tx, id: OperationId, take operation: Operation) {
-  proved require @turns.has_turn(id) and @is_work_of(id, operation) and operation.fits(@tree)
+  proved require @turns.has_turn(id) and operation.fits(@tree)
+  proved require @submissions.get(id) is some(each) and operation.is_new(each.order, @tree)
   claim @keeps_unsent_lines(old self)
   claim identical(@submissions.get(id)?.operation, some(old operation))
   claim identical(@submissions.get(id)?.order, (old @submissions).get(id)?.order)
