@@ -1,11 +1,13 @@
 // Reads an operation's account from a real socket, and checks it against listings of the tree.
 import json { Json }
+import tasks
 import ./client { Window }
 
 data Item is Json { path: Text, outcome: Text, target: Text? = none, reason: Text? = none }
 
 data Heard is Json {
   reply: Text = "",
+  reason: Text = "",
   notice: Text = "",
   question: Int = 0,
   items: List<Item> = [],
@@ -15,7 +17,7 @@ data Heard is Json {
 
 pub type Report {
   pub readonly has_started: Bool = false,
-  pub readonly replies: List<Text> = [],  // to the calls that were made meanwhile
+  pub readonly refusals: List<Text> = [],  // of the calls that were made meanwhile
   pub readonly ending: Text = "",
   pub readonly outcomes: Map<Text, Int> = Map(),
   items: Map<Text, Item> = Map(),
@@ -35,25 +37,43 @@ pub fn read_report(edit window: Window) -> Report {
 pub fn Report.read_to_question(edit self, edit window: Window) -> Int? {
   began = Clock.monotonic()
   while @ending.is_empty() {
-    heard = json.decode<Heard>(window.receive())
+    heard = @hear(window.receive())
     if Clock.monotonic() - began > 1m { panic("the operation took over a minute") }
     if heard.notice == "question" { return heard.question }
-    if heard.notice == "started" { @has_started = true }
-    if not heard.reply.is_empty() { @replies.push(heard.reply) }
-    for item in heard.items {
-      if @items.has(item.path) { panic("{item.path} is named twice") }
-      @items[item.path] = item
-      @outcomes.increment(item.outcome)
-    }
-
-    if heard.notice == "ended" and heard.outcomes != @outcomes {
-      panic("the pages have {@outcomes}, but the summary has {heard.outcomes}")
-    }
-
-    @ending = heard.ending
   }
 
   none
+}
+
+// Reads on until the operation has nothing to do but wait for an answer.
+pub fn Report.read_until_idle(edit self, edit window: Window) {
+  var volumes = ""
+  loop {
+    _ = tasks.sleep(150ms)
+    window.send(`{"call":"volumes"}`)
+    var line = window.receive()
+    while @hear(line).reply != "volumes" { line = window.receive() }
+    if line == volumes { return }
+    volumes = line
+  }
+}
+
+fn Report.hear(edit self, line: Str) -> Heard {
+  heard = json.decode<Heard>(line)
+  if heard.notice == "started" { @has_started = true }
+  if heard.reply is "refused" | "bad_call" { @refusals.push(heard.reason) }
+  for item in heard.items {
+    if @items.has(item.path) { panic("{item.path} is named twice") }
+    @items[item.path] = item
+    @outcomes.increment(item.outcome)
+  }
+
+  if heard.notice == "ended" and heard.outcomes != @outcomes {
+    panic("the pages have {@outcomes}, but the summary has {heard.outcomes}")
+  }
+
+  @ending = heard.ending
+  heard
 }
 
 pub fn Report.size(self) -> Int { @items.size }

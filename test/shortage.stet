@@ -110,6 +110,19 @@ fn cancel(edit window: Window, id: Int) {
   window.send(json.object().put("call", "cancel").put("operation", id).finish())
 }
 
+// It's refused until the server has seen the filler leave, and has dropped its waiting discards.
+fn discard_filler(edit window: Window) {
+  for _ in 0..500 {
+    window.send(discard("/spare", ["filler"]))
+    var reply = window.receive()
+    while reply.contains("no_such_") { reply = window.receive() }  // to a late answer
+    if reply.contains("accepted") { return }
+    _ = tasks.sleep(20ms)
+  }
+
+  panic("the server takes no more discards")
+}
+
 fn run(port: net.Port, shape: Shape, filling: Filling, stage: Stage, step: Step) {
   var window = Window(port), other = Window(port), filler = Window(port)
   Sources { from, names } = make_sources(edit window, "/home", shape)
@@ -137,7 +150,7 @@ fn run(port: net.Port, shape: Shape, filling: Filling, stage: Stage, step: Step)
     question = report.read_to_question(edit window)
   }
 
-  if stage is :clashing | :midway { _ = tasks.sleep(200ms) }
+  if stage is :clashing | :midway { report.read_until_idle(edit window) }
   other.send(discard(from, ["nothing", "x"]))
   other.expect_line(`"accepted"`)
   hold(edit filler, "/held")
@@ -166,18 +179,18 @@ fn run(port: net.Port, shape: Shape, filling: Filling, stage: Stage, step: Step)
     else => ["finished", "aborted"]
   }
 
-  if not endings.has(report.ending)
-      or not report.has_started
-      or report.replies.any(each => each != "ok") {
-    panic("it was {report.ending} with {report.outcomes}, and the replies were {report.replies}")
+  // An abort withdraws its question, perhaps as that's being answered.
+  refusals =
+    report.refusals.filter(each => each != "no_such_question" or report.ending != "aborted")
+  if not endings.has(report.ending) or not report.has_started or not refusals.is_empty() {
+    panic("it was {report.ending} with {report.outcomes}, after the refusals {refusals}")
   }
 
   // The next in line gets its turn, and one discard makes room to list the tree.
   if stage is :waiting { _ = read_report(edit other) }
   last = read_report(edit other)
   _ = take filler
-  _ = tasks.sleep(50ms)
-  window.send(discard("/spare", ["filler"]))
+  discard_filler(edit window)
   read_report(edit window).expect_all("finished", "discarded", filled.file_count + 4)
   var after = places_below(edit window, ["/home", "/usb"])
   if last.outcomes.has("discarded") { after.add("{from}/x") }
