@@ -1,7 +1,7 @@
 # Notes
 
 ## Open questions
-- **Should a full server keep room for the largest call?** An accepted discard always finishes, but its call has to fit first. With a limit of 64 MB, a full server takes one of 750 KB, and refuses one of 1 MiB as `server_full`, so name the folder or send two. With 128 MB it took both. The alternative is to stop the tree growing some 5 MB sooner, which would be a new limit.
+None.
 
 ## Rules that must always hold
 1. A move never removes my source before its copy is complete.
@@ -12,9 +12,12 @@
 6. Every operation ends with an account that names each of its files exactly once, and no line that I've been sent turns out to be false.
 7. A volume never holds more than fits on it.
 8. If I keep reading and answer its questions, every accepted operation ends, however little memory is left.
+9. What I trash stays in the trash, exactly as it was, until I restore it, purge it or empty that trash. Nothing else takes it, not even a full volume.
+10. However a `trash` or a `restore` ends, each of its files is whole and in exactly one place, the one that its account says.
+11. Every rule for a move also holds for a `restore`, and every rule about turns, accounts and room holds for `trash`, `restore`, `purge` and `empty_trash`.
 
 ## Other rules
-- A discard is for good. There's no trash can.
+- A discard is for good, and so is a replacement. Neither uses the trash.
 - A move goes file by file: each is removed as soon as its own copy is complete, and the emptied folders at the end. So a canceled move may leave a folder's files on two volumes, and the account says which are where.
 - An operation ends with its window. It's canceled when the connection ends.
 - Nothing survives a restart.
@@ -39,4 +42,15 @@
 - A discard is never aborted for want of memory. It finishes whatever its size, even on a full server.
 - Once 70% of the memory limit is in use, the tree stops growing: making, copying and moving are refused as `server_full`, and a copy or move that was already accepted is aborted when it next adds anything. Discards are still taken, until waiting orders or open questions have filled 75%.
 - A call that runs out of memory is refused as `server_full` and changes nothing. But such an answer gets `ok`, and its operation is aborted. A disconnect writes no accounts, and is tried again each second if it too runs out.
+- A full server needn't keep room for the largest call. With 64 MB it may refuse a discard or a purge of 1 MiB as `server_full`, so name the folder or send two.
 - A shutdown sends no accounts, since the tree goes with it.
+
+### The trash
+- Each named thing goes into its volume's trash whole, in one step. That asks nothing and needs no room, even on a full volume or with the longest path.
+- The trash isn't in the tree. No path or `list` reaches it, it reserves no name, and trashed things clash with nothing. So one path can be in several batches, and can be restored into any folder.
+- Trashed things still count in their volume's `used`, and against both of its limits.
+- A batch exists from when its `trash` is accepted until that has ended and nothing of it is left. It outlasts its window. Any other number is refused as `no_such_batch`. Names are looked up when the turn comes, and fail as `missing` if they aren't there.
+- A restore doesn't remake a folder that has gone. Whatever it doesn't restore stays in its item.
+- A batch itself gets no line in an account, and counts as nothing.
+- `trash` holds its sources and their items, `restore` its items and its destination, and `purge` its items. `empty_trash` holds all of that volume's items, present or to come, so it never takes what a later `trash` puts there. Holding a folder, even a whole volume, holds no item.
+- When memory is short, `trash` and `restore` are treated as moves, and `purge` and `empty_trash` as discards.
