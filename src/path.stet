@@ -16,17 +16,18 @@ pub fn is_name(text: Str) -> Bool {
 }
 
 // A path such as /home/docs/plan.txt, whose first name is a volume's. Each place has just one
-// spelling, so two paths are the same place exactly when they're equal.
+// spelling, so two paths are the same place exactly when they're equal. Places in the trash have
+// paths too (see below).
 pub type TreePath {
   // This has a slash after every name, so that /a/ is a prefix of /a/b/ but not of /ab/.
   prefix: Text,
 }
-  claim @prefix.starts_with("/") and @prefix.ends_with("/")
+  claim @prefix.ends_with("/")
 
-// The names between its slashes, such as ["home", "docs"].
+// The names before its slashes, such as ["", "home", "docs"]. The first is its root's.
 pub spec fn TreePath.names(self) -> [[u8]] {
   opaque
-  @prefix[..@prefix.size - 1].parts('/')[1..]
+  @prefix[..@prefix.size - 1].parts('/')
 }
 
 // True if this is `top`, or is anywhere below it.
@@ -67,6 +68,9 @@ pub TreePath is Shown, FromText {
   }
 
   fn read(text: Str) -> TreePath? {
+    // No path that a window can write is in the trash.
+    claim if result is some(place) { not place.is_trashed() }
+
     if text == "/" { return root() }
     if not (try text.strip_prefix("/")).split('/').all(is_name) { return none }
     TreePath { prefix: "{text}/" }
@@ -75,7 +79,7 @@ pub TreePath is Shown, FromText {
 
 // The folder that holds the volumes.
 pub fn root() -> TreePath {
-  claim result.names().size == 0
+  claim result.names().size == 1 and not result.is_trashed()
 
   TreePath { prefix: "/" }
 }
@@ -93,12 +97,12 @@ pub fn TreePath.join(self, name: Name) -> TreePath {
 }
 
 pub fn TreePath.parent(self) -> TreePath {
-  require not @is_root()
   claim @is_child_of(result)
 
   spec body = @prefix[..@prefix.size - 1]
   proof last_part(body)
-  TreePath { prefix: "{@prefix.trim_suffix("/").cut_last('/').0}/" }
+  (above, some(_)) = @prefix.trim_suffix("/").cut_last('/') else panic("a root has no parent")
+  TreePath { prefix: "{above}/" }
 }
 
 pub fn TreePath.name(self) -> Name {
@@ -108,7 +112,8 @@ pub fn TreePath.name(self) -> Name {
 }
 
 pub fn TreePath.volume(self) -> Name {
-  root().name_toward(self) else panic("the root isn't on a volume")
+  top = if @is_trashed() { trash_root() } else { root() }
+  top.name_toward(self) else panic("a root isn't on a volume")
 }
 
 // Returns true if `other` is this place, or is anywhere below it.
@@ -144,4 +149,53 @@ pub fn TreePath.name_toward(self, other: TreePath) -> Name? {
   proof names_below(self, other)
   rest = try other.prefix.strip_prefix(@prefix)
   if rest.is_empty() { none } else { rest.cut('/').0 }
+}
+
+// ## The trash
+// It has a root of its own, with no slash in front, so no path from a window reaches it. When
+// batch 7 takes /home/docs/old, that becomes the item trash/home/7/old. The three places above an
+// item are *shelves*, which hold things but are neither files nor folders.
+
+// A batch has the number of the operation that trashed it.
+pub type BatchId = Int
+
+const shelf_depth = 3
+
+// The shelf that holds each volume's trash.
+pub fn trash_root() -> TreePath {
+  claim result.names().size == 1 and result.is_trashed()
+
+  TreePath { prefix: "trash/" }
+}
+
+pub fn batch_shelf(volume: Name, batch: BatchId) -> TreePath {
+  claim result.is_trashed() and result.names().size == shelf_depth
+
+  trash_root().join(volume).join("{batch}")
+}
+
+pub fn TreePath.is_trashed(self) -> Bool {
+  claim result == (@names()[0].size > 0)
+
+  not @prefix.starts_with("/")
+}
+
+pub fn TreePath.is_shelf(self) -> Bool {
+  claim result == (@is_trashed() and @names().size <= shelf_depth)
+
+  @is_trashed() and @prefix.bytes.count(byte => byte == '/') <= shelf_depth
+}
+
+// Returns the batch that this place is in, if any.
+pub fn TreePath.batch(self) -> BatchId? {
+  if @is_trashed() { @prefix.split('/').get(shelf_depth - 1)?.to_int() } else { none }
+}
+
+// Returns the item that this place is, or is in.
+pub fn TreePath.item(self) -> TreePath {
+  require @is_trashed() and not @is_shelf()
+
+  var end = 0
+  for _ in 0..=shelf_depth { end += @prefix[end..].find_or_end('/') + 1 }
+  TreePath { prefix: "{@prefix[..end - 1]}/" }
 }

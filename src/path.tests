@@ -29,3 +29,17 @@ test "a path contains exactly those that begin with its names" (outer: [Word], i
   expect path_of(outer).contains(path_of(inner)) == (inner.first_items(outer.size) == outer)
   expect path_of(outer).contains(path_of(outer + inner))
 }
+
+test "no path that can be read is in the trash, or holds any of it" {
+  place = batch_shelf("home", 7).join("old").join("a")
+  expect TreePath.read("{place}") is none
+  expect not each(root(), at("/home"), at("/trash"), at("/{place}")).overlaps(place)
+  expect not at("/trash").is_shelf() and at("/{place}").batch() is none
+}
+
+test "a place in the trash has a volume, a batch and an item" {
+  item = batch_shelf("home", 7).join("old")
+  place = each(item, item.join("é").join("a"))
+  expect place.volume() == "home" and place.batch() == 7 and place.item() == item
+  expect item.parent().is_shelf() and not place.is_shelf()
+}

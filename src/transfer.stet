@@ -60,7 +60,8 @@ pub fn Tree.begin(
   claim if succeeds { result.size.bytes == @bytes_at(@walk(source)) }
 
   places = @walk(source)
-  if places.any(place => place.rebase(source, target).size() > max_path_size) {
+  if not target.is_trashed()
+      and places.any(place => place.rebase(source, target).size() > max_path_size) {
     fail Refusal.too_long
   }
 
@@ -108,6 +109,7 @@ pub fn Tree.finish(edit self, transfer: Transfer) {
 
   Transfer { source, target, is_move, size, .. } = transfer
   if transfer.may_replace and @has(target) { @remove(target) }
+  if target.is_trashed() { @open_batch(target.parent(), source.parent()) }
 
   places = @walk(source)
   spec cleared = self

@@ -1,8 +1,8 @@
 // The simulated tree of files and folders, and the volumes that hold it.
-part transfer
+part transfer, trash
 
 import shared_state { Table, Visitor }
-import ./path { Name, TreePath, max_path_size }
+import ./path { BatchId, Name, TreePath, max_path_size }
 import ./refusal { Refusal }
 import ./volume { ByteCount, Tally, Volume }
 
@@ -31,23 +31,31 @@ pub type Tree {
   pub readonly volumes: Table<Name, Volume> = Table(),
   entries: Table<TreePath, Entry> = Table(),
   children: Table<TreePath, NameSet> = Table(),
+  pub readonly batches: Table<BatchId, Frozen<Batch>> = Table(),  // those that have items
+  trash_totals: Table<TreePath, Tally> = Table(),  // for each item, and each volume's shelf
   pub readonly entries_added: Int = 0,  // This counts every one that was ever put in a folder.
 }
-  // `children` has a row for each folder, which lists what's there and nothing else.
+  // `children` has a row for each folder and shelf, which lists what's there and nothing else.
   claim every place: TreePath {
-    @children.has(place) == (@entries.get(place) is some(:folder))
+    if place.is_shelf() {
+      not @entries.has(place)
+    } else {
+      @children.has(place) == (@entries.get(place) is some(:folder))
+    }
   }
   claim every folder: TreePath {
     every name: Name {
       every child: TreePath {
-        if child.is_named(folder, name) and lists(@children, folder, name) { @entries.has(child) }
+        if child.is_named(folder, name) and lists(@children, folder, name) {
+          @entries.has(child) or child.is_shelf()
+        }
       }
     }
   }
   // Whatever is in the tree can be reached from each folder above it.
   claim every place: TreePath {
     every folder: TreePath {
-      if @entries.has(place) and place.is_in(folder) and place != folder {
+      if (@entries.has(place) or @children.has(place)) and place.is_in(folder) and place != folder {
         any name: Name {
           lists(@children, folder, name) and place.names()[folder.names().size] == name
         }
@@ -65,9 +73,11 @@ pub fn Tree.new(capacities: [(Name, ByteCount)]) -> Tree {
   var tree = Tree {}
   tree.entries.put(path.root(), :folder)
   tree.children.put(path.root(), Table())
+  tree.children.put(path.trash_root(), Table())
   for (name, capacity) in capacities {
     tree.volumes.put(name, Volume(capacity))
     tree.link(path.root().join(name), :folder)
+    tree.add_shelf(path.trash_root().join(name))
   }
 
   tree
@@ -78,6 +88,8 @@ pub fn Tree.visit_tables(edit self, edit visitor: Visitor) {
 
   @volumes.visit(edit visitor)
   @entries.visit(edit visitor)
+  @batches.visit(edit visitor)
+  @trash_totals.visit(edit visitor)
   visit_children(edit @children, edit visitor)
 }
 
@@ -223,6 +235,7 @@ fn has_names(names: NameSet) -> Bool {
 
 // Returns the places that are directly in a folder, in order of name.
 pub fn Tree.contents(self, folder: TreePath) -> List<TreePath> {
+  require not folder.is_shelf()
   claim @has_contents(folder, result)
 
   @names_in(folder).map(name => folder.join(name))
@@ -355,7 +368,7 @@ fn Tree.volume_of(edit self, place: TreePath) -> edit Volume { @volumes.at_to_ed
 
 // Puts an entry in its folder. The caller accounts for its room on the volume.
 fn Tree.link(edit self, place: TreePath, entry: Entry) {
-  require not @has(place)
+  require not @has(place) and not place.is_shelf()
   claim @get(place) == entry and not (old self).has(place)
   claim every other: TreePath { other == place or @get(other) == (old self).get(other) }
 
@@ -363,6 +376,7 @@ fn Tree.link(edit self, place: TreePath, entry: Entry) {
   @entries.put(place, entry)
   @children.at_to_edit(place.parent()).put(place.name(), ())
   if entry is :folder { @children.put(place, Table()) }
+  if place.is_trashed() { @add_to_totals(place, entry.tally()) }
 }
 
 // Takes a file or an empty folder out of its folder. The caller accounts for its room.
@@ -374,9 +388,11 @@ fn Tree.unlink(edit self, place: TreePath) {
   claim not @has(place)
   claim every other: TreePath { other == place or @get(other) == (old self).get(other) }
 
+  if place.is_trashed() { @take_from_totals(place, @at(place).tally()) }
   @entries.remove(place)
   @children.at_to_edit(place.parent()).remove(place.name())
   @children.remove(place)
+  if place.is_trashed() and place.parent().is_shelf() { @close_batch_if_empty(place.parent()) }
 }
 
 fn Tree.unlink_all(edit self, places: [TreePath]) {

@@ -86,3 +86,25 @@ test "a transfer doesn't begin if one of its paths would be too long" {
   expect tree.begin(at("/usb/a"), at("/usb/{"y".repeat(255)}"), true) fails :too_long
   _ = tree.begin(at("/usb/a"), at("/usb/{name}"), true)
 }
+
+// ## The trash
+
+test "what's in the trash takes its room, and its batch lasts as long as any of it" {
+  var tree = tree_of("/usb/d/ /usb/d/a=60 /usb/d/b=40")
+  batch = Batch { id: 7, from: at("/usb") }
+  item = batch.shelf().join("d")
+  transfer = tree.begin(at("/usb/d"), item, true)
+  tree.finish(transfer)
+  whole = Tally { files: 2, folders: 1, bytes: 100 }
+  expect layout_of(tree) == "" and tree.volumes.at("usb").used == whole
+  expect tree.trash_total("usb") == whole and tree.trash_total("home") == Tally {}
+  expect shown_path(item.join("a"), tree.batch_at(item)) == "/usb/d/a"
+
+  tree.remove(item.join("a"))
+  expect tree.item_total(item) == Tally { files: 1, folders: 1, bytes: 40 }
+
+  tree.remove(item)
+  expect tree.batches.is_empty() and tree.trash_totals.is_empty()
+  expect tree.children.size() == tree_of("").children.size()
+  expect tree.volumes.at("usb").used == Tally {}
+}
