@@ -1,31 +1,67 @@
 // The record of what an operation did with each file and folder. It keeps only the unsent lines.
 import json { Json }
 import ./clash { Choice }
-import ./path { TreePath }
+import ./path { BatchId, TreePath }
 import ./refusal { Refusal }
-import ./tree { Entry, Kind, Tree }
+import ./tree { Batch, Entry, Kind, Tree, shown_path }
 import ./volume { Tally }
 
 pub type Outcome =
   | copied
   | moved
   | partly_moved  // The folder is at the target, but the source stays, as something is still in it.
+  | trashed
   | discarded
   | skipped
   | canceled
   | failed
 
-pub data Line is Json {
+pub data Line {
   path: TreePath,
   kind: Kind? = none,  // This is none if nothing was there.
   outcome: Outcome,
   target: TreePath? = none,
   choice: Choice? = none,  // The answer that was carried out, if it had a clash.
   reason: Refusal? = none,
+  batch: Frozen<Batch>?,
+}
+
+// A line as its window is sent it, which names no place in the trash.
+pub data ShownLine is Json {
+  path: Text,
+  kind: Kind? = none,
+  outcome: Outcome,
+  target: Text? = none,
+  choice: Choice? = none,
+  reason: Refusal? = none,
+  batch: BatchId? = none,
+}
+
+pub Line is StandIn {
+  fn stand_in(self) -> ShownLine {
+    ShownLine {
+      path: shown_path(@path, @batch),
+      kind: @kind,
+      outcome: @outcome,
+      target: if @target is some(target) and not target.is_trashed() {
+        target.text()
+      } else {
+        none
+      },
+      choice: @choice,
+      reason: @reason,
+      batch: @batch?.id,
+    }
+  }
+
+  // The server never reads one.
+  fn from_stand_in(take _line: ShownLine) -> Line? { none }
 }
 
 // Roughly the memory that it takes.
-pub fn Line.bytes(self) -> Int { 128 + @path.size() + (@target?.size() else 0) }
+pub fn Line.bytes(self) -> Int {
+  128 + @path.size() + (@target?.size() else 0) + (@batch?.from.size() else 0)
+}
 
 pub type Lines = SpecMap<TreePath, Line>
 
@@ -74,15 +110,16 @@ pub fn Account.add(edit self, entry: Entry, line: Line) {
   @covered = @covered.plus(entry.tally())
 }
 
-pub fn Account.add_missing(edit self, path: TreePath) {
+pub fn Account.add_missing(edit self, path: TreePath, batch: Frozen<Batch>?) {
   proved require not @by_path.has(path)
   claim identical(@by_path, (old @by_path).with_entry(path, Line {
     path,
     outcome: :failed,
     reason: :missing,
+    batch,
   }))
 
-  @push(Line { path, outcome: :failed, reason: :missing })
+  @push(Line { path, outcome: :failed, reason: :missing, batch })
 }
 
 // Adds a line, and one like it for everything below its path.

@@ -3,11 +3,11 @@ import shared_state
 import tasks
 import server/config
 import ./memory
-import ./order { Action, Order }
+import ./order { Order }
 import ./path { TreePath }
-import ./protocol { Answer, Call, ListedEntry, Listing, Names, Refused, Reply, VolumeInfo, Volumes }
+import ./protocol { Answer, Call, ListedEntry, Listing, Refused, Reply, VolumeInfo, Volumes }
 import ./refusal { Refusal }
-import ./state { Shared, WindowId }
+import ./state { Shared, State, WindowId }
 import ./tree { Entry, Tree }
 
 const listing_page_size = 1000
@@ -31,9 +31,13 @@ fn run(window: WindowId, call: Call) -> Reply fails Refusal {
     :list(page) => :listing(shared_state.read(Shared, state => list_folder(state.tree, page)))
     :make_folder(folder) => create(folder.path, :folder)
     :make_file(file) => create(file.path, :file(file.size, file.content))
-    :copy_files(files) => submit(window, :copy_into(files.into), files.from, files.names)
-    :move_files(files) => submit(window, :move_into(files.into), files.from, files.names)
-    :discard(files) => submit(window, :discard, files.from, files.names)
+    :copy_files(files) =>
+      submit_carry(window, _ => Order(:copy_into(files.into), files.from, files.names))
+    :move_files(files) =>
+      submit_carry(window, _ => Order(:move_into(files.into), files.from, files.names))
+    :discard(files) => submit(window, _ => Order(:discard, files.from, files.names))
+    :trash(files) =>
+      submit_carry(window, state => Order.trash(state.next_operation(), files.from, files.names))
     :answer(answer) => take_answer(window, answer)
     :cancel(cancel) => {
       room = memory.spare()
@@ -64,7 +68,7 @@ fn take_answer(window: WindowId, answer: Answer) -> Reply fails Refusal {
 fn describe_volumes(tree: Tree) -> Volumes {
   volumes = tree.volumes.keys().sorted().map(name => {
     volume = tree.volumes.at(name)
-    VolumeInfo { name, capacity: volume.capacity, used: volume.used }
+    VolumeInfo { name, capacity: volume.capacity, used: volume.used, trash: tree.trash_total(name) }
   })
 
   Volumes { volumes }
@@ -86,9 +90,17 @@ fn create(place: TreePath, entry: Entry) -> Reply fails Refusal {
   :ok
 }
 
-fn submit(window: WindowId, action: Action, from: TreePath, names: Names) -> Reply fails Refusal {
-  // A discard is the only way to get memory back.
-  if action is not :discard and not config.has_memory_for_growth() { fail Refusal.server_full }
-  order = Frozen.of(Order(action, from, names))
-  :accepted(shared_state.change(Shared, (state, tx) => state.submit(edit tx, window, order)))
+// A full server still takes discards, which are the only way to get memory back.
+fn submit_carry(window: WindowId, order_for: pure fn(State) -> Order fails Refusal) -> Reply
+    fails Refusal {
+  if not config.has_memory_for_growth() { fail Refusal.server_full }
+  submit(window, order_for)
+}
+
+fn submit(window: WindowId, order_for: pure fn(State) -> Order fails Refusal) -> Reply
+    fails Refusal {
+  :accepted(shared_state.change(Shared, (state, tx) => {
+    order = Frozen.of(order_for(state))
+    state.submit(edit tx, window, order)
+  }))
 }

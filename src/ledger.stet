@@ -37,6 +37,7 @@ pub spec fn Ledger.is_true(self, line: Line, tree: Tree) -> Bool {
       match line.outcome {
         :copied => @order.action is :copy_into(_) and is_at_source and is_at_target
         :moved => @order.action is :move_into(_) and has_left and is_at_target
+        :trashed => @order.is_trash() and has_left and is_at_target
         :discarded => @order.action is :discard and has_left
         :skipped | :canceled | :failed => is_at_source
         :partly_moved => false
@@ -58,7 +59,7 @@ pub spec fn Ledger.explains_losses(self, lines: Lines, before: Tree, tree: Tree)
     if before.file_at(place) is some(file) and tree.get(place) != file {
       (@found.get(place) == file
           and lines.get(place) is some(line)
-          and line.outcome is :moved | :discarded)
+          and line.outcome is :moved | :trashed | :discarded)
         or any source: TreePath { has_replaced(lines, source, place) }
     }
   }
@@ -144,7 +145,7 @@ spec fn Ledger.has_targets_apart(self) -> Bool {
   if @order.action.destination() is some(into) {
     every source: TreePath {
       if @pending.get(source) is some(target) {
-        target.is_in(into) and target != into and every other: TreePath {
+        @order.has_in_destination(target) and target != into and every other: TreePath {
           if @pending.get(other) is some(other_target) {
             (source == other or not target.is_in(other_target))
               and (target == other or not target.is_in(other))
@@ -177,7 +178,7 @@ spec fn Ledger.has_true_lines(self, lines: Lines, tree: Tree) -> Bool {
     if lines.get(place) is some(line) {
       line.path == place
         and @is_true(line, tree)
-        and if line.outcome is :copied | :moved
+        and if line.outcome is :copied | :moved | :trashed
             and line.kind is some(:file)
             and line.target is some(arrival) {
               @order.has_in_destination(arrival) and every source: TreePath {
@@ -295,7 +296,7 @@ pub spec fn Ledger.has_counted(self, lines: Lines, uncounted: SpecSet<Name>) -> 
             and place.is_named(@order.from, name)
             and @order.action.destination() is some(into)
             and target.is_named(into, name)
-            and @found.has(into)
+            and (@order.is_trash() or @found.has(into))
         }
       }
     })

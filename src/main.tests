@@ -6,11 +6,17 @@ import tasks
 import server/scenarios { checkpoint, close, send_sigterm, write_bytes, write_bytes_until }
 
 // An operation copies 10 bytes in each tenth of a second.
-fn with_server(scenario: fn()) {
+fn with_server(home: Int = 9000, usb: Int = 500, scenario: fn()) {
   scenarios.run(
     main,
     settings: [
-      "--listen", "127.0.0.1:8090", "--volume", "usb=500", "--volume", "home=9000", "--speed",
+      "--listen",
+      "127.0.0.1:8090",
+      "--volume",
+      "usb={usb}",
+      "--volume",
+      "home={home}",
+      "--speed",
       "100",
     ],
     scenario,
@@ -38,9 +44,9 @@ fn make_folder(path: Str) {
   expect send("setup", `{"call":"make_folder","path":` + json.quote(path) + "}") == [ok]
 }
 
-fn make_file(path: Str, size: Int) {
-  expect send("setup", `{"call":"make_file","path":` + json.quote(path) + `,"size":` + "{size}}")
-    == [ok]
+fn make_file(path: Str, size: Int, content: Str = "") {
+  call = json.object().put("call", "make_file").put("path", path).put("size", size)
+  expect send("setup", call.put("content", content).finish()) == [ok]
 }
 
 fn names_in(path: Str) -> List<Text> {
@@ -69,8 +75,10 @@ test "windows share one tree, which takes room on its volumes" with scenarios {
     ]
     expect send("b", `{"call":"volumes"}`) == [
       `{"reply":"volumes","volumes":[`
-        + `{"name":"home","capacity":9000,"used":{"files":1,"folders":1,"bytes":70}},`
-        + `{"name":"usb","capacity":500,"used":{"files":0,"folders":0,"bytes":0}}]}`,
+        + `{"name":"home","capacity":9000,"used":{"files":1,"folders":1,"bytes":70},`
+        + `"trash":{"files":0,"folders":0,"bytes":0}},`
+        + `{"name":"usb","capacity":500,"used":{"files":0,"folders":0,"bytes":0},`
+        + `"trash":{"files":0,"folders":0,"bytes":0}}]}`,
     ]
   })
 }
@@ -309,6 +317,69 @@ fn paths_in(lines: [Text]) -> List<Text> {
   })
 }
 
+// ## The trash
+
+fn with_small_server(scenario: fn()) { with_server(1000, 100, scenario) }
+
+fn trash(from: Str, names: [Text]) -> Text {
+  json.object().put("call", "trash").put("from", from).put("names", names).finish()
+}
+
+// The account among these lines, in order of path, as in "/home/a 1 restored /usb/a".
+fn account_in(lines: [Text], operation: Int? = none) -> List<Text> {
+  var account = List<Text>()
+  for line in lines.filter(each => each.starts_with(`{"notice":"account"`)) {
+    page = json.parse(line)
+    if operation is some(id) and page.at("operation").int() != id { continue }
+    for item in page.at("items").items() {
+      var text = "{item.at("path").text()} {item.at("batch").int()} {item.at("outcome").text()}"
+      if item.at("target").opt_text() is some(target) { text.add(" {target}") }
+      if item.at("reason").opt_text() is some(reason) { text.add(" {reason}") }
+      account.push(text)
+    }
+  }
+
+  account.sorted()
+}
+
+// Makes a call, and returns the account that arrives before an operation ends.
+fn account_of(call: Str, window: Str = "a") -> List<Text> {
+  account_in(send_until(window, call, ended))
+}
+
+// A count of files, folders and bytes, as in "2+1=30".
+fn tally_text(tally: json.Node) -> Text {
+  "{tally.at("files").int()}+{tally.at("folders").int()}={tally.at("bytes").int()}"
+}
+
+// A volume's `used` and `trash`.
+fn room_on(name: Str) -> (Text, Text) {
+  reply = json.parse(send("setup", `{"call":"volumes"}`)[0])
+  volume = reply.at("volumes").item(if name == "home" { 0 } else { 1 })
+  (tally_text(volume.at("used")), tally_text(volume.at("trash")))
+}
+
+test "a full volume can be trashed, and stays full" with scenarios {
+  with_small_server(() => {
+    for folder in ["/home/d", "/home/d/sub"] { make_folder(folder) }
+    make_file("/home/d/a", 600, "A")
+    make_file("/home/d/sub/b", 400, "B")
+    places = ["/home/d", "/home/d/a", "/home/d/sub", "/home/d/sub/b"]
+    expect account_of(trash("/home", ["d"])) == places.map(place => "{place} 1 trashed")
+    expect names_in("/home") == [] and names_in("/") == ["home", "usb"]
+    expect room_on("home") == ("2+2=1000", "2+2=1000")
+    expect send("a", `{"call":"make_file","path":"/home/x","size":1}`) == [refused("no_space")]
+  })
+}
+
+test "a trash reports what isn't there, and can't take a volume" with scenarios {
+  with_small_server(() => {
+    from = each("/home", "/home/gone", "/trash/home")
+    expect send("a", trash("/", ["home"])) == [refused("outside_volumes")]
+    expect account_of(trash(from, ["a"])) == ["{from}/a 1 failed missing"]
+  })
+}
+
 // ## Memory
 
 test "every call gets its reply when memory is short, and the window carries on" with scenarios {
@@ -327,6 +398,7 @@ test "every call gets its reply when memory is short, and the window carries on"
       (`{"call":"copy","from":"/home","names":["a"],"into":"/usb"}`, full),
       (move_both, full),
       (`{"call":"discard","from":"/home","names":["a"]}`, full),
+      (`{"call":"trash","from":"/home","names":["a"]}`, full),
       (`{"call":"answer","operation":1,"question":1,"choice":"skip"}`, ok),
       (cancel, ok),
     )

@@ -1,5 +1,5 @@
-// One copy, move or discard, carried out a step at a time. While it runs, nothing else may change
-// its sources or its destination.
+// One copy, move, trash or discard, carried out a step at a time. While it runs, nothing else may
+// change its sources or its destination.
 part sweep, proofs/operation
 
 import shared_state { Visitor }
@@ -10,7 +10,7 @@ import ./order { Order }
 import ./path { TreePath }
 import ./refusal { Refusal }
 import ./sequence { Sequence }
-import ./tree { Entry, Kind, Transfer, Tree, is_rename }
+import ./tree { Batch, Entry, Kind, Transfer, Tree, is_rename }
 import ./volume { Tally }
 import ./walk { Walk }
 
@@ -172,7 +172,7 @@ pub fn Operation.new(order: Frozen<Order>, tree: Tree, room: Int) -> Operation {
     if tree.has(source) {
       operation.add_last(Placement { source, target: into.join(name) })
     } else {
-      operation.account.add_missing(source)
+      operation.account.add_missing(source, order.batch)
     }
   }
 
@@ -226,7 +226,7 @@ pub fn Operation.withdrawn(order: Frozen<Order>, tree: Tree, room: Int) -> Opera
 }
 
 fn has_destination(order: Order, tree: Tree) -> Bool {
-  order.action.destination() is some(into) and tree.get(into) is some(:folder)
+  order.is_trash() or (order.action.destination() is some(into) and tree.get(into) is some(:folder))
 }
 
 fn count(order: Order, tree: Tree, room: Int) -> Tally {
@@ -308,7 +308,7 @@ pub fn Operation.step(
 pub spec fn Operation.has_taken(self, place: TreePath, file: Entry, tree: Tree) -> Bool {
   @ledger.order.has_in_sources(place) and match @ledger.order.action {
     :copy_into(_) => false
-    :move_into(into) => @account.by_path.get(place)?.target is some(arrival)
+    :move_into(into) | :trash_into(into) => @account.by_path.get(place)?.target is some(arrival)
       and arrival.is_in(into)
       and tree.get(arrival) == file
     :discard => true
@@ -522,7 +522,7 @@ fn Operation.do_job(edit self, edit tree: Tree, job: Placement) {
   proved require @is_at(job.source, tree) and job.is_queued_in(@ledger) and @may_do(job)
   claim @fits(tree) and @follows(old self, old tree, tree)
 
-  @place(edit tree, job) catch reason { @leave(tree, failure(job.source, reason)) }
+  @place(edit tree, job) catch reason { @leave(tree, failure(job.source, reason, @order.batch)) }
 }
 
 fn Operation.place(edit self, edit tree: Tree, placement: Placement) fails Refusal {
@@ -535,12 +535,14 @@ fn Operation.place(edit self, edit tree: Tree, placement: Placement) fails Refus
   Placement { source, target, choice } = placement
   proof ledger.pending_is_untouched(@ledger, @account.by_path, tree, source)
   match choice {
+    none if @order.is_trash() => @begin_transfer(edit tree, placement)
     none => match tree.get(target) {
       none => @place_at_free_name(edit tree, placement)
       some(existing) =>
         @settle_or_ask(Clash { source, target, incoming: tree.at(source), existing })
     }
-    some(:skip) => @leave(tree, Line { path: source, outcome: :skipped, choice })
+    some(:skip) =>
+      @leave(tree, Line { path: source, outcome: :skipped, choice, batch: @order.batch })
     // A folder goes as a whole here, so that the old one stays until all of the new one has
     // arrived.
     some(:replace) => @begin_transfer(edit tree, placement)
@@ -624,7 +626,7 @@ fn Operation.open_folder(edit self, tree: Tree, folder: Placement, before: Proof
     @ledger = proof_only(Ledger { ..@ledger, opened: @ledger.opened.with_key(source) })
     @opened.push_front(folder)
   } else {
-    @account.add(:folder, Line { path: source, outcome: :copied, target, choice })
+    @account.add(:folder, Line { path: source, outcome: :copied, target, choice, batch: none })
   }
 
   @add_children(folder, children)
@@ -690,8 +692,15 @@ fn Operation.finish_transfer(edit self, edit tree: Tree) {
   claim @fits(tree) and @follows(old self, old tree, tree)
 
   Underway { transfer, choice } = @underway.take() else panic("there's no transfer")
-  outcome: Outcome = if transfer.is_move { :moved } else { :copied }
-  line = Line { path: transfer.source, outcome, target: transfer.target, choice }
+  outcome = outcome_on_arrival(@order)
+  line = Line {
+    path: transfer.source,
+    outcome,
+    target: transfer.target,
+    choice,
+    batch: @order.batch,
+  }
+
   @account.add_all(tree, line)
   tree.finish(transfer)
   proof ledger.transferring(
@@ -721,8 +730,17 @@ fn Operation.leave(edit self, tree: Tree, line: Line) {
   @cross_off(line.path)
 }
 
-fn failure(source: TreePath, reason: Refusal) -> Line {
-  Line { path: source, outcome: :failed, reason }
+fn outcome_on_arrival(order: Order) -> Outcome {
+  match order.action {
+    :copy_into(_) => :copied
+    :move_into(_) => :moved
+    :trash_into(_) => :trashed
+    :discard => panic("a discard has nowhere to arrive")
+  }
+}
+
+fn failure(source: TreePath, reason: Refusal, batch: Frozen<Batch>?) -> Line {
+  Line { path: source, outcome: :failed, reason, batch }
 }
 
 // Takes the source in hand off the ledger. This compiles to nothing.

@@ -1,12 +1,17 @@
 // What a window has asked for: some names in one folder, and what to do with them.
-import ./path { Name, TreePath, max_path_size }
+import ./path { BatchId, Name, TreePath, max_path_size }
 import ./refusal { Refusal }
+import ./tree { Batch }
 
-pub type Action = copy_into(TreePath) | move_into(TreePath) | discard
+pub type Action =
+  | copy_into(TreePath)
+  | move_into(TreePath)
+  | trash_into(TreePath)  // a move onto its batch's shelf, where it holds only its own names
+  | discard
 
 pub fn Action.destination(self) -> TreePath? {
   match self {
-    :copy_into(folder) | :move_into(folder) => folder
+    :copy_into(folder) | :move_into(folder) | :trash_into(folder) => folder
     :discard => none
   }
 }
@@ -15,10 +20,18 @@ pub type Order {
   pub readonly action: Action,
   pub readonly from: TreePath,
   pub readonly names: Set<Name>,
+  pub readonly batch: Frozen<Batch>? = none,  // the one that it fills or takes from
 }
   // A folder can't be moved or copied inside itself.
   claim not goes_inside_itself(@action, @from, @names)
   claim not @names.is_empty()
+  // Only `trash` puts anything in the trash, and it takes nothing from there.
+  claim match @action {
+    :copy_into(into) => not into.is_trashed() and not @from.is_trashed()
+    :move_into(into) => not into.is_trashed()
+    :trash_into(shelf) => shelf.is_trashed() and not @from.is_trashed()
+    :discard => true
+  }
 
 spec fn goes_inside_itself(action: Action, from: TreePath, names: Set<Name>) -> Bool {
   action.destination() is some(into) and is_in_sources(into.names(), from, names)
@@ -31,7 +44,7 @@ pub spec fn is_in_sources(place: [[u8]], from: TreePath, names: Set<Name>) -> Bo
 
 // This looks only at the paths. What's in the tree may change before the order's turn comes.
 pub fn Order.new(action: Action, from: TreePath, take names: Set<Name>) -> Order fails Refusal {
-  require not names.is_empty()
+  require not names.is_empty() and action is not :trash_into(_)
   claim if fails :inside_itself { goes_inside_itself(action, from, old names) }
 
   check_folder_path(from)
@@ -44,14 +57,27 @@ pub fn Order.new(action: Action, from: TreePath, take names: Set<Name>) -> Order
   Order { action, from, names }
 }
 
+// `id` has to be the number that the operation is about to get.
+pub fn Order.trash(id: BatchId, from: TreePath, take names: Set<Name>) -> Order fails Refusal {
+  require not names.is_empty()
+
+  check_folder_path(from)
+  batch = Frozen.of(Batch { id, from })
+  Order { action: :trash_into(batch.shelf()), from, names, batch }
+}
+
 fn check_folder_path(folder: TreePath) fails Refusal {
+  require not folder.is_trashed()
+
   if folder.is_root() { fail Refusal.outside_volumes }
 
   // No such folder can exist, and the account would repeat its path for every name.
   if folder.size() > max_path_size { fail Refusal.too_long }
 }
 
-pub fn Order.is_move(self) -> Bool { @action is :move_into(_) }
+pub fn Order.is_move(self) -> Bool { @action is :move_into(_) | :trash_into(_) }
+
+pub fn Order.is_trash(self) -> Bool { @action is :trash_into(_) }
 
 // Returns the place that one of its names stands for, counting from 0.
 pub fn Order.source(self, index: Size) -> TreePath {
@@ -71,19 +97,33 @@ pub spec fn Order.has_in_sources_from(self, first: Int, place: TreePath) -> Bool
 }
 
 // ## Overlaps
-// An order holds its sources, its destination, and everything below them. There can be thousands of
-// sources, so these look names up and don't compare each pair of paths.
+// An order holds its sources, its destination, and everything below them. A trash's destination is
+// just the items that its sources become. There can be thousands of sources, so these look names up
+// and don't compare each pair of paths.
 
 // Returns true if the place is one of the sources, or is below one.
 pub fn Order.selects(self, place: TreePath) -> Bool {
   claim result == is_in_sources(place.names(), @from, @names)
 
-  @from.name_toward(place) is some(name) and @names.has(name)
+  @has_name_toward(@from, place)
+}
+
+fn Order.has_name_toward(self, folder: TreePath, place: TreePath) -> Bool {
+  claim result == is_in_sources(place.names(), folder, @names)
+
+  folder.name_toward(place) is some(name) and @names.has(name)
 }
 
 pub spec fn Order.has_hold_on(self, place: [[u8]]) -> Bool {
-  is_in_sources(place, @from, @names)
-    or (@action.destination() is some(into) and into.names().is_prefix_of(place))
+  is_in_sources(place, @from, @names) or @may_fill(place)
+}
+
+spec fn Order.may_fill(self, place: [[u8]]) -> Bool {
+  match @action {
+    :copy_into(into) | :move_into(into) => into.names().is_prefix_of(place)
+    :trash_into(shelf) => is_in_sources(place, shelf, @names)
+    :discard => false
+  }
 }
 
 pub spec fn Order.has_in_sources(self, place: TreePath) -> Bool {
@@ -99,14 +139,16 @@ pub spec fn Order.has_source(self, place: TreePath) -> Bool {
   any name in @names { place.is_named(@from, name) }
 }
 
-pub spec fn Order.has_in_destination(self, place: TreePath) -> Bool {
-  @action.destination() is some(into) and place.is_in(into)
-}
+pub spec fn Order.has_in_destination(self, place: TreePath) -> Bool { @may_fill(place.names()) }
 
 pub fn Order.holds(self, place: TreePath) -> Bool {
   claim result == @has_hold_on(place.names())
 
-  @selects(place) or (@action.destination() is some(into) and into.contains(place))
+  @selects(place) or match @action {
+    :copy_into(into) | :move_into(into) => into.contains(place)
+    :trash_into(shelf) => @has_name_toward(shelf, place)
+    :discard => false
+  }
 }
 
 pub spec fn Order.shares_a_place_with(self, other: Order) -> Bool {
@@ -115,15 +157,24 @@ pub spec fn Order.shares_a_place_with(self, other: Order) -> Bool {
 
 // True if this holds one of the other's sources, or its destination.
 spec fn Order.holds_a_top_of(self, other: Order) -> Bool {
-  (any name in other.names { @has_hold_on(other.from.names() + [name]) })
-    or (other.action.destination() is some(into) and @has_hold_on(into.names()))
+  (any name in other.names { @has_hold_on(other.from.names() + [name]) }) or match other.action {
+    :copy_into(into) | :move_into(into) => @has_hold_on(into.names())
+    :trash_into(shelf) => any name in other.names { @has_hold_on(shelf.names() + [name]) }
+    :discard => false
+  }
 }
 
 // Returns true if both orders hold some place.
 pub fn Order.overlaps(self, other: Order) -> Bool {
   claim result == @shares_a_place_with(other)
 
-  (@from == other.from and @names.has_any(other.names)) or @reaches(other) or other.reaches(self)
+  shares_folder =
+    @has_names_in(other.from) or (other.action is :trash_into(shelf) and @has_names_in(shelf))
+  (shares_folder and @names.has_any(other.names)) or @reaches(other) or other.reaches(self)
+}
+
+fn Order.has_names_in(self, folder: TreePath) -> Bool {
+  @from == folder or (@action is :trash_into(shelf) and shelf == folder)
 }
 
 // Returns true if this holds the other's destination, or the folder that its sources are in.

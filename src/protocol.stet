@@ -18,7 +18,8 @@ pub type Call =
   | make_file(MakeFile)
   | copy_files(Carry)
   | move_files(Carry)
-  | discard(Discard)
+  | discard(Selection)
+  | trash(Selection)
   | answer(Answer)
   | cancel(Cancel)
 
@@ -32,7 +33,7 @@ pub data ListFolder { path: TreePath, after: Text = "" }
 pub data MakeFolder { path: TreePath }
 pub data MakeFile { path: TreePath, size: ByteCount, content: Content = "" }
 pub data Carry { from: TreePath, names: Names, into: TreePath }
-pub data Discard { from: TreePath, names: Names }
+pub data Selection { from: TreePath, names: Names }
 
 pub data Answer {
   operation: OperationId,
@@ -59,7 +60,7 @@ pub type Reply =
 pub Reply is Json { tag = :member("reply") }
 
 pub data Volumes { volumes: List<VolumeInfo> }
-pub data VolumeInfo { name: Name, capacity: ByteCount, used: Tally }
+pub data VolumeInfo { name: Name, capacity: ByteCount, used: Tally, trash: Tally }
 pub data Listing { entries: List<ListedEntry>, has_more: Bool }
 pub data ListedEntry { name: Name, entry: EntryInfo }
 pub data Accepted { operation: OperationId, waits_for: List<OperationId> }

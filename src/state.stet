@@ -254,6 +254,9 @@ fn State.running_operations(self) -> List<OperationId> {
   @submissions.keys_where((_, each) => each.operation is not none)
 }
 
+// Returns the number that `submit` will give next.
+pub fn State.next_operation(self) -> OperationId { @turns.next_id() }
+
 pub fn State.submit(edit self, edit tx: Tx, window: WindowId, order: Frozen<Order>) -> Accepted
     fails Refusal {
   if @submissions.size() >= max_operations { fail Refusal.server_full }
@@ -414,7 +417,7 @@ spec fn Submission.may_take(self, place: TreePath, file: Entry, tree: Tree) -> B
   (@operation is some(operation) and operation.may_overwrite(place))
     or (@order.has_in_sources(place) and match @order.action {
       :copy_into(_) => false
-      :move_into(into) => any arrival: TreePath {
+      :move_into(into) | :trash_into(into) => any arrival: TreePath {
         arrival.is_in(into) and tree.get(arrival) == file
       }
       :discard => true

@@ -76,13 +76,14 @@ fn Operation.discard_place(edit self, edit tree: Tree, room: Int) {
   place = @walk.next(tree, room)
   spec reached = place
   proof ledger.ahead_is_untouched(before, @account.by_path, tree, place)
+  batch = @order.batch
   if tree.has(place) {
     entry = tree.at(place)
     tree.remove_leaf(place)
-    @account.add(entry, Line { path: place, outcome: :discarded })
+    @account.add(entry, Line { path: place, outcome: :discarded, batch })
     @discards_left -= 1
   } else {
-    @account.add_missing(place)
+    @account.add_missing(place, batch)
   }
 
   proof ledger.passing(
@@ -107,10 +108,11 @@ fn Operation.leave_place(edit self, tree: Tree, room: Int) {
   spec reached = place
   proof ledger.ahead_is_untouched(before, @account.by_path, tree, place)
   is_lost = @order.action is not :discard and not has_destination(@order, tree)
+  batch = @order.batch
   match tree.get(place) {
-    none => @account.add_missing(place)
-    some(entry) if is_lost => @account.add(entry, failure(place, :no_destination))
-    some(entry) => @account.add(entry, Line { path: place, outcome: :canceled })
+    none => @account.add_missing(place, batch)
+    some(entry) if is_lost => @account.add(entry, failure(place, :no_destination, batch))
+    some(entry) => @account.add(entry, Line { path: place, outcome: :canceled, batch })
   }
 
   proof ledger.passing(before, @walk, (old @account).by_path, tree, @account.by_path, tree, reached)
@@ -124,7 +126,7 @@ fn Operation.close_folder(edit self, edit tree: Tree) {
   Placement { source, target, choice } = @opened.pop_front() else panic("no folder is open")
   @ledger = proof_only(Ledger { ..@ledger, opened: @ledger.opened.without(source) })
   outcome: Outcome = if tree.remove_if_empty(source) { :moved } else { :partly_moved }
-  line = Line { path: source, kind: :folder, outcome, target, choice }
+  line = Line { path: source, kind: :folder, outcome, target, choice, batch: @order.batch }
   proof ledger.closing((old self).as_sweep(), @account.by_path, old tree, tree, line)
   @account.add(:folder, line)
 }

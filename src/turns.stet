@@ -44,6 +44,8 @@ pub spec fn Turns.keeps(self, earlier: Turns, id: OperationId) -> Bool {
 
 pub fn Turns.new() -> Turns { Turns {} }
 
+pub fn Turns.next_id(self) -> OperationId { @last_id + 1 }
+
 // Puts an order at the end of the line, and returns a new id for it.
 pub fn Turns.join(edit self, order: Frozen<Order>) -> OperationId {
   claim @has(result, order.value) and not (old @tickets).has(result)
@@ -61,7 +63,7 @@ pub fn Turns.join(edit self, order: Frozen<Order>) -> OperationId {
     if earlier.order.overlaps(order) { behind.add(id) }
   }
 
-  @last_id += 1
+  @last_id = @next_id()
   @tickets[@last_id] = Ticket { order, behind: Frozen.of(behind) }
   @last_id
 }
