@@ -5,7 +5,10 @@ import server/config
 import ./memory
 import ./order { Order }
 import ./path { TreePath }
-import ./protocol { Answer, Call, ListedEntry, Listing, Refused, Reply, VolumeInfo, Volumes }
+import ./protocol {
+  Answer, Call, ItemKey, ListedEntry, ListedItem, Listing, Refused, Reply, TrashListing, VolumeInfo,
+  Volumes,
+}
 import ./refusal { Refusal }
 import ./state { Shared, State, WindowId }
 import ./tree { Entry, Tree }
@@ -38,6 +41,8 @@ fn run(window: WindowId, call: Call) -> Reply fails Refusal {
     :discard(files) => submit(window, _ => Order(:discard, files.from, files.names))
     :trash(files) =>
       submit_carry(window, state => Order.trash(state.next_operation(), files.from, files.names))
+    :list_trash(page) =>
+      :trash_listing(shared_state.read(Shared, state => list_trash(state.tree, page)))
     :answer(answer) => take_answer(window, answer)
     :cancel(cancel) => {
       room = memory.spare()
@@ -82,6 +87,31 @@ fn list_folder(tree: Tree, page: protocol.ListFolder) -> Listing fails Refusal {
   })
 
   Listing { entries, has_more: names.size > listing_page_size }
+}
+
+fn list_trash(tree: Tree, page: protocol.ListTrash) -> TrashListing {
+  after = page.after else ItemKey { batch: 0, name: "" }
+  var items = List<ListedItem>()
+  for id in tree.batches.keys_where((each, _) => each >= after.batch).sorted() {
+    batch = tree.batches.at(id)
+    shelf = batch.shelf()
+    for name in tree.names_in(shelf) {
+      if id == after.batch and name <= after.name { continue }
+      if items.size == listing_page_size { return TrashListing { items, has_more: true } }
+
+      item = shelf.join(name)
+      entry = protocol.describe(tree.at(item))
+      items.push(ListedItem {
+        batch: id,
+        from: batch.from,
+        name,
+        entry,
+        total: tree.item_total(item),
+      })
+    }
+  }
+
+  TrashListing { items, has_more: false }
 }
 
 fn create(place: TreePath, entry: Entry) -> Reply fails Refusal {

@@ -359,6 +359,16 @@ fn room_on(name: Str) -> (Text, Text) {
   (tally_text(volume.at("used")), tally_text(volume.at("trash")))
 }
 
+// The listed items, as in "1 /home/d 2+1=30".
+fn items_in_trash(call: Str = `{"call":"list_trash"}`) -> List<Text> {
+  listing = json.parse(send("setup", call)[0])
+  expect not listing.at("has_more").bool()
+  listing.at("items").items().map(item => {
+    place = "{item.at("from").text()}/{item.at("name").text()}"
+    "{item.at("batch").int()} {place} {tally_text(item.at("total"))}"
+  })
+}
+
 test "a full volume can be trashed, and stays full" with scenarios {
   with_small_server(() => {
     for folder in ["/home/d", "/home/d/sub"] { make_folder(folder) }
@@ -380,6 +390,29 @@ test "a trash reports what isn't there, and can't take a volume" with scenarios 
   })
 }
 
+test "the trash is listed by batch and then name, from all volumes" with scenarios {
+  with_small_server(() => {
+    var items = List<Text>()
+    for batch in 1..=10 {
+      from = if batch % 2 == 0 { "/home" } else { "/usb" }
+      for name in ["a", "b"] {
+        make_file("{from}/{name}", batch, name)
+        items.push("{batch} {from}/{name} 1+0={batch}")
+      }
+
+      _ = account_of(trash(from, ["b", "a"]))
+    }
+
+    expect items_in_trash() == items
+    expect items_in_trash(`{"call":"list_trash","after":{"batch":2,"name":"aa"}}`) == items[3..]
+    expect send("b", `{"call":"list_trash","after":{"batch":10,"name":"a"}}`) == [
+      `{"reply":"trash_listing","items":[{"batch":10,"from":"/home","name":"b",`
+        + `"entry":{"kind":"file","size":10,"content":"b"},`
+        + `"total":{"files":1,"folders":0,"bytes":10}}],"has_more":false}`,
+    ]
+  })
+}
+
 // ## Memory
 
 test "every call gets its reply when memory is short, and the window carries on" with scenarios {
@@ -393,6 +426,7 @@ test "every call gets its reply when memory is short, and the window carries on"
     (call, reply) = each(
       (`{"call":"volumes"}`, `{"reply":"volumes",`),
       (`{"call":"list","path":"/"}`, `{"reply":"listing",`),
+      (`{"call":"list_trash"}`, `{"reply":"trash_listing",`),
       (`{"call":"make_folder","path":"/home/c"}`, full),
       (`{"call":"make_file","path":"/home/c","size":1}`, full),
       (`{"call":"copy","from":"/home","names":["a"],"into":"/usb"}`, full),

@@ -3,7 +3,7 @@ import json { Json }
 import ./account { Line }
 import ./clash { Choice }
 import ./operation { Ending, Question }
-import ./path { Name, TreePath }
+import ./path { BatchId, Name, TreePath }
 import ./refusal { Refusal }
 import ./tree { Content, Entry, Kind }
 import ./turns { OperationId }
@@ -20,6 +20,7 @@ pub type Call =
   | move_files(Carry)
   | discard(Selection)
   | trash(Selection)
+  | list_trash(ListTrash)
   | answer(Answer)
   | cancel(Cancel)
 
@@ -34,6 +35,8 @@ pub data MakeFolder { path: TreePath }
 pub data MakeFile { path: TreePath, size: ByteCount, content: Content = "" }
 pub data Carry { from: TreePath, names: Names, into: TreePath }
 pub data Selection { from: TreePath, names: Names }
+pub data ListTrash { after: ItemKey? = none }
+pub data ItemKey { batch: BatchId, name: Text }
 
 pub data Answer {
   operation: OperationId,
@@ -53,6 +56,7 @@ pub type Reply =
   | ok
   | volumes(Volumes)
   | listing(Listing)
+  | trash_listing(TrashListing)
   | accepted(Accepted)
   | refused(Refused)
   | bad_call(BadCall)
@@ -63,6 +67,8 @@ pub data Volumes { volumes: List<VolumeInfo> }
 pub data VolumeInfo { name: Name, capacity: ByteCount, used: Tally, trash: Tally }
 pub data Listing { entries: List<ListedEntry>, has_more: Bool }
 pub data ListedEntry { name: Name, entry: EntryInfo }
+pub data TrashListing { items: List<ListedItem>, has_more: Bool }
+pub data ListedItem { batch: BatchId, from: TreePath, name: Name, entry: EntryInfo, total: Tally }
 pub data Accepted { operation: OperationId, waits_for: List<OperationId> }
 pub data Refused { reason: Refusal }
 pub data BadCall { problem: Text }
