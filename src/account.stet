@@ -11,6 +11,7 @@ pub type Outcome =
   | moved
   | partly_moved  // The folder is at the target, but the source stays, as something is still in it.
   | trashed
+  | restored
   | discarded
   | skipped
   | canceled

@@ -43,6 +43,10 @@ fn run(window: WindowId, call: Call) -> Reply fails Refusal {
       submit_carry(window, state => Order.trash(state.next_operation(), files.from, files.names))
     :list_trash(page) =>
       :trash_listing(shared_state.read(Shared, state => list_trash(state.tree, page)))
+    :restore(items) => submit_carry(
+      window,
+      state => Order.restore(state.batch(items.batch), items.names, items.into),
+    )
     :answer(answer) => take_answer(window, answer)
     :cancel(cancel) => {
       room = memory.spare()

@@ -36,7 +36,7 @@ pub spec fn Ledger.is_true(self, line: Line, tree: Tree) -> Bool {
       has_left = not tree.has(line.path) or @order.has_in_destination(line.path)
       match line.outcome {
         :copied => @order.action is :copy_into(_) and is_at_source and is_at_target
-        :moved => @order.action is :move_into(_) and has_left and is_at_target
+        :moved | :restored => @order.action is :move_into(_) and has_left and is_at_target
         :trashed => @order.is_trash() and has_left and is_at_target
         :discarded => @order.action is :discard and has_left
         :skipped | :canceled | :failed => is_at_source
@@ -59,7 +59,7 @@ pub spec fn Ledger.explains_losses(self, lines: Lines, before: Tree, tree: Tree)
     if before.file_at(place) is some(file) and tree.get(place) != file {
       (@found.get(place) == file
           and lines.get(place) is some(line)
-          and line.outcome is :moved | :trashed | :discarded)
+          and line.outcome is :moved | :trashed | :restored | :discarded)
         or any source: TreePath { has_replaced(lines, source, place) }
     }
   }
@@ -178,7 +178,7 @@ spec fn Ledger.has_true_lines(self, lines: Lines, tree: Tree) -> Bool {
     if lines.get(place) is some(line) {
       line.path == place
         and @is_true(line, tree)
-        and if line.outcome is :copied | :moved | :trashed
+        and if line.outcome is :copied | :moved | :trashed | :restored
             and line.kind is some(:file)
             and line.target is some(arrival) {
               @order.has_in_destination(arrival) and every source: TreePath {

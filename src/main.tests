@@ -325,6 +325,29 @@ fn trash(from: Str, names: [Text]) -> Text {
   json.object().put("call", "trash").put("from", from).put("names", names).finish()
 }
 
+fn restore(batch: Int, names: [Text], into: Text? = none) -> Text {
+  call = json.object().put("call", "restore").put("batch", batch).put("names", names)
+  call.put("into", into).finish()
+}
+
+fn choose(operation: Int, question: Int, choice: Str) -> Text {
+  call = json.object().put("call", "answer").put("operation", operation).put("question", question)
+  call.put("choice", choice).finish()
+}
+
+// A folder's entries, as in "a=old sub/".
+fn contents_of(path: Str) -> Text {
+  listing = json.parse(send("setup", `{"call":"list","path":` + json.quote(path) + "}")[0])
+  words = listing.at("entries")
+    .items()
+    .map(each => match each.at("entry").at("content").opt_text() {
+      some(content) => "{each.at("name").text()}={content}"
+      none => "{each.at("name").text()}/"
+    })
+
+  words.join(" ")
+}
+
 // The account among these lines, in order of path, as in "/home/a 1 restored /usb/a".
 fn account_in(lines: [Text], operation: Int? = none) -> List<Text> {
   var account = List<Text>()
@@ -369,7 +392,7 @@ fn items_in_trash(call: Str = `{"call":"list_trash"}`) -> List<Text> {
   })
 }
 
-test "a full volume can be trashed, and stays full" with scenarios {
+test "a full volume can be trashed, stays full, and is restored by another window" with scenarios {
   with_small_server(() => {
     for folder in ["/home/d", "/home/d/sub"] { make_folder(folder) }
     make_file("/home/d/a", 600, "A")
@@ -379,6 +402,15 @@ test "a full volume can be trashed, and stays full" with scenarios {
     expect names_in("/home") == [] and names_in("/") == ["home", "usb"]
     expect room_on("home") == ("2+2=1000", "2+2=1000")
     expect send("a", `{"call":"make_file","path":"/home/x","size":1}`) == [refused("no_space")]
+
+    close("a")
+    expect items_in_trash() == ["1 /home/d 2+2=1000"]
+    expect account_of(restore(1, ["d"]), "b") == places.map(place => "{place} 1 restored {place}")
+    expect contents_of("/home/d") == "a=A sub/" and contents_of("/home/d/sub") == "b=B"
+    expect room_on("home") == ("2+2=1000", "0+0=0")
+    for batch in -1..=3 {
+      expect send("b", restore(batch, ["d"])) == [refused("no_such_batch")]
+    }
   })
 }
 
@@ -410,6 +442,91 @@ test "the trash is listed by batch and then name, from all volumes" with scenari
         + `"entry":{"kind":"file","size":10,"content":"b"},`
         + `"total":{"files":1,"folders":0,"bytes":10}}],"has_more":false}`,
     ]
+  })
+}
+
+test "each version of one path can be restored" with scenarios {
+  with_small_server(() => {
+    plan = "/home/plan.txt"
+    for (size, content) in [(10, "one"), (20, "two")] {
+      make_file(plan, size, content)
+      _ = account_of(trash("/home", ["plan.txt"]))
+    }
+
+    make_file(plan, 30, "three")
+    question = send_until("a", restore(1, ["plan.txt"]), "question").join("")
+    expect question.contains(`"source":"/home/plan.txt","target":"/home/plan.txt"`)
+    expect question.contains(`"choices":["skip","replace","keep_both"]`)
+    expect account_of(choose(3, 1, "skip")) == ["{plan} 1 skipped"]
+    expect items_in_trash() == ["1 {plan} 1+0=10", "2 {plan} 1+0=20"]
+
+    _ = send_until("a", restore(1, ["plan.txt"]), "question")
+    expect account_of(choose(4, 1, "keep_both")) == ["{plan} 1 restored /home/plan (2).txt"]
+    _ = send_until("a", restore(2, ["plan.txt"]), "question")
+    expect account_of(choose(5, 1, "replace")) == ["{plan} 2 restored {plan}"]
+    expect contents_of("/home") == "plan (2).txt=one plan.txt=two"
+    expect items_in_trash() == [] and room_on("home") == ("2+0=30", "0+0=0")
+  })
+}
+
+test "what a merge doesn't restore stays in its item" with scenarios {
+  with_small_server(() => {
+    make_folder("/home/d")
+    for name in ["a", "b"] { make_file("/home/d/{name}", 10, "old") }
+    _ = account_of(trash("/home", ["d"]))
+    make_folder("/home/d")
+    make_file("/home/d/a", 10, "new")
+
+    _ = send_until("a", restore(1, ["d"]), "question")
+    so_far = send_until("a", choose(2, 1, "merge"), `"question":2,"source":"/home/d/a"`)
+    expect account_in(so_far + send_until("a", choose(2, 2, "skip"), ended))
+      == ["/home/d 1 partly_moved /home/d", "/home/d/a 1 skipped", "/home/d/b 1 restored /home/d/b"]
+    expect items_in_trash() == ["1 /home/d 1+1=10"]
+    expect contents_of("/home/d") == "a=new b=old"
+  })
+}
+
+test "a folder that has gone isn't remade, but its items can go elsewhere" with scenarios {
+  with_small_server(() => {
+    make_folder("/home/d")
+    make_file("/home/d/big", 200)
+    make_file("/home/d/small", 50)
+    _ = account_of(trash("/home/d", ["big", "small"]))
+    _ = send_until("a", `{"call":"discard","from":"/home","names":["d"]}`, `{"discarded":1}`)
+    expect account_of(restore(1, ["big", "small"]))
+      == ["/home/d/big 1 failed no_destination", "/home/d/small 1 failed no_destination"]
+    expect items_in_trash().size == 2
+
+    expect send("a", restore(1, ["big"], "/")) == [refused("outside_volumes")]
+    expect account_of(restore(1, ["big", "small"], "/usb"))
+      == ["/home/d/big 1 failed no_space", "/home/d/small 1 restored /usb/small"]
+    expect items_in_trash() == ["1 /home/d/big 1+0=200"]
+    expect room_on("home") == ("1+0=200", "1+0=200") and room_on("usb") == ("1+0=50", "0+0=0")
+  })
+}
+
+test "a folder can be restored into a new one at its own old path" with scenarios {
+  with_small_server(() => {
+    make_folder("/home/d")
+    _ = account_of(trash("/home", ["d"]))
+    make_folder("/home/d")
+    expect account_of(restore(1, ["d"], "/home/d")) == ["/home/d 1 restored /home/d/d"]
+  })
+}
+
+test "a canceled restore leaves its item whole" with scenarios {
+  with_server(1000, 1000, () => {
+    make_file("/home/film", 900)
+    _ = account_of(trash("/home", ["film"]))
+    _ = send_until("a", restore(1, ["film"], "/usb"), `"bytes":100}`)
+    expect account_of(`{"call":"cancel","operation":2}`) == ["/home/film 1 canceled"]
+    expect names_in("/usb") == [] and room_on("usb") == ("0+0=0", "0+0=0")
+    expect items_in_trash() == ["1 /home/film 1+0=900"]
+
+    since = checkpoint()
+    expect account_of(restore(1, ["film"])) == ["/home/film 1 restored /home/film"]
+    expect checkpoint().at - since.at < 1000
+    make_file("/usb/all the room", 1000)
   })
 }
 

@@ -733,7 +733,7 @@ fn Operation.leave(edit self, tree: Tree, line: Line) {
 fn outcome_on_arrival(order: Order) -> Outcome {
   match order.action {
     :copy_into(_) => :copied
-    :move_into(_) => :moved
+    :move_into(_) => if order.from.is_trashed() { :restored } else { :moved }
     :trash_into(_) => :trashed
     :discard => panic("a discard has nowhere to arrive")
   }

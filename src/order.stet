@@ -66,6 +66,16 @@ pub fn Order.trash(id: BatchId, from: TreePath, take names: Set<Name>) -> Order 
   Order { action: :trash_into(batch.shelf()), from, names, batch }
 }
 
+// A restore is a move from its batch's shelf.
+pub fn Order.restore(batch: Frozen<Batch>, take names: Set<Name>, into: TreePath?) -> Order
+    fails Refusal {
+  require not names.is_empty()
+
+  folder = into else batch.from
+  check_folder_path(folder)
+  Order { action: :move_into(folder), from: batch.shelf(), names, batch }
+}
+
 fn check_folder_path(folder: TreePath) fails Refusal {
   require not folder.is_trashed()
 

@@ -5,7 +5,7 @@ import ./clash { Choice }
 import ./operation { Ending, Question }
 import ./path { BatchId, Name, TreePath }
 import ./refusal { Refusal }
-import ./tree { Content, Entry, Kind }
+import ./tree { Batch, Content, Entry, Kind, shown_path }
 import ./turns { OperationId }
 import ./volume { ByteCount, Tally }
 
@@ -21,6 +21,7 @@ pub type Call =
   | discard(Selection)
   | trash(Selection)
   | list_trash(ListTrash)
+  | restore(Restore)
   | answer(Answer)
   | cancel(Cancel)
 
@@ -37,6 +38,7 @@ pub data Carry { from: TreePath, names: Names, into: TreePath }
 pub data Selection { from: TreePath, names: Names }
 pub data ListTrash { after: ItemKey? = none }
 pub data ItemKey { batch: BatchId, name: Text }
+pub data Restore { batch: BatchId, names: Names, into: TreePath? = none }
 
 pub data Answer {
   operation: OperationId,
@@ -101,7 +103,7 @@ pub data Progress { operation: OperationId, handled: Tally, total: Tally }
 pub data Asked {
   operation: OperationId,
   question: Int,
-  source: TreePath,
+  source: Text,
   target: TreePath,
   incoming: EntryInfo,
   existing: EntryInfo,
@@ -113,12 +115,16 @@ pub data Ended { operation: OperationId, ending: Ending, outcomes: Map<Text, Int
 pub data Goodbye { reason: GoodbyeReason }
 pub type GoodbyeReason = server_full | shutting_down | too_slow
 
-pub fn question_notice(operation: OperationId, question: Question) -> Notice {
+pub fn question_notice(
+  operation: OperationId,
+  question: Question,
+  batch: Frozen<Batch>?,
+) -> Notice {
   Question { number, clash, choices } = question
   :question(Asked {
     operation,
     question: number,
-    source: clash.source,
+    source: shown_path(clash.source, batch),
     target: clash.target,
     incoming: describe(clash.incoming),
     existing: describe(clash.existing),

@@ -14,6 +14,7 @@ pub type Refusal =
   | busy               // A running operation holds the place.
   | no_such_operation  // It has ended, or it isn't this window's.
   | no_such_question
+  | no_such_batch
   | not_offered
   | too_many_operations
   | server_full

@@ -7,10 +7,10 @@ import tasks
 import ./account { Account, Line }
 import ./operation { Ending, Operation, has_same_files, still_fits }
 import ./order { Order }
-import ./path { TreePath }
+import ./path { BatchId, TreePath }
 import ./protocol { Accepted, Answer, Ended, Notice, Progress, Started }
 import ./refusal { Refusal }
-import ./tree { Entry, Tree }
+import ./tree { Batch, Entry, Tree }
 import ./turns { OperationId, Turns }
 import ./volume { Tally }
 
@@ -252,6 +252,15 @@ fn State.running_operations(self) -> List<OperationId> {
   }
 
   @submissions.keys_where((_, each) => each.operation is not none)
+}
+
+// A batch exists while its trash is waiting or running, and for as long as it has items.
+pub fn State.batch(self, id: BatchId) -> Frozen<Batch> fails Refusal {
+  if @submissions.get(id)?.order is some(order) and order.is_trash() {
+    return order.batch else panic("a trash has no batch")
+  }
+
+  @tree.batches.get(id) else fail Refusal.no_such_batch
 }
 
 // Returns the number that `submit` will give next.
@@ -519,7 +528,8 @@ fn State.ask_new_question(edit self, edit tx: Tx, id: OperationId) {
 
   submission.questions_asked = question.number
   window = submission.window
-  @tell(edit tx, window, protocol.question_notice(id, question))
+  notice = protocol.question_notice(id, question, submission.order.batch)
+  @tell(edit tx, window, notice)
 }
 
 fn State.send_new_lines(edit self, edit tx: Tx, id: OperationId) {

@@ -125,7 +125,12 @@ fn Operation.close_folder(edit self, edit tree: Tree) {
 
   Placement { source, target, choice } = @opened.pop_front() else panic("no folder is open")
   @ledger = proof_only(Ledger { ..@ledger, opened: @ledger.opened.without(source) })
-  outcome: Outcome = if tree.remove_if_empty(source) { :moved } else { :partly_moved }
+  outcome: Outcome = if tree.remove_if_empty(source) {
+    outcome_on_arrival(@order)
+  } else {
+    :partly_moved
+  }
+
   line = Line { path: source, kind: :folder, outcome, target, choice, batch: @order.batch }
   proof ledger.closing((old self).as_sweep(), @account.by_path, old tree, tree, line)
   @account.add(:folder, line)
