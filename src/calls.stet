@@ -47,6 +47,11 @@ fn run(window: WindowId, call: Call) -> Reply fails Refusal {
       window,
       state => Order.restore(state.batch(items.batch), items.names, items.into),
     )
+    :purge(items) => submit(window, state => Order.purge(state.batch(items.batch), items.names))
+    :empty_trash(trash) => submit(window, state => {
+      if not state.tree.volumes.has(trash.volume) { fail Refusal.missing }
+      Order.empty_trash(trash.volume)
+    })
     :answer(answer) => take_answer(window, answer)
     :cancel(cancel) => {
       room = memory.spare()

@@ -20,7 +20,8 @@ pub spec data Ledger {
 
 // True if the account owes this place a line: it was in the sources, or was asked for by name.
 pub spec fn Ledger.is_owed(self, place: TreePath) -> Bool {
-  @order.has_in_sources(place) and (@found.has(place) or @order.has_source(place))
+  @order.has_in_sources(place)
+    and (@found.has(place) or (@order.has_source(place) and not place.is_shelf()))
 }
 
 // True if a line says what was at its path, and for a file, where that file is now.

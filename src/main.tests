@@ -330,6 +330,17 @@ fn restore(batch: Int, names: [Text], into: Text? = none) -> Text {
   call.put("into", into).finish()
 }
 
+fn purge(batch: Int, names: [Text]) -> Text {
+  json.object().put("call", "purge").put("batch", batch).put("names", names).finish()
+}
+
+const empty_home = `{"call":"empty_trash","volume":"home"}`
+
+fn accepted(operation: Int, waits_for: [Int]) -> Text {
+  reply = json.object().put("reply", "accepted").put("operation", operation)
+  reply.put("waits_for", waits_for).finish()
+}
+
 fn choose(operation: Int, question: Int, choice: Str) -> Text {
   call = json.object().put("call", "answer").put("operation", operation).put("question", question)
   call.put("choice", choice).finish()
@@ -482,6 +493,7 @@ test "what a merge doesn't restore stays in its item" with scenarios {
     expect account_in(so_far + send_until("a", choose(2, 2, "skip"), ended))
       == ["/home/d 1 partly_moved /home/d", "/home/d/a 1 skipped", "/home/d/b 1 restored /home/d/b"]
     expect items_in_trash() == ["1 /home/d 1+1=10"]
+    expect account_of(purge(1, ["d"])) == ["/home/d 1 discarded", "/home/d/a 1 discarded"]
     expect contents_of("/home/d") == "a=new b=old"
   })
 }
@@ -530,6 +542,96 @@ test "a canceled restore leaves its item whole" with scenarios {
   })
 }
 
+test "operations on the trash wait only for those that hold the same items" with scenarios {
+  with_small_server(() => {
+    make_folder("/home/d")
+    for name in ["d/a", "d/b", "x", "y"] { make_file("/home/{name}", 1) }
+    _ = account_of(trash("/home/d", ["a", "b"]))
+    make_file("/home/d/a", 1)
+    _ = send_until("a", restore(1, ["a"]), "question")
+    expect send_until("b", purge(1, ["b"]), ended)[0] == accepted(3, [])
+    expect send_until("b", trash("/home", ["x"]), ended)[0] == accepted(4, [])
+    expect send("b", purge(1, ["a"])) == [accepted(5, [2])]
+    expect send("b", empty_home) == [accepted(6, [2, 5])]
+    expect send("b", trash("/home", ["y"])) == [accepted(7, [6])]
+
+    _ = account_of(choose(2, 1, "keep_both"))
+    rest = send_until("b", "", `"operation":7,"ending"`)
+    expect account_in(rest, 5) == ["/home/d/a 1 failed missing"]
+    expect account_in(rest, 6) == ["/home/x 4 discarded"]
+    expect names_in("/home/d") == ["a", "a (2)"] and items_in_trash() == ["7 /home/y 1+0=1"]
+  })
+}
+
+// Begins an operation that holds /home until its question is answered.
+fn hold_home() {
+  for file in ["/home/a", "/usb/a"] { make_file(file, 1) }
+  _ = send_until("a", `{"call":"copy","from":"/usb","names":["a"],"into":"/home"}`, "question")
+}
+
+test "a trash that hasn't run yet can be taken back" with scenarios {
+  with_small_server(() => {
+    for file in ["/home/old", "/home/x"] { make_file(file, 1) }
+    _ = account_of(trash("/home", ["old"]))
+    hold_home()
+    expect send("a", trash("/home", ["x"])) == [accepted(3, [2])]
+    expect send("a", restore(3, ["x"])) == [accepted(4, [2, 3])]
+    expect send_until("a", purge(1, ["old"]), ended)[0] == accepted(5, [])
+
+    // The trash holds its own items, and not the rest of its batch.
+    expect account_of(purge(3, ["y"])) == ["/home/y 3 failed missing"]
+
+    rest = send_until("a", choose(2, 1, "skip"), `"operation":4,"ending"`)
+    expect account_in(rest, 3) == ["/home/x 3 trashed"]
+    expect account_in(rest, 4) == ["/home/x 3 restored /home/x"]
+    expect names_in("/home") == ["a", "x"] and items_in_trash() == []
+  })
+}
+
+test "a batch goes with a trash that's canceled before its turn" with scenarios {
+  with_small_server(() => {
+    hold_home()
+    expect send("a", trash("/home", ["a"])) == [accepted(2, [1])]
+    expect send("b", purge(1, ["a"])) == [refused("no_such_batch")]
+    expect send("b", purge(2, ["a"])) == [accepted(3, [2])]
+    expect send("b", purge(3, ["a"])) == [refused("no_such_batch")]
+    expect account_of(`{"call":"cancel","operation":2}`) == ["/home/a 2 canceled"]
+    expect account_of("", "b") == ["/home/a 2 failed missing"]
+    expect send("b", purge(2, ["a"])) == [refused("no_such_batch")]
+  })
+}
+
+test "emptying a trash takes every batch of that volume, and counts none of them" with scenarios {
+  with_small_server(() => {
+    for from in ["/home", "/usb", "/home"] {
+      make_file("{from}/a", 5)
+      _ = account_of(trash(from, ["a"]))
+    }
+
+    expect send("a", empty_home.replace("home", "trash")) == [refused("missing")]
+    lines = send_until("a", empty_home, ended)
+    expect lines[1].ends_with(`"total":{"files":2,"folders":0,"bytes":10}}`)
+    expect account_in(lines) == ["/home/a 1 discarded", "/home/a 3 discarded"]
+    expect items_in_trash() == ["2 /usb/a 1+0=5"] and room_on("home") == ("0+0=0", "0+0=0")
+    _ = send_until("a", empty_home, `"ending":"finished","outcomes":{}`)
+  })
+}
+
+test "when three windows go for one item at once, just one of them gets it" with scenarios {
+  with_small_server(() => {
+    make_file("/home/a", 30)
+    make_file("/home/b", 1)
+    _ = account_of(trash("/home", ["a", "b"]))
+    requests = [restore(1, ["a"]), restore(1, ["a"], "/usb"), purge(1, ["a"])]
+    accounts =
+      simulate(only: [], () => tasks.map_index(3, i => account_of(requests[i], "window-{i}")))
+
+    has_won = accounts.map(account => account != ["/home/a 1 failed missing"])
+    expect has_won.count(each => each) == 1 and items_in_trash() == ["1 /home/b 1+0=1"]
+    expect names_in("/home").has("a") == has_won[0] and names_in("/usb").has("a") == has_won[1]
+  })
+}
+
 // ## Memory
 
 test "every call gets its reply when memory is short, and the window carries on" with scenarios {
@@ -551,6 +653,7 @@ test "every call gets its reply when memory is short, and the window carries on"
       (`{"call":"discard","from":"/home","names":["a"]}`, full),
       (`{"call":"trash","from":"/home","names":["a"]}`, full),
       (`{"call":"answer","operation":1,"question":1,"choice":"skip"}`, ok),
+      (empty_home, full),
       (cancel, ok),
     )
 

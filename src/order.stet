@@ -76,6 +76,18 @@ pub fn Order.restore(batch: Frozen<Batch>, take names: Set<Name>, into: TreePath
   Order { action: :move_into(folder), from: batch.shelf(), names, batch }
 }
 
+// A purge is a discard from its batch's shelf.
+pub fn Order.purge(batch: Frozen<Batch>, take names: Set<Name>) -> Order {
+  require not names.is_empty()
+
+  Order { action: :discard, from: batch.shelf(), names, batch }
+}
+
+// Its one source is the volume's shelf, so it holds every item there, even those to come.
+pub fn Order.empty_trash(volume: Name) -> Order {
+  Order { action: :discard, from: path.trash_root(), names: Set.of([volume]) }
+}
+
 fn check_folder_path(folder: TreePath) fails Refusal {
   require not folder.is_trashed()
 

@@ -22,6 +22,8 @@ pub type Call =
   | trash(Selection)
   | list_trash(ListTrash)
   | restore(Restore)
+  | purge(Purge)
+  | empty_trash(EmptyTrash)
   | answer(Answer)
   | cancel(Cancel)
 
@@ -39,6 +41,8 @@ pub data Selection { from: TreePath, names: Names }
 pub data ListTrash { after: ItemKey? = none }
 pub data ItemKey { batch: BatchId, name: Text }
 pub data Restore { batch: BatchId, names: Names, into: TreePath? = none }
+pub data Purge { batch: BatchId, names: Names }
+pub data EmptyTrash { volume: Name }
 
 pub data Answer {
   operation: OperationId,

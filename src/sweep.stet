@@ -67,6 +67,11 @@ fn Operation.walk_job(edit self, tree: ProofOnly<Tree>, source: TreePath) {
   proof ledger.entering_job((old self).as_sweep(), @as_sweep(), @account.by_path, tree, source)
 }
 
+// Emptying a trash goes through many batches, and its order has none.
+fn Operation.batch_at(self, place: TreePath, tree: Tree) -> Frozen<Batch>? {
+  @order.batch else tree.batch_at(place)
+}
+
 fn Operation.discard_place(edit self, edit tree: Tree, room: Int) {
   proved require @fits(tree) and @is_sweeping and @order.action is :discard
   claim @fits(tree) and @follows(old self, old tree, tree)
@@ -76,13 +81,13 @@ fn Operation.discard_place(edit self, edit tree: Tree, room: Int) {
   place = @walk.next(tree, room)
   spec reached = place
   proof ledger.ahead_is_untouched(before, @account.by_path, tree, place)
-  batch = @order.batch
+  batch = @batch_at(place, tree)
   if tree.has(place) {
     entry = tree.at(place)
     tree.remove_leaf(place)
     @account.add(entry, Line { path: place, outcome: :discarded, batch })
     @discards_left -= 1
-  } else {
+  } else if not place.is_shelf() {
     @account.add_missing(place, batch)
   }
 
@@ -108,9 +113,9 @@ fn Operation.leave_place(edit self, tree: Tree, room: Int) {
   spec reached = place
   proof ledger.ahead_is_untouched(before, @account.by_path, tree, place)
   is_lost = @order.action is not :discard and not has_destination(@order, tree)
-  batch = @order.batch
+  batch = @batch_at(place, tree)
   match tree.get(place) {
-    none => @account.add_missing(place, batch)
+    none => if not place.is_shelf() { @account.add_missing(place, batch) }
     some(entry) if is_lost => @account.add(entry, failure(place, :no_destination, batch))
     some(entry) => @account.add(entry, Line { path: place, outcome: :canceled, batch })
   }

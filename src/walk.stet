@@ -1,5 +1,6 @@
 // Goes through a folder a place at a time, in order of name, with each folder after its contents.
-// Unlike `Tree.walk`, it holds very little of the folder, and can be resumed in a later step.
+// Unlike `Tree.walk`, it holds very little of the folder, and can be resumed in a later step. In
+// the trash, it goes through shelves as if they were folders.
 import ./path { Name, TreePath }
 import ./tree { Tree }
 
@@ -28,17 +29,19 @@ pub spec fn Walk.has_ahead(self, place: TreePath) -> Bool {
   any level in @levels { level.has_ahead(place) }
 }
 
-// True if `next` will return the place, as long as the tree stays as it is.
+// True if `next` will return the place, as long as the tree stays as it is. Shelves don't count.
 pub spec fn Walk.will_reach(self, place: TreePath, tree: Tree) -> Bool {
-  @is_inside(place) or (@has_ahead(place) and tree.has(place))
+  (@is_inside(place) and not place.is_shelf()) or (@has_ahead(place) and tree.has(place))
 }
 
 // True if it has gone on by one place, which it won't come to again, and has passed over none.
 pub spec fn Walk.has_reached(self, earlier: Walk, tree: Tree, reached: TreePath) -> Bool {
-  earlier.has_ahead(reached) and earlier.will_reach(reached, tree) and every place: TreePath {
-    @will_reach(place, tree) == (earlier.will_reach(place, tree) and place != reached)
-      and if @has_ahead(place) { earlier.has_ahead(place) and place != reached }
-  }
+  earlier.has_ahead(reached)
+    and (earlier.will_reach(reached, tree) or reached.is_shelf())
+    and every place: TreePath {
+      @will_reach(place, tree) == (earlier.will_reach(place, tree) and place != reached)
+        and if @has_ahead(place) { earlier.has_ahead(place) and place != reached }
+    }
 }
 
 pub spec fn Walk.is_inside(self, place: TreePath) -> Bool {
@@ -92,7 +95,7 @@ pub fn Walk.next(edit self, tree: Tree, room: Int) -> TreePath {
     invariant not @is_over() and @is_level_with(old self, tree)
 
     child = @take_child(tree, room) else return @leave()
-    if tree.at(child) is not :folder { return child }
+    if not child.is_shelf() and tree.at(child) is not :folder { return child }
     @enter(child)
   }
 }
