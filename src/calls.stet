@@ -15,13 +15,16 @@ import ./tree { Entry, Tree }
 
 const listing_page_size = 1000
 
-pub fn reply_to(window: WindowId, call: Call) -> Reply {
-  if_it_fits(() => run(window, call)) catch reason { :refused(Refused { reason }) }
+// Returns the reply's line, since a listing of the trash may fit in memory when its JSON doesn't.
+pub fn reply_to(window: WindowId, call: Call) -> Text {
+  if_it_fits(() => run(window, call).line()) catch reason {
+    Reply.refused(Refused { reason }).line()
+  }
 }
 
 // A call that runs short of memory is refused. Losing its connection would end all of the window's
 // operations, with no accounts.
-fn if_it_fits(work: concurrent fn() -> Reply fails Refusal) -> Reply fails Refusal {
+fn if_it_fits<T: Copy + Owned>(work: concurrent fn() -> T fails Refusal) -> T fails Refusal {
   tasks.isolated(work) catch tasks.StopReport(stop) {
     if stop.had_side_effect or not memory.caused(stop) { panic("a call was stopped") }
     fail Refusal.server_full

@@ -69,6 +69,8 @@ pub type Reply =
 
 pub Reply is Json { tag = :member("reply") }
 
+pub fn Reply.line(self) -> Text { json.encode(self) + "\n" }
+
 pub data Volumes { volumes: List<VolumeInfo> }
 pub data VolumeInfo { name: Name, capacity: ByteCount, used: Tally, trash: Tally }
 pub data Listing { entries: List<ListedEntry>, has_more: Bool }

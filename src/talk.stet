@@ -70,7 +70,7 @@ pub fn handle_connection(edit connection: listener.Connection) {
       return
     }
 
-    send_reply(edit connection, calls.reply_to(window.id, call))
+    connection.send(calls.reply_to(window.id, call))
   }
 }
 
@@ -90,9 +90,7 @@ fn wait_for_line(
   )
 }
 
-fn send_reply(edit connection: listener.Connection, reply: Reply) {
-  connection.send("{json.encode(reply)}\n")
-}
+fn send_reply(edit connection: listener.Connection, reply: Reply) { connection.send(reply.line()) }
 
 // The listener calls this whenever a connection ends, unless handle_connection returned normally.
 pub fn send_goodbye(socket: net.Conn, end: listener.EndReason) {

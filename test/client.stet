@@ -13,7 +13,7 @@ pub fn Window.new(port: net.Port) -> Window {
 
 pub fn Window.send(edit self, call: Str) { @connection.send("{call}\n") }
 
-pub fn Window.receive(edit self) -> Text { @connection.read_line(1 << 20).utf8_lossy() }
+pub fn Window.receive(edit self) -> Text { @connection.read_line(8 << 20).utf8_lossy() }
 
 pub fn Window.expect_line(edit self, part: Str) {
   line = @receive()
@@ -59,6 +59,23 @@ pub fn carry(call: Str, from: Str, names: [Text], into: Str) -> Text {
 
 pub fn discard(from: Str, names: [Text]) -> Text {
   json.object().put("call", "discard").put("from", from).put("names", names).finish()
+}
+
+pub fn trash(from: Str, names: [Text]) -> Text {
+  json.object().put("call", "trash").put("from", from).put("names", names).finish()
+}
+
+pub fn restore(batch: Int, names: [Text], into: Text? = none) -> Text {
+  call = json.object().put("call", "restore").put("batch", batch).put("names", names)
+  call.put("into", into).finish()
+}
+
+pub fn purge(batch: Int, names: [Text]) -> Text {
+  json.object().put("call", "purge").put("batch", batch).put("names", names).finish()
+}
+
+pub fn empty_trash(volume: Str) -> Text {
+  json.object().put("call", "empty_trash").put("volume", volume).finish()
 }
 
 pub fn make_file(path: Str, size: Int) -> Text {
