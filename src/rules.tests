@@ -1,9 +1,9 @@
 // Three windows make random calls on a small, crowded tree, while a watcher checks the rules in
 // NOTES.md. It knows only the calls, the notices and listings of the tree, and it compares paths as
-// plain text.
+// plain text. It knows an item by a path such as trash/home/7/a, where 7 is the batch.
 import random
 import shared_state { Tx }
-import ./account { Line }
+import ./account { Line, Outcome }
 import ./clash { Choice }
 import ./helpers { at, plenty }
 import ./operation { Ending }
@@ -18,11 +18,30 @@ import ./volume { Tally }
 const long_name: Name = "x".repeat(254)
 const names: List<Name> = ["a", "b", "a (2)", long_name]
 
+const volume_names: List<Name> = ["home", "usb"]
+
 type Listing = Map<Text, Entry>
 
 fn listing_of(tree: Tree) -> Listing {
-  Map.of(tree.walk(path.root()), place => ("{place}", tree.at(place)))
+  var places = tree.walk(path.root())
+  for id in tree.batches.keys().sorted() {
+    shelf = tree.batches.at(id).shelf()
+    for name in tree.names_in(shelf) { places.append(tree.walk(shelf.join(name))) }
+  }
+
+  Map.of(places, place => ("{place}", tree.at(place)))
 }
+
+fn tally_in(listing: Listing, top: Text) -> Tally {
+  var total = Tally {}
+  for place, entry in listing {
+    if is_in(place, [top]) { total = total.plus(entry.tally()) }
+  }
+
+  total
+}
+
+fn shelf_of(batch: Int, from: Str) -> Text { "trash/{from[1..].cut('/').0}/{batch}" }
 
 fn is_in(place: Str, tops: [Text]) -> Bool { tops.any(top => "{place}/".starts_with("{top}/")) }
 
@@ -37,6 +56,7 @@ data Watched {
   from: Text,
   sources: List<Text>,
   held: List<Text>,
+  batch: Int? = none,
   at_start: Listing? = none,
   total: Tally = Tally {},
   handled: Tally = Tally {},
@@ -53,6 +73,16 @@ fn Watched.overlaps(self, other: Watched) -> Bool {
 }
 
 fn Watched.may_destroy(self) -> Bool { @action is :discard or @answers.values().has(:replace) }
+
+// The outcome of whatever goes well.
+fn Watched.success(self) -> Outcome {
+  match @action {
+    :copy_into(_) => :copied
+    :move_into(_) => if @batch is none { :moved } else { :restored }
+    :trash_into(_) => :trashed
+    :discard => :discarded
+  }
+}
 
 fn Watched.line_above(self, source: Str) -> Line? {
   @lines.first_where(line => "{line.path}" == folder_of(source))
@@ -73,9 +103,10 @@ fn Watched.choices(self, target: Str, incoming: Kind, existing: Kind) -> List<Ch
 }
 
 // A question describes a real clash, which no answer has covered.
-fn Watched.check_question(self, question: Asked) {
+fn Watched.check_question(self, question: Asked, source: Text) {
+  expect @action is not :trash_into(_)
   at_start = @at_start else panic("it hasn't started")
-  (source, target) = ("{question.source}", "{question.target}")
+  target = "{question.target}"
   expect is_in(source, @sources) and not @answers.has(source)
   expect question.incoming == protocol.describe(at_start[source])
   expect question.existing == protocol.describe(at_start[target])
@@ -116,6 +147,12 @@ fn Watched.check_reason(self, line: Line, before: Listing) {
   expect (line.reason is not none) == (line.outcome is :failed)
   expect (line.reason is some(:missing)) == not before.has(source)
   if not before.has(source) { return }
+
+  if @action is :trash_into(_) {
+    expect line.outcome is :trashed | :canceled
+    expect @sources.has(source) or @line_above(source)?.outcome == line.outcome
+    return
+  }
 
   into = @action.destination()
   expect (line.reason is some(:no_destination))
@@ -166,7 +203,7 @@ fn bytes_in(listing: Listing) -> Int { listing.values().sum(entry => entry.tally
 // it was gives the tree as it is.
 fn Watched.check_account(self, before: Listing, after: Listing) {
   present = before.keys().filter(place => is_in(place, @sources))
-  absent = @sources.filter(source => not before.has(source))
+  absent = @sources.filter(source => not before.has(source) and @from != "trash")
   expect @lines.map(line => "{line.path}").sorted() == (present + absent).sorted()
 
   var expected = copy before
@@ -175,7 +212,9 @@ fn Watched.check_account(self, before: Listing, after: Listing) {
     expect line.kind == before.get(source)?.kind()
     @check_choice(line, before)
     @check_reason(line, before)
-    if line.outcome is :copied | :moved | :partly_moved {
+    expect line.outcome == @success()
+      or line.outcome is :partly_moved | :skipped | :canceled | :failed
+    if line.outcome is :copied | :moved | :trashed | :restored | :partly_moved {
       target = "{line.target else panic("no target")}"
       expect not is_in(target, [source])
       if line.choice is some(:replace) { expected.retain((place, _) => not is_in(place, [target])) }
@@ -183,7 +222,7 @@ fn Watched.check_account(self, before: Listing, after: Listing) {
       expected[target] = before[source]
     }
 
-    if line.outcome is :moved | :discarded { expected.swap_remove(source) }
+    if line.outcome is :moved | :trashed | :restored | :discarded { expected.swap_remove(source) }
   }
 
   expect expected.filter((place, _) => is_in(place, @held))
@@ -196,12 +235,15 @@ type Desktop {
   windows: List<WindowId> = [],
   watched: Map<Int, Watched> = Map(),
   files_made: Int = 0,
+  uses_trash: Bool,
+  origins: Map<Int, Text> = Map(),  // the folder of every trash so far, by its number
 }
 
 fn Desktop.pick<T: Copy>(edit self, items: [T]) -> T { items[@rng.below(items.size)] }
 
 fn Desktop.pick_folder(edit self) -> Text {
-  folders = listing_of(@state.tree).filter((place, entry) => place != "/" and entry is :folder)
+  folders = listing_of(@state.tree)
+    .filter((place, entry) => place != "/" and place.starts_with("/") and entry is :folder)
   @pick(folders.keys())
 }
 
@@ -219,10 +261,19 @@ fn Desktop.create(edit self) {
 }
 
 fn Desktop.submit(edit self) {
+  if @uses_trash {
+    match @rng.below(16) {
+      0..=3 => return @trash()
+      4..=11 => return @restore_or_purge()
+      12 => return @empty_trash()
+      else => {}
+    }
+  }
+
   window = @pick(@windows)
   from = @pick_folder()
   into = @pick_folder()
-  chosen = Set.of([@pick(names), @pick(names), @pick(names), @pick(names)])
+  chosen = @pick_names()
   sources = chosen.keys().map(name => "{from}/{name}")
   action: Action = match @rng.below(9) {
     0 => :discard
@@ -238,10 +289,94 @@ fn Desktop.submit(edit self) {
   }
 
   expect not is_impossible
-  var tx = Tx.for_test()
-  id = @state.submit(edit tx, window, Frozen.of(order)).operation
   held = if action is :discard { sources } else { sources + [into] }
-  @watched[id] = Watched { window, action, from, sources, held }
+  @watch(order, Watched { window, action, from, sources, held })
+}
+
+fn Desktop.pick_names(edit self) -> Set<Name> {
+  Set.of([@pick(names), @pick(names), @pick(names), @pick(names)])
+}
+
+fn Desktop.watch(edit self, order: Order, operation: Watched) {
+  var tx = Tx.for_test()
+  accepted = @state.submit(edit tx, operation.window, Frozen.of(order))
+  expect accepted.waits_for
+    == @watched.filter((_, each) => each.overlaps(operation)).keys().sorted()
+  @watched[accepted.operation] = operation
+}
+
+fn Desktop.trash(edit self) {
+  window = @pick(@windows)
+  from = if @rng.below(2) == 0 { @pick_folder() } else { "/{@pick(volume_names)}" }
+  chosen = @pick_names()
+  batch = @state.next_operation()
+  sources = chosen.keys().map(name => "{from}/{name}")
+  held = sources + chosen.keys().map(name => "{shelf_of(batch, from)}/{name}")
+  order = Order.trash(batch, at(from), chosen)
+  @watch(order, Watched { window, action: order.action, from, sources, held, batch })
+  @origins[batch] = from
+  expect @watched[batch].batch == batch
+}
+
+fn Desktop.restore_or_purge(edit self) {
+  listing = listing_of(@state.tree)
+  batches = @origins.filter(
+    (id, origin) => @watched.has(id) or tally_in(listing, shelf_of(id, origin)) != Tally {}
+  )
+  for id in 0..=@state.next_operation() {
+    if not batches.has(id) { expect @state.batch(id) fails :no_such_batch }
+  }
+
+  if batches.is_empty() { return }
+  window = @pick(@windows)
+  batch = @pick(batches.keys())
+  from = shelf_of(batch, batches[batch])
+  chosen = @pick_names()
+  sources = chosen.keys().map(name => "{from}/{name}")
+  (order, held) = if @rng.below(5) == 0 {
+    (Order.purge(@state.batch(batch), chosen), copy sources)
+  } else {
+    into: Text? = if @rng.below(2) == 0 { @pick_folder() } else { none }
+    (Order.restore(@state.batch(batch), chosen, into.map(at)), sources + [into else batches[batch]])
+  }
+
+  @watch(order, Watched { window, action: order.action, from, sources, held, batch })
+}
+
+// Returns the place in a batch that a window knows by the path that it was trashed from.
+fn Desktop.in_batch(self, batch: Int, shown: Str) -> Text {
+  expect is_in(shown, [@origins[batch]])
+  shelf_of(batch, @origins[batch]) + shown.trim_prefix(@origins[batch])
+}
+
+fn Desktop.source_of(self, question: Asked) -> Text {
+  batch = @watched[question.operation].batch else return question.source
+  @in_batch(batch, question.source)
+}
+
+// A window is sent paths from the tree, and a batch if the operation has to do with the trash.
+fn Desktop.check_shown(self, operation: Watched, line: Line) {
+  shown = line.stand_in()
+  expect shown.batch == operation.batch or operation.from == "trash"
+  expect (shown.target is none) == (line.target is none or line.outcome is :trashed)
+  if operation.from.starts_with("/") {
+    expect shown.path == "{line.path}"
+  } else {
+    expect @in_batch(shown.batch else panic("it has no batch"), shown.path) == "{line.path}"
+  }
+}
+
+fn Desktop.empty_trash(edit self) {
+  window = @pick(@windows)
+  volume = @pick(volume_names)
+  held: List<Text> = ["trash/{volume}"]
+  @watch(Order.empty_trash(volume), Watched {
+    window,
+    action: :discard,
+    from: "trash",
+    sources: held,
+    held,
+  })
 }
 
 fn Desktop.is_blocked(self, id: Int) -> Bool {
@@ -288,7 +423,8 @@ fn Desktop.answer(edit self, id: Int) {
     apply_to_all: @rng.below(3) == 0,
   }
 
-  @watched[id].answers["{question.source}"] = choice
+  source = @source_of(question)
+  @watched[id].answers[source] = choice
   if answer.apply_to_all {
     @watched[id].standing.push((question.incoming.kind, question.existing.kind, choice))
   }
@@ -359,12 +495,21 @@ fn Desktop.observe(edit self, operation: Watched, before: Listing) {
   if not operation.may_destroy() { expect has_every_file(after, before) }
   expect has_every_file(before, after)
 
-  for name in ["home", "usb"] {
+  for name in volume_names {
     volume = @state.tree.volumes.at(name)
-    entries = after.filter((place, _) => place.starts_with("/{name}/")).values()
+    entries =
+      after.filter((place, _) => place.trim_prefix("trash").starts_with("/{name}/")).values()
+    expect @state.tree.trash_total(name) == tally_in(after, "trash/{name}")
     expect volume.used.entries() == entries.size
     expect volume.used.bytes == entries.sum(entry => entry.tally().bytes)
     expect volume.used.bytes <= volume.capacity
+  }
+
+  for id in @state.tree.batches.keys() {
+    shelf = @state.tree.batches.at(id).shelf()
+    for item in @state.tree.names_in(shelf).map(name => shelf.join(name)) {
+      expect @state.tree.item_total(item) == tally_in(after, "{item}")
+    }
   }
 
   for notice in @state.take_notices(operation.window) { @read(notice, before, after) }
@@ -392,13 +537,14 @@ fn Desktop.read(edit self, notice: Notice, before: Listing, after: Listing) {
     :question(question) => {
       expect @watched[question.operation].question is none
       expect @watched[question.operation].stopped_as is none
-      @watched[question.operation].check_question(question)
+      @watched[question.operation].check_question(question, @source_of(question))
       @watched[question.operation].question = question
     }
     :account(page) => @watched[page.operation].lines.extend(page.items)
     :ended(ended) => {
       operation = @watched.swap_remove(ended.operation) else panic("it ended twice")
       operation.check_account(operation.at_start else before, after)
+      for line in operation.lines { @check_shown(operation, line) }
       outcomes = operation.lines.group_by(line => copy line.outcome.name)
       expect ended.outcomes
         == Map.of_pairs(outcomes.map((name, lines) => (copy name, Int(lines.size))))
@@ -427,9 +573,13 @@ fn Desktop.act(edit self) {
   }
 }
 
-test "the rules hold whatever the windows do" (seed: u64) {
-  set_time_limit(120s)
-  var desktop = Desktop { state: State(Tree([("home", 90), ("usb", 40)])), rng: random.new(seed) }
+fn play(seed: u64, uses_trash: Bool) {
+  var desktop = Desktop {
+    state: State(Tree([("home", 90), ("usb", 40)])),
+    rng: random.new(seed),
+    uses_trash,
+  }
+
   for _ in 0..3 { desktop.windows.push(desktop.state.open_window()) }
   if desktop.rng.below(4) == 0 {
     for depth in 1..=3 {
@@ -447,7 +597,17 @@ test "the rules hold whatever the windows do" (seed: u64) {
   }
 
   expect desktop.watched.is_empty()
-  for name in ["home", "usb"] {
+  for name in volume_names {
     expect desktop.state.tree.volumes.at(name).reserved == Tally {}
   }
+}
+
+test "the rules hold whatever the windows do" (seed: u64) {
+  set_time_limit(120s)
+  play(seed, uses_trash: false)
+}
+
+test "the rules hold when the windows use the trash too" (seed: u64) {
+  set_time_limit(120s)
+  play(seed, uses_trash: true)
 }
