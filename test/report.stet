@@ -95,11 +95,22 @@ pub fn Report.expect_true(self, sources: Set<Text>, before: Set<Text>, after: Se
 
   var expected = copy before
   for _, item in @items {
-    if item.outcome is "moved" | "discarded" { expected.swap_remove(item.path) }
+    if item.outcome is "moved" | "trashed" | "discarded" { expected.swap_remove(item.path) }
     if item.target is some(target) { expected.add(target) }
   }
 
   if expected != after { panic("the tree isn't as an account of {@outcomes} says") }
+}
+
+// Returns how many files and folders are in the trash, on all volumes.
+pub fn trash_size(edit window: Window) -> Int {
+  window.send(`{"call":"volumes"}`)
+  var size = 0
+  for volume in json.parse(window.receive()).at("volumes").items() {
+    size += volume.at("trash").at("files").int() + volume.at("trash").at("folders").int()
+  }
+
+  size
 }
 
 data Kind is Json { kind: Text }

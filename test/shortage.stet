@@ -3,8 +3,10 @@
 import json
 import net
 import tasks
-import ./client { Window, carry, discard, make_file, make_folder }
-import ./report { Report, places_below, read_report }
+import ./client {
+  Window, carry, discard, empty_trash, make_file, make_folder, purge, restore, trash,
+}
+import ./report { Report, places_below, read_report, trash_size }
 import ./scarce { fill_memory, long_name, make_deep_folder, make_long_files, with_server }
 
 type Shape = many_files | many_folders | deep | many_names
@@ -197,6 +199,69 @@ fn run(port: net.Port, shape: Shape, filling: Filling, stage: Stage, step: Step)
   report.expect_true(sources, before, after)
 }
 
+type TrashStep = trash | restore | restore_elsewhere | purge | empty_trash
+
+// The operation waits for its turn while the memory fills up.
+fn run_on_trash(port: net.Port, shape: Shape, filling: Filling, step: TrashStep) {
+  var window = Window(port), other = Window(port), filler = Window(port)
+  Sources { from, names } = make_sources(edit window, "/home", shape)
+  into = make_sources(edit window, "/usb", shape, is_empty: true).from
+  untrashed = places_below(edit window, ["/home", "/usb"])
+  var sources = places_below(edit window, ["{from}/big"])
+  sources.extend(names.map(name => "{from}/{name}"))
+  if step is :empty_trash { sources.retain(place => untrashed.has(place)) }
+  if step is not :trash {
+    window.send(trash(from, names))
+    if read_report(edit window).ending != "finished" { panic("the sources weren't trashed") }
+  }
+
+  before = places_below(edit window, ["/home", "/usb"])
+  other.send(
+    if step is :trash { carry("move", from, ["x"], into) } else { restore(1, ["x"], into) }
+  )
+  other.skip_to(`"question":1`)
+  holder = if step is :trash { 1 } else { 2 }
+  window.send(match step {
+    :trash => trash(from, names)
+    :restore => restore(1, names)
+    :restore_elsewhere => restore(1, names, into)
+    :purge => purge(1, names)
+    :empty_trash => empty_trash("home")
+  })
+
+  window.expect_line(`"waits_for":[` + "{holder}]")
+  hold(edit filler, "/held")
+  filled = fill_memory(edit filler, "/spare/filler")
+  if filling is :discards { fill_with_discards(edit filler) }
+
+  cancel(edit other, holder)
+  var report = Report()
+  while report.read_to_question(edit window) is some(question) {
+    answer(edit window, holder + 1, question, "skip")
+  }
+
+  endings: List<Text> = if step is :purge | :empty_trash {
+    ["finished"]
+  } else {
+    ["finished", "aborted"]
+  }
+
+  if not endings.has(report.ending) { panic("it was {report.ending} with {report.outcomes}") }
+
+  _ = take filler
+  discard_filler(edit window)
+  read_report(edit window).expect_all("finished", "discarded", filled.file_count + 4)
+  after = places_below(edit window, ["/home", "/usb"])
+  report.expect_true(sources, before, after)
+
+  // Whatever wasn't discarded is in the tree or the trash. Only a partly moved folder is in both.
+  discarded = report.outcomes.get("discarded") else 0
+  in_both = report.outcomes.get("partly_moved") else 0
+  if after.size + trash_size(edit window) != untrashed.size - discarded + in_both {
+    panic("the trash isn't as an account of {report.outcomes} says")
+  }
+}
+
 fn main() {
   _ = tasks.map_index(Shape.all.size, lane => {
     shape = Shape.all[lane]
@@ -205,6 +270,15 @@ fn main() {
         Log.line("{shape.name}, {stage.name}, {step.name}, full of {filling.name}")
         with_server("32M", ["home", "usb", "spare", "held"], lane, port => {
           run(port, shape, filling, stage, step)
+        })
+      }
+    }
+
+    for step in TrashStep.all {
+      for filling in Filling.all {
+        Log.line("{shape.name}, {step.name}, full of {filling.name}")
+        with_server("32M", ["home", "usb", "spare", "held"], lane, port => {
+          run_on_trash(port, shape, filling, step)
         })
       }
     }
