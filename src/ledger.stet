@@ -2,7 +2,7 @@
 // None of this is compiled. Each thing that an operation can do has a lemma in proofs/.
 part proofs/ledger, proofs/sweep
 
-import ./account { Line, Lines, has_added }
+import ./account { Line, Lines, Outcome, has_added }
 import ./order { Order }
 import ./path { Name, TreePath }
 import ./tree { Tree }
@@ -18,10 +18,11 @@ pub spec data Ledger {
 
 // ## The rules
 
-// True if the account owes this place a line: it was in the sources, or was asked for by name.
+// True if the account owes this place a line: it was in the sources, or was asked for by name. The
+// shelf that `empty_trash` names gets none.
 pub spec fn Ledger.is_owed(self, place: TreePath) -> Bool {
   @order.has_in_sources(place)
-    and (@found.has(place) or (@order.has_source(place) and not place.is_shelf()))
+    and (@found.has(place) or (@order.has_source(place) and not @order.from.holds_shelves()))
 }
 
 // True if a line says what was at its path, and for a file, where that file is now.
@@ -37,13 +38,22 @@ pub spec fn Ledger.is_true(self, line: Line, tree: Tree) -> Bool {
       has_left = not tree.has(line.path) or @order.has_in_destination(line.path)
       match line.outcome {
         :copied => @order.action is :copy_into(_) and is_at_source and is_at_target
-        :moved | :restored => @order.action is :move_into(_) and has_left and is_at_target
-        :trashed => @order.is_trash() and has_left and is_at_target
+        :moved | :trashed | :restored =>
+          line.outcome == @arrival_outcome() and has_left and is_at_target
         :discarded => @order.action is :discard and has_left
         :skipped | :canceled | :failed => is_at_source
         :partly_moved => false
       }
     }
+}
+
+pub spec fn Ledger.arrival_outcome(self) -> Outcome? {
+  match @order.action {
+    :copy_into(_) => :copied
+    :move_into(_) => if @order.from.is_trashed() { :restored } else { :moved }
+    :trash_into(_) => :trashed
+    :discard => none
+  }
 }
 
 pub spec fn Ledger.has_only_true_lines(self, lines: Lines, tree: Tree) -> Bool {
@@ -81,7 +91,21 @@ pub spec fn Ledger.confines(self, before: Tree, tree: Tree) -> Bool {
 }
 
 spec fn Ledger.may_change(self, place: TreePath, before: Tree) -> Bool {
-  @order.has_hold_on(place.names()) and not (@order.copies(place) and before.has(place))
+  @order.has_hold_on(place.names()) and not (@spares(place) and before.has(place))
+}
+
+// A copy changes none of its sources, and a trash nothing that's already in the trash.
+spec fn Ledger.spares(self, place: TreePath) -> Bool {
+  @order.copies(place) or (@order.is_trash() and not @order.has_in_sources(place))
+}
+
+// True if all that was in the trash is as it was, apart from the order's own sources.
+pub spec fn keeps_trash(order: Order, before: Tree, tree: Tree) -> Bool {
+  every place: TreePath {
+    if place.is_trashed() and before.has(place) and not order.has_in_sources(place) {
+      tree.get(place) == before.get(place)
+    }
+  }
 }
 
 // True if an operation may go from the first lines and tree to the second.
@@ -146,13 +170,16 @@ spec fn Ledger.has_targets_apart(self) -> Bool {
   if @order.action.destination() is some(into) {
     every source: TreePath {
       if @pending.get(source) is some(target) {
-        @order.has_in_destination(target) and target != into and every other: TreePath {
-          if @pending.get(other) is some(other_target) {
-            (source == other or not target.is_in(other_target))
-              and (target == other or not target.is_in(other))
-              and (source.is_beside(other) or not target.is_beside(other_target))
+        target.is_in(into)
+          and target != into
+          and @order.has_in_destination(target)
+          and every other: TreePath {
+            if @pending.get(other) is some(other_target) {
+              (source == other or not target.is_in(other_target))
+                and (target == other or not target.is_in(other))
+                and (source.is_beside(other) or not target.is_beside(other_target))
+            }
           }
-        }
       }
     }
   }
@@ -282,7 +309,7 @@ pub spec fn Ledger.has_jobs_for(
 pub spec fn Ledger.is_ready_to_open(self, before: Tree, tree: Tree, target: TreePath) -> Bool {
   (every place: TreePath { place == target or tree.get(place) == before.get(place) })
     and tree.get(target) is some(:folder)
-    and @order.action is not :discard
+    and @order.action is :copy_into(_) | :move_into(_)
     and (not before.has(target)
       or (before.get(target) is some(:folder) and not @order.has_in_sources(target)))
 }

@@ -380,6 +380,9 @@ pub fn Operation.question(self) -> Question? {
   // It describes both sides as they were found.
   claim if result is some(question) { describes(@ledger.found, question.clash) }
 
+  // A trash asks nothing.
+  claim if @order.is_trash() { result is none }
+
   if @is_sweeping { return none }
   clash = try @clashes.first()
   choices = Choice.all.filter(choice => clash.offers(@order, choice))
@@ -567,7 +570,7 @@ fn Operation.settle_or_ask(edit self, take clash: Clash) {
 }
 
 fn Operation.place_at_free_name(edit self, edit tree: Tree, placement: Placement) fails Refusal {
-  proved require placement.choice is not some(:replace)
+  proved require placement.choice is not some(:replace) and not @order.is_trash()
   proved require @is_at(placement.source, tree) and placement.is_in(@ledger)
   claim @follows(old self, old tree, tree)
   claim if succeeds { @fits(tree) } else { @is_at(placement.source, tree) }

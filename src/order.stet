@@ -28,7 +28,7 @@ pub type Order {
   // Only `trash` puts anything in the trash, and it takes nothing from there.
   claim match @action {
     :copy_into(into) => not into.is_trashed() and not @from.is_trashed()
-    :move_into(into) => not into.is_trashed()
+    :move_into(into) => not into.is_trashed() and not @from.holds_shelves()
     :trash_into(shelf) => shelf.is_trashed() and not @from.is_trashed()
     :discard => true
   }
@@ -46,6 +46,13 @@ pub spec fn is_in_sources(place: [[u8]], from: TreePath, names: Set<Name>) -> Bo
 pub fn Order.new(action: Action, from: TreePath, take names: Set<Name>) -> Order fails Refusal {
   require not names.is_empty() and action is not :trash_into(_)
   claim if fails :inside_itself { goes_inside_itself(action, from, old names) }
+
+  // No copy, move or discard holds anything in the trash.
+  claim if succeeds {
+    every place: TreePath {
+      not (place.is_trashed() and result.has_hold_on(place.names()))
+    }
+  }
 
   check_folder_path(from)
   if action.destination() is some(into) {

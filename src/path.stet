@@ -186,6 +186,8 @@ pub fn TreePath.is_shelf(self) -> Bool {
   @is_trashed() and @prefix.bytes.count(byte => byte == '/') <= shelf_depth
 }
 
+pub spec fn TreePath.holds_shelves(self) -> Bool { @is_trashed() and @names().size < shelf_depth }
+
 // Returns the batch that this place is in, if any.
 pub fn TreePath.batch(self) -> BatchId? {
   if @is_trashed() { @prefix.split('/').get(shelf_depth - 1)?.to_int() } else { none }

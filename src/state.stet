@@ -5,6 +5,7 @@ part proofs/state
 import shared_state { SharedState, Table, Tx, Visitor }
 import tasks
 import ./account { Account, Line }
+import ./ledger { keeps_trash }
 import ./operation { Ending, Operation, has_same_files, still_fits }
 import ./order { Order }
 import ./path { BatchId, TreePath }
@@ -71,6 +72,12 @@ pub type State {
   // **Only making a file and taking a step** can add, change or remove one. So a cancel, a window
   // that disconnects and an abort can't.
   claim every pub method except [create, advance] { has_same_files(@tree, old @tree) }
+  // **The trash stays as it is** except in a step, or when a window closes (see those two).
+  claim every pub method except [advance, close_window] {
+    every place: TreePath {
+      if place.is_trashed() { @tree.get(place) == (old @tree).get(place) }
+    }
+  }
   // Once an operation has been stopped, it stays so until it ends.
   claim every pub method {
     every id: OperationId {
@@ -90,6 +97,10 @@ spec fn State.has_same_others(self, earlier: State, id: OperationId) -> Bool {
 
 spec fn State.is_stopped(self, id: OperationId) -> Bool {
   @submissions.get(id)?.operation is some(operation) and operation.is_stopped()
+}
+
+spec fn State.is_source_of(self, id: OperationId, place: TreePath) -> Bool {
+  @submissions.get(id) is some(submission) and submission.order.has_in_sources(place)
 }
 
 spec fn State.has_ended_only(self, earlier: State, id: OperationId) -> Bool {
@@ -148,8 +159,11 @@ pub fn State.close_window(edit self, window: WindowId, room: Int) -> Bool {
     }
   }
 
+  claim @spares_trash(old self, window)
+
   ids = @operations_of(window)
   for done, id in ids {
+    invariant @spares_trash(old self, window)
     invariant every each: OperationId {
       identical(
         @submissions.get(each),
@@ -164,14 +178,36 @@ pub fn State.close_window(edit self, window: WindowId, room: Int) -> Bool {
   true
 }
 
+// True if whatever was in the trash still is, apart from the sources of this window's operations.
+spec fn State.spares_trash(self, earlier: State, window: WindowId) -> Bool {
+  every place: TreePath {
+    if place.is_trashed()
+        and earlier.tree.has(place)
+        and @tree.get(place) != earlier.tree.get(place) {
+      any id: OperationId {
+        earlier.submissions.get(id)?.window == window and earlier.is_source_of(id, place)
+      }
+    }
+  }
+}
+
 // Returns true once it's gone.
 fn State.abandon(edit self, id: OperationId, room: Int) -> Bool {
   claim has_same_files(@tree, old @tree) and @has_same_others(old self, id)
   claim if result { not @submissions.has(id) } else { @is_stopped(id) }
+  claim (old @submissions).get(id) is some(submission)
+    and keeps_trash(submission.order, old @tree, @tree)
 
   if edit @submissions.at_to_edit(id).operation is some(operation) {
     has_folders = operation.has_opened_folders()
+    spec books = operation.ledger
     operation.abandon(edit @tree, room)
+    prove books.confines(old @tree, @tree)
+    prove every place: TreePath {
+      books.order.has_hold_on(place.names()) or @tree.get(place) == (old @tree).get(place)
+    }
+
+    proof ledger.trash_is_kept(books, old @tree, @tree)
     proof others_still_fit(old self, @tree, id)
     if has_folders { return false }
   }
@@ -230,6 +266,8 @@ fn State.is_behind(self, window: WindowId) -> Bool {
 // ## Calls
 
 pub fn State.create(edit self, place: TreePath, entry: Entry) fails Refusal {
+  require not place.is_trashed()
+
   // It overwrites nothing.
   claim every other: TreePath {
     @tree.get(other) == (old @tree).get(other) or (other == place and not (old @tree).has(place))
@@ -378,6 +416,11 @@ pub fn State.advance(
     }
   }
 
+  // **What's in the trash stays exactly as it is,** unless this restores, purges or empties it.
+  claim if (old @submissions).get(id) is some(submission) {
+    keeps_trash(submission.order, old @tree, @tree)
+  }
+
   // **A copy leaves its sources alone,** folders too.
   claim every place: TreePath {
     if (old @submissions).get(id) is some(submission)
@@ -453,8 +496,14 @@ fn State.take_step(
     }
   }
 
+  claim if (old @submissions).get(id) is some(submission) {
+    keeps_trash(submission.order, old @tree, @tree)
+  }
+
   edit operation = @submissions.at_to_edit(id).running()
+  spec books = operation.ledger
   operation.step(edit @tree, byte_limit, room, is_new_tick)
+  proof ledger.trash_is_kept(books, old @tree, @tree)
   proof { others_still_fit(old self, @tree, id) }
 
   operation.is_finished()

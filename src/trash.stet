@@ -70,7 +70,7 @@ fn Tree.close_batch_if_empty(edit self, shelf: TreePath) {
   proved require shelf.is_shelf()
   claim identical(@entries, old @entries)
 
-  if not @children.at(shelf).is_empty() { return }
+  if has_names(@children.at(shelf)) { return }
   @children.at_to_edit(shelf.parent()).remove(shelf.name())
   @children.remove(shelf)
   @batches.remove(shelf.batch() else panic("that isn't a batch's shelf"))

@@ -2,8 +2,12 @@
 part of ledger
 
 pub proof fn starting(ledger: Ledger, lines: Lines) {
-  require ledger.has_counted(lines, SpecSet<Name>())
+  require ledger.has_counted(lines, SpecSet<Name>()), not ledger.order.from.holds_shelves()
   claim ledger.balances(lines, ledger.found)
+
+  prove every place: TreePath {
+    if lines.has(place) { ledger.is_owed(place) }
+  }
 
   prove ledger.has_each_once(lines)
   prove ledger.has_targets_apart()
@@ -32,6 +36,11 @@ pub proof fn pending_is_untouched(ledger: Ledger, lines: Lines, tree: Tree, sour
 pub proof fn lines_are_true(ledger: Ledger, lines: Lines, tree: Tree) {
   require ledger.balances(lines, tree)
   claim ledger.has_only_true_lines(lines, tree)
+}
+
+pub proof fn trash_is_kept(ledger: Ledger, before: Tree, tree: Tree) {
+  require ledger.confines(before, tree)
+  claim keeps_trash(ledger.order, before, tree)
 }
 
 // Others may change whatever the order doesn't hold.
@@ -71,15 +80,16 @@ pub proof fn transferring(
   target: TreePath,
 ) {
   spec source = top.path
-  spec is_move = ledger.order.action is :move_into(_)
+  spec is_move = ledger.order.is_move()
 
   require ledger.balances(earlier, before),
     ledger.pending.get(source) == target,
     ledger.order.action is not :discard
   require top.target == target,
-    top.outcome == if is_move { :moved } else { :copied },
+    top.outcome == ledger.arrival_outcome(),
     has_added(lines, earlier, before, top)
-  require not before.has(target) or (top.choice is some(:replace) and ledger.may_clear(target))
+  require not before.has(target)
+    or (top.choice is some(:replace) and ledger.may_clear(target) and not ledger.order.is_trash())
   require every place: TreePath {
     every arrival: TreePath {
       if arrival.is_image(place, source, target) { tree.get(arrival) == before.get(place) }
@@ -103,7 +113,26 @@ pub proof fn transferring(
     if ledger.pending.has(other) { not other.is_in(target) and not target.is_in(other) }
   }
 
+  prove every place: TreePath {
+    (if place.is_in(target) { ledger.order.has_in_destination(place) })
+      and if place.is_in(source) {
+        ledger.order.has_in_sources(place)
+          and before.get(place) == ledger.found.get(place)
+          and not earlier.has(place)
+      }
+  }
+
+  prove every place: TreePath {
+    if earlier.get(place) is some(line) { ledger.is_true(line, tree) }
+  }
+
+  prove every place: TreePath {
+    if place.is_in(source) and lines.get(place) is some(line) { ledger.is_true(line, tree) }
+  }
+
   prove has_replaced(lines, source, target) or not before.has(target)
+  prove ledger.confines(before, tree)
+  prove ledger.explains_losses(lines, before, tree)
   prove next.has_each_once(lines)
   prove next.has_sources_intact(tree)
   prove next.has_targets_apart()
@@ -120,7 +149,7 @@ pub proof fn renaming(
   target: TreePath,
   rival: TreePath,
 ) {
-  require ledger.balances(lines, tree), ledger.order.action is not :discard
+  require ledger.balances(lines, tree), ledger.order.action is :copy_into(_) | :move_into(_)
   require ledger.pending.get(source) is some(taken) and target.is_beside(taken),
     not tree.has(target)
   require rival.is_beside(source),

@@ -14,13 +14,14 @@ spec fn Placement.is_queued_in(self, books: Ledger) -> Bool {
 spec fn Placement.is_in(self, books: Ledger) -> Bool {
   books.pending.get(@source) == @target
     and books.order.action is not :discard
+    and (if books.order.is_trash() { @choice is none })
     and (if @choice is some(:replace) { books.may_clear(@target) })
     and if @choice is some(:merge) { not books.order.has_in_sources(@target) }
 }
 
 spec fn clash_is_in(books: Ledger, clash: Clash) -> Bool {
   books.pending.get(clash.source) == clash.target
-    and books.order.action is not :discard
+    and books.order.action is :copy_into(_) | :move_into(_)
     and clash.target.has_name_of(clash.source)
     and describes(books.found, clash)
 }
@@ -35,7 +36,7 @@ spec fn Operation.may_do(self, job: Placement) -> Bool {
 
 spec fn Underway.is_in(self, books: Ledger) -> Bool {
   Placement { source: @transfer.source, target: @transfer.target, choice: @choice }.is_in(books)
-    and @transfer.is_move == (books.order.action is :move_into(_))
+    and @transfer.is_move == books.order.is_move()
     and @transfer.may_replace == (@choice is some(:replace))
 }
 
@@ -89,6 +90,18 @@ proof fn account_is_true(operation: Operation, tree: Tree) {
   } else {
     ledger.lines_are_true(operation.ledger, operation.account.by_path, tree)
   }
+}
+
+// **A file that's trashed or restored** is whole at its target, and isn't also where it was.
+pub proof fn crossing_leaves_nothing(operation: Operation, tree: Tree, line: Line) {
+  require operation.fits(tree), operation.account.lines().has(line)
+  require line.kind is some(:file), line.outcome is :trashed | :restored
+  claim line.target is some(target) and tree.get(target) == operation.ledger.found.get(line.path)
+  claim not tree.has(line.path)
+
+  account_is_true(operation, tree)
+  prove operation.ledger.is_owed(line.path) and operation.ledger.is_true(line, tree)
+  prove not operation.ledger.order.has_in_destination(line.path)
 }
 
 // Others may change whatever its order doesn't hold.

@@ -90,7 +90,8 @@ pub proof fn entering_name(sweep: Sweep, next: Sweep, lines: Lines, tree: Tree, 
 }
 
 proof fn entering(sweep: Sweep, next: Sweep, lines: Lines, tree: Tree, source: TreePath) {
-  require sweep.balances(lines, tree), sweep.ledger.is_owed(source), next.enters(sweep, source)
+  require sweep.balances(lines, tree), next.enters(sweep, source)
+  require sweep.ledger.is_owed(source) or sweep.ledger.order.has_source(source)
   require identical(next.ledger, Ledger { ..sweep.ledger, pending: next.ledger.pending })
   require every place: TreePath {
     next.times_ahead(place) == sweep.times_ahead(place)
@@ -108,7 +109,7 @@ proof fn entering(sweep: Sweep, next: Sweep, lines: Lines, tree: Tree, source: T
   prove next.has_rest_intact(tree)
 }
 
-// The walk reaches a place, which is discarded or left as it is.
+// The walk reaches a place, which is discarded or left as it is. A shelf gets no line.
 pub proof fn passing(
   sweep: Sweep,
   walk: Walk,
@@ -124,20 +125,23 @@ pub proof fn passing(
       or (lines.get(place) == earlier.get(place) and tree.get(place) == before.get(place))
   }
 
-  require lines.get(reached) is some(line)
-    and line.path == reached
-    and line.kind == before.kind_at(reached)
-    and if line.outcome is :discarded {
-      sweep.ledger.order.action is :discard and not tree.has(reached)
-    } else {
-      line.outcome is :canceled | :failed and tree.get(reached) == before.get(reached)
-    }
+  require match lines.get(reached) {
+    some(line) => line.path == reached
+      and line.kind == before.kind_at(reached)
+      and not reached.is_shelf()
+      and if line.outcome is :discarded {
+        sweep.ledger.order.action is :discard and not tree.has(reached)
+      } else {
+        line.outcome is :canceled | :failed and tree.get(reached) == before.get(reached)
+      }
+    none => reached.is_shelf()
+  }
 
   spec next = Sweep { ..sweep, walk }
   claim next.balances(lines, tree) and sweep.ledger.allows(earlier, before, lines, tree)
 
   prove sweep.has_each_once(earlier) and sweep.has_rest_intact(before)
-  prove sweep.ledger.is_owed(reached) and not earlier.has(reached)
+  prove sweep.ledger.is_owed(reached) != reached.is_shelf() and not earlier.has(reached)
   prove next.has_each_once(lines)
   prove next.has_rest_intact(tree)
   prove next.ledger.has_only_true_lines(lines, tree)
