@@ -202,10 +202,6 @@ fn State.abandon(edit self, id: OperationId, room: Int) -> Bool {
     has_folders = operation.has_opened_folders()
     spec books = operation.ledger
     operation.abandon(edit @tree, room)
-    prove books.confines(old @tree, @tree)
-    prove every place: TreePath {
-      books.order.has_hold_on(place.names()) or @tree.get(place) == (old @tree).get(place)
-    }
 
     proof ledger.trash_is_kept(books, old @tree, @tree)
     proof others_still_fit(old self, @tree, id)

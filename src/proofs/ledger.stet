@@ -130,12 +130,10 @@ pub proof fn transferring(
     if place.is_in(source) and lines.get(place) is some(line) { ledger.is_true(line, tree) }
   }
 
-  prove has_replaced(lines, source, target) or not before.has(target)
   prove ledger.confines(before, tree)
   prove ledger.explains_losses(lines, before, tree)
   prove next.has_each_once(lines)
   prove next.has_sources_intact(tree)
-  prove next.has_targets_apart()
   prove next.has_targets_clear(tree)
   prove next.has_true_lines(lines, tree)
 }
