@@ -51,6 +51,6 @@ None.
 - Trashed things still count in their volume's `used`, and against both of its limits.
 - A batch exists from when its `trash` is accepted until that has ended and nothing of it is left. It outlasts its window. Any other number is refused as `no_such_batch`. Names are looked up when the turn comes, and fail as `missing` if they aren't there.
 - A restore doesn't remake a folder that has gone. Whatever it doesn't restore stays in its item.
-- A batch itself gets no line in an account, and counts as nothing.
+- A batch itself gets no line in an account, and counts as nothing. `empty_trash` goes through the batches in no promised order.
 - `trash` holds its sources and their items, `restore` its items and its destination, and `purge` its items. `empty_trash` holds all of that volume's items, present or to come, so it never takes what a later `trash` puts there. Holding a folder, even a whole volume, holds no item.
-- When memory is short, `trash` and `restore` are treated as moves, and `purge` and `empty_trash` as discards.
+- When memory is short, `trash` and `restore` are treated as moves, and `purge` and `empty_trash` as discards. So a full server refuses to trash or restore, and a folder that's too large to take in one step stays where it is, with its operation aborted.
