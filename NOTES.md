@@ -1,7 +1,7 @@
 # Notes
 
 ## Open questions
-None.
+- **Is `busy` the right answer to a rename that reaches into a running operation?** The ticket lists no such refusal, and says that a rename never waits. But renaming what an operation is working on, or a folder above it, would make its account false, or have it replace a file that I was never asked about (rules 4, 6 and 10). So it's refused as `busy`. As with making a file, that covers the operation's whole destination folder, even names there that it won't touch.
 
 ## Rules that must always hold
 1. A move never removes my source before its copy is complete.
@@ -15,6 +15,8 @@ None.
 9. What I trash stays in the trash, exactly as it was, until I restore it, purge it or empty that trash. Nothing else takes it, not even a full volume.
 10. However a `trash` or a `restore` ends, each of its files is whole and in exactly one place, the one that its account says.
 11. Every rule for a move also holds for a `restore`, and every rule about turns, accounts and room holds for `trash`, `restore`, `purge` and `empty_trash`.
+12. A rename changes just that one name. The thing, and everything in it, is otherwise exactly as it was, and each volume's counts stay the same.
+13. A refused rename changes nothing.
 
 ## Other rules
 - A discard is for good, and so is a replacement. Neither uses the trash.
@@ -38,7 +40,7 @@ None.
 - A line that doesn't begin with `{` and isn't a call closes the connection. Other mistakes don't.
 - Once an operation's turn has come, a cancel isn't refused for the size of its account. After the `ok` it adds, changes and removes no file, reports no progress, takes no answer, and keeps its turn until `ended`. Canceling it again, or after an abort, gets `ok` and changes nothing.
 - Canceling one that still waits for its turn ends it at once, and is refused as `server_full` if its whole account doesn't fit.
-- An operation whose step panics ends as `aborted`, and its account lists what it hadn't reached as `canceled`. So does a copy or a move that runs out of memory, which may be before its first file. It needs room for a whole folder's names when it opens one, and for all of a folder that it renames, replaces, skips or fails on.
+- An operation whose step panics ends as `aborted`, and its account lists what it hadn't reached as `canceled`. So does a copy or a move that runs out of memory, which may be before its first file. It needs room for a whole folder's names when it opens one, and for all of a folder that it moves within a volume, replaces, skips or fails on.
 - A discard is never aborted for want of memory. It finishes whatever its size, even on a full server.
 - Once 70% of the memory limit is in use, the tree stops growing: making, copying and moving are refused as `server_full`, and a copy or move that was already accepted is aborted when it next adds anything. Discards are still taken, until waiting orders or open questions have filled 75%.
 - A call that runs out of memory is refused as `server_full` and changes nothing. But such an answer gets `ok`, and its operation is aborted. A disconnect writes no accounts, and is tried again each second if it too runs out.
@@ -54,3 +56,10 @@ None.
 - A batch itself gets no line in an account, and counts as nothing. `empty_trash` goes through the batches in no promised order.
 - `trash` holds its sources and their items, `restore` its items and its destination, and `purge` its items. `empty_trash` holds all of that volume's items, present or to come, so it never takes what a later `trash` puts there. Holding a folder, even a whole volume, holds no item.
 - When memory is short, `trash` and `restore` are treated as moves, and `purge` and `empty_trash` as discards. So a full server refuses to trash or restore, and a folder that's too large to take in one step stays where it is, with its operation aborted.
+
+### Renaming
+- A rename is refused as `busy` if a running operation holds its old path, its new one, or anything below either. That comes after its other refusals, and renaming something to its own name is never `busy`.
+- An operation that hasn't started doesn't stop a rename, and doesn't follow it. It finds whatever is at its paths when its turn comes.
+- A path such as `/nope`, which is at the top of the tree but isn't a volume, is `missing`.
+- Items in the trash keep the `from` and `name` that they were trashed with. So once their folder is renamed, restoring them into it takes an `into`.
+- A full server refuses every rename as `server_full`, before it looks at the path. A rename needs memory for all of a folder at once, so a large one may be refused sooner.
