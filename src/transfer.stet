@@ -60,15 +60,19 @@ pub fn Tree.begin(
   claim if succeeds { result.size.bytes == @bytes_at(@walk(source)) }
 
   places = @walk(source)
-  if not target.is_trashed()
-      and places.any(place => place.rebase(source, target).size() > max_path_size) {
-    fail Refusal.too_long
-  }
+  if not target.is_trashed() { check_path_sizes(places, source, target) }
 
   var transfer = Transfer { source, target, is_move, may_replace, size: @measure(places) }
   if not @volume_of(target).reserve(transfer.room_needed()) { fail Refusal.no_space }
   if is_rename(source, target, is_move) { _ = transfer.advance(transfer.size.bytes) }
   transfer
+}
+
+// Refuses to let `source` become `target` if that would take one of these paths over the limit.
+fn check_path_sizes(places: [TreePath], source: TreePath, target: TreePath) fails Refusal {
+  if places.any(place => place.rebase(source, target).size() > max_path_size) {
+    fail Refusal.too_long
+  }
 }
 
 pub fn Tree.abandon(edit self, transfer: Transfer) {

@@ -1,5 +1,5 @@
 // The simulated tree of files and folders, and the volumes that hold it.
-part transfer, trash
+part rename, transfer, trash
 
 import shared_state { Table, Visitor }
 import ./path { BatchId, Name, TreePath, max_path_size }

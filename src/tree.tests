@@ -87,6 +87,36 @@ test "a transfer doesn't begin if one of its paths would be too long" {
   _ = tree.begin(at("/usb/a"), at("/usb/{name}"), true)
 }
 
+// ## Renaming
+
+test "a renamed folder keeps all that's in it, and needs no room" {
+  var tree = tree_of("/usb/d/ /usb/d/a=60:A /usb/d/sub/ /usb/d/sub/b=40:B /usb/d2/")
+  tree.rename(at("/usb/d"), tree.check_rename(at("/usb/d"), "e"))
+  expect layout_of(tree) == "/usb/d2/ /usb/e/ /usb/e/a=60:A /usb/e/sub/ /usb/e/sub/b=40:B"
+  expect tree.volumes.at("usb").used == Tally { files: 2, folders: 3, bytes: 100 }
+}
+
+test "a rename needs something on a volume, and a name that nothing else has" {
+  tree = tree_of("/home/a=1 /home/d/")
+  expect tree.check_rename(at(each("/", "/home")), each("home", "usb", "x")) fails :outside_volumes
+  expect tree.check_rename(at(each("/nope", "/home/nope", "/home/a/x")), "a") fails :missing
+  expect tree.check_rename(at("/home/a"), "d") fails :name_taken
+  expect tree.check_rename(at("/home/a"), "a") == at("/home/a")
+}
+
+test "a name that's both taken and too long is refused as taken" {
+  long = "x".repeat(255)
+  var tree = tree_of("/usb/a/ /usb/{long}/")
+  for depth in 1..=3 { tree.create(at("/usb/a" + "/{long}".repeat(depth)), :folder) }
+  expect tree.check_rename(at("/usb/a"), long) fails :name_taken
+  expect tree.check_rename(at("/usb/a"), "y".repeat(255)) fails :too_long
+
+  file = at("/usb/a" + "/{long}".repeat(3) + "/f")
+  tree.create(file, :file(0, ""))
+  expect tree.check_rename(file, "y".repeat(249)).size() == 1024
+  expect tree.check_rename(file, "y".repeat(250)) fails :too_long
+}
+
 // ## The trash
 
 test "what's in the trash takes its room, and its batch lasts as long as any of it" {
