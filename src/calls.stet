@@ -4,7 +4,7 @@ import tasks
 import server/config
 import ./memory
 import ./order { Order }
-import ./path { TreePath }
+import ./path { Name, TreePath }
 import ./protocol {
   Answer, Call, ItemKey, ListedEntry, ListedItem, Listing, Refused, Reply, TrashListing, VolumeInfo,
   Volumes,
@@ -37,6 +37,7 @@ fn run(window: WindowId, call: Call) -> Reply fails Refusal {
     :list(page) => :listing(shared_state.read(Shared, state => list_folder(state.tree, page)))
     :make_folder(folder) => create(folder.path, :folder)
     :make_file(file) => create(file.path, :file(file.size, file.content))
+    :rename(renamed) => rename(renamed.path, renamed.name)
     :copy_files(files) =>
       submit_carry(window, _ => Order(:copy_into(files.into), files.from, files.names))
     :move_files(files) =>
@@ -129,6 +130,12 @@ fn list_trash(tree: Tree, page: protocol.ListTrash) -> TrashListing {
 fn create(place: TreePath, entry: Entry) -> Reply fails Refusal {
   if not config.has_memory_for_growth() { fail Refusal.server_full }
   shared_state.change(Shared, (state, _) => state.create(place, entry))
+  :ok
+}
+
+fn rename(place: TreePath, name: Name) -> Reply fails Refusal {
+  if not config.has_memory_for_growth() { fail Refusal.server_full }
+  shared_state.change(Shared, (state, _) => state.rename(place, name))
   :ok
 }
 

@@ -632,6 +632,117 @@ test "when three windows go for one item at once, just one of them gets it" with
   })
 }
 
+// ## Renaming
+
+fn rename(path: Str, name: Str) -> Text {
+  json.object().put("call", "rename").put("path", path).put("name", name).finish()
+}
+
+test "a rename happens at once, with no notice and no number" with scenarios {
+  with_small_server(() => {
+    make_file("/home/paln.txt", 10, "one")
+    expect send("a", rename("/home/paln.txt", "plan.txt")) == [ok]
+    expect send("a", rename("/home/plan.txt", "Plan.txt")) == [ok]
+    expect send("b", `{"call":"list","path":"/home"}`) == [
+      `{"reply":"listing","entries":[{"name":"Plan.txt",`
+        + `"entry":{"kind":"file","size":10,"content":"one"}}],"has_more":false}`,
+    ]
+    copy_plan = `{"call":"copy","from":"/home","names":["Plan.txt"],"into":"/usb"}`
+    expect send_until("a", copy_plan, `{"copied":1}`)[0] == accepted(1, [])
+  })
+}
+
+test "a folder can be renamed on a full volume" with scenarios {
+  with_small_server(() => {
+    for folder in ["/home/d", "/home/d/sub", "/home/d2"] { make_folder(folder) }
+    make_file("/home/d/a", 600, "A")
+    make_file("/home/d/sub/b", 400, "B")
+    expect send("a", rename("/home/d", "e")) == [ok]
+    expect contents_of("/home") == "d2/ e/"
+    expect contents_of("/home/e") == "a=A sub/" and contents_of("/home/e/sub") == "b=B"
+    expect send("a", `{"call":"list","path":"/home/d"}`) == [refused("missing")]
+    expect room_on("home") == ("2+3=1000", "0+0=0")
+  })
+}
+
+test "a rename that's refused, or that keeps the name, changes nothing" with scenarios {
+  with_small_server(() => {
+    for name in ["a", "b"] { make_file("/home/{name}", 1, name) }
+    for folder in ["/home/d", "/home/e"] { make_folder(folder) }
+    for (path, name, reason) in [
+      ("/home/a", "b", "name_taken"),
+      ("/home/a", "d", "name_taken"),
+      ("/home/d", "e", "name_taken"),
+      ("/home/nope", "a", "missing"),
+      ("/home/nope", "nope", "missing"),
+      ("/home/a/x", "y", "missing"),
+      ("/home", "usb", "outside_volumes"),
+      ("/", "x", "outside_volumes"),
+    ] {
+      expect send("a", rename(path, name)) == [refused(reason)]
+    }
+
+    for name in ["d/a", "..", "", "x".repeat(256)] {
+      expect send("a", rename("/home/a", name))[0].starts_with(`{"reply":"bad_call",`)
+    }
+
+    expect send("a", rename("/home/a", "a")) == [ok]
+    expect names_in("/") == ["home", "usb"] and contents_of("/home") == "a=a b=b d/ e/"
+    expect room_on("home") == ("2+2=2", "0+0=0")
+  })
+}
+
+test "a rename can give a file the longest path, and no longer" with scenarios {
+  with_small_server(() => {
+    step = "/" + "x".repeat(253)
+    for depth in 0..=3 { make_folder("/home/d" + step.repeat(depth)) }
+    make_file("/home/d" + step.repeat(4), 0)
+    expect send("a", rename("/home/d", "dd")) == [ok]
+    expect send("a", rename("/home/dd", "ddd")) == [refused("too_long")]
+    expect names_in("/home") == ["dd"]
+  })
+}
+
+test "an item keeps the folder and the name that it was trashed with" with scenarios {
+  with_small_server(() => {
+    make_folder("/home/d")
+    make_file("/home/d/a", 10, "old")
+    make_file("/home/d/b", 20, "new")
+    _ = account_of(trash("/home/d", ["a"]))
+    expect send("a", rename("/home/d/b", "a")) == [ok]
+    expect send("a", rename("/home/d", "e")) == [ok]
+    expect items_in_trash() == ["1 /home/d/a 1+0=10"]
+
+    _ = send_until("a", restore(1, ["a"], "/home/e"), "question")
+    expect account_of(choose(2, 1, "keep_both")) == ["/home/d/a 1 restored /home/e/a (2)"]
+    expect contents_of("/home/e") == "a=new a (2)=old"
+  })
+}
+
+test "a window can rename while its question is open" with scenarios {
+  with_small_server(() => {
+    make_folder("/usb/s")
+    for file in ["/usb/a", "/usb/s/a", "/home/x"] { make_file(file, 1) }
+    _ = send_until("a", `{"call":"copy","from":"/usb","names":["a"],"into":"/usb/s"}`, "question")
+    expect send("a", rename("/home/x", "y")) == [ok] and names_in("/home") == ["y"]
+    rest = send_until("a", choose(1, 1, "skip"), `"ending":"finished","outcomes":{"skipped":1}`)
+    expect paths_in(rest) == ["/usb/a"]
+  })
+}
+
+test "when three windows go for one name at once, just one of them gets it" with scenarios {
+  with_small_server(() => {
+    for i in 0..3 { make_file("/home/{i}", 1, "{i}") }
+    replies = simulate(only: [], () => tasks.map_index(3, i => {
+      send_until("window-{i}", rename("/home/{i}", "x"), "reply").join("")
+    }))
+
+    winner = replies.find(ok) else panic("nobody got it")
+    expect replies.count(reply => reply == refused("name_taken")) == 2
+    expect contents_of("/home") == "0=0 1=1 2=2 x={winner}".replace("{winner}={winner} ", "")
+  })
+}
+
 // ## Memory
 
 test "every call gets its reply when memory is short, and the window carries on" with scenarios {
@@ -650,6 +761,7 @@ test "every call gets its reply when memory is short, and the window carries on"
       (`{"call":"make_file","path":"/home/c","size":1}`, full),
       (`{"call":"copy","from":"/home","names":["a"],"into":"/usb"}`, full),
       (move_both, full),
+      (rename("/home/a", "c"), full),
       (`{"call":"discard","from":"/home","names":["a"]}`, full),
       (`{"call":"trash","from":"/home","names":["a"]}`, full),
       (`{"call":"answer","operation":1,"question":1,"choice":"skip"}`, ok),

@@ -16,6 +16,7 @@ pub type Call =
   | list(ListFolder)
   | make_folder(MakeFolder)
   | make_file(MakeFile)
+  | rename(Rename)
   | copy_files(Carry)
   | move_files(Carry)
   | discard(Selection)
@@ -36,6 +37,7 @@ pub Call is Json {
 pub data ListFolder { path: TreePath, after: Text = "" }
 pub data MakeFolder { path: TreePath }
 pub data MakeFile { path: TreePath, size: ByteCount, content: Content = "" }
+pub data Rename { path: TreePath, name: Name }
 pub data Carry { from: TreePath, names: Names, into: TreePath }
 pub data Selection { from: TreePath, names: Names }
 pub data ListTrash { after: ItemKey? = none }

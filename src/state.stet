@@ -8,7 +8,7 @@ import ./account { Account, Line }
 import ./ledger { keeps_trash }
 import ./operation { Ending, Operation, has_same_files, still_fits }
 import ./order { Order }
-import ./path { BatchId, TreePath }
+import ./path { BatchId, Name, TreePath }
 import ./protocol { Accepted, Answer, Ended, Notice, Progress, Started }
 import ./refusal { Refusal }
 import ./tree { Batch, Entry, Tree }
@@ -69,9 +69,9 @@ pub type State {
       @submissions.has(id) or not (old @submissions).has(id) or State.end(id: id) called
     }
   }
-  // **Only making a file and taking a step** can add, change or remove one. So a cancel, a window
-  // that disconnects and an abort can't.
-  claim every pub method except [create, advance] { has_same_files(@tree, old @tree) }
+  // **Only making a file, renaming and taking a step** can add, change or remove one. So a cancel,
+  // a window that disconnects and an abort can't.
+  claim every pub method except [create, rename, advance] { has_same_files(@tree, old @tree) }
   // **The trash stays as it is** except in a step, or when a window closes (see those two).
   claim every pub method except [advance, close_window] {
     every place: TreePath {
@@ -278,6 +278,14 @@ fn State.is_busy(self, place: TreePath) -> Bool {
   claim result or every id: OperationId { not @is_running_on(id, place) }
 
   @running_operations().any(id => @submissions.at(id).order.holds(place))
+}
+
+pub fn State.rename(edit self, source: TreePath, name: Name) fails Refusal {
+  require not source.is_trashed()
+
+  target = @tree.check_rename(source, name)
+  if target == source { return }
+  @tree.rename(source, target)
 }
 
 fn State.running_operations(self) -> List<OperationId> {
