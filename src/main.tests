@@ -730,6 +730,43 @@ test "a window can rename while its question is open" with scenarios {
   })
 }
 
+test "a rename can't reach into a running operation" with scenarios {
+  with_small_server(() => {
+    for folder in ["/home/d", "/usb/up", "/usb/up/d"] { make_folder(folder) }
+    for file in ["/home/d/a", "/home/d/b", "/usb/up/d/a"] { make_file(file, 1, file) }
+    move = `{"call":"move","from":"/home/d","names":["a","absent"],"into":"/usb/up/d"}`
+    _ = send_until("a", move, "question")
+    for path in ["/home/d", "/home/d/a", "/usb/up", "/usb/up/d", "/usb/up/d/a"] {
+      expect send("b", rename(path, "x")) == [refused("busy")]
+    }
+
+    // Its account has already said that this one is missing.
+    expect send("b", rename("/home/d/b", "absent")) == [refused("busy")]
+
+    expect send("b", rename("/home/d/absent", "x")) == [refused("missing")]
+    expect send("b", rename("/home/d/a", "b")) == [refused("name_taken")]
+    expect send("b", rename("/home/d/a", "a")) == [ok]
+    expect send("b", rename("/home/d/b", "ab")) == [ok]
+
+    _ = send_until("a", choose(1, 1, "replace"), `{"failed":1,"moved":1}`)
+    expect send("b", rename("/usb/up", "x")) == [ok]
+    expect contents_of("/usb/x/d") == "a=/home/d/a"
+  })
+}
+
+test "a waiting operation doesn't stop a rename, or follow it" with scenarios {
+  with_small_server(() => {
+    make_file("/usb/b", 1)
+    hold_home()
+    expect send("b", `{"call":"move","from":"/usb","names":["b"],"into":"/home"}`)
+      == [accepted(2, [1])]
+    expect send("b", rename("/usb/b", "c")) == [ok]
+    _ = send_until("a", choose(1, 1, "skip"), ended)
+    _ = send_until("b", "", `{"path":"/usb/b","outcome":"failed","reason":"missing"}`)
+    expect names_in("/usb") == ["a", "c"] and names_in("/home") == ["a"]
+  })
+}
+
 test "when three windows go for one name at once, just one of them gets it" with scenarios {
   with_small_server(() => {
     for i in 0..3 { make_file("/home/{i}", 1, "{i}") }

@@ -180,6 +180,11 @@ pub fn Order.holds(self, place: TreePath) -> Bool {
   }
 }
 
+// Returns true if it holds `top`, or anything below it.
+pub fn Order.holds_part_of(self, top: TreePath) -> Bool {
+  @holds(top) or top.contains(@from) or (@action.destination() is some(into) and top.contains(into))
+}
+
 pub spec fn Order.shares_a_place_with(self, other: Order) -> Bool {
   @holds_a_top_of(other) or other.holds_a_top_of(self)
 }

@@ -49,6 +49,15 @@ fn small_orders() -> List<(Order, List<Text>)> {
   orders
 }
 
+test "an order holds part of just what's above, at or below one of its tops" {
+  for (order, tops) in small_orders() {
+    for place in ["/v", "/v/a", "/v/ab", "/v/b", "/v/a/a", "/v/a/b", "/v/a/a/a/a/a", "/w/a"] {
+      expect order.holds_part_of(at(place))
+        == tops.any(top => top.starts_with("{place}/") or "{place}/".starts_with(top))
+    }
+  }
+}
+
 test "two orders overlap exactly when a folder of one is in a folder of the other" {
   orders = small_orders()
   for (first, mine) in orders {

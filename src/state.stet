@@ -285,7 +285,12 @@ pub fn State.rename(edit self, source: TreePath, name: Name) fails Refusal {
 
   target = @tree.check_rename(source, name)
   if target == source { return }
+  if @is_partly_busy(source) or @is_partly_busy(target) { fail Refusal.busy }
   @tree.rename(source, target)
+}
+
+fn State.is_partly_busy(self, top: TreePath) -> Bool {
+  @running_operations().any(id => @submissions.at(id).order.holds_part_of(top))
 }
 
 fn State.running_operations(self) -> List<OperationId> {
