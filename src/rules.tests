@@ -10,6 +10,7 @@ import ./operation { Ending }
 import ./order { Action, Order }
 import ./path { Name }
 import ./protocol { Answer, Asked, Notice }
+import ./refusal { Refusal }
 import ./state { State, WindowId }
 import ./tree { Entry, Kind, Tree }
 import ./volume { Tally }
@@ -258,6 +259,44 @@ fn Desktop.create(edit self) {
   }
 
   expect not is_held
+}
+
+fn Desktop.rename(edit self) {
+  folder = if @rng.below(10) == 0 { "" } else { @pick_folder() }
+  source = "{folder}/{@pick(if folder.is_empty() { volume_names + ["a"] } else { names })}"
+  name = @pick(names)
+  target = "{folder}/{name}"
+  before = listing_of(@state.tree)
+  volumes = volume_names.map(each => copy @state.tree.volumes.at(each))
+  var refusal: Refusal? = none
+  @state.rename(at(source), name) catch reason { refusal = reason }
+  expect refusal == @refusal_to_rename(source, target, before)
+  expect listing_of(@state.tree)
+    == if refusal is none { renamed(before, source, target) } else { before }
+  expect volume_names.map(each => copy @state.tree.volumes.at(each)) == volumes
+  expect not @windows.any(window => @state.has_notices(window))
+}
+
+fn renamed(listing: Listing, source: Text, target: Text) -> Listing {
+  Map.of_pairs(listing.map((place, entry) => {
+    now = if is_in(place, [source]) { target + place.trim_prefix(source) } else { copy place }
+    (now, copy entry)
+  }))
+}
+
+fn Desktop.refusal_to_rename(self, source: Text, target: Text, before: Listing) -> Refusal? {
+  if volume_names.any(name => source == "/{name}") { return :outside_volumes }
+  if not before.has(source) { return :missing }
+  if target == source { return none }
+  if before.has(target) { return :name_taken }
+
+  after = renamed(before, source, target)
+  if after.any((place, _) => is_in(place, [target]) and place.size > 1024) { return :too_long }
+
+  held = @watched.values().filter(each => each.at_start is not none).flat_map(each => each.held)
+  is_held =
+    held.any(top => is_in(top, [source, target])) or is_in(source, held) or is_in(target, held)
+  if is_held { :busy } else { none }
 }
 
 fn Desktop.submit(edit self) {
@@ -573,7 +612,7 @@ fn Desktop.act(edit self) {
   }
 }
 
-fn play(seed: u64, uses_trash: Bool) {
+fn play(seed: u64, uses_trash: Bool, renames: Bool = false) {
   var desktop = Desktop {
     state: State(Tree([("home", 90), ("usb", 40)])),
     rng: random.new(seed),
@@ -588,7 +627,10 @@ fn play(seed: u64, uses_trash: Bool) {
   }
 
   for _ in 0..30 { desktop.create() }
-  for _ in 0..100 { desktop.act() }
+  for _ in 0..100 {
+    desktop.act()
+    if renames and desktop.rng.below(2) == 0 { desktop.rename() }
+  }
 
   // Once its questions are answered, every operation ends, and no room is left reserved.
   while desktop.state.operations().first() is some(oldest) {
@@ -610,4 +652,9 @@ test "the rules hold whatever the windows do" (seed: u64) {
 test "the rules hold when the windows use the trash too" (seed: u64) {
   set_time_limit(120s)
   play(seed, uses_trash: true)
+}
+
+test "the rules hold when the windows rename things meanwhile" (seed: u64) {
+  set_time_limit(120s)
+  play(seed, uses_trash: true, renames: true)
 }
