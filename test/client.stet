@@ -85,3 +85,7 @@ pub fn make_file(path: Str, size: Int) -> Text {
 pub fn make_folder(path: Str) -> Text {
   json.object().put("call", "make_folder").put("path", path).finish()
 }
+
+pub fn rename(path: Str, name: Str) -> Text {
+  json.object().put("call", "rename").put("path", path).put("name", name).finish()
+}
