@@ -182,6 +182,8 @@ pub fn Order.holds(self, place: TreePath) -> Bool {
 
 // Returns true if it holds `top`, or anything below it.
 pub fn Order.holds_part_of(self, top: TreePath) -> Bool {
+  claim result or every place: TreePath { not (place.is_in(top) and @has_hold_on(place.names())) }
+
   @holds(top) or top.contains(@from) or (@action.destination() is some(into) and top.contains(into))
 }
 

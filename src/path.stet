@@ -53,6 +53,11 @@ pub spec fn TreePath.has_name_of(self, other: TreePath) -> Bool {
   @names().last() == other.names().last()
 }
 
+// True if this is `place` with its last name changed to `name`. A root has none to change.
+pub spec fn TreePath.is_renaming(self, place: TreePath, name: Name) -> Bool {
+  @names().size > 1 and @is_beside(place) and @names()[@names().size - 1] == name
+}
+
 // True if this is where `place` ends up when `from`, which contains it, becomes `to`.
 pub spec fn TreePath.is_image(self, place: TreePath, from: TreePath, to: TreePath) -> Bool {
   place.is_in(from) and @names() == to.names() + place.names()[from.names().size..]

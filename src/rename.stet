@@ -3,6 +3,9 @@ part of tree
 
 // Returns the path that `source` would have under this name, if the tree allows that.
 pub fn Tree.check_rename(self, source: TreePath, name: Name) -> TreePath fails Refusal {
+  claim if succeeds { @has(source) and result.is_renaming(source, name) }
+  claim if succeeds { result == source or not @has(result) }
+
   if not @has(source) { fail Refusal.missing }
   if source.is_root() or source.parent().is_root() { fail Refusal.outside_volumes }
 
@@ -15,9 +18,38 @@ pub fn Tree.check_rename(self, source: TreePath, name: Name) -> TreePath fails R
 
 // `target` is a new path from `check_rename`.
 pub fn Tree.rename(edit self, source: TreePath, target: TreePath) {
-  proved require target.is_beside(source) and target != source
+  proved require target.is_beside(source) and not target.is_trashed()
+  proved require @has(source) and not @has(target)
+  claim @has_renamed(old self, source, target)
 
+  proof path.siblings(target, source)
+  prove every place: TreePath { not (place.is_in(target) and @has(place)) }
+  prove every place: TreePath { not (place.is_in(target) and place.is_in(source)) }
   places = @walk(source)
   @link_copies(places, source, target)
+  prove every place: TreePath {
+    every arrival: TreePath {
+      if arrival.is_image(place, source, target) { @get(arrival) == (old self).get(place) }
+    }
+  }
+
   @unlink_all(places)
+}
+
+// True if all that was at `source` is at `target`, where there was nothing, and the rest is the
+// same, including each volume's counts.
+pub spec fn Tree.has_renamed(self, before: Tree, source: TreePath, target: TreePath) -> Bool {
+  identical(@volumes, before.volumes)
+    and (every place: TreePath {
+      every arrival: TreePath {
+        if arrival.is_image(place, source, target) { @get(arrival) == before.get(place) }
+      }
+    })
+    and every place: TreePath {
+      if place.is_in(target) {
+        not before.has(place)
+      } else {
+        @get(place) == if place.is_in(source) { none } else { before.get(place) }
+      }
+    }
 }

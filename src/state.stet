@@ -283,13 +283,39 @@ fn State.is_busy(self, place: TreePath) -> Bool {
 pub fn State.rename(edit self, source: TreePath, name: Name) fails Refusal {
   require not source.is_trashed()
 
+  // **A rename changes just that one name,** and one that's refused changes nothing.
+  claim identical(self, State { ..old self, tree: @tree })
+  claim if fails { identical(self, old self) }
+  claim if succeeds {
+    any place: TreePath {
+      place.is_renaming(source, name)
+        and if place == source {
+          identical(self, old self)
+        } else {
+          @tree.has_renamed(old @tree, source, place)
+        }
+    }
+  }
+
+  // Nothing changes under a running operation.
+  claim every place: TreePath {
+    every id: OperationId {
+      if (old self).is_running_on(id, place) { @tree.get(place) == (old @tree).get(place) }
+    }
+  }
+
   target = @tree.check_rename(source, name)
   if target == source { return }
   if @is_partly_busy(source) or @is_partly_busy(target) { fail Refusal.busy }
   @tree.rename(source, target)
+  proof others_still_fit(old self, @tree, none)
 }
 
 fn State.is_partly_busy(self, top: TreePath) -> Bool {
+  claim result or every place: TreePath {
+    every id: OperationId { not (place.is_in(top) and @is_running_on(id, place)) }
+  }
+
   @running_operations().any(id => @submissions.at(id).order.holds_part_of(top))
 }
 
