@@ -22,7 +22,6 @@ pub fn Tree.rename(edit self, source: TreePath, target: TreePath) {
   proved require @has(source) and not @has(target)
   claim @has_renamed(old self, source, target)
 
-  proof path.siblings(target, source)
   prove every place: TreePath { not (place.is_in(target) and @has(place)) }
   prove every place: TreePath { not (place.is_in(target) and place.is_in(source)) }
   places = @walk(source)
