@@ -42,3 +42,44 @@ NOTES.md allows each of these. I saw each one, and each could hurt a user.
 - Renames that lengthen up to 40,000 paths on a nearly full server, 100,000 renames with `32M`, and discards of large flat folders on a full server.
 - Odd names and paths, bad UTF-8, repeated fields and names, extreme numbers, and lines on both sides of 1 MiB.
 - Another window's answer and cancel, a repeated answer, a disconnect with a discard waiting behind a copy, and a shutdown.
+
+## 2027-01-07, second review, at cd131e6
+
+Two more bugs, and neither needs a deep folder. I looked where the first review didn't: at windows that read slowly, many ways of filling the memory, and disconnects with a lot under way. The code hasn't changed, so bugs 1 and 2 still stand. The volumes are as above.
+
+### Bug 3: a cancel is ignored while the window reads a long account, and the files are discarded meanwhile
+This needs no memory limit. /home/d holds empty files, named from `0` up and padded on the left with `f` to 40 bytes.
+
+**Input.** Put 99,000 files in /home/d. Make /usb/b, and /home/p with `film` (400,000,000 bytes) and `only` (5). One window sends these calls, and reads steadily, taking 20 ms over each `account` page (5,000 lines a second):
+
+    {"call":"copy","from":"/home/p","names":["film"],"into":"/usb/b"}
+    {"call":"discard","from":"/home","names":["p"]}
+    {"call":"trash","from":"/home","names":["d"]}
+
+The discard waits four seconds for the copy. At the trash's first page, about half a second in, send `{"call":"cancel","operation":2}`.
+
+**Right answer.** `ok`, an ending of `canceled`, and /home/p untouched. The cancel was sent over three seconds before the discard's turn, and NOTES.md says that canceling one that still waits "ends it at once". README.md lets a cancel wait for its window to read, but NOTES.md says that with 500 unsent notices a window's "waiting operations don't start".
+
+**What it did.** The discard ran at about 4.3 s, with some 800 pages still to come, and /home/p/only was gone for good. The cancel was answered at 21 s, with `no_such_operation`. That happened in 3 of 3 tries, and with 60,000 and 30,000 files too. A window that read at full speed got `ok`.
+- **One discard is enough.** Discard /home/d with 99,999 files, take 50 ms over each page, and cancel after two seconds. A second window then counted 61,999 files left. All of them were discarded, and the cancel got `no_such_operation` ten seconds later (3 of 3).
+- **The rule about 500 notices fails with no cancel too.** A window sent a move of /home/d (99,000 files) into /home/e, and a discard of /home/e, and read nothing. The discard started and removed everything, though the sockets held under half a megabyte of the move's 991 pages.
+
+### Bug 4: filling the memory can lock every window out until a restart, which loses the tree
+**Input.** With `STET_MEMORY=64M`, make the empty file /usb/t, and trash it. Make the folders /home/0 to /home/99999, and then /usb/100000 and up, until one gets `server_full`. That's after 147,450 of them. Send `{"call":"discard","from":"/home","names":["0"]}`, and connect a second window.
+
+**Right answer.** The discard is accepted and finishes, and the new window is served. NOTES.md says that the tree stops growing at 70%, and that "discards are still taken, until waiting orders or open questions have filled 75%". There were no orders or questions here.
+
+**What it did.** The discard of that one empty folder was refused as `server_full`, and the new connection was reset with no `goodbye` (3 of 3). `purge` and `empty_trash` were refused too, so nothing could free any memory. Each new connection logged a panic: `the shared state can't grow, because the process is near its memory limit`. It was the same 70 s later, and still nobody could connect 70 s after the last window had left.
+- Files do it too: with `32M` and the same steps, 131,069 empty files with their names padded to 16 bytes.
+- It depends on the limit and the names. On eight volumes, I filled 28 limits from `16M` to `128M` in three ways each, and 7 of those 84 servers locked up. The others took the discard and the new window.
+
+### For the owner to decide
+7. **A full server can't list a large folder.** With 50,000 files in /home and the memory filled, `list` got `server_full` with `32M`, `64M` and `128M` (names of 20, 100 and 255 bytes). So I can't see what to discard there. NOTES.md lets any call be refused for memory, but also says "Listing always works".
+8. **A memory limit caps the windows,** at 8 with `32M`, 16 with `64M` and 32 with `128M`. The next gets a `goodbye` of `server_full`. README.md's limits don't mention that.
+
+### What else I tried, with no fault found
+- About 60 disconnects in the middle of a move of up to 50,000 folders, with discards waiting behind unfinished copies, three of them on a full server. No discard ran.
+- Filling the memory and discarding it all, three times over on each of three limits. Nearly all of the room came back each time.
+- Calls of about 1 MiB on a full server, with 10,000 and 99,999 names, or a million open brackets.
+- 1,000 copies at once from ten windows, which took 5.6 s where one took 4.9 s. The 1,001st operation was refused. 999 waiting discards of 10,000 names each took about 0.1 s apiece to accept.
+- CRLF, a leading space, a blank line, a call cut off before its newline, an HTTP request, and bad `--volume` and `--speed` options.
