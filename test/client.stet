@@ -13,6 +13,12 @@ pub fn Window.new(port: net.Port) -> Window {
 
 pub fn Window.send(edit self, call: Str) { @connection.send("{call}\n") }
 
+// `send` holds a call back for as long as there are lines to read.
+pub fn Window.send_now(edit self, call: Str) {
+  @send(call)
+  @connection.flush()
+}
+
 pub fn Window.receive(edit self) -> Text { @connection.read_line(8 << 20).utf8_lossy() }
 
 pub fn Window.expect_line(edit self, part: Str) {
@@ -76,6 +82,10 @@ pub fn purge(batch: Int, names: [Text]) -> Text {
 
 pub fn empty_trash(volume: Str) -> Text {
   json.object().put("call", "empty_trash").put("volume", volume).finish()
+}
+
+pub fn cancel(operation: Int) -> Text {
+  json.object().put("call", "cancel").put("operation", operation).finish()
 }
 
 pub fn make_file(path: Str, size: Int) -> Text {

@@ -28,7 +28,7 @@ pub fn Report.new() -> Report { Report {} }
 // Reads to the end of the window's only operation.
 pub fn read_report(edit window: Window) -> Report {
   var report = Report()
-  if report.read_to_question(edit window) is not none { panic("it asked a question") }
+  report.read_to_end(edit window)
   report
 }
 
@@ -56,6 +56,15 @@ pub fn Report.read_until_idle(edit self, edit window: Window) {
     if line == volumes { return }
     volumes = line
   }
+}
+
+// Reads one line, and takes `time` over it if it's a page.
+pub fn Report.read_slowly(edit self, edit window: Window, time: Duration) {
+  if @hear(window.receive()).notice == "account" { _ = tasks.sleep(time) }
+}
+
+pub fn Report.read_to_end(edit self, edit window: Window) {
+  if @read_to_question(edit window) is not none { panic("it asked a question") }
 }
 
 fn Report.hear(edit self, line: Str) -> Heard {
@@ -111,6 +120,12 @@ pub fn trash_size(edit window: Window) -> Int {
   }
 
   size
+}
+
+// Returns how many files are on the first volume.
+pub fn file_count(edit window: Window) -> Int {
+  window.send(`{"call":"volumes"}`)
+  json.parse(window.receive()).at("volumes").item(0).at("used").at("files").int()
 }
 
 data Kind is Json { kind: Text }

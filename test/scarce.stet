@@ -49,6 +49,14 @@ pub fn make_long_files(edit window: Window, top: Str, count: Int) {
   window.expect_all_ok(count, number => make_file("{folder}/{long_name(number)}", 1))
 }
 
+// Makes a folder of empty files, whose names are numbers that are padded to `name_size` bytes.
+pub fn make_files(edit window: Window, folder: Str, count: Int, name_size: Size) {
+  window.expect_ok(make_folder(folder))
+  window.expect_all_ok(count, number => make_file("{folder}/{padded(number, name_size)}", 0))
+}
+
+pub fn padded(number: Int, size: Size) -> Text { "{number}".pad_start(size, 'f') }
+
 pub data Filler { folder: Text, file_count: Int }
 
 // Makes long files until the server has no memory for more.

@@ -4,7 +4,7 @@ import json
 import net
 import tasks
 import ./client {
-  Window, carry, discard, empty_trash, make_file, make_folder, purge, restore, trash,
+  Window, cancel, carry, discard, empty_trash, make_file, make_folder, purge, restore, trash,
 }
 import ./report { Report, places_below, read_report, trash_size }
 import ./scarce { fill_memory, long_name, make_deep_folder, make_long_files, with_server }
@@ -108,10 +108,6 @@ fn answer(edit window: Window, id: Int, question: Int, choice: Str) {
   window.send(call.put("choice", choice).put("apply_to_all", true).finish())
 }
 
-fn cancel(edit window: Window, id: Int) {
-  window.send(json.object().put("call", "cancel").put("operation", id).finish())
-}
-
 // It's refused until the server has seen the filler leave, and has dropped its waiting discards.
 fn discard_filler(edit window: Window) {
   for _ in 0..500 {
@@ -165,8 +161,8 @@ fn run(port: net.Port, shape: Shape, filling: Filling, stage: Stage, step: Step)
     return
   }
 
-  if stage is :waiting { cancel(edit other, 1) }
-  if step is :cancel { cancel(edit window, id) }
+  if stage is :waiting { other.send(cancel(1)) }
+  if step is :cancel { window.send(cancel(id)) }
   loop {
     if step is not :cancel and question is some(number) {
       answer(edit window, id, number, if step is :replace { "replace" } else { "skip" })
@@ -234,7 +230,7 @@ fn run_on_trash(port: net.Port, shape: Shape, filling: Filling, step: TrashStep)
   filled = fill_memory(edit filler, "/spare/filler")
   if filling is :discards { fill_with_discards(edit filler) }
 
-  cancel(edit other, holder)
+  other.send(cancel(holder))
   var report = Report()
   while report.read_to_question(edit window) is some(question) {
     answer(edit window, holder + 1, question, "skip")

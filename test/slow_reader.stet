@@ -1,0 +1,74 @@
+// Windows that are far behind on the largest accounts, on the built server.
+import net
+import tasks
+import ./client { Window, cancel, carry, discard, make_file, make_folder, trash }
+import ./report { Report, file_count, places_below }
+import ./scarce { make_files, with_server }
+
+fn a_slow_reader_cancels_a_waiting_discard(port: net.Port) {
+  var window = Window(port), other = Window(port)
+  make_files(edit window, "/home/d", 99_000, 40)
+  for folder in ["/home/p", "/usb/b"] { window.expect_ok(make_folder(folder)) }
+  window.expect_ok(make_file("/home/p/film", 400_000_000))
+  window.expect_ok(make_file("/home/p/only", 5))
+  window.send(carry("copy", "/home/p", ["film"], "/usb/b"))
+  window.send(discard("/home", ["p"]))
+  window.send(trash("/home", ["d"]))
+  window.skip_to(`"notice":"account","operation":3`)
+
+  window.send_now(cancel(2))
+  var line = window.receive()
+  while not line.starts_with(`{"reply"`) {
+    _ = tasks.sleep(20ms)
+    line = window.receive()
+  }
+
+  if line != `{"reply":"ok"}` { panic("the cancel got {line}") }
+  window.skip_to(`"operation":2,"ending":"canceled"`)
+  if places_below(edit other, ["/home/p"]).size != 2 { panic("a file has gone") }
+}
+
+fn a_slow_reader_cancels_a_running_discard(port: net.Port) {
+  var window = Window(port), other = Window(port), report = Report()
+  make_files(edit window, "/home/d", 99_999, 40)
+  before = places_below(edit window, ["/home"])
+  window.send(discard("/home", ["d"]))
+  read_slowly_for(2s, edit report, edit window)
+  window.send_now(cancel(1))
+  read_slowly_for(1s, edit report, edit window)
+  files_left = file_count(edit other)
+
+  read_slowly_for(5s, edit report, edit window)
+  report.read_to_end(edit window)
+  if report.ending != "canceled" or not report.refusals.is_empty() {
+    panic("it was {report.ending}, after the refusals {report.refusals}")
+  }
+
+  if file_count(edit other) != files_left { panic("it went on for over a second") }
+  report.expect_true(before, before, places_below(edit window, ["/home"]))
+}
+
+fn read_slowly_for(time: Duration, edit report: Report, edit window: Window) {
+  began = Clock.monotonic()
+  while Clock.monotonic() - began < time { report.read_slowly(edit window, 50ms) }
+}
+
+fn a_window_that_does_not_read_starts_nothing(port: net.Port) {
+  var window = Window(port), other = Window(port)
+  make_files(edit window, "/home/d", 99_000, 40)
+  window.expect_ok(make_folder("/home/e"))
+  window.send(carry("move", "/home", ["d"], "/home/e") + "\n" + discard("/home", ["e"]))
+  _ = tasks.sleep(12s)
+  if file_count(edit other) != 99_000 { panic("the discard has started") }
+
+  window.expect_account("moved", 99_001)
+  window.expect_account("discarded", 99_002)
+}
+
+fn main() {
+  tasks.each_index(3, lane => with_server("1G", ["home", "usb"], lane, port => match lane {
+    0 => a_slow_reader_cancels_a_waiting_discard(port)
+    1 => a_slow_reader_cancels_a_running_discard(port)
+    else => a_window_that_does_not_read_starts_nothing(port)
+  }))
+}
