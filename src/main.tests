@@ -246,6 +246,88 @@ test "a window that disconnects gives up its turns and its room" with scenarios 
   })
 }
 
+// ## Windows that are behind
+
+// Sends calls, and returns only what the connection was already holding.
+fn send_unread(window: Str, calls: [Text]) -> Text {
+  write_bytes_until(window, calls.join("\n") + "\n", 0s, _ => true).bytes().utf8_lossy()
+}
+
+// Reads on from `unread`, until this many replies and the end of this operation have arrived.
+fn catch_up(window: Str, unread: Str, reply_count: Int, operation: Int) -> List<Text> {
+  rest = write_bytes_until(window, "", 60s, so_far => {
+    text = unread + so_far.bytes().utf8_lossy()
+    text.ends_with("\n")
+      and text.count(`{"reply"`) == reply_count
+      and text.contains("\"operation\":{operation},\"ending\"")
+  })
+
+  (unread + rest.bytes().utf8_lossy()).lines().map(each => copy each)
+}
+
+// Its account is several times what a connection holds.
+fn long_winded_discard() -> Text {
+  names = List.filled_by(2000, number => "{number}".pad_start(250, 'x'))
+  json.object().put("call", "discard").put("from", "/home/nowhere").put("names", names).finish()
+}
+
+table EarlierCall | line: Str                                | reply: Str {
+  volumes         | `{"call":"volumes"}`                     | `"volumes"`
+  list            | `{"call":"list","path":"/home"}`         | `"listing"`
+  make_folder     | `{"call":"make_folder","path":"/usb/x"}` | `"busy"`
+  answer          | `{"call":"answer","operation":1,"question":1,"choice":"skip"}` | `"no_such_question"`
+  cancel          | `{"call":"cancel","operation":99}`       | `"no_such_operation"`
+  mistake         | `{"call":"dance"}`                       | `"bad_call"`
+}
+
+type FewCalls = List<EarlierCall> where it.size <= 8
+
+// Operation 1 moves a file for four seconds, and operation 2 waits to discard it.
+fn cancel_while_behind(id: Int, earlier: [EarlierCall]) {
+  make_file("/home/big", 400)
+  _ = send_until("a", move_big, "progress")
+  _ = send_until("a", `{"call":"discard","from":"/usb","names":["big"]}`, "accepted")
+  var unread = send_unread("a", [long_winded_discard()])
+  scenarios.wait(1s)
+  cancel = "\{\"call\":\"cancel\",\"operation\":{id}}"
+  unread += send_unread("a", earlier.map(call => copy call.line) + [cancel])
+
+  scenarios.wait(10s)
+  expect names_in("/home").has("big") == (id == 1) and names_in("/usb").has("big") == (id == 2)
+
+  lines = catch_up("a", unread, earlier.size + 2, id)
+  replies = lines.filter(line => line.starts_with(`{"reply"`))
+  for index, call in earlier { expect replies[1 + index].contains(call.reply) }
+  expect replies.last() == ok
+
+  // Nothing overtakes what was queued before it.
+  after_ok = lines[(lines.find(ok) else panic("there's no ok"))..].join("")
+  expect after_ok.contains("\"operation\":{id},\"ending\":\"canceled\"")
+  expect not after_ok.contains("\"progress\",\"operation\":{id}")
+  expect not after_ok.contains(`"operation":3`)
+}
+
+test "a window that's behind can cancel, whatever it called first" (
+  is_running: Bool,
+  earlier: FewCalls,
+) with scenarios {
+  set_time_limit(120s)
+  with_server(() => cancel_while_behind(if is_running { 1 } else { 2 }, earlier))
+}
+
+test "a cancel isn't too late behind more replies than the server will keep" with scenarios {
+  set_time_limit(120s)
+  with_server(() => {
+    files = List.filled_by(200, number => {
+      call = json.object().put("call", "make_file").put("path", "/home/{number}").put("size", 0)
+      call.put("content", "\u{1}".repeat(256)).finish()
+    })
+
+    _ = send("setup", files.join("\n"))
+    cancel_while_behind(each(1, 2), List.filled(30, EarlierCall.list))
+  })
+}
+
 // ## Clashes
 
 test "a clash calls back, and only the window that was asked can answer" with scenarios {
