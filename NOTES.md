@@ -17,6 +17,7 @@
 11. Every rule for a move also holds for a `restore`, and every rule about turns, accounts and room holds for `trash`, `restore`, `purge` and `empty_trash`.
 12. A rename changes just that one name. The thing, and everything in it, is otherwise exactly as it was, and each volume's counts stay the same.
 13. A refused rename changes nothing.
+14. I can always cancel my operation until it has ended, however full the server is, and however far behind my window reads.
 
 ## Other rules
 - A discard is for good, and so is a replacement. Neither uses the trash.
@@ -37,6 +38,8 @@
 - "Keep both" takes the lowest number from 2 that's free and that no other source needs. The file fails as `too_long` if that name is over the limit.
 - Names are compared byte by byte, so `a` and `A` don't clash. They may have the characters U+0080 to U+009F, since only ASCII's control characters are ruled out.
 - A window with 500 unsent notices gets no progress reports, and its waiting operations don't start, until it reads. A running one waits for it too, once its unsent pages take a sixteenth of the spare memory. A window that reads nothing for a minute while it's being sent something is disconnected.
+- A window's calls are carried out in order as they arrive, however far behind it reads, so its cancel takes effect within a second. Each reply is sent after the notices that were queued before it, so the `ok` may come much later.
+- A window's next call waits once it has 8 MiB of unsent replies, or a sixteenth of the spare memory. While a cancel could be held up by that, or by slow calls before it, all of that window's operations pause. They go on once its calls have been heard, or after 8 MiB of them.
 - A line that doesn't begin with `{` and isn't a call closes the connection. Other mistakes don't.
 - Once an operation's turn has come, a cancel isn't refused for the size of its account. After the `ok` it adds, changes and removes no file, reports no progress, takes no answer, and keeps its turn until `ended`. Canceling it again, or after an abort, gets `ok` and changes nothing.
 - Canceling one that still waits for its turn ends it at once, and is refused as `server_full` if its whole account doesn't fit.

@@ -1,5 +1,7 @@
 // What the tests of several modules share.
 import ./path { TreePath }
+import ./protocol { Notice }
+import ./state { State, WindowId }
 import ./tree { Tree }
 
 // Room for the lines of any account.
@@ -34,4 +36,11 @@ pub fn layout_of(tree: Tree) -> Text {
   })
 
   words.join(" ")
+}
+
+// Does what a connection does for a window that reads at once.
+pub fn read_notices(edit state: State, window: WindowId) -> List<Frozen<Notice>> {
+  notices = state.take_notices(window)
+  for notice in notices { state.mark_sent(window, notice) }
+  notices
 }

@@ -268,7 +268,7 @@ fn catch_up(window: Str, unread: Str, reply_count: Int, operation: Int) -> List<
 // Its account is several times what a connection holds.
 fn long_winded_discard() -> Text {
   names = List.filled_by(2000, number => "{number}".pad_start(250, 'x'))
-  json.object().put("call", "discard").put("from", "/home/nowhere").put("names", names).finish()
+  json.object().put("call", "discard").put("from", "/nowhere").put("names", names).finish()
 }
 
 table EarlierCall | line: Str                                | reply: Str {
@@ -283,7 +283,7 @@ table EarlierCall | line: Str                                | reply: Str {
 type FewCalls = List<EarlierCall> where it.size <= 8
 
 // Operation 1 moves a file for four seconds, and operation 2 waits to discard it.
-fn cancel_while_behind(id: Int, earlier: [EarlierCall]) {
+fn cancel_while_behind(id: Int, earlier: [EarlierCall], is_paused: Bool = false) {
   make_file("/home/big", 400)
   _ = send_until("a", move_big, "progress")
   _ = send_until("a", `{"call":"discard","from":"/usb","names":["big"]}`, "accepted")
@@ -293,7 +293,8 @@ fn cancel_while_behind(id: Int, earlier: [EarlierCall]) {
   unread += send_unread("a", earlier.map(call => copy call.line) + [cancel])
 
   scenarios.wait(10s)
-  expect names_in("/home").has("big") == (id == 1) and names_in("/usb").has("big") == (id == 2)
+  has_moved = id == 2 and not is_paused
+  expect names_in("/home").has("big") != has_moved and names_in("/usb").has("big") == has_moved
 
   lines = catch_up("a", unread, earlier.size + 2, id)
   replies = lines.filter(line => line.starts_with(`{"reply"`))
@@ -324,7 +325,24 @@ test "a cancel isn't too late behind more replies than the server will keep" wit
     })
 
     _ = send("setup", files.join("\n"))
-    cancel_while_behind(each(1, 2), List.filled(30, EarlierCall.list))
+    cancel_while_behind(each(1, 2), List.filled(30, EarlierCall.list), is_paused: true)
+  })
+}
+
+test "a window that reads nothing for a minute is disconnected, but not one that reads slowly"
+    with scenarios {
+  with_server(() => {
+    hold_home()
+    expect send("b", `{"call":"discard","from":"/home","names":["a"]}`) == [accepted(2, [1])]
+    _ = send_unread("a", [long_winded_discard()])
+    for _ in 0..3 {
+      scenarios.wait(50s)
+      _ = send_unread("a", [`{"call":"volumes"}`])
+    }
+
+    expect names_in("/home") == ["a"]
+    scenarios.wait(70s)
+    expect names_in("/home") == []
   })
 }
 

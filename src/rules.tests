@@ -5,7 +5,7 @@ import random
 import shared_state { Tx }
 import ./account { Line, Outcome }
 import ./clash { Choice }
-import ./helpers { at, plenty }
+import ./helpers { at, plenty, read_notices }
 import ./operation { Ending }
 import ./order { Action, Order }
 import ./path { Name }
@@ -551,7 +551,7 @@ fn Desktop.observe(edit self, operation: Watched, before: Listing) {
     }
   }
 
-  for notice in @state.take_notices(operation.window) { @read(notice, before, after) }
+  for notice in read_notices(edit @state, operation.window) { @read(notice, before, after) }
 }
 
 fn Desktop.read(edit self, notice: Notice, before: Listing, after: Listing) {

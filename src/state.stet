@@ -23,17 +23,22 @@ const max_operations_per_window = 100
 const max_backlog = 500
 
 pub const operation_added = tasks.Notify.new()
-const notice_added = tasks.Notify.new()
+const outbox_changed = tasks.Notify.new()
 
-pub fn notice_added_for(window: WindowId) -> tasks.Notify { notice_added.derive(Int(window)) }
+pub fn outbox_changed_for(window: WindowId) -> tasks.Notify { outbox_changed.derive(Int(window)) }
 
 pub shared port Shared = SharedState<State>
 
 // A window is one connection.
 pub type WindowId = distinct Int
 
-// This is a plain list, since a full server can't add rows to a table (see memory.stet).
-data Outbox { notices: List<Frozen<Notice>> = [], account_bytes: Int = 0 }
+data Outbox {
+  // This is a plain list, since a full server can't add rows to a table (see memory.stet).
+  notices: List<Frozen<Notice>> = [],
+  notices_taken: Size = 0,  // by its connection, which has yet to send them
+  account_bytes: Int = 0,   // in both of those
+  is_paused: Bool = false,  // Its operations take no steps (see pause.stet).
+}
 
 type Submission {
   window: WindowId,
@@ -225,10 +230,23 @@ pub fn State.has_notices(self, window: WindowId) -> Bool {
   not @outboxes.at(window).notices.is_empty()
 }
 
+// The caller has to send these, and then pass each to `mark_sent`.
 pub fn State.take_notices(edit self, window: WindowId) -> List<Frozen<Notice>> {
   claim identical(result, (old @outboxes).at(window).notices)
 
-  replace(edit @outboxes.at_to_edit(window), Outbox {}).notices
+  edit outbox = @outboxes.at_to_edit(window)
+  outbox.notices_taken += outbox.notices.size
+  replace(edit outbox.notices, [])
+}
+
+pub fn State.mark_sent(edit self, window: WindowId, notice: Notice) {
+  edit outbox = @outboxes.get_to_edit(window) else return  // It has closed meanwhile.
+  outbox.notices_taken -= 1
+  if notice is :account(page) { outbox.account_bytes -= page.items.sum(line => line.bytes()) }
+}
+
+pub fn State.set_paused(edit self, window: WindowId, is_paused: Bool) {
+  @outboxes.at_to_edit(window).is_paused = is_paused
 }
 
 // The lines of accounts that a window has yet to be sent.
@@ -252,11 +270,12 @@ fn State.tell(edit self, edit tx: Tx, window: WindowId, take notice: Notice) {
   claim identical(self, State { ..old self, outboxes: @outboxes })
 
   @outboxes.at_to_edit(window).notices.push(Frozen.of(notice))
-  tx.wake_all(notice_added_for(window))
+  tx.wake_all(outbox_changed_for(window))
 }
 
 fn State.is_behind(self, window: WindowId) -> Bool {
-  @outboxes.at(window).notices.size >= max_backlog
+  outbox = @outboxes.at(window)
+  outbox.notices.size + outbox.notices_taken >= max_backlog
 }
 
 // ## Calls
@@ -435,12 +454,21 @@ pub fn State.advance(
     identical(self, old self)
   }
 
-  // One whose turn has come takes a step, unless its window has stopped reading.
+  // One whose turn has come takes a step, unless its window is behind or paused.
   claim if (old @submissions).get(id) is some(submission)
       and (old @turns).has_turn(id)
       and (old @outboxes).get(submission.window) is some(outbox)
-      and outbox.notices.size < max_backlog {
+      and outbox.notices.size + outbox.notices_taken < max_backlog
+      and not outbox.is_paused {
     Operation.step called
+  }
+
+  // A window that's behind starts nothing, and one that's paused takes no step.
+  claim if (old @submissions).get(id) is some(submission)
+      and (old @outboxes).get(submission.window) is some(outbox)
+      and (outbox.is_paused
+        or (submission.operation is none and outbox.notices.size + outbox.notices_taken >= 500)) {
+    identical(self, old self)
   }
 
   // **A file goes missing** only if it's a source of a discard, or of a move that has put it in the
@@ -481,6 +509,7 @@ pub fn State.advance(
   claim never uses Account.take_unsent except [State.send_new_lines]
 
   window = @submissions.get(id)?.window else return
+  if @outboxes.at(window).is_paused { return }
   if @submissions.at(id).operation is none {
     if not @turns.is_due(id) or @is_behind(window) { return }
     @start(edit tx, id, Operation(@submissions.at(id).order, @tree, room))

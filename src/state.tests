@@ -1,5 +1,5 @@
 import sim
-import ./helpers { at, layout_of, plenty, tree_of }
+import ./helpers { at, layout_of, plenty, read_notices, tree_of }
 import ./order { Action }
 import ./path { Name }
 import ./worker
@@ -46,7 +46,7 @@ test "a window that doesn't read holds up its own new operations, and nobody els
   state.tick(1)
   expect layout_of(state.tree) == "/home/a=1 /usb/a=1"
 
-  _ = state.take_notices(slow)
+  _ = read_notices(edit state, slow)
   state.tick(1)
   expect layout_of(state.tree) == "/usb/a=1"
 }
@@ -74,7 +74,7 @@ test "a window that's far behind still gets every account" {
   }
 
   for _ in 0..100 { state.tick(1) }
-  notices = state.take_notices(window)
+  notices = read_notices(edit state, window)
   expect account_in(notices, 1) == ["/home/long copied"]
   for id in ids { expect account_in(notices, id) == ["/home/nothing failed"] }
 }
@@ -85,7 +85,7 @@ test "an operation waits for its window to read, once its lines fill their room"
   id = state.order(window, :copy_into(at("/usb")), "d")
   for place in ["/home/d", "/home/d/a", "/home/d/b"] {
     for _ in 0..3 { state.tick(10, room: 1) }
-    expect account_in(state.take_notices(window), id) == ["{place} copied"]
+    expect account_in(read_notices(edit state, window), id) == ["{place} copied"]
   }
 
   expect not state.has_operations()
@@ -96,10 +96,10 @@ test "progress is reported once in a tick, however many steps a sweep takes" {
   window = state.open_window()
   id = state.order(window, :discard, "d")
   state.tick(0, room: 1)
-  _ = state.take_notices(window)
+  _ = read_notices(edit state, window)
   expect state.next_to_sweep(window) == id
   state.advance(edit tx, id, 0, 1, is_new_tick: false)
-  notices = state.take_notices(window)
+  notices = read_notices(edit state, window)
   expect notices.size == 1 and account_in(notices, id) == ["/home/d/b discarded"]
 }
 
@@ -113,7 +113,7 @@ test "an aborted operation accounts for the files that it hadn't reached" {
   var tx = Tx.for_test()
   state.abort(edit tx, id)
   state.tick(10)
-  expect account_in(state.take_notices(window), id).sorted() == [
+  expect account_in(read_notices(edit state, window), id).sorted() == [
     if has_started { "/home/d partly_moved" } else { "/home/d canceled" },
     if has_started { "/home/d/a moved" } else { "/home/d/a canceled" },
     "/home/d/b canceled",
@@ -132,7 +132,7 @@ test "a canceled operation changes no more files, and keeps its turn until it ha
   for place in ["/home/d/a", "/home/d/b", "/home/d"] {
     expect layout_of(state.tree) == layout
     state.tick(10, room: 1)
-    expect account_in(state.take_notices(window), id) == ["{place} canceled"]
+    expect account_in(read_notices(edit state, window), id) == ["{place} canceled"]
   }
 
   expect layout_of(state.tree) == "/home/d/ /home/d/b=1"
@@ -145,7 +145,8 @@ test "canceling one that's still waiting needs room for its whole account" {
   id = state.order(window, :discard, "d")
   expect state.cancel(edit tx, window, id, 1) fails :server_full
   state.cancel(edit tx, window, id, 1000)
-  expect account_in(state.take_notices(window), id) == ["/home/d/a canceled", "/home/d canceled"]
+  expect account_in(read_notices(edit state, window), id)
+    == ["/home/d/a canceled", "/home/d canceled"]
 }
 
 test "a step that panics ends only its own operation, which frees its room" {

@@ -1,4 +1,4 @@
-// Handles one connection: it reads each call, and sends the replies and the window's notices.
+// Handles one connection: it hears each call, and queues the replies and the window's notices.
 import json
 import net
 import shared_state
@@ -6,8 +6,10 @@ import tasks
 import server/listener
 import ./calls
 import ./memory
+import ./pause { Pause }
 import ./protocol { BadCall, Call, Goodbye, GoodbyeReason, Notice, Reply }
-import ./state { Shared, WindowId, notice_added_for }
+import ./sender { Backlog, Unsent }
+import ./state { Shared, WindowId, outbox_changed_for }
 import ./worker
 
 const max_line_size = 1 << 20
@@ -47,50 +49,87 @@ fn try_to_close(id: WindowId) -> Bool {
 
 pub fn handle_connection(edit connection: listener.Connection) {
   window = Window { id: shared_state.change(Shared, (state, _) => state.open_window()) }
-  loop {
-    // No call is read until these are sent, so a window that doesn't read can't pile up more work.
-    is_sweeping = worker.sweep_for(window.id)
-    for notice in take shared_state.change(Shared, (state, _) => state.take_notices(window.id)) {
-      connection.send("{json.encode(notice)}\n")
-    }
+  (id, socket) = (window.id, connection.socket)
+  with Unsent = Backlog() {
+    (end, _) = tasks.all(
+      () => {
+        var end: listener.EndReason? = none
+        hear_calls(edit connection, id) catch reason { end = reason }
 
+        // Its operations end now, but it's still sent what has been queued.
+        close_window(id)
+        sender.close(id)
+        end
+      },
+      () => sender.run(id, socket),
+    )
+
+    if end is some(reason) { fail reason }
+  }
+}
+
+fn hear_calls(edit connection: listener.Connection, window: WindowId) {
+  var pause = Pause(window)
+  loop {
+    is_sweeping = not pause.is_on and worker.sweep_for(window)
+    sender.add_notices(window)
     if is_sweeping { _ = tasks.yield_now() }
-    connection.mark_idle()
-    line = wait_for_line(edit connection, window.id, is_sweeping) catch :too_long {
+    input = wait_for_line(edit connection, window, is_sweeping, pause.is_on) catch :too_long {
       is_call = looks_like_call(connection.buffered())
       connection.skip_line()
-      send_reply(edit connection, :bad_call(BadCall { problem: "the line is over 1 MiB" }))
+      send_reply(connection, window, bad_call("the line is over 1 MiB"))
       if is_call { continue }
       return
-    } else continue
+    }
 
+    line = input else {
+      pause.review(connection, "")
+      continue
+    }
+
+    // So a window that doesn't read can't pile up more work.
+    if not sender.has_room_for_a_reply() {
+      pause.begin()
+      sender.wait_for_room(window)
+    }
+
+    pause.review(connection, line)
     call = json.decode_strict<Call>(line) catch e {
-      send_reply(edit connection, :bad_call(BadCall { problem: "{e}" }))
+      send_reply(connection, window, bad_call("{e}"))
       if looks_like_call(line) { continue }
       return
     }
 
-    connection.send(calls.reply_to(window.id, call))
+    sender.add_notices(window)
+    send_reply(connection, window, calls.reply_to(window, call))
   }
 }
 
 // A mistake in a call keeps the connection, but a client of some other protocol loses it.
 fn looks_like_call(line: [u8]) -> Bool { line.starts_with("\{") }
 
-// Returns none if there's a notice to send first, or a sweep to go on with.
+// Returns none if there's a notice to queue first, or a pause to review. It also does once all has
+// been sent, so that a sweep can go on, and a shutdown needn't wait.
 fn wait_for_line(
   edit connection: listener.Connection,
   window: WindowId,
   is_sweeping: Bool,
+  is_paused: Bool,
 ) -> List<u8>? {
-  connection.read_line_or(
-    max_line_size,
-    notice_added_for(window),
-    () => is_sweeping or shared_state.read(Shared, state => state.has_notices(window)),
-  )
+  was_sending = sender.is_sending()
+  if not was_sending { connection.mark_idle() }
+  connection.read_line_or(max_line_size, outbox_changed_for(window), () => {
+    is_paused
+      or ((is_sweeping or was_sending) and not sender.is_sending())
+      or shared_state.read(Shared, state => state.has_notices(window))
+  })
 }
 
-fn send_reply(edit connection: listener.Connection, reply: Reply) { connection.send(reply.line()) }
+fn bad_call(problem: Str) -> Text { Reply.bad_call(BadCall { problem }).line() }
+
+fn send_reply(connection: listener.Connection, window: WindowId, take reply: Text) {
+  sender.add_reply(window, reply, is_followed: connection.buffered().has('\n'))
+}
 
 // The listener calls this whenever a connection ends, unless handle_connection returned normally.
 pub fn send_goodbye(socket: net.Conn, end: listener.EndReason) {

@@ -1,0 +1,133 @@
+// Sends one window its replies and notices, in order. It's a task of its own, so that the window's
+// calls are still heard while it's slow to read.
+import json
+import net
+import shared_state
+import tasks
+import server/listener { EndReason }
+import ./memory
+import ./protocol { Notice }
+import ./state { Shared, WindowId, outbox_changed_for }
+
+const write_timeout = 60s
+
+// Replies to calls that arrived together are joined, up to this size.
+const batch_size = 16 << 10
+
+// The most that's kept of a window's unsent replies, however much memory there is.
+const max_reply_bytes = 8 << 20
+
+const message_added = tasks.Notify.new()
+
+type Message = notice(Frozen<Notice>) | replies(Text)
+
+pub type Backlog {
+  messages: Deque<Message> = Deque(),
+  reply_bytes: Int = 0,
+  reply_bytes_in_hand: Int? = none,  // This is none unless a message is being written.
+  is_closed: Bool = false,
+}
+
+// Each connection has its own.
+pub shared port Unsent = Backlog {
+  add_notice,
+  add_reply,
+  close,
+  next,
+  is_sending,
+  unsent_reply_bytes,
+}
+
+pub fn Backlog.new() -> Backlog { Backlog {} }
+
+fn Backlog.add_notice(edit self, notice: Frozen<Notice>) { @messages.push_back(:notice(notice)) }
+
+fn Backlog.add_reply(edit self, take reply: Text) {
+  @reply_bytes += reply.size
+  if edit @messages.last() is some(:replies(text)) and text.size + reply.size <= batch_size {
+    text.add(reply)
+  } else {
+    @messages.push_back(:replies(reply))
+  }
+}
+
+fn Backlog.close(edit self) { @is_closed = true }
+
+// The message before it has now been sent.
+fn Backlog.next(edit self) -> tasks.Next<Message> {
+  @reply_bytes -= @reply_bytes_in_hand.take() else 0
+  message = @messages.pop_front() else return if @is_closed { :done } else { :not_yet }
+  @reply_bytes_in_hand = if message is :replies(text) { text.size } else { 0 }
+  :ok(message)
+}
+
+fn Backlog.is_sending(self) -> Bool { not @messages.is_empty() or @reply_bytes_in_hand is not none }
+
+fn Backlog.unsent_reply_bytes(self) -> Int { @reply_bytes }
+
+// ## For the task that hears the calls
+
+// Queues the window's new notices. The state counts them as unsent until they've been written.
+pub fn add_notices(window: WindowId) {
+  if not shared_state.read(Shared, state => state.has_notices(window)) { return }
+  for notice in shared_state.change(Shared, (state, _) => state.take_notices(window)) {
+    Unsent.add_notice(notice)
+  }
+
+  flush(window)
+}
+
+// If another call has already arrived, a short reply may wait for that one's.
+pub fn add_reply(window: WindowId, take reply: Text, is_followed: Bool) {
+  Unsent.add_reply(reply)
+  if not is_followed or Unsent.unsent_reply_bytes() >= batch_size { flush(window) }
+}
+
+pub fn is_sending() -> Bool { Unsent.is_sending() }
+
+pub fn has_room_for_a_reply() -> Bool {
+  Unsent.unsent_reply_bytes() < min(memory.account_room(), max_reply_bytes)
+}
+
+pub fn wait_for_room(window: WindowId) fails EndReason {
+  flush(window)
+  if not outbox_changed_for(window).wait_until(forever, has_room_for_a_reply) {
+    fail EndReason.aborted
+  }
+}
+
+// `run` then returns, once it has sent everything.
+pub fn close(window: WindowId) {
+  Unsent.close()
+  flush(window)
+}
+
+fn flush(window: WindowId) { message_added.derive(Int(window)).wake_all() }
+
+// ## The task that sends
+
+pub fn run(window: WindowId, socket: net.ConnId) fails EndReason {
+  loop {
+    match Unsent.next() {
+      :ok(:replies(text)) => write(socket, text)
+      :ok(:notice(notice)) => {
+        write(socket, json.encode(notice) + "\n")
+        shared_state.change(Shared, (state, _) => state.mark_sent(window, notice))
+      }
+      :not_yet => {
+        outbox_changed_for(window).wake_all()
+
+        // A shutdown cancels an idle connection, but that's no failure to send. `close` will
+        // follow.
+        _ = tasks.uncanceled(forever, () => message_added.derive(Int(window)).wait())
+      }
+      :done => return
+    }
+  }
+}
+
+fn write(socket: net.ConnId, text: Str) fails EndReason {
+  if tasks.idle_write_timeout(write_timeout, () => Net.write(socket, text)) is not :sent {
+    fail EndReason.aborted
+  }
+}
