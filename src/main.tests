@@ -854,16 +854,58 @@ test "a rename can't reach into a running operation" with scenarios {
   })
 }
 
-test "a waiting operation doesn't stop a rename, or follow it" with scenarios {
-  with_small_server(() => {
-    make_file("/usb/b", 1)
-    hold_home()
-    expect send("b", `{"call":"move","from":"/usb","names":["b"],"into":"/home"}`)
-      == [accepted(2, [1])]
-    expect send("b", rename("/usb/b", "c")) == [ok]
-    _ = send_until("a", choose(1, 1, "skip"), ended)
-    _ = send_until("b", "", `{"path":"/usb/b","outcome":"failed","reason":"missing"}`)
-    expect names_in("/usb") == ["a", "c"] and names_in("/home") == ["a"]
+const copy_film = `{"call":"copy","from":"/home","names":["film"],"into":"/usb"}`
+
+test "a rename can't put another file under a waiting discard" with scenarios {
+  with_server(() => {
+    make_file("/home/film", 500)
+    make_file("/home/report", 1, "old")
+    make_file("/home/report2", 1, "new")
+    make_folder("/home/d")
+    make_file("/home/d/a", 1)
+    _ = send_until("a", copy_film, "started")
+    discard = `{"call":"discard","from":"/home","names":["film","report","d","ghost"]}`
+    expect send_until("a", discard, "accepted").has(accepted(2, [1]))
+
+    expect send("b", rename("/home/report", "report.old")) == [refused("busy")]
+    expect send("b", rename("/home/report2", "report")) == [refused("name_taken")]
+    expect send("b", rename("/home/report2", "ghost")) == [refused("busy")]
+    expect send("b", rename("/home/report", "report")) == [ok]
+    expect send("b", rename("/home/report2", "draft")) == [ok]
+    expect send("b", rename("/home/d/a", "b")) == [ok]
+
+    rest = send_until("a", "", `"operation":2,"ending":"finished"`).join("")
+    expect rest.contains(`{"path":"/home/ghost","outcome":"failed","reason":"missing"}`)
+    expect rest.ends_with(`"outcomes":{"discarded":4,"failed":1}}`)
+    expect contents_of("/home") == "draft=new"
+  })
+}
+
+test "a rename can't take a waiting move's destination, or a folder above its source"
+    with scenarios {
+  with_server(usb: 1000, () => {
+    make_file("/home/film", 500)
+    for folder in ["/home/e", "/home/d"] { make_folder(folder) }
+    make_file("/home/d/a", 1, "old")
+    _ = send_until("a", copy_film, "started")
+    _ = send_until(
+      "a",
+      `{"call":"move","from":"/home/d","names":["a"],"into":"/usb"}`,
+      accepted(2, [1]),
+    )
+    _ = send_until(
+      "a",
+      `{"call":"move","from":"/home","names":["film"],"into":"/home/e"}`,
+      accepted(3, [1]),
+    )
+    expect send("b", rename("/home/d", "old")) == [refused("busy")]
+    expect send("b", rename("/home/e", "f")) == [refused("busy")]
+
+    _ = send_until("a", `{"call":"cancel","operation":3}`, ok)
+    expect send("b", rename("/home/e", "f")) == [ok]
+    _ = send_until("a", "", `"operation":2,"ending"`)
+    expect contents_of("/usb") == "a=old film="
+    expect send("b", rename("/home/d", "old")) == [ok]
   })
 }
 
