@@ -296,7 +296,8 @@ fn Desktop.refusal_to_rename(self, source: Text, target: Text, before: Listing) 
   held = @watched.values().filter(each => each.at_start is not none).flat_map(each => each.held)
   is_held =
     held.any(top => is_in(top, [source, target])) or is_in(source, held) or is_in(target, held)
-  if is_held { :busy } else { none }
+  is_named = @watched.any((_, each) => each.held.any(top => is_in(top, [source, target])))
+  if is_held or is_named { :busy } else { none }
 }
 
 fn Desktop.submit(edit self) {

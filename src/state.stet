@@ -108,6 +108,12 @@ spec fn State.is_source_of(self, id: OperationId, place: TreePath) -> Bool {
   @submissions.get(id) is some(submission) and submission.order.has_in_sources(place)
 }
 
+// True if the place is one of the operation's sources, or its destination.
+spec fn State.has_named(self, id: OperationId, place: TreePath) -> Bool {
+  @submissions.get(id)?.order is some(order)
+    and (order.has_source(place) or order.action.destination() == place)
+}
+
 spec fn State.has_ended_only(self, earlier: State, id: OperationId) -> Bool {
   not @submissions.has(id) and @has_same_others(earlier, id)
 }
@@ -320,6 +326,13 @@ pub fn State.rename(edit self, source: TreePath, name: Name) fails Refusal {
   claim every place: TreePath {
     every id: OperationId {
       if (old self).is_running_on(id, place) { @tree.get(place) == (old @tree).get(place) }
+    }
+  }
+
+  // **What an accepted operation has named** isn't taken away, and nothing else is put there.
+  claim every place: TreePath {
+    every id: OperationId {
+      if (old self).has_named(id, place) { @tree.get(place) == (old @tree).get(place) }
     }
   }
 
