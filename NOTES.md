@@ -1,7 +1,7 @@
 # Notes
 
 ## Open questions
-- **Is `busy` the right answer to a rename that reaches into a running operation?** The ticket lists no such refusal, and says that a rename never waits. But renaming what an operation is working on, or a folder above it, would make its account false, or have it replace a file that I was never asked about (rules 4, 6 and 10). So it's refused as `busy`. As with making a file, that covers the operation's whole destination folder, even names there that it won't touch.
+None.
 
 ## Rules that must always hold
 1. A move never removes my source before its copy is complete.
@@ -18,6 +18,7 @@
 12. A rename changes just that one name. The thing, and everything in it, is otherwise exactly as it was, and each volume's counts stay the same.
 13. A refused rename changes nothing.
 14. I can always cancel my operation until it has ended, however full the server is, and however far behind my window reads.
+15. No rename makes an accepted operation act on something that I never chose.
 
 ## Other rules
 - A discard is for good, and so is a replacement. Neither uses the trash.
@@ -62,7 +63,7 @@
 
 ### Renaming
 - A rename is refused as `busy` if a running operation holds its old path, its new one, or anything below either. That comes after its other refusals, and renaming something to its own name is never `busy`.
-- An operation that hasn't started doesn't stop a rename, and doesn't follow it. It finds whatever is at its paths when its turn comes.
+- It's also `busy` if either path is a source or the destination of a waiting operation, or a folder above one, even if nothing is there yet. A waiting operation doesn't stop a rename inside its sources or its destination.
 - A path such as `/nope`, which is at the top of the tree but isn't a volume, is `missing`.
 - Items in the trash keep the `from` and `name` that they were trashed with. So once their folder is renamed, restoring them into it takes an `into`.
 - A full server refuses every rename as `server_full`, before it looks at the path. A rename needs memory for all of a folder at once, so a large one may be refused sooner.

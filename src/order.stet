@@ -180,11 +180,19 @@ pub fn Order.holds(self, place: TreePath) -> Bool {
   }
 }
 
-// Returns true if it holds `top`, or anything below it.
-pub fn Order.holds_part_of(self, top: TreePath) -> Bool {
-  claim result or every place: TreePath { not (place.is_in(top) and @has_hold_on(place.names())) }
+// Returns true if `top` is one of its sources, its destination, or a folder above one of those.
+pub fn Order.names_part_of(self, top: TreePath) -> Bool {
+  claim result or every place: TreePath {
+    not (place.is_in(top) and (@has_source(place) or @action.destination() == place))
+  }
 
-  @holds(top) or top.contains(@from) or (@action.destination() is some(into) and top.contains(into))
+  claim result
+    or @has_hold_on(top.names())
+    or every place: TreePath { not (place.is_in(top) and @has_hold_on(place.names())) }
+
+  top.contains(@from)
+    or (@selects(top) and top.parent() == @from)
+    or (@action.destination() is some(into) and top.contains(into))
 }
 
 pub spec fn Order.shares_a_place_with(self, other: Order) -> Bool {

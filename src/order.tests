@@ -49,11 +49,11 @@ fn small_orders() -> List<(Order, List<Text>)> {
   orders
 }
 
-test "an order holds part of just what's above, at or below one of its tops" {
+test "an order names part of what's at or above one of its tops, and holds what's at or below" {
   for (order, tops) in small_orders() {
     for place in ["/v", "/v/a", "/v/ab", "/v/b", "/v/a/a", "/v/a/b", "/v/a/a/a/a/a", "/w/a"] {
-      expect order.holds_part_of(at(place))
-        == tops.any(top => top.starts_with("{place}/") or "{place}/".starts_with(top))
+      expect order.names_part_of(at(place)) == tops.any(top => top.starts_with("{place}/"))
+      expect order.holds(at(place)) == tops.any(top => "{place}/".starts_with(top))
     }
   }
 }

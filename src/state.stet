@@ -348,7 +348,11 @@ fn State.is_partly_busy(self, top: TreePath) -> Bool {
     every id: OperationId { not (place.is_in(top) and @is_running_on(id, place)) }
   }
 
-  @running_operations().any(id => @submissions.at(id).order.holds_part_of(top))
+  claim result or every place: TreePath {
+    every id: OperationId { not (place.is_in(top) and @has_named(id, place)) }
+  }
+
+  @submissions.any((_, each) => each.order.names_part_of(top)) or @is_busy(top)
 }
 
 fn State.running_operations(self) -> List<OperationId> {
