@@ -55,6 +55,13 @@ pub fn make_files(edit window: Window, folder: Str, count: Int, name_size: Size)
   window.expect_all_ok(count, number => make_file("{folder}/{padded(number, name_size)}", 0))
 }
 
+// Makes /home/a, /home/a/a and so on, each with `count` files.
+pub fn make_nested_files(edit window: Window, depth: Size, count: Int, name_size: Size) {
+  for level in 1..=depth {
+    make_files(edit window, "/home" + "/a".repeat(level), count, name_size)
+  }
+}
+
 pub fn padded(number: Int, size: Size) -> Text { "{number}".pad_start(size, 'f') }
 
 pub data Filler { folder: Text, file_count: Int }

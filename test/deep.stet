@@ -1,0 +1,47 @@
+// Runs operations on very deep folders, on the built server with little memory.
+import net
+import ./client { Window, carry, discard, trash }
+import ./report { places_below, read_report }
+import ./scarce { fill_memory, make_nested_files, with_server }
+
+const volumes: List<Text> = ["home", "usb"]
+
+fn a_discard_finishes(port: net.Port) {
+  var window = Window(port)
+  make_nested_files(edit window, 380, 100, 255)
+  began = Clock.monotonic()
+  window.send(discard("/home", ["a"]))
+  read_report(edit window).expect_all("finished", "discarded", 38_380)
+  if Clock.monotonic() - began > 10s { panic("the discard took over ten seconds") }
+}
+
+fn another_operation_ends(port: net.Port, call: Str) {
+  var window = Window(port)
+  make_nested_files(edit window, 380, 100, 255)
+  before = places_below(edit window, ["/home"])
+  window.send(call)
+  ended = read_report(edit window)
+  if ended.ending is not "finished" | "aborted" { panic("it was {ended.ending}") }
+  ended.expect_true(before, before, places_below(edit window, ["/home", "/usb"]))
+}
+
+fn a_discard_finishes_on_a_full_server(port: net.Port) {
+  var window = Window(port)
+  make_nested_files(edit window, 150, 80, 255)
+  _ = fill_memory(edit window, "/usb/filler")
+  window.send(discard("/home", ["a"]))
+  read_report(edit window).expect_all("finished", "discarded", 12_150)
+}
+
+fn main() {
+  with_server("64M", volumes, a_discard_finishes)
+  for call in [
+    carry("copy", "/home", ["a"], "/usb"),
+    carry("move", "/home", ["a"], "/usb"),
+    trash("/home", ["a"]),
+  ] {
+    with_server("64M", volumes, port => another_operation_ends(port, call))
+  }
+
+  with_server("128M", volumes, a_discard_finishes_on_a_full_server)
+}
