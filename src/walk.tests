@@ -26,3 +26,28 @@ test "a walk takes a large folder in order, and holds little of it" {
 
   expect walk.next(tree, 0) == at("/home/d") and walk.is_over()
 }
+
+test "a walk holds little of a folder, whatever its shape" {
+  set_time_limit(120s)
+  (depth, width, room) = (each(1, 10, 80), each(1, 30, 100), each(0, 100_000, 1 << 20))
+  is_folder_first = each(true, false)
+  var tree = tree_of(""), folder = "/home"
+  for _ in 0..depth {
+    folder.add(if is_folder_first { "/a" } else { "/z" })
+    tree.create(at(folder), :folder)
+    for i in 0..width {
+      tree.create(at("{folder}/{"{i}".pad_start(255, 'f')}"), :file(0, ""))
+    }
+  }
+
+  // That's a small share of the names and of its room, and about one path.
+  allowed = (depth * width * 255 + room) / 32 + 2 * path.max_path_size
+  var walk = Walk.through(at("/home")), places = Set<Text>()
+  while not walk.is_over() {
+    expect places.add("{walk.next(tree, room)}")
+    held = walk.levels.sum(level => level.batch.sum(name => name.size) + (level.rest?.size else 0))
+    expect held <= allowed
+  }
+
+  expect places.size == 1 + depth * (1 + width)
+}
