@@ -45,7 +45,7 @@ None.
 - Once an operation's turn has come, a cancel isn't refused for the size of its account. After the `ok` it adds, changes and removes no file, reports no progress, takes no answer, and keeps its turn until `ended`. Canceling it again, or after an abort, gets `ok` and changes nothing.
 - Canceling one that still waits for its turn ends it at once, and is refused as `server_full` if its whole account doesn't fit.
 - An operation whose step panics ends as `aborted`, and its account lists what it hadn't reached as `canceled`. So does a copy or a move that runs out of memory, which may be before its first file. It needs room for a whole folder's names when it opens one, and for all of a folder that it moves within a volume, replaces, skips or fails on.
-- A discard is never aborted for want of memory. It finishes whatever its size, even on a full server.
+- A discard is never aborted for want of memory. It finishes whatever its size and depth, even on a full server.
 - Once 70% of the memory limit is in use, the tree stops growing: making, copying and moving are refused as `server_full`, and a copy or move that was already accepted is aborted when it next adds anything. Discards are still taken, until waiting orders or open questions have filled 75%.
 - A call that runs out of memory is refused as `server_full` and changes nothing. But such an answer gets `ok`, and its operation is aborted. A disconnect writes no accounts, and is tried again each second if it too runs out.
 - A full server needn't keep room for the largest call. With 64 MB it may refuse a discard or a purge of 1 MiB as `server_full`, so name the folder or send two.

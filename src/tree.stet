@@ -164,8 +164,8 @@ fn list_names(names: NameSet) -> List<Name> {
 }
 
 // Returns a folder's next names from `first` on, in order, and where the rest of them begin. Each
-// call reads the whole folder, so it returns at least a 64th of that, and more if there's `room`.
-pub fn Tree.names_from(self, folder: TreePath, first: Str, room: Int) -> (List<Name>, Text?) {
+// call reads the whole folder, so it returns a 64th of that, and up to `extra` more.
+pub fn Tree.names_from(self, folder: TreePath, first: Str, extra: Int) -> (List<Name>, Text?) {
   claim every name: Name {
     result.0.has(name) == (lists(@children, folder, name) and is_between(name, first, result.1))
   }
@@ -177,7 +177,7 @@ pub fn Tree.names_from(self, folder: TreePath, first: Str, room: Int) -> (List<N
   claim if result.1 is some(end) { end >= first }
 
   names = @children.get(folder) else return ([], none)
-  rest = name_after(names, first, 1 + names.size() / 64 + (room / 8192).clamp(0, max_extra_names))
+  rest = end_of_batch(names, first, 1 + names.size() / 64 + extra.clamp(0, max_extra_names))
   var batch = names_between(names, first, rest)
   batch.sort()
   (batch, rest)
@@ -203,9 +203,9 @@ fn is_between(name: Str, first: Str, end: Text?) -> Bool {
 // Every step copies the batch that a walk is holding, so a larger one would be no faster.
 const max_extra_names = 8192
 
-// Returns the name that follows the lowest `count` from `first` on. It holds twice that many at
-// most.
-fn name_after(names: NameSet, first: Str, count: Size) -> Text? {
+// Returns a text just past the lowest `count` names from `first` on, unless those are the last. It
+// holds twice that many at most.
+fn end_of_batch(names: NameSet, first: Str, count: Size) -> Text? {
   claim if result is some(name) { name >= first }
 
   if names.size() <= count { return none }
@@ -222,8 +222,11 @@ fn name_after(names: NameSet, first: Str, count: Size) -> Text? {
     }
   })
 
+  if limit is none and lowest.size <= count { return none }
+
+  // The next name would do, but a deep walk could then hold a long one at every level.
   lowest.sort()
-  if lowest.size > count { lowest[count] } else { limit }
+  lowest[count - 1] + "\u{0}"
 }
 
 // Unlike `list_names`, this copies nothing.

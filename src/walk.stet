@@ -4,6 +4,9 @@
 import ./path { Name, TreePath }
 import ./tree { Tree }
 
+// This is far more than a name takes, since the memory may fill up while a walk is holding it.
+const room_per_name = 8192
+
 // A folder that the walk is inside.
 type Level {
   folder: ProofOnly<TreePath>,
@@ -126,7 +129,9 @@ fn Walk.take_child(edit self, tree: Tree, room: Int) -> TreePath? {
     none => @levels[@levels.size - 1].is_used_up()
   }
 
-  name = try @levels[@levels.size - 1].take_name(tree, @innermost, room)
+  // The levels share the room, however many there are.
+  extra = room / room_per_name - @levels.sum(level => level.batch.size)
+  name = try @levels[@levels.size - 1].take_name(tree, @innermost, extra)
   @innermost.join(name)
 }
 
@@ -154,7 +159,7 @@ fn Walk.leave(edit self) -> TreePath {
 
 spec fn Level.is_used_up(self) -> Bool { @batch.is_empty() and @rest is none }
 
-fn Level.take_name(edit self, tree: Tree, folder: TreePath, room: Int) -> Name? {
+fn Level.take_name(edit self, tree: Tree, folder: TreePath, extra: Int) -> Name? {
   claim @folder == old @folder and @has_passed_only(old self, tree, folder, result)
   claim match result {
     some(name) => (old self).awaits(name) and not @awaits(name)
@@ -164,7 +169,7 @@ fn Level.take_name(edit self, tree: Tree, folder: TreePath, room: Int) -> Name? 
   while @batch.is_empty() {
     invariant @folder == old @folder and @has_passed_only(old self, tree, folder, none)
 
-    (batch, rest) = tree.names_from(folder, try @rest, room)
+    (batch, rest) = tree.names_from(folder, try @rest, extra)
     self = Level { folder: @folder, batch, rest }
     @batch.reverse()
   }
