@@ -1,7 +1,7 @@
 // Runs operations on very deep folders, on the built server with little memory.
 import net
-import ./client { Window, carry, discard, trash }
-import ./report { places_below, read_report }
+import ./client { Window, cancel, carry, discard, trash }
+import ./report { Report, places_below, read_report }
 import ./scarce { fill_memory, make_nested_files, with_server }
 
 const volumes: List<Text> = ["home", "usb"]
@@ -33,6 +33,21 @@ fn a_discard_finishes_on_a_full_server(port: net.Port) {
   read_report(edit window).expect_all("finished", "discarded", 12_150)
 }
 
+// The discard begins with plenty of memory, which then fills up.
+fn a_full_server_cancels_a_running_discard(port: net.Port) {
+  var window = Window(port), other = Window(port), report = Report()
+  make_nested_files(edit window, 380, 260, 255)
+  before = places_below(edit window, ["/home"])
+  window.send(discard("/home", ["a"]))
+  report.read_slowly_for(edit window, 3s)
+  _ = fill_memory(edit other, "/usb/filler")
+
+  window.send_now(cancel(1))
+  report.read_to_end(edit window)
+  report.expect_canceled()
+  report.expect_true(before, before, places_below(edit window, ["/home"]))
+}
+
 fn main() {
   with_server("64M", volumes, a_discard_finishes)
   for call in [
@@ -44,4 +59,5 @@ fn main() {
   }
 
   with_server("128M", volumes, a_discard_finishes_on_a_full_server)
+  with_server("256M", volumes, a_full_server_cancels_a_running_discard)
 }

@@ -58,9 +58,12 @@ pub fn Report.read_until_idle(edit self, edit window: Window) {
   }
 }
 
-// Reads one line, and takes `time` over it if it's a page.
-pub fn Report.read_slowly(edit self, edit window: Window, time: Duration) {
-  if @hear(window.receive()).notice == "account" { _ = tasks.sleep(time) }
+// Takes 50 ms over each page.
+pub fn Report.read_slowly_for(edit self, edit window: Window, time: Duration) {
+  began = Clock.monotonic()
+  while Clock.monotonic() - began < time {
+    if @hear(window.receive()).notice == "account" { _ = tasks.sleep(50ms) }
+  }
 }
 
 pub fn Report.read_to_end(edit self, edit window: Window) {
@@ -88,6 +91,12 @@ fn Report.hear(edit self, line: Str) -> Heard {
 pub fn Report.size(self) -> Int { @items.size }
 
 pub fn Report.reason_for(self, path: Str) -> Text? { @items[path].reason }
+
+pub fn Report.expect_canceled(self) {
+  if @ending != "canceled" or not @refusals.is_empty() {
+    panic("it was {@ending}, after the refusals {@refusals}")
+  }
+}
 
 pub fn Report.expect_all(self, ending: Str, outcome: Str, count: Int) {
   if @ending != ending or @outcomes != Map.of_pairs([(copy outcome, count)]) {

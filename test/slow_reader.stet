@@ -33,24 +33,16 @@ fn a_slow_reader_cancels_a_running_discard(port: net.Port) {
   make_files(edit window, "/home/d", 99_999, 40)
   before = places_below(edit window, ["/home"])
   window.send(discard("/home", ["d"]))
-  read_slowly_for(2s, edit report, edit window)
+  report.read_slowly_for(edit window, 2s)
   window.send_now(cancel(1))
-  read_slowly_for(1s, edit report, edit window)
+  report.read_slowly_for(edit window, 1s)
   files_left = file_count(edit other)
 
-  read_slowly_for(5s, edit report, edit window)
+  report.read_slowly_for(edit window, 5s)
   report.read_to_end(edit window)
-  if report.ending != "canceled" or not report.refusals.is_empty() {
-    panic("it was {report.ending}, after the refusals {report.refusals}")
-  }
-
+  report.expect_canceled()
   if file_count(edit other) != files_left { panic("it went on for over a second") }
   report.expect_true(before, before, places_below(edit window, ["/home"]))
-}
-
-fn read_slowly_for(time: Duration, edit report: Report, edit window: Window) {
-  began = Clock.monotonic()
-  while Clock.monotonic() - began < time { report.read_slowly(edit window, 50ms) }
 }
 
 fn a_window_that_does_not_read_starts_nothing(port: net.Port) {

@@ -1,9 +1,9 @@
 // Runs operations whose accounts are too large for the built server's memory.
 import net
 import tasks
-import ./client { Window, carry, discard, make_file, make_folder }
-import ./report { places_below, read_report }
-import ./scarce { fill_memory, make_long_files, with_server }
+import ./client { Window, cancel, carry, discard, make_file, make_folder }
+import ./report { file_count, places_below, read_report }
+import ./scarce { fill_memory, make_files, make_long_files, with_server }
 
 const volumes: List<Text> = ["home", "usb"]
 const photo_entries = 99_100
@@ -73,6 +73,24 @@ fn a_full_server_takes_a_cancel(port: net.Port) {
   if places_below(edit window, ["/home/big", "/usb"]) != before { panic("something changed") }
 }
 
+fn a_full_server_cancels_a_waiting_discard(port: net.Port) {
+  var window = Window(port)
+  make_files(edit window, "/home/d", 50_000, 40)
+  window.expect_ok(make_folder("/usb/b"))
+  for file in ["/home/d/q", "/usb/b/q"] { window.expect_ok(make_file(file, 1)) }
+  window.send(carry("copy", "/home/d", ["q"], "/usb/b"))
+  window.skip_to(`"question":1`)
+  window.send(discard("/home", ["d"]))
+  window.expect_line(`"waits_for":[1]`)
+  _ = fill_memory(edit window, "/usb/filler")
+
+  window.expect_ok(cancel(2))
+  window.expect_ok(`{"call":"answer","operation":1,"question":1,"choice":"skip"}`)
+  read_report(edit window).expect_all("finished", "skipped", 1)
+  read_report(edit window).expect_all("canceled", "canceled", 50_002)
+  if file_count(edit window) != 50_001 { panic("a file has gone") }
+}
+
 fn one_discard_empties_a_full_server(port: net.Port) {
   var window = Window(port)
   filler = fill_memory(edit window, "/home/big")
@@ -117,6 +135,7 @@ fn main() {
   with_server("64M", volumes, a_long_line_gets_through_a_full_server)
   with_server("64M", volumes, a_slow_window_can_cancel_a_discard)
   with_server("64M", volumes, a_full_server_takes_a_cancel)
+  with_server("64M", volumes, a_full_server_cancels_a_waiting_discard)
   with_server("128M", volumes, a_copy_ends_and_gives_up_its_turn)
   with_server("64M", volumes, a_discard_finishes)
   with_server("256M", volumes, a_move_starts_and_ends)
