@@ -412,15 +412,15 @@ pub fn State.answer(edit self, edit tx: Tx, window: WindowId, answer: Answer) fa
 // One that's still waiting is refused if its account would take more than `room` bytes.
 pub fn State.cancel(edit self, edit tx: Tx, window: WindowId, id: OperationId, room: Int)
     fails Refusal {
-  // Only its own window can cancel an operation, and that always can once its turn has come.
+  // **Its own window can always cancel an operation,** whatever the room, and no other can.
   spec is_own = (old @submissions).get(id)?.window == window
-  claim if succeeds { is_own } else { not (is_own and (old @turns).has_turn(id)) }
+  claim succeeds == is_own
   claim (fails :no_such_operation) == not is_own
   claim if succeeds { @has_same_others(old self, id) } else { identical(self, old self) }
 
-  // One that has its turn is stopped, and keeps that turn. Any other has ended.
+  // It's then stopped, and keeps any turn that it had. One that was waiting may have ended instead.
   claim if succeeds {
-    if (old @turns).has_turn(id) { @is_stopped(id) } else { not @submissions.has(id) }
+    @is_stopped(id) or not ((old @turns).has_turn(id) or @submissions.has(id))
   }
 
   @check_owner(window, id)

@@ -38,6 +38,7 @@ const plans: List<(Stage, Step)> = [
   (:waiting, :move_files),
   (:waiting, :rename),
   (:waiting, :lose_the_way),
+  (:waiting, :cancel),
   (:asking, :skip),
   (:asking, :replace),
   (:asking, :cancel),
@@ -161,8 +162,10 @@ fn run(port: net.Port, shape: Shape, filling: Filling, stage: Stage, step: Step)
     return
   }
 
-  if stage is :waiting { other.send(cancel(1)) }
+  is_withdrawn = stage is :waiting and step is :cancel
   if step is :cancel { window.send(cancel(id)) }
+  if is_withdrawn { window.expect_line(`"ok"`) }
+  if stage is :waiting { other.send(cancel(1)) }
   loop {
     if step is not :cancel and question is some(number) {
       answer(edit window, id, number, if step is :replace { "replace" } else { "skip" })
@@ -180,7 +183,9 @@ fn run(port: net.Port, shape: Shape, filling: Filling, stage: Stage, step: Step)
   // An abort withdraws its question, perhaps as that's being answered.
   refusals =
     report.refusals.filter(each => each != "no_such_question" or report.ending != "aborted")
-  if not endings.has(report.ending) or not report.has_started or not refusals.is_empty() {
+  if not endings.has(report.ending)
+      or not (report.has_started or is_withdrawn)
+      or not refusals.is_empty() {
     panic("it was {report.ending} with {report.outcomes}, after the refusals {refusals}")
   }
 
