@@ -29,7 +29,7 @@ None.
 - Windows have no quotas, beyond README.md's limits. One can slow the others, or fill the memory.
 - An operation holds its sources, its whole destination folder, and everything below them. Two that hold the same place overlap, even if both only read it, and they run in the order that they were accepted.
 - Making a file or folder in a place that a running operation holds is refused as `busy`. Listing always works.
-- Sources and the destination are looked up when the operation's turn comes, so it can follow one that makes them. If it's canceled while it waits, its account describes the tree as it is then.
+- Sources and the destination are looked up when the operation's turn comes, so it can follow one that makes them. If it's canceled while it waits, its account describes the tree as it is when that's written.
 - A folder can't be copied inside itself either, and nothing can be moved into the folder that it's already in. Volumes can't be copied, moved or discarded as a whole.
 - A file that doesn't fit fails by itself, and the rest carry on. Room that other copies have reserved counts as taken.
 - A move within a volume takes no time and no room.
@@ -42,8 +42,8 @@ None.
 - A window's calls are carried out in order as they arrive, however far behind it reads, so its cancel takes effect within a second. Each reply is sent after the notices that were queued before it, so the `ok` may come much later.
 - A window's next call waits once it has 8 MiB of unsent replies, or a sixteenth of the spare memory. While a cancel could be held up by that, or by slow calls before it, all of that window's operations pause. They go on once its calls have been heard, or after 8 MiB of them.
 - A line that doesn't begin with `{` and isn't a call closes the connection. Other mistakes don't.
-- Once an operation's turn has come, a cancel isn't refused for the size of its account. After the `ok` it adds, changes and removes no file, reports no progress, takes no answer, and keeps its turn until `ended`. Canceling it again, or after an abort, gets `ok` and changes nothing.
-- Canceling one that still waits for its turn ends it at once, and is refused as `server_full` if its whole account doesn't fit.
+- After a cancel's `ok`, the operation adds, changes and removes no file, reports no progress and takes no answer. If its turn had come, it keeps that until `ended`. Canceling it again, or after an abort, gets `ok`, and doesn't change how it ends.
+- Canceling one that still waits for its turn ends it at once, if its whole account fits in memory. Otherwise it goes on waiting like any other, and sends `started`, its account and `canceled` when its turn comes.
 - An operation whose step panics ends as `aborted`, and its account lists what it hadn't reached as `canceled`. So does a copy or a move that runs out of memory, which may be before its first file. It needs room for a whole folder's names when it opens one, and for all of a folder that it moves within a volume, replaces, skips or fails on.
 - A discard is never aborted for want of memory. It finishes whatever its size and depth, even on a full server.
 - Once 70% of the memory limit is in use, the tree stops growing: making, copying and moving are refused as `server_full`, and a copy or move that was already accepted is aborted when it next adds anything. Discards are still taken, until waiting orders or open questions have filled 75%.

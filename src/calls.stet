@@ -12,6 +12,7 @@ import ./protocol {
 import ./refusal { Refusal }
 import ./state { Shared, State, WindowId }
 import ./tree { Entry, Tree }
+import ./turns { OperationId }
 
 const listing_page_size = 1000
 
@@ -57,14 +58,27 @@ fn run(window: WindowId, call: Call) -> Reply fails Refusal {
       Order.empty_trash(trash.volume)
     })
     :answer(answer) => take_answer(window, answer)
-    :cancel(cancel) => {
-      room = memory.spare()
-      shared_state.change(
-        Shared,
-        (state, tx) => state.cancel(edit tx, window, cancel.operation, room),
-      )
-      :ok
-    }
+    :cancel(cancel) => take_cancel(window, cancel.operation)
+  }
+}
+
+// A cancel is never refused for want of memory. With no room for an account it needs very little,
+// so if even that's short, it waits for other tasks to give some back.
+fn take_cancel(window: WindowId, id: OperationId) -> Reply fails Refusal {
+  if try_to_cancel(window, id, memory.withdrawal_room()) { return :ok }
+  while not try_to_cancel(window, id, 0) {
+    if tasks.sleep(10ms) is not :woke { fail Refusal.server_full }  // The connection is ending.
+  }
+
+  :ok
+}
+
+fn try_to_cancel(window: WindowId, id: OperationId, room: Int) -> Bool fails Refusal {
+  if_it_fits(() => {
+    shared_state.change(Shared, (state, tx) => state.cancel(edit tx, window, id, room))
+    true
+  }) catch :server_full {
+    false
   }
 }
 

@@ -18,6 +18,16 @@ pub fn spare() -> Int {
 // times that while it runs, and other windows need their share.
 pub fn account_room() -> Int { spare() / 16 }
 
+// Like `account_room`, for an account that's written all at once. It's held twice meanwhile.
+pub fn withdrawal_room() -> Int { max(room_below(75) / 2, account_room()) }
+
+// Returns how far long-lived memory is below this percentage of the limit.
+fn room_below(percent: Int) -> Int {
+  limit = runtime.read(:memory_limit) else return Int.max_value()
+  in_use = runtime.read(:memory_long_lived) else return Int.max_value()
+  limit / 100 * percent - in_use
+}
+
 // Returns true if work was stopped for want of memory. The shared state panics, if it can't grow.
 pub fn caused(stop: tasks.StopReport) -> Bool {
   stop.reason is :memory or not config.has_memory_for_growth()

@@ -208,16 +208,18 @@ pub spec fn Operation.is_new(self, order: Frozen<Order>, tree: Tree) -> Bool {
     and @opened.items.size == 0
 }
 
-// Returns one that was canceled before its turn, with its whole account.
-pub fn Operation.withdrawn(order: Frozen<Order>, tree: Tree, room: Int) -> Operation fails Refusal {
-  claim if succeeds {
-    result.has_full_account(tree) and identical(result.ledger.order, order.value)
+// Returns one that was canceled before its turn, if its whole account fits in `room` bytes.
+pub fn Operation.withdrawn(order: Frozen<Order>, tree: Tree, room: Int) -> Operation? {
+  claim if result is some(operation) {
+    operation.has_full_account(tree) and identical(operation.ledger.order, order.value)
   }
+
+  if room <= 0 { return none }
 
   var operation = Operation.without_jobs(order, tree, room)
   operation.ending = :canceled
   while operation.has_places_left() {
-    if operation.account.unsent_bytes >= room { fail Refusal.server_full }
+    if operation.account.unsent_bytes >= room { return none }
     operation.leave_place(tree, room)
   }
 

@@ -482,17 +482,19 @@ fn Desktop.cancel_or_abort(edit self, id: Int) {
   var tx = Tx.for_test()
   is_blocked = @is_blocked(id)
   ending: Ending = if is_blocked or @rng.below(2) == 0 { :canceled } else { :aborted }
+  room = @pick([0, plenty])
   if ending is :canceled {
-    @state.cancel(edit tx, operation.window, id, plenty)
+    @state.cancel(edit tx, operation.window, id, room)
   } else {
     @state.abort(edit tx, id)
   }
 
-  // One that was waiting ends at once. Any other keeps its turn, and goes on with its account.
+  // One that was waiting ends at once if there's room. Any other keeps its place or its turn.
   @watched[id].stopped_as = operation.stopped_as else ending
   @watched[id].question = none
   @observe(operation, before)
-  expect @watched.has(id) != is_blocked and files_in(listing_of(@state.tree)) == files_in(before)
+  expect @watched.has(id) != (is_blocked and room > 0)
+  expect files_in(listing_of(@state.tree)) == files_in(before)
 }
 
 fn Desktop.reconnect(edit self) {

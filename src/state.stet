@@ -44,6 +44,7 @@ type Submission {
   window: WindowId,
   order: Frozen<Order>,
   operation: Operation? = none,  // This is none until its turn comes.
+  is_canceled: Bool = false,     // while it waited, with an account that didn't fit
   reported: Tally = Tally {},    // The last progress that the window was told of.
   questions_asked: Int = 0,
 }
@@ -101,7 +102,10 @@ spec fn State.has_same_others(self, earlier: State, id: OperationId) -> Bool {
 }
 
 spec fn State.is_stopped(self, id: OperationId) -> Bool {
-  @submissions.get(id)?.operation is some(operation) and operation.is_stopped()
+  @submissions.get(id) is some(submission) and match submission.operation {
+    some(operation) => operation.is_stopped()
+    none => submission.is_canceled
+  }
 }
 
 spec fn State.is_source_of(self, id: OperationId, place: TreePath) -> Bool {
@@ -409,7 +413,8 @@ pub fn State.answer(edit self, edit tx: Tx, window: WindowId, answer: Answer) fa
   @ask_new_question(edit tx, answer.operation)
 }
 
-// One that's still waiting is refused if its account would take more than `room` bytes.
+// One that's still waiting ends at once, if its account and its window's unsent ones fit in `room`
+// bytes. Otherwise it keeps its place, and gives its account when its turn comes.
 pub fn State.cancel(edit self, edit tx: Tx, window: WindowId, id: OperationId, room: Int)
     fails Refusal {
   // **Its own window can always cancel an operation,** whatever the room, and no other can.
@@ -426,8 +431,14 @@ pub fn State.cancel(edit self, edit tx: Tx, window: WindowId, id: OperationId, r
   @check_owner(window, id)
   if @turns.is_due(id) { return @stop(edit tx, id, :canceled) }
 
-  // Others may be changing its sources, so its whole account is written at once.
-  @end(edit tx, id, Operation.withdrawn(@submissions.at(id).order, @tree, room))
+  // Others may be changing its sources, so its account can't be written a part at a time.
+  room_left = room - @outboxes.at(window).account_bytes
+  withdrawn = Operation.withdrawn(@submissions.at(id).order, @tree, room_left) else {
+    @submissions.at_to_edit(id).is_canceled = true
+    return
+  }
+
+  @end(edit tx, id, withdrawn)
 }
 
 pub fn State.check_owner(self, window: WindowId, id: OperationId) fails Refusal {
@@ -451,7 +462,9 @@ pub fn State.next_to_sweep(self, window: WindowId) -> OperationId? {
 // True if an operation adds nothing to the tree, so that aborting it would save no memory.
 pub fn State.only_sweeps(self, id: OperationId) -> Bool {
   submission = @submissions.get(id) else return false
-  submission.order.action is :discard or submission.operation?.is_sweeping == true
+  submission.order.action is :discard
+    or submission.is_canceled
+    or submission.operation?.is_sweeping == true
 }
 
 // Takes an operation's next step, if it's still there and its turn has come. It waits for its
@@ -529,7 +542,11 @@ pub fn State.advance(
   if @outboxes.at(window).is_paused { return }
   if @submissions.at(id).operation is none {
     if not @turns.is_due(id) or @is_behind(window) { return }
-    @start(edit tx, id, Operation(@submissions.at(id).order, @tree, room))
+    if @submissions.at(id).is_canceled {
+      @stop(edit tx, id, :canceled)
+    } else {
+      @start(edit tx, id, Operation(@submissions.at(id).order, @tree, room))
+    }
   }
 
   // The prover needs a long search without this.
@@ -595,7 +612,8 @@ pub fn State.abort(edit self, edit tx: Tx, id: OperationId) {
   claim @has_same_others(old self, id)
   claim if (old @turns).has_turn(id) { @is_stopped(id) } else { identical(self, old self) }
 
-  if @submissions.has(id) and @turns.is_due(id) { @stop(edit tx, id, :aborted) }
+  if not @submissions.has(id) or not @turns.is_due(id) { return }
+  @stop(edit tx, id, if @submissions.at(id).is_canceled { :canceled } else { :aborted })
 }
 
 // Stops an operation early. It keeps its turn while its later steps send the rest of its account.

@@ -138,15 +138,31 @@ test "a canceled operation changes no more files, and keeps its turn until it ha
   expect layout_of(state.tree) == "/home/d/ /home/d/b=1"
 }
 
-test "canceling one that's still waiting needs room for its whole account" {
+test "one that's canceled while it waits ends at once, if its whole account fits" {
   var state = State(tree_of("/home/d/ /home/d/a=1")), tx = Tx.for_test()
   window = state.open_window()
   _ = state.order(window, :discard, "d")
   id = state.order(window, :discard, "d")
-  expect state.cancel(edit tx, window, id, 1) fails :server_full
   state.cancel(edit tx, window, id, 1000)
   expect account_in(read_notices(edit state, window), id)
     == ["/home/d/a canceled", "/home/d canceled"]
+}
+
+test "otherwise it keeps its place, and ends as canceled in its turn, even after an abort" {
+  var state = State(tree_of("/home/d/ /home/d/a=1")), tx = Tx.for_test()
+  window = state.open_window()
+  first = state.order(window, :copy_into(at("/usb")), "d")
+  id = state.order(window, each(Action.move_into(at("/usb")), Action.discard), "d")
+  state.cancel(edit tx, window, id, each(0, 1))
+  expect state.operations() == [first, id] and not state.has_notices(window)
+
+  state.advance(edit tx, first, 10, plenty)
+  if each(true, false) { state.abort(edit tx, id) }
+  state.tick(10)
+  notices = read_notices(edit state, window)
+  expect account_in(notices, id) == ["/home/d/a canceled", "/home/d canceled"]
+  expect notices[notices.size - 1].value is :ended(ended) and ended.ending is :canceled
+  expect layout_of(state.tree) == "/home/d/ /home/d/a=1 /usb/d/ /usb/d/a=1"
 }
 
 test "a step that panics ends only its own operation, which frees its room" {

@@ -23,7 +23,7 @@ fn a_window_that_leaves_gives_up_its_turn(port: net.Port) {
   next.expect_account("discarded", 1)
 }
 
-// Only one that's still waiting for its turn needs room for its whole account.
+// It keeps its place, since there's no room for its whole account.
 fn a_cancel_that_does_not_fit_keeps_the_window(port: net.Port) {
   var window = Window(port)
   start_a_move_that_asks(edit window, 8000)
@@ -31,8 +31,7 @@ fn a_cancel_that_does_not_fit_keeps_the_window(port: net.Port) {
   window.expect_line(`"waits_for":[1]`)
   _ = fill_memory(edit window, "/c/filler")
 
-  window.send(`{"call":"cancel","operation":2}`)
-  window.expect_line("server_full")
+  window.expect_ok(`{"call":"cancel","operation":2}`)
   window.send(`{"call":"list","path":"/b"}`)
   window.expect_line(`"name":"big"`)
 }
