@@ -1,13 +1,15 @@
 // However the tree filled the built server's memory, there's still room to make room.
 import net
 import tasks
-import ./client { Window, discard, empty_trash, make_file, make_folder, purge, trash }
+import ./client {
+  Window, carry, discard, empty_trash, make_file, make_folder, purge, rename, trash,
+}
 import ./report { read_report }
-import ./scarce { padded, with_server }
+import ./scarce { make_files, padded, with_server }
 
 const volumes: List<Text> = ["home", "usb"]
 
-type Filling = folders | files
+type Filling = folders | files | copies | longer_paths
 
 // Makes calls until one gets `server_full`.
 fn call_until_full(edit window: Window, call: fn(Int) -> Text) {
@@ -25,17 +27,46 @@ fn call_until_full(edit window: Window, call: fn(Int) -> Text) {
 
 // These fill one volume, and then the next.
 fn place(number: Int, name_size: Size) -> Text {
-  "/{volumes[number / 100_000]}/{padded(number, name_size)}"
+  "/{volumes[number / 99_999]}/{padded(number, name_size)}"
 }
 
-// Returns the name of something small in /home.
-fn fill(edit window: Window, filling: Filling) -> Text {
+// Copies a folder until that's refused or aborted.
+fn copy_until_full(edit window: Window) {
+  make_files(edit window, "/home/original", 4000, 1)
+  for number in 0..46 {
+    folder = "/{volumes[number % 2]}/{number}"
+    window.send(make_folder(folder))
+    if window.receive().contains("server_full") { return }
+    window.send(carry("copy", "/home", ["original"], folder))
+    if window.receive().contains("server_full") { return }
+    if read_report(edit window).ending == "aborted" { return }
+  }
+
+  panic("the memory never filled")
+}
+
+// Each rename lengthens many paths at once.
+fn rename_until_full(edit window: Window) {
+  call_until_full(edit window, number => {
+    folder = place(number / 2000 * 2000, 1)
+    match number % 2000 {
+      0 => make_folder(folder)
+      1999 => rename(folder, padded(number, 255))
+      else => make_file("{folder}/{number}", 0)
+    }
+  })
+}
+
+fn fill(edit window: Window, filling: Filling) {
   match filling {
     :folders => call_until_full(edit window, number => make_folder(place(number, 1)))
     :files => call_until_full(edit window, number => make_file(place(number, 16), 0))
+    :copies => copy_until_full(edit window)
+    :longer_paths => rename_until_full(edit window)
   }
 
-  padded(0, if filling is :files { 16 } else { 1 })
+  // Small things may fit where a large one didn't.
+  call_until_full(edit window, number => make_file("/usb/last {number}", 0))
 }
 
 fn expect_finished(edit window: Window, call: Str) {
@@ -49,20 +80,28 @@ fn run(port: net.Port, filling: Filling) {
   var window = Window(port)
   window.expect_ok(make_file("/usb/t", 0))
   expect_finished(edit window, trash("/usb", ["t"]))
-  name = fill(edit window, filling)
+  window.expect_ok(make_folder("/home/small"))
+  fill(edit window, filling)
 
   var newcomer = Window(port)
   newcomer.send(`{"call":"volumes"}`)
   newcomer.expect_line(`"reply":"volumes"`)
-  for call in [discard("/home", [name]), purge(1, ["t"]), empty_trash("usb")] {
+  for call in [discard("/home", ["small"]), purge(1, ["t"]), empty_trash("usb")] {
     expect_finished(edit window, call)
   }
 }
 
+// Whether a table's growth overshoots depends on where it falls, so this tries many limits.
+const limits: List<Setting> = [
+  "16M", "17M", "18M", "19M", "20M", "22M", "24M", "26M", "29M", "32M", "35M", "36M",
+]
+
 fn main() {
   with_server("64M", volumes, port => run(port, :folders))
-  with_server("32M", volumes, port => run(port, :files))
-
-  // The scripts' build has larger rows than a release, so its tables overshoot at other limits.
-  for filling in Filling.all { with_server("35M", volumes, port => run(port, filling)) }
+  tasks.each_index(Filling.all.size, lane => {
+    for limit in limits {
+      Log.line("{limit}, full of {Filling.all[lane].name}")
+      with_server(limit, volumes, lane, port => run(port, Filling.all[lane]))
+    }
+  })
 }
