@@ -19,6 +19,7 @@ None.
 13. A refused rename changes nothing.
 14. I can always cancel my operation until it has ended, however full the server is, and however far behind my window reads.
 15. No rename makes an accepted operation act on something that I never chose.
+16. Filling the tree never stops me from making room: I can connect and discard, and the discard finishes.
 
 ## Other rules
 - A discard is for good, and so is a replacement. Neither uses the trash.
@@ -46,7 +47,7 @@ None.
 - Canceling one that still waits for its turn ends it at once, if its whole account fits in memory. Otherwise it goes on waiting like any other, and sends `started`, its account and `canceled` when its turn comes.
 - An operation whose step panics ends as `aborted`, and its account lists what it hadn't reached as `canceled`. So does a copy or a move that runs out of memory, which may be before its first file. It needs room for a whole folder's names when it opens one, and for all of a folder that it moves within a volume, replaces, skips or fails on.
 - A discard is never aborted for want of memory. It finishes whatever its size and depth, even on a full server.
-- Once 70% of the memory limit is in use, the tree stops growing: making, copying and moving are refused as `server_full`, and a copy or move that was already accepted is aborted when it next adds anything. Discards are still taken, until waiting orders or open questions have filled 75%.
+- Once 70% of the memory limit is in use, the tree stops growing: making, copying and moving are refused as `server_full`, and a copy or move that was already accepted is aborted when it next adds anything. It stops sooner if its next growth might pass 74%, which happens with very many small things. Discards and new windows are still taken, until waiting orders or open questions have filled 75%.
 - A call that runs out of memory is refused as `server_full` and changes nothing. But such an answer gets `ok`, and its operation is aborted. A disconnect writes no accounts, and is tried again each second if it too runs out.
 - A full server needn't keep room for the largest call. With 64 MB it may refuse a discard or a purge of 1 MiB as `server_full`, so name the folder or send two.
 - A shutdown sends no accounts, since the tree goes with it.

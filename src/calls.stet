@@ -1,7 +1,6 @@
 // Carries out one call, and returns its reply.
 import shared_state
 import tasks
-import server/config
 import ./memory
 import ./order { Order }
 import ./path { Name, TreePath }
@@ -142,21 +141,21 @@ fn list_trash(tree: Tree, page: protocol.ListTrash) -> TrashListing {
 }
 
 fn create(place: TreePath, entry: Entry) -> Reply fails Refusal {
-  if not config.has_memory_for_growth() { fail Refusal.server_full }
-  shared_state.change(Shared, (state, _) => state.create(place, entry))
+  memory.check_not_full()
+  memory.change_tree((state, _) => state.create(place, entry))
   :ok
 }
 
 fn rename(place: TreePath, name: Name) -> Reply fails Refusal {
-  if not config.has_memory_for_growth() { fail Refusal.server_full }
-  shared_state.change(Shared, (state, _) => state.rename(place, name))
+  memory.check_not_full()
+  memory.change_tree((state, _) => state.rename(place, name))
   :ok
 }
 
 // A full server still takes discards, which are the only way to get memory back.
 fn submit_carry(window: WindowId, order_for: pure fn(State) -> Order fails Refusal) -> Reply
     fails Refusal {
-  if not config.has_memory_for_growth() { fail Refusal.server_full }
+  memory.check_not_full()
   submit(window, order_for)
 }
 

@@ -3,8 +3,12 @@
 // needs no new row to end, which leaves it the room between the two.
 import runtime
 import serving
+import shared_state { Tx }
 import tasks
 import server/config
+import ./refusal { Refusal }
+import ./state { Shared, State }
+import ./tree
 
 // Returns how many more bytes one task may take. That shrinks as memory fills, but never to
 // nothing.
@@ -20,6 +24,29 @@ pub fn account_room() -> Int { spare() / 16 }
 
 // Like `account_room`, for an account that's written all at once. It's held twice meanwhile.
 pub fn withdrawal_room() -> Int { max(room_below(75) / 2, account_room()) }
+
+// Returns how many more bytes the tree may take. It stops growing at 70%, and its last growth has
+// to stay short of 75%, or there'd be no room for a new window or a discard.
+fn tree_room() -> Int {
+  if config.has_memory_for_growth() { room_below(74) } else { 0 }
+}
+
+// Fails if the tree couldn't take even one more file.
+pub fn check_not_full() fails Refusal {
+  needed = shared_state.read(Shared, state => state.tree.memory_to_add(tree.max_entry_memory))
+  if needed > tree_room() { fail Refusal.server_full }
+}
+
+// Makes a change that may add to the tree, unless what it adds wouldn't fit.
+pub fn change_tree(change: pure fn(edit State, edit Tx) fails Refusal) fails Refusal {
+  room = tree_room()
+  shared_state.change(Shared, (state, tx) => {
+    before = state.tree.bytes_added
+    change(edit state, edit tx)
+    added = state.tree.bytes_added - before
+    if added > 0 and state.tree.memory_to_add(added) > room { fail Refusal.server_full }
+  })
+}
 
 // Returns how far long-lived memory is below this percentage of the limit.
 fn room_below(percent: Int) -> Int {

@@ -33,7 +33,7 @@ pub type Tree {
   children: Table<TreePath, NameSet> = Table(),
   pub readonly batches: Table<BatchId, Frozen<Batch>> = Table(),  // those that have items
   trash_totals: Table<TreePath, Tally> = Table(),  // for each item, and each volume's shelf
-  pub readonly entries_added: Int = 0,  // This counts every one that was ever put in a folder.
+  pub readonly bytes_added: Int = 0,  // roughly the memory of all that was ever put in a folder
 }
   // `children` has a row for each folder and shelf, which lists what's there and nothing else.
   claim every place: TreePath {
@@ -313,6 +313,27 @@ pub spec fn Tree.bytes_at(self, places: [TreePath]) -> Int {
   places.sum(place => if @get(place) is some(:file(size, _)) { size } else { 0 })
 }
 
+// ## Memory
+// These sizes were measured, and test/lockout.stet checks that they're enough.
+
+pub const max_entry_memory = 4096
+
+fn memory_for(place: TreePath, entry: Entry) -> Int {
+  text_size = place.size() + place.name().size
+  match entry {
+    :file(_, content) => 256 + text_size + content.size
+    :folder => 512 + 2 * text_size
+  }
+}
+
+// Returns the memory that it can take to add entries of this many bytes. That may be far more,
+// since a table grows by many rows at once.
+pub fn Tree.memory_to_add(self, bytes: Int) -> Int {
+  rows = @entries.size() + @children.size() + @batches.size() + @trash_totals.size()
+  names_in_one_folder = min(@entries.size(), volume.max_entries)
+  bytes + 28 * rows + 12 * names_in_one_folder
+}
+
 // ## Changing
 
 pub fn Tree.create(edit self, place: TreePath, entry: Entry) fails Refusal {
@@ -375,7 +396,7 @@ fn Tree.link(edit self, place: TreePath, entry: Entry) {
   claim @get(place) == entry and not (old self).has(place)
   claim every other: TreePath { other == place or @get(other) == (old self).get(other) }
 
-  @entries_added += 1
+  @bytes_added += memory_for(place, entry)
   @entries.put(place, entry)
   @children.at_to_edit(place.parent()).put(place.name(), ())
   if entry is :folder { @children.put(place, Table()) }

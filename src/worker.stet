@@ -1,7 +1,6 @@
 // Drives the operations. In each tick, every one takes a step, so they all run at once.
 import shared_state
 import tasks
-import server/config
 import ./memory
 import ./refusal { Refusal }
 import ./state { Shared, State, WindowId }
@@ -55,13 +54,8 @@ fn advance(id: OperationId, byte_limit: Size, is_new_tick: Bool) -> Bool {
 
 // The tree stops growing where it does for a call, which leaves memory for accounts and discards.
 fn take_step(id: OperationId, byte_limit: Size, is_new_tick: Bool) fails Refusal {
-  may_grow = config.has_memory_for_growth()
   room = memory.account_room()
-  shared_state.change(Shared, (state, tx) => {
-    entries_before = state.tree.entries_added
-    state.advance(edit tx, id, byte_limit, room, is_new_tick)
-    if state.tree.entries_added > entries_before and not may_grow { fail Refusal.server_full }
-  })
+  memory.change_tree((state, tx) => state.advance(edit tx, id, byte_limit, room, is_new_tick))
 }
 
 fn abort(id: OperationId) {
