@@ -96,12 +96,16 @@ const limits: List<Setting> = [
   "16M", "17M", "18M", "19M", "20M", "22M", "24M", "26M", "29M", "32M", "35M", "36M",
 ]
 
+const lanes = 4
+
 fn main() {
   with_server("64M", volumes, port => run(port, :folders))
-  tasks.each_index(Filling.all.size, lane => {
-    for limit in limits {
-      Log.line("{limit}, full of {Filling.all[lane].name}")
-      with_server(limit, volumes, lane, port => run(port, Filling.all[lane]))
+  tasks.each_index(lanes, lane => {
+    for index in lane..limits.size by lanes {
+      for filling in Filling.all {
+        Log.line("{limits[index]}, full of {filling.name}")
+        with_server(limits[index], volumes, lane, port => run(port, filling))
+      }
     }
   })
 }
