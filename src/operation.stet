@@ -156,7 +156,7 @@ pub fn Operation.visit_tables(edit self, edit visitor: Visitor) {
 
 // Counts the work, and changes nothing yet.
 pub fn Operation.new(order: Frozen<Order>, tree: Tree, room: Int) -> Operation {
-  claim result.is_new(order, tree) and result.fits(tree)
+  claim result.is_new(order, tree) and result.fits(tree) and not result.is_stopped()
 
   var operation = Operation.without_jobs(order, tree, room)
   into = order.action.destination() else return operation
@@ -183,7 +183,7 @@ pub fn Operation.new(order: Frozen<Order>, tree: Tree, room: Int) -> Operation {
 // Like `new`, for one that's about to be stopped. It takes no memory for each of the order's names.
 pub fn Operation.without_jobs(order: Frozen<Order>, tree: Tree, room: Int = 0) -> Operation {
   claim result.is_new(order, tree) and result.fits(tree) and result.is_sweeping
-  claim result.walk.is_over() and result.ledger.is_idle()
+  claim result.walk.is_over() and result.ledger.is_idle() and not result.is_stopped()
   claim every place: TreePath { not result.account.by_path.has(place) }
 
   operation = Operation {
@@ -202,13 +202,21 @@ pub spec fn Operation.is_new(self, order: Frozen<Order>, tree: Tree) -> Bool {
     and @consent.is_empty()
     and identical(@ledger.order, order.value)
     and identical(@ledger.found, tree)
-    and @ending is :finished
     and @in_hand is none
     and @underway is none
     and @opened.items.size == 0
 }
 
-// Returns one that was canceled before its turn, if its whole account fits in `room` bytes.
+// Like `new`, for one that was canceled before its turn.
+pub fn Operation.canceled(order: Frozen<Order>, tree: Tree, room: Int) -> Operation {
+  claim result.is_new(order, tree) and result.fits(tree) and result.is_stopped()
+
+  var operation = Operation.without_jobs(order, tree, room)
+  operation.ending = :canceled
+  operation
+}
+
+// Returns a canceled one with its whole account, if that fits in `room` bytes.
 pub fn Operation.withdrawn(order: Frozen<Order>, tree: Tree, room: Int) -> Operation? {
   claim if result is some(operation) {
     operation.has_full_account(tree) and identical(operation.ledger.order, order.value)
@@ -216,8 +224,7 @@ pub fn Operation.withdrawn(order: Frozen<Order>, tree: Tree, room: Int) -> Opera
 
   if room <= 0 { return none }
 
-  var operation = Operation.without_jobs(order, tree, room)
-  operation.ending = :canceled
+  var operation = Operation.canceled(order, tree, room)
   while operation.has_places_left() {
     if operation.account.unsent_bytes >= room { return none }
     operation.leave_place(tree, room)

@@ -356,7 +356,7 @@ fn State.is_partly_busy(self, top: TreePath) -> Bool {
     every id: OperationId { not (place.is_in(top) and @has_named(id, place)) }
   }
 
-  @submissions.any((_, each) => each.order.names_part_of(top)) or @is_busy(top)
+  @operations().any(id => @submissions.at(id).order.names_part_of(top)) or @is_busy(top)
 }
 
 fn State.running_operations(self) -> List<OperationId> {
@@ -450,7 +450,13 @@ pub fn State.check_owner(self, window: WindowId, id: OperationId) fails Refusal 
 pub fn State.has_operations(self) -> Bool { not @submissions.is_empty() }
 
 // Returns the operations that haven't ended, oldest first.
-pub fn State.operations(self) -> List<OperationId> { @submissions.keys().sorted() }
+pub fn State.operations(self) -> List<OperationId> {
+  claim every id: OperationId {
+    if @submissions.has(id) { result.has(id) }
+  }
+
+  @submissions.keys().sorted()
+}
 
 // Returns the oldest of a window's operations that can sweep without waiting for a tick.
 pub fn State.next_to_sweep(self, window: WindowId) -> OperationId? {
@@ -542,11 +548,7 @@ pub fn State.advance(
   if @outboxes.at(window).is_paused { return }
   if @submissions.at(id).operation is none {
     if not @turns.is_due(id) or @is_behind(window) { return }
-    if @submissions.at(id).is_canceled {
-      @stop(edit tx, id, :canceled)
-    } else {
-      @start(edit tx, id, Operation(@submissions.at(id).order, @tree, room))
-    }
+    @start(edit tx, id, @submissions.at(id).new_operation(@tree, room))
   }
 
   // The prover needs a long search without this.
@@ -561,6 +563,12 @@ pub fn State.advance(
   if is_finished { return @finish(edit tx, id) }
   @send_new_lines(edit tx, id)
   @ask_new_question(edit tx, id)
+}
+
+fn Submission.new_operation(self, tree: Tree, room: Int) -> Operation {
+  claim result.is_new(@order, tree) and result.fits(tree) and result.is_stopped() == @is_canceled
+
+  if @is_canceled { Operation.canceled(@order, tree, room) } else { Operation(@order, tree, room) }
 }
 
 spec fn Submission.may_take(self, place: TreePath, file: Entry, tree: Tree) -> Bool {

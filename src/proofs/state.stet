@@ -13,6 +13,7 @@ spec fn State.has_only_told(self, earlier: State, id: OperationId) -> Bool {
     and @has_same_others(earlier, id)
     and @keeps_unsent_lines(earlier)
     and identical(@submissions.get(id)?.operation, earlier.submissions.get(id)?.operation)
+    and @is_stopped(id) == earlier.is_stopped(id)
 }
 
 spec fn Submission.is_like(self, earlier: Submission) -> Bool {
