@@ -329,6 +329,16 @@ test "a cancel isn't too late behind more replies than the server will keep" wit
   })
 }
 
+test "half of a cancel doesn't pause anything" with scenarios {
+  with_server(() => {
+    make_file("/home/big", 400)
+    _ = send_until("a", move_big, "progress")
+    _ = write_bytes("a", `{"call":"cancel",`, 0s)
+    scenarios.wait(5s)
+    expect names_in("/usb") == ["big"]
+  })
+}
+
 test "a window that reads nothing for a minute is disconnected, but not one that reads slowly"
     with scenarios {
   with_server(() => {

@@ -31,9 +31,11 @@ pub fn Pause.review(edit self, connection: Connection, line: [u8]) {
   if @bytes_heard is none and now - @checked_at < check_interval { return }
 
   @checked_at = now
+  input = connection.buffered()
+  whole_lines = input[..input.find_last('\n') else 0]
   may_be_canceling = Net.peek(connection.socket) is :has_input
     or may_have_cancel(line)
-    or may_have_cancel(connection.buffered())
+    or may_have_cancel(whole_lines)
   @set(if may_be_canceling { (@bytes_heard else 0) + line.size } else { none })
 }
 

@@ -117,8 +117,7 @@ pub fn run(window: WindowId, socket: net.ConnId) fails EndReason {
       :not_yet => {
         outbox_changed_for(window).wake_all()
 
-        // A shutdown cancels an idle connection, but that's no failure to send. `close` will
-        // follow.
+        // A shutdown cancels an idle connection, which still has to be told goodbye.
         _ = tasks.uncanceled(forever, () => message_added.derive(Int(window)).wait())
       }
       :done => return

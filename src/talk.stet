@@ -87,7 +87,7 @@ fn hear_calls(edit connection: listener.Connection, window: WindowId) {
       continue
     }
 
-    // So a window that doesn't read can't pile up more work.
+    // A window that doesn't read mustn't pile up replies without end.
     if not sender.has_room_for_a_reply() {
       pause.begin()
       sender.wait_for_room(window)

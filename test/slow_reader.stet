@@ -57,10 +57,31 @@ fn a_window_that_does_not_read_starts_nothing(port: net.Port) {
   window.expect_account("discarded", 99_002)
 }
 
+// There's always another call waiting, which might be a cancel.
+fn a_window_that_never_stops_calling_sees_its_copy_end(port: net.Port) {
+  var window = Window(port), has_ended = false
+  window.expect_ok(make_file("/home/film", 200_000_000))
+  window.send(carry("copy", "/home", ["film"], "/usb"))
+  calls = List.filled(500, cancel(99).pad_end(100)).join("\n")
+  window.send_now(calls)
+  began = Clock.monotonic()
+  while not has_ended {
+    if Clock.monotonic() - began > 1m { panic("the copy took over a minute") }
+    window.send_now(calls)
+    var replies = 0
+    while replies < 500 {
+      line = window.receive()
+      if line.starts_with(`{"reply"`) { replies += 1 }
+      if line.contains(`"ending":"finished"`) { has_ended = true }
+    }
+  }
+}
+
 fn main() {
-  tasks.each_index(3, lane => with_server("1G", ["home", "usb"], lane, port => match lane {
+  tasks.each_index(4, lane => with_server("1G", ["home", "usb"], lane, port => match lane {
     0 => a_slow_reader_cancels_a_waiting_discard(port)
     1 => a_slow_reader_cancels_a_running_discard(port)
-    else => a_window_that_does_not_read_starts_nothing(port)
+    2 => a_window_that_does_not_read_starts_nothing(port)
+    else => a_window_that_never_stops_calling_sees_its_copy_end(port)
   }))
 }
