@@ -1,7 +1,7 @@
 # Notes
 
 ## Open questions
-None.
+- **Should a cancel still be in time behind more than 8 MiB of its window's other calls?** Calls are carried out in order, so a window's operations pause while a cancel may be among its unheard calls. If it never stopped calling, they'd never end (rule 8). So a pause gives way after 8 MiB of calls, and a cancel behind more than that can be late (rule 14).
 
 ## Rules that must always hold
 1. A move never removes my source before its copy is complete.
@@ -29,7 +29,7 @@ None.
 - Questions don't time out, so an unanswered one holds up overlapping operations until its window answers, cancels or disconnects.
 - Windows have no quotas, beyond README.md's limits. One can slow the others, or fill the memory.
 - An operation holds its sources, its whole destination folder, and everything below them. Two that hold the same place overlap, even if both only read it, and they run in the order that they were accepted.
-- Making a file or folder in a place that a running operation holds is refused as `busy`. Listing always works.
+- Making a file or folder in a place that a running operation holds is refused as `busy`. Listing is never `busy`.
 - Sources and the destination are looked up when the operation's turn comes, so it can follow one that makes them. If it's canceled while it waits, its account describes the tree as it is when that's written.
 - A folder can't be copied inside itself either, and nothing can be moved into the folder that it's already in. Volumes can't be copied, moved or discarded as a whole.
 - A file that doesn't fit fails by itself, and the rest carry on. Room that other copies have reserved counts as taken.
