@@ -87,9 +87,10 @@ fn take_answer(window: WindowId, answer: Answer) -> Reply fails Refusal {
     shared_state.change(Shared, (state, tx) => state.answer(edit tx, window, answer))
     :ok
   }) catch :server_full {
+    room = memory.account_room()
     shared_state.change(Shared, (state, tx) => {
       state.check_owner(window, answer.operation)
-      state.abort(edit tx, answer.operation)
+      state.abort(edit tx, answer.operation, room)
     })
 
     :ok

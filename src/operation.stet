@@ -181,7 +181,7 @@ pub fn Operation.new(order: Frozen<Order>, tree: Tree, room: Int) -> Operation {
 }
 
 // Like `new`, for one that's about to be stopped. It takes no memory for each of the order's names.
-pub fn Operation.without_jobs(order: Frozen<Order>, tree: Tree, room: Int = 0) -> Operation {
+pub fn Operation.without_jobs(order: Frozen<Order>, tree: Tree, room: Int) -> Operation {
   claim result.is_new(order, tree) and result.fits(tree) and result.is_sweeping
   claim result.walk.is_over() and result.ledger.is_idle() and not result.is_stopped()
   claim every place: TreePath { not result.account.by_path.has(place) }

@@ -486,7 +486,7 @@ fn Desktop.cancel_or_abort(edit self, id: Int) {
   if ending is :canceled {
     @state.cancel(edit tx, operation.window, id, room)
   } else {
-    @state.abort(edit tx, id)
+    @state.abort(edit tx, id, 0)
   }
 
   // One that was waiting ends at once if there's room. Any other keeps its place or its turn.

@@ -429,7 +429,7 @@ pub fn State.cancel(edit self, edit tx: Tx, window: WindowId, id: OperationId, r
   }
 
   @check_owner(window, id)
-  if @turns.is_due(id) { return @stop(edit tx, id, :canceled) }
+  if @turns.is_due(id) { return @stop(edit tx, id, :canceled, room) }
 
   // Others may be changing its sources, so its account can't be written a part at a time.
   room_left = room - @outboxes.at(window).account_bytes
@@ -616,22 +616,22 @@ fn State.take_step(
 }
 
 // Stops an operation whose step couldn't be taken, if it's still there and its turn has come.
-pub fn State.abort(edit self, edit tx: Tx, id: OperationId) {
+pub fn State.abort(edit self, edit tx: Tx, id: OperationId, room: Int) {
   claim @has_same_others(old self, id)
   claim if (old @turns).has_turn(id) { @is_stopped(id) } else { identical(self, old self) }
 
   if not @submissions.has(id) or not @turns.is_due(id) { return }
-  @stop(edit tx, id, if @submissions.at(id).is_canceled { :canceled } else { :aborted })
+  @stop(edit tx, id, if @submissions.at(id).is_canceled { :canceled } else { :aborted }, room)
 }
 
 // Stops an operation early. It keeps its turn while its later steps send the rest of its account.
-fn State.stop(edit self, edit tx: Tx, id: OperationId, ending: Ending) {
+fn State.stop(edit self, edit tx: Tx, id: OperationId, ending: Ending, room: Int) {
   proved require @turns.has_turn(id) and ending is not :finished
   claim has_same_files(@tree, old @tree) and @has_same_others(old self, id)
   claim @keeps_unsent_lines(old self) and @is_stopped(id)
 
   if @submissions.at(id).operation is none {
-    @start(edit tx, id, Operation.without_jobs(@submissions.at(id).order, @tree))
+    @start(edit tx, id, Operation.without_jobs(@submissions.at(id).order, @tree, room))
   }
 
   spec started = self

@@ -111,7 +111,7 @@ test "an aborted operation accounts for the files that it hadn't reached" {
   if has_started { state.tick(10) }
 
   var tx = Tx.for_test()
-  state.abort(edit tx, id)
+  state.abort(edit tx, id, 0)
   state.tick(10)
   expect account_in(read_notices(edit state, window), id).sorted() == [
     if has_started { "/home/d partly_moved" } else { "/home/d canceled" },
@@ -157,7 +157,7 @@ test "otherwise it keeps its place, and ends as canceled in its turn, even after
   expect state.operations() == [first, id] and not state.has_notices(window)
 
   state.advance(edit tx, first, 10, plenty)
-  if each(true, false) { state.abort(edit tx, id) }
+  if each(true, false) { state.abort(edit tx, id, 0) }
   state.tick(10)
   notices = read_notices(edit state, window)
   expect account_in(notices, id) == ["/home/d/a canceled", "/home/d canceled"]
@@ -231,7 +231,7 @@ fn memory_to_leave(line_size: Int, ending: Ending) -> Int {
   var draft = copy state
   before = Sim.bytes_allocated()
   if ending is :canceled { draft.cancel(edit tx, window, id, plenty) }
-  if ending is :aborted { draft.abort(edit tx, id) }
+  if ending is :aborted { draft.abort(edit tx, id, 0) }
   draft.advance(edit tx, id, 0, plenty)
   used = Sim.bytes_allocated() - before
   expect draft.operations() == state.operations()[1..]

@@ -163,9 +163,15 @@ fn list_names(names: NameSet) -> List<Name> {
   names.keys()
 }
 
-// Returns a folder's next names from `first` on, in order, and where the rest of them begin. Each
-// call reads the whole folder, so it returns a 64th of that, and up to `extra` more.
-pub fn Tree.names_from(self, folder: TreePath, first: Str, extra: Int) -> (List<Name>, Text?) {
+// Returns a folder's next names from `first` on, in order, and where the rest of them begin. The
+// caller has `room` bytes, for these and the `held` names that it already has.
+pub fn Tree.names_from(
+  self,
+  folder: TreePath,
+  first: Str,
+  room: Int,
+  held: Int,
+) -> (List<Name>, Text?) {
   claim every name: Name {
     result.0.has(name) == (lists(@children, folder, name) and is_between(name, first, result.1))
   }
@@ -177,7 +183,7 @@ pub fn Tree.names_from(self, folder: TreePath, first: Str, extra: Int) -> (List<
   claim if result.1 is some(end) { end >= first }
 
   names = @children.get(folder) else return ([], none)
-  rest = end_of_batch(names, first, 1 + names.size() / 64 + extra.clamp(0, max_extra_names))
+  rest = end_of_batch(names, first, batch_size(names.size(), room, held))
   var batch = names_between(names, first, rest)
   batch.sort()
   (batch, rest)
@@ -202,6 +208,13 @@ fn is_between(name: Str, first: Str, end: Text?) -> Bool {
 
 // Every step copies the batch that a walk is holding, so a larger one would be no faster.
 const max_extra_names = 8192
+
+// Each batch reads the whole folder, so it's a 64th of that unless memory is very short. Any more
+// names get far more room than they take, since the memory may fill up while they're held.
+fn batch_size(folder_size: Size, room: Int, held: Int) -> Size {
+  share = (room / 64 - held).clamp(folder_size / 256, folder_size / 64)
+  1 + share + (room / 8192 - held).clamp(0, max_extra_names)
+}
 
 // Returns a text just past the lowest `count` names from `first` on, unless those are the last. It
 // holds twice that many at most.

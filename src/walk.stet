@@ -4,9 +4,6 @@
 import ./path { Name, TreePath }
 import ./tree { Tree }
 
-// This is far more than a name takes, since the memory may fill up while a walk is holding it.
-const room_per_name = 8192
-
 // A folder that the walk is inside.
 type Level {
   folder: ProofOnly<TreePath>,
@@ -130,8 +127,8 @@ fn Walk.take_child(edit self, tree: Tree, room: Int) -> TreePath? {
   }
 
   // The levels share the room, however many there are.
-  extra = room / room_per_name - @levels.sum(level => level.batch.size)
-  name = try @levels[@levels.size - 1].take_name(tree, @innermost, extra)
+  held = @levels.sum(level => level.batch.size)
+  name = try @levels[@levels.size - 1].take_name(tree, @innermost, room, held)
   @innermost.join(name)
 }
 
@@ -159,7 +156,7 @@ fn Walk.leave(edit self) -> TreePath {
 
 spec fn Level.is_used_up(self) -> Bool { @batch.is_empty() and @rest is none }
 
-fn Level.take_name(edit self, tree: Tree, folder: TreePath, extra: Int) -> Name? {
+fn Level.take_name(edit self, tree: Tree, folder: TreePath, room: Int, held: Int) -> Name? {
   claim @folder == old @folder and @has_passed_only(old self, tree, folder, result)
   claim match result {
     some(name) => (old self).awaits(name) and not @awaits(name)
@@ -169,7 +166,7 @@ fn Level.take_name(edit self, tree: Tree, folder: TreePath, extra: Int) -> Name?
   while @batch.is_empty() {
     invariant @folder == old @folder and @has_passed_only(old self, tree, folder, none)
 
-    (batch, rest) = tree.names_from(folder, try @rest, extra)
+    (batch, rest) = tree.names_from(folder, try @rest, room, held)
     self = Level { folder: @folder, batch, rest }
     @batch.reverse()
   }

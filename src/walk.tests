@@ -51,3 +51,10 @@ test "a walk holds little of a folder, whatever its shape" {
 
   expect places.size == 1 + depth * (1 + width)
 }
+
+test "with no room, a walk holds even less" {
+  var tree = tree_of("/home/d/"), walk = Walk.through(at("/home/d"))
+  for i in 0..1024 { tree.create(at("/home/d/{i}"), :file(0, "")) }
+  _ = walk.next(tree, 0)
+  expect walk.levels[0].batch.size == 1024 / 256
+}

@@ -60,7 +60,8 @@ fn take_step(id: OperationId, byte_limit: Size, is_new_tick: Bool) fails Refusal
 
 fn abort(id: OperationId) {
   tasks.isolated(() => {
-    shared_state.change(Shared, (state, tx) => state.abort(edit tx, id))
+    room = memory.account_room()
+    shared_state.change(Shared, (state, tx) => state.abort(edit tx, id, room))
   }) catch stop {
     Log.line("operation {id} couldn't be aborted, so its step will be tried again: {stop}")
   }
