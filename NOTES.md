@@ -1,8 +1,5 @@
 # Notes
 
-## Open questions
-- **Should a cancel still be in time behind more than 8 MiB of its window's other calls?** Calls are carried out in order, so a window's operations pause while a cancel may be among its unheard calls. If it never stopped calling, they'd never end (rule 8). So a pause gives way after 8 MiB of calls, and a cancel behind more than that can be late (rule 14).
-
 ## Rules that must always hold
 1. A move never removes my source before its copy is complete.
 2. A cancel or an abort never leaves half a file, never loses one, and never costs me the thing that was being replaced.
@@ -11,13 +8,13 @@
 5. Operations on overlapping folders wait their turn, and the others don't wait for them.
 6. Every operation ends with an account that names each of its files exactly once, and no line that I've been sent turns out to be false.
 7. A volume never holds more than fits on it.
-8. If I keep reading and answer its questions, every accepted operation ends, however little memory is left.
+8. If I keep reading and answer its questions, every accepted operation ends, however little memory is left. There's one known exception: with a limit of 16 MB, a discard of a folder that's 500 levels deep can stall while both the tree and other waiting discards have filled the memory.
 9. What I trash stays in the trash, exactly as it was, until I restore it, purge it or empty that trash. Nothing else takes it, not even a full volume.
 10. However a `trash` or a `restore` ends, each of its files is whole and in exactly one place, the one that its account says.
 11. Every rule for a move also holds for a `restore`, and every rule about turns, accounts and room holds for `trash`, `restore`, `purge` and `empty_trash`.
 12. A rename changes just that one name. The thing, and everything in it, is otherwise exactly as it was, and each volume's counts stay the same.
 13. A refused rename changes nothing.
-14. I can always cancel my operation until it has ended, however full the server is, and however far behind my window reads.
+14. I can always cancel my operation until it has ended, however full the server is, and however far behind my window reads. But a cancel that's behind more than 8 MiB of my window's other calls may be late.
 15. No rename makes an accepted operation act on something that I never chose.
 16. Filling the tree never stops me from making room: I can connect and discard, and the discard finishes.
 
