@@ -1,4 +1,4 @@
-// What the scripts share: a window on a real socket, and the calls that it makes.
+// What the scripts share: a window on a real socket.
 import json
 import net
 import server/listener
@@ -57,45 +57,4 @@ pub fn Window.expect_account(edit self, outcome: Str, count: Int) {
     page = json.parse(line)
     for item in page.at("items").items() { paths.add(item.at("path").text()) }
   }
-}
-
-pub fn carry(call: Str, from: Str, names: [Text], into: Str) -> Text {
-  json.object().put("call", call).put("from", from).put("names", names).put("into", into).finish()
-}
-
-pub fn discard(from: Str, names: [Text]) -> Text {
-  json.object().put("call", "discard").put("from", from).put("names", names).finish()
-}
-
-pub fn trash(from: Str, names: [Text]) -> Text {
-  json.object().put("call", "trash").put("from", from).put("names", names).finish()
-}
-
-pub fn restore(batch: Int, names: [Text], into: Text? = none) -> Text {
-  call = json.object().put("call", "restore").put("batch", batch).put("names", names)
-  call.put("into", into).finish()
-}
-
-pub fn purge(batch: Int, names: [Text]) -> Text {
-  json.object().put("call", "purge").put("batch", batch).put("names", names).finish()
-}
-
-pub fn empty_trash(volume: Str) -> Text {
-  json.object().put("call", "empty_trash").put("volume", volume).finish()
-}
-
-pub fn cancel(operation: Int) -> Text {
-  json.object().put("call", "cancel").put("operation", operation).finish()
-}
-
-pub fn make_file(path: Str, size: Int) -> Text {
-  json.object().put("call", "make_file").put("path", path).put("size", size).finish()
-}
-
-pub fn make_folder(path: Str) -> Text {
-  json.object().put("call", "make_folder").put("path", path).finish()
-}
-
-pub fn rename(path: Str, name: Str) -> Text {
-  json.object().put("call", "rename").put("path", path).put("name", name).finish()
 }

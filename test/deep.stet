@@ -1,8 +1,9 @@
 // Runs operations on very deep folders, on the built server with little memory.
 import net
-import ./client { Window, cancel, carry, discard, trash }
+import ./client { Window }
 import ./report { Report, places_below, read_report }
 import ./scarce { fill_memory, make_nested_files, with_server }
+import ./support/call_lines { cancel, copy_files, discard, move_files, trash }
 
 const volumes: List<Text> = ["home", "usb"]
 
@@ -51,8 +52,8 @@ fn a_full_server_cancels_a_running_discard(port: net.Port) {
 fn main() {
   with_server("64M", volumes, a_discard_finishes)
   for call in [
-    carry("copy", "/home", ["a"], "/usb"),
-    carry("move", "/home", ["a"], "/usb"),
+    copy_files("/home", ["a"], "/usb"),
+    move_files("/home", ["a"], "/usb"),
     trash("/home", ["a"]),
   ] {
     with_server("64M", volumes, port => another_operation_ends(port, call))

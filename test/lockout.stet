@@ -1,11 +1,12 @@
 // However the tree filled the built server's memory, there's still room to make room.
 import net
 import tasks
-import ./client {
-  Window, carry, discard, empty_trash, make_file, make_folder, purge, rename, trash,
-}
+import ./client { Window }
 import ./report { read_report }
 import ./scarce { make_files, padded, with_server }
+import ./support/call_lines {
+  copy_files, discard, empty_trash, list_volumes, make_file, make_folder, purge, rename, trash,
+}
 
 const volumes: List<Text> = ["home", "usb"]
 
@@ -37,7 +38,7 @@ fn copy_until_full(edit window: Window) {
     folder = "/{volumes[number % 2]}/{number}"
     window.send(make_folder(folder))
     if window.receive().contains("server_full") { return }
-    window.send(carry("copy", "/home", ["original"], folder))
+    window.send(copy_files("/home", ["original"], folder))
     if window.receive().contains("server_full") { return }
     if read_report(edit window).ending == "aborted" { return }
   }
@@ -84,7 +85,7 @@ fn run(port: net.Port, filling: Filling) {
   fill(edit window, filling)
 
   var newcomer = Window(port)
-  newcomer.send(`{"call":"volumes"}`)
+  newcomer.send(list_volumes())
   newcomer.expect_line(`"reply":"volumes"`)
   for call in [discard("/home", ["small"]), purge(1, ["t"]), empty_trash("usb")] {
     expect_finished(edit window, call)

@@ -1,14 +1,17 @@
 // Runs the built server with little memory, and fills that up. A scene can't, as it has no limit.
 import json { Json }
 import net
-import ./client { Window, carry, discard, make_file, make_folder }
+import ./client { Window }
 import ./scarce { fill_memory, long_name, make_deep_folder, make_long_files, with_server }
+import ./support/call_lines {
+  answer, cancel, copy_files, discard, list_folder, make_file, make_folder, move_files,
+}
 
 // Begins operation 1, which holds /a/big and /b until its question is answered.
 fn start_a_move_that_asks(edit window: Window, file_count: Int) {
   make_long_files(edit window, "/a/big", file_count)
   window.expect_ok(make_folder("/b/big"))
-  window.send(carry("move", "/a", ["big"], "/b"))
+  window.send(move_files("/a", ["big"], "/b"))
   window.skip_to(`"question":1`)
 }
 
@@ -31,8 +34,8 @@ fn a_cancel_that_does_not_fit_keeps_the_window(port: net.Port) {
   window.expect_line(`"waits_for":[1]`)
   _ = fill_memory(edit window, "/c/filler")
 
-  window.expect_ok(`{"call":"cancel","operation":2}`)
-  window.send(`{"call":"list","path":"/b"}`)
+  window.expect_ok(cancel(2))
+  window.send(list_folder("/b"))
   window.expect_line(`"name":"big"`)
 }
 
@@ -62,10 +65,10 @@ fn queue(edit window: Window, backlog: Backlog, deep_folder: Str) {
         window.expect_ok(make_file("/c/{number}/{name}/{file}", 1))
       }
 
-      window.send(carry("move", "/c/{number}", [name], deep_folder))
+      window.send(move_files("/c/{number}", [name], deep_folder))
     } else {
       if backlog is :replacements { window.expect_ok(make_folder("/c/{number}/big")) }
-      window.send(carry("copy", "/a", ["big"], "/c/{number}"))
+      window.send(copy_files("/a", ["big"], "/c/{number}"))
     }
 
     window.expect_line(`"waits_for":[1`)
@@ -80,8 +83,7 @@ fn see_through(edit window: Window, count: Int) {
   while ended < count {
     Heard { notice, operation, outcomes } = json.decode<Heard>(window.receive())
     if notice == "question" {
-      answer = json.object().put("call", "answer").put("operation", operation).put("question", 1)
-      window.send(answer.put("choice", "replace").finish())
+      window.send(answer(operation, 1, "replace"))
     } else if notice == "ended" {
       if outcomes.values().sum() != lines_per_account { panic("an account has {outcomes}") }
       ended += 1
@@ -97,7 +99,7 @@ fn a_full_server_recovers(port: net.Port, backlog: Backlog) {
   if backlog is not :nothing { queue(edit window, backlog, deep_folder) }
   folder = fill_memory(edit window, "/c/filler").folder
 
-  window.send(`{"call":"cancel","operation":1}`)
+  window.send(cancel(1))
   see_through(edit window, if backlog is :nothing { 1 } else { 1 + backlog_size })
 
   var newcomer = Window(port)

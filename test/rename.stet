@@ -1,8 +1,9 @@
 // Renames the largest folders on the built server, with and without the memory for it.
 import net
-import ./client { Window, discard, make_file, make_folder, rename }
+import ./client { Window }
 import ./report { places_below }
 import ./scarce { fill_memory, make_long_files, with_server }
+import ./support/call_lines { discard, list_volumes, make_file, make_folder, rename }
 
 const file_count = 99_999  // With their folder, these fill a volume.
 
@@ -20,7 +21,7 @@ fn the_largest_folder_is_renamed_at_once(port: net.Port) {
     panic("the files aren't the same")
   }
 
-  window.send(`{"call":"volumes"}`)
+  window.send(list_volumes())
   window.expect_line(`"used":{"files":99999,"folders":1,"bytes":0}`)
 }
 

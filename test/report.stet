@@ -2,6 +2,7 @@
 import json { Json }
 import tasks
 import ./client { Window }
+import ./support/call_lines { list_folder, list_volumes }
 
 data Item is Json { path: Text, outcome: Text, target: Text? = none, reason: Text? = none }
 
@@ -50,7 +51,7 @@ pub fn Report.read_until_idle(edit self, edit window: Window) {
   var volumes = ""
   loop {
     _ = tasks.sleep(150ms)
-    window.send(`{"call":"volumes"}`)
+    window.send(list_volumes())
     var line = window.receive()
     while @hear(line).reply != "volumes" { line = window.receive() }
     if line == volumes { return }
@@ -122,7 +123,7 @@ pub fn Report.expect_true(self, sources: Set<Text>, before: Set<Text>, after: Se
 
 // Returns how many files and folders are in the trash, on all volumes.
 pub fn trash_size(edit window: Window) -> Int {
-  window.send(`{"call":"volumes"}`)
+  window.send(list_volumes())
   var size = 0
   for volume in json.parse(window.receive()).at("volumes").items() {
     size += volume.at("trash").at("files").int() + volume.at("trash").at("folders").int()
@@ -133,7 +134,7 @@ pub fn trash_size(edit window: Window) -> Int {
 
 // Returns how many files are on the first volume.
 pub fn file_count(edit window: Window) -> Int {
-  window.send(`{"call":"volumes"}`)
+  window.send(list_volumes())
   json.parse(window.receive()).at("volumes").item(0).at("used").at("files").int()
 }
 
@@ -147,8 +148,7 @@ pub fn places_below(edit window: Window, tops: [Text]) -> Set<Text> {
   while unlisted.pop() is some(folder) {
     var after = ""
     loop {
-      call = json.object().put("call", "list").put("path", folder).put("after", after)
-      window.send(call.finish())
+      window.send(list_folder(folder, after))
       listing = json.decode<Listing>(window.receive())
       for listed in listing.entries {
         places.add("{folder}/{listed.name}")

@@ -3,7 +3,10 @@
 import exec
 import net
 import settings
-import ./client { Window, carry, discard, make_file, make_folder }
+import ./client { Window }
+import ./support/call_lines {
+  answer, cancel, copy_files, discard, list_folder, make_file, make_folder, move_files,
+}
 
 const file_count = 99_999  // With their folder, these fill a volume.
 
@@ -22,29 +25,29 @@ fn fill_volume(edit window: Window) {
 }
 
 fn list_pages(edit window: Window) {
-  window.send(`{"call":"list","path":"/a/big"}`)
+  window.send(list_folder("/a/big"))
   window.expect_line(
     `"file 00999.txt","entry":{"kind":"file","size":10,"content":""}}],"has_more":true`
   )
-  window.send(`{"call":"list","path":"/a/big","after":"file 98998.txt"}`)
+  window.send(list_folder("/a/big", after: "file 98998.txt"))
   window.expect_line(
     `"file 99998.txt","entry":{"kind":"file","size":10,"content":""}}],"has_more":false`
   )
 }
 
 fn work_on_a_whole_volume(edit window: Window) {
-  window.send(carry("copy", "/a", ["big"], "/b"))
+  window.send(copy_files("/a", ["big"], "/b"))
   window.expect_account("copied", file_count + 1)
 
   // Every file clashes, and then the operation is canceled.
-  window.send(carry("copy", "/a", ["big"], "/b"))
+  window.send(copy_files("/a", ["big"], "/b"))
   window.skip_to(`"question":1`)
-  window.send(`{"call":"answer","operation":2,"question":1,"choice":"merge"}`)
+  window.send(answer(2, 1, "merge"))
   window.skip_to(`"question":2`)
-  window.send(`{"call":"cancel","operation":2}`)
+  window.send(cancel(2))
   window.skip_to(`"outcomes":{"copied":1,"canceled":99999}`)
 
-  window.send(carry("move", "/b", ["big"], "/c"))
+  window.send(move_files("/b", ["big"], "/c"))
   window.expect_account("moved", file_count + 1)
   window.send(discard("/c", ["big"]))
   window.expect_account("discarded", file_count + 1)
@@ -52,11 +55,11 @@ fn work_on_a_whole_volume(edit window: Window) {
 
 fn replace_the_most_names(edit window: Window) {
   names = List.filled_by(10_000, file_name)
-  window.send(carry("copy", "/a/big", names, "/b"))
+  window.send(copy_files("/a/big", names, "/b"))
   window.expect_account("copied", names.size)
-  window.send(carry("move", "/a/big", names, "/b"))
+  window.send(move_files("/a/big", names, "/b"))
   window.skip_to(`"question":1`)
-  window.send(`{"call":"answer","operation":6,"question":1,"choice":"replace","apply_to_all":true}`)
+  window.send(answer(6, 1, "replace", apply_to_all: true))
   window.expect_account("moved", names.size)
 }
 
@@ -66,7 +69,7 @@ fn queue_the_most_operations(port: net.Port) {
   for _ in 0..10 { windows.push(Window(port)) }
   for index, edit window in windows {
     for i in 0..100 {
-      window.send(carry("move", "/b", [file_name(100 * index + i)], "/c"))
+      window.send(move_files("/b", [file_name(100 * index + i)], "/c"))
     }
   }
 

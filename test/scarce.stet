@@ -2,7 +2,8 @@
 import exec
 import net
 import settings
-import ./client { Window, make_file, make_folder }
+import ./client { Window }
+import ./support/call_lines { make_file, make_folder }
 
 // Runs a scenario against a server of its own. Those that run at once need different lanes.
 pub fn with_server<E>(

@@ -1,13 +1,14 @@
 // However little memory is left, an operation ends with a whole, true account, and gives up its
 // turn. This tries each kind of operation and each way to end it, on each shape of tree.
-import json
 import net
 import tasks
-import ./client {
-  Window, cancel, carry, discard, empty_trash, make_file, make_folder, purge, restore, trash,
-}
+import ./client { Window }
 import ./report { Report, places_below, read_report, trash_size }
 import ./scarce { fill_memory, long_name, make_deep_folder, make_long_files, with_server }
+import ./support/call_lines {
+  answer, cancel, copy_files, discard, empty_trash, make_file, make_folder, move_files, purge,
+  restore, trash,
+}
 
 type Shape = many_files | many_folders | deep | many_names
 
@@ -86,7 +87,7 @@ fn make_sources(edit window: Window, volume: Str, shape: Shape, is_empty: Bool =
 // Begins an operation that holds a volume until it's canceled.
 fn hold(edit window: Window, volume: Str) {
   window.expect_ok(make_file("{volume}/gate", 1))
-  window.send(carry("copy", volume, ["gate"], volume))
+  window.send(copy_files(volume, ["gate"], volume))
   window.skip_to(`"question":1`)
 }
 
@@ -102,11 +103,6 @@ fn fill_with_discards(edit window: Window) {
       panic("the memory never filled")
     }
   }
-}
-
-fn answer(edit window: Window, id: Int, question: Int, choice: Str) {
-  call = json.object().put("call", "answer").put("operation", id).put("question", question)
-  window.send(call.put("choice", choice).put("apply_to_all", true).finish())
 }
 
 // It's refused until the server has seen the filler leave, and has dropped its waiting discards.
@@ -135,17 +131,17 @@ fn run(port: net.Port, shape: Shape, filling: Filling, stage: Stage, step: Step)
   id = if stage is :waiting { 2 } else { 1 }
   window.send(match step {
     :discard => discard(from, names)
-    :copy_files => carry("copy", from, names, into)
-    :rename => carry("move", from, names, "/home/to")
-    :lose_the_way => carry("move", from, names, "/usb/nowhere")
-    else => carry("move", from, names, into)
+    :copy_files => copy_files(from, names, into)
+    :rename => move_files(from, names, "/home/to")
+    :lose_the_way => move_files(from, names, "/usb/nowhere")
+    else => move_files(from, names, into)
   })
 
   window.expect_line(`"accepted"`)
   var report = Report(), question: Int? = none
   if stage is not :waiting { question = report.read_to_question(edit window) }
   if stage is :clashing {
-    answer(edit window, id, 1, "merge")
+    window.send(answer(id, 1, "merge", apply_to_all: true))
     question = report.read_to_question(edit window)
   }
 
@@ -168,7 +164,9 @@ fn run(port: net.Port, shape: Shape, filling: Filling, stage: Stage, step: Step)
   if stage is :waiting { other.send(cancel(1)) }
   loop {
     if step is not :cancel and question is some(number) {
-      answer(edit window, id, number, if step is :replace { "replace" } else { "skip" })
+      window.send(
+        answer(id, number, if step is :replace { "replace" } else { "skip" }, apply_to_all: true)
+      )
     }
 
     question = report.read_to_question(edit window) else break
@@ -217,9 +215,7 @@ fn run_on_trash(port: net.Port, shape: Shape, filling: Filling, step: TrashStep)
   }
 
   before = places_below(edit window, ["/home", "/usb"])
-  other.send(
-    if step is :trash { carry("move", from, ["x"], into) } else { restore(1, ["x"], into) }
-  )
+  other.send(if step is :trash { move_files(from, ["x"], into) } else { restore(1, ["x"], into) })
   other.skip_to(`"question":1`)
   holder = if step is :trash { 1 } else { 2 }
   window.send(match step {
@@ -238,7 +234,7 @@ fn run_on_trash(port: net.Port, shape: Shape, filling: Filling, step: TrashStep)
   other.send(cancel(holder))
   var report = Report()
   while report.read_to_question(edit window) is some(question) {
-    answer(edit window, holder + 1, question, "skip")
+    window.send(answer(holder + 1, question, "skip", apply_to_all: true))
   }
 
   endings: List<Text> = if step is :purge | :empty_trash {

@@ -1,9 +1,12 @@
 // Windows that are far behind on the largest accounts, on the built server.
 import net
 import tasks
-import ./client { Window, cancel, carry, discard, make_file, make_folder, trash }
+import ./client { Window }
 import ./report { Report, file_count, places_below }
 import ./scarce { make_files, with_server }
+import ./support/call_lines {
+  cancel, copy_files, discard, make_file, make_folder, move_files, trash,
+}
 
 fn a_slow_reader_cancels_a_waiting_discard(port: net.Port) {
   var window = Window(port), other = Window(port)
@@ -11,7 +14,7 @@ fn a_slow_reader_cancels_a_waiting_discard(port: net.Port) {
   for folder in ["/home/p", "/usb/b"] { window.expect_ok(make_folder(folder)) }
   window.expect_ok(make_file("/home/p/film", 400_000_000))
   window.expect_ok(make_file("/home/p/only", 5))
-  window.send(carry("copy", "/home/p", ["film"], "/usb/b"))
+  window.send(copy_files("/home/p", ["film"], "/usb/b"))
   window.send(discard("/home", ["p"]))
   window.send(trash("/home", ["d"]))
   window.skip_to(`"notice":"account","operation":3`)
@@ -49,7 +52,7 @@ fn a_window_that_does_not_read_starts_nothing(port: net.Port) {
   var window = Window(port), other = Window(port)
   make_files(edit window, "/home/d", 99_000, 40)
   window.expect_ok(make_folder("/home/e"))
-  window.send(carry("move", "/home", ["d"], "/home/e") + "\n" + discard("/home", ["e"]))
+  window.send(move_files("/home", ["d"], "/home/e") + "\n" + discard("/home", ["e"]))
   _ = tasks.sleep(12s)
   if file_count(edit other) != 99_000 { panic("the discard has started") }
 
@@ -61,7 +64,7 @@ fn a_window_that_does_not_read_starts_nothing(port: net.Port) {
 fn a_window_that_never_stops_calling_sees_its_copy_end(port: net.Port) {
   var window = Window(port), has_ended = false
   window.expect_ok(make_file("/home/film", 200_000_000))
-  window.send(carry("copy", "/home", ["film"], "/usb"))
+  window.send(copy_files("/home", ["film"], "/usb"))
   calls = List.filled(500, cancel(99).pad_end(100)).join("\n")
   window.send_now(calls)
   began = Clock.monotonic()

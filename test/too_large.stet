@@ -1,9 +1,12 @@
 // Runs operations whose accounts are too large for the built server's memory.
 import net
 import tasks
-import ./client { Window, cancel, carry, discard, make_file, make_folder }
+import ./client { Window }
 import ./report { file_count, places_below, read_report }
 import ./scarce { fill_memory, make_files, make_long_files, with_server }
+import ./support/call_lines {
+  answer, cancel, copy_files, discard, make_file, make_folder, move_files,
+}
 
 const volumes: List<Text> = ["home", "usb"]
 const photo_entries = 99_100
@@ -24,7 +27,7 @@ fn a_copy_ends_and_gives_up_its_turn(port: net.Port) {
   var window = Window(port), next = Window(port)
   make_photos(edit window)
   before = places_below(edit window, ["/home"])
-  window.send(carry("copy", "/home", ["big"], "/usb"))
+  window.send(copy_files("/home", ["big"], "/usb"))
   window.expect_line(`"accepted"`)
   next.send(discard("/usb", ["other"]))
   next.expect_line(`"waits_for":[1]`)
@@ -53,7 +56,7 @@ fn a_move_starts_and_ends(port: net.Port) {
   var window = Window(port)
   make_long_files(edit window, "/home/big", 40_000)
   before = places_below(edit window, ["/home"])
-  window.send(carry("move", "/home", ["big"], "/usb"))
+  window.send(move_files("/home", ["big"], "/usb"))
   moved = read_report(edit window)
   if not moved.has_started or moved.size() != 40_004 { panic("it had {moved.outcomes}") }
   moved.expect_true(before, before, places_below(edit window, ["/home", "/usb"]))
@@ -64,11 +67,11 @@ fn a_full_server_takes_a_cancel(port: net.Port) {
   make_long_files(edit window, "/home/big", 8000)
   window.expect_ok(make_folder("/usb/big"))
   before = places_below(edit window, ["/home/big", "/usb"])
-  window.send(carry("move", "/home", ["big"], "/usb"))
+  window.send(move_files("/home", ["big"], "/usb"))
   window.skip_to(`"question":1`)
   _ = fill_memory(edit window, "/home/filler")
 
-  window.expect_ok(`{"call":"cancel","operation":1}`)
+  window.expect_ok(cancel(1))
   read_report(edit window).expect_all("canceled", "canceled", 8004)
   if places_below(edit window, ["/home/big", "/usb"]) != before { panic("something changed") }
 }
@@ -78,14 +81,14 @@ fn a_full_server_cancels_a_waiting_discard(port: net.Port) {
   make_files(edit window, "/home/d", 50_000, 40)
   window.expect_ok(make_folder("/usb/b"))
   for file in ["/home/d/q", "/usb/b/q"] { window.expect_ok(make_file(file, 1)) }
-  window.send(carry("copy", "/home/d", ["q"], "/usb/b"))
+  window.send(copy_files("/home/d", ["q"], "/usb/b"))
   window.skip_to(`"question":1`)
   window.send(discard("/home", ["d"]))
   window.expect_line(`"waits_for":[1]`)
   _ = fill_memory(edit window, "/usb/filler")
 
   window.expect_ok(cancel(2))
-  window.expect_ok(`{"call":"answer","operation":1,"question":1,"choice":"skip"}`)
+  window.expect_ok(answer(1, 1, "skip"))
   read_report(edit window).expect_all("finished", "skipped", 1)
   read_report(edit window).expect_all("canceled", "canceled", 50_002)
   if file_count(edit window) != 50_001 { panic("a file has gone") }
@@ -105,7 +108,7 @@ fn a_slow_window_can_cancel_a_discard(port: net.Port) {
   make_long_files(edit window, "/home/big", 20_000)
   window.send(discard("/home", ["big"]))
   window.skip_to(`"notice":"account"`)
-  window.send(`{"call":"cancel","operation":1}`)
+  window.send(cancel(1))
   while not window.receive().contains(`"reply"`) { _ = tasks.sleep(20ms) }
   window.skip_to(`"ending":"canceled"`)
 }
@@ -114,18 +117,18 @@ fn a_slow_window_can_cancel_a_discard(port: net.Port) {
 fn a_long_line_gets_through_a_full_server(port: net.Port) {
   var first = Window(port), windows = List<Window>()
   first.expect_ok(make_file("/usb/gate", 1))
-  first.send(carry("copy", "/usb", ["gate"], "/usb"))
+  first.send(copy_files("/usb", ["gate"], "/usb"))
   first.skip_to(`"question":1`)
   for _ in 0..8 { windows.push(Window(port)) }
   for edit window in windows {
     for _ in 0..100 {
-      window.send(carry("copy", "/home", ["nothing"], "/usb"))
+      window.send(copy_files("/home", ["nothing"], "/usb"))
       window.expect_line(`"accepted"`)
     }
   }
 
   _ = fill_memory(edit first, "/home/filler")
-  first.expect_ok(`{"call":"cancel","operation":1}`)
+  first.expect_ok(cancel(1))
   for edit window in windows {
     for _ in 0..100 { window.expect_account("failed", 1) }
   }

@@ -1,11 +1,12 @@
 // Runs the trash at its largest sizes, on the built server.
 import json
 import net
-import ./client { Window, empty_trash, make_file, make_folder, restore, trash }
+import ./client { Window }
 import ./report { places_below, read_report }
 import ./scarce { fill_memory, long_name, make_deep_folder, with_server }
-
-const list_trash = `{"call":"list_trash"}`
+import ./support/call_lines {
+  empty_trash, list_trash, list_trash_after, make_file, make_folder, restore, trash,
+}
 
 fn a_whole_volume_is_trashed_and_restored(port: net.Port) {
   var window = Window(port)
@@ -41,9 +42,8 @@ fn a_full_server_empties_its_trash(port: net.Port) {
   window.expect_all_ok(names.size, number => make_file("/home/d/{names[number]}", 0))
   window.send(trash("/home/d", names))
   window.expect_account("trashed", 1001)
-  expect_page(edit window, list_trash, 1000, "0999", true)
-  rest = `{"call":"list_trash","after":{"batch":1,"name":"0999"}}`
-  expect_page(edit window, rest, 1, "1000", false)
+  expect_page(edit window, list_trash(), 1000, "0999", true)
+  expect_page(edit window, list_trash_after(1, "0999"), 1, "1000", false)
 
   _ = fill_memory(edit window, "/home/filler")
   window.send(empty_trash("home"))
@@ -60,16 +60,15 @@ fn a_listing_that_does_not_fit_keeps_the_window(port: net.Port) {
 
   names = List.filled_by(1000, number => number.zero_pad(4))
   window.expect_all_ok(names.size, number => {
-    call = json.object().put("call", "make_file").put("path", "{folder}/{names[number]}")
-    call.put("size", 0).put("content", "\u{1}".repeat(256)).finish()
+    make_file("{folder}/{names[number]}", 0, "\u{1}".repeat(256))
   })
 
   window.send(trash(folder, names))
   window.expect_account("trashed", 1000)
-  expect_page(edit window, list_trash, 1000, "0999", false)
+  expect_page(edit window, list_trash(), 1000, "0999", false)
 
   _ = fill_memory(edit window, "/home/filler")
-  window.send(list_trash)
+  window.send(list_trash())
   window.expect_line(`"refused","reason":"server_full"`)
   window.send(empty_trash("home"))
   window.expect_account("discarded", 1000)
