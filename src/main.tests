@@ -7,7 +7,10 @@ import /test/support/call_lines {
   answer, cancel, copy_files, discard, empty_trash, list_folder, list_trash, list_volumes,
   make_file, make_folder, move_files, rename, trash,
 }
-import ./scenes/helpers { add_file, names_in, ok, refused, send, send_until }
+import ./scenes/helpers {
+  accepted, account_in, add_file, bad_call, ended, move_big, names_in, ok, refused, send,
+  send_until,
+}
 
 // An operation copies 10 bytes in each tenth of a second.
 pub fn with_server(home: Int = 9000, usb: Int = 500, scenario: fn()) {
@@ -62,10 +65,10 @@ test "a mistaken call keeps the connection, and another protocol loses it" with 
       `{"call":"make_file","path":"/home/a","size":1,"contnet":"x"}`,
     )
     mistake = write_bytes("a", "{line}\n", 1s)
-    expect mistake.bytes().starts_with(`{"reply":"bad_call",`) and not mistake.is_closed()
+    expect mistake.bytes().starts_with(bad_call) and not mistake.is_closed()
 
     stranger = write_bytes("a", "HELO there\n", 1s)
-    expect stranger.bytes().starts_with(`{"reply":"bad_call",`) and stranger.is_closed()
+    expect stranger.bytes().starts_with(bad_call) and stranger.is_closed()
   })
 }
 
@@ -75,6 +78,25 @@ test "a name may have any control character but ASCII's" with scenarios {
     expect names_in("/home") == ["\u{80}", "\u{9f}"]
     expect send("a", `{"call":"discard","from":"/home","names":["\u007f"]}`)[0]
       .contains("with no slash or ASCII control character")
+  })
+}
+
+test "a content can have 256 bytes, and an operation 1 to 10,000 different names" with scenarios {
+  with_small_server(() => {
+    expect send("a", make_file("/home/0", 0, "é".repeat(128))) == [ok]
+    expect send("a", make_file("/home/1", 0, "é".repeat(128) + "x"))[0].starts_with(bad_call)
+
+    numbers = List.filled_by(10_001, index => "{index + 1}")
+    for call in [discard("/home", []), discard("/home", ["0", "0"]), discard("/home", numbers)] {
+      expect send("a", call)[0].starts_with(bad_call)
+    }
+
+    most = numbers[..10_000]
+    lines = send_until("a", discard("/home", most), ended)
+    expect lines[0] == accepted(1, [])
+    expect account_in(lines) == most.map(name => "/home/{name} failed missing").sorted()
+    expect lines[lines.size - 1].ends_with(`"ending":"finished","outcomes":{"failed":10000}}`)
+    expect names_in("/home") == ["0"]
   })
 }
 
@@ -92,7 +114,7 @@ test "only its first byte decides whether a bad line loses the connection" with 
     size = each(1, 1 << 20, (1 << 20) + 1, 3 << 20)
     line = "{first}{"x".repeat(size - 1)}\n"
     reply = write_bytes("a", line + make_folder("/home/a") + "\n", 1s)
-    expect reply.bytes().starts_with(`{"reply":"bad_call",`)
+    expect reply.bytes().starts_with(bad_call)
     expect reply.is_closed() == (first != "\{")
     expect names_in("/home").has("a") == (first == "\{")
   })
@@ -107,6 +129,22 @@ test "a shutdown says goodbye, and doesn't wait for an idle window" with scenari
     expect checkpoint().at - since.at < 1000
     expect write_bytes("a", "", 1s).bytes()
       == `{"notice":"goodbye","reason":"shutting_down"}` + "\n"
+  })
+}
+
+test "a shutdown during a move says goodbye, and sends no account" with scenarios {
+  with_server(1000, 1000, () => {
+    add_file("/home/big", 900)
+    so_far = send_until("a", move_big, "progress").join("\n")
+    since = checkpoint()
+    send_sigterm()
+    expect since.exit_codes() == [0]
+    expect checkpoint().at - since.at < 2000
+
+    rest = write_bytes("a", "", 1s).bytes().utf8_lossy()
+    expect rest.ends_with(`{"notice":"goodbye","reason":"shutting_down"}` + "\n")
+    expect not (so_far + rest).contains(`"notice":"account"`)
+      and not (so_far + rest).contains(ended)
   })
 }
 

@@ -9,6 +9,7 @@ import /test/support/call_lines {
 
 pub const move_big = move_files("/home", ["big"], "/usb")
 pub const ended = `"notice":"ended"`
+pub const bad_call = `{"reply":"bad_call",`
 pub const ok = `{"reply":"ok"}`
 
 pub fn accepted(operation: Int, waits_for: [Int]) -> Text {
@@ -102,14 +103,17 @@ pub fn paths_in(lines: [Text]) -> List<Text> {
   })
 }
 
-// The account among these lines, in order of path, as in "/home/a 1 restored /usb/a".
+// The account among these lines, in order of path, as in "/home/a 1 restored /usb/a", where 1 is
+// the batch.
 pub fn account_in(lines: [Text], operation: Int? = none) -> List<Text> {
   var account = List<Text>()
   for line in lines.filter(each => each.starts_with(`{"notice":"account"`)) {
     page = json.parse(line)
     if operation is some(id) and page.at("operation").int() != id { continue }
     for item in page.at("items").items() {
-      var text = "{item.at("path").text()} {item.at("batch").int()} {item.at("outcome").text()}"
+      var text = copy item.at("path").text()
+      if item.at("batch").opt_int() is some(batch) { text.add(" {batch}") }
+      text.add(" {item.at("outcome").text()}")
       if item.at("target").opt_text() is some(target) { text.add(" {target}") }
       if item.at("reason").opt_text() is some(reason) { text.add(" {reason}") }
       account.push(text)

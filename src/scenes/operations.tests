@@ -1,9 +1,12 @@
 // How an operation reports its work, and waits for its turn.
 import tasks
 import server/scenarios
-import /test/support/call_lines { copy_files, discard, make_folder, move_files }
-import ../main { with_server }
-import ./helpers { accepted, add_file, add_folder, ended, names_in, refused, send, send_until }
+import /test/support/call_lines { answer, copy_files, discard, make_folder, move_files }
+import ../main { with_server, with_small_server }
+import ./helpers {
+  accepted, account_in, add_file, add_folder, contents_of, ended, names_in, refused, send,
+  send_until,
+}
 
 test "a move is counted, reports its progress and ends with an account" with scenarios {
   with_server(() => {
@@ -44,6 +47,21 @@ test "an overlapping operation waits, and a separate one doesn't" with scenarios
 
     _ = send_until("b", "", ended)
     expect names_in("/home/docs") == [] and names_in("/usb/docs") == ["big"]
+  })
+}
+
+test "a discard runs even if the copy that it waited for has failed" with scenarios {
+  with_small_server(() => {
+    add_file("/home/a", 500)
+    add_file("/home/b", 1, "new")
+    add_file("/usb/b", 1, "old")
+    so_far = send_until("a", copy_files("/home", ["a", "b"], "/usb"), "question")
+    expect send("a", discard("/home", ["a"])) == [accepted(2, [1])]
+
+    lines = so_far + send_until("a", answer(1, 1, "skip"), `"operation":2,"ending"`)
+    expect account_in(lines, 1) == ["/home/a failed no_space", "/home/b skipped"]
+    expect account_in(lines, 2) == ["/home/a discarded"]
+    expect contents_of("/home") == "b=new" and contents_of("/usb") == "b=old"
   })
 }
 

@@ -6,8 +6,8 @@ import /test/support/call_lines {
 }
 import ../main { with_server, with_small_server }
 import ./helpers {
-  accepted, account_of, add_file, add_folder, contents_of, items_in_trash, names_in, ok, paths_in,
-  refused, room_on, send, send_until,
+  accepted, account_of, add_file, add_folder, bad_call, contents_of, items_in_trash, names_in, ok,
+  paths_in, refused, room_on, send, send_until,
 }
 
 const copy_film = copy_files("/home", ["film"], "/usb")
@@ -57,7 +57,7 @@ test "a rename that's refused, or that keeps the name, changes nothing" with sce
     }
 
     for name in ["d/a", "..", "", "x".repeat(256)] {
-      expect send("a", rename("/home/a", name))[0].starts_with(`{"reply":"bad_call",`)
+      expect send("a", rename("/home/a", name))[0].starts_with(bad_call)
     }
 
     expect send("a", rename("/home/a", "a")) == [ok]
@@ -170,6 +170,29 @@ test "a rename can't take a waiting move's destination, or a folder above its so
     _ = send_until("a", "", `"operation":2,"ending"`)
     expect contents_of("/usb") == "a=old film="
     expect send("b", rename("/home/d", "old")) == [ok]
+  })
+}
+
+test "a waiting restore keeps its folder from being renamed, but not what's in that"
+    with scenarios {
+  with_small_server(() => {
+    add_folder("/home/d")
+    add_file("/home/d/a", 1, "old")
+    add_file("/home/d/b", 1, "b")
+    add_file("/usb/a", 1)
+    _ = account_of(trash("/home/d", ["a"]))
+    _ = send_until("a", restore(1, ["a"], "/usb"), "question")
+    expect send("a", restore(1, ["a"])) == [accepted(3, [2])]
+    expect send("a", rename("/home/d", "e")) == [refused("busy")]
+    expect send("a", rename("/home/d/b", "a")) == [ok]
+
+    expect send_until("a", answer(2, 1, "skip"), `"operation":3,"question":1`).last()
+      == `{"notice":"question","operation":3,"question":1,"source":"/home/d/a","target":"/home/d/a",`
+        + `"incoming":{"kind":"file","size":1,"content":"old"},`
+        + `"existing":{"kind":"file","size":1,"content":"b"},`
+        + `"choices":["skip","replace","keep_both"]}`
+    expect account_of(answer(3, 1, "keep_both")) == ["/home/d/a 1 restored /home/d/a (2)"]
+    expect contents_of("/home/d") == "a=b a (2)=old" and items_in_trash() == []
   })
 }
 
