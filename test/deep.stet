@@ -1,11 +1,11 @@
 // Runs operations on very deep folders, on the built server with little memory.
 import net
-import ./client { Window }
-import ./report { Report, places_below, read_report }
-import ./scarce { fill_memory, make_nested_files, with_server }
 import ./support/call_lines { cancel, copy_files, discard, move_files, trash }
-
-const volumes: List<Text> = ["home", "usb"]
+import ./support/filling { fill_memory, make_nested_files }
+import ./support/listing { places_below }
+import ./support/report { Report, read_report }
+import ./support/server { with_server }
+import ./support/window { Window }
 
 fn a_discard_finishes(port: net.Port) {
   var window = Window(port)
@@ -50,15 +50,15 @@ fn a_full_server_cancels_a_running_discard(port: net.Port) {
 }
 
 fn main() {
-  with_server("64M", volumes, a_discard_finishes)
+  with_server("64M", a_discard_finishes)
   for call in [
     copy_files("/home", ["a"], "/usb"),
     move_files("/home", ["a"], "/usb"),
     trash("/home", ["a"]),
   ] {
-    with_server("64M", volumes, port => another_operation_ends(port, call))
+    with_server("64M", port => another_operation_ends(port, call))
   }
 
-  with_server("128M", volumes, a_discard_finishes_on_a_full_server)
-  with_server("256M", volumes, a_full_server_cancels_a_running_discard)
+  with_server("128M", a_discard_finishes_on_a_full_server)
+  with_server("256M", a_full_server_cancels_a_running_discard)
 }

@@ -1,12 +1,13 @@
 // However the tree filled the built server's memory, there's still room to make room.
 import net
 import tasks
-import ./client { Window }
-import ./report { read_report }
-import ./scarce { make_files, padded, with_server }
 import ./support/call_lines {
   copy_files, discard, empty_trash, list_volumes, make_file, make_folder, purge, rename, trash,
 }
+import ./support/filling { make_files, padded }
+import ./support/report { read_report }
+import ./support/server { with_server }
+import ./support/window { Window }
 
 const volumes: List<Text> = ["home", "usb"]
 
@@ -105,7 +106,7 @@ fn main() {
     for index in lane..limits.size by lanes {
       for filling in Filling.all {
         Log.line("{limits[index]}, full of {filling.name}")
-        with_server(limits[index], volumes, lane, port => run(port, filling))
+        with_server(limits[index], volumes, lane: lane, port => run(port, filling))
       }
     }
   })

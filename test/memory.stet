@@ -1,11 +1,12 @@
 // Runs the built server with little memory, and fills that up. A scene can't, as it has no limit.
 import json { Json }
 import net
-import ./client { Window }
-import ./scarce { fill_memory, long_name, make_deep_folder, make_long_files, with_server }
 import ./support/call_lines {
   answer, cancel, copy_files, discard, list_folder, make_file, make_folder, move_files,
 }
+import ./support/filling { fill_memory, long_name, make_long_files, make_long_path }
+import ./support/server { with_server }
+import ./support/window { Window }
 
 // Begins operation 1, which holds /a/big and /b until its question is answered.
 fn start_a_move_that_asks(edit window: Window, file_count: Int) {
@@ -55,7 +56,7 @@ const backlog_size = 99
 const lines_per_account = 44
 
 // Queues a backlog behind operation 1.
-fn queue(edit window: Window, backlog: Backlog, deep_folder: Str) {
+fn queue(edit window: Window, backlog: Backlog, long_path: Str) {
   for number in 0..backlog_size {
     window.expect_ok(make_folder("/c/{number}"))
     if backlog is :moves {
@@ -65,7 +66,7 @@ fn queue(edit window: Window, backlog: Backlog, deep_folder: Str) {
         window.expect_ok(make_file("/c/{number}/{name}/{file}", 1))
       }
 
-      window.send(move_files("/c/{number}", [name], deep_folder))
+      window.send(move_files("/c/{number}", [name], long_path))
     } else {
       if backlog is :replacements { window.expect_ok(make_folder("/c/{number}/big")) }
       window.send(copy_files("/a", ["big"], "/c/{number}"))
@@ -94,9 +95,9 @@ fn see_through(edit window: Window, count: Int) {
 // However the memory was filled, every operation ends, and a new window can make room.
 fn a_full_server_recovers(port: net.Port, backlog: Backlog) {
   var window = Window(port)
-  deep_folder = make_deep_folder(edit window, "/b/deep")
+  long_path = make_long_path(edit window, "/b/deep")
   start_a_move_that_asks(edit window, lines_per_account - 4)
-  if backlog is not :nothing { queue(edit window, backlog, deep_folder) }
+  if backlog is not :nothing { queue(edit window, backlog, long_path) }
   folder = fill_memory(edit window, "/c/filler").folder
 
   window.send(cancel(1))

@@ -1,9 +1,10 @@
 // Renames the largest folders on the built server, with and without the memory for it.
 import net
-import ./client { Window }
-import ./report { places_below }
-import ./scarce { fill_memory, make_long_files, with_server }
 import ./support/call_lines { discard, list_volumes, make_file, make_folder, rename }
+import ./support/filling { fill_memory, make_long_files }
+import ./support/listing { places_below }
+import ./support/server { with_server }
+import ./support/window { Window }
 
 const file_count = 99_999  // With their folder, these fill a volume.
 
@@ -46,7 +47,7 @@ fn a_full_server_refuses_until_there_is_room(port: net.Port) {
   window.expect_line("server_full")
 
   window.send(discard("/home", ["filler"]))
-  window.expect_account("discarded", filler.file_count + 4)
+  window.expect_account("discarded", filler.size)
   window.expect_ok(rename("/home/a", "b"))
 }
 

@@ -1,25 +1,19 @@
 // Runs the built server over real sockets, at the largest sizes that it allows. Tests of behavior
 // and races are in src/.
-import exec
 import net
-import settings
-import ./client { Window }
 import ./support/call_lines {
   answer, cancel, copy_files, discard, list_folder, make_file, make_folder, move_files,
 }
+import ./support/server { with_server }
+import ./support/window { Window }
 
 const file_count = 99_999  // With their folder, these fill a volume.
 
 fn file_name(number: Int) -> Text { "file {number.zero_pad(5)}.txt" }
 
 fn fill_volume(edit window: Window) {
-  window.send(make_folder("/a/big"))
-  window.expect_line(`"ok"`)
-  for batch in List.filled_by(file_count, file_name).chunks(1000) {
-    for name in batch { window.send(make_file("/a/big/{name}", 10)) }
-    for _ in batch { window.expect_line(`"ok"`) }
-  }
-
+  window.expect_ok(make_folder("/a/big"))
+  window.expect_all_ok(file_count, number => make_file("/a/big/{file_name(number)}", 10))
   window.send(make_folder("/a/one more"))
   window.expect_line("no_space")
 }
@@ -79,24 +73,12 @@ fn queue_the_most_operations(port: net.Port) {
 }
 
 fn main() {
-  program = Env.get("PROGRAM") else panic("PROGRAM isn't set")
-  port = settings.port("PORT") else panic("PORT isn't set")
-  command = exec.any_program(program, [
-    "--listen=127.0.0.1:{port}",
-    "--volume=a=1000000",
-    "--volume=b=1000000",
-    "--volume=c=1000000",
-  ])
-  :started(server) = exec.start(command, exec.Start { output: :pipe, error: :inherit })
-    else panic("the server didn't start")
-  if Exec.stream(server, :output)?.next() is none { panic("the server didn't start") }
-
-  var window = Window(port)
-  fill_volume(edit window)
-  list_pages(edit window)
-  work_on_a_whole_volume(edit window)
-  replace_the_most_names(edit window)
-  queue_the_most_operations(port)
-
-  if exec.stop(server, :term, 10s) is not :exited(0) { panic("the server didn't stop cleanly") }
+  with_server(volumes: ["a", "b", "c"], capacity: 1_000_000, port => {
+    var window = Window(port)
+    fill_volume(edit window)
+    list_pages(edit window)
+    work_on_a_whole_volume(edit window)
+    replace_the_most_names(edit window)
+    queue_the_most_operations(port)
+  })
 }

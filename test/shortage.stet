@@ -2,13 +2,15 @@
 // turn. This tries each kind of operation and each way to end it, on each shape of tree.
 import net
 import tasks
-import ./client { Window }
-import ./report { Report, places_below, read_report, trash_size }
-import ./scarce { fill_memory, long_name, make_deep_folder, make_long_files, with_server }
 import ./support/call_lines {
   answer, cancel, copy_files, discard, empty_trash, make_file, make_folder, move_files, purge,
   restore, trash,
 }
+import ./support/filling { fill_memory, long_name, make_long_files, make_long_path }
+import ./support/listing { places_below, trash_size }
+import ./support/report { Report, read_report }
+import ./support/server { with_server }
+import ./support/window { Window }
 
 type Shape = many_files | many_folders | deep | many_names
 
@@ -54,11 +56,7 @@ data Sources { from: Text, names: List<Text> }
 
 // The sources always begin with a folder, `big`, and a file, `x`. Some of the others are missing.
 fn make_sources(edit window: Window, volume: Str, shape: Shape, is_empty: Bool = false) -> Sources {
-  from = if shape is :many_names {
-    make_deep_folder(edit window, "{volume}/in")
-  } else {
-    copy volume
-  }
+  from = if shape is :many_names { make_long_path(edit window, "{volume}/in") } else { copy volume }
 
   var names: List<Text> = ["big", "x"]
   window.expect_ok(make_file("{from}/x", 1))
@@ -67,7 +65,7 @@ fn make_sources(edit window: Window, volume: Str, shape: Shape, is_empty: Bool =
   match shape {
     :many_files => make_long_files(edit window, "{from}/big", 1500)
     :many_folders => {
-      folder = make_deep_folder(edit window, "{from}/big")
+      folder = make_long_path(edit window, "{from}/big")
       window.expect_all_ok(1200, number => make_folder("{folder}/{long_name(number)}"))
     }
     :deep => {
@@ -192,7 +190,7 @@ fn run(port: net.Port, shape: Shape, filling: Filling, stage: Stage, step: Step)
   last = read_report(edit other)
   _ = take filler
   discard_filler(edit window)
-  read_report(edit window).expect_all("finished", "discarded", filled.file_count + 4)
+  read_report(edit window).expect_all("finished", "discarded", filled.size)
   var after = places_below(edit window, ["/home", "/usb"])
   if last.outcomes.has("discarded") { after.add("{from}/x") }
   report.expect_true(sources, before, after)
@@ -247,7 +245,7 @@ fn run_on_trash(port: net.Port, shape: Shape, filling: Filling, step: TrashStep)
 
   _ = take filler
   discard_filler(edit window)
-  read_report(edit window).expect_all("finished", "discarded", filled.file_count + 4)
+  read_report(edit window).expect_all("finished", "discarded", filled.size)
   after = places_below(edit window, ["/home", "/usb"])
   report.expect_true(sources, before, after)
 
@@ -265,7 +263,7 @@ fn main() {
     for (stage, step) in plans {
       for filling in Filling.all {
         Log.line("{shape.name}, {stage.name}, {step.name}, full of {filling.name}")
-        with_server("32M", ["home", "usb", "spare", "held"], lane, port => {
+        with_server("32M", ["home", "usb", "spare", "held"], lane: lane, port => {
           run(port, shape, filling, stage, step)
         })
       }
@@ -274,7 +272,7 @@ fn main() {
     for step in TrashStep.all {
       for filling in Filling.all {
         Log.line("{shape.name}, {step.name}, full of {filling.name}")
-        with_server("32M", ["home", "usb", "spare", "held"], lane, port => {
+        with_server("32M", ["home", "usb", "spare", "held"], lane: lane, port => {
           run_on_trash(port, shape, filling, step)
         })
       }

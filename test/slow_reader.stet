@@ -1,12 +1,14 @@
 // Windows that are far behind on the largest accounts, on the built server.
 import net
 import tasks
-import ./client { Window }
-import ./report { Report, file_count, places_below }
-import ./scarce { make_files, with_server }
 import ./support/call_lines {
   cancel, copy_files, discard, make_file, make_folder, move_files, trash,
 }
+import ./support/filling { make_files }
+import ./support/listing { file_count, places_below }
+import ./support/report { Report }
+import ./support/server { with_server }
+import ./support/window { Window }
 
 fn a_slow_reader_cancels_a_waiting_discard(port: net.Port) {
   var window = Window(port), other = Window(port)
@@ -81,7 +83,7 @@ fn a_window_that_never_stops_calling_sees_its_copy_end(port: net.Port) {
 }
 
 fn main() {
-  tasks.each_index(4, lane => with_server("1G", ["home", "usb"], lane, port => match lane {
+  tasks.each_index(4, lane => with_server("1G", lane: lane, port => match lane {
     0 => a_slow_reader_cancels_a_waiting_discard(port)
     1 => a_slow_reader_cancels_a_running_discard(port)
     2 => a_window_that_does_not_read_starts_nothing(port)

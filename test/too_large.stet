@@ -1,14 +1,15 @@
 // Runs operations whose accounts are too large for the built server's memory.
 import net
 import tasks
-import ./client { Window }
-import ./report { file_count, places_below, read_report }
-import ./scarce { fill_memory, make_files, make_long_files, with_server }
 import ./support/call_lines {
   answer, cancel, copy_files, discard, make_file, make_folder, move_files,
 }
+import ./support/filling { fill_memory, make_files, make_long_files }
+import ./support/listing { file_count, places_below }
+import ./support/report { read_report }
+import ./support/server { with_server }
+import ./support/window { Window }
 
-const volumes: List<Text> = ["home", "usb"]
 const photo_entries = 99_100
 
 fn make_photos(edit window: Window) {
@@ -98,7 +99,7 @@ fn one_discard_empties_a_full_server(port: net.Port) {
   var window = Window(port)
   filler = fill_memory(edit window, "/home/big")
   window.send(discard("/home", ["big"]))
-  read_report(edit window).expect_all("finished", "discarded", filler.file_count + 4)
+  read_report(edit window).expect_all("finished", "discarded", filler.size)
   window.expect_ok(make_file("/home/room again", 1))
 }
 
@@ -135,12 +136,12 @@ fn a_long_line_gets_through_a_full_server(port: net.Port) {
 }
 
 fn main() {
-  with_server("64M", volumes, a_long_line_gets_through_a_full_server)
-  with_server("64M", volumes, a_slow_window_can_cancel_a_discard)
-  with_server("64M", volumes, a_full_server_takes_a_cancel)
-  with_server("64M", volumes, a_full_server_cancels_a_waiting_discard)
-  with_server("128M", volumes, a_copy_ends_and_gives_up_its_turn)
-  with_server("64M", volumes, a_discard_finishes)
-  with_server("256M", volumes, a_move_starts_and_ends)
-  with_server("64M", volumes, one_discard_empties_a_full_server)
+  with_server("64M", a_long_line_gets_through_a_full_server)
+  with_server("64M", a_slow_window_can_cancel_a_discard)
+  with_server("64M", a_full_server_takes_a_cancel)
+  with_server("64M", a_full_server_cancels_a_waiting_discard)
+  with_server("128M", a_copy_ends_and_gives_up_its_turn)
+  with_server("64M", a_discard_finishes)
+  with_server("256M", a_move_starts_and_ends)
+  with_server("64M", one_discard_empties_a_full_server)
 }

@@ -1,16 +1,18 @@
 // Runs the trash at its largest sizes, on the built server.
 import json
 import net
-import ./client { Window }
-import ./report { places_below, read_report }
-import ./scarce { fill_memory, long_name, make_deep_folder, with_server }
 import ./support/call_lines {
   empty_trash, list_trash, list_trash_after, make_file, make_folder, restore, trash,
 }
+import ./support/filling { fill_memory, make_long_path }
+import ./support/listing { places_below }
+import ./support/report { read_report }
+import ./support/server { with_server }
+import ./support/window { Window }
 
 fn a_whole_volume_is_trashed_and_restored(port: net.Port) {
   var window = Window(port)
-  folder = make_deep_folder(edit window, "/home/big") + "/deeper folder"
+  folder = make_long_path(edit window, "/home/big") + "/deeper folder"
   window.expect_ok(make_folder(folder))
   window.expect_ok(make_file("{folder}/".pad_end(1024, 'x'), 0))
   window.expect_all_ok(99_994, number => make_file("/home/big/{number}", 0))

@@ -1,4 +1,4 @@
-// What the scripts share: a window on a real socket.
+// A window on a real socket.
 import json
 import net
 import server/listener
