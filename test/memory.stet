@@ -1,10 +1,10 @@
 // Runs the built server with little memory, and fills that up. A scene can't, as it has no limit.
-import json { Json }
 import net
 import ./support/call_lines {
-  answer, cancel, copy_files, discard, list_folder, make_file, make_folder, move_files,
+  cancel, copy_files, discard, list_folder, make_file, make_folder, move_files,
 }
 import ./support/filling { fill_memory, long_name, make_long_files, make_long_path }
+import ./support/report { Report, read_report }
 import ./support/server { with_server }
 import ./support/window { Window }
 
@@ -24,7 +24,7 @@ fn a_window_that_leaves_gives_up_its_turn(port: net.Port) {
   _ = fill_memory(edit next, "/c/filler")
 
   _ = take leaver
-  next.expect_account("discarded", 1)
+  read_report(edit next).expect_all("finished", "discarded", 1)
 }
 
 // It keeps its place, since there's no room for its whole account.
@@ -45,7 +45,7 @@ fn a_full_server_takes_a_discard(port: net.Port) {
   folder = fill_memory(edit window, "/c/filler").folder
   window.send(discard(folder, [long_name(0)]))
   window.expect_line(`"accepted"`)
-  window.expect_account("discarded", 1)
+  read_report(edit window).expect_all("finished", "discarded", 1)
 }
 
 // The operations that are still waiting when the memory fills up. Each will need more of it, and a
@@ -76,22 +76,6 @@ fn queue(edit window: Window, backlog: Backlog, long_path: Str) {
   }
 }
 
-data Heard is Json { notice: Text = "", operation: Int = 0, outcomes: Map<Text, Int> = Map() }
-
-// Replaces whatever clashes, until this many operations have ended, each with a whole account.
-fn see_through(edit window: Window, count: Int) {
-  var ended = 0
-  while ended < count {
-    Heard { notice, operation, outcomes } = json.decode<Heard>(window.receive())
-    if notice == "question" {
-      window.send(answer(operation, 1, "replace"))
-    } else if notice == "ended" {
-      if outcomes.values().sum() != lines_per_account { panic("an account has {outcomes}") }
-      ended += 1
-    }
-  }
-}
-
 // However the memory was filled, every operation ends, and a new window can make room.
 fn a_full_server_recovers(port: net.Port, backlog: Backlog) {
   var window = Window(port)
@@ -101,13 +85,18 @@ fn a_full_server_recovers(port: net.Port, backlog: Backlog) {
   folder = fill_memory(edit window, "/c/filler").folder
 
   window.send(cancel(1))
-  see_through(edit window, if backlog is :nothing { 1 } else { 1 + backlog_size })
+  last = if backlog is :nothing { 1 } else { 1 + backlog_size }
+  for operation in 1..=last {
+    var report = Report()
+    report.answer_to_end(edit window, operation, "replace")
+    if report.size() != lines_per_account { panic("an account has {report.outcomes}") }
+  }
 
   var newcomer = Window(port)
   for batch in 0..20 {
     newcomer.send(discard(folder, List.filled_by(100, index => long_name(100 * batch + index))))
     newcomer.expect_line(`"accepted"`)
-    newcomer.expect_account("discarded", 100)
+    read_report(edit newcomer).expect_all("finished", "discarded", 100)
   }
 
   newcomer.expect_ok(make_file("/a/room again", 1))

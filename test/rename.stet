@@ -3,6 +3,7 @@ import net
 import ./support/call_lines { discard, list_volumes, make_file, make_folder, rename }
 import ./support/filling { fill_memory, make_long_files }
 import ./support/listing { places_below }
+import ./support/report { read_report }
 import ./support/server { with_server }
 import ./support/window { Window }
 
@@ -47,7 +48,7 @@ fn a_full_server_refuses_until_there_is_room(port: net.Port) {
   window.expect_line("server_full")
 
   window.send(discard("/home", ["filler"]))
-  window.expect_account("discarded", filler.size)
+  read_report(edit window).expect_all("finished", "discarded", filler.size)
   window.expect_ok(rename("/home/a", "b"))
 }
 

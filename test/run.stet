@@ -4,6 +4,7 @@ import net
 import ./support/call_lines {
   answer, cancel, copy_files, discard, list_folder, make_file, make_folder, move_files,
 }
+import ./support/report { Report, read_report }
 import ./support/server { with_server }
 import ./support/window { Window }
 
@@ -31,30 +32,36 @@ fn list_pages(edit window: Window) {
 
 fn work_on_a_whole_volume(edit window: Window) {
   window.send(copy_files("/a", ["big"], "/b"))
-  window.expect_account("copied", file_count + 1)
+  read_report(edit window).expect_all("finished", "copied", file_count + 1)
 
   // Every file clashes, and then the operation is canceled.
   window.send(copy_files("/a", ["big"], "/b"))
-  window.skip_to(`"question":1`)
-  window.send(answer(2, 1, "merge"))
-  window.skip_to(`"question":2`)
-  window.send(cancel(2))
-  window.skip_to(`"outcomes":{"copied":1,"canceled":99999}`)
+  var report = Report()
+  for (question, call) in [(1, answer(2, 1, "merge")), (2, cancel(2))] {
+    if report.read_to_question(edit window) != question { panic("question {question} didn't come") }
+    window.send(call)
+  }
+
+  report.read_to_end(edit window)
+  report.expect_canceled()
+  if report.outcomes != Map<Text, Int>.of_pairs([("copied", 1), ("canceled", file_count)]) {
+    panic("it had {report.outcomes}")
+  }
 
   window.send(move_files("/b", ["big"], "/c"))
-  window.expect_account("moved", file_count + 1)
+  read_report(edit window).expect_all("finished", "moved", file_count + 1)
   window.send(discard("/c", ["big"]))
-  window.expect_account("discarded", file_count + 1)
+  read_report(edit window).expect_all("finished", "discarded", file_count + 1)
 }
 
 fn replace_the_most_names(edit window: Window) {
   names = List.filled_by(10_000, file_name)
   window.send(copy_files("/a/big", names, "/b"))
-  window.expect_account("copied", names.size)
+  read_report(edit window).expect_all("finished", "copied", names.size)
   window.send(move_files("/a/big", names, "/b"))
   window.skip_to(`"question":1`)
   window.send(answer(6, 1, "replace", apply_to_all: true))
-  window.expect_account("moved", names.size)
+  read_report(edit window).expect_all("finished", "moved", names.size)
 }
 
 // They all have one destination, so each waits for all that came before it.
@@ -68,7 +75,7 @@ fn queue_the_most_operations(port: net.Port) {
   }
 
   for edit window in windows {
-    for _ in 0..100 { window.expect_account("moved", 1) }
+    for _ in 0..100 { read_report(edit window).expect_all("finished", "moved", 1) }
   }
 }
 

@@ -231,9 +231,7 @@ fn run_on_trash(port: net.Port, shape: Shape, filling: Filling, step: TrashStep)
 
   other.send(cancel(holder))
   var report = Report()
-  while report.read_to_question(edit window) is some(question) {
-    window.send(answer(holder + 1, question, "skip", apply_to_all: true))
-  }
+  report.answer_to_end(edit window, holder + 1, "skip")
 
   endings: List<Text> = if step is :purge | :empty_trash {
     ["finished"]

@@ -6,7 +6,7 @@ import ./support/call_lines {
 }
 import ./support/filling { make_files }
 import ./support/listing { file_count, places_below }
-import ./support/report { Report }
+import ./support/report { Report, read_report }
 import ./support/server { with_server }
 import ./support/window { Window }
 
@@ -58,8 +58,8 @@ fn a_window_that_does_not_read_starts_nothing(port: net.Port) {
   _ = tasks.sleep(12s)
   if file_count(edit other) != 99_000 { panic("the discard has started") }
 
-  window.expect_account("moved", 99_001)
-  window.expect_account("discarded", 99_002)
+  read_report(edit window).expect_all("finished", "moved", 99_001)
+  read_report(edit window).expect_all("finished", "discarded", 99_002)
 }
 
 // There's always another call waiting, which might be a cancel.

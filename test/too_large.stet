@@ -131,7 +131,7 @@ fn a_long_line_gets_through_a_full_server(port: net.Port) {
   _ = fill_memory(edit first, "/home/filler")
   first.expect_ok(cancel(1))
   for edit window in windows {
-    for _ in 0..100 { window.expect_account("failed", 1) }
+    for _ in 0..100 { read_report(edit window).expect_all("finished", "failed", 1) }
   }
 }
 

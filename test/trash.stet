@@ -43,7 +43,7 @@ fn a_full_server_empties_its_trash(port: net.Port) {
   window.expect_ok(make_folder("/home/d"))
   window.expect_all_ok(names.size, number => make_file("/home/d/{names[number]}", 0))
   window.send(trash("/home/d", names))
-  window.expect_account("trashed", 1001)
+  read_report(edit window).expect_all("finished", "trashed", 1001)
   expect_page(edit window, list_trash(), 1000, "0999", true)
   expect_page(edit window, list_trash_after(1, "0999"), 1, "1000", false)
 
@@ -66,14 +66,14 @@ fn a_listing_that_does_not_fit_keeps_the_window(port: net.Port) {
   })
 
   window.send(trash(folder, names))
-  window.expect_account("trashed", 1000)
+  read_report(edit window).expect_all("finished", "trashed", 1000)
   expect_page(edit window, list_trash(), 1000, "0999", false)
 
   _ = fill_memory(edit window, "/home/filler")
   window.send(list_trash())
   window.expect_line(`"refused","reason":"server_full"`)
   window.send(empty_trash("home"))
-  window.expect_account("discarded", 1000)
+  read_report(edit window).expect_all("finished", "discarded", 1000)
 }
 
 fn main() {

@@ -1,7 +1,7 @@
-// Reads an operation's account from a real socket, and checks it against listings of the tree.
+// Reads an operation's account from a real socket, and checks it. Every script does that here.
 import json { Json }
 import tasks
-import ./call_lines { list_volumes }
+import ./call_lines { answer, list_volumes }
 import ./window { Window }
 
 data Item is Json { path: Text, outcome: Text, target: Text? = none, reason: Text? = none }
@@ -26,7 +26,7 @@ pub type Report {
 
 pub fn Report.new() -> Report { Report {} }
 
-// Reads to the end of the window's only operation.
+// Reads to the end of the window's next operation. No other may be sending it notices meanwhile.
 pub fn read_report(edit window: Window) -> Report {
   var report = Report()
   report.read_to_end(edit window)
@@ -69,6 +69,13 @@ pub fn Report.read_slowly_for(edit self, edit window: Window, time: Duration) {
 
 pub fn Report.read_to_end(edit self, edit window: Window) {
   if @read_to_question(edit window) is not none { panic("it asked a question") }
+}
+
+// Gives each question this answer, with "apply to all".
+pub fn Report.answer_to_end(edit self, edit window: Window, operation: Int, choice: Str) {
+  while @read_to_question(edit window) is some(question) {
+    window.send(answer(operation, question, choice, apply_to_all: true))
+  }
 }
 
 fn Report.hear(edit self, line: Str) -> Heard {

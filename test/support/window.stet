@@ -1,5 +1,4 @@
 // A window on a real socket.
-import json
 import net
 import server/listener
 
@@ -41,20 +40,4 @@ pub fn Window.expect_all_ok(edit self, count: Int, call: fn(Int) -> Text) {
 
 pub fn Window.skip_to(edit self, part: Str) {
   while not @receive().contains(part) {}
-}
-
-// Reads to the end of an operation, and checks that its account gives every item this outcome.
-pub fn Window.expect_account(edit self, outcome: Str, count: Int) {
-  var paths = Set<Text>()
-  loop {
-    line = @receive()
-    if line.contains(`"notice":"ended"`) {
-      if paths.size == count and line.contains("\{\"{outcome}\":{count}}") { return }
-      panic("expected {count} {outcome}, but got {paths.size} paths and {line}")
-    }
-
-    if not line.contains(`"notice":"account"`) { continue }
-    page = json.parse(line)
-    for item in page.at("items").items() { paths.add(item.at("path").text()) }
-  }
 }
