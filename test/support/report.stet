@@ -18,6 +18,7 @@ data Heard is Json {
 
 pub type Report {
   pub readonly has_started: Bool = false,
+  pub readonly has_progressed: Bool = false,
   pub readonly refusals: List<Text> = [],  // of the calls that were made meanwhile
   pub readonly ending: Text = "",
   pub readonly outcomes: Map<Text, Int> = Map(),
@@ -81,6 +82,7 @@ pub fn Report.answer_to_end(edit self, edit window: Window, operation: Int, choi
 fn Report.hear(edit self, line: Str) -> Heard {
   heard = json.decode<Heard>(line)
   if heard.notice == "started" { @has_started = true }
+  if heard.notice == "progress" { @has_progressed = true }
   if heard.reply is "refused" | "bad_call" { @refusals.push(heard.reason) }
   for item in heard.items {
     if @items.has(item.path) { panic("{item.path} is named twice") }

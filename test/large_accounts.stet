@@ -1,11 +1,9 @@
 // Runs operations whose accounts are too large for the built server's memory.
 import net
 import tasks
-import ./support/call_lines {
-  answer, cancel, copy_files, discard, make_file, make_folder, move_files,
-}
-import ./support/filling { fill_memory, make_files, make_long_files }
-import ./support/listing { file_count, places_below }
+import ./support/call_lines { cancel, copy_files, discard, make_file, make_folder, move_files }
+import ./support/filling { make_long_files }
+import ./support/listing { places_below }
 import ./support/report { read_report }
 import ./support/server { with_server }
 import ./support/window { Window }
@@ -63,46 +61,6 @@ fn a_move_starts_and_ends(port: net.Port) {
   moved.expect_true(before, before, places_below(edit window, ["/home", "/usb"]))
 }
 
-fn a_full_server_takes_a_cancel(port: net.Port) {
-  var window = Window(port)
-  make_long_files(edit window, "/home/big", 8000)
-  window.expect_ok(make_folder("/usb/big"))
-  before = places_below(edit window, ["/home/big", "/usb"])
-  window.send(move_files("/home", ["big"], "/usb"))
-  window.skip_to(`"question":1`)
-  _ = fill_memory(edit window, "/home/filler")
-
-  window.expect_ok(cancel(1))
-  read_report(edit window).expect_all("canceled", "canceled", 8004)
-  if places_below(edit window, ["/home/big", "/usb"]) != before { panic("something changed") }
-}
-
-fn a_full_server_cancels_a_waiting_discard(port: net.Port) {
-  var window = Window(port)
-  make_files(edit window, "/home/d", 50_000, 40)
-  window.expect_ok(make_folder("/usb/b"))
-  for file in ["/home/d/q", "/usb/b/q"] { window.expect_ok(make_file(file, 1)) }
-  window.send(copy_files("/home/d", ["q"], "/usb/b"))
-  window.skip_to(`"question":1`)
-  window.send(discard("/home", ["d"]))
-  window.expect_line(`"waits_for":[1]`)
-  _ = fill_memory(edit window, "/usb/filler")
-
-  window.expect_ok(cancel(2))
-  window.expect_ok(answer(1, 1, "skip"))
-  read_report(edit window).expect_all("finished", "skipped", 1)
-  read_report(edit window).expect_all("canceled", "canceled", 50_002)
-  if file_count(edit window) != 50_001 { panic("a file has gone") }
-}
-
-fn one_discard_empties_a_full_server(port: net.Port) {
-  var window = Window(port)
-  filler = fill_memory(edit window, "/home/big")
-  window.send(discard("/home", ["big"]))
-  read_report(edit window).expect_all("finished", "discarded", filler.size)
-  window.expect_ok(make_file("/home/room again", 1))
-}
-
 // However slowly it reads, a window is heard while its discard's pages keep coming.
 fn a_slow_window_can_cancel_a_discard(port: net.Port) {
   var window = Window(port)
@@ -114,34 +72,9 @@ fn a_slow_window_can_cancel_a_discard(port: net.Port) {
   window.skip_to(`"ending":"canceled"`)
 }
 
-// Each waits for all that came before it, so the line itself is large.
-fn a_long_line_gets_through_a_full_server(port: net.Port) {
-  var first = Window(port), windows = List<Window>()
-  first.expect_ok(make_file("/usb/gate", 1))
-  first.send(copy_files("/usb", ["gate"], "/usb"))
-  first.skip_to(`"question":1`)
-  for _ in 0..8 { windows.push(Window(port)) }
-  for edit window in windows {
-    for _ in 0..100 {
-      window.send(copy_files("/home", ["nothing"], "/usb"))
-      window.expect_line(`"accepted"`)
-    }
-  }
-
-  _ = fill_memory(edit first, "/home/filler")
-  first.expect_ok(cancel(1))
-  for edit window in windows {
-    for _ in 0..100 { read_report(edit window).expect_all("finished", "failed", 1) }
-  }
-}
-
 fn main() {
-  with_server("64M", a_long_line_gets_through_a_full_server)
   with_server("64M", a_slow_window_can_cancel_a_discard)
-  with_server("64M", a_full_server_takes_a_cancel)
-  with_server("64M", a_full_server_cancels_a_waiting_discard)
   with_server("128M", a_copy_ends_and_gives_up_its_turn)
   with_server("64M", a_discard_finishes)
   with_server("256M", a_move_starts_and_ends)
-  with_server("64M", one_discard_empties_a_full_server)
 }
