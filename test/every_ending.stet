@@ -28,7 +28,7 @@ type Step =
   | discard
   | copy_files
   | move_files
-  | rename
+  | move_within_volume
   | lose_the_way
   | skip
   | replace
@@ -39,7 +39,7 @@ const plans: List<(Stage, Step)> = [
   (:waiting, :discard),
   (:waiting, :copy_files),
   (:waiting, :move_files),
-  (:waiting, :rename),
+  (:waiting, :move_within_volume),
   (:waiting, :lose_the_way),
   (:waiting, :cancel),
   (:asking, :skip),
@@ -51,6 +51,10 @@ const plans: List<(Stage, Step)> = [
   (:midway, :cancel),
   (:midway, :leave),
 ]
+
+type TrashStep = trash | restore | restore_elsewhere | purge | empty_trash
+
+// ## What every trial does
 
 data Sources { from: Text, names: List<Text> }
 
@@ -116,163 +120,210 @@ fn discard_filler(edit window: Window) {
   panic("the server takes no more discards")
 }
 
-fn run(port: net.Port, shape: Shape, filling: Filling, stage: Stage, step: Step) {
-  var window = Window(port), other = Window(port), filler = Window(port)
-  Sources { from, names } = make_sources(edit window, "/home", shape)
-  into = make_sources(edit window, "/usb", shape, is_empty: stage is :waiting | :midway).from
-  window.expect_ok(make_folder("/home/to"))
-  if stage is :waiting { hold(edit other, "/home") }
-  before = places_below(edit window, ["/home", "/usb"])
-  var sources = places_below(edit window, ["{from}/big"])
-  sources.extend(names.map(name => "{from}/{name}"))
+// One operation, on a server of its own.
+type Trial {
+  window: Window,   // the operation's
+  other: Window,    // This holds it up, or waits for it.
+  filler: Window?,  // This fills the memory, and then leaves.
+  filler_size: Int = 0,
+  sources: Sources,
+  into: Text,
+  owed: Set<Text>,  // the places that its account has to name
+  report: Report = Report(),
+}
 
-  id = if stage is :waiting { 2 } else { 1 }
-  window.send(match step {
-    :discard => discard(from, names)
-    :copy_files => copy_files(from, names, into)
-    :rename => move_files(from, names, "/home/to")
-    :lose_the_way => move_files(from, names, "/usb/nowhere")
-    else => move_files(from, names, into)
-  })
+// The sources are on `home`. Either all of them clash with `usb`, or just one file does.
+fn Trial.new(port: net.Port, shape: Shape, all_clash: Bool) -> Trial {
+  var window = Window(port)
+  sources = make_sources(edit window, "/home", shape)
+  into = make_sources(edit window, "/usb", shape, is_empty: not all_clash).from
+  var owed = places_below(edit window, ["{sources.from}/big"])
+  owed.extend(sources.names.map(name => "{sources.from}/{name}"))
+  Trial { window, other: Window(port), filler: Window(port), sources, into, owed }
+}
 
-  window.expect_line(`"accepted"`)
-  var report = Report(), question: Int? = none
-  if stage is not :waiting { question = report.read_to_question(edit window) }
-  if stage is :clashing {
-    window.send(answer(id, 1, "merge", apply_to_all: true))
-    question = report.read_to_question(edit window)
-  }
+fn Trial.places(edit self) -> Set<Text> { places_below(edit @window, ["/home", "/usb"]) }
 
-  if stage is :clashing | :midway { report.read_until_idle(edit window) }
-  other.send(discard(from, ["nothing", "x"]))
-  other.expect_line(`"accepted"`)
+fn Trial.fill(edit self, filling: Filling) {
+  edit filler = @filler else panic("the filler has left")
   hold(edit filler, "/held")
-  filled = fill_memory(edit filler, "/spare/filler")
+  @filler_size = fill_memory(edit filler, "/spare/filler").size
   if filling is :discards { fill_with_discards(edit filler) }
+}
 
-  if step is :leave {
-    _ = take window
-    _ = read_report(edit other)
-    return
+fn Trial.expect_ending(self, endings: [Text]) {
+  if not endings.has(@report.ending) { panic("it was {@report.ending} with {@report.outcomes}") }
+}
+
+// One discard frees enough memory to list the tree.
+fn Trial.free_memory(edit self) {
+  @filler = none
+  discard_filler(edit @window)
+  read_report(edit @window).expect_all("finished", "discarded", @filler_size)
+}
+
+// ## Copies, moves and discards
+
+fn Trial.call_for(self, step: Step) -> Text {
+  Sources { from, names } = @sources
+  match step {
+    :discard => discard(from, names)
+    :copy_files => copy_files(from, names, @into)
+    :move_within_volume => move_files(from, names, "/home/to")
+    :lose_the_way => move_files(from, names, "/usb/nowhere")
+    else => move_files(from, names, @into)
+  }
+}
+
+// Takes an accepted operation to this stage, and returns the question that's open there.
+fn Trial.reach(edit self, stage: Stage) -> Int? {
+  if stage is :waiting { return none }
+
+  var question = @report.read_to_question(edit @window)
+  if stage is :clashing {
+    @window.send(answer(1, 1, "merge", apply_to_all: true))
+    question = @report.read_to_question(edit @window)
   }
 
+  if stage is :clashing | :midway { @report.read_until_idle(edit @window) }
+  question
+}
+
+fn Trial.run_to_end(edit self, stage: Stage, step: Step, open_question: Int?) {
+  id = if stage is :waiting { 2 } else { 1 }
   is_withdrawn = stage is :waiting and step is :cancel
-  if step is :cancel { window.send(cancel(id)) }
-  if is_withdrawn { window.expect_line(`"ok"`) }
-  if stage is :waiting { other.send(cancel(1)) }
+  if step is :cancel { @window.send(cancel(id)) }
+  if is_withdrawn { @window.expect_line(`"ok"`) }
+  if stage is :waiting { @other.send(cancel(1)) }
+
+  var question = open_question
+  choice = if step is :replace { "replace" } else { "skip" }
   loop {
     if step is not :cancel and question is some(number) {
-      window.send(
-        answer(id, number, if step is :replace { "replace" } else { "skip" }, apply_to_all: true)
-      )
+      @window.send(answer(id, number, choice, apply_to_all: true))
     }
 
-    question = report.read_to_question(edit window) else break
+    question = @report.read_to_question(edit @window) else break
   }
 
-  endings: List<Text> = match step {
+  @expect_ending(match step {
     :discard | :lose_the_way => ["finished"]
     :cancel => ["canceled"]
     else => ["finished", "aborted"]
-  }
+  })
+
+  if not (@report.has_started or is_withdrawn) { panic("it didn't send started") }
 
   // An abort withdraws its question, perhaps as that's being answered.
   refusals =
-    report.refusals.filter(each => each != "no_such_question" or report.ending != "aborted")
-  if not endings.has(report.ending)
-      or not (report.has_started or is_withdrawn)
-      or not refusals.is_empty() {
-    panic("it was {report.ending} with {report.outcomes}, after the refusals {refusals}")
+    @report.refusals.filter(each => each != "no_such_question" or @report.ending != "aborted")
+  if not refusals.is_empty() {
+    panic("it was {@report.ending}, after the refusals {refusals}")
   }
-
-  // The next in line gets its turn, and one discard makes room to list the tree.
-  if stage is :waiting { _ = read_report(edit other) }
-  last = read_report(edit other)
-  _ = take filler
-  discard_filler(edit window)
-  read_report(edit window).expect_all("finished", "discarded", filled.size)
-  var after = places_below(edit window, ["/home", "/usb"])
-  if last.outcomes.has("discarded") { after.add("{from}/x") }
-  report.expect_true(sources, before, after)
 }
 
-type TrashStep = trash | restore | restore_elsewhere | purge | empty_trash
+fn try_on_tree(port: net.Port, shape: Shape, filling: Filling, stage: Stage, step: Step) {
+  var trial = Trial(port, shape, all_clash: stage is :asking | :clashing)
+  trial.window.expect_ok(make_folder("/home/to"))
+  if stage is :waiting { hold(edit trial.other, "/home") }
+  before = trial.places()
+  trial.window.send(trial.call_for(step))
+  trial.window.expect_line(`"accepted"`)
+  question = trial.reach(stage)
+  trial.other.send(discard(trial.sources.from, ["nothing", "x"]))
+  trial.other.expect_line(`"accepted"`)
+  trial.fill(filling)
 
-// The operation waits for its turn while the memory fills up.
-fn run_on_trash(port: net.Port, shape: Shape, filling: Filling, step: TrashStep) {
-  var window = Window(port), other = Window(port), filler = Window(port)
-  Sources { from, names } = make_sources(edit window, "/home", shape)
-  into = make_sources(edit window, "/usb", shape, is_empty: true).from
-  untrashed = places_below(edit window, ["/home", "/usb"])
-  var sources = places_below(edit window, ["{from}/big"])
-  sources.extend(names.map(name => "{from}/{name}"))
-  if step is :empty_trash { sources.retain(place => untrashed.has(place)) }
-  if step is not :trash {
-    window.send(trash(from, names))
-    if read_report(edit window).ending != "finished" { panic("the sources weren't trashed") }
+  if step is :leave {
+    _ = take trial.window
+    _ = read_report(edit trial.other)
+    return
   }
 
-  before = places_below(edit window, ["/home", "/usb"])
-  other.send(if step is :trash { move_files(from, ["x"], into) } else { restore(1, ["x"], into) })
-  other.skip_to(`"question":1`)
-  holder = if step is :trash { 1 } else { 2 }
-  window.send(match step {
+  trial.run_to_end(stage, step, question)
+
+  // The next in line gets its turn.
+  if stage is :waiting { _ = read_report(edit trial.other) }
+  next = read_report(edit trial.other)
+  trial.free_memory()
+  var after = trial.places()
+  if next.outcomes.has("discarded") { after.add("{trial.sources.from}/x") }
+  trial.report.expect_true(trial.owed, before, after)
+}
+
+// ## The trash
+
+fn Trial.trash_call_for(self, step: TrashStep) -> Text {
+  Sources { from, names } = @sources
+  match step {
     :trash => trash(from, names)
     :restore => restore(1, names)
-    :restore_elsewhere => restore(1, names, into)
+    :restore_elsewhere => restore(1, names, @into)
     :purge => purge(1, names)
     :empty_trash => empty_trash("home")
-  })
+  }
+}
 
-  window.expect_line(`"waits_for":[` + "{holder}]")
-  hold(edit filler, "/held")
-  filled = fill_memory(edit filler, "/spare/filler")
-  if filling is :discards { fill_with_discards(edit filler) }
+// Has the other window hold the source `x`, wherever that is, and returns that operation's number.
+fn Trial.hold_source(edit self, is_trashed: Bool) -> Int {
+  @other.send(
+    if is_trashed { restore(1, ["x"], @into) } else { move_files(@sources.from, ["x"], @into) }
+  )
+  @other.skip_to(`"question":1`)
+  if is_trashed { 2 } else { 1 }
+}
 
-  other.send(cancel(holder))
-  var report = Report()
-  report.answer_to_end(edit window, holder + 1, "skip")
-
-  endings: List<Text> = if step is :purge | :empty_trash {
-    ["finished"]
-  } else {
-    ["finished", "aborted"]
+// The operation waits for its turn while the memory fills up.
+fn try_on_trash(port: net.Port, shape: Shape, filling: Filling, step: TrashStep) {
+  var trial = Trial(port, shape, all_clash: false)
+  untrashed = trial.places()
+  if step is :empty_trash { trial.owed.retain(place => untrashed.has(place)) }
+  if step is not :trash {
+    trial.window.send(trial.trash_call_for(:trash))
+    if read_report(edit trial.window).ending != "finished" { panic("the sources weren't trashed") }
   }
 
-  if not endings.has(report.ending) { panic("it was {report.ending} with {report.outcomes}") }
+  before = trial.places()
+  holder = trial.hold_source(is_trashed: step is not :trash)
+  trial.window.send(trial.trash_call_for(step))
+  trial.window.expect_line(`"waits_for":[` + "{holder}]")
+  trial.fill(filling)
 
-  _ = take filler
-  discard_filler(edit window)
-  read_report(edit window).expect_all("finished", "discarded", filled.size)
-  after = places_below(edit window, ["/home", "/usb"])
-  report.expect_true(sources, before, after)
+  trial.other.send(cancel(holder))
+  trial.report.answer_to_end(edit trial.window, holder + 1, "skip")
+  trial.expect_ending(
+    if step is :purge | :empty_trash { ["finished"] } else { ["finished", "aborted"] }
+  )
+  trial.free_memory()
+  after = trial.places()
+  trial.report.expect_true(trial.owed, before, after)
 
   // Whatever wasn't discarded is in the tree or the trash. Only a partly moved folder is in both.
-  discarded = report.outcomes.get("discarded") else 0
-  in_both = report.outcomes.get("partly_moved") else 0
-  if after.size + trash_size(edit window) != untrashed.size - discarded + in_both {
-    panic("the trash isn't as an account of {report.outcomes} says")
+  discarded = trial.report.outcomes.get("discarded") else 0
+  in_both = trial.report.outcomes.get("partly_moved") else 0
+  if after.size + trash_size(edit trial.window) != untrashed.size - discarded + in_both {
+    panic("the trash isn't as an account of {trial.report.outcomes} says")
   }
 }
 
 fn main() {
-  _ = tasks.map_index(Shape.all.size, lane => {
+  volumes: List<Text> = ["home", "usb", "spare", "held"]
+  tasks.each_index(Shape.all.size, lane => {
     shape = Shape.all[lane]
-    for (stage, step) in plans {
-      for filling in Filling.all {
+    for filling in Filling.all {
+      for (stage, step) in plans {
         Log.line("{shape.name}, {stage.name}, {step.name}, full of {filling.name}")
-        with_server("32M", ["home", "usb", "spare", "held"], lane: lane, port => {
-          run(port, shape, filling, stage, step)
-        })
+        with_server(
+          "32M",
+          volumes,
+          lane: lane,
+          port => try_on_tree(port, shape, filling, stage, step),
+        )
       }
-    }
 
-    for step in TrashStep.all {
-      for filling in Filling.all {
+      for step in TrashStep.all {
         Log.line("{shape.name}, {step.name}, full of {filling.name}")
-        with_server("32M", ["home", "usb", "spare", "held"], lane: lane, port => {
-          run_on_trash(port, shape, filling, step)
-        })
+        with_server("32M", volumes, lane: lane, port => try_on_trash(port, shape, filling, step))
       }
     }
   })
