@@ -1,8 +1,10 @@
 // What a window can still do once the built server's memory is full. A scene can't show that, as it
 // has no limit.
 import net
+import tasks
 import ./support/call_lines {
-  answer, cancel, copy_files, discard, list_folder, make_file, make_folder, move_files,
+  answer, cancel, copy_files, discard, list_folder, list_volumes, make_file, make_folder,
+  move_files,
 }
 import ./support/filling {
   fill_memory, long_name, make_files, make_long_files, make_long_path, padded,
@@ -113,6 +115,26 @@ fn a_long_line_gets_through_a_full_server(port: net.Port) {
   }
 }
 
+fn served_window(port: net.Port) -> Window {
+  var window = Window(port)
+  window.send(list_volumes())
+  window.expect_line(`"reply":"volumes"`)
+  window
+}
+
+// That's one for each 4 MB of the limit.
+fn sixteen_windows_are_the_most(port: net.Port) {
+  var windows = List<Window>()
+  for _ in 0..16 { windows.push(served_window(port)) }
+  var extra = Window(port)
+  extra.expect_line(`{"notice":"goodbye","reason":"server_full"}`)
+  extra.expect_closed()
+
+  _ = windows.pop()
+  _ = tasks.sleep(1s)
+  windows.push(served_window(port))
+}
+
 // The operations that are still waiting when the memory fills up. Each will need more of it, and a
 // move does because its paths get longer.
 type Backlog = nothing | copies | replacements | moves
@@ -175,6 +197,7 @@ fn main() {
   with_server("64M", volumes, a_full_server_takes_a_discard)
   with_server("64M", one_discard_empties_a_full_server)
   with_server("64M", a_long_line_gets_through_a_full_server)
+  with_server("64M", sixteen_windows_are_the_most)
   for backlog in Backlog.all {
     with_server("64M", volumes, port => a_full_server_recovers(port, backlog))
   }

@@ -60,6 +60,17 @@ pub fn Report.read_until_idle(edit self, edit window: Window) {
   }
 }
 
+// Reads on until this many calls have been answered, and returns the kind of each reply.
+pub fn Report.read_replies(edit self, edit window: Window, count: Int) -> List<Text> {
+  var replies = List<Text>()
+  while replies.size < count {
+    reply = @hear(window.receive()).reply
+    if not reply.is_empty() { replies.push(reply) }
+  }
+
+  replies
+}
+
 // Takes 50 ms over each page.
 pub fn Report.read_slowly_for(edit self, edit window: Window, time: Duration) {
   began = Clock.monotonic()
@@ -94,7 +105,7 @@ fn Report.hear(edit self, line: Str) -> Heard {
     panic("the pages have {@outcomes}, but the summary has {heard.outcomes}")
   }
 
-  @ending = heard.ending
+  if heard.notice == "ended" { @ending = heard.ending }
   heard
 }
 

@@ -25,6 +25,11 @@ pub fn Window.expect_line(edit self, part: Str) {
   if not line.contains(part) { panic("expected {part}, but got {line}") }
 }
 
+pub fn Window.expect_closed(edit self) {
+  line = @receive() catch :closed { return }
+  panic("expected the connection to end, but got {line}")
+}
+
 pub fn Window.expect_ok(edit self, call: Str) {
   @send(call)
   @expect_line(`"ok"`)
