@@ -131,7 +131,7 @@ pub fn Account.add_all(edit self, tree: Tree, top: Line) {
 
   claim tree.has(top.path) and has_added(@by_path, old @by_path, tree, top)
 
-  places = tree.walk(top.path)
+  places = tree.subtree(top.path)
   for done, place in places {
     invariant every each: TreePath {
       if places[..done].has(each) {

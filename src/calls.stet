@@ -39,15 +39,17 @@ fn run(window: WindowId, call: Call) -> Reply fails Refusal {
     :make_file(file) => create(file.path, :file(file.size, file.content))
     :rename(renamed) => rename(renamed.path, renamed.name)
     :copy_files(files) =>
-      submit_carry(window, _ => Order(:copy_into(files.into), files.from, files.names))
+      submit_unless_full(window, _ => Order(:copy_into(files.into), files.from, files.names))
     :move_files(files) =>
-      submit_carry(window, _ => Order(:move_into(files.into), files.from, files.names))
+      submit_unless_full(window, _ => Order(:move_into(files.into), files.from, files.names))
     :discard(files) => submit(window, _ => Order(:discard, files.from, files.names))
-    :trash(files) =>
-      submit_carry(window, state => Order.trash(state.next_operation(), files.from, files.names))
+    :trash(files) => submit_unless_full(
+      window,
+      state => Order.trash(state.next_operation(), files.from, files.names),
+    )
     :list_trash(page) =>
       :trash_listing(shared_state.read(Shared, state => list_trash(state.tree, page)))
-    :restore(items) => submit_carry(
+    :restore(items) => submit_unless_full(
       window,
       state => Order.restore(state.batch(items.batch), items.names, items.into),
     )
@@ -153,13 +155,14 @@ fn rename(place: TreePath, name: Name) -> Reply fails Refusal {
   :ok
 }
 
-// A full server still takes discards, which are the only way to get memory back.
-fn submit_carry(window: WindowId, order_for: pure fn(State) -> Order fails Refusal) -> Reply
+// This is for an order that may add to the tree.
+fn submit_unless_full(window: WindowId, order_for: pure fn(State) -> Order fails Refusal) -> Reply
     fails Refusal {
   memory.check_not_full()
   submit(window, order_for)
 }
 
+// A full server still takes discards here, since they're the only way to get memory back.
 fn submit(window: WindowId, order_for: pure fn(State) -> Order fails Refusal) -> Reply
     fails Refusal {
   :accepted(shared_state.change(Shared, (state, tx) => {

@@ -28,7 +28,7 @@ pub fn tree_of(layout: Str) -> Tree {
 // The reverse of tree_of.
 pub fn layout_of(tree: Tree) -> Text {
   places =
-    tree.walk(path.root()).filter(place => not place.is_root() and not place.parent().is_root())
+    tree.subtree(path.root()).filter(place => not place.is_root() and not place.parent().is_root())
   words = places.map(place => match tree.at(place) {
     :folder => "{place}/"
     :file(size, "") => "{place}={size}"

@@ -10,13 +10,15 @@ import ./order { Order }
 import ./path { TreePath }
 import ./refusal { Refusal }
 import ./sequence { Sequence }
-import ./tree { Batch, Entry, Kind, Transfer, Tree, is_rename }
+import ./tree { Batch, Entry, Kind, Transfer, Tree, is_move_within_volume }
 import ./volume { Tally }
 import ./walk { Walk }
 
-// This keeps a step short when its files take no time, so that other work gets a turn. It's also
-// the most that a discard removes in a tick.
+// This keeps a step short when its files take no time, so that other work gets a turn.
 const max_jobs_per_step = 2000
+
+// A discard's pace, however many steps a tick takes.
+const max_discards_per_tick = 2000
 
 // A source, with everything below it, that's yet to be copied or moved.
 data Placement { source: TreePath, target: TreePath, choice: Choice? = none }
@@ -303,7 +305,7 @@ pub fn Operation.step(
   // **After a cancel or an abort,** no step adds, changes or removes a file.
   claim if (old self).is_stopped() { has_same_files(tree, old tree) }
 
-  if is_new_tick { @discards_left = max_jobs_per_step }
+  if is_new_tick { @discards_left = max_discards_per_tick }
   if not @is_sweeping { @do_jobs(edit tree, byte_limit, room) }
   if @underway is none and not @has_queued_sources() { @begin_sweep(proof_only(tree)) }
   if @is_sweeping { @sweep(edit tree, room) }
@@ -562,7 +564,7 @@ fn Operation.place(edit self, edit tree: Tree, placement: Placement) fails Refus
       if tree.at(target) is not :folder { panic("the folder to merge into has gone") }
       @open_folder(tree, placement, proof_only(tree))
     }
-    some(:keep_both) => @place_at_free_name(edit tree, @rename(tree, placement))
+    some(:keep_both) => @place_at_free_name(edit tree, @keep_both(tree, placement))
   }
 }
 
@@ -585,7 +587,7 @@ fn Operation.place_at_free_name(edit self, edit tree: Tree, placement: Placement
   claim if succeeds { @fits(tree) } else { @is_at(placement.source, tree) }
 
   Placement { source, target, .. } = placement
-  if tree.at(source) is :folder and not is_rename(source, target, @order.is_move()) {
+  if tree.at(source) is :folder and not is_move_within_volume(source, target, @order.is_move()) {
     tree.create(target, :folder)
     @open_folder(tree, placement, proof_only(old tree))
   } else {
@@ -594,7 +596,7 @@ fn Operation.place_at_free_name(edit self, edit tree: Tree, placement: Placement
 }
 
 // Finds the first numbered name that isn't taken, and that another source won't need.
-fn Operation.rename(edit self, tree: Tree, placement: Placement) -> Placement fails Refusal {
+fn Operation.keep_both(edit self, tree: Tree, placement: Placement) -> Placement fails Refusal {
   proved require @is_at(placement.source, tree)
     and placement.is_in(@ledger)
     and placement.choice is some(:keep_both)
@@ -612,7 +614,7 @@ fn Operation.rename(edit self, tree: Tree, placement: Placement) -> Placement fa
     candidate = target.parent().join(name)
     rival = source.parent().join(name)
     if not tree.has(candidate) and not (tree.has(rival) and @order.selects(rival)) {
-      proof ledger.renaming(@ledger, @account.by_path, tree, source, candidate, rival)
+      proof ledger.keeping_both(@ledger, @account.by_path, tree, source, candidate, rival)
       @ledger = proof_only(@ledger.with_job(source, candidate))
       return Placement { ..placement, target: candidate }
     }

@@ -115,7 +115,7 @@ test "canceling a move keeps each file whole, on one side or the other" {
 
 test "canceling a long discard keeps the files that it hasn't reached" {
   var tree = tree_of("/home/docs/")
-  for i in 0..=max_jobs_per_step { tree.create(at("/home/docs/{i.zero_pad(4)}"), :file(0, "")) }
+  for i in 0..=max_discards_per_tick { tree.create(at("/home/docs/{i.zero_pad(4)}"), :file(0, "")) }
   var operation = start(tree, :discard, "/home", "docs")
   operation.step(edit tree, 0, plenty)
   operation.cancel(edit tree)
@@ -126,7 +126,7 @@ test "canceling a long discard keeps the files that it hasn't reached" {
 
 test "a discard keeps to its pace, however many steps a tick takes" {
   var tree = tree_of("/home/docs/")
-  for i in 0..=max_jobs_per_step { tree.create(at("/home/docs/{i}"), :file(0, "")) }
+  for i in 0..=max_discards_per_tick { tree.create(at("/home/docs/{i}"), :file(0, "")) }
   var operation = start(tree, :discard, "/home", "docs")
   operation.step(edit tree, 0, 1)
   while operation.can_sweep() {

@@ -11,7 +11,7 @@ pub type Refusal =
   | no_destination  // The folder to copy or move into isn't there.
   | no_space
   | too_long           // A name or a path would be over its limit.
-  | busy               // A running operation holds the place, or part of it.
+  | busy               // It would disturb a running operation, or rename what a waiting one named.
   | no_such_operation  // It has ended, or it isn't this window's.
   | no_such_question
   | no_such_batch

@@ -12,7 +12,7 @@ pub fn Tree.check_rename(self, source: TreePath, name: Name) -> TreePath fails R
   target = source.parent().join(name)
   if target == source { return target }
   if @has(target) { fail Refusal.name_taken }
-  check_path_sizes(@walk(source), source, target)
+  check_path_sizes(@subtree(source), source, target)
   target
 }
 
@@ -24,7 +24,7 @@ pub fn Tree.rename(edit self, source: TreePath, target: TreePath) {
 
   prove every place: TreePath { not (place.is_in(target) and @has(place)) }
   prove every place: TreePath { not (place.is_in(target) and place.is_in(source)) }
-  places = @walk(source)
+  places = @subtree(source)
   @link_copies(places, source, target)
   prove every place: TreePath {
     every arrival: TreePath {

@@ -24,10 +24,10 @@ const volume_names: List<Name> = ["home", "usb"]
 type Listing = Map<Text, Entry>
 
 fn listing_of(tree: Tree) -> Listing {
-  var places = tree.walk(path.root())
+  var places = tree.subtree(path.root())
   for id in tree.batches.keys().sorted() {
     shelf = tree.batches.at(id).shelf()
-    for name in tree.names_in(shelf) { places.append(tree.walk(shelf.join(name))) }
+    for name in tree.names_in(shelf) { places.append(tree.subtree(shelf.join(name))) }
   }
 
   Map.of(places, place => ("{place}", tree.at(place)))
@@ -166,12 +166,13 @@ fn Watched.check_reason(self, line: Line, before: Listing) {
   reason = line.reason else return
   if reason is :no_destination { return }
 
-  // Only a rename or a replacement takes a folder as a whole.
+  // Only a move within a volume or a replacement takes a folder as a whole.
   target = @usual_target(source)
-  is_rename = @action is :move_into(_) and source.split('/').get(1) == target.split('/').get(1)
+  stays_on_volume =
+    @action is :move_into(_) and source.split('/').get(1) == target.split('/').get(1)
   choice = if before.has(target) { @choices_given(source, target, before) } else { [] }
   whole = before.filter((place, _) => is_in(place, [copy source]))
-  part = if is_rename or choice.has(:replace) {
+  part = if stays_on_volume or choice.has(:replace) {
     whole
   } else {
     whole.filter((place, _) => place == source)
@@ -180,7 +181,7 @@ fn Watched.check_reason(self, line: Line, before: Listing) {
   number_size = if choice.has(:keep_both) { " (2)".size } else { 0 }
   match reason {
     :no_space => {
-      expect not is_rename
+      expect not stays_on_volume
       expect bytes_in(part) > (@least_room else panic("it took no step"))
     }
     :too_long => {

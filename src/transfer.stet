@@ -25,13 +25,13 @@ pub fn Transfer.advance(edit self, limit: Size) -> Size {
   count
 }
 
-// A move within a volume only renames, so it takes no room and no time.
-pub fn is_rename(source: TreePath, target: TreePath, is_move: Bool) -> Bool {
+// A move within a volume copies nothing, so it takes no room and no time.
+pub fn is_move_within_volume(source: TreePath, target: TreePath, is_move: Bool) -> Bool {
   is_move and source.volume() == target.volume()
 }
 
 fn Transfer.room_needed(self) -> Tally {
-  if is_rename(@source, @target, @is_move) { Tally {} } else { @size }
+  if is_move_within_volume(@source, @target, @is_move) { Tally {} } else { @size }
 }
 
 // The transfer has to be passed to `finish` or `abandon`, and until then the caller has to keep
@@ -47,7 +47,9 @@ pub fn Tree.begin(
 
   // Nothing of the new file can be seen yet, and a real copy begins at its first byte.
   claim identical(@entries, old @entries)
-  claim if succeeds and not is_rename(source, target, is_move) { result.bytes_copied == 0 }
+  claim if succeeds and not is_move_within_volume(source, target, is_move) {
+    result.bytes_copied == 0
+  }
 
   claim if succeeds {
     result.source == source
@@ -57,14 +59,14 @@ pub fn Tree.begin(
   }
 
   // It has every byte of its source to copy.
-  claim if succeeds { result.size.bytes == @bytes_at(@walk(source)) }
+  claim if succeeds { result.size.bytes == @bytes_at(@subtree(source)) }
 
-  places = @walk(source)
+  places = @subtree(source)
   if not target.is_trashed() { check_path_sizes(places, source, target) }
 
   var transfer = Transfer { source, target, is_move, may_replace, size: @measure(places) }
   if not @volume_of(target).reserve(transfer.room_needed()) { fail Refusal.no_space }
-  if is_rename(source, target, is_move) { _ = transfer.advance(transfer.size.bytes) }
+  if is_move_within_volume(source, target, is_move) { _ = transfer.advance(transfer.size.bytes) }
   transfer
 }
 
@@ -115,7 +117,7 @@ pub fn Tree.finish(edit self, transfer: Transfer) {
   if transfer.may_replace and @has(target) { @remove(target) }
   if target.is_trashed() { @open_batch(target.parent(), source.parent()) }
 
-  places = @walk(source)
+  places = @subtree(source)
   spec cleared = self
   @link_copies(places, source, target)
   prove every place: TreePath {
@@ -128,7 +130,7 @@ pub fn Tree.finish(edit self, transfer: Transfer) {
   if not is_move { return }
 
   @unlink_all(places)
-  if not is_rename(source, target, is_move) { @volume_of(source).free(size) }
+  if not is_move_within_volume(source, target, is_move) { @volume_of(source).free(size) }
 }
 
 fn Tree.link_copies(edit self, places: [TreePath], source: TreePath, target: TreePath) {

@@ -270,7 +270,7 @@ pub spec fn Tree.has_contents(self, folder: TreePath, children: [TreePath]) -> B
 }
 
 // Returns a place and everything below it, in order of name, with each folder before its contents.
-pub fn Tree.walk(self, top: TreePath) -> List<TreePath> {
+pub fn Tree.subtree(self, top: TreePath) -> List<TreePath> {
   claim @has(top)
     and every place: TreePath { result.has(place) == (@has(place) and place.is_in(top)) }
   claim is_top_down(result)
@@ -373,7 +373,7 @@ pub fn Tree.remove(edit self, top: TreePath) {
     @get(place) == if place.is_in(top) { none } else { (old self).get(place) }
   }
 
-  places = @walk(top)
+  places = @subtree(top)
   size = @measure(places)
   @volume_of(top).free(size)
   @unlink_all(places)

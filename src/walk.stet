@@ -1,6 +1,6 @@
 // Goes through a folder a place at a time, in order of name, with each folder after its contents.
-// Unlike `Tree.walk`, it holds very little of the folder, and can be resumed in a later step. In
-// the trash, it goes through shelves as if they were folders.
+// It holds very little of the folder, and can be resumed in a later step. In the trash, it goes
+// through shelves as if they were folders.
 import ./path { Name, TreePath }
 import ./tree { Tree }
 

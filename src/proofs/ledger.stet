@@ -139,7 +139,7 @@ pub proof fn transferring(
 }
 
 // "Keep both" picks a free name, which the source of that name (the rival) doesn't need.
-pub proof fn renaming(
+pub proof fn keeping_both(
   ledger: Ledger,
   lines: Lines,
   tree: Tree,
