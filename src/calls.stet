@@ -63,10 +63,10 @@ fn run(window: WindowId, call: Call) -> Reply fails Refusal {
   }
 }
 
-// A cancel is never refused for want of memory. With no room for an account it needs very little,
-// so if even that's short, it waits for other tasks to give some back.
+// A cancel is never refused for want of memory. With no budget for an account it needs very
+// little, so if even that's short, it waits for other tasks to give some back.
 fn take_cancel(window: WindowId, id: OperationId) -> Reply fails Refusal {
-  if try_to_cancel(window, id, memory.withdrawal_room()) { return :ok }
+  if try_to_cancel(window, id, memory.withdrawal_budget()) { return :ok }
   while not try_to_cancel(window, id, 0) {
     if tasks.sleep(10ms) is not :woke { fail Refusal.server_full }  // The connection is ending.
   }
@@ -74,9 +74,9 @@ fn take_cancel(window: WindowId, id: OperationId) -> Reply fails Refusal {
   :ok
 }
 
-fn try_to_cancel(window: WindowId, id: OperationId, room: Int) -> Bool fails Refusal {
+fn try_to_cancel(window: WindowId, id: OperationId, budget: Int) -> Bool fails Refusal {
   if_it_fits(() => {
-    shared_state.change(Shared, (state, tx) => state.cancel(edit tx, window, id, room))
+    shared_state.change(Shared, (state, tx) => state.cancel(edit tx, window, id, budget))
     true
   }) catch :server_full {
     false
@@ -89,10 +89,10 @@ fn take_answer(window: WindowId, answer: Answer) -> Reply fails Refusal {
     shared_state.change(Shared, (state, tx) => state.answer(edit tx, window, answer))
     :ok
   }) catch :server_full {
-    room = memory.account_room()
+    budget = memory.account_budget()
     shared_state.change(Shared, (state, tx) => {
       state.check_owner(window, answer.operation)
-      state.abort(edit tx, answer.operation, room)
+      state.abort(edit tx, answer.operation, budget)
     })
 
     :ok

@@ -4,7 +4,7 @@ import ./protocol { Notice }
 import ./state { State, WindowId }
 import ./tree { Tree }
 
-// Room for the lines of any account.
+// A budget for the lines of any account.
 pub const plenty = 1 << 40
 
 pub fn at(text: Str) -> TreePath { TreePath.read(text) else panic("{text} isn't a path") }

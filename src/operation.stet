@@ -157,10 +157,10 @@ pub fn Operation.visit_tables(edit self, edit visitor: Visitor) {
 }
 
 // Counts the work, and changes nothing yet.
-pub fn Operation.new(order: Frozen<Order>, tree: Tree, room: Int) -> Operation {
+pub fn Operation.new(order: Frozen<Order>, tree: Tree, budget: Int) -> Operation {
   claim result.is_new(order, tree) and result.fits(tree) and not result.is_stopped()
 
-  var operation = Operation.without_jobs(order, tree, room)
+  var operation = Operation.without_jobs(order, tree, budget)
   into = order.action.destination() else return operation
   if not has_destination(order, tree) { return operation }
 
@@ -183,14 +183,14 @@ pub fn Operation.new(order: Frozen<Order>, tree: Tree, room: Int) -> Operation {
 }
 
 // Like `new`, for one that's about to be stopped. It takes no memory for each of the order's names.
-pub fn Operation.without_jobs(order: Frozen<Order>, tree: Tree, room: Int) -> Operation {
+pub fn Operation.without_jobs(order: Frozen<Order>, tree: Tree, budget: Int) -> Operation {
   claim result.is_new(order, tree) and result.fits(tree) and result.is_sweeping
   claim result.walk.is_over() and result.ledger.is_idle() and not result.is_stopped()
   claim every place: TreePath { not result.account.by_path.has(place) }
 
   operation = Operation {
     order,
-    total: count(order, tree, room),
+    total: count(order, tree, budget),
     ledger: proof_only(Ledger { order: order.value, found: tree }),
   }
 
@@ -210,26 +210,26 @@ pub spec fn Operation.is_new(self, order: Frozen<Order>, tree: Tree) -> Bool {
 }
 
 // Like `new`, for one that was canceled before its turn.
-pub fn Operation.canceled(order: Frozen<Order>, tree: Tree, room: Int) -> Operation {
+pub fn Operation.canceled(order: Frozen<Order>, tree: Tree, budget: Int) -> Operation {
   claim result.is_new(order, tree) and result.fits(tree) and result.is_stopped()
 
-  var operation = Operation.without_jobs(order, tree, room)
+  var operation = Operation.without_jobs(order, tree, budget)
   operation.ending = :canceled
   operation
 }
 
-// Returns a canceled one with its whole account, if that fits in `room` bytes.
-pub fn Operation.withdrawn(order: Frozen<Order>, tree: Tree, room: Int) -> Operation? {
+// Returns a canceled one with its whole account, if that fits in `budget` bytes.
+pub fn Operation.withdrawn(order: Frozen<Order>, tree: Tree, budget: Int) -> Operation? {
   claim if result is some(operation) {
     operation.has_full_account(tree) and identical(operation.ledger.order, order.value)
   }
 
-  if room <= 0 { return none }
+  if budget <= 0 { return none }
 
-  var operation = Operation.canceled(order, tree, room)
+  var operation = Operation.canceled(order, tree, budget)
   while operation.has_places_left() {
-    if operation.account.unsent_bytes >= room { return none }
-    operation.leave_place(tree, room)
+    if operation.account.unsent_bytes >= budget { return none }
+    operation.leave_place(tree, budget)
   }
 
   proof account_is_true(operation, tree)
@@ -240,12 +240,12 @@ fn has_destination(order: Order, tree: Tree) -> Bool {
   order.is_trash() or (order.action.destination() is some(into) and tree.get(into) is some(:folder))
 }
 
-fn count(order: Order, tree: Tree, room: Int) -> Tally {
+fn count(order: Order, tree: Tree, budget: Int) -> Tally {
   var total = Tally {}
   for name in order.names {
     var walk = Walk.through(order.from.join(name))
     while not walk.is_over() {
-      if tree.get(walk.next(tree, room)) is some(entry) { total = total.plus(entry.tally()) }
+      if tree.get(walk.next(tree, budget)) is some(entry) { total = total.plus(entry.tally()) }
     }
   }
 
@@ -279,12 +279,12 @@ pub fn Operation.take_lines(edit self) -> List<Line> {
 }
 
 // Does the next part of the work, copying at most `byte_limit` bytes. It takes up nothing new once
-// its unsent lines fill `room` bytes. A sweep may then go on with more steps in the same tick.
+// its unsent lines fill `budget` bytes. A sweep may then go on with more steps in the same tick.
 pub fn Operation.step(
   edit self,
   edit tree: Tree,
   byte_limit: Size,
-  room: Int,
+  budget: Int,
   is_new_tick: Bool = true,
 ) {
   proved require @fits(tree)
@@ -306,9 +306,9 @@ pub fn Operation.step(
   claim if (old self).is_stopped() { has_same_files(tree, old tree) }
 
   if is_new_tick { @discards_left = max_discards_per_tick }
-  if not @is_sweeping { @do_jobs(edit tree, byte_limit, room) }
+  if not @is_sweeping { @do_jobs(edit tree, byte_limit, budget) }
   if @underway is none and not @has_queued_sources() { @begin_sweep(proof_only(tree)) }
-  if @is_sweeping { @sweep(edit tree, room) }
+  if @is_sweeping { @sweep(edit tree, budget) }
   proof {
     account_is_true(self, tree)
     losses_are_explained(self, old self, old tree, tree)
@@ -362,14 +362,14 @@ pub fn Operation.stop(edit self, edit tree: Tree, ending: Ending) {
   if not @is_stopped() { @ending = ending }
 }
 
-// Stops, and closes the next `room` bytes' worth of opened folders, with nobody to tell. Once there
-// are none, the tree is as a cancel would leave it.
-pub fn Operation.abandon(edit self, edit tree: Tree, room: Int) {
+// Stops, and closes the next `budget` bytes' worth of opened folders, with nobody to tell. Once
+// there are none, the tree is as a cancel would leave it.
+pub fn Operation.abandon(edit self, edit tree: Tree, budget: Int) {
   proved require @fits(tree)
   claim @fits(tree) and has_same_files(tree, old tree) and @follows(old self, old tree, tree)
 
   @stop(edit tree, :canceled)
-  while @has_opened_folders() and @account.unsent_bytes < room {
+  while @has_opened_folders() and @account.unsent_bytes < budget {
     invariant has_same_files(tree, old tree) and @follows(old self, old tree, tree)
 
     @close_folder(edit tree)
@@ -470,7 +470,7 @@ fn settled(clash: Clash, choice: Choice) -> Placement {
 
 // ## Jobs
 
-fn Operation.do_jobs(edit self, edit tree: Tree, byte_limit: Size, room: Int) {
+fn Operation.do_jobs(edit self, edit tree: Tree, byte_limit: Size, budget: Int) {
   proved require @fits(tree) and not @is_sweeping
   claim @fits(tree) and @follows(old self, old tree, tree)
 
@@ -479,7 +479,7 @@ fn Operation.do_jobs(edit self, edit tree: Tree, byte_limit: Size, room: Int) {
     invariant @fits(tree) and @follows(old self, old tree, tree)
 
     if @underway is none {
-      if @account.unsent_bytes >= room { break }
+      if @account.unsent_bytes >= budget { break }
       job = @take_job() else break
       @do_job(edit tree, job)
     }

@@ -137,7 +137,7 @@ test "a discard keeps to its pace, however many steps a tick takes" {
   expect tree.names_in(at("/home/docs")).size == 1
 }
 
-test "a sweep goes a place at a time when there's no room, and can be canceled anywhere" {
+test "a sweep goes a place at a time when there's no budget, and can be canceled anywhere" {
   var tree = tree_of(docs)
   var operation = start(tree, :discard, "/home", "docs gone")
   places = ["/home/docs/a", "/home/docs/old/b", "/home/docs/old", "/home/docs"]

@@ -15,7 +15,7 @@ import ./state { State, WindowId }
 import ./tree { Entry, Kind, Tree }
 import ./volume { Tally }
 
-// The last is too long to number, and three of it in a path leave room for just one more.
+// The last is too long to number, and three of it in a path leave space for just one more.
 const long_name: Name = "x".repeat(254)
 const names: List<Name> = ["a", "b", "a (2)", long_name]
 
@@ -483,18 +483,18 @@ fn Desktop.cancel_or_abort(edit self, id: Int) {
   var tx = Tx.for_test()
   is_blocked = @is_blocked(id)
   ending: Ending = if is_blocked or @rng.below(2) == 0 { :canceled } else { :aborted }
-  room = @pick([0, plenty])
+  budget = @pick([0, plenty])
   if ending is :canceled {
-    @state.cancel(edit tx, operation.window, id, room)
+    @state.cancel(edit tx, operation.window, id, budget)
   } else {
     @state.abort(edit tx, id, 0)
   }
 
-  // One that was waiting ends at once if there's room. Any other keeps its place or its turn.
+  // One that was waiting ends at once if its account fits. Any other keeps its place or its turn.
   @watched[id].stopped_as = operation.stopped_as else ending
   @watched[id].question = none
   @observe(operation, before)
-  expect @watched.has(id) != (is_blocked and room > 0)
+  expect @watched.has(id) != (is_blocked and budget > 0)
   expect files_in(listing_of(@state.tree)) == files_in(before)
 }
 

@@ -12,7 +12,7 @@ import ./state { Shared, WindowId, outbox_changed_for }
 const write_timeout = 60s
 
 // Replies to calls that arrived together are joined, up to this size.
-const batch_size = 16 << 10
+const max_joined_bytes = 16 << 10
 
 // The most that's kept of a window's unsent replies, however much memory there is.
 const max_reply_bytes = 8 << 20
@@ -44,7 +44,7 @@ fn Backlog.add_notice(edit self, notice: Frozen<Notice>) { @messages.push_back(:
 
 fn Backlog.add_reply(edit self, take reply: Text) {
   @reply_bytes += reply.size
-  if edit @messages.last() is some(:replies(text)) and text.size + reply.size <= batch_size {
+  if edit @messages.last() is some(:replies(text)) and text.size + reply.size <= max_joined_bytes {
     text.add(reply)
   } else {
     @messages.push_back(:replies(reply))
@@ -80,20 +80,18 @@ pub fn add_notices(window: WindowId) {
 // If another call has already arrived, a short reply may wait for that one's.
 pub fn add_reply(window: WindowId, take reply: Text, is_followed: Bool) {
   Unsent.add_reply(reply)
-  if not is_followed or Unsent.unsent_reply_bytes() >= batch_size { flush(window) }
+  if not is_followed or Unsent.unsent_reply_bytes() >= max_joined_bytes { flush(window) }
 }
 
 pub fn is_sending() -> Bool { Unsent.is_sending() }
 
-pub fn has_room_for_a_reply() -> Bool {
-  Unsent.unsent_reply_bytes() < min(memory.account_room(), max_reply_bytes)
+pub fn can_queue_reply() -> Bool {
+  Unsent.unsent_reply_bytes() < min(memory.account_budget(), max_reply_bytes)
 }
 
-pub fn wait_for_room(window: WindowId) fails EndReason {
+pub fn wait_to_queue_reply(window: WindowId) fails EndReason {
   flush(window)
-  if not outbox_changed_for(window).wait_until(forever, has_room_for_a_reply) {
-    fail EndReason.aborted
-  }
+  if not outbox_changed_for(window).wait_until(forever, can_queue_reply) { fail EndReason.aborted }
 }
 
 // `run` then returns, once it has sent everything.

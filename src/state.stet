@@ -163,9 +163,9 @@ pub fn State.open_window(edit self) -> WindowId {
 }
 
 // Cancels the window's operations too, since nobody is left to answer for them. First it removes
-// the folders that they've emptied, about `room` bytes' worth in a call. Returns true once it's
+// the folders that they've emptied, about `budget` bytes' worth in a call. Returns true once it's
 // closed.
-pub fn State.close_window(edit self, window: WindowId, room: Int) -> Bool {
+pub fn State.close_window(edit self, window: WindowId, budget: Int) -> Bool {
   claim every id: OperationId {
     if (old @submissions).get(id)?.window == window {
       not (result and @submissions.has(id))
@@ -186,7 +186,7 @@ pub fn State.close_window(edit self, window: WindowId, room: Int) -> Bool {
       )
     }
 
-    if not @abandon(id, room) { return false }
+    if not @abandon(id, budget) { return false }
   }
 
   @outboxes.remove(window)
@@ -207,7 +207,7 @@ spec fn State.spares_trash(self, earlier: State, window: WindowId) -> Bool {
 }
 
 // Returns true once it's gone.
-fn State.abandon(edit self, id: OperationId, room: Int) -> Bool {
+fn State.abandon(edit self, id: OperationId, budget: Int) -> Bool {
   claim has_same_files(@tree, old @tree) and @has_same_others(old self, id)
   claim if result { not @submissions.has(id) } else { @is_stopped(id) }
   claim (old @submissions).get(id) is some(submission)
@@ -216,7 +216,7 @@ fn State.abandon(edit self, id: OperationId, room: Int) -> Bool {
   if edit @submissions.at_to_edit(id).operation is some(operation) {
     has_folders = operation.has_opened_folders()
     spec books = operation.ledger
-    operation.abandon(edit @tree, room)
+    operation.abandon(edit @tree, budget)
 
     proof ledger.trash_is_kept(books, old @tree, @tree)
     proof others_still_fit(old self, @tree, id)
@@ -413,11 +413,11 @@ pub fn State.answer(edit self, edit tx: Tx, window: WindowId, answer: Answer) fa
   @ask_new_question(edit tx, answer.operation)
 }
 
-// One that's still waiting ends at once, if its account and its window's unsent ones fit in `room`
-// bytes. Otherwise it keeps its place, and gives its account when its turn comes.
-pub fn State.cancel(edit self, edit tx: Tx, window: WindowId, id: OperationId, room: Int)
+// One that's still waiting ends at once, if its account and its window's unsent ones fit in
+// `budget` bytes. Otherwise it keeps its place, and gives its account when its turn comes.
+pub fn State.cancel(edit self, edit tx: Tx, window: WindowId, id: OperationId, budget: Int)
     fails Refusal {
-  // **Its own window can always cancel an operation,** whatever the room, and no other can.
+  // **Its own window can always cancel an operation,** whatever the budget, and no other can.
   spec is_own = (old @submissions).get(id)?.window == window
   claim succeeds == is_own
   claim (fails :no_such_operation) == not is_own
@@ -429,11 +429,11 @@ pub fn State.cancel(edit self, edit tx: Tx, window: WindowId, id: OperationId, r
   }
 
   @check_owner(window, id)
-  if @turns.is_due(id) { return @stop(edit tx, id, :canceled, room) }
+  if @turns.is_due(id) { return @stop(edit tx, id, :canceled, budget) }
 
   // Others may be changing its sources, so its account can't be written a part at a time.
-  room_left = room - @outboxes.at(window).account_bytes
-  withdrawn = Operation.withdrawn(@submissions.at(id).order, @tree, room_left) else {
+  budget_left = budget - @outboxes.at(window).account_bytes
+  withdrawn = Operation.withdrawn(@submissions.at(id).order, @tree, budget_left) else {
     @submissions.at_to_edit(id).is_canceled = true
     return
   }
@@ -474,13 +474,13 @@ pub fn State.only_sweeps(self, id: OperationId) -> Bool {
 }
 
 // Takes an operation's next step, if it's still there and its turn has come. It waits for its
-// window to read, if that has `room` bytes of accounts queued.
+// window to read, if that has `budget` bytes of accounts queued.
 pub fn State.advance(
   edit self,
   edit tx: Tx,
   id: OperationId,
   byte_limit: Size,
-  room: Int,
+  budget: Int,
   is_new_tick: Bool = true,
 ) {
   // An operation does nothing before its turn.
@@ -548,7 +548,7 @@ pub fn State.advance(
   if @outboxes.at(window).is_paused { return }
   if @submissions.at(id).operation is none {
     if not @turns.is_due(id) or @is_behind(window) { return }
-    @start(edit tx, id, @submissions.at(id).new_operation(@tree, room))
+    @start(edit tx, id, @submissions.at(id).new_operation(@tree, budget))
   }
 
   // The prover needs a long search without this.
@@ -558,17 +558,21 @@ pub fn State.advance(
     }
   }
 
-  is_finished = @take_step(id, byte_limit, room - @outboxes.at(window).account_bytes, is_new_tick)
+  is_finished = @take_step(id, byte_limit, budget - @outboxes.at(window).account_bytes, is_new_tick)
   if is_new_tick or is_finished { @report_progress(edit tx, id) }
   if is_finished { return @finish(edit tx, id) }
   @send_new_lines(edit tx, id)
   @ask_new_question(edit tx, id)
 }
 
-fn Submission.new_operation(self, tree: Tree, room: Int) -> Operation {
+fn Submission.new_operation(self, tree: Tree, budget: Int) -> Operation {
   claim result.is_new(@order, tree) and result.fits(tree) and result.is_stopped() == @is_canceled
 
-  if @is_canceled { Operation.canceled(@order, tree, room) } else { Operation(@order, tree, room) }
+  if @is_canceled {
+    Operation.canceled(@order, tree, budget)
+  } else {
+    Operation(@order, tree, budget)
+  }
 }
 
 spec fn Submission.may_take(self, place: TreePath, file: Entry, tree: Tree) -> Bool {
@@ -587,7 +591,7 @@ fn State.take_step(
   edit self,
   id: OperationId,
   byte_limit: Size,
-  room: Int,
+  budget: Int,
   is_new_tick: Bool,
 ) -> Bool {
   claim @has_same_others(old self, id)
@@ -608,7 +612,7 @@ fn State.take_step(
 
   edit operation = @submissions.at_to_edit(id).running()
   spec books = operation.ledger
-  operation.step(edit @tree, byte_limit, room, is_new_tick)
+  operation.step(edit @tree, byte_limit, budget, is_new_tick)
   proof ledger.trash_is_kept(books, old @tree, @tree)
   proof { others_still_fit(old self, @tree, id) }
 
@@ -616,22 +620,22 @@ fn State.take_step(
 }
 
 // Stops an operation whose step couldn't be taken, if it's still there and its turn has come.
-pub fn State.abort(edit self, edit tx: Tx, id: OperationId, room: Int) {
+pub fn State.abort(edit self, edit tx: Tx, id: OperationId, budget: Int) {
   claim @has_same_others(old self, id)
   claim if (old @turns).has_turn(id) { @is_stopped(id) } else { identical(self, old self) }
 
   if not @submissions.has(id) or not @turns.is_due(id) { return }
-  @stop(edit tx, id, if @submissions.at(id).is_canceled { :canceled } else { :aborted }, room)
+  @stop(edit tx, id, if @submissions.at(id).is_canceled { :canceled } else { :aborted }, budget)
 }
 
 // Stops an operation early. It keeps its turn while its later steps send the rest of its account.
-fn State.stop(edit self, edit tx: Tx, id: OperationId, ending: Ending, room: Int) {
+fn State.stop(edit self, edit tx: Tx, id: OperationId, ending: Ending, budget: Int) {
   proved require @turns.has_turn(id) and ending is not :finished
   claim has_same_files(@tree, old @tree) and @has_same_others(old self, id)
   claim @keeps_unsent_lines(old self) and @is_stopped(id)
 
   if @submissions.at(id).operation is none {
-    @start(edit tx, id, Operation.without_jobs(@submissions.at(id).order, @tree, room))
+    @start(edit tx, id, Operation.without_jobs(@submissions.at(id).order, @tree, budget))
   }
 
   spec started = self

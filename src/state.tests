@@ -9,9 +9,9 @@ fn State.order(edit self, window: WindowId, action: Action, name: Name) -> Opera
   @submit(edit tx, window, Frozen.of(Order(action, at("/home"), Set.of([name])))).operation
 }
 
-fn State.tick(edit self, byte_limit: Size, room: Int = plenty) {
+fn State.tick(edit self, byte_limit: Size, budget: Int = plenty) {
   var tx = Tx.for_test()
-  for id in @operations() { @advance(edit tx, id, byte_limit, room) }
+  for id in @operations() { @advance(edit tx, id, byte_limit, budget) }
 }
 
 // Only a bug could do this.
@@ -79,12 +79,12 @@ test "a window that's far behind still gets every account" {
   for id in ids { expect account_in(notices, id) == ["/home/nothing failed"] }
 }
 
-test "an operation waits for its window to read, once its lines fill their room" {
+test "an operation waits for its window to read, once its lines fill their budget" {
   var state = State(tree_of("/home/d/ /home/d/a=1 /home/d/b=1"))
   window = state.open_window()
   id = state.order(window, :copy_into(at("/usb")), "d")
   for place in ["/home/d", "/home/d/a", "/home/d/b"] {
-    for _ in 0..3 { state.tick(10, room: 1) }
+    for _ in 0..3 { state.tick(10, budget: 1) }
     expect account_in(read_notices(edit state, window), id) == ["{place} copied"]
   }
 
@@ -95,7 +95,7 @@ test "progress is reported once in a tick, however many steps a sweep takes" {
   var state = State(tree_of("/home/d/ /home/d/a=1 /home/d/b=1")), tx = Tx.for_test()
   window = state.open_window()
   id = state.order(window, :discard, "d")
-  state.tick(0, room: 1)
+  state.tick(0, budget: 1)
   _ = read_notices(edit state, window)
   expect state.next_to_sweep(window) == id
   state.advance(edit tx, id, 0, 1, is_new_tick: false)
@@ -131,7 +131,7 @@ test "a canceled operation changes no more files, and keeps its turn until it ha
   state.cancel(edit tx, window, id, plenty)
   for place in ["/home/d/a", "/home/d/b", "/home/d"] {
     expect layout_of(state.tree) == layout
-    state.tick(10, room: 1)
+    state.tick(10, budget: 1)
     expect account_in(read_notices(edit state, window), id) == ["{place} canceled"]
   }
 

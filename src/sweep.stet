@@ -15,22 +15,22 @@ fn Operation.begin_sweep(edit self, tree: ProofOnly<Tree>) {
   @is_sweeping = true
 }
 
-// Sweeps until its unsent lines fill `room` bytes.
-fn Operation.sweep(edit self, edit tree: Tree, room: Int) {
+// Sweeps until its unsent lines fill `budget` bytes.
+fn Operation.sweep(edit self, edit tree: Tree, budget: Int) {
   proved require @fits(tree)
   claim @fits(tree) and @follows(old self, old tree, tree)
   claim if @is_stopped() { has_same_files(tree, old tree) }
 
-  while @can_sweep() and @account.unsent_bytes < room and not @is_finished() {
+  while @can_sweep() and @account.unsent_bytes < budget and not @is_finished() {
     invariant @fits(tree) and @follows(old self, old tree, tree)
     invariant if @is_stopped() { has_same_files(tree, old tree) }
 
     if not @has_places_left() {
       @close_folder(edit tree)
     } else if @is_discarding() {
-      @discard_place(edit tree, room)
+      @discard_place(edit tree, budget)
     } else {
-      @leave_place(tree, room)
+      @leave_place(tree, budget)
     }
   }
 }
@@ -72,13 +72,13 @@ fn Operation.batch_at(self, place: TreePath, tree: Tree) -> Frozen<Batch>? {
   @order.batch else tree.batch_at(place)
 }
 
-fn Operation.discard_place(edit self, edit tree: Tree, room: Int) {
+fn Operation.discard_place(edit self, edit tree: Tree, budget: Int) {
   proved require @fits(tree) and @is_sweeping and @order.action is :discard
   claim @fits(tree) and @follows(old self, old tree, tree)
 
   @find_source(proof_only(tree))
   spec before = @as_sweep()
-  place = @walk.next(tree, room)
+  place = @walk.next(tree, budget)
   spec reached = place
   proof ledger.ahead_is_untouched(before, @account.by_path, tree, place)
   batch = @batch_at(place, tree)
@@ -103,13 +103,13 @@ fn Operation.discard_place(edit self, edit tree: Tree, room: Int) {
 }
 
 // Accounts for a place that stays as it is.
-fn Operation.leave_place(edit self, tree: Tree, room: Int) {
+fn Operation.leave_place(edit self, tree: Tree, budget: Int) {
   proved require @fits(tree) and @is_sweeping
   claim @fits(tree) and @follows(old self, tree, tree)
 
   @find_source(proof_only(tree))
   spec before = @as_sweep()
-  place = @walk.next(tree, room)
+  place = @walk.next(tree, budget)
   spec reached = place
   proof ledger.ahead_is_untouched(before, @account.by_path, tree, place)
   is_lost = @order.action is not :discard and not has_destination(@order, tree)

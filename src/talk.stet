@@ -36,8 +36,8 @@ fn close_window(id: WindowId) {
 fn try_to_close(id: WindowId) -> Bool {
   tasks.isolated(() => {
     loop {
-      room = memory.account_room()
-      if shared_state.change(Shared, (state, _) => state.close_window(id, room)) { break }
+      budget = memory.account_budget()
+      if shared_state.change(Shared, (state, _) => state.close_window(id, budget)) { break }
     }
   }) catch stop {
     Log.line("a window couldn't be closed, so that will be tried again: {stop}")
@@ -88,9 +88,9 @@ fn hear_calls(edit connection: listener.Connection, window: WindowId) {
     }
 
     // A window that doesn't read mustn't pile up replies without end.
-    if not sender.has_room_for_a_reply() {
+    if not sender.can_queue_reply() {
       pause.begin()
-      sender.wait_for_room(window)
+      sender.wait_to_queue_reply(window)
     }
 
     pause.review(connection, line)

@@ -164,12 +164,12 @@ fn list_names(names: NameSet) -> List<Name> {
 }
 
 // Returns a folder's next names from `first` on, in order, and where the rest of them begin. The
-// caller has `room` bytes, for these and the `held` names that it already has.
+// caller has `budget` bytes, for these and the `held` names that it already has.
 pub fn Tree.names_from(
   self,
   folder: TreePath,
   first: Str,
-  room: Int,
+  budget: Int,
   held: Int,
 ) -> (List<Name>, Text?) {
   claim every name: Name {
@@ -183,7 +183,7 @@ pub fn Tree.names_from(
   claim if result.1 is some(end) { end >= first }
 
   names = @children.get(folder) else return ([], none)
-  rest = end_of_batch(names, first, batch_size(names.size(), room, held))
+  rest = end_of_batch(names, first, batch_size(names.size(), budget, held))
   var batch = names_between(names, first, rest)
   batch.sort()
   (batch, rest)
@@ -210,10 +210,10 @@ fn is_between(name: Str, first: Str, end: Text?) -> Bool {
 const max_extra_names = 8192
 
 // Each batch reads the whole folder, so it's a 64th of that unless memory is very short. Any more
-// names get far more room than they take, since the memory may fill up while they're held.
-fn batch_size(folder_size: Size, room: Int, held: Int) -> Size {
-  share = (room / 64 - held).clamp(folder_size / 256, folder_size / 64)
-  1 + share + (room / 8192 - held).clamp(0, max_extra_names)
+// names get far more budget than they take, since the memory may fill up while they're held.
+fn batch_size(folder_size: Size, budget: Int, held: Int) -> Size {
+  share = (budget / 64 - held).clamp(folder_size / 256, folder_size / 64)
+  1 + share + (budget / 8192 - held).clamp(0, max_extra_names)
 }
 
 // Returns a text just past the lowest `count` names from `first` on, unless those are the last. It

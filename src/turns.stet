@@ -6,7 +6,7 @@ import ./path { TreePath }
 pub type OperationId = Int
 
 // `behind` has the overlapping operations that were in the line when it joined. It never changes,
-// so that leaving doesn't copy it, which a full server has no room for.
+// so that leaving doesn't copy it, which a full server has no memory for.
 data Ticket { order: Frozen<Order>, behind: Frozen<Set<OperationId>> }
 
 pub type Turns { tickets: Map<OperationId, Ticket> = Map(), last_id: OperationId = 0 }

@@ -84,9 +84,9 @@ pub fn Walk.is_over(self) -> Bool {
   @levels.is_empty()
 }
 
-// It's faster if it has `room` bytes to spare. Between calls, the tree may change only where the
+// It's faster if it has `budget` bytes to spare. Between calls, the tree may change only where the
 // walk has already been.
-pub fn Walk.next(edit self, tree: Tree, room: Int) -> TreePath {
+pub fn Walk.next(edit self, tree: Tree, budget: Int) -> TreePath {
   require not @is_over()
 
   claim @has_reached(old self, tree, result)
@@ -94,7 +94,7 @@ pub fn Walk.next(edit self, tree: Tree, room: Int) -> TreePath {
   loop {
     invariant not @is_over() and @is_level_with(old self, tree)
 
-    child = @take_child(tree, room) else return @leave()
+    child = @take_child(tree, budget) else return @leave()
     if not child.is_shelf() and tree.at(child) is not :folder { return child }
     @enter(child)
   }
@@ -108,7 +108,7 @@ spec fn Walk.is_level_with(self, earlier: Walk, tree: Tree) -> Bool {
 }
 
 // Takes the innermost folder's next entry, with all that's in it, out of what's ahead.
-fn Walk.take_child(edit self, tree: Tree, room: Int) -> TreePath? {
+fn Walk.take_child(edit self, tree: Tree, budget: Int) -> TreePath? {
   proved require not @is_over()
   claim not @is_over() and every place: TreePath {
     @is_inside(place) == (old self).is_inside(place)
@@ -126,9 +126,9 @@ fn Walk.take_child(edit self, tree: Tree, room: Int) -> TreePath? {
     none => @levels[@levels.size - 1].is_used_up()
   }
 
-  // The levels share the room, however many there are.
+  // The levels share the budget, however many there are.
   held = @levels.sum(level => level.batch.size)
-  name = try @levels[@levels.size - 1].take_name(tree, @innermost, room, held)
+  name = try @levels[@levels.size - 1].take_name(tree, @innermost, budget, held)
   @innermost.join(name)
 }
 
@@ -156,7 +156,7 @@ fn Walk.leave(edit self) -> TreePath {
 
 spec fn Level.is_used_up(self) -> Bool { @batch.is_empty() and @rest is none }
 
-fn Level.take_name(edit self, tree: Tree, folder: TreePath, room: Int, held: Int) -> Name? {
+fn Level.take_name(edit self, tree: Tree, folder: TreePath, budget: Int, held: Int) -> Name? {
   claim @folder == old @folder and @has_passed_only(old self, tree, folder, result)
   claim match result {
     some(name) => (old self).awaits(name) and not @awaits(name)
@@ -166,7 +166,7 @@ fn Level.take_name(edit self, tree: Tree, folder: TreePath, room: Int, held: Int
   while @batch.is_empty() {
     invariant @folder == old @folder and @has_passed_only(old self, tree, folder, none)
 
-    (batch, rest) = tree.names_from(folder, try @rest, room, held)
+    (batch, rest) = tree.names_from(folder, try @rest, budget, held)
     self = Level { folder: @folder, batch, rest }
     @batch.reverse()
   }

@@ -18,10 +18,10 @@ test "a walk takes a large folder in order, and holds little of it" {
   size = each(0, 1, 63, 64, 65, 640)
   var tree = tree_of("/home/d/"), walk = Walk.through(at("/home/d"))
   for i in 0..size { tree.create(at("/home/d/{i * 7919 % 1000}"), :file(0, "")) }
-  room = each(0, 100_000)
+  budget = each(0, 100_000)
   for expected in tree.contents(at("/home/d")) {
-    expect walk.next(tree, room) == expected
-    expect walk.levels[0].batch.size <= size / 64 + room / 8192
+    expect walk.next(tree, budget) == expected
+    expect walk.levels[0].batch.size <= size / 64 + budget / 8192
   }
 
   expect walk.next(tree, 0) == at("/home/d") and walk.is_over()
@@ -29,7 +29,7 @@ test "a walk takes a large folder in order, and holds little of it" {
 
 test "a walk holds little of a folder, whatever its shape" {
   set_time_limit(120s)
-  (depth, width, room) = (each(1, 10, 80), each(1, 30, 100), each(0, 100_000, 1 << 20))
+  (depth, width, budget) = (each(1, 10, 80), each(1, 30, 100), each(0, 100_000, 1 << 20))
   is_folder_first = each(true, false)
   var tree = tree_of(""), folder = "/home"
   for _ in 0..depth {
@@ -40,11 +40,11 @@ test "a walk holds little of a folder, whatever its shape" {
     }
   }
 
-  // That's a small share of the names and of its room, and about one path.
-  allowed = (depth * width * 255 + room) / 32 + 2 * path.max_path_size
+  // That's a small share of the names and of its budget, and about one path.
+  allowed = (depth * width * 255 + budget) / 32 + 2 * path.max_path_size
   var walk = Walk.through(at("/home")), places = Set<Text>()
   while not walk.is_over() {
-    expect places.add("{walk.next(tree, room)}")
+    expect places.add("{walk.next(tree, budget)}")
     held = walk.levels.sum(level => level.batch.sum(name => name.size) + (level.rest?.size else 0))
     expect held <= allowed
   }
@@ -52,7 +52,7 @@ test "a walk holds little of a folder, whatever its shape" {
   expect places.size == 1 + depth * (1 + width)
 }
 
-test "with no room, a walk holds even less" {
+test "with no budget, a walk holds even less" {
   var tree = tree_of("/home/d/"), walk = Walk.through(at("/home/d"))
   for i in 0..1024 { tree.create(at("/home/d/{i}"), :file(0, "")) }
   _ = walk.next(tree, 0)

@@ -24,7 +24,7 @@ pub fn run(speed: Speed) {
     for id in shared_state.read(Shared, State.operations) {
       _ = advance(id, byte_limit, is_new_tick: true)
 
-      // Its window takes the new lines now, or they'd use up the room of that window's next one.
+      // Its window takes the new lines now, or they'd use up the budget of that window's next one.
       if tasks.sleep(0s) is not :woke { return }
     }
 
@@ -54,14 +54,14 @@ fn advance(id: OperationId, byte_limit: Size, is_new_tick: Bool) -> Bool {
 
 // The tree stops growing where it does for a call, which leaves memory for accounts and discards.
 fn take_step(id: OperationId, byte_limit: Size, is_new_tick: Bool) fails Refusal {
-  room = memory.account_room()
-  memory.change_tree((state, tx) => state.advance(edit tx, id, byte_limit, room, is_new_tick))
+  budget = memory.account_budget()
+  memory.change_tree((state, tx) => state.advance(edit tx, id, byte_limit, budget, is_new_tick))
 }
 
 fn abort(id: OperationId) {
   tasks.isolated(() => {
-    room = memory.account_room()
-    shared_state.change(Shared, (state, tx) => state.abort(edit tx, id, room))
+    budget = memory.account_budget()
+    shared_state.change(Shared, (state, tx) => state.abort(edit tx, id, budget))
   }) catch stop {
     Log.line("operation {id} couldn't be aborted, so its step will be tried again: {stop}")
   }

@@ -91,7 +91,7 @@ fn one_discard_empties_a_full_server(port: net.Port) {
   filler = fill_memory(edit window, "/home/big")
   window.send(discard("/home", ["big"]))
   read_report(edit window).expect_all("finished", "discarded", filler.size)
-  window.expect_ok(make_file("/home/room again", 1))
+  window.expect_ok(make_file("/home/one more", 1))
 }
 
 // Each waits for all that came before it, so the line itself is large.
@@ -163,7 +163,7 @@ fn queue(edit window: Window, backlog: Backlog, long_path: Str) {
   }
 }
 
-// However the memory was filled, every operation ends, and a new window can make room.
+// However the memory was filled, every operation ends, and a new window can free some.
 fn a_full_server_recovers(port: net.Port, backlog: Backlog) {
   var window = Window(port)
   long_path = make_long_path(edit window, "/usb/deep")
@@ -186,7 +186,7 @@ fn a_full_server_recovers(port: net.Port, backlog: Backlog) {
     read_report(edit newcomer).expect_all("finished", "discarded", 100)
   }
 
-  newcomer.expect_ok(make_file("/home/room again", 1))
+  newcomer.expect_ok(make_file("/home/one more", 1))
 }
 
 fn main() {

@@ -1,4 +1,4 @@
-// However the tree filled the built server's memory, there's still room to make room.
+// However the tree filled the built server's memory, a window can still connect and discard.
 import net
 import tasks
 import ./support/call_lines {

@@ -40,7 +40,7 @@ fn a_rename_that_does_not_fit_changes_nothing(port: net.Port) {
   window.expect_ok(rename("/home/a", "b"))
 }
 
-fn a_full_server_refuses_until_there_is_room(port: net.Port) {
+fn a_full_server_refuses_until_memory_is_freed(port: net.Port) {
   var window = Window(port)
   window.expect_ok(make_file("/home/a", 1))
   filler = fill_memory(edit window, "/home/filler")
@@ -55,5 +55,5 @@ fn a_full_server_refuses_until_there_is_room(port: net.Port) {
 fn main() {
   with_server("1G", ["home"], the_largest_folder_is_renamed_at_once)
   with_server("64M", ["home"], a_rename_that_does_not_fit_changes_nothing)
-  with_server("32M", ["home"], a_full_server_refuses_until_there_is_room)
+  with_server("32M", ["home"], a_full_server_refuses_until_memory_is_freed)
 }
