@@ -63,7 +63,7 @@ pub type Tree {
     }
   }
 
-type NameSet = Table<Name, ()>
+pub type NameSet = Table<Name, ()>
 
 spec fn lists(children: Table<TreePath, NameSet>, folder: TreePath, name: Name) -> Bool {
   children.get(folder) is some(names) and names.has(name)
@@ -163,84 +163,8 @@ fn list_names(names: NameSet) -> List<Name> {
   names.keys()
 }
 
-// Returns a folder's next names from `first` on, in order, and where the rest of them begin. The
-// caller has `budget` bytes, for these and the `held` names that it already has.
-pub fn Tree.names_from(
-  self,
-  folder: TreePath,
-  first: Str,
-  budget: Int,
-  held: Int,
-) -> (List<Name>, Text?) {
-  claim every name: Name {
-    result.0.has(name) == (lists(@children, folder, name) and is_between(name, first, result.1))
-  }
-
-  claim every j in 0..result.0.size {
-    every i in 0..j { result.0[i] != result.0[j] }
-  }
-
-  claim if result.1 is some(end) { end >= first }
-
-  names = @children.get(folder) else return ([], none)
-  rest = end_of_batch(names, first, batch_size(names.size(), budget, held))
-  var batch = names_between(names, first, rest)
-  batch.sort()
-  (batch, rest)
-}
-
-fn names_between(names: NameSet, first: Str, end: Text?) -> List<Name> {
-  claim every name in result { names.has(name) and is_between(name, first, end) }
-  claim every name: Name {
-    if names.has(name) and is_between(name, first, end) { result.has(name) }
-  }
-
-  claim every j in 0..result.size {
-    every i in 0..j { result[i] != result[j] }
-  }
-
-  names.keys_where((name, _) => is_between(name, first, end))
-}
-
-fn is_between(name: Str, first: Str, end: Text?) -> Bool {
-  name >= first and (end is not some(limit) or name < limit)
-}
-
-// Every step copies the batch that a walk is holding, so a larger one would be no faster.
-const max_extra_names = 8192
-
-// Each batch reads the whole folder, so it's a 64th of that unless memory is very short. Any more
-// names get far more budget than they take, since the memory may fill up while they're held.
-fn batch_size(folder_size: Size, budget: Int, held: Int) -> Size {
-  share = (budget / 64 - held).clamp(folder_size / 256, folder_size / 64)
-  1 + share + (budget / 8192 - held).clamp(0, max_extra_names)
-}
-
-// Returns a text just past the lowest `count` names from `first` on, unless those are the last. It
-// holds twice that many at most.
-fn end_of_batch(names: NameSet, first: Str, count: Size) -> Text? {
-  claim if result is some(name) { name >= first }
-
-  if names.size() <= count { return none }
-
-  var lowest = List<Name>(), limit: Text? = none
-  names.each((name, _) => {
-    invariant (every each in lowest { each >= first }) and if limit is some(end) { end >= first }
-
-    if is_between(name, first, limit) { lowest.push(name) }
-    if lowest.size > 2 * count {
-      lowest.sort()
-      limit = lowest[count]
-      lowest.truncate(count)
-    }
-  })
-
-  if limit is none and lowest.size <= count { return none }
-
-  // The next name would do, but a deep walk could then hold a long one at every level.
-  lowest.sort()
-  lowest[count - 1] + "\u{0}"
-}
+// Like `names_in`, but in no order, and without copying them. A shelf has names too.
+pub fn Tree.name_set(self, folder: TreePath) -> read NameSet? { @children.get(folder) }
 
 // Unlike `list_names`, this copies nothing.
 fn has_names(names: NameSet) -> Bool {

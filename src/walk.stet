@@ -2,19 +2,19 @@
 // It holds very little of the folder, and can be resumed in a later step. In the trash, it goes
 // through shelves as if they were folders.
 import ./path { Name, TreePath }
-import ./tree { Tree }
+import ./tree { NameSet, Tree }
 
 // A folder that the walk is inside.
 type Level {
   folder: ProofOnly<TreePath>,
-  batch: List<Name> = [],  // the next names, last first
-  rest: Text? = "",        // The names from this one on are yet to be listed.
+  listed: List<Name> = [],  // the next names, last first
+  rest: Text? = "",         // The names from this one on are yet to be listed.
 }
-  claim every j in 0..@batch.size {
-    every i in 0..j { @batch[i] != @batch[j] }
+  claim every j in 0..@listed.size {
+    every i in 0..j { @listed[i] != @listed[j] }
   }
   claim if @rest is some(first) {
-    every name in @batch { name < first }
+    every name in @listed { name < first }
   }
 
 pub type Walk { levels: List<Level> = [], innermost: TreePath = path.root() }
@@ -57,7 +57,7 @@ spec fn Level.has_entered(self, place: TreePath) -> Bool {
 }
 
 spec fn Level.awaits(self, name: [u8]) -> Bool {
-  (any each in @batch { each == name }) or (@rest is some(first) and not name.less(first))
+  (any each in @listed { each == name }) or (@rest is some(first) and not name.less(first))
 }
 
 // Returns a walk that has nowhere to go.
@@ -127,7 +127,7 @@ fn Walk.take_child(edit self, tree: Tree, budget: Int) -> TreePath? {
   }
 
   // The levels share the budget, however many there are.
-  held = @levels.sum(level => level.batch.size)
+  held = @levels.sum(level => level.listed.size)
   name = try @levels[@levels.size - 1].take_name(tree, @innermost, budget, held)
   @innermost.join(name)
 }
@@ -154,7 +154,7 @@ fn Walk.leave(edit self) -> TreePath {
   replace(edit @innermost, @innermost.parent())
 }
 
-spec fn Level.is_used_up(self) -> Bool { @batch.is_empty() and @rest is none }
+spec fn Level.is_used_up(self) -> Bool { @listed.is_empty() and @rest is none }
 
 fn Level.take_name(edit self, tree: Tree, folder: TreePath, budget: Int, held: Int) -> Name? {
   claim @folder == old @folder and @has_passed_only(old self, tree, folder, result)
@@ -163,15 +163,15 @@ fn Level.take_name(edit self, tree: Tree, folder: TreePath, budget: Int, held: I
     none => @is_used_up()
   }
 
-  while @batch.is_empty() {
+  while @listed.is_empty() {
     invariant @folder == old @folder and @has_passed_only(old self, tree, folder, none)
 
-    (batch, rest) = tree.names_from(folder, try @rest, budget, held)
-    self = Level { folder: @folder, batch, rest }
-    @batch.reverse()
+    (listed, rest) = names_from(tree, folder, try @rest, budget, held)
+    self = Level { folder: @folder, listed, rest }
+    @listed.reverse()
   }
 
-  @batch.pop()
+  @listed.pop()
 }
 
 spec fn Level.has_passed_only(
@@ -187,4 +187,85 @@ spec fn Level.has_passed_only(
     and every name: Name {
       if tree.lists(folder, name) and earlier.awaits(name) and name != taken { @awaits(name) }
     }
+}
+
+// ## Listing a folder a part at a time
+
+// Returns a folder's next names from `first` on, in order, and where the rest of them begin. The
+// caller has `budget` bytes, for these and the `held` names that it already has.
+fn names_from(
+  tree: Tree,
+  folder: TreePath,
+  first: Str,
+  budget: Int,
+  held: Int,
+) -> (List<Name>, Text?) {
+  claim every name: Name {
+    result.0.has(name) == (tree.lists(folder, name) and is_between(name, first, result.1))
+  }
+
+  claim every j in 0..result.0.size {
+    every i in 0..j { result.0[i] != result.0[j] }
+  }
+
+  claim if result.1 is some(end) { end >= first }
+
+  names = tree.name_set(folder) else return ([], none)
+  rest = end_of_lowest(names, first, names_to_list(names.size(), budget, held))
+  var listed = names_between(names, first, rest)
+  listed.sort()
+  (listed, rest)
+}
+
+fn names_between(names: NameSet, first: Str, end: Text?) -> List<Name> {
+  claim every name in result { names.has(name) and is_between(name, first, end) }
+  claim every name: Name {
+    if names.has(name) and is_between(name, first, end) { result.has(name) }
+  }
+
+  claim every j in 0..result.size {
+    every i in 0..j { result[i] != result[j] }
+  }
+
+  names.keys_where((name, _) => is_between(name, first, end))
+}
+
+fn is_between(name: Str, first: Str, end: Text?) -> Bool {
+  name >= first and (end is not some(limit) or name < limit)
+}
+
+// Every step copies the names that a walk is holding, so more would be no faster.
+const max_extra_names = 8192
+
+// Each listing reads the whole folder, so it's a 64th of that unless memory is very short. Any more
+// names get far more budget than they take, since the memory may fill up while they're held.
+fn names_to_list(folder_size: Size, budget: Int, held: Int) -> Size {
+  share = (budget / 64 - held).clamp(folder_size / 256, folder_size / 64)
+  1 + share + (budget / 8192 - held).clamp(0, max_extra_names)
+}
+
+// Returns a text just past the lowest `count` names from `first` on, unless those are the last. It
+// holds twice that many at most.
+fn end_of_lowest(names: NameSet, first: Str, count: Size) -> Text? {
+  claim if result is some(name) { name >= first }
+
+  if names.size() <= count { return none }
+
+  var lowest = List<Name>(), limit: Text? = none
+  names.each((name, _) => {
+    invariant (every each in lowest { each >= first }) and if limit is some(end) { end >= first }
+
+    if is_between(name, first, limit) { lowest.push(name) }
+    if lowest.size > 2 * count {
+      lowest.sort()
+      limit = lowest[count]
+      lowest.truncate(count)
+    }
+  })
+
+  if limit is none and lowest.size <= count { return none }
+
+  // The next name would do, but a deep walk could then hold a long one at every level.
+  lowest.sort()
+  lowest[count - 1] + "\u{0}"
 }

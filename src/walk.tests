@@ -21,7 +21,7 @@ test "a walk takes a large folder in order, and holds little of it" {
   budget = each(0, 100_000)
   for expected in tree.contents(at("/home/d")) {
     expect walk.next(tree, budget) == expected
-    expect walk.levels[0].batch.size <= size / 64 + budget / 8192
+    expect walk.levels[0].listed.size <= size / 64 + budget / 8192
   }
 
   expect walk.next(tree, 0) == at("/home/d") and walk.is_over()
@@ -45,7 +45,7 @@ test "a walk holds little of a folder, whatever its shape" {
   var walk = Walk.through(at("/home")), places = Set<Text>()
   while not walk.is_over() {
     expect places.add("{walk.next(tree, budget)}")
-    held = walk.levels.sum(level => level.batch.sum(name => name.size) + (level.rest?.size else 0))
+    held = walk.levels.sum(level => level.listed.sum(name => name.size) + (level.rest?.size else 0))
     expect held <= allowed
   }
 
@@ -56,5 +56,5 @@ test "with no budget, a walk holds even less" {
   var tree = tree_of("/home/d/"), walk = Walk.through(at("/home/d"))
   for i in 0..1024 { tree.create(at("/home/d/{i}"), :file(0, "")) }
   _ = walk.next(tree, 0)
-  expect walk.levels[0].batch.size == 1024 / 256
+  expect walk.levels[0].listed.size == 1024 / 256
 }
