@@ -1,6 +1,7 @@
 // The record of what an operation did with each file and folder. It keeps only the unsent lines.
 import json { Json }
 import ./clash { Choice }
+import ./memory
 import ./path { BatchId, TreePath }
 import ./refusal { Refusal }
 import ./tree { Batch, Entry, Kind, Tree, shown_path }
@@ -57,11 +58,6 @@ pub Line is StandIn {
 
   // The server never reads one.
   fn from_stand_in(take _line: ShownLine) -> Line? { none }
-}
-
-// Roughly the memory that it takes.
-pub fn Line.bytes(self) -> Int {
-  128 + @path.size() + (@target?.size() else 0) + (@batch?.from.size() else 0)
 }
 
 pub type Lines = SpecMap<TreePath, Line>
@@ -175,6 +171,6 @@ fn Account.push(edit self, take line: Line) {
 
   @by_path = proof_only(@by_path.with_entry(line.path, line))
   @outcomes.increment(line.outcome.name)
-  @unsent_bytes += line.bytes()
+  @unsent_bytes += memory.line_bytes(line)
   @unsent.push(line)
 }

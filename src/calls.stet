@@ -1,6 +1,7 @@
 // Carries out one call, and returns its reply.
 import shared_state
 import tasks
+import ./growth
 import ./memory
 import ./order { Order }
 import ./path { Name, TreePath }
@@ -144,21 +145,21 @@ fn list_trash(tree: Tree, page: protocol.ListTrash) -> TrashListing {
 }
 
 fn create(place: TreePath, entry: Entry) -> Reply fails Refusal {
-  memory.check_not_full()
-  memory.change_tree((state, _) => state.create(place, entry))
+  growth.check_not_full()
+  growth.change_tree((state, _) => state.create(place, entry))
   :ok
 }
 
 fn rename(place: TreePath, name: Name) -> Reply fails Refusal {
-  memory.check_not_full()
-  memory.change_tree((state, _) => state.rename(place, name))
+  growth.check_not_full()
+  growth.change_tree((state, _) => state.rename(place, name))
   :ok
 }
 
 // This is for an order that may add to the tree.
 fn submit_unless_full(window: WindowId, order_for: pure fn(State) -> Order fails Refusal) -> Reply
     fails Refusal {
-  memory.check_not_full()
+  growth.check_not_full()
   submit(window, order_for)
 }
 

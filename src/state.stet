@@ -6,6 +6,7 @@ import shared_state { SharedState, Table, Tx, Visitor }
 import tasks
 import ./account { Account, Line }
 import ./ledger { keeps_trash }
+import ./memory
 import ./operation { Ending, Operation, has_same_files, still_fits }
 import ./order { Order }
 import ./path { BatchId, Name, TreePath }
@@ -252,7 +253,7 @@ pub fn State.take_notices(edit self, window: WindowId) -> List<Frozen<Notice>> {
 pub fn State.mark_sent(edit self, window: WindowId, notice: Notice) {
   edit outbox = @outboxes.get_to_edit(window) else return  // It has closed meanwhile.
   outbox.notices_taken -= 1
-  if notice is :account(page) { outbox.account_bytes -= page.items.sum(line => line.bytes()) }
+  if notice is :account(page) { outbox.account_bytes -= page.items.sum(memory.line_bytes) }
 }
 
 pub fn State.set_paused(edit self, window: WindowId, is_paused: Bool) {
@@ -711,7 +712,7 @@ fn State.send_lines(edit self, edit tx: Tx, id: OperationId, lines: [Line]) {
   claim @keeps_unsent_lines(old self) and identical(self, State { ..old self, outboxes: @outboxes })
 
   window = @submissions.at(id).window
-  @outboxes.at_to_edit(window).account_bytes += lines.sum(line => line.bytes())
+  @outboxes.at_to_edit(window).account_bytes += lines.sum(memory.line_bytes)
 
   pages = protocol.account_pages(id, lines)
   spec all_pages = pages

@@ -2,6 +2,7 @@
 part rename, transfer, trash
 
 import shared_state { Table, Visitor }
+import ./memory
 import ./path { BatchId, Name, TreePath, max_path_size }
 import ./refusal { Refusal }
 import ./volume { ByteCount, Tally, Volume }
@@ -250,25 +251,11 @@ pub spec fn Tree.bytes_at(self, places: [TreePath]) -> Int {
   places.sum(place => if @get(place) is some(:file(size, _)) { size } else { 0 })
 }
 
-// ## Memory
-// These sizes were measured, and test/lockout.stet checks that they're enough.
+pub fn Tree.entry_count(self) -> Size { @entries.size() }
 
-pub const max_entry_memory = 4096
-
-fn memory_for(place: TreePath, entry: Entry) -> Int {
-  text_size = place.size() + place.name().size
-  match entry {
-    :file(_, content) => 256 + text_size + content.size
-    :folder => 512 + 2 * text_size
-  }
-}
-
-// Returns the memory that it can take to add entries of this many bytes. That may be far more,
-// since a table grows by many rows at once.
-pub fn Tree.memory_to_add(self, bytes: Int) -> Int {
-  rows = @entries.size() + @children.size() + @batches.size() + @trash_totals.size()
-  names_in_one_folder = min(@entries.size(), volume.max_entries)
-  bytes + 28 * rows + 12 * names_in_one_folder
+// Counts the rows of the tables that can grow.
+pub fn Tree.row_count(self) -> Int {
+  @entries.size() + @children.size() + @batches.size() + @trash_totals.size()
 }
 
 // ## Changing
@@ -333,7 +320,7 @@ fn Tree.link(edit self, place: TreePath, entry: Entry) {
   claim @get(place) == entry and not (old self).has(place)
   claim every other: TreePath { other == place or @get(other) == (old self).get(other) }
 
-  @bytes_added += memory_for(place, entry)
+  @bytes_added += memory.entry_bytes(place, entry)
   @entries.put(place, entry)
   @children.at_to_edit(place.parent()).put(place.name(), ())
   if entry is :folder { @children.put(place, Table()) }

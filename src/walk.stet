@@ -1,6 +1,7 @@
 // Goes through a folder a place at a time, in order of name, with each folder after its contents.
 // It holds very little of the folder, and can be resumed in a later step. In the trash, it goes
 // through shelves as if they were folders.
+import ./memory
 import ./path { Name, TreePath }
 import ./tree { NameSet, Tree }
 
@@ -211,7 +212,7 @@ fn names_from(
   claim if result.1 is some(end) { end >= first }
 
   names = tree.name_set(folder) else return ([], none)
-  rest = end_of_lowest(names, first, names_to_list(names.size(), budget, held))
+  rest = end_of_lowest(names, first, memory.names_to_list(names.size(), budget, held))
   var listed = names_between(names, first, rest)
   listed.sort()
   (listed, rest)
@@ -232,16 +233,6 @@ fn names_between(names: NameSet, first: Str, end: Text?) -> List<Name> {
 
 fn is_between(name: Str, first: Str, end: Text?) -> Bool {
   name >= first and (end is not some(limit) or name < limit)
-}
-
-// Every step copies the names that a walk is holding, so more would be no faster.
-const max_extra_names = 8192
-
-// Each listing reads the whole folder, so it's a 64th of that unless memory is very short. Any more
-// names get far more budget than they take, since the memory may fill up while they're held.
-fn names_to_list(folder_size: Size, budget: Int, held: Int) -> Size {
-  share = (budget / 64 - held).clamp(folder_size / 256, folder_size / 64)
-  1 + share + (budget / 8192 - held).clamp(0, max_extra_names)
 }
 
 // Returns a text just past the lowest `count` names from `first` on, unless those are the last. It

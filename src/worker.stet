@@ -1,6 +1,7 @@
 // Drives the operations. In each tick, every one takes a step, so they all run at once.
 import shared_state
 import tasks
+import ./growth
 import ./memory
 import ./refusal { Refusal }
 import ./state { Shared, State, WindowId }
@@ -55,7 +56,7 @@ fn advance(id: OperationId, byte_limit: Size, is_new_tick: Bool) -> Bool {
 // The tree stops growing where it does for a call, which leaves memory for accounts and discards.
 fn take_step(id: OperationId, byte_limit: Size, is_new_tick: Bool) fails Refusal {
   budget = memory.account_budget()
-  memory.change_tree((state, tx) => state.advance(edit tx, id, byte_limit, budget, is_new_tick))
+  growth.change_tree((state, tx) => state.advance(edit tx, id, byte_limit, budget, is_new_tick))
 }
 
 fn abort(id: OperationId) {
