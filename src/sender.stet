@@ -7,7 +7,7 @@ import tasks
 import server/listener { EndReason }
 import ./memory
 import ./protocol { Notice }
-import ./state { Shared, WindowId, outbox_changed_for }
+import ./state { Shared, WindowId, hearer_wakeup }
 
 const write_timeout = 60s
 
@@ -21,28 +21,29 @@ const message_added = tasks.Notify.new()
 
 type Message = notice(Frozen<Notice>) | replies(Text)
 
-pub type Backlog {
+pub type SendQueue {
   messages: Deque<Message> = Deque(),
-  reply_bytes: Int = 0,
-  reply_bytes_in_hand: Int? = none,  // This is none unless a message is being written.
+  reply_bytes: Int = 0,  // in those, and in the one that's being written
+  is_writing: Bool = false,
   is_closed: Bool = false,
 }
 
 // Each connection has its own.
-pub shared port Unsent = Backlog {
+pub shared port Unsent = SendQueue {
   add_notice,
   add_reply,
   close,
   next,
+  mark_written,
   is_sending,
   unsent_reply_bytes,
 }
 
-pub fn Backlog.new() -> Backlog { Backlog {} }
+pub fn SendQueue.new() -> SendQueue { SendQueue {} }
 
-fn Backlog.add_notice(edit self, notice: Frozen<Notice>) { @messages.push_back(:notice(notice)) }
+fn SendQueue.add_notice(edit self, notice: Frozen<Notice>) { @messages.push_back(:notice(notice)) }
 
-fn Backlog.add_reply(edit self, take reply: Text) {
+fn SendQueue.add_reply(edit self, take reply: Text) {
   @reply_bytes += reply.size
   if edit @messages.last() is some(:replies(text)) and text.size + reply.size <= max_joined_bytes {
     text.add(reply)
@@ -51,21 +52,25 @@ fn Backlog.add_reply(edit self, take reply: Text) {
   }
 }
 
-fn Backlog.close(edit self) { @is_closed = true }
+fn SendQueue.close(edit self) { @is_closed = true }
 
-// The message before it has now been sent.
-fn Backlog.next(edit self) -> tasks.Next<Message> {
-  @reply_bytes -= @reply_bytes_in_hand.take() else 0
+// The caller has to write the message, and then call `mark_written`.
+fn SendQueue.next(edit self) -> tasks.Next<Message> {
   message = @messages.pop_front() else return if @is_closed { :done } else { :not_yet }
-  @reply_bytes_in_hand = if message is :replies(text) { text.size } else { 0 }
+  @is_writing = true
   :ok(message)
 }
 
-fn Backlog.is_sending(self) -> Bool { not @messages.is_empty() or @reply_bytes_in_hand is not none }
+fn SendQueue.mark_written(edit self, reply_bytes: Int) {
+  @is_writing = false
+  @reply_bytes -= reply_bytes
+}
 
-fn Backlog.unsent_reply_bytes(self) -> Int { @reply_bytes }
+fn SendQueue.is_sending(self) -> Bool { not @messages.is_empty() or @is_writing }
 
-// ## For the task that hears the calls
+fn SendQueue.unsent_reply_bytes(self) -> Int { @reply_bytes }
+
+// ## For the hearer
 
 // Queues the window's new notices. The state counts them as unsent until they've been written.
 pub fn add_notices(window: WindowId) {
@@ -91,7 +96,7 @@ pub fn can_queue_reply() -> Bool {
 
 pub fn wait_to_queue_reply(window: WindowId) fails EndReason {
   flush(window)
-  if not outbox_changed_for(window).wait_until(forever, can_queue_reply) { fail EndReason.aborted }
+  if not hearer_wakeup(window).wait_until(forever, can_queue_reply) { fail EndReason.aborted }
 }
 
 // `run` then returns, once it has sent everything.
@@ -107,13 +112,17 @@ fn flush(window: WindowId) { message_added.derive(Int(window)).wake_all() }
 pub fn run(window: WindowId, socket: net.ConnId) fails EndReason {
   loop {
     match Unsent.next() {
-      :ok(:replies(text)) => write(socket, text)
+      :ok(:replies(text)) => {
+        write(socket, text)
+        Unsent.mark_written(text.size)
+      }
       :ok(:notice(notice)) => {
         write(socket, json.encode(notice) + "\n")
         shared_state.change(Shared, (state, _) => state.mark_sent(window, notice))
+        Unsent.mark_written(0)
       }
       :not_yet => {
-        outbox_changed_for(window).wake_all()
+        hearer_wakeup(window).wake_all()  // It may be waiting for all to be sent.
 
         // A shutdown cancels an idle connection, which still has to be told goodbye.
         _ = tasks.uncanceled(forever, () => message_added.derive(Int(window)).wait())

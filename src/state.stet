@@ -21,12 +21,14 @@ const max_operations_per_window = 100
 
 // A window with this many unsent notices gets no progress reports, and its waiting operations don't
 // start. That bounds the memory that a slow reader can take.
-const max_backlog = 500
+const max_unsent_notices = 500
 
 pub const operation_added = tasks.Notify.new()
-const outbox_changed = tasks.Notify.new()
+const hearer_wakeups = tasks.Notify.new()
 
-pub fn outbox_changed_for(window: WindowId) -> tasks.Notify { outbox_changed.derive(Int(window)) }
+// Wakes a window's hearer (see talk.stet), which then looks for itself at what there is to do. A
+// read can wait on just one key, so this one serves for everything.
+pub fn hearer_wakeup(window: WindowId) -> tasks.Notify { hearer_wakeups.derive(Int(window)) }
 
 pub shared port Shared = SharedState<State>
 
@@ -281,12 +283,12 @@ fn State.tell(edit self, edit tx: Tx, window: WindowId, take notice: Notice) {
   claim identical(self, State { ..old self, outboxes: @outboxes })
 
   @outboxes.at_to_edit(window).notices.push(Frozen.of(notice))
-  tx.wake_all(outbox_changed_for(window))
+  tx.wake_all(hearer_wakeup(window))
 }
 
 fn State.is_behind(self, window: WindowId) -> Bool {
   outbox = @outboxes.at(window)
-  outbox.notices.size + outbox.notices_taken >= max_backlog
+  outbox.notices.size + outbox.notices_taken >= max_unsent_notices
 }
 
 // ## Calls
@@ -495,7 +497,7 @@ pub fn State.advance(
   claim if (old @submissions).get(id) is some(submission)
       and (old @turns).has_turn(id)
       and (old @outboxes).get(submission.window) is some(outbox)
-      and outbox.notices.size + outbox.notices_taken < max_backlog
+      and outbox.notices.size + outbox.notices_taken < max_unsent_notices
       and not outbox.is_paused {
     Operation.step called
   }
