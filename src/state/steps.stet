@@ -1,0 +1,316 @@
+// Takes each operation from its turn to its end, and tells its window how it's going.
+part of state
+
+pub fn State.has_operations(self) -> Bool { not @submissions.is_empty() }
+
+// Returns the operations that haven't ended, oldest first.
+pub fn State.operations(self) -> List<OperationId> {
+  claim every id: OperationId {
+    if @submissions.has(id) { result.has(id) }
+  }
+
+  @submissions.keys().sorted()
+}
+
+// Returns the oldest of a window's operations that can sweep without waiting for a tick.
+pub fn State.next_to_sweep(self, window: WindowId) -> OperationId? {
+  @submissions
+    .keys_where((_, each) => each.window == window and each.operation?.can_sweep() == true)
+    .min()
+}
+
+// True if an operation adds nothing to the tree, so that aborting it would save no memory.
+pub fn State.only_sweeps(self, id: OperationId) -> Bool {
+  submission = @submissions.get(id) else return false
+  submission.order.action is :discard
+    or submission.is_canceled
+    or submission.operation?.is_sweeping == true
+}
+
+// Takes an operation's next step, if it's still there and its turn has come. It waits for its
+// window to read, if that has `budget` bytes of accounts queued.
+pub fn State.advance(
+  edit self,
+  edit tx: Tx,
+  id: OperationId,
+  byte_limit: Size,
+  budget: Int,
+  is_new_tick: Bool = true,
+) {
+  // An operation does nothing before its turn.
+  claim if (old @submissions).get(id) is some(submission)
+      and submission.operation is none
+      and not (old @turns).has_turn(id) {
+    identical(self, old self)
+  }
+
+  // One whose turn has come takes a step, unless its window is behind or paused.
+  claim if (old @submissions).get(id) is some(submission)
+      and (old @turns).has_turn(id)
+      and (old @outboxes).get(submission.window) is some(outbox)
+      and outbox.notices.size + outbox.notices_taken < max_unsent_notices
+      and not outbox.is_paused {
+    Operation.step called
+  }
+
+  // A window that's behind starts nothing, and one that's paused takes no step.
+  claim if (old @submissions).get(id) is some(submission)
+      and (old @outboxes).get(submission.window) is some(outbox)
+      and (outbox.is_paused
+        or (submission.operation is none and outbox.notices.size + outbox.notices_taken >= 500)) {
+    identical(self, old self)
+  }
+
+  // **A file goes missing** only if it's a source of a discard, or of a move that has put it in the
+  // destination, or if it's in something that the window has said to replace.
+  claim every place: TreePath {
+    if (old @tree).file_at(place) is some(file) and @tree.get(place) != file {
+      (old @submissions).get(id) is some(submission) and submission.may_take(place, file, @tree)
+    }
+  }
+
+  // **What's in the trash stays exactly as it is,** unless this restores, purges or empties it.
+  claim if (old @submissions).get(id) is some(submission) {
+    keeps_trash(submission.order, old @tree, @tree)
+  }
+
+  // **A copy leaves its sources alone,** folders too.
+  claim every place: TreePath {
+    if (old @submissions).get(id) is some(submission)
+        and submission.order.copies(place)
+        and (old @tree).has(place) {
+      @tree.get(place) == (old @tree).get(place)
+    }
+  }
+
+  // It changes only what it holds, and no other operation.
+  claim every place: TreePath {
+    @tree.get(place) == (old @tree).get(place)
+      or ((old @submissions).get(id) is some(submission)
+        and submission.order.has_hold_on(place.names()))
+  }
+
+  claim @has_same_others(old self, id)
+
+  // **After a cancel or an abort,** it adds, changes and removes no file.
+  claim if (old self).is_stopped(id) { has_same_files(@tree, old @tree) }
+
+  // It takes lines from the account only to queue them.
+  claim never uses Account.take_unsent except [State.send_new_lines]
+
+  window = @submissions.get(id)?.window else return
+  if @outboxes.at(window).is_paused { return }
+  if @submissions.at(id).operation is none {
+    if not @turns.is_due(id) or @is_behind(window) { return }
+    @start(edit tx, id, @submissions.at(id).new_operation(@tree, budget))
+  }
+
+  // The prover needs a long search without this.
+  prove every place: TreePath {
+    if @submissions.get(id)?.operation is some(operation) and operation.may_overwrite(place) {
+      (old @submissions).get(id)?.operation is some(earlier) and earlier.may_overwrite(place)
+    }
+  }
+
+  is_finished = @take_step(id, byte_limit, budget - @outboxes.at(window).account_bytes, is_new_tick)
+  if is_new_tick or is_finished { @report_progress(edit tx, id) }
+  if is_finished { return @finish(edit tx, id) }
+  @send_new_lines(edit tx, id)
+  @ask_new_question(edit tx, id)
+}
+
+fn Submission.new_operation(self, tree: Tree, budget: Int) -> Operation {
+  claim result.is_new(@order, tree) and result.fits(tree) and result.is_stopped() == @is_canceled
+
+  if @is_canceled {
+    Operation.canceled(@order, tree, budget)
+  } else {
+    Operation(@order, tree, budget)
+  }
+}
+
+spec fn Submission.may_take(self, place: TreePath, file: Entry, tree: Tree) -> Bool {
+  (@operation is some(operation) and operation.may_overwrite(place))
+    or (@order.has_in_sources(place) and match @order.action {
+      :copy_into(_) => false
+      :move_into(into) | :trash_into(into) => any arrival: TreePath {
+        arrival.is_in(into) and tree.get(arrival) == file
+      }
+      :discard => true
+    })
+}
+
+// Returns true if that was the last.
+fn State.take_step(
+  edit self,
+  id: OperationId,
+  byte_limit: Size,
+  budget: Int,
+  is_new_tick: Bool,
+) -> Bool {
+  claim @has_same_others(old self, id)
+  claim (old @submissions).get(id)?.operation is some(earlier)
+    and @submissions.get(id)?.operation is some(operation)
+    and operation.follows(earlier, old @tree, @tree)
+    and if result { operation.has_full_account(@tree) }
+  claim if (old self).is_stopped(id) { @is_stopped(id) and has_same_files(@tree, old @tree) }
+  claim every place: TreePath {
+    if (old @tree).file_at(place) is some(file) and @tree.get(place) != file {
+      (old @submissions).get(id) is some(submission) and submission.may_take(place, file, @tree)
+    }
+  }
+
+  claim if (old @submissions).get(id) is some(submission) {
+    keeps_trash(submission.order, old @tree, @tree)
+  }
+
+  edit operation = @submissions.at_to_edit(id).running()
+  spec books = operation.ledger
+  operation.step(edit @tree, byte_limit, budget, is_new_tick)
+  proof ledger.trash_is_kept(books, old @tree, @tree)
+  proof { others_still_fit(old self, @tree, id) }
+
+  operation.is_finished()
+}
+
+// Stops an operation whose step couldn't be taken, if it's still there and its turn has come.
+pub fn State.abort(edit self, edit tx: Tx, id: OperationId, budget: Int) {
+  claim @has_same_others(old self, id)
+  claim if (old @turns).has_turn(id) { @is_stopped(id) } else { identical(self, old self) }
+
+  if not @submissions.has(id) or not @turns.is_due(id) { return }
+  @stop(edit tx, id, if @submissions.at(id).is_canceled { :canceled } else { :aborted }, budget)
+}
+
+// Stops an operation early. It keeps its turn while its later steps send the rest of its account.
+fn State.stop(edit self, edit tx: Tx, id: OperationId, ending: Ending, budget: Int) {
+  proved require @turns.has_turn(id) and ending is not :finished
+  claim has_same_files(@tree, old @tree) and @has_same_others(old self, id)
+  claim @keeps_unsent_lines(old self) and @is_stopped(id)
+
+  if @submissions.at(id).operation is none {
+    @start(edit tx, id, Operation.without_jobs(@submissions.at(id).order, @tree, budget))
+  }
+
+  spec started = self
+  @submissions.at_to_edit(id).running().stop(edit @tree, ending)
+  proof others_still_fit(started, @tree, id)
+}
+
+fn Submission.running(self) -> edit Operation { @operation else panic("it hasn't started") }
+
+fn State.start(edit self, edit tx: Tx, id: OperationId, take operation: Operation) {
+  proved require @turns.has_turn(id) and operation.fits(@tree)
+  proved require @submissions.get(id) is some(each) and operation.is_new(each.order, @tree)
+  claim @keeps_unsent_lines(old self)
+  claim identical(@submissions.get(id)?.operation, some(old operation))
+  claim identical(@submissions.get(id)?.order, (old @submissions).get(id)?.order)
+  claim identical(@tree, old @tree) and @has_same_others(old self, id)
+
+  @tell(edit tx, @submissions.at(id).window, :started(Started {
+    operation: id,
+    total: operation.total,
+  }))
+
+  @submissions.at_to_edit(id).operation = operation
+}
+
+fn State.report_progress(edit self, edit tx: Tx, id: OperationId) {
+  claim @has_only_told(old self, id)
+
+  submission = @submissions.at(id)
+  window = submission.window
+  progress = Progress {
+    operation: id,
+    handled: submission.running().handled(),
+    total: submission.running().total,
+  }
+
+  if progress.handled == submission.reported or @is_behind(window) { return }
+  if submission.running().is_stopped() { return }
+
+  @submissions.at_to_edit(id).reported = progress.handled
+  @tell(edit tx, window, :progress(progress))
+}
+
+fn State.ask_new_question(edit self, edit tx: Tx, id: OperationId) {
+  claim @has_only_told(old self, id)
+
+  edit submission = @submissions.at_to_edit(id)
+  question = submission.running().question() else return
+  if question.number == submission.questions_asked { return }
+
+  submission.questions_asked = question.number
+  window = submission.window
+  notice = protocol.question_notice(id, question, submission.order.batch)
+  @tell(edit tx, window, notice)
+}
+
+fn State.send_new_lines(edit self, edit tx: Tx, id: OperationId) {
+  // Each new line of the account is queued for the operation's own window.
+  claim (old @submissions).get(id) is some(submission)
+    and submission.operation is some(operation)
+    and @unsent_lines(submission.window)
+      == (old self).unsent_lines(submission.window) + operation.account.unsent
+  claim @keeps_unsent_lines(old self) and @has_same_others(old self, id)
+  claim @is_stopped(id) == (old self).is_stopped(id) and @submissions.has(id)
+
+  lines = @submissions.at_to_edit(id).running().take_lines()
+  @send_lines(edit tx, id, lines)
+}
+
+fn State.send_lines(edit self, edit tx: Tx, id: OperationId, lines: [Line]) {
+  claim (old @submissions).get(id) is some(submission)
+    and @unsent_lines(submission.window) == (old self).unsent_lines(submission.window) + lines
+  claim @keeps_unsent_lines(old self) and identical(self, State { ..old self, outboxes: @outboxes })
+
+  window = @submissions.at(id).window
+  @outboxes.at_to_edit(window).account_bytes += lines.sum(memory.line_bytes)
+
+  pages = protocol.account_pages(id, lines)
+  spec all_pages = pages
+  for done, page in take pages {
+    invariant @keeps_unsent_lines(old self)
+    invariant @unsent_lines(window)
+      == (old self).unsent_lines(window) + all_pages[..done].flat_map(each => each.account_lines())
+
+    @tell(edit tx, window, page)
+  }
+}
+
+fn State.finish(edit self, edit tx: Tx, id: OperationId) {
+  proved require @submissions.get(id)?.operation is some(work) and work.has_full_account(@tree)
+  claim @keeps_unsent_lines(old self) and State.end(id: id) called
+  claim identical(@tree, old @tree) and @has_ended_only(old self, id)
+
+  operation = @submissions.at_to_edit(id).operation.take() else panic("it hasn't started")
+  @end(edit tx, id, operation)
+}
+
+spec fn State.is_work_of(self, id: OperationId, operation: Operation) -> Bool {
+  @submissions.get(id) is some(submission)
+    and identical(operation.ledger.order, submission.order.value)
+}
+
+fn State.end(edit self, edit tx: Tx, id: OperationId, operation: Operation) {
+  // **The account** that these lines complete names each of its files exactly once, and truly.
+  proved require operation.has_full_account(@tree) and @is_work_of(id, operation)
+  claim (old @submissions).get(id) is some(submission)
+    and @unsent_lines(submission.window)
+      == (old self).unsent_lines(submission.window) + operation.account.unsent
+  claim @keeps_unsent_lines(old self)
+  claim identical(@tree, old @tree) and @has_ended_only(old self, id)
+
+  @send_lines(edit tx, id, operation.account.unsent)
+  summary = Ended { operation: id, ending: operation.ending, outcomes: operation.account.outcomes }
+  @tell(edit tx, @submissions.at(id).window, :ended(summary))
+  @forget(id)
+}
+
+fn State.forget(edit self, id: OperationId) {
+  claim identical(@tree, old @tree) and @has_ended_only(old self, id)
+  claim identical(@outboxes, old @outboxes)
+
+  @submissions.remove(id)
+  @turns.edit_value(turns => turns.leave(id))
+}
