@@ -1,5 +1,5 @@
-// One copy, move, trash or discard, carried out a step at a time. While it runs, nothing else may
-// change its sources or its destination.
+// One copy, move, trash or discard, from when it's accepted until it ends. Once it has started,
+// it's carried out a step at a time, and nothing else may change its sources or its destination.
 part sweep, proofs/operation
 
 import shared_state { Visitor }
@@ -27,13 +27,18 @@ data Underway { transfer: Transfer, choice: Choice? }
 
 pub type Ending = finished | canceled | aborted
 
+type Stage =
+  | waiting     // It hasn't looked at the tree yet.
+  | doing_jobs  // Only a copy or a move has any.
+  | sweeping    // That's whatever else is left to do (see sweep.stet).
+
 pub type Operation {
   order: Frozen<Order>,
   pub readonly total: Tally = Tally {},
   pub readonly account: Account = Account(),
-  pub readonly ending: Ending = :finished,  // how it will end, unless it's stopped first
-  // A copy or a move first does its jobs. Whatever else is left to do is a sweep (see sweep.stet).
-  pub readonly is_sweeping: Bool = true,
+  // A cancel or an abort sets this, at any stage, and it then never changes.
+  pub readonly ending: Ending = :finished,
+  stage: Stage = :waiting,
   names_reached: Size = 0,  // The order's names before this one have been taken up.
   walk: Walk = Walk(),      // the source folder that's being swept
   discards_left: Int = 0,   // in this tick
@@ -88,14 +93,16 @@ pub type Operation {
   claim every job in @opened.items { job.choice is not some(:replace) }
   // Only a move has folders to remove.
   claim @order.is_move() or @opened.items.size == 0
-  claim @is_sweeping
+  claim @stage is not :doing_jobs
     or (@ending is :finished and @walk.is_over() and @names_reached == @order.names.size)
   claim @standing.is_within(@consent)
+  claim @has_started() or (@standing.is_empty() and @consent.is_empty() and @opened.items.size == 0)
   // Once it's stopped, it stays so.
   claim every method { old @ending is :finished or @ending == old @ending }
   claim every method except [answer] { identical(@consent, old @consent) }
-  claim every method {
-    identical(@ledger.found, (old @ledger).found) and identical(@ledger.order, (old @ledger).order)
+  claim every method { identical(@ledger.order, (old @ledger).order) }
+  claim every method except [start] {
+    identical(@ledger.found, (old @ledger).found) and @has_started() == (old self).has_started()
   }
 
 spec fn is_allowed(
@@ -110,11 +117,20 @@ spec fn is_allowed(
 
 // True if its ledger describes the tree. That stays so while others leave its places alone.
 pub spec fn Operation.fits(self, tree: Tree) -> Bool {
-  (@in_hand is none) == (@underway is none)
-    and if @is_sweeping {
-      @underway is none and @as_sweep().balances(@account.by_path, tree)
-    } else {
-      @ledger.balances(@account.by_path, tree)
+  (@in_hand is none) == (@underway is none) and match @stage {
+    :waiting => @has_done_nothing()
+    :doing_jobs => @ledger.balances(@account.by_path, tree)
+    :sweeping => @underway is none and @as_sweep().balances(@account.by_path, tree)
+  }
+}
+
+spec fn Operation.has_done_nothing(self) -> Bool {
+  @in_hand is none
+    and @names_reached == 0
+    and @walk.is_over()
+    and @ledger.is_idle()
+    and every place: TreePath {
+      not @account.by_path.has(place) and not @ledger.opened.has(place)
     }
 }
 
@@ -141,7 +157,7 @@ pub spec fn Operation.has_books_of(self, earlier: Operation) -> Bool {
     and @in_hand == earlier.in_hand
     and @underway == earlier.underway
     and @ending == earlier.ending
-    and @is_sweeping == earlier.is_sweeping
+    and @stage == earlier.stage
     and @names_reached == earlier.names_reached
     and identical(@walk, earlier.walk)
 }
@@ -156,77 +172,73 @@ pub fn Operation.visit_tables(edit self, edit visitor: Visitor) {
   @opened.visit(edit visitor)
 }
 
-// Counts the work, and changes nothing yet.
-pub fn Operation.new(order: Frozen<Order>, tree: Tree, budget: Int) -> Operation {
-  claim result.is_new(order, tree) and result.fits(tree) and not result.is_stopped()
+pub fn Operation.new(order: Frozen<Order>, tree: ProofOnly<Tree>) -> Operation {
+  claim not result.has_started() and not result.is_stopped()
+  claim identical(result.ledger.order, order.value) and result.fits(tree)
 
-  var operation = Operation.without_jobs(order, tree, budget)
-  into = order.action.destination() else return operation
-  if not has_destination(order, tree) { return operation }
+  Operation { order, ledger: proof_only(Ledger { order: order.value, found: tree }) }
+}
 
-  operation.names_reached = order.names.size
-  operation.is_sweeping = false
+// Counts the work, and changes nothing yet. One that has been stopped gets no jobs, so it takes no
+// memory for each of the order's names.
+pub fn Operation.start(edit self, tree: Tree, budget: Int) {
+  proved require @fits(tree) and not @has_started()
+  claim @is_new(tree) and @fits(tree) and @has_started() and @ending == old @ending
+
+  @total = count(@order, tree, budget)
+  @ledger = proof_only(Ledger { ..@ledger, found: tree })
+  @stage = :sweeping
+  proof ledger.sweeping_everything(@as_sweep(), @account.by_path)
+  if not @is_stopped() and has_destination(@order, tree) { @queue_sources(tree) }
+}
+
+// Gives it a job for each of the order's names that's there.
+fn Operation.queue_sources(edit self, tree: Tree) {
+  proved require @is_new(tree) and @has_done_nothing() and @has_started()
+  proved require not @is_stopped() and has_destination(@order, tree)
+  claim @is_new(tree) and @fits(tree) and not @is_stopped()
+
+  order = copy @order
+  into = order.action.destination() else panic("a discard has no jobs")
+  @names_reached = order.names.size
+  @stage = :doing_jobs
   for name in order.names {
-    invariant operation.is_new(order, tree) and not operation.is_sweeping
-    invariant operation.ledger.has_counted(operation.account.by_path, _rest)
+    invariant @is_new(tree) and @stage is :doing_jobs and identical(@ledger.order, order.value)
+    invariant @ledger.has_counted(@account.by_path, _rest)
 
     source = order.from.join(name)
     if tree.has(source) {
-      operation.add_last(Placement { source, target: into.join(name) })
+      @add_last(Placement { source, target: into.join(name) })
     } else {
-      operation.account.add_missing(source, order.batch)
+      @account.add_missing(source, order.batch)
     }
   }
 
-  proof ledger.starting(operation.ledger, operation.account.by_path)
-  operation
-}
-
-// Like `new`, for one that's about to be stopped. It takes no memory for each of the order's names.
-pub fn Operation.without_jobs(order: Frozen<Order>, tree: Tree, budget: Int) -> Operation {
-  claim result.is_new(order, tree) and result.fits(tree) and result.is_sweeping
-  claim result.walk.is_over() and result.ledger.is_idle() and not result.is_stopped()
-  claim every place: TreePath { not result.account.by_path.has(place) }
-
-  operation = Operation {
-    order,
-    total: count(order, tree, budget),
-    ledger: proof_only(Ledger { order: order.value, found: tree }),
-  }
-
-  proof ledger.sweeping_everything(operation.as_sweep(), operation.account.by_path)
-  operation
+  proof ledger.starting(@ledger, @account.by_path)
 }
 
 // True if it has done nothing yet. It inherits nobody's "apply to all".
-pub spec fn Operation.is_new(self, order: Frozen<Order>, tree: Tree) -> Bool {
+pub spec fn Operation.is_new(self, tree: Tree) -> Bool {
   @standing.is_empty()
     and @consent.is_empty()
-    and identical(@ledger.order, order.value)
     and identical(@ledger.found, tree)
     and @in_hand is none
     and @underway is none
     and @opened.items.size == 0
 }
 
-// Like `new`, for one that was canceled before its turn.
-pub fn Operation.canceled(order: Frozen<Order>, tree: Tree, budget: Int) -> Operation {
-  claim result.is_new(order, tree) and result.fits(tree) and result.is_stopped()
-
-  var operation = Operation.without_jobs(order, tree, budget)
-  operation.ending = :canceled
-  operation
-}
-
-// Returns a canceled one with its whole account, if that fits in `budget` bytes.
-pub fn Operation.withdrawn(order: Frozen<Order>, tree: Tree, budget: Int) -> Operation? {
+// For one that was stopped while it waited. Returns it with its whole account, if that fits in
+// `budget` bytes.
+pub fn Operation.with_whole_account(self, tree: Tree, budget: Int) -> Operation? {
+  proved require @fits(tree) and @is_stopped() and not @has_started()
   claim if result is some(operation) {
-    operation.has_full_account(tree) and identical(operation.ledger.order, order.value)
+    operation.has_full_account(tree) and identical(operation.ledger.order, @ledger.order)
   }
 
   if budget <= 0 { return none }
 
-  var operation = Operation.canceled(order, tree, budget)
+  var operation = copy self
+  operation.start(tree, budget)
   while operation.has_places_left() {
     if operation.account.unsent_bytes >= budget { return none }
     operation.leave_place(tree, budget)
@@ -252,15 +264,22 @@ fn count(order: Order, tree: Tree, budget: Int) -> Tally {
   total
 }
 
+pub fn Operation.has_started(self) -> Bool { @stage is not :waiting }
+
 pub fn Operation.is_finished(self) -> Bool {
-  @is_sweeping and not @has_places_left() and not @has_opened_folders()
+  @stage is :sweeping and not @has_places_left() and not @has_opened_folders()
 }
 
 pub fn Operation.is_stopped(self) -> Bool { @ending is not :finished }
 
+// True if it will add nothing more to the tree, so that aborting it would save no memory.
+pub fn Operation.only_sweeps(self) -> Bool {
+  @order.action is :discard or @is_stopped() or @stage is :sweeping
+}
+
 // True if it can go on as soon as its window has read, without waiting for the next tick.
 pub fn Operation.can_sweep(self) -> Bool {
-  @is_sweeping and (@discards_left > 0 or not @is_discarding())
+  @stage is :sweeping and (@discards_left > 0 or not @is_discarding())
 }
 
 fn Operation.has_queued_sources(self) -> Bool { not (@jobs.is_empty() and @clashes.is_empty()) }
@@ -287,7 +306,7 @@ pub fn Operation.step(
   budget: Int,
   is_new_tick: Bool = true,
 ) {
-  proved require @fits(tree)
+  proved require @fits(tree) and @has_started()
   claim @fits(tree) and @follows(old self, old tree, tree)
 
   // **No file is taken away** but by a move or a discard that the account tells of, or from under a
@@ -306,9 +325,9 @@ pub fn Operation.step(
   claim if (old self).is_stopped() { has_same_files(tree, old tree) }
 
   if is_new_tick { @discards_left = max_discards_per_tick }
-  if not @is_sweeping { @do_jobs(edit tree, byte_limit, budget) }
+  if @stage is :doing_jobs { @do_jobs(edit tree, byte_limit, budget) }
   if @underway is none and not @has_queued_sources() { @begin_sweep(proof_only(tree)) }
-  if @is_sweeping { @sweep(edit tree, budget) }
+  if @stage is :sweeping { @sweep(edit tree, budget) }
   proof {
     account_is_true(self, tree)
     losses_are_explained(self, old self, old tree, tree)
@@ -351,7 +370,7 @@ pub fn Operation.stop(edit self, edit tree: Tree, ending: Ending) {
   claim @is_stopped() and @fits(tree) and @follows(old self, old tree, tree)
   claim every place: TreePath { tree.get(place) == (old tree).get(place) }
 
-  @begin_sweep(proof_only(tree))
+  if @has_started() { @begin_sweep(proof_only(tree)) }
   if @underway.take() is some(Underway { transfer, .. }) {
     @walk_job(proof_only(tree), transfer.source)
     spec stopped = self
@@ -365,7 +384,7 @@ pub fn Operation.stop(edit self, edit tree: Tree, ending: Ending) {
 // Stops, and closes the next `budget` bytes' worth of opened folders, with nobody to tell. Once
 // there are none, the tree is as a cancel would leave it.
 pub fn Operation.abandon(edit self, edit tree: Tree, budget: Int) {
-  proved require @fits(tree)
+  proved require @fits(tree) and @has_started()
   claim @fits(tree) and has_same_files(tree, old tree) and @follows(old self, old tree, tree)
 
   @stop(edit tree, :canceled)
@@ -394,7 +413,7 @@ pub fn Operation.question(self) -> Question? {
   // A trash asks nothing.
   claim if @order.is_trash() { result is none }
 
-  if @is_sweeping { return none }
+  if @stage is not :doing_jobs { return none }
   clash = try @clashes.first()
   choices = Choice.all.filter(choice => clash.offers(@order, choice))
   Question { number: @questions_answered + 1, clash, choices }
@@ -471,7 +490,7 @@ fn settled(clash: Clash, choice: Choice) -> Placement {
 // ## Jobs
 
 fn Operation.do_jobs(edit self, edit tree: Tree, byte_limit: Size, budget: Int) {
-  proved require @fits(tree) and not @is_sweeping
+  proved require @fits(tree) and @stage is :doing_jobs
   claim @fits(tree) and @follows(old self, old tree, tree)
 
   var bytes_left = byte_limit

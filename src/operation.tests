@@ -5,7 +5,9 @@ const docs = "/home/docs/ /home/docs/a=30 /home/docs/old/ /home/docs/old/b=50"
 
 fn start(tree: Tree, action: Action, from: Str, names: Str) -> Operation {
   order = Order(action, at(from), Set.of(names.words().map(name => path.Name(copy name))))
-  Operation(Frozen.of(order), tree, plenty)
+  var operation = Operation(Frozen.of(order), proof_only(tree))
+  operation.start(tree, plenty)
+  operation
 }
 
 fn Operation.run(edit self, edit tree: Tree) { @step(edit tree, 1000, plenty) }
@@ -231,7 +233,8 @@ test "keeping both doesn't take a name that another source needs" {
   tree.create(at("/home/a (2).txt"), :file(3, ""))
   tree.create(at("/usb/a (3).txt"), :file(4, ""))
   order = Order(:copy_into(at("/usb")), at("/home"), Set.of(["a.txt", "a (2).txt"]))
-  var operation = Operation(Frozen.of(order), tree, plenty)
+  var operation = Operation(Frozen.of(order), proof_only(tree))
+  operation.start(tree, plenty)
   operation.step(edit tree, 0, plenty)
   operation.answer(1, :keep_both)
   operation.run(edit tree)

@@ -26,9 +26,8 @@ pub type WindowId = distinct Int
 type Submission {
   window: WindowId,
   order: Frozen<Order>,
-  operation: Operation? = none,  // This is none until its turn comes.
-  is_canceled: Bool = false,     // while it waited, with an account that didn't fit
-  reported: Tally = Tally {},    // The last progress that the window was told of.
+  operation: Operation,
+  reported: Tally = Tally {},  // The last progress that the window was told of.
   questions_asked: Int = 0,
 }
 
@@ -43,11 +42,9 @@ pub type State {
   claim every id: OperationId {
     if @submissions.get(id) is some(submission) {
       @turns.has(id, submission.order.value)
-        and if submission.operation is some(operation) {
-          @turns.has_turn(id)
-            and identical(operation.ledger.order, submission.order.value)
-            and operation.fits(@tree)
-        }
+        and identical(submission.operation.ledger.order, submission.order.value)
+        and submission.operation.fits(@tree)
+        and if submission.operation.has_started() { @turns.has_turn(id) }
     }
   }
   // Nobody waits for an operation that has ended.
@@ -85,10 +82,7 @@ spec fn State.has_same_others(self, earlier: State, id: OperationId) -> Bool {
 }
 
 spec fn State.is_stopped(self, id: OperationId) -> Bool {
-  @submissions.get(id) is some(submission) and match submission.operation {
-    some(operation) => operation.is_stopped()
-    none => submission.is_canceled
-  }
+  @submissions.get(id) is some(submission) and submission.operation.is_stopped()
 }
 
 spec fn State.is_source_of(self, id: OperationId, place: TreePath) -> Bool {
@@ -133,5 +127,5 @@ fn visit_submissions(edit submissions: Table<OperationId, Submission>, edit visi
 fn Submission.visit_tables(edit self, edit visitor: Visitor) {
   claim @is_like(old self)
 
-  if edit @operation is some(operation) { operation.visit_tables(edit visitor) }
+  @operation.visit_tables(edit visitor)
 }

@@ -4,15 +4,15 @@
 part of operation
 
 fn Operation.begin_sweep(edit self, tree: ProofOnly<Tree>) {
-  proved require @fits(tree)
+  proved require @fits(tree) and @has_started()
   claim @as_sweep().balances(@account.by_path, tree)
-  claim identical(self, Operation { ..old self, is_sweeping: true })
+  claim identical(self, Operation { ..old self, stage: :sweeping })
 
-  proof if not @is_sweeping {
+  proof if @stage is :doing_jobs {
     ledger.sweeping_the_rest(@as_sweep(), @account.by_path, tree)
   }
 
-  @is_sweeping = true
+  @stage = :sweeping
 }
 
 // Sweeps until its unsent lines fill `budget` bytes.
@@ -43,7 +43,7 @@ fn Operation.has_places_left(self) -> Bool {
 
 // Begins to walk the next source, unless it's still in the last one.
 fn Operation.find_source(edit self, tree: ProofOnly<Tree>) {
-  proved require @fits(tree) and @is_sweeping
+  proved require @fits(tree) and @stage is :sweeping
   claim @fits(tree) and not @walk.is_over()
 
   if not @walk.is_over() { return }
@@ -58,7 +58,7 @@ fn Operation.find_source(edit self, tree: ProofOnly<Tree>) {
 }
 
 fn Operation.walk_job(edit self, tree: ProofOnly<Tree>, source: TreePath) {
-  proved require @is_sweeping and @as_sweep().balances(@account.by_path, tree)
+  proved require @stage is :sweeping and @as_sweep().balances(@account.by_path, tree)
   proved require @walk.is_over() and @in_hand == source and @underway is none
   claim @fits(tree) and not @walk.is_over()
 
@@ -73,7 +73,7 @@ fn Operation.batch_at(self, place: TreePath, tree: Tree) -> Frozen<Batch>? {
 }
 
 fn Operation.discard_place(edit self, edit tree: Tree, budget: Int) {
-  proved require @fits(tree) and @is_sweeping and @order.action is :discard
+  proved require @fits(tree) and @stage is :sweeping and @order.action is :discard
   claim @fits(tree) and @follows(old self, old tree, tree)
 
   @find_source(proof_only(tree))
@@ -104,7 +104,7 @@ fn Operation.discard_place(edit self, edit tree: Tree, budget: Int) {
 
 // Accounts for a place that stays as it is.
 fn Operation.leave_place(edit self, tree: Tree, budget: Int) {
-  proved require @fits(tree) and @is_sweeping
+  proved require @fits(tree) and @stage is :sweeping
   claim @fits(tree) and @follows(old self, tree, tree)
 
   @find_source(proof_only(tree))
@@ -125,7 +125,7 @@ fn Operation.leave_place(edit self, tree: Tree, budget: Int) {
 
 // Accounts for a folder that a move has opened, and removes it if it has been emptied.
 fn Operation.close_folder(edit self, edit tree: Tree) {
-  proved require @fits(tree) and @is_sweeping
+  proved require @fits(tree) and @stage is :sweeping
   claim @fits(tree) and @follows(old self, old tree, tree) and has_same_files(tree, old tree)
 
   Placement { source, target, choice } = @opened.pop_front() else panic("no folder is open")

@@ -64,7 +64,7 @@ spec fn Operation.is_at(self, source: TreePath, tree: Tree) -> Bool {
   @ledger.balances(@account.by_path, tree)
     and @in_hand == source
     and @underway is none
-    and not @is_sweeping
+    and @stage is :doing_jobs
 }
 
 spec fn Operation.has_only_queued(self, earlier: Operation) -> Bool {
@@ -85,9 +85,9 @@ proof fn account_is_true(operation: Operation, tree: Tree) {
   claim operation.ledger.has_only_true_lines(operation.account.by_path, tree)
   claim if operation.is_finished() { operation.has_full_account(tree) }
 
-  if operation.is_sweeping {
+  if operation.stage is :sweeping {
     ledger.swept_lines_are_true(operation.as_sweep(), operation.account.by_path, tree)
-  } else {
+  } else if operation.stage is :doing_jobs {
     ledger.lines_are_true(operation.ledger, operation.account.by_path, tree)
   }
 }
@@ -113,9 +113,9 @@ pub proof fn still_fits(operation: Operation, before: Tree, tree: Tree) {
 
   claim operation.fits(tree)
 
-  if operation.is_sweeping {
+  if operation.stage is :sweeping {
     ledger.changing_beside_sweep(operation.as_sweep(), operation.account.by_path, before, tree)
-  } else {
+  } else if operation.stage is :doing_jobs {
     ledger.changing_elsewhere(operation.ledger, operation.account.by_path, before, tree)
   }
 }

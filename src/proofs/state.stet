@@ -3,7 +3,7 @@ part of state
 
 spec fn State.is_running_on(self, id: OperationId, place: TreePath) -> Bool {
   @submissions.get(id) is some(submission)
-    and submission.operation is not none
+    and submission.operation.has_started()
     and submission.order.has_hold_on(place.names())
 }
 
@@ -17,10 +17,7 @@ spec fn State.has_only_told(self, earlier: State, id: OperationId) -> Bool {
 }
 
 spec fn Submission.is_like(self, earlier: Submission) -> Bool {
-  identical(@order, earlier.order)
-    and if @operation is some(operation) {
-      earlier.operation is some(was) and operation.has_books_of(was)
-    }
+  identical(@order, earlier.order) and @operation.has_books_of(earlier.operation)
 }
 
 // No place is ever held by two operations that are running.
@@ -61,7 +58,7 @@ proof fn others_still_fit(state: State, tree: Tree, actor: OperationId?) {
   } by {
     if id != actor
         and state.submissions.get(id) is some(submission)
-        and submission.operation is some(operation) {
+        and submission.operation.has_started() {
       if actor is some(other)
           and state.turns.has_turn(other)
           and state.submissions.get(other) is some(acting) {
@@ -70,7 +67,7 @@ proof fn others_still_fit(state: State, tree: Tree, actor: OperationId?) {
         )
       }
 
-      still_fits(operation, state.tree, tree)
+      still_fits(submission.operation, state.tree, tree)
     }
   }
 }

@@ -75,10 +75,10 @@ fn State.is_partly_busy(self, top: TreePath) -> Bool {
 
 fn State.running_operations(self) -> List<OperationId> {
   claim every id: OperationId {
-    if @submissions.get(id)?.operation is not none { result.has(id) }
+    if @submissions.get(id) is some(each) and each.operation.has_started() { result.has(id) }
   }
 
-  @submissions.keys_where((_, each) => each.operation is not none)
+  @submissions.keys_where((_, each) => each.operation.has_started())
 }
 
 // A batch exists while its trash is waiting or running, and for as long as it has items.
@@ -101,7 +101,7 @@ pub fn State.submit(edit self, edit tx: Tx, window: WindowId, order: Frozen<Orde
   }
 
   id = @turns.edit_value(turns => turns.join(order))
-  @submissions.put(id, Submission { window, order })
+  @submissions.put(id, Submission { window, order, operation: Operation(order, proof_only(@tree)) })
   tx.wake_all(operation_added)
   Accepted { operation: id, waits_for: @turns.waits_for(id) }
 }
@@ -121,8 +121,7 @@ pub fn State.answer(edit self, edit tx: Tx, window: WindowId, answer: Answer) fa
   claim if succeeds { (old @submissions).get(answer.operation)?.window == window }
 
   @check_owner(window, answer.operation)
-  edit operation =
-    @submissions.at_to_edit(answer.operation).operation else fail Refusal.no_such_question
+  edit operation = @submissions.at_to_edit(answer.operation).operation
   operation.answer(answer.question, answer.choice, answer.apply_to_all)
   @ask_new_question(edit tx, answer.operation)
 }
@@ -143,15 +142,12 @@ pub fn State.cancel(edit self, edit tx: Tx, window: WindowId, id: OperationId, b
   }
 
   @check_owner(window, id)
-  if @turns.is_due(id) { return @stop(edit tx, id, :canceled, budget) }
+  @stop(edit tx, id, :canceled, budget)
+  if @turns.is_due(id) { return }
 
   // Others may be changing its sources, so its account can't be written a part at a time.
   budget_left = budget - @outboxes.at(window).account_bytes
-  withdrawn = Operation.withdrawn(@submissions.at(id).order, @tree, budget_left) else {
-    @submissions.at_to_edit(id).is_canceled = true
-    return
-  }
-
+  withdrawn = @submissions.at(id).operation.with_whole_account(@tree, budget_left) else return
   @end(edit tx, id, withdrawn)
 }
 

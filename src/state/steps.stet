@@ -14,17 +14,11 @@ pub fn State.operations(self) -> List<OperationId> {
 
 // Returns the oldest of a window's operations that can sweep without waiting for a tick.
 pub fn State.next_to_sweep(self, window: WindowId) -> OperationId? {
-  @submissions
-    .keys_where((_, each) => each.window == window and each.operation?.can_sweep() == true)
-    .min()
+  @submissions.keys_where((_, each) => each.window == window and each.operation.can_sweep()).min()
 }
 
-// True if an operation adds nothing to the tree, so that aborting it would save no memory.
 pub fn State.only_sweeps(self, id: OperationId) -> Bool {
-  submission = @submissions.get(id) else return false
-  submission.order.action is :discard
-    or submission.is_canceled
-    or submission.operation?.is_sweeping == true
+  @submissions.get(id) is some(submission) and submission.operation.only_sweeps()
 }
 
 // Takes an operation's next step, if it's still there and its turn has come. It waits for its
@@ -39,7 +33,7 @@ pub fn State.advance(
 ) {
   // An operation does nothing before its turn.
   claim if (old @submissions).get(id) is some(submission)
-      and submission.operation is none
+      and not submission.operation.has_started()
       and not (old @turns).has_turn(id) {
     identical(self, old self)
   }
@@ -57,7 +51,8 @@ pub fn State.advance(
   claim if (old @submissions).get(id) is some(submission)
       and (old @outboxes).get(submission.window) is some(outbox)
       and (outbox.is_paused
-        or (submission.operation is none and outbox.notices.size + outbox.notices_taken >= 500)) {
+        or (not submission.operation.has_started()
+          and outbox.notices.size + outbox.notices_taken >= 500)) {
     identical(self, old self)
   }
 
@@ -100,9 +95,9 @@ pub fn State.advance(
 
   window = @submissions.get(id)?.window else return
   if @outboxes.at(window).is_paused { return }
-  if @submissions.at(id).operation is none {
+  if not @submissions.at(id).operation.has_started() {
     if not @turns.is_due(id) or @is_behind(window) { return }
-    @start(edit tx, id, @submissions.at(id).new_operation(@tree, budget))
+    @start(edit tx, id, budget)
   }
 
   // The prover needs a long search without this.
@@ -119,18 +114,8 @@ pub fn State.advance(
   @ask_new_question(edit tx, id)
 }
 
-fn Submission.new_operation(self, tree: Tree, budget: Int) -> Operation {
-  claim result.is_new(@order, tree) and result.fits(tree) and result.is_stopped() == @is_canceled
-
-  if @is_canceled {
-    Operation.canceled(@order, tree, budget)
-  } else {
-    Operation(@order, tree, budget)
-  }
-}
-
 spec fn Submission.may_take(self, place: TreePath, file: Entry, tree: Tree) -> Bool {
-  (@operation is some(operation) and operation.may_overwrite(place))
+  @operation.may_overwrite(place)
     or (@order.has_in_sources(place) and match @order.action {
       :copy_into(_) => false
       :move_into(into) | :trash_into(into) => any arrival: TreePath {
@@ -148,6 +133,7 @@ fn State.take_step(
   budget: Int,
   is_new_tick: Bool,
 ) -> Bool {
+  proved require @submissions.get(id) is some(submission) and submission.operation.has_started()
   claim @has_same_others(old self, id)
   claim (old @submissions).get(id)?.operation is some(earlier)
     and @submissions.get(id)?.operation is some(operation)
@@ -164,7 +150,14 @@ fn State.take_step(
     keeps_trash(submission.order, old @tree, @tree)
   }
 
-  edit operation = @submissions.at_to_edit(id).running()
+  claim every place: TreePath {
+    @tree.get(place) == (old @tree).get(place)
+      or ((old @submissions).get(id) is some(submission)
+        and submission.order.has_hold_on(place.names())
+        and not (submission.order.copies(place) and (old @tree).has(place)))
+  }
+
+  edit operation = @submissions.at_to_edit(id).operation
   spec books = operation.ledger
   operation.step(edit @tree, byte_limit, budget, is_new_tick)
   proof ledger.trash_is_kept(books, old @tree, @tree)
@@ -179,40 +172,40 @@ pub fn State.abort(edit self, edit tx: Tx, id: OperationId, budget: Int) {
   claim if (old @turns).has_turn(id) { @is_stopped(id) } else { identical(self, old self) }
 
   if not @submissions.has(id) or not @turns.is_due(id) { return }
-  @stop(edit tx, id, if @submissions.at(id).is_canceled { :canceled } else { :aborted }, budget)
+  @stop(edit tx, id, :aborted, budget)
 }
 
-// Stops an operation early. It keeps its turn while its later steps send the rest of its account.
+// Stops an operation early. If its turn has come, it keeps that while its later steps send the rest
+// of its account.
 fn State.stop(edit self, edit tx: Tx, id: OperationId, ending: Ending, budget: Int) {
-  proved require @turns.has_turn(id) and ending is not :finished
+  proved require ending is not :finished
   claim has_same_files(@tree, old @tree) and @has_same_others(old self, id)
   claim @keeps_unsent_lines(old self) and @is_stopped(id)
 
-  if @submissions.at(id).operation is none {
-    @start(edit tx, id, Operation.without_jobs(@submissions.at(id).order, @tree, budget))
+  @submissions.at_to_edit(id).operation.stop(edit @tree, ending)
+  proof others_still_fit(old self, @tree, id)
+  if @turns.is_due(id) and not @submissions.at(id).operation.has_started() {
+    @start(edit tx, id, budget)
   }
-
-  spec started = self
-  @submissions.at_to_edit(id).running().stop(edit @tree, ending)
-  proof others_still_fit(started, @tree, id)
 }
 
-fn Submission.running(self) -> edit Operation { @operation else panic("it hasn't started") }
-
-fn State.start(edit self, edit tx: Tx, id: OperationId, take operation: Operation) {
-  proved require @turns.has_turn(id) and operation.fits(@tree)
-  proved require @submissions.get(id) is some(each) and operation.is_new(each.order, @tree)
+fn State.start(edit self, edit tx: Tx, id: OperationId, budget: Int) {
+  proved require @turns.has_turn(id)
+  proved require @submissions.get(id) is some(each) and not each.operation.has_started()
   claim @keeps_unsent_lines(old self)
-  claim identical(@submissions.get(id)?.operation, some(old operation))
+
+  // It begins from the tree as it is, with no consent.
+  claim @submissions.get(id)?.operation is some(operation)
+    and operation.has_started()
+    and operation.is_new(@tree)
+  claim @is_stopped(id) == (old self).is_stopped(id)
   claim identical(@submissions.get(id)?.order, (old @submissions).get(id)?.order)
   claim identical(@tree, old @tree) and @has_same_others(old self, id)
 
-  @tell(edit tx, @submissions.at(id).window, :started(Started {
-    operation: id,
-    total: operation.total,
-  }))
-
-  @submissions.at_to_edit(id).operation = operation
+  edit submission = @submissions.at_to_edit(id)
+  submission.operation.start(@tree, budget)
+  (window, total) = (submission.window, submission.operation.total)
+  @tell(edit tx, window, :started(Started { operation: id, total }))
 }
 
 fn State.report_progress(edit self, edit tx: Tx, id: OperationId) {
@@ -222,12 +215,12 @@ fn State.report_progress(edit self, edit tx: Tx, id: OperationId) {
   window = submission.window
   progress = Progress {
     operation: id,
-    handled: submission.running().handled(),
-    total: submission.running().total,
+    handled: submission.operation.handled(),
+    total: submission.operation.total,
   }
 
   if progress.handled == submission.reported or @is_behind(window) { return }
-  if submission.running().is_stopped() { return }
+  if submission.operation.is_stopped() { return }
 
   @submissions.at_to_edit(id).reported = progress.handled
   @tell(edit tx, window, :progress(progress))
@@ -237,7 +230,7 @@ fn State.ask_new_question(edit self, edit tx: Tx, id: OperationId) {
   claim @has_only_told(old self, id)
 
   edit submission = @submissions.at_to_edit(id)
-  question = submission.running().question() else return
+  question = submission.operation.question() else return
   if question.number == submission.questions_asked { return }
 
   submission.questions_asked = question.number
@@ -249,13 +242,12 @@ fn State.ask_new_question(edit self, edit tx: Tx, id: OperationId) {
 fn State.send_new_lines(edit self, edit tx: Tx, id: OperationId) {
   // Each new line of the account is queued for the operation's own window.
   claim (old @submissions).get(id) is some(submission)
-    and submission.operation is some(operation)
     and @unsent_lines(submission.window)
-      == (old self).unsent_lines(submission.window) + operation.account.unsent
+      == (old self).unsent_lines(submission.window) + submission.operation.account.unsent
   claim @keeps_unsent_lines(old self) and @has_same_others(old self, id)
   claim @is_stopped(id) == (old self).is_stopped(id) and @submissions.has(id)
 
-  lines = @submissions.at_to_edit(id).running().take_lines()
+  lines = @submissions.at_to_edit(id).operation.take_lines()
   @send_lines(edit tx, id, lines)
 }
 
@@ -283,7 +275,9 @@ fn State.finish(edit self, edit tx: Tx, id: OperationId) {
   claim @keeps_unsent_lines(old self) and State.end(id: id) called
   claim identical(@tree, old @tree) and @has_ended_only(old self, id)
 
-  operation = @submissions.at_to_edit(id).operation.take() else panic("it hasn't started")
+  // Taking it out of its row saves copying its last lines.
+  edit submission = @submissions.at_to_edit(id)
+  operation = replace(edit submission.operation, Operation(submission.order, proof_only(@tree)))
   @end(edit tx, id, operation)
 }
 

@@ -59,7 +59,8 @@ fn State.abandon(edit self, id: OperationId, budget: Int) -> Bool {
   claim (old @submissions).get(id) is some(submission)
     and keeps_trash(submission.order, old @tree, @tree)
 
-  if edit @submissions.at_to_edit(id).operation is some(operation) {
+  if @submissions.at(id).operation.has_started() {
+    edit operation = @submissions.at_to_edit(id).operation
     has_folders = operation.has_opened_folders()
     spec books = operation.ledger
     operation.abandon(edit @tree, budget)
