@@ -23,6 +23,8 @@ fn Operation.sweep(edit self, edit tree: Tree, budget: Int) {
 
   while @can_sweep() and @account.unsent_bytes < budget and not @is_finished() {
     invariant @fits(tree) and @follows(old self, old tree, tree)
+
+    // Only `discard_place` removes files, and a stopped sweep never calls it.
     invariant if @is_stopped() { has_same_files(tree, old tree) }
 
     if not @has_places_left() {
