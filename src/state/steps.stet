@@ -9,7 +9,14 @@ pub fn State.operations(self) -> List<OperationId> {
     if @submissions.has(id) { result.has(id) }
   }
 
-  @submissions.keys().sorted()
+  ids = @submissions.keys()
+
+  // The prover needs a long search without this.
+  prove every id: OperationId {
+    if @submissions.has(id) { ids.has(id) }
+  }
+
+  ids.sorted()
 }
 
 // Returns the oldest of a window's operations that can sweep without waiting for a tick.
